@@ -1,0 +1,225 @@
+// A page as its reader sees it: a flat list of headings, step numbers and paragraphs.
+import html
+import html/appearance
+import ./nesting
+import ./numbering { Counting, Format }
+import ./style { Marker, Sheet }
+import ./tokens { Characters, StartTag, Token }
+
+// Text from one line of the source. A line break in it is one that the reader sees.
+pub data Span { text: Text, line: Size, is_code: Bool = false, link: Text? = none }
+
+// `list` tells one list on the page from another.
+pub data Number { list: Size, format: Format, ordinal: Int }
+
+pub fn Number.marker(self) -> Text { @format.marker(@ordinal) }
+
+// A step has no text of its own. That's in the blocks that follow it.
+pub type Kind = heading(Int) | step(Number) | paragraph | bullet | row | code
+
+// `depth` counts the lists that the block is in.
+pub data Block { kind: Kind, depth: Size, line: Size, spans: List<Span> = [] }
+
+pub data Page {
+  blocks: List<Block> = [],
+  anchors: Map<Text, Size> = Map(),  // the block for each id, or the number of blocks for the end
+  uncertain_line: Size? = none,      // the first list whose numbers may not be the browser's
+}
+
+// What an element passes on to its contents.
+type Context {
+  kind: Kind = :paragraph,
+  depth: Size = 0,
+  list: Size = 0,
+  marker: Marker = :bullet,
+  link: Text? = none,
+  is_code: Bool = false,
+  is_hidden: Bool = false,
+  is_struck: Bool = false,
+}
+
+// `blocks` has each item's block, or none for an item that's counted but shows no number.
+type OpenList { counting: Counting = Counting {}, blocks: List<Size?> = [] }
+
+type Reader {
+  sheet: Sheet,
+  page: Page = Page {},
+  open: List<StartTag> = [],
+  contexts: List<Context> = [Context {}],  // the page's, and then one for each open element
+  lists: List<OpenList> = [OpenList {}],   // the first is for items that are in no list
+  is_in_block: Bool = false,               // whether more text goes into the last block
+}
+
+pub fn Page.of(tokens: [Token]) -> Page {
+  var reader = Reader { sheet: style_sheet(tokens) }
+  for token in tokens {
+    match token {
+      :start(tag) => reader.start(tag)
+      :end(tag) => reader.close_to(nesting.open_after_end(reader.open, tag.name))
+      :characters(characters) => reader.add_characters(characters)
+    }
+  }
+
+  for list in reader.lists {
+    for at, ordinal in list.counting.ordinals() {
+      block = list.blocks[at] else continue
+      if edit reader.page.blocks[block].kind is :step(number) { number.ordinal = ordinal }
+    }
+  }
+
+  reader.page
+}
+
+// A `<style>` applies to the whole page, wherever it is.
+fn style_sheet(tokens: [Token]) -> Sheet {
+  var sheet = Sheet.new()
+  for at, token in tokens {
+    if token is :start(tag)
+        and tag.name == "style"
+        and tokens.get(at + 1) is some(:characters(css)) {
+      sheet.add(css.text, tag.get("media") else "")
+    }
+  }
+
+  sheet
+}
+
+fn Reader.context(self) -> read Context { @contexts[@contexts.size - 1] }
+
+fn Reader.close_to(edit self, kept: Size) {
+  for at, tag in @open[kept..] {
+    if nesting.is_block(tag.name) and not @contexts[kept + at + 1].is_hidden {
+      @is_in_block = false
+    }
+  }
+
+  @open.truncate(kept)
+  @contexts.truncate(kept + 1)
+}
+
+// A browser ignores a number that doesn't fit in 32 bits.
+fn integer_attribute(tag: StartTag, name: Str) -> i32? {
+  i32.of(try appearance.parse_integer(try tag.get(name)))
+}
+
+fn Reader.start(edit self, tag: StartTag) {
+  @close_to(nesting.open_before_start(@open, tag.name))
+  @open.push(tag)
+  style = @sheet.style_of(@open)
+  var context = copy @context()
+  context.is_hidden = context.is_hidden or style.display == :hidden
+  context.is_struck = context.is_struck or style.is_struck
+  context.marker = style.marker else context.marker
+  if not context.is_hidden {
+    if nesting.is_block(tag.name) { @is_in_block = false }
+    @add_anchors(tag)
+    @enter(tag, edit context)
+    if style.display == :list_item { @add_item(tag, style.uses_counters, edit context) }
+
+    is_unclear = style.uses_counters or style.is_uncertain or context.marker == :unknown
+    if is_unclear and tag.name is "ol" | "li" and @open.any(each => each.name == "ol") {
+      @page.uncertain_line = @page.uncertain_line else tag.line
+    }
+  }
+
+  if html.is_void(tag.name) { _ = @open.pop() } else { @contexts.push(context) }
+}
+
+fn Reader.add_anchors(edit self, tag: StartTag) {
+  block = @page.blocks.size - if @is_in_block { 1 } else { 0 }
+  if tag.get("id") is some(id) { _ = @page.anchors.get_or_insert(id, block) }
+  if tag.name == "a" and tag.get("name") is some(name) {
+    _ = @page.anchors.get_or_insert(name, block)
+  }
+}
+
+fn Reader.enter(edit self, tag: StartTag, edit context: Context) {
+  match tag.name {
+    "ol" | "ul" | "menu" => {
+      var list = OpenList {}
+      if tag.name == "ol" {
+        list.counting.start = integer_attribute(tag, "start")
+        list.counting.is_reversed = tag.get("reversed") is not none
+      }
+
+      context.list = @lists.size
+      context.depth += 1
+      @lists.push(list)
+    }
+    "pre" => {
+      context.kind = :code
+      context.is_code = true
+    }
+    "code" | "kbd" | "tt" | "samp" => context.is_code = true
+    "a" => context.link = tag.get("href")?.trim()
+    "tr" => context.kind = :row
+    "td" | "th" =>
+      @add_text(" : ", tag.line, Context { ..context, is_code: false }, is_filler: true)
+    "br" => @add_text("\n", tag.line, context, is_filler: true)
+    else => if nesting.heading_level(tag.name) is some(level) and context.depth == 0 {
+      context.kind = :heading(level)
+    }
+  }
+}
+
+fn Reader.add_item(edit self, tag: StartTag, uses_counters: Bool, edit context: Context) {
+  // Where the page draws the markers itself, the list's own numbers are the best guess.
+  format: Format? = match context.marker {
+    :number(format) => format
+    :unknown if @open.any(each => each.name == "ol") => :decimal
+    :blank if uses_counters => :decimal
+    :unknown | :blank | :bullet => none
+  }
+
+  edit list = @lists[context.list]
+  list.counting.values.push(integer_attribute(tag, "value"))
+  if format is some(shown) {
+    list.blocks.push(@page.blocks.size)
+    context.depth = max(context.depth, 1)
+    context.kind = :paragraph
+
+    // The ordinal is set at the end, since a reversed list's depends on the items still to come.
+    number = Number { list: context.list, format: shown, ordinal: 0 }
+    @page.blocks.push(Block { kind: :step(number), depth: context.depth, line: tag.line })
+    @is_in_block = false
+  } else {
+    list.blocks.push(none)
+    context.kind = :bullet
+  }
+}
+
+fn Reader.add_characters(edit self, characters: Characters) {
+  context = copy @context()
+  line_end = if context.kind == :code { "\n" } else { " " }
+  lines = characters.text.split('\n').list()
+  for at, line in lines {
+    text = if at < lines.size - 1 { "{line}{line_end}" } else { "{line}" }
+    @add_text(text, characters.line + at, context, is_filler: line.is_blank())
+  }
+}
+
+// Filler, such as a space, can separate words but doesn't start a block.
+fn Reader.add_text(edit self, text: Str, line: Size, context: Context, is_filler: Bool) {
+  if context.is_hidden or context.is_struck or text.is_empty() { return }
+  if not @is_in_block {
+    if is_filler { return }
+    @page.blocks.push(Block { kind: context.kind, depth: context.depth, line })
+    @is_in_block = true
+  }
+
+  // Markup such as syntax highlighting mustn't split a word.
+  edit spans = @page.blocks[@page.blocks.size - 1].spans
+  if spans.last() is some(last)
+      and last.is_code == context.is_code
+      and last.link == context.link
+      and (last.line == line or not last.text[last.text.size - 1].is_space()) {
+    spans[spans.size - 1].text.add(text)
+  } else {
+    spans.push(Span { text, line, is_code: context.is_code, link: context.link })
+  }
+}
+
+// The block's text on one line.
+pub fn Block.text(self) -> Text {
+  @spans.map(span => span.text).join("").replace("\u{a0}", " ").words().list().join(" ")
+}
