@@ -1,0 +1,134 @@
+// Splits prose and shell code into words and punctuation.
+import unicode
+import ./page { Span }
+
+pub data Word {
+  text: Text,
+  key: Text,  // the text in lower case, or "" for code, which is never part of a phrase
+  line: Size,
+  is_code: Bool,
+  is_mark: Bool,   // punctuation, a line break or a shell operator
+  is_aside: Bool,  // it's in a remark in parentheses, or in a shell comment
+  link: Text?,
+}
+
+type Splitter {
+  words: List<Word> = [],
+  pending: Text = "",
+  parentheses: Size = 0,
+  is_in_comment: Bool = false,
+}
+
+pub fn split(spans: [Span]) -> List<Word> {
+  var splitter = Splitter {}
+  has_root_prompts = has_root_prompts(spans)
+  for span in spans {
+    if not span.is_code { splitter.is_in_comment = false }
+    for char in span.text.chars {
+      if unicode.is_default_ignorable(char) { continue }
+      if span.is_code {
+        splitter.add_code(char, span, has_root_prompts)
+      } else {
+        splitter.add_prose(char, span)
+      }
+    }
+
+    splitter.end_word(span)
+  }
+
+  splitter.words
+}
+
+// If every line starts with #, those are a root shell's prompts and not comments.
+fn has_root_prompts(spans: [Span]) -> Bool {
+  code = spans.filter(span => span.is_code).map(span => span.text).join("")
+  code.replace("\\\n", "").lines().all(line => line.is_blank() or line.trim().starts_with("# "))
+}
+
+fn Splitter.add_code(edit self, char: Char, span: Span, has_root_prompts: Bool) {
+  match char {
+    '"' | '\'' | '“' | '”' | '‘' | '’' => {}
+    '\n' if @pending.ends_with("\\") => {
+      _ = @pending.pop()
+      @end_word(span)
+    }
+    '\n' => {
+      @add_mark("\n", span)
+      @is_in_comment = false
+    }
+    ';' | '|' | '&' => @add_mark("{char}", span)
+    '#' if @pending.is_empty() => {
+      is_prompt = has_root_prompts
+        and not (@words.last() is some(last) and last.is_code and last.text != "\n")
+      @add_mark("#", span)
+      if not is_prompt { @is_in_comment = true }
+    }
+    '(' | ')' | '`' => @end_word(span)
+    else => if char.is_space() { @end_word(span) } else { @pending.push_char(char) }
+  }
+}
+
+fn Splitter.add_prose(edit self, char: Char, span: Span) {
+  match char {
+    '"' | '“' | '”' | '`' => {}
+    '‘' | '’' => @pending.push('\'')
+    '(' | '[' => {
+      @add_mark("(", span)
+      @parentheses += 1
+    }
+    ')' | ']' => {
+      @add_mark(")", span)
+      if @parentheses > 0 { @parentheses -= 1 }
+    }
+    '\n' | ',' | ';' => @add_mark("{char}", span)
+    '–' | '—' => @add_mark("-", span)
+    '→' | '⇒' => @add_mark(":", span)
+    else => if char.is_space() { @end_word(span) } else { @pending.push_char(char) }
+  }
+}
+
+fn Splitter.add_mark(edit self, mark: Str, span: Span) {
+  @end_word(span)
+  @push(mark, span, is_mark: true)
+}
+
+fn Splitter.end_word(edit self, span: Span) {
+  text = replace(edit @pending, "")
+  if span.is_code or text.lower_ascii() is "e.g." | "i.e." {
+    return @push(text, span, is_mark: false)
+  }
+
+  if text is "->" | "=>" { return @push(":", span, is_mark: true) }
+  if text is "-" | "--" { return @push("-", span, is_mark: true) }
+
+  var end = text.size
+  while end > 0 and text[end - 1] is '.' | ':' | '!' | '?' | '\'' { end -= 1 }
+  @push(text[..end].trim_chars("'"), span, is_mark: false)
+  @push(text[end..].trim_chars("'").last_bytes(1), span, is_mark: true)
+}
+
+fn Splitter.push(edit self, text: Str, span: Span, is_mark: Bool) {
+  if text.is_empty() { return }
+  @words.push(Word {
+    text,
+    key: if span.is_code { "" } else { unicode.lower(text) },
+    line: span.line,
+    is_code: span.is_code,
+    is_mark,
+    is_aside: @parentheses > 0 or @is_in_comment,
+    link: span.link,
+  })
+}
+
+// Puts words together again, to quote them.
+pub fn join(words: [Word]) -> Text {
+  var text = ""
+  for word in words {
+    if word.text == "\n" { continue }
+    hugs = word.is_mark and not word.is_code and word.text is not "(" | "-"
+    if not text.is_empty() and not hugs and not text.ends_with("(") { text.add(" ") }
+    text.add(word.text)
+  }
+
+  text
+}
