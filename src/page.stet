@@ -203,7 +203,11 @@ fn Reader.add_text(edit self, text: Str, line: Size, context: Context, is_filler
   if context.is_hidden or context.is_struck or text.is_empty() { return }
   if not @is_in_block {
     if is_filler { return }
-    @page.blocks.push(Block { kind: context.kind, depth: context.depth, line })
+
+    // Markdown converters often close a list just before a step's code block.
+    follows_list = context.kind == :code and @page.blocks.last() is some(last) and last.depth > 0
+    depth = if follows_list { max(context.depth, 1) } else { context.depth }
+    @page.blocks.push(Block { kind: context.kind, depth, line })
     @is_in_block = true
   }
 

@@ -1,0 +1,152 @@
+// Groups a page's blocks into procedures and steps.
+import ./page { Block, Number, Page }
+
+pub data Step {
+  number: Number,
+  name: Text,  // its marker, after those of the steps that it's in, as in "3.b"
+  parent: Size?,
+  series: Size,  // the first of the steps that are numbered with it, which may be in several lists
+  restarts: Size,  // how often the procedure's numbering has restarted before it
+  procedure: Size,
+  first_block: Size,
+  end_block: Size,  // just past its last block, including those of its substeps
+}
+
+pub data Procedure { title: Text, first_block: Size, steps: List<Size> = [] }
+
+// `step` is the innermost one.
+pub data Owner { procedure: Size, step: Size? }
+
+pub data Outline {
+  page: Page,
+  procedures: List<Procedure> = [],
+  steps: List<Step> = [],
+  owners: List<Owner> = [],  // one for each block
+}
+
+pub fn Outline.of(take page: Page) -> Outline {
+  var outline = Outline { page }
+  starts = procedure_starts(outline.page.blocks)
+  for at, first in starts {
+    outline.add_procedure(first, end: starts.get(at + 1) else outline.page.blocks.size)
+  }
+
+  outline
+}
+
+// A heading starts a procedure, unless it's below one that has no steps yet, or the numbering
+// carries on past it.
+fn procedure_starts(blocks: [Block]) -> List<Size> {
+  var starts: List<Size> = [0], level = 0, has_steps = false
+  var previous: (Size, Number)? = none  // the latest step that isn't inside another
+  var open_depth: Size? = none          // that step's depth, until it ends
+  for at, block in blocks {
+    if open_depth is some(depth) and ends_step(block, depth) { open_depth = none }
+    if block.kind is :heading(next_level) {
+      if has_steps or next_level <= level { starts.push(at) }
+      level = next_level
+      has_steps = false
+    } else if block.kind is :step(number) and open_depth is none {
+      if previous is some((before_at, before))
+          and before.format == number.format
+          and number.ordinal == before.ordinal + 1
+          and number.ordinal != 1 {
+        starts.truncate(starts.partition_point(start => start <= before_at))
+      }
+
+      previous = (at, number)
+      open_depth = block.depth
+      has_steps = true
+    }
+  }
+
+  starts
+}
+
+// Whether the block is past the end of a step at this depth.
+pub fn ends_step(block: Block, depth: Size) -> Bool {
+  block.depth < depth or (block.depth == depth and block.kind is :step(_))
+}
+
+fn Outline.add_procedure(edit self, first: Size, end: Size) {
+  procedure = @procedures.size
+  @procedures.push(Procedure { title: "", first_block: first })
+  var open = List<Size>(), latest_child = Map<Size?, Size>()
+  for at in first..end {
+    block = @page.blocks[at]
+    while open.last() is some(step)
+        and ends_step(block, @page.blocks[@steps[step].first_block].depth) {
+      _ = open.pop()
+    }
+
+    if block.kind is :heading(_) and @procedures[procedure].steps.is_empty() {
+      @procedures[procedure].title = block.text()
+    } else if block.kind is :step(number) {
+      parent: Size? = open.last()
+      step = @steps.size
+      @steps.push(@next_step(number, at, parent, previous: latest_child.get(parent)))
+      @procedures[procedure].steps.push(step)
+      latest_child[parent] = step
+      open.push(step)
+    }
+
+    for step in open { @steps[step].end_block = at + 1 }
+    @owners.push(Owner { procedure, step: open.last() })
+  }
+}
+
+// `previous` is the latest step with the same parent.
+fn Outline.next_step(self, number: Number, block: Size, parent: Size?, previous: Size?) -> Step {
+  var step = Step {
+    number,
+    name: number.marker(),
+    parent,
+    series: @steps.size,
+    restarts: 0,
+    procedure: @procedures.size - 1,
+    first_block: block,
+    end_block: block + 1,
+  }
+
+  if previous is some(before) {
+    step.restarts = @steps[before].restarts
+    if continues(@steps[before].number, number) {
+      step.series = @steps[before].series
+    } else {
+      step.restarts += 1
+    }
+  }
+
+  if parent is some(outer) {
+    step.name = "{@steps[outer].name}.{step.name}"
+    step.restarts = @steps[outer].restarts
+  }
+
+  step
+}
+
+fn continues(before: Number, number: Number) -> Bool {
+  number.list == before.list or (number.format == before.format and number.ordinal > before.ordinal)
+}
+
+pub fn Outline.line_of(self, step: Size) -> Size { @page.blocks[@steps[step].first_block].line }
+
+pub fn Procedure.name(self) -> Text {
+  if @title.is_empty() { "(untitled)" } else { @title }
+}
+
+// Names the list that a step is in, such as "Failover", or "Failover (list 2)" after a restart.
+pub fn Outline.list_name(self, step: Size) -> Text {
+  name = @procedures[@steps[step].procedure].name()
+  if @steps[step].restarts == 0 { name } else { "{name} (list {@steps[step].restarts + 1})" }
+}
+
+pub fn Outline.step_name(self, step: Size) -> Text {
+  "{@list_name(step)}, step {@steps[step].name}"
+}
+
+// The step's first paragraph.
+pub fn Outline.summary(self, step: Size) -> Text {
+  text = @steps[step].first_block + 1
+  if text < @steps[step].end_block { @page.blocks[text].text() } else { "" }
+}
