@@ -1,0 +1,204 @@
+// Reads the words that name a place in a runbook, such as "step 3b of Rollback", or a link.
+import ./words { Word }
+
+// A label has a part for each level, so "3b" and "3.b" are both ["3", "b"].
+pub type Which = labeled(List<Text>) | this | next | previous | last
+
+pub data Range { first: Which, last: Which }
+
+// Where the steps are, or the place itself if no step is named.
+pub type Place =
+  | here
+  | above
+  | below
+  | link(Text)         // the words themselves are a link
+  | within_link(Text)  // as in "step 3 of" and then a link
+  | titled(Text)       // the key of a heading, which may not exist
+
+// `end` is just past its last word.
+pub data Reference { ranges: List<Range> = [], place: Place, end: Size }
+
+// Returns "" for code, and outside the sentence.
+pub fn key_at(words: [Word], at: Int) -> Str {
+  if words.get(at) is some(word) { word.key } else { "" }
+}
+
+// Titles are compared without their case and punctuation, or words such as "the" and "procedure".
+pub fn title_key(title: [Word]) -> Text {
+  title
+    .filter(word => not word.is_mark and word.key is not "the" | "procedure" | "section")
+    .map(word => if word.is_code { word.text.lower_ascii() } else { word.key })
+    .join(" ")
+}
+
+// "07" and "7" are the same step, and so are "B" and "b".
+pub fn label_key(marker: Str) -> Text {
+  if marker.to_int() is some(number) { "{number}" } else { marker.lower_ascii() }
+}
+
+const number_words: List<Text> =
+  "zero one two three four five six seven eight nine ten eleven twelve".words()
+    .map(word => "{word}")
+
+fn label_parts(label: Str) -> List<Text> {
+  if number_words.find(label) is some(number) { return ["{number}"] }
+  var parts = List<Text>()
+  for part in label.trim_prefix("#").split('.') {
+    digits = part.skip(0, digit_bytes)
+    if 0 < digits < part.size {
+      parts.append([label_key(part[..digits]), label_key(part[digits..])])
+    } else {
+      parts.push(label_key(part))
+    }
+  }
+
+  parts
+}
+
+const digit_bytes = ascii_set("-0123456789")
+
+fn looks_like_label(text: Str) -> Bool {
+  text.bytes.any(byte => byte.is_digit())
+    or number_words.has(text)
+    or text.size == 1
+    or text.bytes.all(byte => byte is 'i' | 'v' | 'x')
+}
+
+// Reads "4", "4(b)" or "4-6", and returns where it ends.
+fn read_label(words: [Word], at: Size, accepts_any_word: Bool) -> (Range, Size)? {
+  word = try words.get(at)
+  text = word.text.lower_ascii()
+  if word.is_mark or not (looks_like_label(text) or (accepts_any_word and word.link is none)) {
+    return none
+  }
+
+  if text.cut('-') is (first, some(last)) and not first.is_empty() and not last.is_empty() {
+    return (
+      Range { first: :labeled(label_parts(first)), last: :labeled(label_parts(last)) },
+      at + 1,
+    )
+  }
+
+  var parts = label_parts(text), end = at + 1
+  while key_at(words, end) == "("
+      and key_at(words, end + 2) == ")"
+      and key_at(words, end + 1).size <= 3
+      and looks_like_label(key_at(words, end + 1)) {
+    parts.push(label_key(key_at(words, end + 1)))
+    end += 3
+  }
+
+  (Range { first: :labeled(parts), last: :labeled(parts) }, end)
+}
+
+table relative_step(word: Str) -> Which? {
+  "this"                => :this
+  "next" or "following" => :next
+  "previous"            => :previous
+  "last" or "final"     => :last
+  else                  => none
+}
+
+// Reads "step 4", "steps 2 to 4 and 6" or "next step", and returns where it ends.
+fn read_steps(words: [Word], at: Size, is_expected: Bool) -> (List<Range>, Size)? {
+  if relative_step(key_at(words, at)) is some(which) and key_at(words, at + 1) == "step" {
+    return ([Range { first: which, last: which }], at + 2)
+  }
+
+  if key_at(words, at) is not "step" | "steps" { return none }
+  is_plural = key_at(words, at) == "steps"
+  (first, after_first) =
+    try read_label(words, at + 1, accepts_any_word: is_expected and not is_plural)
+  var ranges: List<Range> = [first], end = after_first
+  loop {
+    joiner = key_at(words, end)
+    repeats_step = key_at(words, end + 1) == "step"
+    is_range =
+      joiner is "-" | "to" | "through" and (is_plural or repeats_step or joiner == "through")
+    if not is_range and not (is_plural and joiner is "," | "and") { break }
+
+    start = end + if repeats_step or key_at(words, end + 1) == "and" { 2 } else { 1 }
+    (range, after) = read_label(words, start, accepts_any_word: false) else break
+    if is_range { ranges[ranges.size - 1].last = range.last } else { ranges.push(range) }
+    end = after
+  }
+
+  (ranges, end)
+}
+
+// Returns where the link at `at` ends.
+pub fn link_end(words: [Word], at: Size) -> Size {
+  at + (words[at..].find_where(word => word.link != words[at].link) else words.size - at)
+}
+
+// Finds the longest title that starts at `at`, or else a name that ends in "procedure".
+fn read_title(words: [Word], at: Size, titles: Set<Text>) -> Reference? {
+  var found: Reference? = none
+  for end in at + 1..=words.size {
+    last = words[end - 1]
+    if last.key is "," | ";" { break }
+    if last.is_mark { continue }
+    key = title_key(words[at..end])
+    is_named =
+      found is none and last.key == "procedure" and end - at <= 4 and key is not "" | "this"
+    if titles.has(key) or is_named { found = Reference { place: :titled(key), end } }
+  }
+
+  found
+}
+
+fn skip_article(words: [Word], at: Size) -> Size {
+  if key_at(words, at) == "the" { at + 1 } else { at }
+}
+
+// Reads what follows a step's number, such as "above" or "of Rollback".
+fn read_qualifier(words: [Word], at: Size, titles: Set<Text>) -> Reference? {
+  joiner = key_at(words, at)
+  if joiner == "above" { return Reference { place: :above, end: at + 1 } }
+  if joiner == "below" { return Reference { place: :below, end: at + 1 } }
+  if joiner is not "of" | "in" | "under" { return none }
+
+  start = skip_article(words, at + 1)
+  word = try words.get(start)
+  if word.link is some(link) {
+    return Reference { place: :within_link(link), end: link_end(words, start) }
+  }
+
+  if word.key is "this" | "same" or word.key.to_int() is not none { return none }
+  if read_title(words, start, titles) is some(titled) { return titled }
+  if joiner != "of" { return none }
+
+  // It's not this procedure's step, whichever is meant.
+  end = start + (words[start..].find_where(each => each.is_mark) else words.size - start)
+  key = title_key(words[start..end])
+  if key.is_empty() { none } else { Reference { place: :titled(key), end } }
+}
+
+// Reads a reference to steps. `is_expected` says that the words before it promised one, so that
+// "go to step TBD" counts.
+pub fn read_step_reference(
+  words: [Word],
+  from: Size,
+  titles: Set<Text>,
+  is_expected: Bool,
+) -> Reference? {
+  at = skip_article(words, from)
+  (ranges, end) = try read_steps(words, at, is_expected)
+  if words[at..end].last_where(word => word.link is not none) is some(word)
+      and word.link is some(link) {
+    return Reference { ranges, place: :link(link), end }
+  }
+
+  qualifier = read_qualifier(words, end, titles) else Reference { place: :here, end }
+  Reference { ..qualifier, ranges }
+}
+
+// Reads the place after a phrase such as "go to": steps, a link or a heading's title.
+pub fn read_destination(words: [Word], from: Size, titles: Set<Text>) -> Reference? {
+  if read_step_reference(words, from, titles, is_expected: true) is some(steps) { return steps }
+  var at = skip_article(words, from)
+  if key_at(words, at) is "step" | "section" | "procedure" { at += 1 }
+  word = try words.get(at)
+  link = word.link else return read_title(words, at, titles)
+  Reference { place: :link(link), end: link_end(words, at) }
+}
