@@ -120,8 +120,8 @@ fn Splitter.push(edit self, text: Str, span: Span, is_mark: Bool) {
   })
 }
 
-// Puts words together again, to quote them.
-pub fn join(words: [Word]) -> Text {
+// Puts words together again.
+pub fn quote(words: [Word]) -> Text {
   var text = ""
   for word in words {
     if word.text == "\n" { continue }

@@ -25,7 +25,7 @@ test "a root prompt isn't a comment" {
     == "a~c"
 }
 
-expect join(prose("If it's slow (over 5s), stop.")) == "If it's slow (over 5s), stop."
+expect quote(prose("If it's slow (over 5s), stop.")) == "If it's slow (over 5s), stop."
 
 test "any text can be split" (spans: List<Span>) {
   expect split(spans).all(word => not word.text.is_empty())

@@ -1,0 +1,226 @@
+// Finds the set phrases in a sentence, such as "go to step 4" and "stop here".
+import ./references { Reference, key_at }
+import ./words { Word, quote }
+
+pub type Verb =
+  | go       // the reader goes there
+  | see      // the reader may go there
+  | mention  // the reader stays, but the place still has to exist
+
+pub type Action = stop | refer(Verb, Reference)
+
+// The words from `start` up to `end` call for the action.
+pub data Cue { action: Action, start: Size, end: Size }
+
+pub fn find(words: [Word], titles: Set<Text>) -> List<Cue> {
+  var cues = List<Cue>(), at = 0
+  while at < words.size {
+    if (read_stop(words, at) else read_jump(words, at, titles) else read_mention(words, at, titles))
+        is some(cue) {
+      at = cue.end
+      cues.push(cue)
+    } else {
+      at += 1
+    }
+  }
+
+  cues.append(plain_links(words, cues))
+  cues.sort_by(cue => cue.start)
+  cues
+}
+
+// Returns where the phrase ends, if it starts at `at`.
+fn read_phrase(words: [Word], at: Size, phrase: Str) -> Size? {
+  var end = at
+  for word in phrase.words() {
+    if key_at(words, end) != word { return none }
+    end += 1
+  }
+
+  end
+}
+
+// Whether the words before `at` say not to do it, as "do not" and "never run" do.
+pub fn is_negated(words: [Word], at: Size) -> Bool {
+  var before: Int = at - 1
+  while key_at(words, before) is "run" | "running" | "use" | "execute" | "need" | "to" | "ever" {
+    before -= 1
+  }
+
+  key_at(words, before) is "not" | "no" | "never" | "don't" | "without"
+    and key_at(words, before - 1) != "if"
+}
+
+// A longer phrase comes before any that it starts with.
+const stop_phrases: List<Text> = [
+  "stop here",
+  "stop now",
+  "stop there",
+  "stop immediately",
+  "stop the procedure",
+  "stop this procedure",
+  "stop",
+  "abort the procedure",
+  "abort",
+  "end the procedure",
+  "end of procedure",
+  "end of the procedure",
+  "end of runbook",
+  "end here",
+  "the procedure is complete",
+  "procedure complete",
+  "the procedure ends here",
+  "you are done",
+  "you're done",
+  "you are finished",
+  "all done",
+  "done",
+  "finished",
+  "end",
+  "no further action is needed",
+  "no further action is required",
+  "do not continue",
+  "do not proceed",
+  "go no further",
+  "go to the end",
+  "skip to the end",
+  "skip the remaining steps",
+]
+
+// A phrase has to be a whole clause, so that "stop the service" isn't an ending.
+fn read_stop(words: [Word], at: Size) -> Cue? {
+  starts_clause = at == 0
+    or words[at - 1].is_mark
+    or key_at(words, at - 1) is "then" | "and" | "or" | "otherwise" | "else" | "can" | "may" | "so"
+      | "just"
+  is_emphatic = key_at(words, at) == "stop" and key_at(words, at + 1) is "here" | "now"
+  if not (starts_clause or is_emphatic or follows_condition(words, at)) or is_negated(words, at) {
+    return none
+  }
+
+  for phrase in stop_phrases {
+    end = read_phrase(words, at, phrase) else continue
+    next = key_at(words, end)
+    ends_sentence = end == words.size or next is "." | "!" | "\n" | ";" | ")"
+    ends_clause = next is "," | "-" | "(" | "and" | "if" | "unless" | "when"
+      and key_at(words, end + 1) is not "start" | "restart" | "disable" | "remove" | "delete"
+    is_whole = if phrase is "done" | "finished" | "end" {
+      starts_clause and ends_sentence
+    } else {
+      ends_sentence or ends_clause
+    }
+
+    if is_whole { return Cue { action: :stop, start: at, end } }
+  }
+
+  none
+}
+
+// As in "if it fails stop", whose comma was left out.
+fn follows_condition(words: [Word], at: Size) -> Bool {
+  key_at(words, at) is "stop" | "abort"
+    and key_at(words, 0) == "if"
+    and not words[..at].any(word => word.is_mark)
+    and key_at(words, at - 1) is not "to" | "not" | "won't" | "doesn't"
+    and not words[at + 1..].any(word => word.key == ",")
+}
+
+// A verb, any adverbs and a preposition, as in "go straight back to". Returns where they end.
+fn read_jump_phrase(words: [Word], at: Size) -> Size? {
+  verb = key_at(words, at)
+  if verb == "goto" { return at + 1 }
+  if verb is not "go" | "jump" | "skip" | "proceed" | "continue" | "return" | "move" | "resume"
+      | "restart" | "repeat" | "retry" | "start" | "loop" | "switch" | "carry" {
+    return none
+  }
+
+  var end = at + 1
+  while key_at(words, end) is "back" | "on" | "ahead" | "forward" | "directly" | "straight"
+      | "immediately" | "again" | "over" {
+    end += 1
+  }
+
+  preposition = key_at(words, end)
+  if preposition is "to" | "at" | "from"
+      or (preposition == "with" and verb is "continue" | "proceed" | "carry") {
+    end + 1
+  } else {
+    none
+  }
+}
+
+fn read_jump(words: [Word], at: Size, titles: Set<Text>) -> Cue? {
+  after = try read_jump_phrase(words, at)
+  reference = try references.read_destination(words, after, titles)
+
+  // "Go to the dashboard" doesn't leave the runbook, though "continue with" always does.
+  is_visit = reference.place is :link(link)
+    and reference.ranges.is_empty()
+    and not names_runbook(link, words[after..reference.end])
+    and key_at(words, after - 1) != "with"
+  is_in_passing = key_at(words, at - 1) == "you" and key_at(words, at - 2) is "before" | "after"
+  verb: Verb = if is_visit or is_in_passing or is_negated(words, at) { :mention } else { :go }
+  Cue { start: at, end: reference.end, action: :refer(verb, reference) }
+}
+
+// A link with a scheme or a host could lead to anything, so it has to say that it's a runbook.
+fn names_runbook(link: Str, text: [Word]) -> Bool {
+  (address, _) = link.cut('#')
+  is_beside = not address.contains(":")
+    and not address.starts_with("//")
+    and (address.ends_with(".html") or address.ends_with(".htm"))
+  description = "{link} {quote(text)}".lower_ascii()
+  address.is_empty()
+    or is_beside
+    or ["runbook", "playbook", "procedure"].any(word => description.contains(word))
+}
+
+// A step that's named without a phrase such as "go to".
+fn read_mention(words: [Word], at: Size, titles: Set<Text>) -> Cue? {
+  if key_at(words, at) is not "step" | "steps" { return none }
+  if key_at(words, at - 1) is "each" | "every" | "this" | "that" | "next" | "previous" | "last" {
+    return none
+  }
+
+  reference = try references.read_step_reference(words, at, titles, is_expected: false)
+  is_offered = reference.place is :link(_)
+    or key_at(words, at - 1) is "see" | ":" | "or" | "otherwise" | "else"
+  verb: Verb = if is_offered and not is_background(words, at, reference.end) {
+    :see
+  } else {
+    :mention
+  }
+
+  Cue { start: at, end: reference.end, action: :refer(verb, reference) }
+}
+
+// The links that aren't part of any cue.
+fn plain_links(words: [Word], cues: [Cue]) -> List<Cue> {
+  var links = List<Cue>()
+  for start, word in words {
+    link = word.link else continue
+    if start > 0 and words[start - 1].link == link { continue }
+    end = references.link_end(words, start)
+    if cues.any(cue => cue.action is :refer(_, _) and cue.start < end and start < cue.end) {
+      continue
+    }
+
+    is_route = names_runbook(link, words[start..end]) and not is_background(words, start, end)
+    verb: Verb = if is_route { :see } else { :mention }
+    links.push(Cue { start, end, action: :refer(verb, Reference { place: :link(link), end }) })
+  }
+
+  links
+}
+
+// Whether a reference only gives background, as in "the alerts from step 2" or "see X for details".
+fn is_background(words: [Word], start: Size, end: Size) -> Bool {
+  before = start - if key_at(words, start - 1) == "the" { 2 } else { 1 }
+  follows_preposition = key_at(words, before) is "in" | "from" | "of" | "at" | "before" | "after"
+      | "during"
+    and key_at(words, before - 1) is not "steps" | "instructions" | "procedure"
+  is_remark = words[start].is_aside and not words.any(word => word.is_aside and word.key == "if")
+  is_for_reading = key_at(words, end) == "for"
+    and key_at(words, end + 1) is "details" | "background" | "more" | "context"
+  follows_preposition or is_remark or is_for_reading or is_negated(words, start)
+}

@@ -1,0 +1,75 @@
+import ./helpers { read_words }
+
+// Each cue's verb and words.
+fn found(source: Str) -> Text {
+  words = read_words(source)
+  find(words, Set.of(["rollback"]))
+    .map(cue => {
+      verb = if cue.action is :refer(named, _) { named.name } else { "stop" }
+      "{verb}: {quote(words[cue.start..cue.end])}"
+    })
+    .join("; ")
+}
+
+test "phrases that jump" {
+  phrase = each(
+    "Go to step 4",
+    "go straight back to step 4",
+    "skip to step 4",
+    "continue with Rollback",
+    "repeat from step 4",
+    "proceed to the next step",
+    "goto step 4",
+  )
+  expect found("If it fails, {phrase} now.") == "go: {phrase}"
+  expect found("<a href=#a>If so, go to step 4</a>") == "go: go to step 4"
+  expect found("If not go to step 4") == "go: go to step 4"
+}
+
+test "phrases that end the procedure" {
+  phrase = each("stop", "stop here", "you're done", "done", "do not proceed", "skip to the end")
+  expect found("If it works, {phrase}.") == "stop: {phrase}"
+  expect found(each("If it fails stop", "Escalate and stop.", "stop and page the DBA"))
+    == "stop: stop"
+}
+
+test "words that only look like a phrase" {
+  expect found(
+    each(
+      "Stop the service.",
+      "Stop and start nginx.",
+      "Do not stop here.",
+      "Click <b>Stop</b>.",
+      "Type <code>stop</code>.",
+      "When done, wait.",
+      "Wait until you are done.",
+      "If the procedure is complete, relax.",
+      "Do not proceed until it's green.",
+      "If the writes stop, wait.",
+      "Go to the dashboard.",
+      "Run each step 3 times.",
+      "<code>go to step 4</code>",
+    )
+  ) == ""
+}
+
+test "a place that's only mentioned isn't a route" {
+  expect found(
+    each(
+      "Do not go to step 4.",
+      "Before you go to step 4, wait.",
+      "Use the id from step 4.",
+      "Wait (see <a href=#a>why</a>).",
+      "Use the id from <a href=#a>step 4</a>.",
+      "See <a href=#a>Lag</a> for details.",
+      "Go to <a href='https://example.com'>Graphs</a>.",
+    )
+  ).starts_with("mention: ")
+}
+
+test "a link or a step that's offered may be followed" {
+  expect found("On failure see <a href=#a>Undo</a> or step 4.") == "see: Undo; see: step 4"
+  expect found("Follow the steps in <a href=undo.html>Undo</a>.") == "see: Undo"
+  expect found("Go to the <a href='https://example.com'>DR runbook</a>.")
+    == "go: Go to the DR runbook"
+}
