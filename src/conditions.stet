@@ -1,0 +1,240 @@
+// Works out which of a paragraph's instructions depend on a condition. No condition is evaluated,
+// and where the wording leaves doubt, the reader is taken to have a choice.
+import ./cues { Action, Cue }
+import ./page { Block }
+import ./references { key_at }
+import ./words { Word, quote, split }
+
+// If `is_sure` is false, the reader may leave it out even where the part's condition holds.
+pub data Instruction { action: Action, is_sure: Bool, line: Size, quote: Text }
+
+pub type Guard =
+  | always
+  | maybe            // it has a condition of its own
+  | otherwise        // it's done if the condition before it fails
+  | otherwise_maybe  // and it has a condition of its own too
+  | same             // it goes with the part before it
+  | then             // the same, except that it follows both halves of an if and otherwise
+
+// Instructions that are all followed, or all passed over. `leads_on` says that the sentence isn't
+// finished, as in "If it fails:", so the text or list that comes next is under its guard.
+pub data Part { guard: Guard, instructions: List<Instruction> = [], leads_on: Bool = false }
+
+// Whether the reader doesn't come back for what follows.
+fn Instruction.leaves(self) -> Bool { @action is :stop | :refer(:go, _) }
+
+fn Part.leaves(self) -> Bool { @instructions.any(instruction => instruction.leaves()) }
+
+pub fn read(block: Block, titles: Set<Text>) -> List<Part> {
+  all = split(block.spans)
+  var parts = List<Part>(), start = 0, follows_question = false
+  for at, word in all {
+    if at < all.size - 1 and word.key is not "." | "!" | "?" | "\n" { continue }
+    sentence = all[start..at + 1]
+    start = at + 1
+    if sentence.all(each => each.is_mark) { continue }
+
+    var found = read_sentence(sentence, cues.find(sentence, titles))
+    if found[0].guard == :always and (word.key == "?" or follows_question) {
+      found[0].guard = :maybe
+    }
+
+    follows_question = word.key == "?"
+    parts.append(found)
+  }
+
+  if block.kind == :code and not parts.is_empty() { parts[0].guard = :same }
+
+  // A table's row is one of several cases, and so is a bullet that sends the reader elsewhere.
+  if block.kind == :row {
+    for edit part in parts {
+      if part.guard == :always { part.guard = :maybe }
+    }
+  } else if block.kind == :bullet
+      and parts.any(part => part.leaves())
+      and parts[0].guard == :always {
+    parts[0].guard = :maybe
+  }
+
+  extend_conditions(edit parts)
+  parts
+}
+
+// In "If it fails, page the DBA. Undo the pause. Stop.", the condition lasts until the reader
+// leaves.
+fn extend_conditions(edit parts: List<Part>) {
+  var condition: Size? = none
+  for at in 0..parts.size {
+    if parts[at].guard is not :always | :then {
+      condition = if parts[at].guard == :maybe and not parts[at].leaves() { at } else { none }
+    } else if parts[at].leaves() and condition is some(first) {
+      for covered in first + 1..=at { parts[covered].guard = :same }
+      condition = none
+    }
+  }
+}
+
+// A stretch of a sentence up to a comma, an "and" or the like.
+type Clause { start: Size, end: Size, cues: List<Cue> }
+
+fn clauses(words: [Word], found: [Cue]) -> List<Clause> {
+  var list: List<Clause> = [Clause { start: 0, end: 0, cues: [] }], next_cue = 0, cue_end = 0
+  for at in 0..words.size {
+    starts_clause = key_at(words, at - 1) is "," | ";" | ":" | "-"
+      or key_at(words, at) is "(" | "and" | "or" | "but" | "then" | "otherwise" | "else"
+    if starts_clause and at > 0 and at >= cue_end {
+      list.push(Clause { start: at, end: at, cues: [] })
+    }
+
+    edit clause = list[list.size - 1]
+    clause.end = at + 1
+    while found.get(next_cue) is some(cue) and cue.start == at {
+      clause.cues.push(cue)
+      cue_end = max(cue_end, cue.end)
+      next_cue += 1
+    }
+  }
+
+  list
+}
+
+fn has_condition(clause: [Word]) -> Bool {
+  if key_at(clause, 0) is "yes" | "should" { return true }
+  for at, word in clause {
+    next = key_at(clause, at + 1)
+    is_condition = match word.key {
+      "if" => key_at(clause, at - 1) is not "check" | "see" | "even"
+      "unless" | "optional" | "optionally" => true
+      "in" => next == "case"
+      "on" | "upon" => next is "failure" | "error" | "success" | "timeout"
+      "as" | "when" | "where" => next is "needed" | "necessary" | "required"
+      else => false
+    }
+
+    if is_condition { return true }
+  }
+
+  false
+}
+
+fn is_otherwise(words: [Word], clause: Clause) -> Bool {
+  // "If not" is one only when no condition is spelled out after it.
+  rest = clause.start + 2
+  is_bare = key_at(words, rest) is "," | ":" | "-" or clause.cues.any(cue => cue.start == rest)
+  match (key_at(words, clause.start), key_at(words, clause.start + 1)) {
+    ("otherwise" | "else", _) | ("failing", "that") | ("no", ":" | "," | "-") => true
+    ("if", "no" | "not") => is_bare
+    else => false
+  }
+}
+
+// Words such as "until" may be a condition on a jump, or may only say when to take it.
+fn has_hedge(words: [Word], clause: Clause) -> Bool {
+  key_at(words, 0) is "to" | "on" | "in"
+    or words.any(word => word.key is "when" | "whenever" | "until" | "while" | "can" | "may")
+    or clause.cues.any(cue => key_at(words, cue.end) is "for" | "on")
+}
+
+fn read_sentence(words: [Word], found: [Cue]) -> List<Part> {
+  var parts: List<Part> = [
+    Part { guard: if key_at(words, 0) is "then" | "and" { :then } else { :always } },
+  ]
+  var previous_count = 0  // how many instructions the previous clause had
+  for clause in clauses(words, found) {
+    text = words[clause.start..clause.end]
+    is_guarded = parts[parts.size - 1].guard is not :always | :then
+    if is_otherwise(words, clause) {
+      parts.push(Part {
+        guard: if key_at(text, 0) != "if" and has_condition(text) {
+          :otherwise_maybe
+        } else {
+          :otherwise
+        },
+      })
+    } else if has_condition(text) {
+      add_condition(edit parts, is_trailing(words, clause))
+    } else if key_at(text, 0) == "or" and clause.cues.any(cue => cue.start <= clause.start + 2) {
+      add_alternative(edit parts, previous_count)
+    } else if key_at(words, clause.start - 1) == ";" and parts[parts.size - 1].leaves() {
+      parts.push(Part { guard: :always })
+    }
+
+    edit part = parts[parts.size - 1]
+    is_hedged = not is_guarded and part.guard is :always | :then and has_hedge(words, clause)
+    for cue in clause.cues {
+      part.instructions.push(instruction_for(words, cue, is_hedged))
+    }
+
+    previous_count = clause.cues.size
+
+    // A label can stand for a condition, as in "Replica down: go to step 4" or "For replicas,
+    // stop".
+    has_label =
+      key_at(words, 0) == "for" or words[..clause.start].any(word => word.key is ":" | "-")
+    if has_label and part.guard is :always | :then and part.leaves() { part.guard = :maybe }
+  }
+
+  if parts.size > 1 and parts[0].guard is :always | :then and parts[0].instructions.is_empty() {
+    _ = parts.remove(0)
+  }
+
+  // In "stop and undo the pause", the undo is done before the reader leaves.
+  for edit part in parts {
+    part.instructions.sort_by(instruction => instruction.leaves())
+  }
+
+  edit last = parts[parts.size - 1]
+  ending = key_at(words, words.size - if key_at(words, words.size - 1) == "\n" { 2 } else { 1 })
+  last.leads_on =
+    ending is ":" | "," or (ending is not "." | "!" | "?" and last.instructions.is_empty())
+  parts
+}
+
+// Whether a condition is on what came before it, as in "stop, unless it's green".
+fn is_trailing(words: [Word], clause: Clause) -> Bool {
+  text = words[clause.start..clause.end]
+  if not clause.cues.is_empty() or key_at(text, 0) is "and" | "but" | "then" { return false }
+  ending = key_at(text, text.size - 1)
+  (clause.end == words.size and ending != ":")
+    or (ending == "," and key_at(words, clause.end) == "and")
+    or (key_at(text, 0) == "(" and text.any(word => word.key == ")"))
+}
+
+fn add_condition(edit parts: List<Part>, is_trailing: Bool) {
+  edit part = parts[parts.size - 1]
+  if part.guard == :otherwise and part.instructions.is_empty() {
+    part.guard = :otherwise_maybe
+  } else if is_trailing and part.guard is :always | :then {
+    part.guard = :maybe
+  } else {
+    parts.push(Part { guard: :maybe })
+  }
+}
+
+// In "do this or do that", the reader does one of the two. `count` is how many instructions the
+// first has.
+fn add_alternative(edit parts: List<Part>, count: Size) {
+  edit part = parts[parts.size - 1]
+  first = part.instructions.size - count
+  if part.guard is :always | :then {
+    instructions = part.instructions.split_off(first)
+    parts.push(Part { guard: :maybe, instructions })
+    parts.push(Part { guard: :otherwise })
+  } else {
+    for edit instruction in part.instructions[first..] { instruction.is_sure = false }
+  }
+}
+
+fn instruction_for(words: [Word], cue: Cue, is_hedged: Bool) -> Instruction {
+  is_sure = match cue.action {
+    :stop | :refer(:go, _) => not is_hedged
+    :refer(:see | :mention, _) => false
+  }
+
+  Instruction {
+    action: cue.action,
+    is_sure,
+    line: words[cue.start].line,
+    quote: quote(words[cue.start..cue.end]),
+  }
+}
