@@ -1,4 +1,5 @@
 // Reads the words that name a place in a runbook, such as "step 3b of Rollback", or a link.
+import unicode
 import ./words { Word }
 
 // A label has a part for each level, so "3b" and "3.b" are both ["3", "b"].
@@ -26,7 +27,10 @@ pub fn key_at(words: [Word], at: Int) -> Str {
 // Titles are compared without their case and punctuation, or words such as "the" and "procedure".
 pub fn title_key(title: [Word]) -> Text {
   title
-    .filter(word => not word.is_mark and word.key is not "the" | "procedure" | "section")
+    .filter(
+      word => word.text.chars.any(char => char.is_digit() or unicode.is_letter(char))
+        and word.key is not "the" | "procedure" | "section"
+    )
     .map(word => if word.is_code { word.text.lower_ascii() } else { word.key })
     .join(" ")
 }

@@ -1,0 +1,242 @@
+// Finds the step or heading that a reference means.
+import ./outline { Outline }
+import ./references { Place, Which, label_key, title_key }
+import ./words
+
+pub data Runbook {
+  file: Text,
+  outline: Outline,
+  headings: Map<Text, List<Size>>,          // the blocks that have each title
+  markers: Map<(Size?, Text), List<Size>>,  // the steps that have each parent and marker
+}
+
+pub fn Runbook.of(take file: Text, take outline: Outline) -> Runbook {
+  var headings = Map<Text, List<Size>>(), markers = Map<(Size?, Text), List<Size>>()
+  for at, block in outline.page.blocks {
+    if block.kind is not :heading(_) { continue }
+    key = title_key(words.split(block.spans))
+    if not key.is_empty() { headings.get_or_insert(key, []).push(at) }
+
+    // "2. Rollback" is also called "Rollback".
+    if key.cut(' ') is (number, some(rest)) and number.bytes.all(byte => byte is '0'..='9' | '.') {
+      headings.get_or_insert(rest, []).push(at)
+    }
+  }
+
+  for at, step in outline.steps {
+    markers.get_or_insert((step.parent, label_key(step.number.marker())), []).push(at)
+  }
+
+  Runbook { file, outline, headings, markers }
+}
+
+// A block of one of the runbooks. A step's is its first.
+pub data Spot { runbook: Size, block: Size }
+
+pub type Fault =
+  | missing_step
+  | missing_heading
+  | broken_link
+  | ambiguous     // the spots are all that it could mean
+  | wrong_number  // the first spot is where the link goes, and any others have the number
+
+// If `is_outside`, it's in a page that isn't being checked.
+pub data Destination { spots: List<Spot> = [], is_outside: Bool = false, fault: Fault? = none }
+
+pub fn find(runbooks: [Runbook], from: Spot, which: Which?, place: Place) -> Destination {
+  runbook = runbooks[from.runbook]
+  match place {
+    :here | :above | :below => {
+      step = which else panic("only a step can be above or below")
+      steps_destination(runbook, from.runbook, runbook.steps_near(from.block, step, place))
+    }
+    :titled(key) => {
+      blocks = runbook.headings.get(key)
+        else return if key.contains("runbook") {
+          Destination { is_outside: true }
+        } else {
+          Destination { fault: :missing_heading }
+        }
+
+      if which is some(step) {
+        return steps_destination(
+          runbook,
+          from.runbook,
+          blocks.flat_map(block => runbook.steps_under(block, step)),
+        )
+      }
+
+      Destination {
+        spots: blocks.map(block => Spot { ..from, block }),
+        fault: if blocks.size > 1 { :ambiguous } else { none },
+      }
+    }
+    :link(link) | :within_link(link) => {
+      linked = follow(runbooks, from, link)
+      ([spot], some(step)) = (linked.spots[..], which) else return linked
+      target = runbooks[spot.runbook]
+      if place is :link(_) and target.outline.owners[spot.block].step is some(linked_step) {
+        return compare_number(
+          target,
+          spot,
+          linked_step,
+          step,
+          if spot.runbook == from.runbook { from.block } else { spot.block },
+        )
+      }
+
+      steps_destination(target, spot.runbook, target.steps_under(spot.block, step))
+    }
+  }
+}
+
+fn step_spots(runbook: Runbook, index: Size, steps: [Size]) -> List<Spot> {
+  steps.map(step => Spot { runbook: index, block: runbook.outline.steps[step].first_block })
+}
+
+fn steps_destination(runbook: Runbook, index: Size, steps: [Size]) -> Destination {
+  fault: Fault? = match steps.size {
+    0 => :missing_step
+    1 => none
+    else => :ambiguous
+  }
+
+  Destination { spots: step_spots(runbook, index, steps), fault }
+}
+
+// A link that says "step 4" and goes to step 5 sends some readers to each.
+fn compare_number(
+  runbook: Runbook,
+  spot: Spot,
+  linked_step: Size,
+  which: Which,
+  from: Size,
+) -> Destination {
+  :labeled(label) = which else return Destination { spots: [spot] }
+  markers =
+    runbook.lineage(linked_step).map(step => label_key(runbook.outline.steps[step].number.marker()))
+  if markers.last_items(label.size) == label[..] or markers.first_items(label.size) == label[..] {
+    return Destination { spots: [spot] }
+  }
+
+  numbered = step_spots(runbook, spot.runbook, runbook.steps_near(from, which, :here))
+  Destination { spots: [spot] + numbered, fault: :wrong_number }
+}
+
+fn follow(runbooks: [Runbook], from: Spot, link: Str) -> Destination {
+  (address, fragment) = link.cut('#')
+  if not address.is_empty() { return Destination { is_outside: true } }
+  index = from.runbook
+
+  outline = runbooks[index].outline
+  anchors = outline.page.anchors
+  name = fragment else ""
+  decoded = name.percent_decode() else name
+
+  // GitHub puts a prefix on each id, and has a script take it off.
+  block = anchors.get(name)
+    else anchors.get(decoded)
+    else anchors.get("user-content-{decoded}") else {
+      // These go to the top of the page. In the same page, that's only for finding one's way.
+      if name.lower_ascii() is not "" | "top" { return Destination { fault: :broken_link } }
+      if index == from.runbook { return Destination {} }
+      0
+    }
+
+  // Nothing that's being checked comes after an anchor at the very end.
+  if block == outline.page.blocks.size { return Destination { is_outside: true } }
+
+  // An anchor in a step's first paragraph stands for the step.
+  starts_step = block > 0
+    and outline.page.blocks[block - 1].kind is :step(_)
+    and outline.owners[block].step == outline.owners[block - 1].step
+  Destination {
+    spots: [Spot { runbook: index, block: if starts_step { block - 1 } else { block } }],
+  }
+}
+
+// The steps that a step is in, outermost first, and then the step.
+fn Runbook.lineage(self, step: Size?) -> List<Size> {
+  var steps = List<Size>(), next = step
+  while next is some(each) {
+    steps.push(each)
+    next = @outline.steps[each].parent
+  }
+
+  steps.reversed()
+}
+
+// The steps below `parent` that have this label, or at the top level if it's none.
+fn Runbook.labeled(self, parent: Size?, label: [Text]) -> List<Size> {
+  var parents: List<Size?> = [parent]
+  for part in label {
+    parents = parents.flat_map(each => (@markers.get((each, part)) else []).map(step => some(step)))
+  }
+
+  parents.filter_map(step => step)
+}
+
+// A reader looks first in the lists that they're in, and then in the rest of the procedure.
+fn Runbook.steps_near(self, block: Size, which: Which, side: Place) -> List<Size> {
+  owner = @outline.owners[block]
+  :labeled(label) = which
+    else return if @relative_step(block, which) is some(step) { [step] } else { [] }
+  steps = @outline.steps
+  var found = List<Size>()
+  for current in @lineage(owner.step) {
+    for step in @labeled(steps[current].parent, label) {
+      outer = @lineage(step)
+      if steps[outer[outer.size - label.size]].series == steps[current].series { found.push(step) }
+    }
+  }
+
+  found.retain(step => @is_on_side(step, block, side))
+  if not found.is_empty() { return found.sorted() }
+
+  // Text that's apart from every procedure, such as a closing note, can mean any of them.
+  is_apart = @outline.procedures[owner.procedure].steps.is_empty()
+  var others =
+    @labeled(none, label).filter(step => is_apart or steps[step].procedure == owner.procedure)
+  for current in @lineage(owner.step) { others.append(@labeled(current, label)) }
+  others.filter(step => @is_on_side(step, block, side)).sorted()
+}
+
+fn Runbook.is_on_side(self, step: Size, block: Size, side: Place) -> Bool {
+  is_below = @outline.steps[step].first_block > block
+  if side is :above { not is_below } else { is_below or side is not :below }
+}
+
+fn Runbook.relative_step(self, block: Size, which: Which) -> Size? {
+  owner = @outline.owners[block]
+  steps = @outline.steps
+  candidates = @outline.procedures[owner.procedure].steps
+  current = owner.step.map(step => steps[step])
+  start = current?.first_block else block
+  end = current?.end_block else block
+  parent = current?.parent
+
+  match which {
+    :this => owner.step
+    :next => candidates.first_where(step => steps[step].first_block >= end)
+    :previous => candidates.last_where(
+      step => steps[step].end_block <= start and steps[step].parent == parent
+    ) else parent
+    :last => candidates.last_where(step => steps[step].parent is none)
+    :labeled(_) => none
+  }
+}
+
+// The steps under a heading, or else those in the list or procedure that starts at the block.
+fn Runbook.steps_under(self, block: Size, which: Which) -> List<Size> {
+  :labeled(label) = which else return @steps_near(block, which, :here)
+  blocks = @outline.page.blocks
+  :heading(level) = blocks[block].kind else return @steps_near(block, which, :here)
+  size = blocks[block + 1..].find_where(each => each.kind is :heading(other) and other <= level)
+    else blocks.size
+  found =
+    @labeled(none, label).filter(step => block < @outline.steps[step].first_block <= block + size)
+
+  // The heading's own steps come before those of a procedure below it.
+  own = found.filter(step => @outline.steps[step].procedure == @outline.owners[block].procedure)
+  if own.is_empty() { found } else { own }
+}
