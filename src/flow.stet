@@ -1,0 +1,292 @@
+// Turns runbooks into one graph of everything that a reader can do next.
+import ./conditions { Guard, Instruction, Part }
+import ./cues { Verb }
+import ./destinations { Destination, Fault, Runbook, Spot }
+import ./references { Reference }
+import ./routes { Graph }
+
+pub type Ending = stop | last_step | hand_off
+
+pub type Kind =
+  | passage     // text, a fork or a join
+  | step(Size)  // the start of a step
+  | jump(Verb)  // if it leads nowhere, the reader is stuck
+  | ending(Ending)
+
+// `quote` has the words that call for it, if any do.
+pub data Node { kind: Kind, spot: Spot, line: Size, quote: Text = "" }
+
+// A reference at this node doesn't lead to exactly one place.
+pub data BadReference { node: Size, quote: Text, line: Size, fault: Fault, spots: List<Spot> }
+
+// The nodes are in the order of the text. The graph starts at each procedure.
+pub data Flow { graph: Graph, nodes: List<Node>, bad_references: List<BadReference> }
+
+// What a choice can still take in.
+type Reach =
+  | anything  // its sentence isn't finished
+  | its_list  // it's in the list that its sentence led into
+  | sequel    // only text that says it carries on, such as a code block
+  | nothing   // the reader has left
+
+// An if, with any otherwise. `arm_ends` has the last node of each earlier arm that didn't leave.
+type Choice {
+  depth: Size,
+  fork: Size,
+  arm_ends: List<Size> = [],
+  has_otherwise: Bool = false,
+  reach: Reach = :sequel,
+}
+
+type Builder {
+  runbooks: [Runbook],
+  nodes: List<Node> = [],
+  next: List<List<Size>> = [],
+  starts: List<Size> = [],
+  bad_references: List<BadReference> = [],
+  entries: Map<Spot, Size> = Map(),  // each block's first node
+  jumps: List<(Size, Spot)> = [],    // edges that are added once every block has a node
+  spot: Spot = Spot { runbook: 0, block: 0 },
+  choices: List<Choice> = [],  // those that are open, outermost first
+  tail: Size? = none,  // the node that leads to the next one, unless the reader has left
+  follows_departure: Bool = false,  // the latest part was an if whose reader leaves
+}
+
+pub fn Flow.of(runbooks: [Runbook]) -> Flow {
+  var builder = Builder { runbooks }
+  for index, runbook in runbooks {
+    titles = Set.of(runbook.headings.keys())
+    owners = runbook.outline.owners
+    for block, owner in owners {
+      builder.spot = Spot { runbook: index, block }
+      if block == runbook.outline.procedures[owner.procedure].first_block {
+        builder.starts.push(builder.pass())
+      }
+
+      builder.add_block(titles)
+      builder.end_steps()
+      if owners.get(block + 1)?.procedure != owner.procedure { builder.end_procedure() }
+    }
+  }
+
+  for (node, spot) in builder.jumps {
+    builder.next[node].push(builder.entries.get(spot) else panic("every block has a node"))
+  }
+
+  Flow {
+    graph: Graph { starts: builder.starts, next: builder.next },
+    nodes: builder.nodes,
+    bad_references: builder.bad_references,
+  }
+}
+
+// Adds a node that the tail leads to. The tail stays where it is.
+fn Builder.branch(edit self, kind: Kind, line: Size, quote: Str = "") -> Size {
+  node = @nodes.size
+  @nodes.push(Node { kind, spot: @spot, line, quote })
+  @next.push([])
+  if @tail is some(tail) { @next[tail].push(node) }
+  node
+}
+
+// Adds a node that the reader passes through.
+fn Builder.pass(edit self, kind: Kind = :passage) -> Size {
+  node = @branch(kind, @runbooks[@spot.runbook].outline.page.blocks[@spot.block].line)
+  @tail = node
+  node
+}
+
+fn Builder.add_block(edit self, titles: Set<Text>) {
+  runbooks = @runbooks
+  outline = runbooks[@spot.runbook].outline
+  block = outline.page.blocks[@spot.block]
+  match block.kind {
+    :heading(_) => {
+      @close_choices(from_depth: 0)
+      @entries[@spot] = @pass()
+    }
+    :step(_) => {
+      step = outline.owners[@spot.block].step else panic("a step owns its first block")
+      @close_choices(from_depth: block.depth)
+      _ = @settle(:always, block.depth)
+      @entries[@spot] = @pass(:step(step))
+    }
+    :paragraph | :bullet | :row | :code => {
+      parts = conditions.read(block, titles)
+      if parts.is_empty() { @entries[@spot] = @pass() }
+      for at, part in parts { @add_part(part, block.depth, is_first: at == 0) }
+    }
+  }
+}
+
+// Closes the choices in each step whose last block this is.
+fn Builder.end_steps(edit self) {
+  runbooks = @runbooks
+  outline = runbooks[@spot.runbook].outline
+  var innermost = outline.owners[@spot.block].step
+  while innermost is some(step) and outline.steps[step].end_block == @spot.block + 1 {
+    @close_choices(from_depth: outline.page.blocks[outline.steps[step].first_block].depth)
+    innermost = outline.steps[step].parent
+  }
+}
+
+fn Builder.end_procedure(edit self) {
+  @close_choices(from_depth: 0)
+  _ = @pass(:ending(:last_step))
+  @tail = none
+  @follows_departure = false
+}
+
+fn Builder.close_choices(edit self, from_depth: Size) {
+  while @choices.last() is some(choice) and choice.depth >= from_depth { @close_choice() }
+}
+
+fn Builder.close_choice(edit self) {
+  choice = @choices.pop() else panic("a choice is open")
+  @follows_departure = @tail is none and choice.arm_ends.is_empty() and not choice.has_otherwise
+  join = @pass()
+  for end in choice.arm_ends { @next[end].push(join) }
+  if not choice.has_otherwise { @next[choice.fork].push(join) }
+}
+
+// Closes the choices that text with this guard and depth is past. Returns whether it needs a choice
+// of its own.
+fn Builder.settle(edit self, guard: Guard, depth: Size) -> Bool {
+  is_otherwise = guard is :otherwise | :otherwise_maybe
+  while edit @choices.last() is some(choice) {
+    if choice.depth < depth and choice.reach is :anything | :its_list {
+      choice.reach = :its_list
+      break
+    }
+
+    if choice.depth == depth {
+      if is_otherwise and not choice.has_otherwise {
+        if @tail is some(end) { choice.arm_ends.push(end) }
+        choice.has_otherwise = guard == :otherwise
+        @tail = choice.fork
+        return false
+      }
+
+      if choice.takes_in(guard) { return false }
+    }
+
+    @close_choice()
+  }
+
+  // After "If so, go to step 9" in one step, only the other readers get to "Otherwise" in the next.
+  guard is :maybe | :otherwise_maybe or (guard == :otherwise and not @follows_departure)
+}
+
+fn Choice.takes_in(self, guard: Guard) -> Bool {
+  match guard {
+    :same => @reach != :nothing
+    :then => @reach != :nothing and not @has_otherwise
+    :always => @reach == :anything
+    :maybe | :otherwise | :otherwise_maybe => false
+  }
+}
+
+fn Builder.add_part(edit self, part: Part, depth: Size, is_first: Bool) {
+  needs_choice = @settle(part.guard, depth)
+  @follows_departure = false
+  if is_first { @entries[@spot] = @pass() }
+  if needs_choice {
+    fork = @pass()
+    @choices.push(Choice { depth, fork })
+  }
+
+  for instruction in part.instructions {
+    match instruction.action {
+      :stop => _ = @leave(:ending(:stop), instruction, instruction.is_sure)
+      :refer(verb, reference) => @add_reference(verb, reference, instruction)
+    }
+  }
+
+  if edit @choices.last() is some(choice) and choice.depth == depth {
+    choice.reach = if @tail is none {
+      :nothing
+    } else if part.leads_on {
+      :anything
+    } else {
+      :sequel
+    }
+  }
+}
+
+// Adds a node that doesn't lead on to the text after it.
+fn Builder.leave(edit self, kind: Kind, instruction: Instruction, is_sure: Bool) -> Size {
+  node = @branch(kind, instruction.line, instruction.quote)
+  if is_sure { @tail = none }
+  node
+}
+
+fn Builder.add_reference(edit self, verb: Verb, reference: Reference, instruction: Instruction) {
+  first = destinations.find(@runbooks, @spot, reference.ranges.first()?.first, reference.place)
+  node = @add_jump(verb, first, instruction, is_numbered: not reference.ranges.is_empty())
+  @note_fault(node, verb, first, instruction)
+
+  // The other steps of a range or a list only have to exist.
+  for at, range in reference.ranges {
+    for which in [range.first, range.last] {
+      if first.fault is not none or (at == 0 and which == range.first) { continue }
+      @note_fault(
+        node,
+        :mention,
+        destinations.find(@runbooks, @spot, which, reference.place),
+        instruction,
+      )
+    }
+  }
+}
+
+// Returns the node that stands for the reference.
+fn Builder.add_jump(
+  edit self,
+  verb: Verb,
+  destination: Destination,
+  instruction: Instruction,
+  is_numbered: Bool,
+) -> Size {
+  runbooks = @runbooks
+  outline = runbooks[@spot.runbook].outline
+
+  // Outside the steps, links such as "Return to top" and "Skip to content" are for getting around.
+  is_furniture = not is_numbered and outline.owners[@spot.block].step is none
+  is_back_link = is_furniture
+    and destination.spots.any(spot => spot.runbook == @spot.runbook and spot.block <= @spot.block)
+  is_before_steps =
+    is_furniture and outline.steps.first() is some(step) and @spot.block < step.first_block
+  is_sure = instruction.is_sure and not is_before_steps
+
+  // A link to a page that isn't being checked is an ending if the reader is sent there.
+  if destination.is_outside and (verb == :go or (verb == :see and not @choices.is_empty())) {
+    return @leave(:ending(:hand_off), instruction, is_sure)
+  }
+
+  is_followed = not destination.spots.is_empty() or (verb == :go and destination.fault is not none)
+  if verb == :mention or is_back_link or not is_followed { return @pass() }
+
+  node = @leave(:jump(verb), instruction, is_sure)
+  for spot in destination.spots { @jumps.push((node, spot)) }
+  node
+}
+
+fn Builder.note_fault(
+  edit self,
+  node: Size,
+  verb: Verb,
+  destination: Destination,
+  instruction: Instruction,
+) {
+  fault = destination.fault else return
+
+  // A passing mention may be of another document's step, and needn't single one out.
+  if verb == :mention and fault is :missing_heading | :ambiguous { return }
+  @bad_references.push(BadReference {
+    node,
+    quote: instruction.quote,
+    line: instruction.line,
+    fault,
+    spots: destination.spots,
+  })
+}

@@ -1,0 +1,67 @@
+import ./helpers { read_outline }
+
+// Lists every route from the first procedure, by its steps and how it ends. There mustn't be a
+// loop.
+fn routes_of(source: Str) -> List<Text> {
+  runbooks: List<Runbook> = [Runbook.of("a.html", read_outline(source))]
+  flow = Flow.of(runbooks)
+  var finished = Set<Text>(), pending: List<(Size, Text)> = [(flow.graph.starts[0], "")]
+  while pending.pop() is some((node, before)) {
+    route = match flow.nodes[node].kind {
+      :step(step) => "{before}{runbooks[0].outline.steps[step].name} "
+      :ending(ending) => "{before}{ending.name}"
+      else => before
+    }
+
+    if flow.graph.next[node].is_empty() { finished.add(route) }
+    for next in flow.graph.next[node] { pending.push((next, route)) }
+  }
+
+  finished.keys().sorted()
+}
+
+test "steps follow one another, into substeps and across a restart" {
+  expect routes_of(
+    "<ol><li><ol type=a><li><li></ol><li></ol>Next:<ol><li></ol><h2>B</h2><ol><li></ol>"
+  ) == ["1 1.a 1.b 2 1 last_step"]
+}
+
+test "a condition forks the route" {
+  expect routes_of("<ol><li>If so, go to step 3.<li>Stop.<li></ol>")
+    == ["1 2 stop", "1 3 last_step"]
+}
+
+test "nobody falls through an if and an otherwise" {
+  first = each(
+    "If so, stop. Otherwise go to step 3.",
+    "<p>If so:<p>Stop.<p>If not:<p>Go to step 3.",
+    "Is it up?<ul><li>Yes: stop<li>No: go to step 3</ul>",
+    "If so, run:<pre>x</pre>Then stop.<p>Otherwise go to step 3.",
+  )
+  expect routes_of("<ol><li>{first}<li><li></ol>") == ["1 3 last_step", "1 stop"]
+  expect routes_of("<ol><li>If so, stop.<li>Otherwise go to step 4.<li><li></ol>")
+    == ["1 2 4 last_step", "1 stop"]
+}
+
+test "a condition covers the list that it leads into" {
+  expect routes_of("<ol><li>If so:<ol><li><li></ol>Otherwise:<ol type=a><li></ol><li></ol>")
+    == ["1 1.1 1.2 2 last_step", "1 1.a 2 last_step"]
+  expect routes_of("<ol><li>If so, wait.<ol><li></ol></ol>") == ["1 1.1 last_step"]
+  expect routes_of("<ol><li>If so:<li>Stop.</ol>") == ["1 2 stop"]
+}
+
+test "links lead to other procedures, or out of the runbook" {
+  expect routes_of(
+    "<ol><li>If so, see <a href=#b>B</a>.<li>Continue with <a href=c.html>C</a>.</ol><h2 id=b>B</h2><ol type=a><li></ol>"
+  ) == ["1 2 hand_off", "1 a last_step"]
+}
+
+test "links for getting around the page aren't steps" {
+  expect routes_of(
+    "<a href=#m>Skip to content</a> Skip to <a href=#m>content</a><h1 id=m>A</h1><ol><li></ol>Return to <a href=#m>top</a>"
+  ) == ["1 last_step"]
+}
+
+test "a jump to a missing step leaves the reader stuck" {
+  expect routes_of("<ol><li>If so, go to step 9.<li></ol>") == ["1 ", "1 2 last_step"]
+}
