@@ -74,6 +74,15 @@ fn extend_conditions(edit parts: List<Part>) {
   }
 }
 
+// In "stop and undo the pause", the undo is done before the reader leaves. "Stop and go to step 9"
+// isn't an ending at all.
+fn Part.put_in_order(edit self) {
+  @instructions.sort_by(instruction => instruction.leaves())
+  if @instructions.any(each => each.is_sure and each.action is :refer(:go, _)) {
+    @instructions.retain(each => not (each.is_sure and each.action is :stop))
+  }
+}
+
 // A stretch of a sentence up to a comma, an "and" or the like.
 type Clause { start: Size, end: Size, cues: List<Cue> }
 
@@ -178,10 +187,7 @@ fn read_sentence(words: [Word], found: [Cue]) -> List<Part> {
     _ = parts.remove(0)
   }
 
-  // In "stop and undo the pause", the undo is done before the reader leaves.
-  for edit part in parts {
-    part.instructions.sort_by(instruction => instruction.leaves())
-  }
+  for edit part in parts { part.put_in_order() }
 
   edit last = parts[parts.size - 1]
   ending = key_at(words, words.size - if key_at(words, words.size - 1) == "\n" { 2 } else { 1 })

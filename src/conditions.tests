@@ -73,3 +73,5 @@ test "a condition on something else leaves an instruction alone" {
   expect parts(each("Go to step 4, and page if it fails.", "Go to step 4 (if it fails, page)."))
     == "always[go to step 4] maybe[]"
 }
+
+expect parts("If it fails, stop and go to step 4.") == "maybe[go to step 4]"
