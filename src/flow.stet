@@ -280,8 +280,12 @@ fn Builder.note_fault(
 ) {
   fault = destination.fault else return
 
-  // A passing mention may be of another document's step, and needn't single one out.
-  if verb == :mention and fault is :missing_heading | :ambiguous { return }
+  // "See step 3 of the vendor's guide" is about another document, and a passing mention needn't
+  // single a step out.
+  if (fault == :missing_heading and verb != :go) or (fault == :ambiguous and verb == :mention) {
+    return
+  }
+
   @bad_references.push(BadReference {
     node,
     quote: instruction.quote,

@@ -1,15 +1,23 @@
-// runbook-check RUNBOOK...
+// runbook-check [--steps] RUNBOOK...
+//
+// Exits with 0 if it finds no problems, with 1 if it finds some, and with 2 if it couldn't check.
 import cli
 import io
 import system
 import extra/mime
+import ./destinations { Runbook }
+import ./flow { Flow }
+import ./problems
 import ./outline { Outline }
 import ./page { Page }
 import ./report
 import ./tokens { HtmlParser }
 
-// Lists the steps of runbooks that were exported as HTML.
-data Options { runbooks: Files }
+// Checks the routes through runbooks that were exported as HTML.
+data Options {
+  runbooks: Files,
+  steps: Bool,  // only list the steps, with the numbers that a browser shows
+}
 
 type Files = List<cli.File> where it.size > 0
 
@@ -20,7 +28,7 @@ type Failure { message: Text }
 
 fn warn(message: Str) { io.print_error("runbook-check: warning: {message}") }
 
-fn read_runbook(file: cli.File) -> Outline {
+fn read_runbook(file: cli.File) -> Runbook {
   bytes = io.read(file.path()) catch e { fail Failure { message: e.unquoted() } }
   source = mime.decode_web_page_strict(bytes, "text/html") catch _ {
     fail Failure {
@@ -40,14 +48,31 @@ fn read_runbook(file: cli.File) -> Outline {
     )
   }
 
-  outline
+  Runbook.of("{file}", outline)
+}
+
+fn print(text: Str) {
+  io.write_stdout(text) catch e { fail Failure { message: "the output is incomplete: {e}" } }
 }
 
 fn run(options: Options) -> u8 {
-  var output = ""
-  for file in options.runbooks { output.add(report.list_steps("{file}", read_runbook(file))) }
-  io.write_stdout(output) catch e { fail Failure { message: "the output is incomplete: {e}" } }
-  0
+  var runbooks = List<Runbook>()
+  for file in options.runbooks { runbooks.push(read_runbook(file)) }
+
+  // An export that lost its lists mustn't pass as clean.
+  if runbooks.all(runbook => runbook.outline.steps.is_empty()) {
+    fail Failure { message: "there are no numbered steps to check" }
+  }
+
+  if options.steps {
+    print(report.list_steps(runbooks))
+    return 0
+  }
+
+  flow = Flow.of(runbooks)
+  found = problems.find(flow)
+  print(report.list_problems(runbooks, flow, found))
+  if found.is_empty() { 0 } else { 1 }
 }
 
 fn main() -> u8 {

@@ -9,7 +9,7 @@ test "steps are listed with the browser's numbers" with scenarios {
       "a.html",
       "<h1>Drain</h1>\n<ol start=4><li>Look.\n<ol type=a><li>Wait\x1b[2J.</ol></ol>",
     )
-    expect run_command("a.html") == CommandResult {
+    expect run_command("--steps a.html") == CommandResult {
       stdout: "a.html:2: Drain, step 4: Look.\na.html:3: Drain, step 4.a: Wait\u{fffd}[2J.\n",
     }
   })
@@ -18,7 +18,7 @@ test "steps are listed with the browser's numbers" with scenarios {
 test "a page is read in the encoding that it declares" with scenarios {
   with_tool(() => {
     write_file("a.html", concat(["<meta charset=windows-1252><ol><li>Caf", [0xe9]]))
-    expect run_command("a.html").stdout == "a.html:1: (untitled), step 1: Café\n"
+    expect run_command("--steps a.html").stdout == "a.html:1: (untitled), step 1: Café\n"
   })
 }
 
@@ -41,5 +41,17 @@ test "numbers that may not be the browser's get a warning" with scenarios {
     write_file("a.html", "<ol style='list-style: lower-greek'><li>Look.")
     expect run_command("a.html").stderr
       .starts_with("runbook-check: warning: a.html:1: this list has CSS")
+  })
+}
+
+test "the exit code says whether there are problems" with scenarios {
+  with_tool(() => {
+    write_file("good.html", "<ol><li>Look.</ol>")
+    write_file("bad.html", "<ol><li>Go to step 2.</ol>")
+    write_file("none.html", "<p>1. Look.")
+    expect run_command("good.html") == CommandResult { stdout: "0 problems in 1 step\n" }
+    expect run_command("good.html bad.html").exit_code == 1
+    expect run_command("good.html missing.html").exit_code == 2
+    expect run_command("none.html").exit_code == 2
   })
 }

@@ -1,18 +1,158 @@
 // Puts what was found into words.
 import printf
-import ./outline { Outline }
+import ./destinations { Runbook, Spot }
+import ./flow { BadReference, Flow }
+import ./problems { Problem }
 
 // A runbook's text could otherwise move the cursor, or pass for a line of the report.
 fn add_line(edit text: Text, line: Str) { text.add("{printf.replace_control_chars(line)}\n") }
 
-pub fn list_steps(file: Str, outline: Outline) -> Text {
+pub fn list_steps(runbooks: [Runbook]) -> Text {
   var text = ""
-  for step in 0..outline.steps.size {
-    add_line(
-      edit text,
-      "{file}:{outline.line_of(step)}: {outline.step_name(step)}: {outline.summary(step)}",
-    )
+  for runbook in runbooks {
+    outline = runbook.outline
+    for step in 0..outline.steps.size {
+      add_line(
+        edit text,
+        "{runbook.file}:{outline.line_of(step)}: {outline.step_name(step)}: {outline.summary(step)}",
+      )
+    }
   }
 
   text
+}
+
+type Report { runbooks: [Runbook], flow: read Flow }
+
+pub fn list_problems(runbooks: [Runbook], flow: Flow, problems: [Problem]) -> Text {
+  report = Report { runbooks, flow }
+  var text = ""
+  for problem in problems {
+    spot = flow.nodes[problem.node].spot
+    add_line(
+      edit text,
+      "{runbooks[spot.runbook].file}:{problem.line}: {report.place(spot)}: {report.message(problem)}",
+    )
+    path = if problem.route is some(route) {
+      report.path(route, spot.runbook)
+    } else {
+      "none, since no route gets here"
+    }
+
+    add_line(edit text, "  path: {path}")
+  }
+
+  steps = runbooks.sum(runbook => runbook.outline.steps.size)
+  add_line(
+    edit text,
+    "{problems.size.with_noun("problem", "problems")} in {steps.with_noun("step", "steps")}",
+  )
+  text
+}
+
+fn Report.place(self, spot: Spot) -> Text {
+  outline = @runbooks[spot.runbook].outline
+  owner = outline.owners[spot.block]
+  if owner.step is some(step) {
+    outline.step_name(step)
+  } else {
+    outline.procedures[owner.procedure].name()
+  }
+}
+
+fn Report.place_and_line(self, spot: Spot) -> Text {
+  "{@place(spot)} (line {@runbooks[spot.runbook].outline.page.blocks[spot.block].line})"
+}
+
+fn Report.message(self, problem: Problem) -> Text {
+  node = @flow.nodes[problem.node]
+  match problem.kind {
+    :bad_reference(bad) => @reference_message(bad)
+    :endless_loop => "dead end: \"{node.quote}\" closes a loop that has no way out"
+    :unreachable(more) => {
+      what = if node.kind is :step(_) { "this step" } else { "\"{node.quote}\"" }
+      others = if more == 0 { "" } else { ", or the {more.with_noun("step", "steps")} after it" }
+      "unreachable: no route gets to {what}{others}"
+    }
+  }
+}
+
+fn Report.reference_message(self, bad: BadReference) -> Text {
+  places = bad.spots.map(spot => @place_and_line(spot))
+  match bad.fault {
+    :missing_step => "dead end: \"{bad.quote}\" names a step that isn't there"
+    :missing_heading => "dead end: \"{bad.quote}\" names a heading that isn't there"
+    :broken_link => "dead end: \"{bad.quote}\" links to an anchor that isn't there"
+    :ambiguous => "ambiguous: \"{bad.quote}\" could mean {places.join(" or ")}"
+    :wrong_number => "wrong number: \"{bad.quote}\" links to {places[0]}"
+  }
+}
+
+// A stop on a path. `is_routine` says that it's just the next step down the page.
+type Waypoint { text: Text, is_routine: Bool = false }
+
+// Shows a route as its steps, with the words that turn it, as in `Drain: 1 → "go to step 3" → 3`.
+// Only a runbook other than `home` is named.
+fn Report.path(self, route: [Size], home: Size) -> Text {
+  var waypoints = List<Waypoint>()
+  var runbook = home
+  var list: (Size, Size)? = none
+  var previous_step: Size? = none
+  var heading = ""
+  for at in route {
+    node = @flow.nodes[at]
+    outline = @runbooks[node.spot.runbook].outline
+    owner = outline.owners[node.spot.block]
+    restarts = if owner.step is some(step) { outline.steps[step].restarts } else { 0 }
+    is_elsewhere = node.spot.runbook != runbook or list?.0 != owner.procedure
+    if is_elsewhere or (owner.step is not none and list?.1 != restarts) {
+      if not heading.is_empty() { waypoints.push(Waypoint { text: heading }) }
+      heading = if owner.step is some(step) {
+        outline.list_name(step)
+      } else {
+        outline.procedures[owner.procedure].name()
+      }
+
+      if node.spot.runbook != runbook {
+        heading = "{heading} in {@runbooks[node.spot.runbook].file}"
+      }
+
+      runbook = node.spot.runbook
+      list = (owner.procedure, restarts)
+    }
+
+    var waypoint = match node.kind {
+      :passage => continue
+      :step(step) => Waypoint {
+        text: outline.steps[step].name,
+        is_routine: previous_step == step - 1,
+      }
+      :ending(:last_step) => Waypoint { text: "end" }
+      :jump(_) | :ending(_) => Waypoint { text: "\"{node.quote}\"" }
+    }
+
+    previous_step = if node.kind is :step(step) { step } else { none }
+    if not heading.is_empty() {
+      waypoint = Waypoint { text: "{replace(edit heading, "")}: {waypoint.text}" }
+    }
+
+    waypoints.push(waypoint)
+  }
+
+  if not heading.is_empty() { waypoints.push(Waypoint { text: heading }) }
+  abridge(waypoints).join(" → ")
+}
+
+// Leaves out the middle of a run of five or more steps that follow one another.
+fn abridge(waypoints: [Waypoint]) -> List<Text> {
+  var texts = List<Text>()
+  for run in waypoints.chunks_by(waypoint => waypoint.is_routine) {
+    if run[0].is_routine and run.size >= 4 {
+      texts.append(["…", run[run.size - 1].text])
+    } else {
+      texts.append(run.map(waypoint => waypoint.text))
+    }
+  }
+
+  texts
 }

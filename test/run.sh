@@ -19,7 +19,7 @@ expect_text() {
 }
 
 echo '<h1>Drain</h1><ol start=4><li>Look.</ol>' > drain.html
-expect_exit 0 "$PROGRAM" drain.html
+expect_exit 0 "$PROGRAM" --steps drain.html
 expect_text out 'drain.html:1: Drain, step 4: Look.'
 
 expect_exit 2 "$PROGRAM" missing

@@ -1,0 +1,79 @@
+// Finds what's wrong in a graph of runbooks, with a route that shows each problem.
+import graph
+import ./flow { BadReference, Flow, Node }
+import ./routes { Effect, Search }
+
+pub type Kind =
+  | bad_reference(BadReference)
+  | endless_loop  // the route goes round it once
+  // the route goes past it, and this counts the steps after it that are cut off too
+  | unreachable(Size)
+
+// The problem is at `node`. The route is none if no reader can get there.
+pub data Problem { kind: Kind, node: Size, line: Size, route: List<Size>? }
+
+// Returns the problems in the order of the text.
+pub fn find(flow: Flow) -> List<Problem> {
+  no_effects = List.filled(flow.nodes.size, Effect.nothing)
+  search = Search.new(flow.graph, no_effects)
+  var problems = flow.bad_references.map(bad => Problem {
+    kind: :bad_reference(bad),
+    node: bad.node,
+    line: bad.line,
+    route: search.route_to(bad.node),
+  })
+
+  problems.append(endless_loops(flow, search))
+  problems.append(unreachable_text(flow, search))
+  problems.sort_by(problem => (flow.nodes[problem.node].spot.runbook, problem.line))
+  problems
+}
+
+// A reader is trapped by a group of nodes that all lead to one another, and nowhere else.
+fn endless_loops(flow: Flow, search: Search) -> List<Problem> {
+  edges = graph.Graph.of_lists(flow.graph.next.map(targets => targets.map(target => Int(target))))
+  components = edges.strongly_connected_components()
+  var problems = List<Problem>()
+  for component in 0..components.count {
+    members = components.members(component)
+    last = Int(members.max() else panic("a component has members"))
+    has_way_out =
+      members.any(node => flow.graph.next[node].any(next => components.labels[next] != component))
+    if has_way_out or flow.graph.next[last].is_empty() { continue }
+
+    way_in = search.route_to(last) else continue
+    way_round =
+      edges.shortest_path(flow.graph.next[last][0], node => node == last) else panic("it's a loop")
+    route = way_in + way_round.map(node => Size(node))
+    problems.push(Problem { kind: :endless_loop, node: last, line: flow.nodes[last].line, route })
+  }
+
+  problems
+}
+
+fn is_meant_to_be_read(node: Node) -> Bool { node.kind is :step(_) | :jump(:go) }
+
+// Reports each stretch of text that no route gets to.
+fn unreachable_text(flow: Flow, search: Search) -> List<Problem> {
+  var problems = List<Problem>(), last_reached = 0, is_reported = false
+  for at, node in flow.nodes {
+    if search.reaches(at) {
+      last_reached = at
+      is_reported = false
+    } else if is_meant_to_be_read(node) and not is_reported {
+      problems.push(Problem {
+        kind: :unreachable(0),
+        node: at,
+        line: node.line,
+        route: search.route_to(last_reached),
+      })
+
+      is_reported = true
+    } else if node.kind is :step(_)
+        and edit problems[problems.size - 1].kind is :unreachable(more) {
+      more += 1
+    }
+  }
+
+  problems
+}
