@@ -2,6 +2,7 @@
 // and where the wording leaves doubt, the reader is taken to have a choice.
 import ./cues { Action, Cue }
 import ./page { Block }
+import ./pairs { Pairs }
 import ./references { key_at }
 import ./words { Word, quote, split }
 
@@ -25,7 +26,7 @@ fn Instruction.leaves(self) -> Bool { @action is :stop | :refer(:go, _) }
 
 fn Part.leaves(self) -> Bool { @instructions.any(instruction => instruction.leaves()) }
 
-pub fn read(block: Block, titles: Set<Text>) -> List<Part> {
+pub fn read(block: Block, titles: Set<Text>, declared: Pairs) -> List<Part> {
   all = split(block.spans)
   var parts = List<Part>(), start = 0, follows_question = false
   for at, word in all {
@@ -34,7 +35,7 @@ pub fn read(block: Block, titles: Set<Text>) -> List<Part> {
     start = at + 1
     if sentence.all(each => each.is_mark) { continue }
 
-    var found = read_sentence(sentence, cues.find(sentence, titles))
+    var found = read_sentence(sentence, cues.find(sentence, titles, declared))
     if found[0].guard == :always and (word.key == "?" or follows_question) {
       found[0].guard = :maybe
     }
@@ -115,6 +116,8 @@ fn has_condition(clause: [Word]) -> Bool {
       "if" => key_at(clause, at - 1) is not "check" | "see" | "even"
       "unless" | "optional" | "optionally" => true
       "in" => next == "case"
+      "to" => at == 0 and next is "undo" | "revert" | "reverse" | "cancel" | "roll" | "rollback"
+      "undo" | "rollback" => at == 0 and next == ":"
       "on" | "upon" => next is "failure" | "error" | "success" | "timeout"
       "as" | "when" | "where" => next is "needed" | "necessary" | "required"
       else => false
@@ -135,6 +138,13 @@ fn is_otherwise(words: [Word], clause: Clause) -> Bool {
     ("if", "no" | "not") => is_bare
     else => false
   }
+}
+
+// An "or" is a choice between instructions only if it's next to one.
+fn is_alternative(words: [Word], clause: Clause, found: [Cue]) -> Bool {
+  key_at(words, clause.start) == "or" and found.any(cue => {
+    clause.start - 1 <= cue.end <= clause.start or clause.start < cue.start <= clause.start + 2
+  })
 }
 
 // Words such as "until" may be a condition on a jump, or may only say when to take it.
@@ -162,7 +172,7 @@ fn read_sentence(words: [Word], found: [Cue]) -> List<Part> {
       })
     } else if has_condition(text) {
       add_condition(edit parts, is_trailing(words, clause))
-    } else if key_at(text, 0) == "or" and clause.cues.any(cue => cue.start <= clause.start + 2) {
+    } else if is_alternative(words, clause, found) {
       add_alternative(edit parts, previous_count)
     } else if key_at(words, clause.start - 1) == ";" and parts[parts.size - 1].leaves() {
       parts.push(Part { guard: :always })
@@ -171,7 +181,7 @@ fn read_sentence(words: [Word], found: [Cue]) -> List<Part> {
     edit part = parts[parts.size - 1]
     is_hedged = not is_guarded and part.guard is :always | :then and has_hedge(words, clause)
     for cue in clause.cues {
-      part.instructions.push(instruction_for(words, cue, is_hedged))
+      part.instructions.push(instruction_for(words, clause, cue, is_hedged))
     }
 
     previous_count = clause.cues.size
@@ -231,10 +241,35 @@ fn add_alternative(edit parts: List<Part>, count: Size) {
   }
 }
 
-fn instruction_for(words: [Word], cue: Cue, is_hedged: Bool) -> Instruction {
+// Whether a command may only be talked about, as in "you will run X later", or may do nothing.
+fn is_doubtful(words: [Word], clause: Clause, cue: Cue) -> Bool {
+  for at in clause.start..cue.start {
+    word = words[at]
+    is_doubt = match word.key {
+      "can" | "may" => key_at(words, at + 1) != "now"
+      "not" => key_at(words, at - 1) != "if"
+      "could" | "will" | "you'll" | "before" | "until" | "never" | "don't" | "without"
+        | "remember" => true
+      "" => word.text is "if" | "case" | "echo" or (word.text == "|" and words[at + 1].text == "|")
+      else => false
+    }
+
+    // Apart from a shell's conditionals, one line of code casts no doubt on the next.
+    is_earlier_line =
+      word.text is "echo" | "|" and words[at..cue.start].any(each => each.text == "\n")
+    if is_doubt and not is_earlier_line { return true }
+  }
+
+  words[cue.start].is_aside
+    or pairs.is_rehearsal(words, cue.start)
+    or words.any(word => word.key == "later")
+}
+
+fn instruction_for(words: [Word], clause: Clause, cue: Cue, is_hedged: Bool) -> Instruction {
   is_sure = match cue.action {
     :stop | :refer(:go, _) => not is_hedged
     :refer(:see | :mention, _) => false
+    :run(_) => not is_doubtful(words, clause, cue)
   }
 
   Instruction {

@@ -2,7 +2,7 @@ import ./helpers { read_outline }
 
 // Each part's guard and instructions. A ? marks one that isn't sure, and … a part that leads on.
 fn parts(source: Str) -> Text {
-  read(read_outline(source).page.blocks[0], Set())
+  read(read_outline(source).page.blocks[0], Set(), Pairs.new())
     .map(part => {
       quotes =
         part.instructions.map(each => if each.is_sure { each.quote } else { "{each.quote}?" })
@@ -54,7 +54,7 @@ test "or" {
 
 test "a hedged jump needn't be taken" {
   expect parts(
-    each("Go to step 4 until it's up.", "You can go to step 4.", "To undo it, go to step 4.")
+    each("Go to step 4 until it's up.", "You can go to step 4.", "To retry, go to step 4.")
   ) == "always[go to step 4?]"
 }
 

@@ -1,4 +1,6 @@
-// Finds the set phrases in a sentence, such as "go to step 4" and "stop here".
+// Finds the set phrases in a sentence, such as "go to step 4" and "stop here", and the declared
+// commands.
+import ./pairs { Command, Pairs }
 import ./references { Reference, key_at }
 import ./words { Word, quote }
 
@@ -7,12 +9,12 @@ pub type Verb =
   | see      // the reader may go there
   | mention  // the reader stays, but the place still has to exist
 
-pub type Action = stop | refer(Verb, Reference)
+pub type Action = stop | refer(Verb, Reference) | run(Command)
 
 // The words from `start` up to `end` call for the action.
 pub data Cue { action: Action, start: Size, end: Size }
 
-pub fn find(words: [Word], titles: Set<Text>) -> List<Cue> {
+pub fn find(words: [Word], titles: Set<Text>, pairs: Pairs) -> List<Cue> {
   var cues = List<Cue>(), at = 0
   while at < words.size {
     if (read_stop(words, at) else read_jump(words, at, titles) else read_mention(words, at, titles))
@@ -25,6 +27,14 @@ pub fn find(words: [Word], titles: Set<Text>) -> List<Cue> {
   }
 
   cues.append(plain_links(words, cues))
+  for start in 0..words.size {
+    for found in pairs.read(words, start) {
+      if not is_forbidden(words, start) {
+        cues.push(Cue { action: :run(found.command), start, end: found.end })
+      }
+    }
+  }
+
   cues.sort_by(cue => cue.start)
   cues
 }
@@ -41,7 +51,7 @@ fn read_phrase(words: [Word], at: Size, phrase: Str) -> Size? {
 }
 
 // Whether the words before `at` say not to do it, as "do not" and "never run" do.
-pub fn is_negated(words: [Word], at: Size) -> Bool {
+fn is_negated(words: [Word], at: Size) -> Bool {
   var before: Int = at - 1
   while key_at(words, before) is "run" | "running" | "use" | "execute" | "need" | "to" | "ever" {
     before -= 1
@@ -49,6 +59,15 @@ pub fn is_negated(words: [Word], at: Size) -> Bool {
 
   key_at(words, before) is "not" | "no" | "never" | "don't" | "without"
     and key_at(words, before - 1) != "if"
+}
+
+// "Never run X" forbids a command, but "never run X before Y" expects it to be run.
+fn is_forbidden(words: [Word], at: Size) -> Bool {
+  prose_end = words[..at].find_last_where(word => not word.is_code) else return false
+  is_negated(words, prose_end + 1)
+    and not words.any(
+      word => word.key is "unless" | "until" | "before" | "without" | "except" | "if"
+    )
 }
 
 // A longer phrase comes before any that it starts with.

@@ -2,6 +2,7 @@
 import ./conditions { Guard, Instruction, Part }
 import ./cues { Verb }
 import ./destinations { Destination, Fault, Runbook, Spot }
+import ./pairs { Command, Pairs }
 import ./references { Reference }
 import ./routes { Graph }
 
@@ -11,6 +12,7 @@ pub type Kind =
   | passage     // text, a fork or a join
   | step(Size)  // the start of a step
   | jump(Verb)  // if it leads nowhere, the reader is stuck
+  | run(Command)
   | ending(Ending)
 
 // `quote` has the words that call for it, if any do.
@@ -40,6 +42,7 @@ type Choice {
 
 type Builder {
   runbooks: [Runbook],
+  pairs: read Pairs,
   nodes: List<Node> = [],
   next: List<List<Size>> = [],
   starts: List<Size> = [],
@@ -52,8 +55,8 @@ type Builder {
   follows_departure: Bool = false,  // the latest part was an if whose reader leaves
 }
 
-pub fn Flow.of(runbooks: [Runbook]) -> Flow {
-  var builder = Builder { runbooks }
+pub fn Flow.of(runbooks: [Runbook], pairs: Pairs) -> Flow {
+  var builder = Builder { runbooks, pairs }
   for index, runbook in runbooks {
     titles = Set.of(runbook.headings.keys())
     owners = runbook.outline.owners
@@ -112,7 +115,7 @@ fn Builder.add_block(edit self, titles: Set<Text>) {
       @entries[@spot] = @pass(:step(step))
     }
     :paragraph | :bullet | :row | :code => {
-      parts = conditions.read(block, titles)
+      parts = conditions.read(block, titles, @pairs)
       if parts.is_empty() { @entries[@spot] = @pass() }
       for at, part in parts { @add_part(part, block.depth, is_first: at == 0) }
     }
@@ -199,6 +202,7 @@ fn Builder.add_part(edit self, part: Part, depth: Size, is_first: Bool) {
     match instruction.action {
       :stop => _ = @leave(:ending(:stop), instruction, instruction.is_sure)
       :refer(verb, reference) => @add_reference(verb, reference, instruction)
+      :run(command) => @add_command(command, instruction)
     }
   }
 
@@ -210,6 +214,16 @@ fn Builder.add_part(edit self, part: Part, depth: Size, is_first: Bool) {
     } else {
       :sequel
     }
+  }
+}
+
+fn Builder.add_command(edit self, command: Command, instruction: Instruction) {
+  node = @branch(:run(command), instruction.line, instruction.quote)
+  if instruction.is_sure {
+    @tail = node
+  } else {
+    join = @pass()
+    @next[node].push(join)
   }
 }
 

@@ -4,7 +4,7 @@ import ./helpers { read_outline }
 // loop.
 fn routes_of(source: Str) -> List<Text> {
   runbooks: List<Runbook> = [Runbook.of("a.html", read_outline(source))]
-  flow = Flow.of(runbooks)
+  flow = Flow.of(runbooks, Pairs.new())
   var finished = Set<Text>(), pending: List<(Size, Text)> = [(flow.graph.starts[0], "")]
   while pending.pop() is some((node, before)) {
     route = match flow.nodes[node].kind {

@@ -1,4 +1,4 @@
-// runbook-check [--steps] RUNBOOK...
+// runbook-check [--pairs FILE] [--steps] RUNBOOK...
 //
 // Exits with 0 if it finds no problems, with 1 if it finds some, and with 2 if it couldn't check.
 import cli
@@ -7,6 +7,8 @@ import system
 import extra/mime
 import ./destinations { Runbook }
 import ./flow { Flow }
+import ./lists
+import ./pairs { Pairs }
 import ./problems
 import ./outline { Outline }
 import ./page { Page }
@@ -16,17 +18,23 @@ import ./tokens { HtmlParser }
 // Checks the routes through runbooks that were exported as HTML.
 data Options {
   runbooks: Files,
-  steps: Bool,  // only list the steps, with the numbers that a browser shows
+  pairs: cli.File?,  // commands that undo each other, as PAUSE => UNDO on each line
+  steps: Bool,       // only list the steps, with the numbers that a browser shows
 }
 
 type Files = List<cli.File> where it.size > 0
 
-Options is cli.Cli { runbooks as "RUNBOOK" }
+Options is cli.Cli { runbooks as "RUNBOOK", pairs as "--pairs FILE" }
 
 // The runbooks couldn't be checked.
 type Failure { message: Text }
 
 fn warn(message: Str) { io.print_error("runbook-check: warning: {message}") }
+
+fn read_list<T: Owned>(file: cli.File, parse: fn(Str) -> T fails lists.InvalidLine) -> T {
+  source = io.read_text(file.path()) catch e { fail Failure { message: e.unquoted() } }
+  parse(source) catch e { fail Failure { message: "{file}:{e.line}: {e.reason}" } }
+}
 
 fn read_runbook(file: cli.File) -> Runbook {
   bytes = io.read(file.path()) catch e { fail Failure { message: e.unquoted() } }
@@ -56,6 +64,7 @@ fn print(text: Str) {
 }
 
 fn run(options: Options) -> u8 {
+  pairs = if options.pairs is some(file) { read_list(file, Pairs.parse) } else { Pairs.new() }
   var runbooks = List<Runbook>()
   for file in options.runbooks { runbooks.push(read_runbook(file)) }
 
@@ -69,7 +78,7 @@ fn run(options: Options) -> u8 {
     return 0
   }
 
-  flow = Flow.of(runbooks)
+  flow = Flow.of(runbooks, pairs)
   found = problems.find(flow)
   print(report.list_problems(runbooks, flow, found))
   if found.is_empty() { 0 } else { 1 }

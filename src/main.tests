@@ -55,3 +55,14 @@ test "the exit code says whether there are problems" with scenarios {
     expect run_command("none.html").exit_code == 2
   })
 }
+
+test "pairs come from a file, and a mistake in it is an error" with scenarios {
+  with_tool(() => {
+    write_file("a.html", "<ol><li>Run <code>mute</code>.</ol>")
+    write_file("pairs", "mute => unmute\n")
+    write_file("bad", "mute => unmute\ndrain\n")
+    expect run_command("--pairs pairs a.html").stdout.contains("still paused")
+    expect run_command("--pairs bad a.html")
+      == CommandResult { exit_code: 2, stderr: "runbook-check: bad:2: expected PAUSE => UNDO\n" }
+  })
+}

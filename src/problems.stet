@@ -1,9 +1,11 @@
 // Finds what's wrong in a graph of runbooks, with a route that shows each problem.
 import graph
 import ./flow { BadReference, Flow, Node }
+import ./pairs { Command }
 import ./routes { Effect, Search }
 
 pub type Kind =
+  | still_paused(Size?)  // the route goes on to an ending, and this is an undo that it misses
   | bad_reference(BadReference)
   | endless_loop  // the route goes round it once
   // the route goes past it, and this counts the steps after it that are cut off too
@@ -23,9 +25,50 @@ pub fn find(flow: Flow) -> List<Problem> {
     route: search.route_to(bad.node),
   })
 
+  problems.append(pauses_left(flow))
   problems.append(endless_loops(flow, search))
   problems.append(unreachable_text(flow, search))
   problems.sort_by(problem => (flow.nodes[problem.node].spot.runbook, problem.line))
+  problems
+}
+
+fn effect_on(pause: Command, node: Node) -> Effect {
+  :run(command) = node.kind else return :nothing
+  if command == pause { :pause } else if command.undoes(pause) { :undo } else { :nothing }
+}
+
+// Reports each pause once for each ending that it can last until. Pauses don't affect one another,
+// so each is searched for by itself.
+fn pauses_left(flow: Flow) -> List<Problem> {
+  var pauses = List<Command>(), endings = List<Size>()
+  for at, node in flow.nodes {
+    if node.kind is :run(command) and not command.is_undo { _ = pauses.push_unique(command) }
+    if node.kind is :ending(_) { endings.push(at) }
+  }
+
+  var problems = List<Problem>()
+  for pause in pauses {
+    effects = flow.nodes.map(node => effect_on(pause, node))
+    for route in routes.paused_endings(flow.graph, effects, endings) {
+      node: Size =
+        route.last_where(each => effects[each] == :pause) else panic("the route has a pause")
+      undo = effects[node..].find(:undo).map(distance => Size(node + distance))
+      missed = if undo is some(at)
+          and flow.nodes[at].spot.runbook == flow.nodes[node].spot.runbook {
+        undo
+      } else {
+        none
+      }
+
+      problems.push(Problem {
+        kind: :still_paused(missed),
+        node,
+        line: flow.nodes[node].line,
+        route,
+      })
+    }
+  }
+
   problems
 }
 
@@ -51,7 +94,7 @@ fn endless_loops(flow: Flow, search: Search) -> List<Problem> {
   problems
 }
 
-fn is_meant_to_be_read(node: Node) -> Bool { node.kind is :step(_) | :jump(:go) }
+fn is_meant_to_be_read(node: Node) -> Bool { node.kind is :step(_) | :jump(:go) | :run(_) }
 
 // Reports each stretch of text that no route gets to.
 fn unreachable_text(flow: Flow, search: Search) -> List<Problem> {

@@ -1,12 +1,13 @@
 import ./destinations { Runbook }
 import ./helpers { read_outline }
+import ./pairs { Pairs }
 import ./report
 
 // Checks a procedure named A that has these steps, and returns the report without its last line.
 fn check(steps: [Str]) -> List<Text> {
   source = "<h1>A</h1><ol>{steps.map(step => "<li>{step}").join("\n")}</ol>"
   runbooks: List<Runbook> = [Runbook.of("a.html", read_outline(source))]
-  built = Flow.of(runbooks)
+  built = Flow.of(runbooks, Pairs.parse(`pause {name} => resume {name}`))
   text = report.list_problems(runbooks, built, find(built))
   var lines = text.lines().map(line => "{line}")
   _ = lines.pop()
@@ -62,4 +63,82 @@ test "steps that no route gets to are shown by the route that goes past them" {
 test "a path shows a restart, and leaves out the middle of a long run" {
   expect check(["a", "b", "c", "d", "e</ol><ol><li>Go to step 9."])[1]
     == `  path: A: 1 → … → 5 → A (list 2): 1 → "Go to step 9"`
+}
+
+const pause = "Run <code>pause a</code>."
+const resume = "<code>resume a</code>"
+
+test "a route that skips the undo is reported with its path" {
+  expect check([pause, "If so, go to step 4.", "Run {resume}.", "Look."]) == [
+    `a.html:1: A, step 1: still paused: "pause a" is still in effect at the ending in A, step 4 (line 4)`,
+    `  path: A: 1 → "pause a" → 2 → "go to step 4" → 4 → end`,
+    `  misses: "resume a" in A, step 3 (line 3)`,
+  ]
+}
+
+test "each ending and each pause is reported" {
+  found = check([pause, "Run <code>pause b</code>. If so, stop.", "Run <code>resume b</code>."])
+  expect found.count(line => line.contains("still paused")) == 3
+}
+
+test "a pause that every route undoes isn't a problem" {
+  last = each(
+    "Run {resume}.",
+    "Run {resume} and stop.",
+    "Stop and run {resume}.",
+    "Run:<pre>sudo resume a</pre>",
+    "When it's up, run {resume}.",
+    "Before you finish, run {resume}.",
+    "You can now run {resume}.",
+    "If so, run {resume}. Otherwise wait, and run {resume}.",
+    "If so, run {resume} and stop. Run {resume}.",
+    "If so, run {resume}. Page. Stop.<li>Run {resume}.",
+    "<ul><li>Wait<li>Run {resume}</ul>",
+    "Run {resume}. Never run <code>sudo pause a</code>.",
+    "Run:</ol><pre>echo a || b\nresume a</pre>",
+    "Run {resume} (if it fails, page).",
+    "Run {resume}.<li>If so, go back to step 1.",
+  )
+  expect check([pause, last]) == []
+}
+
+test "an undo that a reader may not run doesn't count" {
+  last = each(
+    "If so, run {resume}.",
+    "Run {resume} if needed.",
+    "If so, run:<pre>resume a</pre>",
+    "Do not run {resume}.",
+    "Do not ever try {resume}.",
+    "You will run {resume} in the morning.",
+    "Wait (undo with {resume}).",
+    "To undo it, run {resume}.",
+    "Undo:<pre>resume a</pre>",
+    "<del>Run {resume}.</del>",
+    "<p hidden>Run {resume}.",
+    "<pre>ls\n# resume a</pre>",
+    "<pre>resume a --dry-run</pre>",
+    "<pre>check || resume a</pre>",
+    "Run <code>resume b</code>.",
+    "Run {resume} or wait.",
+    "If so, stop. Run {resume}.",
+    "Run {resume}, then <code>pause a</code>.",
+    "If so:<ul><li>Wait.<li>Run {resume}.</ul>",
+    "If so, see the <a href=other.html>other page</a>. Run {resume}.",
+    "Run {resume}.</ol><h2>B</h2><ol><li>{pause}",
+    "</ol><h2>B</h2><ol><li>Run {resume}.",
+    "If so, run:</ol><pre>resume a</pre>",
+    "Did you run {resume}?",
+  )
+  expect check([pause, last]).count(line => line.contains("still paused")) == 1
+}
+
+test "a pause that a reader may run does count" {
+  step = each(
+    "If so, run <code>pause a</code>.",
+    "Do not run <code>pause a</code> unless it's down.",
+    "<pre># pause a</pre>",
+    "Run <code>pause a</code>, and if it fails, run {resume} and stop.",
+    "Stop after running <code>pause a</code>.",
+  )
+  expect check([step]).count(line => line.contains("still paused")) == 1
 }

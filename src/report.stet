@@ -34,12 +34,15 @@ pub fn list_problems(runbooks: [Runbook], flow: Flow, problems: [Problem]) -> Te
       "{runbooks[spot.runbook].file}:{problem.line}: {report.place(spot)}: {report.message(problem)}",
     )
     path = if problem.route is some(route) {
-      report.path(route, spot.runbook)
+      report.path(route, problem.node)
     } else {
       "none, since no route gets here"
     }
 
     add_line(edit text, "  path: {path}")
+    if problem.kind is :still_paused(some(undo)) {
+      add_line(edit text, "  misses: \"{flow.nodes[undo].quote}\" in {report.node_place(undo)}")
+    }
   }
 
   steps = runbooks.sum(runbook => runbook.outline.steps.size)
@@ -64,9 +67,17 @@ fn Report.place_and_line(self, spot: Spot) -> Text {
   "{@place(spot)} (line {@runbooks[spot.runbook].outline.page.blocks[spot.block].line})"
 }
 
+fn Report.node_place(self, node: Size) -> Text {
+  "{@place(@flow.nodes[node].spot)} (line {@flow.nodes[node].line})"
+}
+
 fn Report.message(self, problem: Problem) -> Text {
   node = @flow.nodes[problem.node]
   match problem.kind {
+    :still_paused(_) => {
+      ending = problem.route?.last() else panic("a pause is reported with its route")
+      "still paused: \"{node.quote}\" is still in effect at the ending in {@node_place(ending)}"
+    }
     :bad_reference(bad) => @reference_message(bad)
     :endless_loop => "dead end: \"{node.quote}\" closes a loop that has no way out"
     :unreachable(more) => {
@@ -92,10 +103,10 @@ fn Report.reference_message(self, bad: BadReference) -> Text {
 type Waypoint { text: Text, is_routine: Bool = false }
 
 // Shows a route as its steps, with the words that turn it, as in `Drain: 1 → "go to step 3" → 3`.
-// Only a runbook other than `home` is named.
-fn Report.path(self, route: [Size], home: Size) -> Text {
+// `culprit` is the problem's node. It's the only command that's shown, and its file goes unnamed.
+fn Report.path(self, route: [Size], culprit: Size) -> Text {
   var waypoints = List<Waypoint>()
-  var runbook = home
+  var runbook = @flow.nodes[culprit].spot.runbook
   var list: (Size, Size)? = none
   var previous_step: Size? = none
   var heading = ""
@@ -123,12 +134,13 @@ fn Report.path(self, route: [Size], home: Size) -> Text {
 
     var waypoint = match node.kind {
       :passage => continue
+      :run(_) if at != culprit => continue
       :step(step) => Waypoint {
         text: outline.steps[step].name,
         is_routine: previous_step == step - 1,
       }
       :ending(:last_step) => Waypoint { text: "end" }
-      :jump(_) | :ending(_) => Waypoint { text: "\"{node.quote}\"" }
+      :jump(_) | :run(_) | :ending(_) => Waypoint { text: "\"{node.quote}\"" }
     }
 
     previous_step = if node.kind is :step(step) { step } else { none }
