@@ -22,7 +22,12 @@ pub data Node { kind: Kind, spot: Spot, line: Size, quote: Text = "" }
 pub data BadReference { node: Size, quote: Text, line: Size, fault: Fault, spots: List<Spot> }
 
 // The nodes are in the order of the text. The graph starts at each procedure.
-pub data Flow { graph: Graph, nodes: List<Node>, bad_references: List<BadReference> }
+pub data Flow {
+  graph: Graph,
+  nodes: List<Node>,
+  entries: Map<Spot, Size>,  // each block's first node
+  bad_references: List<BadReference>,
+}
 
 // What a choice can still take in.
 type Reach =
@@ -47,8 +52,8 @@ type Builder {
   next: List<List<Size>> = [],
   starts: List<Size> = [],
   bad_references: List<BadReference> = [],
-  entries: Map<Spot, Size> = Map(),  // each block's first node
-  jumps: List<(Size, Spot)> = [],    // edges that are added once every block has a node
+  entries: Map<Spot, Size> = Map(),
+  jumps: List<(Size, Spot)> = [],  // edges that are added once every block has a node
   spot: Spot = Spot { runbook: 0, block: 0 },
   choices: List<Choice> = [],  // those that are open, outermost first
   tail: Size? = none,  // the node that leads to the next one, unless the reader has left
@@ -79,6 +84,7 @@ pub fn Flow.of(runbooks: [Runbook], pairs: Pairs) -> Flow {
   Flow {
     graph: Graph { starts: builder.starts, next: builder.next },
     nodes: builder.nodes,
+    entries: builder.entries,
     bad_references: builder.bad_references,
   }
 }

@@ -1,4 +1,4 @@
-// runbook-check [--pairs FILE] [--steps] RUNBOOK...
+// runbook-check [--hosts FILE] [--pairs FILE] [--steps] RUNBOOK...
 //
 // Exits with 0 if it finds no problems, with 1 if it finds some, and with 2 if it couldn't check.
 import cli
@@ -7,6 +7,7 @@ import system
 import extra/mime
 import ./destinations { Runbook }
 import ./flow { Flow }
+import ./hosts { Hosts }
 import ./lists
 import ./pairs { Pairs }
 import ./problems
@@ -18,13 +19,16 @@ import ./tokens { HtmlParser }
 // Checks the routes through runbooks that were exported as HTML.
 data Options {
   runbooks: Files,
+  hosts: cli.File?,  // the host list, as NAME active or NAME retired on each line
   pairs: cli.File?,  // commands that undo each other, as PAUSE => UNDO on each line
   steps: Bool,       // only list the steps, with the numbers that a browser shows
 }
 
 type Files = List<cli.File> where it.size > 0
 
-Options is cli.Cli { runbooks as "RUNBOOK", pairs as "--pairs FILE" }
+Options is cli.Cli {
+  runbooks as "RUNBOOK", hosts as "--hosts FILE", pairs as "--pairs FILE"
+}
 
 // The runbooks couldn't be checked.
 type Failure { message: Text }
@@ -64,6 +68,7 @@ fn print(text: Str) {
 }
 
 fn run(options: Options) -> u8 {
+  hosts = if options.hosts is some(file) { read_list(file, Hosts.parse) } else { Hosts.new() }
   pairs = if options.pairs is some(file) { read_list(file, Pairs.parse) } else { Pairs.new() }
   var runbooks = List<Runbook>()
   for file in options.runbooks { runbooks.push(read_runbook(file)) }
@@ -79,7 +84,7 @@ fn run(options: Options) -> u8 {
   }
 
   flow = Flow.of(runbooks, pairs)
-  found = problems.find(flow)
+  found = problems.find(runbooks, flow, hosts)
   print(report.list_problems(runbooks, flow, found))
   if found.is_empty() { 0 } else { 1 }
 }

@@ -66,3 +66,16 @@ test "pairs come from a file, and a mistake in it is an error" with scenarios {
       == CommandResult { exit_code: 2, stderr: "runbook-check: bad:2: expected PAUSE => UNDO\n" }
   })
 }
+
+test "hosts come from a file" with scenarios {
+  with_tool(() => {
+    write_file("a.html", "<ol><li>Log in to db1.</ol>")
+    write_file("hosts", "db1 retired\n")
+    expect run_command("--hosts hosts a.html") == CommandResult {
+      exit_code: 1,
+      stdout: "a.html:1: (untitled), step 1: retired host: db1\n  path: (untitled): 1\n1 problem in 1 step\n",
+    }
+
+    expect run_command("--hosts missing a.html").exit_code == 2
+  })
+}

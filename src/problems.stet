@@ -1,11 +1,14 @@
 // Finds what's wrong in a graph of runbooks, with a route that shows each problem.
 import graph
+import ./destinations { Runbook }
 import ./flow { BadReference, Flow, Node }
+import ./hosts { Hosts, Retired }
 import ./pairs { Command }
 import ./routes { Effect, Search }
 
 pub type Kind =
   | still_paused(Size?)  // the route goes on to an ending, and this is an undo that it misses
+  | retired_host(Retired)
   | bad_reference(BadReference)
   | endless_loop  // the route goes round it once
   // the route goes past it, and this counts the steps after it that are cut off too
@@ -15,7 +18,7 @@ pub type Kind =
 pub data Problem { kind: Kind, node: Size, line: Size, route: List<Size>? }
 
 // Returns the problems in the order of the text.
-pub fn find(flow: Flow) -> List<Problem> {
+pub fn find(runbooks: [Runbook], flow: Flow, hosts: Hosts) -> List<Problem> {
   no_effects = List.filled(flow.nodes.size, Effect.nothing)
   search = Search.new(flow.graph, no_effects)
   var problems = flow.bad_references.map(bad => Problem {
@@ -24,6 +27,17 @@ pub fn find(flow: Flow) -> List<Problem> {
     line: bad.line,
     route: search.route_to(bad.node),
   })
+
+  for spot, node in flow.entries {
+    for host in hosts.retired_in(runbooks[spot.runbook].outline.page.blocks[spot.block]) {
+      problems.push(Problem {
+        kind: :retired_host(host),
+        node,
+        line: host.line,
+        route: search.route_to(node),
+      })
+    }
+  }
 
   problems.append(pauses_left(flow))
   problems.append(endless_loops(flow, search))

@@ -8,7 +8,8 @@ fn check(steps: [Str]) -> List<Text> {
   source = "<h1>A</h1><ol>{steps.map(step => "<li>{step}").join("\n")}</ol>"
   runbooks: List<Runbook> = [Runbook.of("a.html", read_outline(source))]
   built = Flow.of(runbooks, Pairs.parse(`pause {name} => resume {name}`))
-  text = report.list_problems(runbooks, built, find(built))
+  text =
+    report.list_problems(runbooks, built, find(runbooks, built, Hosts.parse("db1 retired db7")))
   var lines = text.lines().map(line => "{line}")
   _ = lines.pop()
   lines
@@ -141,4 +142,11 @@ test "a pause that a reader may run does count" {
     "Stop after running <code>pause a</code>.",
   )
   expect check([step]).count(line => line.contains("still paused")) == 1
+}
+
+test "a retired host is reported with the way to it" {
+  expect check(["If so, go to step 3.", "Stop.", "Run:<pre>ls\nssh db1</pre>"]) == [
+    `a.html:4: A, step 3: retired host: db1, which db7 replaces`,
+    `  path: A: 1 → "go to step 3" → 3`,
+  ]
 }

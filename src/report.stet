@@ -78,6 +78,15 @@ fn Report.message(self, problem: Problem) -> Text {
       ending = problem.route?.last() else panic("a pause is reported with its route")
       "still paused: \"{node.quote}\" is still in effect at the ending in {@node_place(ending)}"
     }
+    :retired_host(host) => {
+      advice = if host.replacement is some(replacement) {
+        ", which {replacement} replaces"
+      } else {
+        ""
+      }
+
+      "retired host: {host.name}{advice}"
+    }
     :bad_reference(bad) => @reference_message(bad)
     :endless_loop => "dead end: \"{node.quote}\" closes a loop that has no way out"
     :unreachable(more) => {
