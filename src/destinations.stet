@@ -1,4 +1,5 @@
 // Finds the step or heading that a reference means.
+
 import ./outline { Outline }
 import ./references { Place, Which, label_key, title_key }
 import ./words
@@ -123,10 +124,37 @@ fn compare_number(
   Destination { spots: [spot] + numbered, fault: :wrong_number }
 }
 
+// Finds the runbook that a relative address names. No file is opened because of a link.
+fn linked_runbook(runbooks: [Runbook], from: Size, address: Str) -> Size? {
+  (path, _query) = address.cut('?')
+  if path.is_empty() { return from }
+  if path.starts_with("/") or path.has(':') { return none }
+
+  file = runbooks[from].file
+  folder = if file.find_last('/') is some(slash) { file[..slash + 1] } else { "" }
+  wanted = path_names("{folder}{try path.percent_decode()}")
+  runbooks.find_where(runbook => path_names(runbook.file) == wanted)
+}
+
+// Splits a path, and resolves its dots. An absolute one starts with "".
+fn path_names(path: Str) -> List<Text> {
+  var names = List<Text>()
+  for name in path.split('/') {
+    if name == "." or (name.is_empty() and not names.is_empty()) { continue }
+    if name == ".." and names.last() is some(last) and last != ".." {
+      _ = names.pop()
+    } else {
+      names.push(name)
+    }
+  }
+
+  names
+}
+
 fn follow(runbooks: [Runbook], from: Spot, link: Str) -> Destination {
   (address, fragment) = link.cut('#')
-  if not address.is_empty() { return Destination { is_outside: true } }
-  index = from.runbook
+  index = linked_runbook(runbooks, from.runbook, address)
+    else return Destination { is_outside: true }
 
   outline = runbooks[index].outline
   anchors = outline.page.anchors

@@ -79,3 +79,38 @@ test "hosts come from a file" with scenarios {
     expect run_command("--hosts missing a.html").exit_code == 2
   })
 }
+
+test "a link is followed into another runbook, if that's being checked too" with scenarios {
+  with_tool(() => {
+    write_file("pairs", "mute => unmute")
+    write_file(
+      "db/a.html",
+      "<h1>A</h1><ol><li>Run mute.<li>Continue with <a href='../b%201.html#s'>B</a>.",
+    )
+    write_file(
+      "b 1.html",
+      "<h1>B</h1><ol><li>Stop if it's up.<li id=s>Run unmute.<li>Go to step 9.",
+    )
+    expect run_command("--pairs pairs db/a.html").stdout.contains("still paused")
+    expect run_command("--pairs pairs db/a.html './b 1.html'").stdout == """
+      ./b 1.html:1: B, step 3: dead end: "Go to step 9" names a step that isn't there
+        path: B: 1 → 2 → 3 → "Go to step 9"
+      1 problem in 5 steps
+
+      """
+  })
+}
+
+test "a path names each runbook that it enters" with scenarios {
+  with_tool(() => {
+    write_file("pairs", "mute => unmute")
+    write_file("a.html", "<h1>A</h1><ol><li>Run mute.<li>Go to step 2 of <a href=b.html>B</a>.")
+    write_file("b.html", "<h1>B</h1><ol><li>Run unmute.<li>Look.")
+    expect run_command("--pairs pairs a.html b.html").stdout == """
+      a.html:1: A, step 1: still paused: "mute" is still in effect at the ending in B, step 2 (b.html, line 1)
+        path: A: 1 → "mute" → 2 → "Go to step 2 of B" → B in b.html: 2 → end
+      1 problem in 4 steps
+
+      """
+  })
+}

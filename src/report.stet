@@ -41,7 +41,10 @@ pub fn list_problems(runbooks: [Runbook], flow: Flow, problems: [Problem]) -> Te
 
     add_line(edit text, "  path: {path}")
     if problem.kind is :still_paused(some(undo)) {
-      add_line(edit text, "  misses: \"{flow.nodes[undo].quote}\" in {report.node_place(undo)}")
+      add_line(
+        edit text,
+        "  misses: \"{flow.nodes[undo].quote}\" in {report.node_place(undo, problem)}",
+      )
     }
   }
 
@@ -63,12 +66,15 @@ fn Report.place(self, spot: Spot) -> Text {
   }
 }
 
-fn Report.place_and_line(self, spot: Spot) -> Text {
-  "{@place(spot)} (line {@runbooks[spot.runbook].outline.page.blocks[spot.block].line})"
+// Names the file too, unless it's the problem's own.
+fn Report.place_and_line(self, spot: Spot, line: Size, problem: Problem) -> Text {
+  is_elsewhere = spot.runbook != @flow.nodes[problem.node].spot.runbook
+  file = if is_elsewhere { "{@runbooks[spot.runbook].file}, " } else { "" }
+  "{@place(spot)} ({file}line {line})"
 }
 
-fn Report.node_place(self, node: Size) -> Text {
-  "{@place(@flow.nodes[node].spot)} (line {@flow.nodes[node].line})"
+fn Report.node_place(self, node: Size, problem: Problem) -> Text {
+  @place_and_line(@flow.nodes[node].spot, @flow.nodes[node].line, problem)
 }
 
 fn Report.message(self, problem: Problem) -> Text {
@@ -76,7 +82,7 @@ fn Report.message(self, problem: Problem) -> Text {
   match problem.kind {
     :still_paused(_) => {
       ending = problem.route?.last() else panic("a pause is reported with its route")
-      "still paused: \"{node.quote}\" is still in effect at the ending in {@node_place(ending)}"
+      "still paused: \"{node.quote}\" is still in effect at the ending in {@node_place(ending, problem)}"
     }
     :retired_host(host) => {
       advice = if host.replacement is some(replacement) {
@@ -87,7 +93,7 @@ fn Report.message(self, problem: Problem) -> Text {
 
       "retired host: {host.name}{advice}"
     }
-    :bad_reference(bad) => @reference_message(bad)
+    :bad_reference(bad) => @reference_message(bad, problem)
     :endless_loop => "dead end: \"{node.quote}\" closes a loop that has no way out"
     :unreachable(more) => {
       what = if node.kind is :step(_) { "this step" } else { "\"{node.quote}\"" }
@@ -97,8 +103,14 @@ fn Report.message(self, problem: Problem) -> Text {
   }
 }
 
-fn Report.reference_message(self, bad: BadReference) -> Text {
-  places = bad.spots.map(spot => @place_and_line(spot))
+fn Report.reference_message(self, bad: BadReference, problem: Problem) -> Text {
+  places = bad.spots.map(
+    spot => @place_and_line(
+      spot,
+      @runbooks[spot.runbook].outline.page.blocks[spot.block].line,
+      problem,
+    )
+  )
   match bad.fault {
     :missing_step => "dead end: \"{bad.quote}\" names a step that isn't there"
     :missing_heading => "dead end: \"{bad.quote}\" names a heading that isn't there"
