@@ -7,6 +7,7 @@ import ./words { Word, quote }
 pub type Verb =
   | go       // the reader goes there
   | see      // the reader may go there
+  | skip     // the reader may leave those steps out
   | mention  // the reader stays, but the place still has to exist
 
 pub type Action = stop | refer(Verb, Reference) | run(Command)
@@ -17,7 +18,10 @@ pub data Cue { action: Action, start: Size, end: Size }
 pub fn find(words: [Word], titles: Set<Text>, pairs: Pairs) -> List<Cue> {
   var cues = List<Cue>(), at = 0
   while at < words.size {
-    if (read_stop(words, at) else read_jump(words, at, titles) else read_mention(words, at, titles))
+    if (read_stop(words, at)
+          else read_jump(words, at, titles)
+          else read_errand(words, at, titles)
+          else read_mention(words, at, titles))
         is some(cue) {
       at = cue.end
       cues.push(cue)
@@ -180,6 +184,22 @@ fn read_jump(words: [Word], at: Size, titles: Set<Text>) -> Cue? {
   is_in_passing = key_at(words, at - 1) == "you" and key_at(words, at - 2) is "before" | "after"
   verb: Verb = if is_visit or is_in_passing or is_negated(words, at) { :mention } else { :go }
   Cue { start: at, end: reference.end, action: :refer(verb, reference) }
+}
+
+// A verb that's about whole steps, as in "skip steps 2 to 4".
+fn read_errand(words: [Word], at: Size, titles: Set<Text>) -> Cue? {
+  verb: Verb = match key_at(words, at) {
+    "skip" | "omit" => :skip
+    else => return none
+  }
+
+  reference = try references.read_step_reference(words, at + 1, titles, is_expected: false)
+  is_in_passing = key_at(words, at - 1) == "you" or is_negated(words, at)
+  Cue {
+    start: at,
+    end: reference.end,
+    action: :refer(if is_in_passing { :mention } else { verb }, reference),
+  }
 }
 
 // A link with a scheme or a host could lead to anything, so it has to say that it's a runbook.

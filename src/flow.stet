@@ -45,6 +45,9 @@ type Choice {
   reach: Reach = :sequel,
 }
 
+// The steps from `first` to `last`.
+type Stretch { first: Spot, last: Spot }
+
 type Builder {
   runbooks: [Runbook],
   pairs: read Pairs,
@@ -54,6 +57,8 @@ type Builder {
   bad_references: List<BadReference> = [],
   entries: Map<Spot, Size> = Map(),
   jumps: List<(Size, Spot)> = [],  // edges that are added once every block has a node
+  exits: Map<Spot, Size> = Map(),  // each step's last node
+  skips: List<Stretch> = [],
   spot: Spot = Spot { runbook: 0, block: 0 },
   choices: List<Choice> = [],  // those that are open, outermost first
   tail: Size? = none,  // the node that leads to the next one, unless the reader has left
@@ -78,7 +83,13 @@ pub fn Flow.of(runbooks: [Runbook], pairs: Pairs) -> Flow {
   }
 
   for (node, spot) in builder.jumps {
-    builder.next[node].push(builder.entries.get(spot) else panic("every block has a node"))
+    entry = builder.entry(spot)
+    builder.next[node].push(entry)
+  }
+
+  for stretch in builder.skips {
+    (entry, exit) = (builder.entry(stretch.first), builder.exit(stretch.last))
+    builder.next[entry].push(exit)
   }
 
   Flow {
@@ -88,6 +99,12 @@ pub fn Flow.of(runbooks: [Runbook], pairs: Pairs) -> Flow {
     bad_references: builder.bad_references,
   }
 }
+
+fn Builder.entry(self, spot: Spot) -> Size {
+  @entries.get(spot) else panic("every block has a node")
+}
+
+fn Builder.exit(self, step: Spot) -> Size { @exits.get(step) else panic("every step has an exit") }
 
 // Adds a node that the tail leads to. The tail stays where it is.
 fn Builder.branch(edit self, kind: Kind, line: Size, quote: Str = "") -> Size {
@@ -118,7 +135,10 @@ fn Builder.add_block(edit self, titles: Set<Text>) {
       step = outline.owners[@spot.block].step else panic("a step owns its first block")
       @close_choices(from_depth: block.depth)
       _ = @settle(:always, block.depth)
-      @entries[@spot] = @pass(:step(step))
+
+      // A reader who skips the step leaves from its entry, before the step itself.
+      @entries[@spot] = @pass()
+      _ = @pass(:step(step))
     }
     :paragraph | :bullet | :row | :code => {
       parts = conditions.read(block, titles, @pairs)
@@ -128,13 +148,15 @@ fn Builder.add_block(edit self, titles: Set<Text>) {
   }
 }
 
-// Closes the choices in each step whose last block this is.
+// Ends each step whose last block this is, and the choices in it.
 fn Builder.end_steps(edit self) {
   runbooks = @runbooks
   outline = runbooks[@spot.runbook].outline
   var innermost = outline.owners[@spot.block].step
   while innermost is some(step) and outline.steps[step].end_block == @spot.block + 1 {
-    @close_choices(from_depth: outline.page.blocks[outline.steps[step].first_block].depth)
+    block = outline.steps[step].first_block
+    @close_choices(from_depth: outline.page.blocks[block].depth)
+    @exits[Spot { ..@spot, block }] = @pass()
     innermost = outline.steps[step].parent
   }
 }
@@ -207,7 +229,11 @@ fn Builder.add_part(edit self, part: Part, depth: Size, is_first: Bool) {
   for instruction in part.instructions {
     match instruction.action {
       :stop => _ = @leave(:ending(:stop), instruction, instruction.is_sure)
-      :refer(verb, reference) => @add_reference(verb, reference, instruction)
+      :refer(verb, reference) => if verb == :skip {
+        @add_errand(reference, instruction)
+      } else {
+        @add_reference(verb, reference, instruction)
+      }
       :run(command) => @add_command(command, instruction)
     }
   }
@@ -257,6 +283,33 @@ fn Builder.add_reference(edit self, verb: Verb, reference: Reference, instructio
       )
     }
   }
+}
+
+// Adds an instruction about whole steps.
+fn Builder.add_errand(edit self, reference: Reference, instruction: Instruction) {
+  for range in reference.ranges {
+    first = destinations.find(@runbooks, @spot, range.first, reference.place)
+    last = destinations.find(@runbooks, @spot, range.last, reference.place)
+    node = @pass()
+    @note_fault(node, :skip, if first.fault is none { last } else { first }, instruction)
+    @skips.push(@stretch(first, last) else continue)
+  }
+}
+
+fn Builder.stretch(self, first: Destination, last: Destination) -> Stretch? {
+  (from, to) = (try @only_step(first), try @only_step(last))
+  if from.block <= to.block {
+    Stretch { first: from, last: to }
+  } else {
+    Stretch { first: to, last: from }
+  }
+}
+
+// A link may go to the middle of a step.
+fn Builder.only_step(self, destination: Destination) -> Spot? {
+  [spot] = destination.spots else return none
+  outline = @runbooks[spot.runbook].outline
+  Spot { ..spot, block: outline.steps[try outline.owners[spot.block].step].first_block }
 }
 
 // Returns the node that stands for the reference.

@@ -65,3 +65,11 @@ test "links for getting around the page aren't steps" {
 test "a jump to a missing step leaves the reader stuck" {
   expect routes_of("<ol><li>If so, go to step 9.<li></ol>") == ["1 ", "1 2 last_step"]
 }
+
+test "steps can be skipped" {
+  expect routes_of("<ol><li>If so, skip steps 3-4.<li><li><li><ol><li></ol><li></ol>")
+    == ["1 2 3 4 4.1 5 last_step", "1 2 5 last_step"]
+  source = each("If so, skip the next step.<li>", "<li>Skip this step if it's up.")
+  expect routes_of("<ol><li>{source}<li></ol>") == ["1 2 3 last_step", "1 3 last_step"]
+  expect routes_of("<ol><li>Do not skip step 2.<li></ol>") == ["1 2 last_step"]
+}
