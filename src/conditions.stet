@@ -267,7 +267,7 @@ fn is_doubtful(words: [Word], clause: Clause, cue: Cue) -> Bool {
 
 fn instruction_for(words: [Word], clause: Clause, cue: Cue, is_hedged: Bool) -> Instruction {
   is_sure = match cue.action {
-    :stop | :refer(:go, _) => not is_hedged
+    :stop | :refer(:go | :repeat, _) => not is_hedged
     :refer(:see | :skip | :mention, _) => false
     :run(_) => not is_doubtful(words, clause, cue)
   }

@@ -8,6 +8,7 @@ pub type Verb =
   | go       // the reader goes there
   | see      // the reader may go there
   | skip     // the reader may leave those steps out
+  | repeat   // the reader does those steps, and comes back
   | mention  // the reader stays, but the place still has to exist
 
 pub type Action = stop | refer(Verb, Reference) | run(Command)
@@ -190,6 +191,8 @@ fn read_jump(words: [Word], at: Size, titles: Set<Text>) -> Cue? {
 fn read_errand(words: [Word], at: Size, titles: Set<Text>) -> Cue? {
   verb: Verb = match key_at(words, at) {
     "skip" | "omit" => :skip
+    "repeat" | "redo" | "rerun" | "re-run" | "retry" | "do" | "follow" | "perform" | "run" =>
+      :repeat
     else => return none
   }
 

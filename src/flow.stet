@@ -15,13 +15,19 @@ pub type Kind =
   | run(Command)
   | ending(Ending)
 
-// `quote` has the words that call for it, if any do.
-pub data Node { kind: Kind, spot: Spot, line: Size, quote: Text = "" }
+pub data Node {
+  kind: Kind,
+  spot: Spot,
+  line: Size,
+  quote: Text = "",       // the words that call for it, if any do
+  copy_of: Size? = none,  // steps that are repeated get a copy of their nodes
+}
 
 // A reference at this node doesn't lead to exactly one place.
 pub data BadReference { node: Size, quote: Text, line: Size, fault: Fault, spots: List<Spot> }
 
-// The nodes are in the order of the text. The graph starts at each procedure.
+// The nodes are in the order of the text, and then come the copies. The graph starts at each
+// procedure.
 pub data Flow {
   graph: Graph,
   nodes: List<Node>,
@@ -48,6 +54,9 @@ type Choice {
 // The steps from `first` to `last`.
 type Stretch { first: Spot, last: Spot }
 
+// The reader goes from the node `from` through the steps, and comes back to the node `to`.
+type Repeat { steps: Stretch, from: Size, to: Size }
+
 type Builder {
   runbooks: [Runbook],
   pairs: read Pairs,
@@ -59,6 +68,7 @@ type Builder {
   jumps: List<(Size, Spot)> = [],  // edges that are added once every block has a node
   exits: Map<Spot, Size> = Map(),  // each step's last node
   skips: List<Stretch> = [],
+  repeats: List<Repeat> = [],
   spot: Spot = Spot { runbook: 0, block: 0 },
   choices: List<Choice> = [],  // those that are open, outermost first
   tail: Size? = none,  // the node that leads to the next one, unless the reader has left
@@ -92,6 +102,7 @@ pub fn Flow.of(runbooks: [Runbook], pairs: Pairs) -> Flow {
     builder.next[entry].push(exit)
   }
 
+  builder.add_repeats()
   Flow {
     graph: Graph { starts: builder.starts, next: builder.next },
     nodes: builder.nodes,
@@ -229,8 +240,8 @@ fn Builder.add_part(edit self, part: Part, depth: Size, is_first: Bool) {
   for instruction in part.instructions {
     match instruction.action {
       :stop => _ = @leave(:ending(:stop), instruction, instruction.is_sure)
-      :refer(verb, reference) => if verb == :skip {
-        @add_errand(reference, instruction)
+      :refer(verb, reference) => if verb is :skip | :repeat {
+        @add_errand(verb, reference, instruction)
       } else {
         @add_reference(verb, reference, instruction)
       }
@@ -286,14 +297,50 @@ fn Builder.add_reference(edit self, verb: Verb, reference: Reference, instructio
 }
 
 // Adds an instruction about whole steps.
-fn Builder.add_errand(edit self, reference: Reference, instruction: Instruction) {
+fn Builder.add_errand(edit self, verb: Verb, reference: Reference, instruction: Instruction) {
   for range in reference.ranges {
     first = destinations.find(@runbooks, @spot, range.first, reference.place)
     last = destinations.find(@runbooks, @spot, range.last, reference.place)
     node = @pass()
-    @note_fault(node, :skip, if first.fault is none { last } else { first }, instruction)
-    @skips.push(@stretch(first, last) else continue)
+    @note_fault(node, verb, if first.fault is none { last } else { first }, instruction)
+    steps = @stretch(first, last) else continue
+    if verb == :skip {
+      @skips.push(steps)
+    } else {
+      from = @branch(:jump(:repeat), instruction.line, instruction.quote)
+      if instruction.is_sure { @tail = from }
+      to = @pass()
+      if not instruction.is_sure { @next[from].push(to) }
+      @repeats.push(Repeat { steps, from, to })
+    }
   }
+}
+
+// A jump couldn't say where to come back to, so each repeat has its own copy of the steps. Within
+// a copy, a further repeat does nothing.
+fn Builder.add_repeats(edit self) {
+  var detours = List<(Size, Size)>()
+  for repeat in copy @repeats {
+    (entry, exit) = (@entry(repeat.steps.first), @exit(repeat.steps.last))
+    offset = @nodes.size - entry
+    for original in entry..=exit {
+      targets: List<Size> = if original == exit {
+        [repeat.to]
+      } else {
+        @next[original].map(target => {
+          is_copied = entry <= target <= exit and @nodes[target].kind is not :ending(_)
+          Size(if is_copied { target + offset } else { target })
+        })
+      }
+
+      @nodes.push(Node { ..@nodes[original], copy_of: original })
+      @next.push(targets)
+    }
+
+    detours.push((repeat.from, entry + offset))
+  }
+
+  for (from, copied_entry) in detours { @next[from] = [copied_entry] }
 }
 
 fn Builder.stretch(self, first: Destination, last: Destination) -> Stretch? {

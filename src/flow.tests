@@ -73,3 +73,12 @@ test "steps can be skipped" {
   expect routes_of("<ol><li>{source}<li></ol>") == ["1 2 3 last_step", "1 3 last_step"]
   expect routes_of("<ol><li>Do not skip step 2.<li></ol>") == ["1 2 last_step"]
 }
+
+test "a reader who repeats steps comes back" {
+  expect routes_of("<ol><li><li><li>Repeat steps 1 and 2.<li></ol>") == ["1 2 3 1 2 4 last_step"]
+  expect routes_of("<ol><li><li>Repeat steps 1-2 until it's up.</ol>")
+    == ["1 2 1 2 last_step", "1 2 last_step"]
+  expect routes_of(
+    "<ol><li>Follow steps a to b of B.<li></ol><h2>B</h2><ol type=a><li>If so, stop.<li><li></ol>"
+  ) == ["1 a b 2 last_step", "1 a stop"]
+}

@@ -21,11 +21,12 @@ pub data Problem { kind: Kind, node: Size, line: Size, route: List<Size>? }
 pub fn find(runbooks: [Runbook], flow: Flow, hosts: Hosts) -> List<Problem> {
   no_effects = List.filled(flow.nodes.size, Effect.nothing)
   search = Search.new(flow.graph, no_effects)
+  reached = reached_nodes(flow, search)
   var problems = flow.bad_references.map(bad => Problem {
     kind: :bad_reference(bad),
     node: bad.node,
     line: bad.line,
-    route: search.route_to(bad.node),
+    route: route_to(search, reached, bad.node),
   })
 
   for spot, node in flow.entries {
@@ -34,16 +35,30 @@ pub fn find(runbooks: [Runbook], flow: Flow, hosts: Hosts) -> List<Problem> {
         kind: :retired_host(host),
         node,
         line: host.line,
-        route: search.route_to(node),
+        route: route_to(search, reached, node),
       })
     }
   }
 
   problems.append(pauses_left(flow))
   problems.append(endless_loops(flow, search))
-  problems.append(unreachable_text(flow, search))
+  problems.append(unreachable_text(flow, search, reached))
   problems.sort_by(problem => (flow.nodes[problem.node].spot.runbook, problem.line))
   problems
+}
+
+// Maps each node of the text that a route gets to, to itself or else to the copy that it gets to.
+fn reached_nodes(flow: Flow, search: Search) -> Map<Size, Size> {
+  var reached = Map<Size, Size>()
+  for at, node in flow.nodes {
+    if search.reaches(at) { _ = reached.get_or_insert(node.copy_of else at, at) }
+  }
+
+  reached
+}
+
+fn route_to(search: Search, reached: Map<Size, Size>, node: Size) -> List<Size>? {
+  search.route_to(try reached.get(node))
 }
 
 fn effect_on(pause: Command, node: Node) -> Effect {
@@ -66,14 +81,7 @@ fn pauses_left(flow: Flow) -> List<Problem> {
     for route in routes.paused_endings(flow.graph, effects, endings) {
       node: Size =
         route.last_where(each => effects[each] == :pause) else panic("the route has a pause")
-      undo = effects[node..].find(:undo).map(distance => Size(node + distance))
-      missed = if undo is some(at)
-          and flow.nodes[at].spot.runbook == flow.nodes[node].spot.runbook {
-        undo
-      } else {
-        none
-      }
-
+      missed = next_undo(flow, effects, node)
       problems.push(Problem {
         kind: :still_paused(missed),
         node,
@@ -86,6 +94,14 @@ fn pauses_left(flow: Flow) -> List<Problem> {
   problems
 }
 
+// The first undo below the pause in its runbook, which is likely the one that the author meant.
+fn next_undo(flow: Flow, effects: [Effect], pause: Size) -> Size? {
+  undo = pause + try effects[pause..].find(:undo)
+  is_below = flow.nodes[undo].copy_of is none
+    and flow.nodes[undo].spot.runbook == flow.nodes[pause].spot.runbook
+  if is_below { undo } else { none }
+}
+
 // A reader is trapped by a group of nodes that all lead to one another, and nowhere else.
 fn endless_loops(flow: Flow, search: Search) -> List<Problem> {
   edges = graph.Graph.of_lists(flow.graph.next.map(targets => targets.map(target => Int(target))))
@@ -93,7 +109,8 @@ fn endless_loops(flow: Flow, search: Search) -> List<Problem> {
   var problems = List<Problem>()
   for component in 0..components.count {
     members = components.members(component)
-    last = Int(members.max() else panic("a component has members"))
+    jump = members.filter(node => flow.nodes[node].kind is :jump(_)).max() else continue
+    last = Int(jump)
     has_way_out =
       members.any(node => flow.graph.next[node].any(next => components.labels[next] != component))
     if has_way_out or flow.graph.next[last].is_empty() { continue }
@@ -111,10 +128,11 @@ fn endless_loops(flow: Flow, search: Search) -> List<Problem> {
 fn is_meant_to_be_read(node: Node) -> Bool { node.kind is :step(_) | :jump(:go) | :run(_) }
 
 // Reports each stretch of text that no route gets to.
-fn unreachable_text(flow: Flow, search: Search) -> List<Problem> {
+fn unreachable_text(flow: Flow, search: Search, reached: Map<Size, Size>) -> List<Problem> {
   var problems = List<Problem>(), last_reached = 0, is_reported = false
   for at, node in flow.nodes {
-    if search.reaches(at) {
+    if node.copy_of is not none { break }
+    if reached.has(at) {
       last_reached = at
       is_reported = false
     } else if is_meant_to_be_read(node) and not is_reported {
@@ -122,7 +140,7 @@ fn unreachable_text(flow: Flow, search: Search) -> List<Problem> {
         kind: :unreachable(0),
         node: at,
         line: node.line,
-        route: search.route_to(last_reached),
+        route: route_to(search, reached, last_reached),
       })
 
       is_reported = true

@@ -150,3 +150,15 @@ test "a retired host is reported with the way to it" {
     `  path: A: 1 → "go to step 3" → 3`,
   ]
 }
+
+test "a repeated step can pause again" {
+  expect check([pause, "Run {resume}.", "If so, repeat step 1."]) == [
+    `a.html:1: A, step 1: still paused: "pause a" is still in effect at the ending in A, step 3 (line 3)`,
+    `  path: A: 1 → 2 → 3 → "repeat step 1" → 1 → "pause a" → end`,
+  ]
+  expect check([pause, "Run {resume}.", "If so, repeat steps 1-2."]) == []
+}
+
+test "a step that's only done on request isn't unreachable" {
+  expect check([pause, "Do step 4.", "Stop.", "Run {resume}."]) == []
+}
