@@ -30,7 +30,7 @@ pub fn read(block: Block, titles: Set<Text>, declared: Pairs) -> List<Part> {
   all = split(block.spans)
   var parts = List<Part>(), start = 0, follows_question = false
   for at, word in all {
-    if at < all.size - 1 and word.key is not "." | "!" | "?" | "\n" { continue }
+    if not ends_sentence(all, at) { continue }
     sentence = all[start..at + 1]
     start = at + 1
     if sentence.all(each => each.is_mark) { continue }
@@ -59,6 +59,14 @@ pub fn read(block: Block, titles: Set<Text>, declared: Pairs) -> List<Part> {
 
   extend_conditions(edit parts)
   parts
+}
+
+fn ends_sentence(words: [Word], at: Size) -> Bool {
+  next = words.get(at + 1) else return true
+  is_abbreviation = key_at(words, at - 1) is "min" | "mins" | "sec" | "secs" | "approx" | "etc"
+      | "vs"
+    and next.text == next.text.lower_ascii()
+  words[at].key is "!" | "?" | "\n" or (words[at].key == "." and not is_abbreviation)
 }
 
 // In "If it fails, page the DBA. Undo the pause. Stop.", the condition lasts until the reader

@@ -26,6 +26,7 @@ test "a condition can come before or after" {
       "Go to step 4, if it fails, and wait.",
       "Go to step 4, unless it's up.",
       "On failure, go to step 4.",
+      "If it takes 5 min. or more, go to step 4.",
       "Replica down: go to step 4.",
       "For replicas, go to step 4.",
       "<ul><li>Go to step 4.",

@@ -92,11 +92,16 @@ const stop_phrases: List<Text> = [
   "end of runbook",
   "end here",
   "the procedure is complete",
+  "this procedure is complete",
   "procedure complete",
+  "exit the procedure",
   "the procedure ends here",
   "you are done",
   "you're done",
   "you are finished",
+  "you're finished",
+  "we are done",
+  "we're done",
   "all done",
   "done",
   "finished",
