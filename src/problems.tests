@@ -162,3 +162,36 @@ test "a repeated step can pause again" {
 test "a step that's only done on request isn't unreachable" {
   expect check([pause, "Do step 4.", "Stop.", "Run {resume}."]) == []
 }
+
+table Fragment | html: Str {
+  item         | "<li>"
+  list         | "<ol>"
+  letters      | "<ol type=a>"
+  list_end     | "</ol>"
+  bullets      | "<ul><li>"
+  heading      | "</ol><h2 id=x>Undo</h2>"
+  code         | "<pre>pause a\n</pre>"
+  anchor       | "<a id=y></a>"
+  link         | "<a href=#x>"
+  other_link   | "<a href=#y>"
+  link_end     | "</a>"
+  condition    | "If so "
+  otherwise    | "otherwise "
+  go           | "go to "
+  skip         | "skip "
+  repeat       | "repeat "
+  step         | "step 1 "
+  steps        | "steps 1-2 "
+  next         | "the next step "
+  title        | "of Undo "
+  stop         | "stop "
+  undo         | "resume a "
+  either       | "or "
+  period       | ". "
+  colon        | ": "
+  aside        | "("
+}
+
+test "any mix of markup and phrases can be checked" (fragments: List<Fragment>) {
+  _ = check([fragments.map(fragment => fragment.html).join("")])
+}
