@@ -90,6 +90,10 @@ fn run(options: Options) -> u8 {
 }
 
 fn main() -> u8 {
+  // Nothing in a runbook is ever run, and none of its links is fetched.
+  claim never uses programs
+  claim never uses network
+
   options = cli.read<Options>("runbook-check") catch e { return cli.report(e) }
   run(options) catch failure {
     io.report(2, "runbook-check: {system.unquoted_line(failure.message)}")

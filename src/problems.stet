@@ -66,29 +66,55 @@ fn effect_on(pause: Command, node: Node) -> Effect {
   if command == pause { :pause } else if command.undoes(pause) { :undo } else { :nothing }
 }
 
-// Reports each pause once for each ending that it can last until. Pauses don't affect one another,
-// so each is searched for by itself.
+// Pauses don't affect one another, so each is searched for by itself.
 fn pauses_left(flow: Flow) -> List<Problem> {
-  var pauses = List<Command>(), endings = List<Size>()
-  for at, node in flow.nodes {
+  var pauses = List<Command>()
+  for node in flow.nodes {
     if node.kind is :run(command) and not command.is_undo { _ = pauses.push_unique(command) }
+  }
+
+  pauses.flat_map(pause => left_in_effect(flow, flow.nodes.map(node => effect_on(pause, node))))
+}
+
+// Reports one pause, once for each ending that it can last until.
+fn left_in_effect(flow: Flow, effects: [Effect]) -> List<Problem> {
+  require effects.size == flow.nodes.size, flow.nodes.size == flow.graph.next.size
+
+  // No ending is left out of the search, and nothing that it finds is dropped.
+  claim every at, node in flow.nodes {
+    every route: [Size] {
+      if node.kind is :ending(_) and routes.arrives(flow.graph, effects, route, at, true) {
+        result.any(problem => problem.route is some(shown) and shown.last() == at)
+      }
+    }
+  }
+
+  claim every problem in result {
+    problem.route is some(shown)
+      and routes.is_route(flow.graph, shown)
+      and routes.leaves_paused(effects, shown)
+      and flow.nodes[shown[shown.size - 1]].kind is :ending(_)
+  }
+
+  var endings = List<Size>()
+  for at, node in flow.nodes {
+    invariant every ending in endings { ending < at and flow.nodes[ending].kind is :ending(_) }
+    invariant every earlier in 0..at {
+      if flow.nodes[earlier].kind is :ending(_) { endings.has(earlier) }
+    }
+
     if node.kind is :ending(_) { endings.push(at) }
   }
 
   var problems = List<Problem>()
-  for pause in pauses {
-    effects = flow.nodes.map(node => effect_on(pause, node))
-    for route in routes.paused_endings(flow.graph, effects, endings) {
-      node: Size =
-        route.last_where(each => effects[each] == :pause) else panic("the route has a pause")
-      missed = next_undo(flow, effects, node)
-      problems.push(Problem {
-        kind: :still_paused(missed),
-        node,
-        line: flow.nodes[node].line,
-        route,
-      })
-    }
+  found = routes.paused_endings(flow.graph, effects, endings)
+  for done, route in found {
+    invariant problems.size == done and every at in 0..done { problems[at].route == found[at] }
+
+    node: Size =
+      route.last_where(each => effects[each] == :pause) else panic("the route has a pause")
+    missed = next_undo(flow, effects, node)
+    problems.push(Problem { kind: :still_paused(missed), node, line: flow.nodes[node].line, route })
   }
 
   problems
