@@ -22,6 +22,23 @@ echo '<h1>Drain</h1><ol start=4><li>Look.</ol>' > drain.html
 expect_exit 0 "$PROGRAM" --steps drain.html
 expect_text out 'drain.html:1: Drain, step 4: Look.'
 
+example=$(dirname "$0")/../example
+expect_exit 1 "$PROGRAM" --hosts "$example/hosts.txt" --pairs "$example/pairs.txt" "$example/failover.html"
+expect_text out 'failover.html:8: Failover, step 1: still paused: "alertctl mute orders"'
+expect_text out 'failover.html:16: Failover, step 4: dead end: "go to step 8"'
+expect_text out 'failover.html:23: Recovery, step 1: retired host: db1.example.com'
+expect_text out '3 problems in 9 steps'
+
+# No command is run, whether it's declared, in a code block or in a script.
+echo 'touch {file} => rm {file}' > pairs
+cat > touch.html <<END
+<script>import os; os.system("touch $PWD/ran")</script>
+<ol><li><pre>touch $PWD/ran; echo \$(touch $PWD/ran)</pre></ol>
+END
+expect_exit 1 "$PROGRAM" --pairs pairs touch.html
+expect_text out 'still paused'
+test ! -e ran
+
 expect_exit 2 "$PROGRAM" missing
 expect_text err 'no such file or folder'
 

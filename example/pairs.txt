@@ -1,0 +1,3 @@
+alertctl mute {service} => alertctl unmute {service}
+systemctl stop {unit...} => systemctl start {unit...}
+systemctl stop {unit...} => systemctl restart {unit...}
