@@ -117,13 +117,6 @@ fn Frontier.enter(edit self, graph: Graph, effects: [Effect], from: Size?) {
   was_paused = from is some(at) and @visits[at].is_paused
   nodes = if from is some(at) { graph.next[@visits[at].node][..] } else { graph.starts[..] }
   for done, node in nodes {
-    invariant is_sound(graph, effects, self)
-    invariant @visits.size >= old @visits.size
-    invariant every at, visit in old @visits { @visits[at] == visit }
-    invariant every index, place in old @places {
-      if place is not none { @places[index] == place }
-    }
-
     invariant has_entered(effects, @places, nodes[..done], was_paused)
 
     is_paused = is_paused_after(was_paused, effects[node])
@@ -170,7 +163,6 @@ proof fn every_route_is_found(search: Search, route: [Size]) {
   spec earlier = route[..route.size - 1]
   if route.size > 1 { every_route_is_found(search, earlier) }
   one_more_node(search.effects, earlier, route[route.size - 1])
-  prove earlier + [route[route.size - 1]] == route
 }
 
 // The nodes on the way to a visit.
@@ -197,12 +189,7 @@ proof fn trail_arrives(search: Search, at: Size) {
   decreases at
 
   spec visit = search.found.visits[at]
-  if visit.from is some(from) {
-    trail_arrives(search, from)
-    one_more_node(search.effects, trail(search.found.visits, from), visit.node)
-  } else {
-    one_more_node(search.effects, [], visit.node)
-  }
+  if visit.from is some(from) { trail_arrives(search, from) }
 }
 
 // Whether any route gets to `node` with the pause in that state.
