@@ -116,14 +116,18 @@ const stop_phrases: List<Text> = [
   "skip the remaining steps",
 ]
 
-// A phrase has to be a whole clause, so that "stop the service" isn't an ending.
-fn read_stop(words: [Word], at: Size) -> Cue? {
-  starts_clause = at == 0
+fn starts_clause(words: [Word], at: Size) -> Bool {
+  at == 0
     or words[at - 1].is_mark
     or key_at(words, at - 1) is "then" | "and" | "or" | "otherwise" | "else" | "can" | "may" | "so"
       | "just"
+}
+
+// A phrase has to be a whole clause, so that "stop the service" isn't an ending.
+fn read_stop(words: [Word], at: Size) -> Cue? {
   is_emphatic = key_at(words, at) == "stop" and key_at(words, at + 1) is "here" | "now"
-  if not (starts_clause or is_emphatic or follows_condition(words, at)) or is_negated(words, at) {
+  if not (starts_clause(words, at) or is_emphatic or follows_condition(words, at))
+      or is_negated(words, at) {
     return none
   }
 
@@ -134,7 +138,7 @@ fn read_stop(words: [Word], at: Size) -> Cue? {
     ends_clause = next is "," | "-" | "(" | "and" | "if" | "unless" | "when"
       and key_at(words, end + 1) is not "start" | "restart" | "disable" | "remove" | "delete"
     is_whole = if phrase is "done" | "finished" | "end" {
-      starts_clause and ends_sentence
+      starts_clause(words, at) and ends_sentence
     } else {
       ends_sentence or ends_clause
     }
@@ -180,7 +184,15 @@ fn read_jump_phrase(words: [Word], at: Size) -> Size? {
 
 fn read_jump(words: [Word], at: Size, titles: Set<Text>) -> Cue? {
   after = try read_jump_phrase(words, at)
-  reference = try references.read_destination(words, after, titles)
+
+  // "Wait for the lag to go to 0" isn't a jump.
+  bare = if starts_clause(words, at) and key_at(words, after - 1) == "to" {
+    references.read_bare_number(words, after)
+  } else {
+    none
+  }
+
+  reference = try (bare else references.read_destination(words, after, titles))
 
   // "Go to the dashboard" doesn't leave the runbook, though "continue with" always does.
   is_visit = reference.place is :link(link)

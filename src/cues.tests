@@ -47,6 +47,8 @@ test "words that only look like a phrase" {
       "Do not proceed until it's green.",
       "If the writes stop, wait.",
       "Go to the dashboard.",
+      "Wait for the lag to go to 0.",
+      "Go to 3 replicas.",
       "Run each step 3 times.",
       "<code>go to step 4</code>",
     )
@@ -73,3 +75,5 @@ test "a link or a step that's offered may be followed" {
   expect found("Go to the <a href='https://example.com'>DR runbook</a>.")
     == "go: Go to the DR runbook"
 }
+
+expect found("If so, go to 4; otherwise skip to 12.") == "go: go to 4; go: skip to 12"

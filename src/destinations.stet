@@ -245,7 +245,16 @@ fn Runbook.relative_step(self, block: Size, which: Which) -> Size? {
 
   match which {
     :this => owner.step
-    :next => candidates.first_where(step => steps[step].first_block >= end)
+    :ahead(count) => {
+      var found = owner.step, after = end
+      for _ in 0..count {
+        next = try candidates.first_where(step => steps[step].first_block >= after)
+        found = next
+        after = steps[next].end_block
+      }
+
+      found
+    }
     :previous => candidates.last_where(
       step => steps[step].end_block <= start and steps[step].parent == parent
     ) else parent

@@ -71,6 +71,8 @@ test "steps can be skipped" {
     == ["1 2 3 4 4.1 5 last_step", "1 2 5 last_step"]
   source = each("If so, skip the next step.<li>", "<li>Skip this step if it's up.")
   expect routes_of("<ol><li>{source}<li></ol>") == ["1 2 3 last_step", "1 3 last_step"]
+  expect routes_of("<ol><li>If so, skip the next two steps.<li><li><li></ol>")
+    == ["1 2 3 4 last_step", "1 4 last_step"]
   expect routes_of("<ol><li>Do not skip step 2.<li></ol>") == ["1 2 last_step"]
 }
 

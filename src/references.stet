@@ -2,8 +2,9 @@
 import unicode
 import ./words { Word }
 
-// A label has a part for each level, so "3b" and "3.b" are both ["3", "b"].
-pub type Which = labeled(List<Text>) | this | next | previous | last
+// A label has a part for each level, so "3b" and "3.b" are both ["3", "b"]. `ahead(1)` is the next
+// step.
+pub type Which = labeled(List<Text>) | this | ahead(Size) | previous | last
 
 pub data Range { first: Which, last: Which }
 
@@ -97,16 +98,21 @@ fn read_label(words: [Word], at: Size, accepts_any_word: Bool) -> (Range, Size)?
 
 table relative_step(word: Str) -> Which? {
   "this"                => :this
-  "next" or "following" => :next
+  "next" or "following" => :ahead(1)
   "previous"            => :previous
   "last" or "final"     => :last
   else                  => none
 }
 
-// Reads "step 4", "steps 2 to 4 and 6" or "next step", and returns where it ends.
+// Reads "step 4", "steps 2 to 4 and 6" or "next two steps", and returns where it ends.
 fn read_steps(words: [Word], at: Size, is_expected: Bool) -> (List<Range>, Size)? {
   if relative_step(key_at(words, at)) is some(which) and key_at(words, at + 1) == "step" {
     return ([Range { first: which, last: which }], at + 2)
+  }
+
+  if key_at(words, at) == "next" and key_at(words, at + 2) == "steps" {
+    count = try Size.of(try label_parts(key_at(words, at + 1))[0].to_int())
+    return ([Range { first: :ahead(1), last: :ahead(count) }], at + 3)
   }
 
   if key_at(words, at) is not "step" | "steps" { return none }
@@ -195,6 +201,16 @@ pub fn read_step_reference(
 
   qualifier = read_qualifier(words, end, titles) else Reference { place: :here, end }
   Reference { ..qualifier, ranges }
+}
+
+// Reads the number in "go to 4", which has to end its clause.
+pub fn read_bare_number(words: [Word], at: Size) -> Reference? {
+  number = key_at(words, at)
+  ends_clause = at + 1 == words.size
+    or key_at(words, at + 1) is "." | "," | ";" | ")" | "\n" | "if" | "otherwise"
+  if number.parse_digits(10) is none or not ends_clause { return none }
+  which: Which = :labeled([label_key(number)])
+  Reference { ranges: [Range { first: which, last: which }], place: :here, end: at + 1 }
 }
 
 // Reads the place after a phrase such as "go to": steps, a link or a heading's title.
