@@ -114,3 +114,59 @@ test "a path names each runbook that it enters" with scenarios {
       """
   })
 }
+
+const kubectl_pairs = """
+  kubectl scale \{d} --replicas=0 => kubectl scale \{d} --replicas=\{n}
+  kubectl drain \{node} => kubectl uncordon \{node}
+  """
+
+// Checks a procedure named Drain, whose first step is on line 3.
+fn expect_report(declared: Str, steps: [Str], exit_code: u8, lines: [Str]) {
+  with_tool(() => {
+    write_file("pairs.txt", declared)
+    items = steps.map(step => "<li>{step}</li>\n").join("")
+    write_file("r.html", "<h1>Drain</h1>\n<ol>\n{items}</ol>\n")
+    expect run_command("--pairs pairs.txt r.html")
+      == CommandResult { exit_code, stdout: "{lines.join("\n")}\n" }
+  })
+}
+
+test "a pause is reported when its option comes first" with scenarios {
+  steps: List<Str> = [
+    "Run <code>kubectl scale --replicas=0 deployment/api</code>.",
+    "If the queue is empty, go to step 4.",
+    "Run <code>kubectl scale --replicas=3 deployment/api</code>.",
+    "Close the ticket.",
+  ]
+  expect_report(kubectl_pairs, steps, 1, [
+    `r.html:3: Drain, step 1: still paused: "kubectl scale --replicas=0 deployment/api" is still in effect at the ending in Drain, step 4 (line 6)`,
+    `  path: Drain: 1 → "kubectl scale --replicas=0 deployment/api" → 2 → "go to step 4" → 4 → end`,
+    `  misses: "kubectl scale --replicas=3 deployment/api" in Drain, step 3 (line 5)`,
+    "1 problem in 4 steps",
+  ])
+}
+
+test "a pause is reported when its option has a space before the value" with scenarios {
+  steps: List<Str> = [
+    "Run <code>kubectl scale deployment/api --replicas 0</code>.",
+    "Run <code>kubectl scale --replicas 3 deployment/web</code>.",
+  ]
+  expect_report(kubectl_pairs, steps, 1, [
+    `r.html:3: Drain, step 1: still paused: "kubectl scale deployment/api --replicas 0" is still in effect at the ending in Drain, step 2 (line 4)`,
+    `  path: Drain: 1 → "kubectl scale deployment/api --replicas 0" → 2 → end`,
+    "1 problem in 2 steps",
+  ])
+}
+
+test "an option that the pair names tells two pauses apart" with scenarios {
+  declared = `kubectl scale {d} -n={ns} --replicas=0 => kubectl scale {d} -n={ns} --replicas={n}`
+  steps: List<Str> = [
+    "Run <code>kubectl -n prod scale deployment/api --replicas=0</code>.",
+    "Run <code>kubectl scale deployment/api --replicas=3 -n staging</code>.",
+  ]
+  expect_report(declared, steps, 1, [
+    `r.html:3: Drain, step 1: still paused: "kubectl -n prod scale deployment/api --replicas=0" is still in effect at the ending in Drain, step 2 (line 4)`,
+    `  path: Drain: 1 → "kubectl -n prod scale deployment/api --replicas=0" → 2 → end`,
+    "1 problem in 2 steps",
+  ])
+}
