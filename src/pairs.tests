@@ -78,3 +78,48 @@ test "a line that isn't a pair is refused" {
   )
   expect Pairs.parse("# Pairs\n{line}") fails InvalidLine { line: 2, .. }
 }
+
+// The commands that start at the first word, each with its quote.
+fn read_first(pair: Str, source: Str) -> List<(Command, Text)> {
+  all = read_words(source)
+  Pairs.parse(pair).read(all, 0).map(found => (found.command, words.quote(all[..found.end])))
+}
+
+const scale_pair =
+  `tool scale {app} -n={space} --replicas=0 => tool scale {app} -n={space} --replicas={count}`
+
+// Values that could pass for another word of the command.
+type Name = api | prod | scale | tool
+type Count = Int where 0 <= it <= 2
+
+// Where an option goes, and how it's written.
+type Spelling { gap: u8, has_equals: Bool }
+
+fn add_option(edit parts: List<Text>, name: Str, value: Str, spelling: Spelling) {
+  separator = if spelling.has_equals { "=" } else { " " }
+  parts.insert(1 + Int(spelling.gap) % parts.size, "{name}{separator}{value}")
+}
+
+// A command of `scale_pair`, by what its author meant and how it was written.
+type Scale { app: Name, space: Name, count: Count, spellings: [Spelling; 2] }
+
+fn Scale.parts(self) -> List<Text> {
+  var parts: List<Text> = ["tool", "scale", @app.name]
+  add_option(edit parts, "-n", @space.name, @spellings[0])
+  add_option(edit parts, "--replicas", "{@count}", @spellings[1])
+  parts
+}
+
+fn Scale.meaning(self) -> Command {
+  var values = Map<Text, Text>()
+  values["app"] = @app.name
+  values["space"] = @space.name
+  if @count > 0 { values["count"] = "{@count}" }
+  Command { pause: 0, is_undo: @count > 0, values }
+}
+
+test "a pair's options mean the same however they're written" (scale: Scale, is_code: Bool) {
+  text = scale.parts().join(" ")
+  source = if is_code { "<pre>{text} --wait; ls" } else { "{text} and wait." }
+  expect read_first(scale_pair, source) == [(scale.meaning(), text)]
+}
