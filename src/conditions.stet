@@ -1,5 +1,6 @@
 // Works out which of a paragraph's instructions depend on a condition. No condition is evaluated,
 // and where the wording leaves doubt, the reader is taken to have a choice.
+import ./arguments
 import ./cues { Action, Cue }
 import ./page { Block }
 import ./pairs { Pairs }
@@ -269,7 +270,7 @@ fn is_doubtful(words: [Word], clause: Clause, cue: Cue) -> Bool {
   }
 
   words[cue.start].is_aside
-    or pairs.is_rehearsal(words, cue.start)
+    or arguments.is_rehearsal(words, cue.start)
     or words.any(word => word.key == "later")
 }
 

@@ -1,5 +1,6 @@
 // The declared pairs of commands, such as `systemctl stop {unit} => systemctl start {unit}`, and
 // where they appear in a runbook. They're only ever compared with its words.
+import ./arguments { Argument, is_option }
 import ./lists { InvalidLine }
 import ./page { Span }
 import ./words { Word, split }
@@ -8,8 +9,12 @@ import ./words { Word, split }
 type Placeholder { before: Text, name: Text, after: Text, repeats: Bool }
 type Piece = literal(Text) | placeholder(Placeholder)
 
+// The pieces come in order, starting with the program's name. The options are those that are
+// written with =, which can come anywhere after it.
+type Shape { pieces: List<Piece>, options: List<Piece> }
+
 // Either half of a pair. `pause` tells one declared pause from another.
-type Pattern { pause: Size, is_undo: Bool, pieces: List<Piece> }
+type Pattern { pause: Size, is_undo: Bool, shape: Shape }
 
 pub type Pairs { patterns: List<Pattern> = [] }
 
@@ -43,13 +48,14 @@ pub fn Pairs.parse(source: Str) -> Pairs {
     }
 
     // A pause that's declared twice has two undos.
-    known = pairs.patterns.find_where(pattern => not pattern.is_undo and pattern.pieces == pieces)
+    shape = Shape.of(pieces)
+    known = pairs.patterns.find_where(pattern => not pattern.is_undo and pattern.shape == shape)
     pause = known else pairs.patterns.size
     if known is none {
-      pairs.patterns.push(Pattern { pause, is_undo: false, pieces })
+      pairs.patterns.push(Pattern { pause, is_undo: false, shape })
     }
 
-    pairs.patterns.push(Pattern { pause, is_undo: true, pieces: undo })
+    pairs.patterns.push(Pattern { pause, is_undo: true, shape: Shape.of(undo) })
   }
 
   pairs
@@ -62,7 +68,7 @@ fn parse_pattern(text: Str, line: Size) -> List<Piece> {
       fail InvalidLine { line, reason: "expected one command, without \"{word.text}\"" }
     }
 
-    if pieces.last() is some(:placeholder(last)) and last.repeats {
+    if pieces.last() is some(last) and last.repeats() {
       fail InvalidLine { line, reason: "only the last word can repeat" }
     }
 
@@ -89,6 +95,41 @@ fn parse_piece(word: Str) -> Piece? {
   :placeholder(Placeholder { before, name, after, repeats: name != inside })
 }
 
+fn Shape.of(written: [Piece]) -> Shape {
+  var shape = Shape { pieces: [written[0]], options: [] }
+  for piece in written[1..] {
+    if piece.option_name() is none { shape.pieces.push(piece) } else { shape.options.push(piece) }
+  }
+
+  // Where two have the same name, the more exact one gets the first pick.
+  shape.options.sort_by(option => {
+    (option.repeats(), option is :placeholder(_), -option.prefix().size, option.prefix())
+  })
+
+  shape
+}
+
+// The text before any placeholder.
+fn Piece.prefix(self) -> Str {
+  match self {
+    :literal(text) => text
+    :placeholder(placeholder) => placeholder.before
+  }
+}
+
+fn Piece.repeats(self) -> Bool { self is :placeholder(placeholder) and placeholder.repeats }
+
+// Returns none unless it's an option that's written with =.
+fn Piece.option_name(self) -> Text? {
+  text = match self {
+    :literal(text) => "{text}"
+    :placeholder(placeholder) => "{placeholder.before}\{}{placeholder.after}"
+  }
+
+  (name, some(_)) = text.cut('=') else return none
+  if is_option(name) { name } else { none }
+}
+
 // `end` is just past the command's last word.
 pub data Found { command: Command, end: Size }
 
@@ -96,7 +137,7 @@ pub data Found { command: Command, end: Size }
 pub fn Pairs.read(self, words: [Word], start: Size) -> List<Found> {
   var found = List<Found>()
   for pattern in @patterns {
-    if not is_program(words[start], pattern.pieces[0]) { continue }
+    if not is_program(words[start], pattern.shape.pieces[0]) { continue }
 
     // With `scale --to=0 => scale --to={n}`, the pause fits the undo's pattern too.
     if pattern.is_undo and found.any(each => each.command.pause == pattern.pause) { continue }
@@ -112,8 +153,6 @@ fn is_program(word: Word, piece: Piece) -> Bool {
   (_, last) = word.text.cut_last('/')
   word.text.equals_no_case_ascii(name) or last == name
 }
-
-fn is_option(text: Str) -> Bool { text.starts_with("-") }
 
 // Returns what stands for the placeholder, or "" for a literal, if the word fits.
 fn Piece.value_in(self, word: Str) -> Str? {
@@ -131,59 +170,109 @@ fn Piece.value_in(self, word: Str) -> Str? {
   }
 }
 
-// The places of the words after `start` that can belong to the same command.
-fn arguments(words: [Word], start: Size) -> List<Size> {
-  var places = List<Size>()
-  for at in start + 1..words.size {
-    if words[at].key is "(" | ")" { continue }
-    if words[at].is_mark or words[at].is_code != words[start].is_code { break }
-    places.push(at)
+// An option and its value, as `--name=value` however the runbook writes them. `place` is the
+// value's.
+type Setting { text: Text, place: Size }
+
+// Returns the arguments that are among the shape's options, and keeps them from any other use.
+fn Shape.take_settings(self, edit given: List<Argument>) -> List<Setting> {
+  var settings = List<Setting>()
+  for at in 0..given.size {
+    if given[at].role != :option { continue }
+    last = if given[at].may_have_value() { at + 1 } else { at }
+    if last == given.size { break }
+    text = given[at..last + 1].map(argument => argument.text).join("=")
+    (name, _) = text.cut('=')
+
+    // Another option is taken for the value only if the pair spells that value out.
+    has_value = last == at or given[last].role == :value
+    is_declared = @options.any(option => {
+      fits = option.value_in(text) is not none
+      if has_value { fits or option.option_name() == name } else { fits and option is :literal(_) }
+    })
+
+    if not is_declared { continue }
+    settings.push(Setting { text, place: given[last].place })
+    for edit argument in given[at..last + 1] { argument.role = :declared }
   }
 
-  places
+  settings
+}
+
+// What stands for each placeholder.
+type Values = Map<Text, Text>
+
+// Returns false if the word doesn't fit, or the placeholder already stands for something else.
+fn Piece.bind(self, word: Str, edit values: Values) -> Bool {
+  value = @value_in(word) else return false
+  :placeholder(placeholder) = self else return true
+  values.get_or_insert(placeholder.name, value) == value
 }
 
 fn Pattern.read(self, words: [Word], start: Size) -> List<Found> {
-  places = arguments(words, start)
-  texts = places.map(at => words[at].text[..])
-  var command = Command { pause: @pause, is_undo: @is_undo, values: Map() }, next = 0
-  for piece in @pieces[1..] {
-    (at, value) = find_piece(texts, next, piece) else return []
+  (pieces, options) = (@shape.pieces, @shape.options)
+  var given = arguments.after(words, start)
+  var settings = @shape.take_settings(edit given)
+  var values = Values(), end = start + 1
+  for option in options {
+    at = settings.find_where(setting => option.bind(setting.text, edit values)) else return []
+    end = max(end, settings.remove(at).place + 1)
+  }
+
+  var next = 0
+  for piece in pieces[1..] {
+    at = find_piece(given, next, piece) else return []
+    if not piece.bind(given[at].text, edit values) { return [] }
     next = at + 1
-    :placeholder(placeholder) = piece else continue
-    if command.values.get_or_insert(placeholder.name, value) != value { return [] }
+    end = max(end, given[at].place + 1)
   }
 
   var found: List<Found> = [
-    Found { command, end: 1 + if next == 0 { start } else { places[next - 1] } },
+    Found { command: Command { pause: @pause, is_undo: @is_undo, values }, end },
   ]
 
-  // In prose, nothing shows where a command's arguments end.
-  last = @pieces[@pieces.size - 1]
-  if last is :placeholder(placeholder) and placeholder.repeats and words[start].is_code {
-    for at in next..texts.size {
-      if texts[at].has('>') { break }
-      command.values[placeholder.name] = last.value_in(texts[at]) else continue
-      found.push(Found { command, end: places[at] + 1 })
+  // In prose, nothing shows where a command's arguments end, but an option that comes after the
+  // program is named again is another command's.
+  rest = given[next..]
+  if not words[start].is_code {
+    is_borrowed = rest.any(each => {
+      each.place < end and each.role == :plain and is_program(words[each.place], pieces[0])
+    })
+
+    return if is_borrowed { [] } else { found }
+  }
+
+  if options.last() is some(option) and option.repeats() {
+    for setting in settings {
+      if found[0].again(option, setting.text, setting.place) is some(more) { found.push(more) }
+    }
+  } else if pieces.last() is some(piece) and piece.repeats() {
+    for argument in rest {
+      if argument.role == :declared { continue }
+      if argument.text.has('>') { break }
+      if found[0].again(piece, argument.text, argument.place) is some(more) { found.push(more) }
     }
   }
 
   found
 }
 
+// The same command with another word for a piece that repeats, if the word fits.
+fn Found.again(self, piece: Piece, word: Str, place: Size) -> Found? {
+  :placeholder(placeholder) = piece else return none
+  var command = copy @command
+  command.values[placeholder.name] = try piece.value_in(word)
+  Found { command, end: max(@end, place + 1) }
+}
+
 // Passes over options that the pattern doesn't name. Before a literal, each may have a value.
-fn find_piece(texts: [Str], from: Size, piece: Piece) -> (Size, Text)? {
-  for at in from..texts.size {
-    if piece.value_in(texts[at]) is some(value) { return (at, value) }
-    is_value = at > from and is_option(texts[at - 1]) and piece is :literal(_)
-    if not is_option(texts[at]) and not is_value { break }
+fn find_piece(given: [Argument], from: Size, piece: Piece) -> Size? {
+  for at in from..given.size {
+    if given[at].role == :declared { continue }
+    if piece.value_in(given[at].text) is not none { return at }
+    follows_option = at > from and given[at - 1].role != :declared and is_option(given[at - 1].text)
+    if not is_option(given[at].text) and not (follows_option and piece is :literal(_)) { break }
   }
 
   none
-}
-
-// Whether the command at `start` has an option that keeps it from doing anything.
-pub fn is_rehearsal(words: [Word], start: Size) -> Bool {
-  arguments(words, start)
-    .any(at => words[at].text == "--help" or words[at].text.starts_with("--dry-run"))
 }

@@ -123,3 +123,53 @@ test "a pair's options mean the same however they're written" (scale: Scale, is_
   source = if is_code { "<pre>{text} --wait; ls" } else { "{text} and wait." }
   expect read_first(scale_pair, source) == [(scale.meaning(), text)]
 }
+
+// Says what each command at the first word is, as in "pause app=api".
+fn reading(pair: Str, source: Str) -> Text {
+  read_first(pair, source)
+    .map(((command, _)) => {
+      values = command.values.map((name, value) => " {name}={value}").sorted().join("")
+      "{if command.is_undo { "undo" } else { "pause" }}{values}"
+    })
+    .join(", ")
+}
+
+const replicas_pair = `scale {app} --to=0 => scale {app} --to={count}`
+
+test "the value of an option that the pair names is no other word" {
+  expect reading(replicas_pair, each("<pre>scale --to 0", "<pre>scale api --to", "scale --to 3."))
+    == ""
+  expect reading(replicas_pair, "<pre>scale --to 3 --to 0 api") == "pause app=api"
+  expect reading(replicas_pair, "<pre>scale --wait --to 0 api") == "pause app=api"
+  expect reading(`stop --mode=now {unit...} => start`, "<pre>stop a --mode now b")
+    == "pause unit=a, pause unit=b"
+}
+
+test "a value that starts with a dash is a number, or is spelled out in the pair" {
+  expect reading(replicas_pair, "<pre>scale --to -1 api") == "undo app=api count=-1"
+  expect reading(replicas_pair, "<pre>scale api --to --wait") == ""
+  expect reading(`hold {app} --by=-STOP => free`, "<pre>hold --by -STOP api") == "pause app=api"
+}
+
+test "an option can be given more than once, and can have a placeholder in its name" {
+  expect reading(`stop --unit={unit...} => start`, "<pre>stop --unit a -q --unit=b")
+    == "pause unit=a, pause unit=b"
+  expect reading(`set --var={other} --var=up=0 => reset`, "<pre>set --var up=0 --var a=1")
+    == "pause other=a=1"
+  expect reading(`set {app} --{flag}=off => reset`, "<pre>set --cache off api")
+    == "pause app=api flag=cache"
+}
+
+test "an option of the next command isn't borrowed" {
+  source = each(
+    "<pre>scale api --to=3; scale web --to=0",
+    "<pre>scale api --to=3 # not --to=0",
+    "scale api --to=3 and then scale web --to=0.",
+  )
+  expect reading(replicas_pair, source) == "undo app=api count=3"
+}
+
+test "a pause that's listed with its options in two orders is one pause" {
+  both = "scale \{app} --to=0 -q=1 => up \{app}\nscale -q=1 --to=0 \{app} => restore \{app}"
+  expect reading(both, "<pre>scale api --to=0 -q=1") == "pause app=api"
+}
