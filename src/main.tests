@@ -170,3 +170,53 @@ test "an option that the pair names tells two pauses apart" with scenarios {
     "1 problem in 2 steps",
   ])
 }
+
+test "another option's value doesn't make two pauses the same" with scenarios {
+  steps: List<Str> = [
+    "Run <code>kubectl scale -n prod deployment/api --replicas=0</code>.",
+    "Run <code>kubectl scale -n prod deployment/web --replicas=3</code>.",
+  ]
+  expect_report(kubectl_pairs, steps, 1, [
+    `r.html:3: Drain, step 1: still paused: "kubectl scale -n prod deployment/api --replicas=0" is still in effect at the ending in Drain, step 2 (line 4)`,
+    `  path: Drain: 1 → "kubectl scale -n prod deployment/api --replicas=0" → 2 → end`,
+    "1 problem in 2 steps",
+  ])
+}
+
+test "another option's value doesn't part a pause from its undo" with scenarios {
+  (pause, undo) = each(
+    ("kubectl drain --timeout 60s node1", "kubectl uncordon node1"),
+    (
+      "kubectl scale deployment/api --replicas=0",
+      "kubectl scale --replicas 3 -n prod deployment/api",
+    ),
+  )
+  steps = [pause, undo].map(command => "Run <code>{command}</code>.")
+  expect_report(kubectl_pairs, steps.map(step => step[..]), 0, ["0 problems in 2 steps"])
+}
+
+test "the word after an option is used if there's no other" with scenarios {
+  steps: List<Str> = [
+    "Run <code>kubectl drain --ignore-daemonsets node1 &gt; drain.log</code>.",
+    "Run <code>kubectl drain --force node2 --timeout 60s</code>.",
+    "Run kubectl drain --force node3 and wait.",
+    "Run <code>kubectl uncordon node1; kubectl uncordon node3</code>.",
+  ]
+  expect_report(kubectl_pairs, steps, 1, [
+    `r.html:4: Drain, step 2: still paused: "kubectl drain --force node2" is still in effect at the ending in Drain, step 4 (line 6)`,
+    `  path: Drain: 1 → 2 → "kubectl drain --force node2" → 3 → 4 → end`,
+    "1 problem in 4 steps",
+  ])
+}
+
+test "a placeholder that repeats takes the word after an option" with scenarios {
+  steps: List<Str> = [
+    "Run <code>systemctl stop --no-block api worker</code>.",
+    "Run <code>systemctl start worker</code>.",
+  ]
+  expect_report(`systemctl stop {unit...} => systemctl start {unit...}`, steps, 1, [
+    `r.html:3: Drain, step 1: still paused: "systemctl stop --no-block api" is still in effect at the ending in Drain, step 2 (line 4)`,
+    `  path: Drain: 1 → "systemctl stop --no-block api" → 2 → end`,
+    "1 problem in 2 steps",
+  ])
+}
