@@ -173,3 +173,35 @@ test "a pause that's listed with its options in two orders is one pause" {
   both = "scale \{app} --to=0 -q=1 => up \{app}\nscale -q=1 --to=0 \{app} => restore \{app}"
   expect reading(both, "<pre>scale api --to=0 -q=1") == "pause app=api"
 }
+
+table Extra | name: Str   | value: Str {
+  cluster   | "-c"        | "prod"
+  timeout   | "--timeout" | "60s"
+  grace     | "--grace"   | "-1"
+  context   | "--context" | "scale"
+}
+
+table Trailer | code: Str {
+  nothing     | ""
+  comment     | " # web --replicas=0"
+  pipe        | " | tee web"
+  output      | " > web"
+  input       | " &lt;web 2>&1"
+}
+
+test "other options never change what a command in code means" (
+  scale: Scale,
+  extras: List<(Extra, Spelling)>,
+  trailer: Trailer,
+) {
+  var parts = scale.parts()
+  for (extra, spelling) in extras { add_option(edit parts, extra.name, extra.value, spelling) }
+  found = read_first(scale_pair, "<code>{parts.join(" ")}{trailer.code}")
+  expect found.map(each => each.0) == [scale.meaning()]
+}
+
+test "a redirection or a comment never stands for a placeholder" (name: Name, trailer: Trailer) {
+  pair = `drain {node} => uncordon {node}`
+  expect reading(pair, "<code>drain --force {name.name}{trailer.code}") == "pause node={name.name}"
+  expect reading(pair, "<code>drain --force{trailer.code}") == ""
+}
