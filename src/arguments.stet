@@ -5,6 +5,7 @@ pub type Role =
   | plain
   | option
   | value     // it's straight after an option that has no =
+  | redirection  // or the file that it names
   | declared  // it's an option that the pair writes with =, or that option's value
 
 // `place` is its position among the sentence's words.
@@ -12,17 +13,60 @@ pub data Argument { text: Str, place: Size, role: Role }
 
 pub fn is_option(text: Str) -> Bool { text.starts_with("-") }
 
-// Returns the arguments of the command at `start`.
-pub fn after(words: [Word], start: Size) -> List<Argument> {
-  var found = List<Argument>()
+// Returns the arguments of the command at `start`. If `finds_redirections` is false, they're read
+// as ordinary words.
+pub fn after(words: [Word], start: Size, finds_redirections: Bool = true) -> List<Argument> {
+  var found = List<Argument>(), is_file_next = false, brackets_end = 0
   for place in start + 1..words.size {
     word = words[place]
     if word.key is "(" | ")" { continue }
-    if word.is_mark or word.is_code != words[start].is_code { break }
-    found.push(Argument { text: word.text, place, role: role_of(word.text, found.last()) })
+    if word.is_code != words[start].is_code { break }
+    if word.is_mark {
+      // The & of 2>&1 or &>log doesn't end the command.
+      is_before_output = words.get(place + 1) is some(next) and next.text.starts_with(">")
+      if word.text == "&" and (is_file_next or is_before_output) { continue }
+      break
+    }
+
+    if end_of_brackets(words, place) is some(end) { brackets_end = end }
+    text = if is_file_next {
+      ""
+    } else if finds_redirections and word.may_redirect and place >= brackets_end {
+      before_redirection(word.text)
+    } else {
+      word.text[..]
+    }
+
+    if not text.is_empty() { found.push(Argument { text, place, role: role_of(text, found.last()) }) }
+    redirection = word.text[text.size..]
+    if not redirection.is_empty() { found.push(Argument { text: redirection, place, role: :redirection }) }
+    is_file_next = place >= brackets_end and (redirection.ends_with(">") or redirection.ends_with("<"))
   }
 
   found
+}
+
+const angle_brackets = ascii_set("<>")
+
+// Returns "node1" for node1>log, and "" for 2>log.
+fn before_redirection(word: Str) -> Str {
+  text = word[..word.find_in(angle_brackets) else word.size]
+  if text.bytes.all(byte => byte.is_digit()) { "" } else { text }
+}
+
+// Runbooks put what the reader fills in between angle brackets, as in <node> or <node name>. If
+// those open in the word at `place`, returns the place just past the word that closes them.
+fn end_of_brackets(words: [Word], place: Size) -> Size? {
+  (_, some(inside)) = words[place].text.cut('<') else return none
+  if inside.is_empty() { return none }
+  if inside.has('>') { return place + 1 }
+  for later in place + 1..words.size {
+    if words[later].is_mark or words[later].text.has('<') { break }
+    (name, some(_)) = words[later].text.cut('>') else continue
+    return if name is "" | "2" { none } else { later + 1 }
+  }
+
+  none
 }
 
 fn role_of(text: Str, previous: Argument?) -> Role {

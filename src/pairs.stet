@@ -10,8 +10,9 @@ type Placeholder { before: Text, name: Text, after: Text, repeats: Bool }
 type Piece = literal(Text) | placeholder(Placeholder)
 
 // The pieces come in order, starting with the program's name. The options are those that are
-// written with =, which can come anywhere after it.
-type Shape { pieces: List<Piece>, options: List<Piece> }
+// written with =, which can come anywhere after it. A shape such as `echo 0 > {file}` has a
+// redirection of its own to fit.
+type Shape { pieces: List<Piece>, options: List<Piece>, redirects: Bool }
 
 // Either half of a pair. `pause` tells one declared pause from another.
 type Pattern { pause: Size, is_undo: Bool, shape: Shape }
@@ -96,7 +97,8 @@ fn parse_piece(word: Str) -> Piece? {
 }
 
 fn Shape.of(written: [Piece]) -> Shape {
-  var shape = Shape { pieces: [written[0]], options: [] }
+  redirects = written.any(piece => piece.text().has('>') or piece.text().has('<'))
+  var shape = Shape { pieces: [written[0]], options: [], redirects }
   for piece in written[1..] {
     if piece.option_name() is none { shape.pieces.push(piece) } else { shape.options.push(piece) }
   }
@@ -119,13 +121,16 @@ fn Piece.prefix(self) -> Str {
 
 fn Piece.repeats(self) -> Bool { self is :placeholder(placeholder) and placeholder.repeats }
 
-// Returns none unless it's an option that's written with =.
-fn Piece.option_name(self) -> Text? {
-  text = match self {
-    :literal(text) => "{text}"
+fn Piece.text(self) -> Text {
+  match self {
+    :literal(text) => text
     :placeholder(placeholder) => "{placeholder.before}\{}{placeholder.after}"
   }
+}
 
+// Returns none unless it's an option that's written with =.
+fn Piece.option_name(self) -> Text? {
+  text = @text()
   (name, some(_)) = text.cut('=') else return none
   if is_option(name) { name } else { none }
 }
@@ -180,7 +185,7 @@ fn Shape.take_settings(self, edit given: List<Argument>) -> List<Setting> {
   for at in 0..given.size {
     if given[at].role != :option { continue }
     last = if given[at].may_have_value() { at + 1 } else { at }
-    if last == given.size { break }
+    if last == given.size or given[last].role == :redirection { continue }
     text = given[at..last + 1].map(argument => argument.text).join("=")
     (name, _) = text.cut('=')
 
@@ -211,7 +216,7 @@ fn Piece.bind(self, word: Str, edit values: Values) -> Bool {
 
 fn Pattern.read(self, words: [Word], start: Size) -> List<Found> {
   (pieces, options) = (@shape.pieces, @shape.options)
-  var given = arguments.after(words, start)
+  var given = arguments.after(words, start, finds_redirections: not @shape.redirects)
   var settings = @shape.take_settings(edit given)
   var values = Values(), end = start + 1
   for option in options {
@@ -249,7 +254,8 @@ fn Pattern.read(self, words: [Word], start: Size) -> List<Found> {
   } else if pieces.last() is some(piece) and piece.repeats() {
     for argument in rest {
       if argument.role == :declared { continue }
-      if argument.text.has('>') { break }
+      if words[argument.place].text.has('>') { break }
+      if argument.role == :redirection { continue }
       if found[0].again(piece, argument.text, argument.place) is some(more) { found.push(more) }
     }
   }
@@ -268,7 +274,7 @@ fn Found.again(self, piece: Piece, word: Str, place: Size) -> Found? {
 // Passes over options that the pattern doesn't name. Before a literal, each may have a value.
 fn find_piece(given: [Argument], from: Size, piece: Piece) -> Size? {
   for at in from..given.size {
-    if given[at].role == :declared { continue }
+    if given[at].role is :declared | :redirection { continue }
     if piece.value_in(given[at].text) is not none { return at }
     follows_option = at > from and given[at - 1].role != :declared and is_option(given[at - 1].text)
     if not is_option(given[at].text) and not (follows_option and piece is :literal(_)) { break }

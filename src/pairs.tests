@@ -200,8 +200,36 @@ test "other options never change what a command in code means" (
   expect found.map(each => each.0) == [scale.meaning()]
 }
 
+const drain_pair = `drain {node} => uncordon {node}`
+
 test "a redirection or a comment never stands for a placeholder" (name: Name, trailer: Trailer) {
-  pair = `drain {node} => uncordon {node}`
-  expect reading(pair, "<code>drain --force {name.name}{trailer.code}") == "pause node={name.name}"
-  expect reading(pair, "<code>drain --force{trailer.code}") == ""
+  expect reading(drain_pair, "<code>drain --force {name.name}{trailer.code}")
+    == "pause node={name.name}"
+  expect reading(drain_pair, "<code>drain --force{trailer.code}") == ""
+}
+
+test "a redirection can be anywhere in the command" {
+  redirection = each("> log", ">>log", "2> log", "2>&1", "&>log", "&lt; list", "&lt;&lt;END")
+  expect reading(replicas_pair, "<pre>scale {redirection} api --to=0") == "pause app=api"
+  expect reading(replicas_pair, "<pre>scale api {redirection} --to 0") == "pause app=api"
+  expect reading(replicas_pair, "<pre>scale api --to {redirection}") == ""
+  expect reading(`stop {unit...} => start`, "<pre>stop api {redirection}") == "pause unit=api"
+}
+
+test "a redirection needs no space before it" {
+  expect reading(drain_pair, each("<pre>drain node1>log", "<pre>drain 'node1'> log"))
+    == "pause node=node1"
+  expect reading(replicas_pair, "<pre>scale api --to=0>log") == "pause app=api"
+}
+
+test "not every angle bracket is a redirection" {
+  node = each("<node>", "pool/<name>", "a->b")
+  expect reading(drain_pair, "<pre>drain {node.replace("<", "&lt;")}") == "pause node={node}"
+  expect reading(drain_pair, "<pre>drain 'lag>5'") == "pause node=lag>5"
+  expect reading(replicas_pair, "<pre>scale &lt;app name> --to=0") == "pause app=<app"
+}
+
+test "a pair can have a redirection of its own" {
+  expect reading(`echo 0 > {file} => echo 1 > {file}`, "<pre>echo -n 0 > /sys/x 2>&1")
+    == "pause file=/sys/x"
 }

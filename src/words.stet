@@ -9,6 +9,7 @@ pub data Word {
   is_code: Bool,
   is_mark: Bool,   // punctuation, a line break or a shell operator
   is_aside: Bool,  // it's in a remark in parentheses, or in a shell comment
+  may_redirect: Bool,  // it's code with a < or a > that isn't quoted, or part of an arrow
   link: Text?,
 }
 
@@ -17,6 +18,8 @@ type Splitter {
   pending: Text = "",
   parentheses: Size = 0,
   is_in_comment: Bool = false,
+  is_in_quotes: Bool = false,  // a quote was opened in the pending word
+  may_redirect: Bool = false,
 }
 
 pub fn split(spans: [Span]) -> List<Word> {
@@ -47,7 +50,12 @@ fn has_root_prompts(spans: [Span]) -> Bool {
 
 fn Splitter.add_code(edit self, char: Char, span: Span, has_root_prompts: Bool) {
   match char {
-    '"' | '\'' | '“' | '”' | '‘' | '’' => {}
+    '"' | '\'' | '“' | '”' | '‘' | '’' => @is_in_quotes = not @is_in_quotes
+    '<' | '>' => {
+      is_arrow = @pending.ends_with("-") or @pending.ends_with("=")
+      if not @is_in_quotes and not is_arrow { @may_redirect = true }
+      @pending.push_char(char)
+    }
     '\n' if @pending.ends_with("\\") => {
       _ = @pending.pop()
       @end_word(span)
@@ -94,6 +102,7 @@ fn Splitter.add_mark(edit self, mark: Str, span: Span) {
 
 fn Splitter.end_word(edit self, span: Span) {
   text = replace(edit @pending, "")
+  @is_in_quotes = false
   if span.is_code or text.lower_ascii() is "e.g." | "i.e." {
     return @push(text, span, is_mark: false)
   }
@@ -116,6 +125,7 @@ fn Splitter.push(edit self, text: Str, span: Span, is_mark: Bool) {
     is_code: span.is_code,
     is_mark,
     is_aside: @parentheses > 0 or @is_in_comment,
+    may_redirect: replace(edit @may_redirect, false),
     link: span.link,
   })
 }
