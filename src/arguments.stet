@@ -4,12 +4,13 @@ import ./words { Word }
 pub type Role =
   | plain
   | option
-  | value     // it's straight after an option that has no =
+  | value        // it's straight after an option that has no =
   | redirection  // or the file that it names
-  | declared  // it's an option that the pair writes with =, or that option's value
+  | declared     // it's an option that the pair writes with =, or that option's value
 
-// `place` is its position among the sentence's words.
-pub data Argument { text: Str, place: Size, role: Role }
+// `place` is its position among the sentence's words. A remark is in parentheses that the
+// command's name isn't in.
+pub data Argument { text: Str, place: Size, role: Role, is_remark: Bool }
 
 pub fn is_option(text: Str) -> Bool { text.starts_with("-") }
 
@@ -37,10 +38,18 @@ pub fn after(words: [Word], start: Size, finds_redirections: Bool = true) -> Lis
       word.text[..]
     }
 
-    if not text.is_empty() { found.push(Argument { text, place, role: role_of(text, found.last()) }) }
+    is_remark = word.is_aside and not words[start].is_aside
+    if not text.is_empty() {
+      found.push(Argument { text, place, role: role_of(text, found.last()), is_remark })
+    }
+
     redirection = word.text[text.size..]
-    if not redirection.is_empty() { found.push(Argument { text: redirection, place, role: :redirection }) }
-    is_file_next = place >= brackets_end and (redirection.ends_with(">") or redirection.ends_with("<"))
+    if not redirection.is_empty() {
+      found.push(Argument { text: redirection, place, role: :redirection, is_remark })
+    }
+
+    is_file_next =
+      place >= brackets_end and (redirection.ends_with(">") or redirection.ends_with("<"))
   }
 
   found

@@ -214,8 +214,74 @@ fn Piece.bind(self, word: Str, edit values: Values) -> Bool {
   values.get_or_insert(placeholder.name, value) == value
 }
 
+fn Piece.bound_value(self, values: Values) -> Text? {
+  :placeholder(placeholder) = self else return none
+  values.get(placeholder.name)
+}
+
+// The arguments that a shape's pieces have taken so far, after its program's name. `guesses` counts
+// those that may not be the command's own words.
+type Fit { taken: List<Size> = [], values: Values, guesses: Size = 0 }
+
+// Of two fits, the one with the lower rank is used.
+fn Fit.rank(self) -> (Size, [Size]) { (@guesses, @taken[..]) }
+
+// Returns what the fit can become at this argument, by taking it for the piece or passing over it.
+fn Fit.advance(self, piece: Piece, given: [Argument], at: Size, is_code: Bool) -> List<Fit> {
+  argument = given[at]
+  follows_option = given.get(at - 1) is some(previous)
+    and previous.role is :option | :value
+    and is_option(previous.text)
+    and @taken.last() != at - 1
+  is_value = follows_option and argument.role == :value
+
+  // Before a literal, even the word after `--option=value` can be passed over.
+  is_passable = is_option(argument.text) or is_value or (follows_option and piece is :literal(_))
+  if piece.value_in(argument.text) is none {
+    return if is_passable { [self] } else { [] }
+  }
+
+  // In prose, and for a piece that repeats, the first word that fits is the one.
+  has_choice = is_value and is_code and not piece.repeats()
+  var fits: List<Fit> = if has_choice { [self] } else { [] }
+  var longer = copy self
+  longer.taken.push(at)
+  if has_choice or argument.is_remark { longer.guesses += 1 }
+  if piece.bind(argument.text, edit longer.values) { fits.push(longer) }
+  fits
+}
+
+// Finds an argument for each piece, in order, with the fewest guesses and then the earliest words.
+fn best_fit(pieces: [Piece], given: [Argument], take values: Values, is_code: Bool) -> Fit? {
+  if pieces.is_empty() { return Fit { values } }
+  var open: List<Fit> = [Fit { values }], whole = List<Fit>()
+  for at, argument in given {
+    if open.is_empty() { break }
+    if argument.role is :declared | :redirection { continue }
+
+    var advanced = open.flat_map(fit => fit.advance(pieces[fit.taken.size], given, at, is_code))
+    advanced.sort_by(fit => fit.rank())
+    open.clear()
+
+    // Of the fits that would go on alike only the best is kept, so they don't multiply.
+    var seen = Set<(Size, Bool, List<Text>)>()
+    for fit in take advanced {
+      rest = pieces[fit.taken.size..]
+      needed = rest.filter_map(piece => piece.bound_value(fit.values))
+      if rest.is_empty() {
+        whole.push(fit)
+      } else if seen.add((rest.size, fit.taken.last() == at, needed)) {
+        open.push(fit)
+      }
+    }
+  }
+
+  whole.min_by(fit => fit.rank())
+}
+
 fn Pattern.read(self, words: [Word], start: Size) -> List<Found> {
   (pieces, options) = (@shape.pieces, @shape.options)
+  is_code = words[start].is_code
   var given = arguments.after(words, start, finds_redirections: not @shape.redirects)
   var settings = @shape.take_settings(edit given)
   var values = Values(), end = start + 1
@@ -224,27 +290,22 @@ fn Pattern.read(self, words: [Word], start: Size) -> List<Found> {
     end = max(end, settings.remove(at).place + 1)
   }
 
-  var next = 0
-  for piece in pieces[1..] {
-    at = find_piece(given, next, piece) else return []
-    if not piece.bind(given[at].text, edit values) { return [] }
-    next = at + 1
-    end = max(end, given[at].place + 1)
-  }
-
+  fit = best_fit(pieces[1..], given, values, is_code) else return []
+  last_place = if fit.taken.last() is some(at) { given[at].place } else { start }
+  end = max(end, last_place + 1)
+  rest = given.filter(argument => argument.place > last_place and argument.role != :declared)
   var found: List<Found> = [
-    Found { command: Command { pause: @pause, is_undo: @is_undo, values }, end },
+    Found { command: Command { pause: @pause, is_undo: @is_undo, values: fit.values }, end },
   ]
 
   // In prose, nothing shows where a command's arguments end, but an option that comes after the
   // program is named again is another command's.
-  rest = given[next..]
-  if not words[start].is_code {
-    is_borrowed = rest.any(each => {
+  if not is_code {
+    runs_on = rest.any(each => {
       each.place < end and each.role == :plain and is_program(words[each.place], pieces[0])
     })
 
-    return if is_borrowed { [] } else { found }
+    return if runs_on { [] } else { found }
   }
 
   if options.last() is some(option) and option.repeats() {
@@ -253,7 +314,6 @@ fn Pattern.read(self, words: [Word], start: Size) -> List<Found> {
     }
   } else if pieces.last() is some(piece) and piece.repeats() {
     for argument in rest {
-      if argument.role == :declared { continue }
       if words[argument.place].text.has('>') { break }
       if argument.role == :redirection { continue }
       if found[0].again(piece, argument.text, argument.place) is some(more) { found.push(more) }
@@ -269,16 +329,4 @@ fn Found.again(self, piece: Piece, word: Str, place: Size) -> Found? {
   var command = copy @command
   command.values[placeholder.name] = try piece.value_in(word)
   Found { command, end: max(@end, place + 1) }
-}
-
-// Passes over options that the pattern doesn't name. Before a literal, each may have a value.
-fn find_piece(given: [Argument], from: Size, piece: Piece) -> Size? {
-  for at in from..given.size {
-    if given[at].role is :declared | :redirection { continue }
-    if piece.value_in(given[at].text) is not none { return at }
-    follows_option = at > from and given[at - 1].role != :declared and is_option(given[at - 1].text)
-    if not is_option(given[at].text) and not (follows_option and piece is :literal(_)) { break }
-  }
-
-  none
 }

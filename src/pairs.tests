@@ -233,3 +233,70 @@ test "a pair can have a redirection of its own" {
   expect reading(`echo 0 > {file} => echo 1 > {file}`, "<pre>echo -n 0 > /sys/x 2>&1")
     == "pause file=/sys/x"
 }
+
+test "the word after another option is its value, unless the pair needs it" {
+  command = each(
+    "drain --timeout 60s node1",
+    "drain --timeout=60s node1 node2",
+    "drain --force node1 --timeout 60s",
+    "drain --force --timeout 60s node1",
+    "drain --force -c prod --grace -1 node1",
+    "drain -c prod -- node1",
+    "drain --force node1</code> (<code>node2</code> is spare)",
+  )
+  expect reading(drain_pair, "<code>{command}") == "pause node=node1"
+  expect reading(`ssh {host} stop {unit...} => start`, "<pre>ssh -p 22 db1 stop -q a b")
+    == "pause host=db1 unit=a, pause host=db1 unit=b"
+  expect reading(`drain --force {node} => uncordon`, "<pre>drain -c prod --force node1 node2")
+    == "pause node=node1"
+}
+
+test "in prose, a placeholder takes the first word that fits" {
+  expect reading(drain_pair, "drain --timeout 60s node1.") == "pause node=60s"
+  expect reading(`drain node/{name} => uncordon`, "drain --timeout 60s node/a.") == "pause name=a"
+}
+
+table Token | text: Str {
+  a         | "a"
+  b         | "b"
+  stop      | "stop"
+  flag      | "-x"
+  setting   | "--y=1"
+}
+
+type Tokens = List<Token> where it.size <= 9
+
+// Reads a command in code as README.md words the rule, by trying every choice of values to use.
+// Returns what stands for each placeholder, and how many words the quote has after "tool".
+fn slow_reading(pattern: [Str], tokens: [Token]) -> (Map<Text, Text>, Int)? {
+  operands = List.filled_by(tokens.size, at => at).filter(at => tokens[at] is :a | :b | :stop)
+  values = operands.filter(at => tokens.get(at - 1) == :flag)
+  var choices: List<List<Int>> = [[]]
+  for value in values { choices = choices + choices.map(choice => choice + [value]) }
+  choices.sort_by(choice => (choice.size, choice[..]))
+  for used in choices {
+    var meaning = Map<Text, Text>(), next = 0
+    for at in operands.filter(at => used.has(at) or not values.has(at)) {
+      (wanted, word) = (pattern[next], tokens[at].text)
+      if wanted != "stop" {
+        if meaning.get_or_insert(wanted, word) != word { break }
+      } else if word != "stop" {
+        if tokens.get(at - 1) == :setting { continue }
+        break
+      }
+
+      next += 1
+      if next == pattern.size { return (meaning, at + 1) }
+    }
+  }
+
+  none
+}
+
+test "as few values are used as will do, and the first of those" (tokens: Tokens) {
+  pattern = each("x", "x y", "stop x", "x stop y", "x y x").words().list()
+  pause = pattern.map(word => if word == "stop" { "stop" } else { "\{{word}}" }).join(" ")
+  found = read_first("tool {pause} => undo", "<pre>tool {tokens.map(each => each.text).join(" ")}")
+  expect found.first().map(((command, quote)) => (command.values, quote.count(" ")))
+    == slow_reading(pattern, tokens)
+}

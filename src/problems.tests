@@ -118,6 +118,8 @@ test "an undo that a reader may not run doesn't count" {
     "<p hidden>Run {resume}.",
     "<pre>ls\n# resume a</pre>",
     "<pre>resume a --dry-run</pre>",
+    "<pre>resume --dry-run a</pre>",
+    "<pre>resume -n prod a 2>&1 --dry-run client</pre>",
     "<pre>check || resume a</pre>",
     "Run <code>resume b</code>.",
     "Run {resume} or wait.",

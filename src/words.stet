@@ -7,9 +7,9 @@ pub data Word {
   key: Text,  // the text in lower case, or "" for code, which is never part of a phrase
   line: Size,
   is_code: Bool,
-  is_mark: Bool,   // punctuation, a line break or a shell operator
-  is_aside: Bool,  // it's in a remark in parentheses, or in a shell comment
-  may_redirect: Bool,  // it's code with a < or a > that isn't quoted, or part of an arrow
+  is_mark: Bool,       // punctuation, a line break or a shell operator
+  is_aside: Bool,      // it's in a remark in parentheses, or in a shell comment
+  may_redirect: Bool,  // it's code with a < or a > that's neither quoted nor part of an arrow
   link: Text?,
 }
 
