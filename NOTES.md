@@ -1,11 +1,8 @@
 # Notes
 
 ## Open questions
-SPEC.md is a short brief, so these were decided here.
-- **Where does a procedure end?** At the next heading, unless the numbering carries on below it. A list that restarts under the same heading belongs to the same procedure. So two phases that each have a heading and start at 1 need a "continue with" between them.
-- **What does the host list hold?** Hosts that are each marked active or retired. One that isn't listed isn't reported.
-- **Is "escalate" an ending?** No, since the reader often carries on afterwards. "Escalate and stop" is one.
-- **Are conditions understood?** No. Each can go either way, so an undo after "If you paused it" is reported as one that a route can miss.
+- **Can a redirection supply a word of a last `{name...}`?** No. The rule that a redirection never supplies a placeholder's word was put above the one that `{name...}` takes every later word. So `systemctl stop api < /dev/null` stops only api, and `xargs systemctl stop < units` isn't seen as a pause.
+- **Does an option that one half of a pair names count in the other half?** No. Each half is read by itself, since the two may be different programs.
 
 ## Rules that must always hold
 1. The step numbers that I'm told are the ones that I see in my browser, even where a list restarts.
@@ -15,9 +12,13 @@ SPEC.md is a short brief, so these were decided here.
 5. I'm told of every retired host that a runbook names.
 6. Nothing in a runbook is ever run.
 7. A file that couldn't be read is never passed as clean.
+8. If a route ends with a declared pause still in effect, I'm told, wherever in the command I put an option that the pair writes with `=`.
+9. Adding `-n prod` or `--timeout 60s` to a command in code, where it is the only option that the pair doesn't name, never changes what a one-word placeholder stands for, so long as the placeholder's word is there.
 
 ## Other rules
 Steps
+- A procedure ends at the next heading, unless the numbering carries on below it. A list that restarts under the same heading belongs to the same procedure. So two phases that each have a heading and start at 1 need a "continue with" between them.
+- "Escalate" isn't an ending, since the reader often carries on afterwards. "Escalate and stop" is one.
 - A heading with no steps of its own is the introduction to the one below it. Text before, between and after a procedure's lists is read in its place.
 - Numbers that were typed into paragraphs or headings aren't steps. A runbook with no steps gets a warning, and it's an error if none has any.
 - Text that's hidden or struck out isn't read. A struck-out item still has its number.
@@ -31,6 +32,7 @@ Links
 - Outside the steps, a link back up the page is taken for navigation, unless it names a step.
 
 Conditions
+- Each condition can go either way, so an undo after "If you paused it" is reported as one that a route can miss.
 - A condition covers the rest of its sentence, a code block after it, a sentence that starts with "Then", and a list that it leads into. It also covers the rest of its paragraph as far as a jump or a stop.
 - A jump with "when", "until" or "can" may or may not be taken. So may a table's row, and a bullet that jumps or stops.
 
@@ -38,6 +40,11 @@ Pauses and hosts
 - Commands are found in prose as well as in code. One undo ends a pause however often it was run.
 - An undo doesn't count in parentheses, a shell comment or a dry run, after `||` or a shell's `if`, or with words such as "later", "will", "remember" and "to undo". A pause counts in all of those, unless it's simply forbidden, as in "Never run".
 - A pause is reported once for each ending, with a shortest path. A route that sticks at a dead end is reported only as a dead end.
+- A command that fits both a pause and its undo is the pause. Pauses that differ only in where their `=` options are written are the same pause.
+- A word that starts with a dash is an option's value only if it's a number, or if the pair spells it out, as in `--signal=-STOP`. `--` has no value.
+- In prose, an option that the pair writes with `=` is looked for up to the next punctuation, or to where the program is named again.
+- `<node>`, `<node name>`, `a->b` and `'lag>5'` aren't redirections.
+- The host list holds hosts that are each marked active or retired. One that isn't listed isn't reported.
 - A short name that's all letters, such as backup for backup.example.com, is reported only if it's listed itself.
 
 Files
