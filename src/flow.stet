@@ -33,7 +33,7 @@ pub data Flow {
   nodes: List<Node>,
   entries: Map<Spot, Size>,  // each block's first node
   bad_references: List<BadReference>,
-}
+} where nodes.size == graph.next.size
 
 // What a choice can still take in.
 type Reach =

@@ -25,11 +25,14 @@ pub fn Pairs.new() -> Pairs { Pairs {} }
 pub data Command { pause: Size, is_undo: Bool, values: Map<Text, Text> }
 
 // An undo ends a pause of its own pair, unless they give a placeholder different values.
+pub spec fn is_undone_by(paused: Command, undo: Command) -> Bool {
+  undo.is_undo and undo.pause == paused.pause and every name, value in undo.values {
+    if paused.values.get(name) is some(other) { other == value }
+  }
+}
+
 pub fn Command.undoes(self, paused: Command) -> Bool {
-  claim result
-    == (@is_undo and @pause == paused.pause and every name, value in @values {
-      if paused.values.get(name) is some(other) { other == value }
-    })
+  claim result == is_undone_by(paused, self)
 
   @is_undo
     and @pause == paused.pause

@@ -1,4 +1,6 @@
 // Finds what's wrong in a graph of runbooks, with a route that shows each problem.
+part problem_rules
+
 import graph
 import ./destinations { Runbook }
 import ./flow { BadReference, Flow, Node }
@@ -19,6 +21,9 @@ pub data Problem { kind: Kind, node: Size, line: Size, route: List<Size>? }
 
 // Returns the problems in the order of the text.
 pub fn find(runbooks: [Runbook], flow: Flow, hosts: Hosts) -> List<Problem> {
+  // Every pause is reported at every ending that it can last until.
+  claim every pause: Command { reports_pause(flow, result, pause) }
+
   no_effects = List.filled(flow.nodes.size, Effect.nothing)
   search = Search.new(flow.graph, no_effects)
   reached = reached_nodes(flow, search)
@@ -66,36 +71,65 @@ fn effect_on(pause: Command, node: Node) -> Effect {
   if command == pause { :pause } else if command.undoes(pause) { :undo } else { :nothing }
 }
 
-// Pauses don't affect one another, so each is searched for by itself.
-fn pauses_left(flow: Flow) -> List<Problem> {
+fn effects_on(pause: Command, flow: Flow) -> List<Effect> {
+  proved require not pause.is_undo
+  claim result.size == flow.nodes.size
+  claim every at, effect in result { (effect == :pause) == is_run_of(flow, at, pause) }
+  claim every at, effect in result { (effect == :undo) == is_undo_of(flow, at, pause) }
+
+  flow.nodes.map(node => effect_on(pause, node))
+}
+
+// Each pause that the runbooks have, once.
+fn distinct_pauses(flow: Flow) -> List<Command> {
+  claim every pause in result { not pause.is_undo }
+  claim every node in flow.nodes {
+    if node.kind is :run(command) and not command.is_undo { result.has(command) }
+  }
+
   var pauses = List<Command>()
   for node in flow.nodes {
     if node.kind is :run(command) and not command.is_undo { _ = pauses.push_unique(command) }
   }
 
-  pauses.flat_map(pause => left_in_effect(flow, flow.nodes.map(node => effect_on(pause, node))))
+  pauses
+}
+
+// Pauses don't affect one another, so each is searched for by itself.
+fn pauses_left(flow: Flow) -> List<Problem> {
+  claim every pause: Command { reports_pause(flow, result, pause) }
+
+  pauses = distinct_pauses(flow)
+  var problems = List<Problem>()
+  for done, pause in pauses {
+    invariant every at in 0..done { reports_pause(flow, problems, pauses[at]) }
+
+    problems.append(left_in_effect(flow, pause))
+  }
+
+  prove every pause: Command { reports_pause(flow, problems, pause) } by {
+    if pauses.find(pause) is some(at) { equal_pause_is_reported(flow, problems, pauses[at], pause) }
+  }
+
+  problems
 }
 
 // Reports one pause, once for each ending that it can last until.
-fn left_in_effect(flow: Flow, effects: [Effect]) -> List<Problem> {
-  require effects.size == flow.nodes.size, flow.nodes.size == flow.graph.next.size
+fn left_in_effect(flow: Flow, pause: Command) -> List<Problem> {
+  proved require not pause.is_undo
 
   // No ending is left out of the search, and nothing that it finds is dropped.
-  claim every at, node in flow.nodes {
-    every route: [Size] {
-      if node.kind is :ending(_) and routes.arrives(flow.graph, effects, route, at, true) {
-        result.any(problem => problem.route is some(shown) and shown.last() == at)
-      }
-    }
-  }
+  claim reports_pause(flow, result, pause)
 
   claim every problem in result {
-    problem.route is some(shown)
-      and routes.is_route(flow.graph, shown)
-      and routes.leaves_paused(effects, shown)
-      and flow.nodes[shown[shown.size - 1]].kind is :ending(_)
+    problem.kind is :still_paused(_)
+      and is_run_of(flow, problem.node, pause)
+      and problem.route is some(shown)
+      and shown.has(problem.node)
+      and ends_paused(flow, shown, pause)
   }
 
+  effects = effects_on(pause, flow)
   var endings = List<Size>()
   for at, node in flow.nodes {
     invariant every ending in endings { ending < at and flow.nodes[ending].kind is :ending(_) }
@@ -106,10 +140,22 @@ fn left_in_effect(flow: Flow, effects: [Effect]) -> List<Problem> {
     if node.kind is :ending(_) { endings.push(at) }
   }
 
+  prove every route: [Size] {
+    if ends_paused(flow, route, pause) {
+      endings.has(route[route.size - 1])
+        and routes.arrives(flow.graph, effects, route, route[route.size - 1], true)
+    }
+  }
+
   var problems = List<Problem>()
   found = routes.paused_endings(flow.graph, effects, endings)
   for done, route in found {
-    invariant problems.size == done and every at in 0..done { problems[at].route == found[at] }
+    invariant problems.size == done and every at in 0..done {
+      problems[at].route == found[at]
+        and problems[at].kind is :still_paused(_)
+        and found[at].has(problems[at].node)
+        and is_run_of(flow, problems[at].node, pause)
+    }
 
     node: Size =
       route.last_where(each => effects[each] == :pause) else panic("the route has a pause")
