@@ -67,7 +67,52 @@ fn print(text: Str) {
   io.write_stdout(text) catch e { fail Failure { message: "the output is incomplete: {e}" } }
 }
 
+// Prints the report, and returns the exit code.
+fn check_runbooks(runbooks: [Runbook], pairs: Pairs, hosts: Hosts) -> u8 {
+  spec whole_flow = Flow.of(runbooks, pairs)
+  spec all_problems = problems.find(runbooks, whole_flow, hosts)
+  claim if succeeds {
+    io.printed() == report.list_problems(runbooks, whole_flow, all_problems).bytes
+  }
+
+  claim if succeeds {
+    result == if all_problems.size == 0 { 0 } else { 1 }
+  }
+
+  flow = Flow.of(runbooks, pairs)
+  found = problems.find(runbooks, flow, hosts)
+  print(report.list_problems(runbooks, flow, found))
+  if found.is_empty() { 0 } else { 1 }
+}
+
 fn run(options: Options) -> u8 {
+  // A file that couldn't be read or understood is never passed.
+  claim if succeeds {
+    io.read never failed
+      and io.read_text never failed
+      and mime.decode_web_page_strict never failed
+      and HtmlParser.tokenize never failed
+      and read_runbook never failed
+      and read_list never failed
+  }
+
+  // Every runbook that's named is checked, against the lists that were read.
+  claim before check_runbooks(checked, _, _) {
+    checked.size == options.runbooks.size
+      and every at, file in options.runbooks { checked[at].file == "{file}" }
+      and every read_runbook returned runbook {
+        any each in checked { identical(each, runbook) }
+      }
+  }
+
+  claim before check_runbooks(_, declared, listed) {
+    (options.pairs is none or any read_list<Pairs> returned parsed { identical(parsed, declared) })
+      and (options.hosts is none
+        or any read_list<Hosts> returned parsed { identical(parsed, listed) })
+  }
+
+  claim if succeeds and not options.steps { last check_runbooks returned code and code == result }
+
   hosts = if options.hosts is some(file) { read_list(file, Hosts.parse) } else { Hosts.new() }
   pairs = if options.pairs is some(file) { read_list(file, Pairs.parse) } else { Pairs.new() }
   var runbooks = List<Runbook>()
@@ -83,16 +128,18 @@ fn run(options: Options) -> u8 {
     return 0
   }
 
-  flow = Flow.of(runbooks, pairs)
-  found = problems.find(runbooks, flow, hosts)
-  print(report.list_problems(runbooks, flow, found))
-  if found.is_empty() { 0 } else { 1 }
+  check_runbooks(runbooks, pairs, hosts)
 }
 
 fn main() -> u8 {
   // Nothing in a runbook is ever run, and none of its links is fetched.
   claim never uses programs
   claim never uses network
+
+  // The exit code is the check's, or 2 if it couldn't be made.
+  claim after cli.read(_, _, _, _, _) returned _ { run called }
+  claim every run returned code { result == code }
+  claim if run failed _ { result == 2 }
 
   options = cli.read<Options>("runbook-check") catch e { return cli.report(e) }
   run(options) catch failure {

@@ -56,6 +56,20 @@ test "the exit code says whether there are problems" with scenarios {
   })
 }
 
+test "nothing is reported if any file can't be read" with scenarios {
+  (before, after) =
+    each(("", " a.html"), ("a.html ", ""), ("--hosts ", " a.html"), ("--pairs ", " a.html"))
+  unreadable = each("missing", "folder", "latin1")
+  with_tool(() => {
+    write_file("a.html", "<ol><li>Look.</ol>")
+    write_file("folder/a.html", "<ol><li>Look.</ol>")
+    write_file("latin1", concat(["# Caf", [0xe9]]))
+    ended = run_command("{before}{unreadable}{after}")
+    expect ended.exit_code == 2 and ended.stdout == ""
+    expect ended.stderr.starts_with("runbook-check: {unreadable}: ")
+  })
+}
+
 test "pairs come from a file, and a mistake in it is an error" with scenarios {
   with_tool(() => {
     write_file("a.html", "<ol><li>Run <code>mute</code>.</ol>")

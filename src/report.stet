@@ -5,16 +5,17 @@ import ./flow { BadReference, Flow }
 import ./problems { Problem }
 
 // A runbook's text could otherwise move the cursor, or pass for a line of the report.
-fn add_line(edit text: Text, line: Str) { text.add("{printf.replace_control_chars(line)}\n") }
+fn printable_line(line: Str) -> Text { "{printf.replace_control_chars(line)}\n" }
 
 pub fn list_steps(runbooks: [Runbook]) -> Text {
   var text = ""
   for runbook in runbooks {
     outline = runbook.outline
     for step in 0..outline.steps.size {
-      add_line(
-        edit text,
-        "{runbook.file}:{outline.line_of(step)}: {outline.step_name(step)}: {outline.summary(step)}",
+      text.add(
+        printable_line(
+          "{runbook.file}:{outline.line_of(step)}: {outline.step_name(step)}: {outline.summary(step)}"
+        )
       )
     }
   }
@@ -25,35 +26,55 @@ pub fn list_steps(runbooks: [Runbook]) -> Text {
 type Report { runbooks: [Runbook], flow: read Flow }
 
 pub fn list_problems(runbooks: [Runbook], flow: Flow, problems: [Problem]) -> Text {
-  report = Report { runbooks, flow }
-  var text = ""
-  for problem in problems {
-    spot = flow.nodes[problem.node].spot
-    add_line(
-      edit text,
-      "{runbooks[spot.runbook].file}:{problem.line}: {report.place(spot)}: {report.message(problem)}",
-    )
-    path = if problem.route is some(route) {
-      report.path(route, problem.node)
-    } else {
-      "none, since no route gets here"
-    }
+  // Every problem has its entry, in order, and only the totals come after them.
+  claim result.bytes
+    == problems.flat_map(problem => entry(runbooks, flow, problem).bytes)
+      + totals(runbooks, problems).bytes
 
-    add_line(edit text, "  path: {path}")
-    if problem.kind is :still_paused(some(undo)) {
-      add_line(
-        edit text,
-        "  misses: \"{flow.nodes[undo].quote}\" in {report.node_place(undo, problem)}",
-      )
-    }
+  var text = ""
+  for problem in problems { text.add(entry(runbooks, flow, problem)) }
+  text + totals(runbooks, problems)
+}
+
+fn totals(runbooks: [Runbook], problems: [Problem]) -> Text {
+  steps = runbooks.sum(runbook => runbook.outline.steps.size)
+  printable_line(
+    "{problems.size.with_noun("problem", "problems")} in {steps.with_noun("step", "steps")}"
+  )
+}
+
+fn entry(runbooks: [Runbook], flow: Flow, problem: Problem) -> Text {
+  // Whatever its kind, it says where and what the problem is, and then gives the path.
+  claim result.starts_with(
+    Report { runbooks, flow }.headline(problem) + Report { runbooks, flow }.path_line(problem)
+  )
+
+  report = Report { runbooks, flow }
+  var text = report.headline(problem) + report.path_line(problem)
+  if problem.kind is :still_paused(some(undo)) {
+    text.add(
+      printable_line("  misses: \"{flow.nodes[undo].quote}\" in {report.node_place(undo, problem)}")
+    )
   }
 
-  steps = runbooks.sum(runbook => runbook.outline.steps.size)
-  add_line(
-    edit text,
-    "{problems.size.with_noun("problem", "problems")} in {steps.with_noun("step", "steps")}",
-  )
   text
+}
+
+fn Report.headline(self, problem: Problem) -> Text {
+  spot = @flow.nodes[problem.node].spot
+  printable_line(
+    "{@runbooks[spot.runbook].file}:{problem.line}: {@place(spot)}: {@message(problem)}"
+  )
+}
+
+fn Report.path_line(self, problem: Problem) -> Text {
+  path = if problem.route is some(route) {
+    @path(route, problem.node)
+  } else {
+    "none, since no route gets here"
+  }
+
+  printable_line("  path: {path}")
 }
 
 fn Report.place(self, spot: Spot) -> Text {
