@@ -35,6 +35,9 @@ pub data Flow {
   bad_references: List<BadReference>,
 } where nodes.size == graph.next.size
 
+// The node of the text that this one is, or is a copy of.
+pub fn Flow.original(self, node: Size) -> Size { @nodes[node].copy_of else node }
+
 // What a choice can still take in.
 type Reach =
   | anything  // its sentence isn't finished

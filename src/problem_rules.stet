@@ -52,3 +52,85 @@ proof fn equal_pause_is_reported(flow: Flow, problems: [Problem], pause: Command
     if ends_paused(flow, route, equal) { ends_paused(flow, route, pause) }
   }
 }
+
+// It searches the whole graph, and keeps track of no pause.
+spec fn is_plain_search(flow: Flow, search: Search) -> Bool {
+  search.graph == flow.graph and every effect in search.effects { effect == :nothing }
+}
+
+// The loop has no way out, and the route goes into it and round it.
+spec fn shows_loop(flow: Flow, problem: Problem) -> Bool {
+  loops.is_trap(flow.graph, problem.node)
+    and problem.route is some(shown)
+    and routes.is_route(flow.graph, shown)
+    and shown[shown.size - 1] == problem.node
+    and any at in 0..shown.size - 1 { shown[at] == problem.node }
+}
+
+spec fn tells_of_loop(flow: Flow, problems: [Problem], original: Size) -> Bool {
+  any problem in problems {
+    problem.kind is :endless_loop
+      and problem.node < flow.nodes.size
+      and flow.original(problem.node) == original
+  }
+}
+
+spec fn ends_or_is_told(flow: Flow, problems: [Problem], node: Size) -> Bool {
+  any last in 0..flow.nodes.size {
+    loops.leads_to(flow.graph, node, last)
+      and (flow.graph.next[last].size == 0 or tells_of_loop(flow, problems, flow.original(last)))
+  }
+}
+
+spec fn reports_loops(flow: Flow, problems: [Problem]) -> Bool {
+  every route: [Size] {
+    if routes.is_route(flow.graph, route) { ends_or_is_told(flow, problems, route[route.size - 1]) }
+  }
+}
+
+proof fn walk_is_followed(flow: Flow, search: Search, nodes: [Size], from: Size, to: Size) {
+  require is_plain_search(flow, search),
+    search.has_found(from, false),
+    loops.is_walk(flow.graph, nodes, from, to)
+  claim search.has_found(to, false)
+  decreases nodes.size
+
+  if nodes.size > 1 {
+    walk_is_followed(flow, search, nodes[..nodes.size - 1], from, nodes[nodes.size - 2])
+    routes.edge_is_followed(search, nodes[nodes.size - 2], to)
+  }
+}
+
+proof fn reached_traps_suffice(flow: Flow, search: Search, traps: [Size], problems: [Problem]) {
+  require is_plain_search(flow, search)
+  require every node in 0..flow.graph.next.size { loops.ends_or_meets(flow.graph, node, traps) }
+  require every trap in traps {
+    if search.has_found(trap, false) { tells_of_loop(flow, problems, flow.original(trap)) }
+  }
+
+  claim reports_loops(flow, problems)
+
+  prove every node: Size {
+    if search.has_found(node, false) { ends_or_is_told(flow, problems, node) }
+  } by {
+    prove every to: Size {
+      if loops.leads_to(flow.graph, node, to) { search.has_found(to, false) }
+    } by {
+      prove every walk: Walk {
+        if loops.is_walk(flow.graph, walk.nodes, node, to) { search.has_found(to, false) }
+      } by {
+        walk_is_followed(flow, search, walk.nodes, node, to)
+      }
+    }
+  }
+
+  prove every node: Size {
+    if search.has_found(node, false) { ends_or_is_told(flow, problems, node) }
+  }
+
+  prove every route: [Size] {
+    if routes.is_route(flow.graph, route) { search.has_found(route[route.size - 1], false) }
+  } by {
+    routes.every_route_is_found(search, route)
+  }
+}

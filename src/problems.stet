@@ -5,6 +5,7 @@ import graph
 import ./destinations { Runbook }
 import ./flow { BadReference, Flow, Node }
 import ./hosts { Hosts, Retired }
+import ./loops { Walk }
 import ./pairs { Command }
 import ./routes { Effect, Search }
 
@@ -23,6 +24,9 @@ pub data Problem { kind: Kind, node: Size, line: Size, route: List<Size>? }
 pub fn find(runbooks: [Runbook], flow: Flow, hosts: Hosts) -> List<Problem> {
   // Every pause is reported at every ending that it can last until.
   claim every pause: Command { reports_pause(flow, result, pause) }
+
+  // Wherever a route has got to, the reader can finish or else can get to a loop that's reported.
+  claim reports_loops(flow, result)
 
   no_effects = List.filled(flow.nodes.size, Effect.nothing)
   search = Search.new(flow.graph, no_effects)
@@ -174,27 +178,65 @@ fn next_undo(flow: Flow, effects: [Effect], pause: Size) -> Size? {
   if is_below { undo } else { none }
 }
 
-// A reader is trapped by a group of nodes that all lead to one another, and nowhere else.
+// Reports each loop with no way out that a route gets into, at its last jump. A loop among steps
+// that are repeated is in the graph more than once.
 fn endless_loops(flow: Flow, search: Search) -> List<Problem> {
-  edges = graph.Graph.of_lists(flow.graph.next.map(targets => targets.map(target => Int(target))))
-  components = edges.strongly_connected_components()
-  var problems = List<Problem>()
-  for component in 0..components.count {
-    members = components.members(component)
-    jump = members.filter(node => flow.nodes[node].kind is :jump(_)).max() else continue
-    last = Int(jump)
-    has_way_out =
-      members.any(node => flow.graph.next[node].any(next => components.labels[next] != component))
-    if has_way_out or flow.graph.next[last].is_empty() { continue }
+  proved require is_plain_search(flow, search)
+  claim reports_loops(flow, result)
+  claim every problem in result { problem.kind is :endless_loop and shows_loop(flow, problem) }
 
-    way_in = search.route_to(last) else continue
-    way_round =
-      edges.shortest_path(flow.graph.next[last][0], node => node == last) else panic("it's a loop")
-    route = way_in + way_round.map(node => Size(node))
-    problems.push(Problem { kind: :endless_loop, node: last, line: flow.nodes[last].line, route })
+  jumps = List
+    .filled_by(flow.nodes.size, node => Size(node))
+    .filter(node => flow.nodes[node].kind is :jump(_))
+  traps = loops.traps(flow.graph, preferred: jumps.reversed())
+  edges = graph.Graph.of_lists(flow.graph.next.map(targets => targets.map(target => Int(target))))
+  var problems = List<Problem>(), reported = Set<Size>()
+  for done, node in traps {
+    invariant every problem in problems {
+      problem.kind is :endless_loop and shows_loop(flow, problem)
+    }
+
+    invariant every original in reported { tells_of_loop(flow, problems, original) }
+    invariant every at in 0..done {
+      if search.has_found(traps[at], false) { reported.has(flow.original(traps[at])) }
+    }
+
+    if reported.has(flow.original(node)) { continue }
+    way_in = search.route_to(node) else continue
+    problems.push(go_round(flow, edges, way_in, node))
+    reported.add(flow.original(node))
   }
 
+  proof reached_traps_suffice(flow, search, traps, problems)
   problems
+}
+
+// Carries a route that gets to a trap on, until it's back there.
+fn go_round(flow: Flow, edges: graph.Graph, way_in: [Size], node: Size) -> Problem {
+  proved require routes.is_route(flow.graph, way_in),
+    way_in.last() == node,
+    loops.is_trap(flow.graph, node)
+  claim result.kind is :endless_loop and result.node == node and shows_loop(flow, result)
+
+  way_round =
+    edges.shortest_path(flow.graph.next[node][0], each => each == node) else panic("it's a loop")
+
+  // The library doesn't claim that this is a path, so it's checked.
+  var route = copy way_in
+  for next in way_round {
+    invariant routes.is_route(flow.graph, route)
+      and route.size >= way_in.size
+      and route[way_in.size - 1] == node
+
+    if not flow.graph.next[route[route.size - 1]].has(Size(next)) {
+      panic("the path follows edges")
+    }
+
+    route.push(Size(next))
+  }
+
+  if route.size == way_in.size or route.last() != node { panic("the path comes back") }
+  Problem { kind: :endless_loop, node, line: flow.nodes[node].line, route }
 }
 
 fn is_meant_to_be_read(node: Node) -> Bool { node.kind is :step(_) | :jump(:go) | :run(_) }

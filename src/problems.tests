@@ -52,6 +52,14 @@ test "a loop is a dead end only if it has no way out" {
   ]
 }
 
+test "each loop is reported once, even if its steps are repeated" {
+  found = check(["If so, go to step 3.", "Go to step 2.", "If so, repeat step 2.", "Go to step 4."])
+  expect found.filter(line => line.contains("closes a loop")) == [
+    `a.html:2: A, step 2: dead end: "Go to step 2" closes a loop that has no way out`,
+    `a.html:4: A, step 4: dead end: "Go to step 4" closes a loop that has no way out`,
+  ]
+}
+
 test "steps that no route gets to are shown by the route that goes past them" {
   expect check(["Go to step 4.", "Wait.", "Go to step 9.", "Look."]) == [
     `a.html:2: A, step 2: unreachable: no route gets to this step, or the 1 step after it`,

@@ -154,10 +154,9 @@ proof fn one_more_node(effects: [Effect], route: [Size], node: Size) {
     == is_paused_after(leaves_paused(effects, route), effects[node])
 }
 
-proof fn every_route_is_found(search: Search, route: [Size]) {
+pub proof fn every_route_is_found(search: Search, route: [Size]) {
   require is_route(search.graph, route)
-  claim search.found.places[slot(route[route.size - 1], leaves_paused(search.effects, route))]
-    is not none
+  claim search.has_found(route[route.size - 1], leaves_paused(search.effects, route))
   decreases route.size
 
   spec earlier = route[..route.size - 1]
@@ -192,9 +191,21 @@ proof fn trail_arrives(search: Search, at: Size) {
   if visit.from is some(from) { trail_arrives(search, from) }
 }
 
+pub spec fn Search.has_found(self, node: Size, is_paused: Bool) -> Bool {
+  node < @effects.size and @found.places[slot(node, is_paused)] is not none
+}
+
+pub proof fn edge_is_followed(search: Search, from: Size, to: Size) {
+  require search.has_found(from, false),
+    search.graph.next[from].has(to),
+    search.effects[to] == :nothing
+  claim search.has_found(to, false)
+}
+
 // Whether any route gets to `node` with the pause in that state.
 pub fn Search.reaches(self, node: Size, is_paused: Bool = false) -> Bool {
   require node < @effects.size
+  claim result == @has_found(node, is_paused)
   claim if not result {
     every route: [Size] { not arrives(@graph, @effects, route, node, is_paused) }
   }
