@@ -88,6 +88,70 @@ spec fn reports_loops(flow: Flow, problems: [Problem]) -> Bool {
   }
 }
 
+spec fn reports_reference(problems: [Problem], bad: BadReference) -> Bool {
+  any problem in problems {
+    problem.kind is :bad_reference(told)
+      and told == bad
+      and problem.node == bad.node
+      and problem.line == bad.line
+  }
+}
+
+spec fn shows(flow: Flow, problem: Problem) -> Bool {
+  match problem.kind {
+    :still_paused(_) => shows_pause(flow, problem)
+    :retired_host(_) | :bad_reference(_) => is_way_to(flow, problem.route, problem.node)
+    :endless_loop => shows_loop(flow, problem)
+    :unreachable(_) => shows_way_past(flow, problem.route, problem.node)
+  }
+}
+
+// The route runs a pause at this position, and nothing undoes it afterwards.
+spec fn stays_paused(flow: Flow, route: [Size], at: Int) -> Bool {
+  route.get(at) is some(node)
+    and command_at(flow, node) is some(pause)
+    and not pause.is_undo
+    and every later in at + 1..route.size { not is_undo_of(flow, route[later], pause) }
+}
+
+spec fn shows_pause(flow: Flow, problem: Problem) -> Bool {
+  problem.route is some(shown)
+    and routes.is_route(flow.graph, shown)
+    and flow.nodes[shown[shown.size - 1]].kind is :ending(_)
+    and any at, node in shown { node == problem.node and stays_paused(flow, shown, at) }
+}
+
+// No route gets to the node, or to a copy of it.
+spec fn is_cut_off(flow: Flow, node: Int) -> Bool {
+  every route: [Size] {
+    if routes.is_route(flow.graph, route) { flow.original(route[route.size - 1]) != node }
+  }
+}
+
+// The route ends at the node or at a copy of it, and is none only if no route does.
+spec fn is_way_to(flow: Flow, route: List<Size>?, node: Int) -> Bool {
+  if route is some(shown) {
+    routes.is_route(flow.graph, shown) and flow.original(shown[shown.size - 1]) == node
+  } else {
+    is_cut_off(flow, node)
+  }
+}
+
+// The node is cut off, and the route ends at the nearest one above it that isn't.
+spec fn shows_way_past(flow: Flow, route: List<Size>?, node: Size) -> Bool {
+  is_cut_off(flow, node) and any above in 0..node + 1 {
+    is_way_to(flow, route, above) and every between in above + 1..node { is_cut_off(flow, between) }
+  }
+}
+
+spec fn maps_reached(flow: Flow, search: Search, reached: Reached) -> Bool {
+  is_plain_search(flow, search)
+    and every original, node in reached {
+      search.has_found(node, false) and flow.original(node) == original
+    }
+    and every node: Size { reached.has(node) or is_cut_off(flow, node) }
+}
+
 proof fn walk_is_followed(flow: Flow, search: Search, nodes: [Size], from: Size, to: Size) {
   require is_plain_search(flow, search),
     search.has_found(from, false),

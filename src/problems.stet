@@ -28,46 +28,98 @@ pub fn find(runbooks: [Runbook], flow: Flow, hosts: Hosts) -> List<Problem> {
   // Wherever a route has got to, the reader can finish or else can get to a loop that's reported.
   claim reports_loops(flow, result)
 
+  claim every bad in flow.bad_references { reports_reference(result, bad) }
+
+  // Every route can be followed from the start of a procedure, and shows its problem.
+  claim every problem in result { shows(flow, problem) }
+
   no_effects = List.filled(flow.nodes.size, Effect.nothing)
   search = Search.new(flow.graph, no_effects)
   reached = reached_nodes(flow, search)
-  var problems = flow.bad_references.map(bad => Problem {
-    kind: :bad_reference(bad),
-    node: bad.node,
-    line: bad.line,
-    route: route_to(search, reached, bad.node),
-  })
-
-  for spot, node in flow.entries {
-    for host in hosts.retired_in(runbooks[spot.runbook].outline.page.blocks[spot.block]) {
-      problems.push(Problem {
-        kind: :retired_host(host),
-        node,
-        line: host.line,
-        route: route_to(search, reached, node),
-      })
-    }
-  }
-
-  problems.append(pauses_left(flow))
-  problems.append(endless_loops(flow, search))
-  problems.append(unreachable_text(flow, search, reached))
+  var problems = bad_references(flow, search, reached)
+    + retired_hosts(runbooks, flow, hosts, search, reached)
+    + pauses_left(flow)
+    + endless_loops(flow, search)
+    + unreachable_text(flow, search, reached)
   problems.sort_by(problem => (flow.nodes[problem.node].spot.runbook, problem.line))
   problems
 }
 
 // Maps each node of the text that a route gets to, to itself or else to the copy that it gets to.
-fn reached_nodes(flow: Flow, search: Search) -> Map<Size, Size> {
-  var reached = Map<Size, Size>()
-  for at, node in flow.nodes {
-    if search.reaches(at) { _ = reached.get_or_insert(node.copy_of else at, at) }
+type Reached = Map<Size, Size>
+
+fn reached_nodes(flow: Flow, search: Search) -> Reached {
+  proved require is_plain_search(flow, search)
+  claim maps_reached(flow, search, result)
+
+  var reached = Reached()
+  for at in 0..flow.nodes.size {
+    invariant every original, node in reached {
+      search.has_found(node, false) and flow.original(node) == original
+    }
+
+    invariant every node in 0..at {
+      if search.has_found(node, false) { reached.has(flow.original(node)) }
+    }
+
+    if search.reaches(at) { _ = reached.get_or_insert(flow.original(at), at) }
+  }
+
+  prove every route: [Size] {
+    if routes.is_route(flow.graph, route) { search.has_found(route[route.size - 1], false) }
+  } by {
+    routes.every_route_is_found(search, route)
   }
 
   reached
 }
 
-fn route_to(search: Search, reached: Map<Size, Size>, node: Size) -> List<Size>? {
+fn route_to(search: Search, reached: Reached, node: Size) -> List<Size>? {
   search.route_to(try reached.get(node))
+}
+
+fn bad_references(flow: Flow, search: Search, reached: Reached) -> List<Problem> {
+  proved require maps_reached(flow, search, reached)
+  claim every bad in flow.bad_references { reports_reference(result, bad) }
+  claim every problem in result { shows(flow, problem) }
+
+  var problems = List<Problem>()
+  for done, bad in flow.bad_references {
+    invariant every at in 0..done { reports_reference(problems, flow.bad_references[at]) }
+    invariant every problem in problems { shows(flow, problem) }
+
+    route = route_to(search, reached, bad.node)
+    prove is_way_to(flow, route, bad.node)
+    problems.push(Problem { kind: :bad_reference(bad), node: bad.node, line: bad.line, route })
+  }
+
+  problems
+}
+
+fn retired_hosts(
+  runbooks: [Runbook],
+  flow: Flow,
+  hosts: Hosts,
+  search: Search,
+  reached: Reached,
+) -> List<Problem> {
+  proved require maps_reached(flow, search, reached)
+  claim every problem in result { shows(flow, problem) }
+
+  var problems = List<Problem>()
+  for spot, node in flow.entries {
+    invariant every problem in problems { shows(flow, problem) }
+
+    for host in hosts.retired_in(runbooks[spot.runbook].outline.page.blocks[spot.block]) {
+      invariant every problem in problems { shows(flow, problem) }
+
+      route = route_to(search, reached, node)
+      prove is_way_to(flow, route, node)
+      problems.push(Problem { kind: :retired_host(host), node, line: host.line, route })
+    }
+  }
+
+  problems
 }
 
 fn effect_on(pause: Command, node: Node) -> Effect {
@@ -102,11 +154,13 @@ fn distinct_pauses(flow: Flow) -> List<Command> {
 // Pauses don't affect one another, so each is searched for by itself.
 fn pauses_left(flow: Flow) -> List<Problem> {
   claim every pause: Command { reports_pause(flow, result, pause) }
+  claim every problem in result { shows(flow, problem) }
 
   pauses = distinct_pauses(flow)
   var problems = List<Problem>()
   for done, pause in pauses {
     invariant every at in 0..done { reports_pause(flow, problems, pauses[at]) }
+    invariant every problem in problems { shows(flow, problem) }
 
     problems.append(left_in_effect(flow, pause))
   }
@@ -126,11 +180,7 @@ fn left_in_effect(flow: Flow, pause: Command) -> List<Problem> {
   claim reports_pause(flow, result, pause)
 
   claim every problem in result {
-    problem.kind is :still_paused(_)
-      and is_run_of(flow, problem.node, pause)
-      and problem.route is some(shown)
-      and shown.has(problem.node)
-      and ends_paused(flow, shown, pause)
+    problem.kind is :still_paused(_) and shows_pause(flow, problem)
   }
 
   effects = effects_on(pause, flow)
@@ -155,14 +205,18 @@ fn left_in_effect(flow: Flow, pause: Command) -> List<Problem> {
   found = routes.paused_endings(flow.graph, effects, endings)
   for done, route in found {
     invariant problems.size == done and every at in 0..done {
-      problems[at].route == found[at]
-        and problems[at].kind is :still_paused(_)
-        and found[at].has(problems[at].node)
-        and is_run_of(flow, problems[at].node, pause)
+      problems[at].route == found[at] and is_run_of(flow, problems[at].node, pause)
     }
 
-    node: Size =
-      route.last_where(each => effects[each] == :pause) else panic("the route has a pause")
+    invariant every problem in problems {
+      problem.kind is :still_paused(_) and shows_pause(flow, problem)
+    }
+
+    place =
+      route.find_last_where(each => effects[each] == :pause) else panic("the route has a pause")
+    node = route[place]
+    prove every later in place + 1..route.size { not is_undo_of(flow, route[later], pause) }
+    prove stays_paused(flow, route, place)
     missed = next_undo(flow, effects, node)
     problems.push(Problem { kind: :still_paused(missed), node, line: flow.nodes[node].line, route })
   }
@@ -242,21 +296,30 @@ fn go_round(flow: Flow, edges: graph.Graph, way_in: [Size], node: Size) -> Probl
 fn is_meant_to_be_read(node: Node) -> Bool { node.kind is :step(_) | :jump(:go) | :run(_) }
 
 // Reports each stretch of text that no route gets to.
-fn unreachable_text(flow: Flow, search: Search, reached: Map<Size, Size>) -> List<Problem> {
+fn unreachable_text(flow: Flow, search: Search, reached: Reached) -> List<Problem> {
+  proved require maps_reached(flow, search, reached)
+  claim every problem in result {
+    problem.kind is :unreachable(_) and shows_way_past(flow, problem.route, problem.node)
+  }
+
   var problems = List<Problem>(), last_reached = 0, is_reported = false
   for at, node in flow.nodes {
+    invariant every problem in problems {
+      problem.kind is :unreachable(_) and shows_way_past(flow, problem.route, problem.node)
+    }
+
+    invariant 0 <= last_reached <= at
+      and every each in last_reached + 1..at { is_cut_off(flow, each) }
+
     if node.copy_of is not none { break }
     if reached.has(at) {
       last_reached = at
       is_reported = false
     } else if is_meant_to_be_read(node) and not is_reported {
-      problems.push(Problem {
-        kind: :unreachable(0),
-        node: at,
-        line: node.line,
-        route: route_to(search, reached, last_reached),
-      })
-
+      route = route_to(search, reached, last_reached)
+      prove is_way_to(flow, route, last_reached)
+      prove shows_way_past(flow, route, at)
+      problems.push(Problem { kind: :unreachable(0), node: at, line: node.line, route })
       is_reported = true
     } else if node.kind is :step(_)
         and edit problems[problems.size - 1].kind is :unreachable(more) {
