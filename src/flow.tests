@@ -43,6 +43,13 @@ test "nobody falls through an if and an otherwise" {
     == ["1 2 4 last_step", "1 stop"]
 }
 
+test "a linked picture doesn't change the routes" {
+  picture = "<p><a href=load.png><img src=load.png></a></p>"
+  expect routes_of(
+    "{picture}<ol><li>If so, stop.{picture}<li>{picture}Otherwise go to step 4.<li><li></ol>"
+  ) == ["1 2 4 last_step", "1 stop"]
+}
+
 test "a condition covers the list that it leads into" {
   expect routes_of("<ol><li>If so:<ol><li><li></ol>Otherwise:<ol type=a><li></ol><li></ol>")
     == ["1 1.1 1.2 2 last_step", "1 1.a 2 last_step"]

@@ -66,6 +66,7 @@ pub data Retired { name: Text, replacement: Text?, line: Size }
 // each other, as long as no active host could be meant.
 fn Hosts.status_of(self, name: Str) -> Status? {
   claim if @statuses.get(name) is some(listed) { result == listed }
+  claim (result is some(:retired(_))) == @is_retired(name)
 
   if @statuses.get(name) is some(listed) { return listed }
   (short, domain) = name.cut('.')
@@ -74,19 +75,110 @@ fn Hosts.status_of(self, name: Str) -> Status? {
   if statuses.has(:active) { :active } else { statuses.first() }
 }
 
-// Looks in the block's text and in the addresses that it links to. Each line names a host once.
+pub spec fn Hosts.lists_as_retired(self, name: Str) -> Bool {
+  @statuses.get(name) is some(:retired(_))
+}
+
+// The name is that of a retired host, or stands for one and for no active host.
+pub spec fn Hosts.is_retired(self, name: Str) -> Bool {
+  if @statuses.has(name) {
+    @lists_as_retired(name)
+  } else if name.has('.') {
+    @lists_as_retired(name.cut('.').0)
+  } else {
+    @by_short_name.get(name) is some(meant)
+      and any host in meant { @lists_as_retired(host) }
+      and every host in meant { @statuses.get(host) != :active }
+  }
+}
+
+// Each line names a host once.
 pub fn Hosts.retired_in(self, block: Block) -> List<Retired> {
+  claim every name in names_in(block) {
+    if @is_retired(name.text) {
+      any host in result { host.name == name.text and host.line == name.line }
+    }
+  }
+
+  claim every host in result { @is_retired(host.name) }
+
   var found = List<Retired>()
+  for name in names_in(block) {
+    some(:retired(replacement)) = @status_of(name.text) else continue
+    _ = found.push_unique(Retired { name: name.text, replacement, line: name.line })
+  }
+
+  found
+}
+
+// A word that could be a host's name.
+pub data Name { text: Text, line: Size }
+
+const max_name_size = 253  // This is the limit in DNS.
+
+// Looks in the block's text and in the addresses that it links to.
+pub fn names_in(block: Block) -> List<Name> {
+  var names = List<Name>(), unfinished = ""
   for span in block.spans {
-    (address, _) = (span.link else "").cut('#')
-    text = "{span.text} {address.percent_decode() else address}".lower_ascii()
-    for word in unicode.split_where(
-      text,
-      char => not (u8.of(Int(char)) is some(byte) and name_bytes.has(byte)),
-    ) {
-      name = word.trim_chars(edge_marks)
-      some(:retired(replacement)) = @status_of(name) else continue
-      _ = found.push_unique(Retired { name, replacement, line: span.line })
+    text = as_seen(span.text)
+
+    // Markup may come in the middle of a name, as in db<code>1</code>, or between two names.
+    first_end = text.skip(0, name_bytes)
+    joined = if unfinished.is_empty() or first_end == 0 {
+      ""
+    } else {
+      "{unfinished}{text[..first_end]}"
+    }
+
+    for word in name_words("{joined} {text} {as_seen(linked_address(span.link else ""))}") {
+      names.push(Name { text: word, line: span.line })
+    }
+
+    last_start = (text.bytes.find_last_where(byte => not name_bytes.has(byte)) else -1) + 1
+    if last_start > 0 { unfinished.clear() }
+    unfinished = "{unfinished.last_bytes(max_name_size)}{text[last_start..]}"
+  }
+
+  names
+}
+
+// An export may put a soft hyphen in a long name, or a hyphen that keeps it on one line.
+fn as_seen(text: Str) -> Text {
+  if text.is_ascii() { return text.lower_ascii() }
+  var seen = ""
+  for char in text.chars {
+    if unicode.is_default_ignorable(char) { continue }
+    seen.push_char(if char is '\u{2010}' | '\u{2011}' { '-' } else { char.lower_ascii() })
+  }
+
+  seen
+}
+
+// An anchor's name isn't a host's, but a dashboard may take one after the #, as in #/nodes/db1.
+fn linked_address(link: Str) -> Text {
+  (page, fragment) = link.cut('#')
+  address = if fragment is some(rest) and (rest.has('/') or rest.has('=')) { link } else { page }
+  if address.percent_decode() is some(decoded) { return decoded }
+
+  // A stray % doesn't keep the other escapes from being read.
+  pieces = address.split('%').list()
+  pieces[0] + pieces[1..].map(piece => "%{piece}".percent_decode() else "%{piece}").join("")
+}
+
+fn name_words(text: Str) -> List<Text> {
+  var found = List<Text>()
+  for word in unicode.split_where(
+    text,
+    char => not (u8.of(Int(char)) is some(byte) and name_bytes.has(byte)),
+  ) {
+    if word.is_empty() { continue }
+    found.push(word.trim_chars(edge_marks))
+
+    // A name may be run together with an option, as in -hdb1, or with dots or a dash in prose.
+    if word.strip_prefix("-h") is some(rest) { found.push(rest.trim_chars(edge_marks)) }
+    if word.contains("..") or word.contains("--") {
+      spaced = word.replace("..", " ").replace("--", " ")
+      for part in spaced.words() { found.push(part.trim_chars(edge_marks)) }
     }
   }
 

@@ -9,6 +9,7 @@ const listed = """
   cache retired
   cache.example.net active
   10.0.0.1 retired
+  web-1 retired
   """
 
 fn retired(source: Str) -> List<Text> {
@@ -26,6 +27,25 @@ test "a retired host is found however it's written" {
   expect retired(source) == ["db1.example.com"]
 }
 
+test "a retired host isn't hidden by markup, or by what it's run together with" {
+  source = each(
+    "db1.ex&shy;ample.com",
+    "db1.exam&#8203;ple.com",
+    "d<code>b</code>1.example.com",
+    "<a href=x>db</a>1.example.com",
+    "<code>db9</code><a href=x>db1.example.com</a>",
+    "<code>mysql -hdb1.example.com</code>",
+    "Wait...db1.example.com is slow.",
+    "Ask db1.example.com--the old one.",
+    "<a href='https://consul/#/nodes/db1.example.com'>health</a>",
+    "<a href='/x?load=100%&at=a%2Cdb1.example.com'>graphs</a>",
+    "<a href='https://db1.example.com/x'><img src=load.png></a>",
+  )
+  expect retired(source) == ["db1.example.com"]
+}
+
+test "a hyphen that doesn't break is still a hyphen" { expect retired("web&#8209;1") == ["web-1"] }
+
 test "a short name and a full one stand for each other" {
   expect retired("db1, cache.example.com, 10.0.0.1:80") == ["db1", "cache.example.com", "10.0.0.1"]
 }
@@ -39,4 +59,45 @@ test "other names aren't reported" {
 test "a line that isn't understood is refused" {
   line = each("b", "b gone", "b active c", "b/24 retired", ". retired", "A retired")
   expect Hosts.parse("a active\n{line}") fails InvalidLine { line: 2, .. }
+}
+
+table Short | text: Str {
+  db1       | "db1"
+  db10      | "db10"
+  backup    | "backup"
+}
+
+table Domain | text: Str {
+  bare       | ""
+  com        | ".example.com"
+  net        | ".example.net"
+}
+
+type Host { short: Short, domain: Domain }
+
+fn Host.text(self) -> Text { "{@short.text}{@domain.text}" }
+
+// The rule as README.md and NOTES.md give it.
+fn should_report(is_retired: Map<Host, Bool>, host: Host) -> Bool {
+  if is_retired.get(host) is some(answer) { return answer }
+  if host.domain != :bare {
+    return is_retired.get(Host { ..host, domain: :bare }) == true
+  }
+
+  meant = is_retired.keys().filter(other => other.short == host.short)
+  host.short != :backup
+    and not meant.is_empty()
+    and meant.all(other => is_retired.get(other) == true)
+}
+
+test "the hosts that are reported are those that the list retires" (
+  entries: List<(Host, Bool)>,
+  named: List<Host>,
+) {
+  is_retired = Map.of_pairs(entries)
+  lines =
+    is_retired.map((host, is_gone) => "{host.text()} {if is_gone { "retired" } else { "active" }}")
+  block = read_outline("Ask {named.map(host => host.text()).join(", ")}.").page.blocks[0]
+  expect Hosts.parse(lines.join("\n")).retired_in(block).map(host => host.name)
+    == Set.of(named).keys().filter(host => should_report(is_retired, host)).map(host => host.text())
 }

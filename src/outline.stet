@@ -145,8 +145,8 @@ pub fn Outline.step_name(self, step: Size) -> Text {
   "{@list_name(step)}, step {@steps[step].name}"
 }
 
-// The step's first paragraph.
+// The step's first paragraph, apart from one that's only a picture.
 pub fn Outline.summary(self, step: Size) -> Text {
-  text = @steps[step].first_block + 1
-  if text < @steps[step].end_block { @page.blocks[text].text() } else { "" }
+  blocks = @page.blocks[@steps[step].first_block + 1..@steps[step].end_block]
+  blocks.first_where(block => block.kind is :step(_) or not block.text().is_empty())?.text() else ""
 }

@@ -29,3 +29,9 @@ test "a step has its bullets, and a code block just after its list" {
   outline = read_outline("<ol><li>a<ul><li>b</ul></ol><pre>c</pre><p>d<pre>e</pre>")
   expect outline.owners.map(owner => owner.step) == [0, 0, 0, 0, none, none]
 }
+
+test "a linked picture isn't a step's summary" {
+  outline =
+    read_outline("<ol><li><p><a href=load.png><img src=load.png></a><p>Look.<li><ol><li>Wait.")
+  expect outline.summary(0) == "Look." and outline.summary(1) == ""
+}

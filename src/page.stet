@@ -152,6 +152,7 @@ fn Reader.enter(edit self, tag: StartTag, edit context: Context) {
     }
     "code" | "kbd" | "tt" | "samp" => context.is_code = true
     "a" => context.link = tag.get("href")?.trim()
+    "img" if context.link is not none => @add_linked_picture(tag.line, context)
     "tr" => context.kind = :row
     "td" | "th" =>
       @add_text(" : ", tag.line, Context { ..context, is_code: false }, is_filler: true)
@@ -159,6 +160,17 @@ fn Reader.enter(edit self, tag: StartTag, edit context: Context) {
     else => if nesting.heading_level(tag.name) is some(level) and context.depth == 0 {
       context.kind = :heading(level)
     }
+  }
+}
+
+// A picture has no words, but its link may name a host. It joins any text before it, since a block
+// of its own would come between an "if" and its "otherwise".
+fn Reader.add_linked_picture(edit self, line: Size, context: Context) {
+  if context.is_struck { return }
+  if edit @page.blocks.last() is some(block) and block.kind is not :step(_) {
+    block.spans.push(Span { text: " ", line, is_code: context.is_code, link: context.link })
+  } else {
+    @add_text(" ", line, context, is_filler: false)
   }
 }
 

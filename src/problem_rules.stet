@@ -97,6 +97,29 @@ spec fn reports_reference(problems: [Problem], bad: BadReference) -> Bool {
   }
 }
 
+spec fn tells_of_host(flow: Flow, problems: [Problem], spot: Spot, name: Str, line: Size) -> Bool {
+  any problem in problems {
+    problem.kind is :retired_host(host)
+      and host.name == name
+      and problem.line == line
+      and flow.entries.get(spot) == problem.node
+  }
+}
+
+spec fn reports_hosts(
+  flow: Flow,
+  listed: Hosts,
+  problems: [Problem],
+  spot: Spot,
+  names: [Name],
+) -> Bool {
+  opaque
+
+  every name in names {
+    if listed.is_retired(name.text) { tells_of_host(flow, problems, spot, name.text, name.line) }
+  }
+}
+
 spec fn shows(flow: Flow, problem: Problem) -> Bool {
   match problem.kind {
     :still_paused(_) => shows_pause(flow, problem)
@@ -197,4 +220,17 @@ proof fn reached_traps_suffice(flow: Flow, search: Search, traps: [Size], proble
   } by {
     routes.every_route_is_found(search, route)
   }
+}
+
+proof fn hosts_are_kept(
+  flow: Flow,
+  listed: Hosts,
+  fewer: [Problem],
+  more: [Problem],
+  spot: Spot,
+  names: [Name],
+) {
+  require reports_hosts(flow, listed, fewer, spot, names),
+    every problem in fewer { more.has(problem) }
+  claim reports_hosts(flow, listed, more, spot, names)
 }

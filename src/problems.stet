@@ -2,9 +2,9 @@
 part problem_rules
 
 import graph
-import ./destinations { Runbook }
+import ./destinations { Runbook, Spot }
 import ./flow { BadReference, Flow, Node }
-import ./hosts { Hosts, Retired }
+import ./hosts { Hosts, Name, Retired, names_in }
 import ./loops { Walk }
 import ./pairs { Command }
 import ./routes { Effect, Search }
@@ -30,18 +30,39 @@ pub fn find(runbooks: [Runbook], flow: Flow, hosts: Hosts) -> List<Problem> {
 
   claim every bad in flow.bad_references { reports_reference(result, bad) }
 
+  // No block of any runbook is left out of the search for hosts, even if no route gets to it.
+  claim every index, runbook in runbooks {
+    every at, block in runbook.outline.page.blocks {
+      reports_hosts(flow, hosts, result, Spot { runbook: index, block: at }, names_in(block))
+    }
+  }
+
   // Every route can be followed from the start of a procedure, and shows its problem.
   claim every problem in result { shows(flow, problem) }
 
   no_effects = List.filled(flow.nodes.size, Effect.nothing)
   search = Search.new(flow.graph, no_effects)
   reached = reached_nodes(flow, search)
+  retired = retired_hosts(runbooks, flow, hosts, search, reached)
+  spec found_hosts = retired
   var problems = bad_references(flow, search, reached)
-    + retired_hosts(runbooks, flow, hosts, search, reached)
+    + retired
     + pauses_left(flow)
     + endless_loops(flow, search)
     + unreachable_text(flow, search, reached)
   problems.sort_by(problem => (flow.nodes[problem.node].spot.runbook, problem.line))
+
+  prove every problem in found_hosts { problems.has(problem) }
+  prove every spot: Spot {
+    every names: [Name] {
+      if reports_hosts(flow, hosts, found_hosts, spot, names) {
+        reports_hosts(flow, hosts, problems, spot, names)
+      }
+    }
+  } by {
+    hosts_are_kept(flow, hosts, found_hosts, problems, spot, names)
+  }
+
   problems
 }
 
@@ -104,19 +125,66 @@ fn retired_hosts(
   reached: Reached,
 ) -> List<Problem> {
   proved require maps_reached(flow, search, reached)
+  claim every index, runbook in runbooks {
+    every at, block in runbook.outline.page.blocks {
+      reports_hosts(flow, hosts, result, Spot { runbook: index, block: at }, names_in(block))
+    }
+  }
+
   claim every problem in result { shows(flow, problem) }
 
   var problems = List<Problem>()
-  for spot, node in flow.entries {
+  for index, runbook in runbooks {
     invariant every problem in problems { shows(flow, problem) }
-
-    for host in hosts.retired_in(runbooks[spot.runbook].outline.page.blocks[spot.block]) {
-      invariant every problem in problems { shows(flow, problem) }
-
-      route = route_to(search, reached, node)
-      prove is_way_to(flow, route, node)
-      problems.push(Problem { kind: :retired_host(host), node, line: host.line, route })
+    invariant every done in 0..index {
+      every at, block in runbooks[done].outline.page.blocks {
+        reports_hosts(flow, hosts, problems, Spot { runbook: done, block: at }, names_in(block))
+      }
     }
+
+    blocks = runbook.outline.page.blocks
+    var found = List<Problem>()
+    for at, block in blocks {
+      invariant every problem in found { shows(flow, problem) }
+      invariant every done in 0..at {
+        reports_hosts(
+          flow,
+          hosts,
+          found,
+          Spot { runbook: index, block: done },
+          names_in(blocks[done]),
+        )
+      }
+
+      spot = Spot { runbook: index, block: at }
+      found.append(host_problems(flow, search, reached, spot, hosts.retired_in(block)))
+    }
+
+    problems.append(found)
+  }
+
+  problems
+}
+
+fn host_problems(
+  flow: Flow,
+  search: Search,
+  reached: Reached,
+  spot: Spot,
+  retired: [Retired],
+) -> List<Problem> {
+  proved require maps_reached(flow, search, reached)
+  claim every host in retired { tells_of_host(flow, result, spot, host.name, host.line) }
+  claim every problem in result { shows(flow, problem) }
+
+  if retired.is_empty() { return [] }
+  node = flow.entries.get(spot) else panic("every block has a node")
+  route = route_to(search, reached, node)
+  prove is_way_to(flow, route, node)
+  problems =
+    retired.map(host => Problem { kind: :retired_host(host), node, line: host.line, route })
+  prove every at, host in retired {
+    problems[at].line == host.line and tells_of_host(flow, problems, spot, host.name, host.line)
   }
 
   problems

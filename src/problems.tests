@@ -161,6 +161,11 @@ test "a retired host is reported with the way to it" {
   ]
 }
 
+test "a retired host is reported in a step that's only a linked picture" {
+  expect check(["Look.", "<a href=//db1/load><img src=load.png></a>"])
+    == [`a.html:2: A, step 2: retired host: db1, which db7 replaces`, `  path: A: 1 → 2`]
+}
+
 test "a repeated step can pause again" {
   expect check([pause, "Run {resume}.", "If so, repeat step 1."]) == [
     `a.html:1: A, step 1: still paused: "pause a" is still in effect at the ending in A, step 3 (line 3)`,
