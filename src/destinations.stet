@@ -45,6 +45,19 @@ pub type Fault =
 pub data Destination { spots: List<Spot> = [], is_outside: Bool = false, fault: Fault? = none }
 
 pub fn find(runbooks: [Runbook], from: Spot, which: Which?, place: Place) -> Destination {
+  // A step that's named is found, or is reported, unless it's in a page that isn't being checked.
+  claim if which is not none and result.spots.is_empty() {
+    result.is_outside or result.fault is some(:missing_step | :missing_heading | :broken_link)
+  }
+
+  claim if which is not none and result.is_outside {
+    match place {
+      :here | :above | :below => false
+      :titled(key) => not runbooks[from.runbook].headings.has(key) and key.contains("runbook")
+      :link(link) | :within_link(link) => linked_runbook(runbooks, from.runbook, link) is none
+    }
+  }
+
   runbook = runbooks[from.runbook]
   match place {
     :here | :above | :below => {
@@ -73,9 +86,25 @@ pub fn find(runbooks: [Runbook], from: Spot, which: Which?, place: Place) -> Des
       }
     }
     :link(link) | :within_link(link) => {
-      linked = follow(runbooks, from, link)
-      ([spot], some(step)) = (linked.spots[..], which) else return linked
-      target = runbooks[spot.runbook]
+      index = linked_runbook(runbooks, from.runbook, link)
+        else return Destination { is_outside: true }
+      target = runbooks[index]
+      linked = follow(target.outline, index, from, link)
+      step = which else return linked
+      if linked.fault is not none { return linked }
+
+      // A link to "#", or to the very end of a page, leaves the reader to look for the number.
+      [spot] = linked.spots else {
+        near = if index == from.runbook {
+          some(from.block)
+        } else {
+          Size.of(target.outline.owners.size - 1)
+        }
+
+        steps = if near is some(block) { target.steps_near(block, step, :here) } else { [] }
+        return steps_destination(target, index, steps)
+      }
+
       if place is :link(_) and target.outline.owners[spot.block].step is some(linked_step) {
         return compare_number(
           target,
@@ -125,7 +154,8 @@ fn compare_number(
 }
 
 // Finds the runbook that a relative address names. No file is opened because of a link.
-fn linked_runbook(runbooks: [Runbook], from: Size, address: Str) -> Size? {
+fn linked_runbook(runbooks: [Runbook], from: Size, link: Str) -> Size? {
+  (address, _fragment) = link.cut('#')
   (path, _query) = address.cut('?')
   if path.is_empty() { return from }
   if path.starts_with("/") or path.has(':') { return none }
@@ -151,12 +181,9 @@ fn path_names(path: Str) -> List<Text> {
   names
 }
 
-fn follow(runbooks: [Runbook], from: Spot, link: Str) -> Destination {
-  (address, fragment) = link.cut('#')
-  index = linked_runbook(runbooks, from.runbook, address)
-    else return Destination { is_outside: true }
-
-  outline = runbooks[index].outline
+// Follows a link into the runbook at `index`.
+fn follow(outline: Outline, index: Size, from: Spot, link: Str) -> Destination {
+  (_address, fragment) = link.cut('#')
   anchors = outline.page.anchors
   name = fragment else ""
   decoded = name.percent_decode() else name

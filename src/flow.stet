@@ -288,13 +288,9 @@ fn Builder.add_reference(edit self, verb: Verb, reference: Reference, instructio
   // The other steps of a range or a list only have to exist.
   for at, range in reference.ranges {
     for which in [range.first, range.last] {
-      if first.fault is not none or (at == 0 and which == range.first) { continue }
-      @note_fault(
-        node,
-        :mention,
-        destinations.find(@runbooks, @spot, which, reference.place),
-        instruction,
-      )
+      if at == 0 and which == range.first { continue }
+      other = destinations.find(@runbooks, @spot, which, reference.place)
+      if other.fault != first.fault { @note_fault(node, :mention, other, instruction) }
     }
   }
 }
@@ -305,7 +301,8 @@ fn Builder.add_errand(edit self, verb: Verb, reference: Reference, instruction: 
     first = destinations.find(@runbooks, @spot, range.first, reference.place)
     last = destinations.find(@runbooks, @spot, range.last, reference.place)
     node = @pass()
-    @note_fault(node, verb, if first.fault is none { last } else { first }, instruction)
+    @note_fault(node, verb, first, instruction)
+    if last.fault != first.fault { @note_fault(node, verb, last, instruction) }
     steps = @stretch(first, last) else continue
     if verb == :skip {
       @skips.push(steps)
@@ -409,11 +406,14 @@ fn Builder.note_fault(
     return
   }
 
-  @bad_references.push(BadReference {
+  bad = BadReference {
     node,
     quote: instruction.quote,
     line: instruction.line,
     fault,
     spots: destination.spots,
-  })
+  }
+
+  // "Steps 1, 8 and 9" is one problem, however many of them are missing.
+  if @bad_references.last() != bad { @bad_references.push(bad) }
 }

@@ -115,6 +115,14 @@ test "a link is followed into another runbook, if that's being checked too" with
   })
 }
 
+test "a runbook that's empty has no step to go to" with scenarios {
+  with_tool(() => {
+    write_file("a.html", "<ol><li>Go to step 2 of <a href=b.html>B</a>.")
+    write_file("b.html", "")
+    expect run_command("a.html b.html").stdout.contains("names a step that isn't there")
+  })
+}
+
 test "a path names each runbook that it enters" with scenarios {
   with_tool(() => {
     write_file("pairs", "mute => unmute")

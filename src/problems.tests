@@ -36,6 +36,22 @@ test "a reference is checked even if it isn't followed" {
     ]
 }
 
+test "a link that goes to no step doesn't hide a missing step, or a loop" {
+  link = each("#", "#top", "", "a.html", "#end")
+  last = "Look.</ol><a id=end></a>"
+  expect check(["If so, go to <a href='{link}'>step 9</a>.", last]) == [
+    `a.html:1: A, step 1: dead end: "go to step 9" names a step that isn't there`,
+    `  path: A: 1 → "go to step 9"`,
+  ]
+  expect check(["Go to <a href='{link}'>step 1</a>.", last])[0].contains("closes a loop")
+}
+
+test "a missing step among others is reported once, even if another is ambiguous" {
+  words =
+    each("Use steps 2 and 9.", "Repeat steps 2 to 9.", "Skip steps 2-9.", "Use steps 1, 8 and 9.")
+  expect check([words, "Look.<li value=2>Wait."]).count(line => line.contains("isn't there")) == 1
+}
+
 test "a link whose number is stale" {
   expect check(["If so, go to <a href=#c>step 2</a>.", "Wait.", "<a id=c></a>Look."]) == [
     `a.html:1: A, step 1: wrong number: "go to step 2" links to A, step 3 (line 3)`,
