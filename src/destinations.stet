@@ -31,6 +31,8 @@ pub fn Runbook.of(take file: Text, take outline: Outline) -> Runbook {
   Runbook { file, outline, headings, markers }
 }
 
+pub fn Runbook.titles(self) -> Set<Text> { Set.of(@headings.keys()) }
+
 // A block of one of the runbooks. A step's is its first.
 pub data Spot { runbook: Size, block: Size }
 

@@ -1,9 +1,11 @@
 // Turns runbooks into one graph of everything that a reader can do next.
+part flow_rules
+
 import ./conditions { Guard, Instruction, Part }
 import ./cues { Verb }
 import ./destinations { Destination, Fault, Runbook, Spot }
 import ./pairs { Command, Pairs }
-import ./references { Reference }
+import ./references { Place, Reference, Which }
 import ./routes { Graph }
 
 pub type Ending = stop | last_step | hand_off
@@ -33,7 +35,14 @@ pub data Flow {
   nodes: List<Node>,
   entries: Map<Spot, Size>,  // each block's first node
   bad_references: List<BadReference>,
-} where nodes.size == graph.next.size
+}
+  where nodes.size == graph.next.size,
+    // A reader is never left with nowhere to go, except at an ending or a dead end that's reported.
+    every at, node in nodes {
+      not graph.next[at].is_empty()
+        or node.kind is :ending(_)
+        or bad_references.any(bad => bad.node == (node.copy_of else at))
+    }
 
 // The node of the text that this one is, or is a copy of.
 pub fn Flow.original(self, node: Size) -> Size { @nodes[node].copy_of else node }
@@ -79,19 +88,24 @@ type Builder {
 }
 
 pub fn Flow.of(runbooks: [Runbook], pairs: Pairs) -> Flow {
-  var builder = Builder { runbooks, pairs }
-  for index, runbook in runbooks {
-    titles = Set.of(runbook.headings.keys())
-    owners = runbook.outline.owners
-    for block, owner in owners {
-      builder.spot = Spot { runbook: index, block }
-      if block == runbook.outline.procedures[owner.procedure].first_block {
-        builder.starts.push(builder.pass())
-      }
+  // No reference to a missing step is dropped, whatever its verb and even if no route gets to it.
+  claim every index in 0..runbooks.size {
+    notes_runbook(runbooks, pairs, index, result.bad_references)
+  }
 
-      builder.add_block(titles)
-      builder.end_steps()
-      if owners.get(block + 1)?.procedure != owner.procedure { builder.end_procedure() }
+  var builder = Builder { runbooks, pairs }
+  for index in 0..runbooks.size {
+    invariant identical(builder.runbooks, runbooks) and identical(builder.pairs, pairs)
+    invariant every done in 0..index {
+      notes_runbook(runbooks, pairs, done, builder.bad_references)
+    }
+
+    spec before = builder.bad_references
+    builder.add_runbook(index)
+    prove every done in 0..index {
+      notes_runbook(runbooks, pairs, done, builder.bad_references)
+    } by {
+      runbook_stays_noted(runbooks, pairs, done, before, builder.bad_references)
     }
   }
 
@@ -136,7 +150,48 @@ fn Builder.pass(edit self, kind: Kind = :passage) -> Size {
   node
 }
 
+fn Builder.add_runbook(edit self, index: Size) {
+  claim identical(@runbooks, old @runbooks) and identical(@pairs, old @pairs)
+  claim (old @bad_references).is_prefix_of(@bad_references)
+  claim notes_runbook(@runbooks, @pairs, index, @bad_references)
+
+  runbooks = @runbooks
+  outline = runbooks[index].outline
+  titles = runbooks[index].titles()
+  for block, owner in outline.owners {
+    invariant identical(@runbooks, old @runbooks) and identical(@pairs, old @pairs)
+    invariant (old @bad_references).is_prefix_of(@bad_references)
+    invariant every done in 0..block {
+      notes_block(@runbooks, @pairs, titles, Spot { runbook: index, block: done }, @bad_references)
+    }
+
+    @spot = Spot { runbook: index, block }
+    if block == outline.procedures[owner.procedure].first_block { @starts.push(@pass()) }
+
+    spec before = @bad_references
+    @add_block(titles)
+    prove every done in 0..block {
+      notes_block(@runbooks, @pairs, titles, Spot { runbook: index, block: done }, @bad_references)
+    } by {
+      block_stays_noted(
+        @runbooks,
+        @pairs,
+        titles,
+        Spot { runbook: index, block: done },
+        before,
+        @bad_references,
+      )
+    }
+
+    @end_steps()
+    if outline.owners.get(block + 1)?.procedure != owner.procedure { @end_procedure() }
+  }
+}
+
 fn Builder.add_block(edit self, titles: Set<Text>) {
+  claim (old @bad_references).is_prefix_of(@bad_references)
+  claim notes_block(@runbooks, @pairs, titles, @spot, @bad_references)
+
   runbooks = @runbooks
   outline = runbooks[@spot.runbook].outline
   block = outline.page.blocks[@spot.block]
@@ -232,6 +287,9 @@ fn Choice.takes_in(self, guard: Guard) -> Bool {
 }
 
 fn Builder.add_part(edit self, part: Part, depth: Size, is_first: Bool) {
+  claim (old @bad_references).is_prefix_of(@bad_references)
+  claim notes_instructions(@runbooks, @spot, part.instructions, @bad_references)
+
   needs_choice = @settle(part.guard, depth)
   @follows_departure = false
   if is_first { @entries[@spot] = @pass() }
@@ -281,13 +339,37 @@ fn Builder.leave(edit self, kind: Kind, instruction: Instruction, is_sure: Bool)
 }
 
 fn Builder.add_reference(edit self, verb: Verb, reference: Reference, instruction: Instruction) {
+  claim (old @bad_references).is_prefix_of(@bad_references)
+  claim if names_missing_step(@runbooks, @spot, reference) {
+    is_noted(@bad_references, instruction)
+  }
+
   first = destinations.find(@runbooks, @spot, reference.ranges.first()?.first, reference.place)
   node = @add_jump(verb, first, instruction, is_numbered: not reference.ranges.is_empty())
   @note_fault(node, verb, first, instruction)
 
   // The other steps of a range or a list only have to exist.
   for at, range in reference.ranges {
-    for which in [range.first, range.last] {
+    invariant if first.fault == :missing_step { is_noted(@bad_references, instruction) }
+    invariant is_noted(@bad_references, instruction) or every done in reference.ranges[..at] {
+      may_exist(@runbooks, @spot, done.first, reference.place)
+        and may_exist(@runbooks, @spot, done.last, reference.place)
+    }
+
+    for side, which in [range.first, range.last] {
+      invariant if first.fault == :missing_step { is_noted(@bad_references, instruction) }
+      invariant is_noted(@bad_references, instruction) or every done in reference.ranges[..at] {
+        may_exist(@runbooks, @spot, done.first, reference.place)
+          and may_exist(@runbooks, @spot, done.last, reference.place)
+      }
+
+      invariant side < 1
+        or is_noted(@bad_references, instruction)
+        or may_exist(@runbooks, @spot, range.first, reference.place)
+      invariant side < 2
+        or is_noted(@bad_references, instruction)
+        or may_exist(@runbooks, @spot, range.last, reference.place)
+
       if at == 0 and which == range.first { continue }
       other = destinations.find(@runbooks, @spot, which, reference.place)
       if other.fault != first.fault { @note_fault(node, :mention, other, instruction) }
@@ -297,6 +379,11 @@ fn Builder.add_reference(edit self, verb: Verb, reference: Reference, instructio
 
 // Adds an instruction about whole steps.
 fn Builder.add_errand(edit self, verb: Verb, reference: Reference, instruction: Instruction) {
+  claim (old @bad_references).is_prefix_of(@bad_references)
+  claim if names_missing_step(@runbooks, @spot, reference) {
+    is_noted(@bad_references, instruction)
+  }
+
   for range in reference.ranges {
     first = destinations.find(@runbooks, @spot, range.first, reference.place)
     last = destinations.find(@runbooks, @spot, range.last, reference.place)
@@ -398,6 +485,9 @@ fn Builder.note_fault(
   destination: Destination,
   instruction: Instruction,
 ) {
+  claim (old @bad_references).is_prefix_of(@bad_references)
+  claim if destination.fault == :missing_step { is_noted(@bad_references, instruction) }
+
   fault = destination.fault else return
 
   // "See step 3 of the vendor's guide" is about another document, and a passing mention needn't

@@ -1,0 +1,90 @@
+// The terms that the claims in flow.stet are written in. None of this is compiled.
+part of flow
+
+spec fn may_exist(runbooks: [Runbook], from: Spot, which: Which, place: Place) -> Bool {
+  if destinations.find(runbooks, from, which, place) returns found { found.fault != :missing_step }
+}
+
+spec fn names_missing_step(runbooks: [Runbook], from: Spot, reference: Reference) -> Bool {
+  any range in reference.ranges {
+    not may_exist(runbooks, from, range.first, reference.place)
+      or not may_exist(runbooks, from, range.last, reference.place)
+  }
+}
+
+spec fn is_noted(noted: [BadReference], instruction: Instruction) -> Bool {
+  any bad in noted {
+    bad.fault == :missing_step and bad.quote == instruction.quote and bad.line == instruction.line
+  }
+}
+
+spec fn notes_instructions(
+  runbooks: [Runbook],
+  from: Spot,
+  instructions: [Instruction],
+  noted: [BadReference],
+) -> Bool {
+  every instruction in instructions {
+    if instruction.action is :refer(_, reference)
+        and names_missing_step(runbooks, from, reference) {
+      is_noted(noted, instruction)
+    }
+  }
+}
+
+// Every reference in the block to a step that isn't there has been noted.
+spec fn notes_block(
+  runbooks: [Runbook],
+  declared: Pairs,
+  titles: Set<Text>,
+  spot: Spot,
+  noted: [BadReference],
+) -> Bool {
+  opaque
+
+  if runbooks.get(spot.runbook) is some(runbook)
+      and runbook.outline.page.blocks.get(spot.block) is some(block)
+      and block.kind is not :heading(_) | :step(_) {
+    if conditions.read(block, titles, declared) returns parts {
+      every each in parts { notes_instructions(runbooks, spot, each.instructions, noted) }
+    }
+  }
+}
+
+spec fn notes_runbook(
+  runbooks: [Runbook],
+  declared: Pairs,
+  index: Size,
+  noted: [BadReference],
+) -> Bool {
+  if runbooks.get(index) is some(runbook) {
+    if runbook.titles() returns titles {
+      every block in 0..runbook.outline.owners.size {
+        notes_block(runbooks, declared, titles, Spot { runbook: index, block }, noted)
+      }
+    }
+  }
+}
+
+proof fn block_stays_noted(
+  runbooks: [Runbook],
+  declared: Pairs,
+  titles: Set<Text>,
+  spot: Spot,
+  before: [BadReference],
+  after: [BadReference],
+) {
+  require notes_block(runbooks, declared, titles, spot, before), before.is_prefix_of(after)
+  claim notes_block(runbooks, declared, titles, spot, after)
+}
+
+proof fn runbook_stays_noted(
+  runbooks: [Runbook],
+  declared: Pairs,
+  index: Size,
+  before: [BadReference],
+  after: [BadReference],
+) {
+  require notes_runbook(runbooks, declared, index, before), before.is_prefix_of(after)
+  claim notes_runbook(runbooks, declared, index, after)
+}
