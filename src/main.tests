@@ -1,5 +1,7 @@
 // These tests run the real main, and the real Python, on a simulated machine.
 import server/scenarios { CommandResult, run_command, write_file }
+import ./drawn { Drawn }
+import ./printed { expect_true_report }
 
 fn with_tool(scene: fn()) { scenarios.run(main, autostart: false, scene) }
 
@@ -135,6 +137,22 @@ test "a path names each runbook that it enters" with scenarios {
 
       """
   })
+}
+
+fn check_drawn(seed: Int) {
+  drawn = Drawn.new(seed)
+  pages = drawn.pages()
+  for file, html in pages { write_file(file, html) }
+  write_file("pairs", `pause {name} => undo {name}`)
+  write_file("hosts", "db1 retired")
+  ended = run_command("--pairs pairs --hosts hosts {pages.keys().join(" ")}")
+  expect ended.stderr == ""
+  expect_true_report(drawn, ended.stdout, ended.exit_code)
+}
+
+test "the report says just what simulated readers meet, by paths that they can follow" (seed: u32)
+    with scenarios {
+  with_tool(() => for round in 0..5 { check_drawn(Int(seed) * 5 + round) })
 }
 
 const kubectl_pairs = """

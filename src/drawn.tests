@@ -1,0 +1,179 @@
+// Draws runbooks at random, and writes them as HTML. They have up to two files and four procedures,
+// with substeps and lists that restart.
+import random { Rng }
+
+pub type Service = a | b
+
+pub type Target =
+  | number(Text)  // "step 2.b"
+  // that number in a procedure, whose title is a link if it's in the other file
+  | titled(Text, Size)
+  | linked(Size)  // a link to a step, with its number for the words
+
+pub type Act =
+  | look
+  | log_in
+  | pause(Service)
+  | stop
+  | hand_off
+  | go(Target)
+  | go_to_procedure(Size)
+  | go_to_lost_anchor
+
+// `end` is the position just past its substeps. Any undo comes before the act, under the same
+// condition.
+pub data Step {
+  procedure: Size,
+  list: Size,
+  name: Text,
+  end: Size,
+  is_optional: Bool = false,
+  undo: Service? = none,
+  act: Act = :look,
+}
+
+// The steps are in the order of the text. The procedures from `split` on are in the second file.
+pub data Drawn { steps: List<Step> = [], split: Size }
+
+pub const titles: List<Text> = ["Alpha", "Bravo", "Charlie", "Delta"]
+
+pub fn Drawn.new(seed: Int) -> Drawn {
+  var rng = random.new(seed)
+  procedures = rng.between(1, 4)
+  var drawn = Drawn { split: rng.between(1, procedures) }
+  for procedure in 0..procedures {
+    for list in 0..max(1, rng.between(0, 3)) {
+      start = if drawn.steps.is_empty() { rng.between(1, 3) } else { 1 }
+      for number in start..start + rng.between(1, 8 / procedures) {
+        letters = ["a", "b"].first_items(max(0, rng.between(-4, 2)))
+        end = drawn.steps.size + 1 + letters.size
+        drawn.steps.push(Step { procedure, list, name: "{number}", end })
+        for letter in letters {
+          drawn.steps.push(Step {
+            procedure,
+            list,
+            name: "{number}.{letter}",
+            end: drawn.steps.size + 1,
+          })
+        }
+      }
+    }
+  }
+
+  for at in 0..drawn.steps.size {
+    drawn.steps[at].act = drawn.draw_act(edit rng, at)
+    drawn.steps[at].is_optional = rng.chance(0.6)
+    if rng.chance(0.3) { drawn.steps[at].undo = rng.choice(Service.all) }
+  }
+
+  drawn
+}
+
+fn Drawn.draw_act(self, edit rng: Rng, at: Size) -> Act {
+  match rng.below(16) {
+    0 => :log_in
+    1 => :stop
+    2 => if rng.chance(0.5) { :hand_off } else { :go_to_lost_anchor }
+    3 => :go_to_procedure(@steps[rng.below(@steps.size)].procedure)
+    4..=6 => :pause(if rng.chance(0.5) { :a } else { :b })
+    7..=10 => :go(@draw_target(edit rng, at))
+    else => :look
+  }
+}
+
+fn Drawn.draw_target(self, edit rng: Rng, at: Size) -> Target {
+  other = rng.below(@steps.size)
+  match rng.below(4) {
+    0 => :linked(other)
+    1 => :titled(@draw_name(edit rng, other), @steps[other].procedure)
+    else => :number(@draw_name(edit rng, at))
+  }
+}
+
+// It's usually the name of a step in the same procedure as `near`.
+fn Drawn.draw_name(self, edit rng: Rng, near: Size) -> Text {
+  if rng.chance(0.1) {
+    return "{rng.between(1, 9)}{if rng.chance(0.3) { ".b" } else { "" }}"
+  }
+
+  neighbors = @steps.filter(step => step.procedure == @steps[near].procedure)
+  neighbors[rng.below(neighbors.size)].name
+}
+
+pub fn Drawn.file(self, procedure: Size) -> Text {
+  if procedure < @split { "a.html" } else { "b.html" }
+}
+
+// Each step has a line of its own.
+pub fn Drawn.line(self, at: Size) -> Size {
+  @steps[..at + 1].count(step => @file(step.procedure) == @file(@steps[at].procedure))
+}
+
+// Each file's name and its HTML.
+pub fn Drawn.pages(self) -> Map<Text, Text> {
+  var pages = Map<Text, Text>()
+  for at, step in @steps {
+    edit html = pages.get_or_insert(@file(step.procedure), "")
+    (previous, next) = (@steps.get(at - 1), @steps.get(at + 1))
+    title = titles[step.procedure]
+    if previous?.procedure != step.procedure { html.add("<h2 id={title}>{title}</h2>") }
+    if not is_same_list(previous, step) { html.add("<ol start={step.name}>") }
+    if step.name.ends_with(".a") { html.add("<ol type=a>") }
+    html.add("<li id=s{at}>{@sentence(at)}\n")
+    if step.name.has('.') and next?.name.ends_with(".b") != true { html.add("</ol>") }
+    if not is_same_list(next, step) { html.add("</ol>") }
+  }
+
+  pages
+}
+
+fn is_same_list(other: Step?, step: Step) -> Bool {
+  other?.procedure == step.procedure and other?.list == step.list
+}
+
+fn Drawn.sentence(self, at: Size) -> Text {
+  step = @steps[at]
+  condition = if step.is_optional { "If so, " } else { "" }
+  undo = if step.undo is some(service) { "run <code>undo {service.name}</code> and " } else { "" }
+  "{condition}{undo}{@phrase(at)}."
+}
+
+fn Drawn.phrase(self, at: Size) -> Text {
+  match @steps[at].act {
+    :look => "look"
+    :log_in => "log in to db1"
+    :pause(service) => "run <code>pause {service.name}</code>"
+    :stop => "stop here"
+    :hand_off => "continue with <a href=other.html>Other</a>"
+    :go(target) => "go to {@reference(at, target)}"
+    :go_to_procedure(procedure) => "continue with {@title(at, procedure)}"
+    :go_to_lost_anchor => "go to <a href=#lost>Lost</a>"
+  }
+}
+
+// The step's phrase as a report quotes it.
+pub fn Drawn.quote(self, at: Size) -> Text {
+  "\"{@phrase(at).split('<').map(piece => piece.cut('>').1 else piece).join("")}\""
+}
+
+fn Drawn.reference(self, from: Size, target: Target) -> Text {
+  match target {
+    :number(name) => "step {name}"
+    :titled(name, procedure) => "step {name} of {@title(from, procedure)}"
+    :linked(to) => @link(from, @steps[to].procedure, "s{to}", "step {@steps[to].name}")
+  }
+}
+
+fn Drawn.title(self, from: Size, procedure: Size) -> Text {
+  title = titles[procedure]
+  if @file(procedure) == @file(@steps[from].procedure) {
+    title
+  } else {
+    @link(from, procedure, title, title)
+  }
+}
+
+fn Drawn.link(self, from: Size, procedure: Size, anchor: Str, words: Str) -> Text {
+  page = if @file(procedure) == @file(@steps[from].procedure) { "" } else { @file(procedure) }
+  "<a href={page}#{anchor}>{words}</a>"
+}
