@@ -10,6 +10,9 @@ pub type Target =
   | titled(Text, Size)
   | linked(Size)  // a link to a step, with its number for the words
 
+// Both ends are written in the same way.
+pub data Range { first: Target, last: Target }
+
 pub type Act =
   | look
   | log_in
@@ -19,6 +22,7 @@ pub type Act =
   | go(Target)
   | go_to_procedure(Size)
   | go_to_lost_anchor
+  | repeat(Range)
 
 // `end` is the position just past its substeps. Any undo comes before the act, under the same
 // condition.
@@ -77,6 +81,7 @@ fn Drawn.draw_act(self, edit rng: Rng, at: Size) -> Act {
     3 => :go_to_procedure(@steps[rng.below(@steps.size)].procedure)
     4..=6 => :pause(if rng.chance(0.5) { :a } else { :b })
     7..=10 => :go(@draw_target(edit rng, at))
+    11..=12 => :repeat(@draw_range(edit rng, at))
     else => :look
   }
 }
@@ -88,6 +93,23 @@ fn Drawn.draw_target(self, edit rng: Rng, at: Size) -> Target {
     1 => :titled(@draw_name(edit rng, other), @steps[other].procedure)
     else => :number(@draw_name(edit rng, at))
   }
+}
+
+fn Drawn.draw_range(self, edit rng: Rng, at: Size) -> Range {
+  first = @draw_target(edit rng, at)
+  is_long = rng.chance(0.5)
+  last: Target = match first {
+    :number(_) if is_long => :number(@draw_name(edit rng, at))
+    :titled(_, procedure) if is_long =>
+      :titled(@draw_name(edit rng, @first_step(procedure)), procedure)
+    else => first
+  }
+
+  Range { first, last }
+}
+
+pub fn Drawn.first_step(self, procedure: Size) -> Size {
+  @steps.find_where(step => step.procedure == procedure) else panic("every procedure has a step")
 }
 
 // It's usually the name of a step in the same procedure as `near`.
@@ -148,6 +170,7 @@ fn Drawn.phrase(self, at: Size) -> Text {
     :go(target) => "go to {@reference(at, target)}"
     :go_to_procedure(procedure) => "continue with {@title(at, procedure)}"
     :go_to_lost_anchor => "go to <a href=#lost>Lost</a>"
+    :repeat(range) => "repeat {@range_reference(at, range)}"
   }
 }
 
@@ -161,6 +184,15 @@ fn Drawn.reference(self, from: Size, target: Target) -> Text {
     :number(name) => "step {name}"
     :titled(name, procedure) => "step {name} of {@title(from, procedure)}"
     :linked(to) => @link(from, @steps[to].procedure, "s{to}", "step {@steps[to].name}")
+  }
+}
+
+fn Drawn.range_reference(self, from: Size, range: Range) -> Text {
+  last = @reference(from, range.last)
+  match range.first {
+    :number(name) | :titled(name, _) if range.first != range.last =>
+      "steps {name} to {last.trim_prefix("step ")}"
+    else => last
   }
 }
 

@@ -390,15 +390,15 @@ fn Builder.add_errand(edit self, verb: Verb, reference: Reference, instruction: 
     node = @pass()
     @note_fault(node, verb, first, instruction)
     if last.fault != first.fault { @note_fault(node, verb, last, instruction) }
-    steps = @stretch(first, last) else continue
+    meant = @stretches(first, last)
     if verb == :skip {
-      @skips.push(steps)
-    } else {
+      @skips.append(meant)
+    } else if not meant.is_empty() {
       from = @branch(:jump(:repeat), instruction.line, instruction.quote)
       if instruction.is_sure { @tail = from }
       to = @pass()
       if not instruction.is_sure { @next[from].push(to) }
-      @repeats.push(Repeat { steps, from, to })
+      for steps in meant { @repeats.push(Repeat { steps, from, to }) }
     }
   }
 }
@@ -427,21 +427,26 @@ fn Builder.add_repeats(edit self) {
     detours.push((repeat.from, entry + offset))
   }
 
-  for (from, copied_entry) in detours { @next[from] = [copied_entry] }
+  for (from, _) in detours { @next[from].clear() }
+  for (from, copied_entry) in detours { @next[from].push(copied_entry) }
 }
 
-fn Builder.stretch(self, first: Destination, last: Destination) -> Stretch? {
-  (from, to) = (try @only_step(first), try @only_step(last))
-  if from.block <= to.block {
-    Stretch { first: from, last: to }
-  } else {
-    Stretch { first: to, last: from }
-  }
+// If the numbers are ambiguous, each step that could be the first goes with the nearest last one,
+// which is below it if any is.
+fn Builder.stretches(self, first: Destination, last: Destination) -> List<Stretch> {
+  ends = last.spots.filter_map(spot => @step_at(spot)).sorted_by(spot => spot.block)
+  first.spots.filter_map(spot => {
+    from = try @step_at(spot)
+    if ends.first_where(end => end.block >= from.block) is some(to) {
+      Stretch { first: from, last: to }
+    } else {
+      Stretch { first: try ends.last(), last: from }
+    }
+  })
 }
 
 // A link may go to the middle of a step.
-fn Builder.only_step(self, destination: Destination) -> Spot? {
-  [spot] = destination.spots else return none
+fn Builder.step_at(self, spot: Spot) -> Spot? {
   outline = @runbooks[spot.runbook].outline
   Spot { ..spot, block: outline.steps[try outline.owners[spot.block].step].first_block }
 }

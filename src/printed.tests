@@ -1,5 +1,5 @@
 // Reads a printed report back, and holds it to what simulated readers meet in the same runbooks.
-import ./drawn { Drawn, Service, titles }
+import ./drawn { Drawn, Service, Target, titles }
 import ./reader { Reader, followers, futures, meanings, starters }
 
 // A problem at a step. Its path has each step as a position, and nothing left out.
@@ -72,10 +72,11 @@ fn read_path(drawn: Drawn, text: Str, first_file: Str) -> List<Text> {
 // What's wrong with a step's own words, whether or not anyone gets to it.
 fn faults(drawn: Drawn, at: Size) -> List<Text> {
   quote = drawn.quote(at)
-  targets = match drawn.steps[at].act {
+  targets: List<Target> = match drawn.steps[at].act {
     :log_in => return ["retired host: db1"]
     :go_to_lost_anchor => return ["dead end: {quote} links to an anchor that isn't there"]
     :go(target) => [target]
+    :repeat(range) => [range.first, range.last]
     :look | :pause(_) | :stop | :hand_off | :go_to_procedure(_) => return []
   }
 

@@ -190,6 +190,14 @@ test "a repeated step can pause again" {
   expect check([pause, "Run {resume}.", "If so, repeat steps 1-2."]) == []
 }
 
+test "an ambiguous repeat or skip is followed to each step that it could mean" {
+  steps = each(
+    "Look.<li value=1>{pause}<li>Run {resume}.<li>Repeat step 1.",
+    "{pause} If so, skip step 2.<li>Look.<li value=2>Run {resume}.",
+  )
+  expect check([steps]).count(line => line.contains("still paused")) == 1
+}
+
 test "a step that's only done on request isn't unreachable" {
   expect check([pause, "Do step 4.", "Stop.", "Run {resume}."]) == []
 }

@@ -1,11 +1,21 @@
 // A plain simulation of someone who follows drawn runbooks, by the rules in README.md and NOTES.md.
 // It shares no code with the checker.
-import ./drawn { Drawn, Service, Target }
+import ./drawn { Drawn, Range, Service, Target }
 
 pub type Phase = arriving | reading | past_last_step | stopped | finished | stuck
 
-// `paused` has the step that last ran each pause that's in effect.
-pub data Reader { at: Size, phase: Phase = :arriving, paused: List<Size?> = [none, none] }
+// The steps from `first` to just before `end`.
+pub data Stretch { first: Size, end: Size }
+
+// The reader is repeating these steps, and will come back to the step `home`.
+pub data Errand { steps: Stretch, home: Size }
+
+pub data Reader {
+  at: Size,
+  phase: Phase = :arriving,
+  paused: List<Size?> = [none, none],  // the step that last ran each pause that's in effect
+  errand: Errand? = none,
+}
 
 pub fn Reader.paused_at(self, service: Service) -> Size? { @paused[Int(service)] }
 
@@ -34,16 +44,28 @@ pub fn meanings(drawn: Drawn, from: Size, target: Target) -> List<Size> {
   }
 }
 
-fn first_step(drawn: Drawn, procedure: Size) -> Size? {
-  drawn.steps.find_where(step => step.procedure == procedure)
+// Each step that could be the first goes with the nearest last one below it, or else above it.
+fn stretches(drawn: Drawn, from: Size, range: Range) -> List<Stretch> {
+  lasts = meanings(drawn, from, range.last)
+  meanings(drawn, from, range.first).filter_map(first => {
+    last = try (lasts.filter(each => each >= first).min() else lasts.max())
+    Stretch { first: min(first, last), end: drawn.steps[max(first, last)].end }
+  })
 }
 
+fn Stretch.has(self, at: Size) -> Bool { @first <= at < @end }
+
 pub fn starters(drawn: Drawn) -> List<Reader> {
-  [0, 1, 2, 3].filter_map(procedure => first_step(drawn, procedure)).map(at => Reader { at })
+  Set.of(drawn.steps.map(step => step.procedure))
+    .map(procedure => Reader { at: drawn.first_step(procedure) })
 }
 
 // The reader is done with all that's above position `next`.
 fn carry_on(drawn: Drawn, reader: Reader, next: Size) -> Reader {
+  if reader.errand is some(errand) and next >= errand.steps.end {
+    return carry_on(drawn, Reader { ..reader, errand: none }, errand.home + 1)
+  }
+
   if drawn.steps.get(next)?.procedure == drawn.steps[next - 1].procedure {
     Reader { ..reader, at: next, phase: :arriving }
   } else {
@@ -78,9 +100,9 @@ fn obey(drawn: Drawn, before: Reader) -> List<Move> {
       Move { reader: Reader { ..reader, phase: :stopped }, shown: drawn.quote(reader.at) },
     ]
     :go(target) => jump(drawn, reader, meanings(drawn, reader.at, target))
-    :go_to_procedure(procedure) =>
-      jump(drawn, reader, [first_step(drawn, procedure) else panic("it has steps")])
+    :go_to_procedure(procedure) => jump(drawn, reader, [drawn.first_step(procedure)])
     :go_to_lost_anchor => jump(drawn, reader, [])
+    :repeat(range) => repeat(drawn, reader, stretches(drawn, reader.at, range))
   }
 }
 
@@ -90,7 +112,22 @@ fn jump(drawn: Drawn, reader: Reader, targets: [Size]) -> List<Move> {
     return [Move { reader: Reader { ..reader, phase: :stuck }, shown }]
   }
 
-  targets.map(at => Move { reader: Reader { ..reader, at, phase: :arriving }, shown })
+  // Someone who's sent out of the steps that they're repeating doesn't come back.
+  targets.map(at => {
+    errand: Errand? = if reader.errand?.steps.has(at) == true { reader.errand } else { none }
+    Move { reader: Reader { ..reader, at, phase: :arriving, errand }, shown }
+  })
+}
+
+fn repeat(drawn: Drawn, reader: Reader, meant: [Stretch]) -> List<Move> {
+  shown = drawn.quote(reader.at)
+  onward = carry_on(drawn, reader, reader.at + 1)
+  if meant.is_empty() { return [Move { reader: onward }] }
+  if reader.errand is not none { return [Move { reader: onward, shown }] }
+  meant.map(steps => {
+    errand = Errand { steps, home: reader.at }
+    Move { reader: Reader { ..reader, at: steps.first, phase: :arriving, errand }, shown }
+  })
 }
 
 // All that these readers can become. If `is_silent`, they only make moves that a path doesn't show.
