@@ -23,6 +23,7 @@ pub type Act =
   | go_to_procedure(Size)
   | go_to_lost_anchor
   | repeat(Range)
+  | skip(Range)
 
 // `end` is the position just past its substeps. Any undo comes before the act, under the same
 // condition.
@@ -40,6 +41,8 @@ pub data Step {
 pub data Drawn { steps: List<Step> = [], split: Size }
 
 pub const titles: List<Text> = ["Alpha", "Bravo", "Charlie", "Delta"]
+
+const max_skips = 3  // Each can double the number of readers to simulate.
 
 pub fn Drawn.new(seed: Int) -> Drawn {
   var rng = random.new(seed)
@@ -74,7 +77,7 @@ pub fn Drawn.new(seed: Int) -> Drawn {
 }
 
 fn Drawn.draw_act(self, edit rng: Rng, at: Size) -> Act {
-  match rng.below(16) {
+  match rng.below(18) {
     0 => :log_in
     1 => :stop
     2 => if rng.chance(0.5) { :hand_off } else { :go_to_lost_anchor }
@@ -82,6 +85,8 @@ fn Drawn.draw_act(self, edit rng: Rng, at: Size) -> Act {
     4..=6 => :pause(if rng.chance(0.5) { :a } else { :b })
     7..=10 => :go(@draw_target(edit rng, at))
     11..=12 => :repeat(@draw_range(edit rng, at))
+    13..=15 if @steps.count(step => step.act is :skip(_)) < max_skips =>
+      :skip(@draw_range(edit rng, at))
     else => :look
   }
 }
@@ -171,6 +176,7 @@ fn Drawn.phrase(self, at: Size) -> Text {
     :go_to_procedure(procedure) => "continue with {@title(at, procedure)}"
     :go_to_lost_anchor => "go to <a href=#lost>Lost</a>"
     :repeat(range) => "repeat {@range_reference(at, range)}"
+    :skip(range) => "skip {@range_reference(at, range)}"
   }
 }
 

@@ -7,6 +7,7 @@ import ./destinations { Destination, Fault, Runbook, Spot }
 import ./pairs { Command, Pairs }
 import ./references { Place, Reference, Which }
 import ./routes { Graph }
+import ./skips { Shortcut }
 
 pub type Ending = stop | last_step | hand_off
 
@@ -22,7 +23,8 @@ pub data Node {
   spot: Spot,
   line: Size,
   quote: Text = "",       // the words that call for it, if any do
-  copy_of: Size? = none,  // steps that are repeated get a copy of their nodes
+  copy_of: Size? = none,  // nodes are copied for a reader who's repeating steps, or may skip some
+  is_repeated: Bool = false,
 }
 
 // A reference at this node doesn't lead to exactly one place.
@@ -35,6 +37,7 @@ pub data Flow {
   nodes: List<Node>,
   entries: Map<Spot, Size>,  // each block's first node
   bad_references: List<BadReference>,
+  has_open_skips: Bool,  // there were too many to keep track of, so any reader may take any skip
 }
   where nodes.size == graph.next.size,
     // A reader is never left with nowhere to go, except at an ending or a dead end that's reported.
@@ -66,6 +69,9 @@ type Choice {
 // The steps from `first` to `last`.
 type Stretch { first: Spot, last: Spot }
 
+// `told_at` is the node at which a reader learns of it, or none if it's for every reader.
+type Skip { steps: Stretch, told_at: Size? }
+
 // The reader goes from the node `from` through the steps, and comes back to the node `to`.
 type Repeat { steps: Stretch, from: Size, to: Size }
 
@@ -79,7 +85,7 @@ type Builder {
   entries: Map<Spot, Size> = Map(),
   jumps: List<(Size, Spot)> = [],  // edges that are added once every block has a node
   exits: Map<Spot, Size> = Map(),  // each step's last node
-  skips: List<Stretch> = [],
+  skips: List<Skip> = [],
   repeats: List<Repeat> = [],
   spot: Spot = Spot { runbook: 0, block: 0 },
   choices: List<Choice> = [],  // those that are open, outermost first
@@ -114,17 +120,20 @@ pub fn Flow.of(runbooks: [Runbook], pairs: Pairs) -> Flow {
     builder.next[node].push(entry)
   }
 
-  for stretch in builder.skips {
-    (entry, exit) = (builder.entry(stretch.first), builder.exit(stretch.last))
-    builder.next[entry].push(exit)
-  }
+  var shortcuts = builder.skips.map(skip => Shortcut {
+    from: builder.entry(skip.steps.first),
+    to: builder.exit(skip.steps.last),
+    told_at: skip.told_at,
+  })
 
-  builder.add_repeats()
+  builder.add_repeats(edit shortcuts)
+  has_open_skips = not builder.add_skips(shortcuts)
   Flow {
     graph: Graph { starts: builder.starts, next: builder.next },
     nodes: builder.nodes,
     entries: builder.entries,
     bad_references: builder.bad_references,
+    has_open_skips,
   }
 }
 
@@ -392,7 +401,9 @@ fn Builder.add_errand(edit self, verb: Verb, reference: Reference, instruction: 
     if last.fault != first.fault { @note_fault(node, verb, last, instruction) }
     meant = @stretches(first, last)
     if verb == :skip {
-      @skips.append(meant)
+      for steps in meant {
+        @skips.append(@tellers(steps, node).map(told_at => Skip { steps, told_at }))
+      }
     } else if not meant.is_empty() {
       from = @branch(:jump(:repeat), instruction.line, instruction.quote)
       if instruction.is_sure { @tail = from }
@@ -403,9 +414,56 @@ fn Builder.add_errand(edit self, verb: Verb, reference: Reference, instruction: 
   }
 }
 
+// Returns where a reader learns of the skip at `node`.
+fn Builder.tellers(self, skipped: Stretch, node: Size) -> List<Size?> {
+  outline = @runbooks[@spot.runbook].outline
+
+  // A reader may look at a note that's outside the steps at any time.
+  own = outline.steps[outline.owners[@spot.block].step else return [none]]
+
+  // They read a step before they do it, so they see "skip this step" in time, and likewise a skip
+  // of the substeps above.
+  if skipped.first.runbook == @spot.runbook
+      and skipped.first.block <= @spot.block
+      and outline.owners[skipped.last.block].step is some(last)
+      and own.first_block < outline.steps[last].end_block {
+    return [none]
+  }
+
+  // They also know of it when they leave, as in "Repeat steps 1 to 4, but skip step 3".
+  var found: List<Size?> = [node]
+  for earlier in @entry(Spot { ..@spot, block: own.first_block })..node {
+    if @nodes[earlier].kind is :jump(_) { found.push(earlier) }
+  }
+
+  found
+}
+
+// Each skip that a reader may or may not have been told of can double the copies. This keeps them
+// to a fraction of a second.
+const max_remembered_skips = 500_000
+
+// Returns false if every reader had to be given every skip.
+fn Builder.add_skips(edit self, shortcuts: [Shortcut]) -> Bool {
+  if shortcuts.is_empty() { return true }
+  originals: List<Size> = List.filled_by(@nodes.size, node => @nodes[node].copy_of else node)
+  exact = skips.for_told_readers(@next, originals, shortcuts, max_remembered_skips) else {
+    @next = skips.for_all_readers(@next, shortcuts).next
+    return false
+  }
+
+  for node in exact.copied {
+    @nodes.push(Node { ..@nodes[node], copy_of: originals[node] })
+  }
+
+  @next = exact.next
+  true
+}
+
 // A jump couldn't say where to come back to, so each repeat has its own copy of the steps. Within
 // a copy, a further repeat does nothing.
-fn Builder.add_repeats(edit self) {
+fn Builder.add_repeats(edit self, edit shortcuts: List<Shortcut>) {
+  leaving = shortcuts.group_by(shortcut => shortcut.from)
   var detours = List<(Size, Size)>()
   for repeat in copy @repeats {
     (entry, exit) = (@entry(repeat.steps.first), @exit(repeat.steps.last))
@@ -420,8 +478,17 @@ fn Builder.add_repeats(edit self) {
         })
       }
 
-      @nodes.push(Node { ..@nodes[original], copy_of: original })
+      @nodes.push(Node { ..@nodes[original], copy_of: original, is_repeated: true })
       @next.push(targets)
+
+      // A reader who skips past the last of the steps has finished repeating them.
+      for shortcut in leaving.get(original) else [] {
+        shortcuts.push(Shortcut {
+          ..shortcut,
+          from: original + offset,
+          to: min(shortcut.to, exit) + offset,
+        })
+      }
     }
 
     detours.push((repeat.from, entry + offset))

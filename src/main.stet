@@ -80,6 +80,10 @@ fn check_runbooks(runbooks: [Runbook], pairs: Pairs, hosts: Hosts) -> u8 {
   }
 
   flow = Flow.of(runbooks, pairs)
+  if flow.has_open_skips {
+    warn("there are too many skips to keep track of, so every reader is taken to know of them all")
+  }
+
   found = problems.find(runbooks, flow, hosts)
   print(report.list_problems(runbooks, flow, found))
   if found.is_empty() { 0 } else { 1 }

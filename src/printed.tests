@@ -58,8 +58,10 @@ fn read_path(drawn: Drawn, text: Str, first_file: Str) -> List<Text> {
       first = if is_abridged { previous + 1 } else { at }
       for each in first..=at { path.push("{each}") }
       previous = at
+    } else if shown == "end" {
+      path.push("end of {drawn.steps[list[0]].procedure}")
     } else if shown != "…" {
-      expect shown == "end" or shown.starts_with("\"")
+      expect shown.starts_with("\"")
       path.push(shown)
     }
 
@@ -76,7 +78,7 @@ fn faults(drawn: Drawn, at: Size) -> List<Text> {
     :log_in => return ["retired host: db1"]
     :go_to_lost_anchor => return ["dead end: {quote} links to an anchor that isn't there"]
     :go(target) => [target]
-    :repeat(range) => [range.first, range.last]
+    :repeat(range) | :skip(range) => [range.first, range.last]
     :look | :pause(_) | :stop | :hand_off | :go_to_procedure(_) => return []
   }
 

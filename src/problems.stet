@@ -294,7 +294,9 @@ fn left_in_effect(flow: Flow, pause: Command) -> List<Problem> {
 
 // The first undo below the pause in its runbook, which is likely the one that the author meant.
 fn next_undo(flow: Flow, effects: [Effect], pause: Size) -> Size? {
-  undo = pause + try effects[pause..].find(:undo)
+  if flow.nodes[pause].is_repeated { return none }
+  original = flow.original(pause)
+  undo = original + try effects[original..].find(:undo)
   is_below = flow.nodes[undo].copy_of is none
     and flow.nodes[undo].spot.runbook == flow.nodes[pause].spot.runbook
   if is_below { undo } else { none }
@@ -310,7 +312,8 @@ fn endless_loops(flow: Flow, search: Search) -> List<Problem> {
   jumps = List
     .filled_by(flow.nodes.size, node => Size(node))
     .filter(node => flow.nodes[node].kind is :jump(_))
-  traps = loops.traps(flow.graph, preferred: jumps.reversed())
+  in_order = jumps.sorted_by(node => (flow.nodes[node].is_repeated, flow.original(node)))
+  traps = loops.traps(flow.graph, preferred: in_order.reversed())
   edges = graph.Graph.of_lists(flow.graph.next.map(targets => targets.map(target => Int(target))))
   var problems = List<Problem>(), reported = Set<Size>()
   for done, node in traps {

@@ -198,6 +198,63 @@ test "an ambiguous repeat or skip is followed to each step that it could mean" {
   expect check([steps]).count(line => line.contains("still paused")) == 1
 }
 
+test "only a reader who was told to skip a step can skip it" {
+  expect check([pause, "If so, run {resume} and skip step 4.", "Wait.", "Run {resume}."]) == []
+  expect check([pause, "Run {resume}.", "If so, skip step 2 and go to step 2."]) == []
+  expect check([pause, "If so, skip step 4.", "Wait.", "Run {resume}."])[1]
+    == `  path: A: 1 → "pause a" → 2 → 3 → end`
+}
+
+test "a skip is no way out of a loop for a reader who wasn't told" {
+  expect check(["Look.", "Go to step 1.", "Skip step 2."])[0].contains("closes a loop")
+  expect check(["If so, skip step 3.", "Look.", "Go to step 2."])[0].contains("closes a loop")
+}
+
+test "a reader remembers several skips, and a pause between a skip and its step" {
+  expect check([
+    "If so, skip step 4.",
+    "If so, skip step 5.",
+    pause,
+    "Run {resume}.",
+    "Run {resume}.",
+  ])
+    == [
+      `a.html:3: A, step 3: still paused: "pause a" is still in effect at the ending in A, step 5 (line 5)`,
+      `  path: A: 1 → 2 → 3 → "pause a" → end`,
+      `  misses: "resume a" in A, step 4 (line 4)`,
+    ]
+}
+
+test "a skip that's outside the steps, or in the step itself, is for every reader" {
+  last = each(
+    "Run {resume}.</ol><p>On staging, skip step 2.",
+    "Run {resume}. Skip this step on staging.",
+    "<ol type=a><li>Run {resume}.<li>Look.</ol>On staging, skip step 2a.",
+  )
+  expect check([pause, last]).count(line => line.contains("still paused")) == 1
+}
+
+test "a reader knows of a skip that comes later in the step that they leave from" {
+  last = each(
+    "Repeat steps 1 to 3, but skip step 2.",
+    "Repeat steps 1 to 3.<p>Skip step 2 this time.",
+    "If so, go back to step 1. Skip step 2 this time.",
+  )
+  expect check([pause, "Run {resume}.", "Look.", last]).count(line => line.contains("still paused"))
+    == 1
+}
+
+test "a reader who skips past the end of repeated steps comes back" {
+  found = check([
+    "{pause} If so, skip steps 2-3.",
+    "Run {resume}.",
+    "Look.",
+    "Run {resume}.",
+    "Repeat steps 1-2.",
+  ])
+  expect found[1] == `  path: A: 1 → 4 → 5 → "Repeat steps 1-2" → 1 → "pause a" → end`
+}
+
 test "a step that's only done on request isn't unreachable" {
   expect check([pause, "Do step 4.", "Stop.", "Run {resume}."]) == []
 }

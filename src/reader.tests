@@ -15,6 +15,7 @@ pub data Reader {
   phase: Phase = :arriving,
   paused: List<Size?> = [none, none],  // the step that last ran each pause that's in effect
   errand: Errand? = none,
+  told: List<Size> = [],  // the steps that have told the reader to skip others
 }
 
 pub fn Reader.paused_at(self, service: Service) -> Size? { @paused[Int(service)] }
@@ -75,7 +76,8 @@ fn carry_on(drawn: Drawn, reader: Reader, next: Size) -> Reader {
 
 fn moves(drawn: Drawn, reader: Reader) -> List<Move> {
   match reader.phase {
-    :arriving => [Move { reader: Reader { ..reader, phase: :reading }, shown: "{reader.at}" }]
+    :arriving => skips(drawn, reader)
+      + [Move { reader: Reader { ..reader, phase: :reading }, shown: "{reader.at}" }]
     :reading => {
       var found = obey(drawn, reader)
       if drawn.steps[reader.at].is_optional {
@@ -84,9 +86,29 @@ fn moves(drawn: Drawn, reader: Reader) -> List<Move> {
 
       found
     }
-    :past_last_step => [Move { reader: Reader { ..reader, phase: :finished }, shown: "end" }]
+    :past_last_step => [
+      Move {
+        reader: Reader { ..reader, phase: :finished },
+        shown: "end of {drawn.steps[reader.at].procedure}",
+      },
+    ]
     :stopped | :finished | :stuck => []
   }
+}
+
+// A reader may skip steps once they've been told to, or if one of those steps says so itself.
+fn skips(drawn: Drawn, reader: Reader) -> List<Move> {
+  var found = List<Move>()
+  for teller, step in drawn.steps {
+    :skip(range) = step.act else continue
+    for steps in stretches(drawn, teller, range) {
+      if steps.first == reader.at and (reader.told.has(teller) or steps.has(teller)) {
+        found.push(Move { reader: carry_on(drawn, reader, steps.end) })
+      }
+    }
+  }
+
+  found
 }
 
 fn obey(drawn: Drawn, before: Reader) -> List<Move> {
@@ -94,13 +116,21 @@ fn obey(drawn: Drawn, before: Reader) -> List<Move> {
   step = drawn.steps[reader.at]
   if step.undo is some(service) { reader.paused[Int(service)] = none }
   if step.act is :pause(service) { reader.paused[Int(service)] = reader.at }
+  if step.act is :skip(_) and not reader.told.has(reader.at) {
+    reader.told = (reader.told + [reader.at]).sorted()
+  }
+
   match step.act {
-    :look | :log_in | :pause(_) => [Move { reader: carry_on(drawn, reader, reader.at + 1) }]
+    :look | :log_in | :pause(_) | :skip(_) => [
+      Move { reader: carry_on(drawn, reader, reader.at + 1) },
+    ]
     :stop | :hand_off => [
       Move { reader: Reader { ..reader, phase: :stopped }, shown: drawn.quote(reader.at) },
     ]
     :go(target) => jump(drawn, reader, meanings(drawn, reader.at, target))
-    :go_to_procedure(procedure) => jump(drawn, reader, [drawn.first_step(procedure)])
+    // A heading is never among the steps that are being repeated.
+    :go_to_procedure(procedure) =>
+      jump(drawn, Reader { ..reader, errand: none }, [drawn.first_step(procedure)])
     :go_to_lost_anchor => jump(drawn, reader, [])
     :repeat(range) => repeat(drawn, reader, stretches(drawn, reader.at, range))
   }

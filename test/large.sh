@@ -17,3 +17,30 @@ code=0
 test "$code" = 1
 grep -qF '"mute all" is still in effect at the ending in Large, step 20001' out
 grep -qxF '1 problem in 20,001 steps' out
+
+# Forty skips that can be taken in any mix are too many to keep track of. The pause is still found.
+awk 'BEGIN {
+  print "<h1>Skips</h1><ol><li>Run <code>mute all</code>."
+  for (step = 2; step <= 41; step++) print "<li>If so, skip step " step + 40 "."
+  for (step = 42; step <= 81; step++) print "<li>Run <code>unmute all</code>."
+}' > skips.html
+
+code=0
+"$PROGRAM" --pairs pairs skips.html > out 2> err || code=$?
+test "$code" = 1
+grep -qF '"mute all" is still in effect at the ending in Skips, step 81' out
+grep -qF 'too many skips' err
+
+# Skips that come one after another are all kept track of. Each is only for those who have unmuted.
+awk 'BEGIN {
+  print "<h1>Chain</h1><ol>"
+  for (step = 1; step < 9000; step += 3) {
+    print "<li>Run <code>mute all</code>."
+    print "<li>If so, run <code>unmute all</code> and skip step " step + 2 "."
+    print "<li>Run <code>unmute all</code>."
+  }
+}' > chain.html
+
+"$PROGRAM" --pairs pairs chain.html > out 2> err
+grep -qxF '0 problems in 9,000 steps' out
+test ! -s err
