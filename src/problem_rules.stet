@@ -137,6 +137,12 @@ spec fn stays_paused(flow: Flow, route: [Size], at: Int) -> Bool {
     and every later in at + 1..route.size { not is_undo_of(flow, route[later], pause) }
 }
 
+proof fn pause_stays(flow: Flow, route: [Size], at: Size, pause: Command) {
+  require at < route.size, is_run_of(flow, route[at], pause)
+  require every later in at + 1..route.size { not is_undo_of(flow, route[later], pause) }
+  claim stays_paused(flow, route, at)
+}
+
 spec fn shows_pause(flow: Flow, problem: Problem) -> Bool {
   problem.route is some(shown)
     and routes.is_route(flow.graph, shown)
@@ -231,6 +237,9 @@ proof fn hosts_are_kept(
   names: [Name],
 ) {
   require reports_hosts(flow, listed, fewer, spot, names),
-    every problem in fewer { more.has(problem) }
+    every problem in fewer {
+      any each in more { identical(each, problem) }
+    }
+
   claim reports_hosts(flow, listed, more, spot, names)
 }

@@ -50,9 +50,16 @@ pub fn find(runbooks: [Runbook], flow: Flow, hosts: Hosts) -> List<Problem> {
     + pauses_left(flow)
     + endless_loops(flow, search)
     + unreachable_text(flow, search, reached)
+  prove every problem in found_hosts {
+    any each in problems { identical(each, problem) }
+  }
+
   problems.sort_by(problem => (flow.nodes[problem.node].spot.runbook, problem.line))
 
-  prove every problem in found_hosts { problems.has(problem) }
+  prove every problem in found_hosts {
+    any each in problems { identical(each, problem) }
+  }
+
   prove every spot: Spot {
     every names: [Name] {
       if reports_hosts(flow, hosts, found_hosts, spot, names) {
@@ -284,7 +291,7 @@ fn left_in_effect(flow: Flow, pause: Command) -> List<Problem> {
       route.find_last_where(each => effects[each] == :pause) else panic("the route has a pause")
     node = route[place]
     prove every later in place + 1..route.size { not is_undo_of(flow, route[later], pause) }
-    prove stays_paused(flow, route, place)
+    proof pause_stays(flow, route, place, pause)
     missed = next_undo(flow, effects, node)
     problems.push(Problem { kind: :still_paused(missed), node, line: flow.nodes[node].line, route })
   }

@@ -79,6 +79,8 @@ pub fn for_all_readers(next: [List<Size>], shortcuts: [Shortcut]) -> Routes {
 fn earliest_ahead(next: [List<Size>], originals: [Size]) -> List<Size> {
   edges = graph.Graph.of_lists(next.map(targets => targets.map(target => Int(target))))
   in_order = List.filled_by(next.size, node => Int(node)).sorted_by(node => originals[node])
+
+  // allow(slow-guard): it runs once, and the search itself visits every node.
   edges.first_goal(in_order)
     .map(goal => originals[in_order[goal else panic("each node is a goal")]])
 }
