@@ -56,6 +56,10 @@ test "other names aren't reported" {
   ) == []
 }
 
+test "a picture that's struck out isn't read" {
+  expect retired("Look. <del><a href=//db1><img src=load.png></a></del>") == []
+}
+
 test "a line that isn't understood is refused" {
   line = each("b", "b gone", "b active c", "b/24 retired", ". retired", "A retired")
   expect Hosts.parse("a active\n{line}") fails InvalidLine { line: 2, .. }

@@ -21,6 +21,28 @@ test "lists restart, carry on and count down" {
   expect markers("<ol start=x><li><li value=99999999999999999999><li value=-1></ol>") == "1 2 -1"
 }
 
+test "each kind of marker is the browser's" {
+  (attribute, expected) = each(
+    ("type=1", "4"),
+    ("type=a", "d"),
+    ("type=A", "D"),
+    ("type=i", "iv"),
+    ("type=I", "IV"),
+    ("style=list-style:decimal-leading-zero", "04"),
+    ("style=list-style:lower-alpha", "d"),
+    ("style=list-style:lower-latin", "d"),
+    ("style=list-style:upper-alpha", "D"),
+    ("style=list-style:upper-latin", "D"),
+    ("style=list-style:lower-roman", "iv"),
+    ("style=list-style:upper-roman", "IV"),
+    ("style=list-style:square", ""),
+    ("style=list-style:inside", ""),
+  )
+  expect markers("<ol start=4 {attribute}><li></ol>") == expected
+  expect markers("<ol type=A><li><ol style=list-style:inherit><li></ol></ol>") == "A >A"
+  expect markers("<ol><li></li><div style=display:list-item></div><li></ol>") == "1 2 3"
+}
+
 test "an item that isn't displayed takes no number" {
   expect markers("<ol reversed><li><li hidden><li style='display:none'><ol><li></ol><li></ol>")
     == "2 1"

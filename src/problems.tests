@@ -52,6 +52,13 @@ test "a missing step among others is reported once, even if another is ambiguous
   expect check([words, "Look.<li value=2>Wait."]).count(line => line.contains("isn't there")) == 1
 }
 
+test "a jump to a heading that isn't there is a dead end, unless it's another runbook" {
+  expect check(["If so, go to step 2 of Cleanup."])[0]
+    == `a.html:1: A, step 1: dead end: "go to step 2 of Cleanup" names a heading that isn't there`
+  expect check(["If so, go to step 2 of the DNS runbook."]) == []
+  expect check(["If so, go to step 2 of the runbook."])[0].contains("names a step that isn't there")
+}
+
 test "a link whose number is stale" {
   expect check(["If so, go to <a href=#c>step 2</a>.", "Wait.", "<a id=c></a>Look."]) == [
     `a.html:1: A, step 1: wrong number: "go to step 2" links to A, step 3 (line 3)`,
@@ -139,6 +146,8 @@ test "an undo that a reader may not run doesn't count" {
     "To undo it, run {resume}.",
     "Undo:<pre>resume a</pre>",
     "<del>Run {resume}.</del>",
+    "<span style='text-decoration: line-through'>Run {resume}.</span>",
+    "<table><tr><td>Primary</td><td>Run {resume}.</td></tr></table>",
     "<p hidden>Run {resume}.",
     "<pre>ls\n# resume a</pre>",
     "<pre>resume a --dry-run</pre>",

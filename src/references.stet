@@ -178,10 +178,10 @@ fn read_qualifier(words: [Word], at: Size, titles: Set<Text>) -> Reference? {
   if read_title(words, start, titles) is some(titled) { return titled }
   if joiner != "of" { return none }
 
-  // It's not this procedure's step, whichever is meant.
+  // It's not this procedure's step, whichever is meant, unless it's just "of the runbook".
   end = start + (words[start..].find_where(each => each.is_mark) else words.size - start)
   key = title_key(words[start..end])
-  if key.is_empty() { none } else { Reference { place: :titled(key), end } }
+  if key is "" | "runbook" { none } else { Reference { place: :titled(key), end } }
 }
 
 // Reads a reference to steps. `is_expected` says that the words before it promised one, so that
