@@ -100,20 +100,7 @@ pub fn Flow.of(runbooks: [Runbook], pairs: Pairs) -> Flow {
   }
 
   var builder = Builder { runbooks, pairs }
-  for index in 0..runbooks.size {
-    invariant identical(builder.runbooks, runbooks) and identical(builder.pairs, pairs)
-    invariant every done in 0..index {
-      notes_runbook(runbooks, pairs, done, builder.bad_references)
-    }
-
-    spec before = builder.bad_references
-    builder.add_runbook(index)
-    prove every done in 0..index {
-      notes_runbook(runbooks, pairs, done, builder.bad_references)
-    } by {
-      runbook_stays_noted(runbooks, pairs, done, before, builder.bad_references)
-    }
-  }
+  for index in 0..runbooks.size { builder.add_runbook(index) }
 
   for (node, spot) in builder.jumps {
     entry = builder.entry(spot)
@@ -168,8 +155,6 @@ fn Builder.add_runbook(edit self, index: Size) {
   outline = runbooks[index].outline
   titles = runbooks[index].titles()
   for block, owner in outline.owners {
-    invariant identical(@runbooks, old @runbooks) and identical(@pairs, old @pairs)
-    invariant (old @bad_references).is_prefix_of(@bad_references)
     invariant every done in 0..block {
       notes_block(@runbooks, @pairs, titles, Spot { runbook: index, block: done }, @bad_references)
     }
@@ -177,20 +162,7 @@ fn Builder.add_runbook(edit self, index: Size) {
     @spot = Spot { runbook: index, block }
     if block == outline.procedures[owner.procedure].first_block { @starts.push(@pass()) }
 
-    spec before = @bad_references
     @add_block(titles)
-    prove every done in 0..block {
-      notes_block(@runbooks, @pairs, titles, Spot { runbook: index, block: done }, @bad_references)
-    } by {
-      block_stays_noted(
-        @runbooks,
-        @pairs,
-        titles,
-        Spot { runbook: index, block: done },
-        before,
-        @bad_references,
-      )
-    }
 
     @end_steps()
     if outline.owners.get(block + 1)?.procedure != owner.procedure { @end_procedure() }
@@ -359,19 +331,7 @@ fn Builder.add_reference(edit self, verb: Verb, reference: Reference, instructio
 
   // The other steps of a range or a list only have to exist.
   for at, range in reference.ranges {
-    invariant if first.fault == :missing_step { is_noted(@bad_references, instruction) }
-    invariant is_noted(@bad_references, instruction) or every done in reference.ranges[..at] {
-      may_exist(@runbooks, @spot, done.first, reference.place)
-        and may_exist(@runbooks, @spot, done.last, reference.place)
-    }
-
     for side, which in [range.first, range.last] {
-      invariant if first.fault == :missing_step { is_noted(@bad_references, instruction) }
-      invariant is_noted(@bad_references, instruction) or every done in reference.ranges[..at] {
-        may_exist(@runbooks, @spot, done.first, reference.place)
-          and may_exist(@runbooks, @spot, done.last, reference.place)
-      }
-
       invariant side < 1
         or is_noted(@bad_references, instruction)
         or may_exist(@runbooks, @spot, range.first, reference.place)

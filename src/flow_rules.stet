@@ -65,26 +65,3 @@ spec fn notes_runbook(
     }
   }
 }
-
-proof fn block_stays_noted(
-  runbooks: [Runbook],
-  declared: Pairs,
-  titles: Set<Text>,
-  spot: Spot,
-  before: [BadReference],
-  after: [BadReference],
-) {
-  require notes_block(runbooks, declared, titles, spot, before), before.is_prefix_of(after)
-  claim notes_block(runbooks, declared, titles, spot, after)
-}
-
-proof fn runbook_stays_noted(
-  runbooks: [Runbook],
-  declared: Pairs,
-  index: Size,
-  before: [BadReference],
-  after: [BadReference],
-) {
-  require notes_runbook(runbooks, declared, index, before), before.is_prefix_of(after)
-  claim notes_runbook(runbooks, declared, index, after)
-}

@@ -4,8 +4,6 @@ part of loops
 proof fn walk_leads(graph: Graph, nodes: [Size], from: Size, to: Size) {
   require is_walk(graph, nodes, from, to)
   claim leads_to(graph, from, to)
-
-  prove is_walk(graph, Walk { nodes }.nodes, from, to)
 }
 
 proof fn leads_on(graph: Graph, from: Size, via: Size, to: Size) {
@@ -132,10 +130,6 @@ proof fn goal_is_trap(graph: Graph, goals: [Size], groups: [Size?], ways_out: [S
   } by {
     stays_in_group(graph, groups, ways_out, walk.nodes, goal, other)
   }
-
-  prove every other: Size {
-    if leads_to(graph, goal, other) { groups[other] == groups[goal] and ways_out[other] is none }
-  }
 }
 
 // Each exit that a reader takes puts them in a later group, so they can't take them forever.
@@ -163,7 +157,6 @@ proof fn no_trap_is_missed(
 
   spec goal = goals[groups[from] else 0]
   ranks_rise_between(graph, groups, from, goal)
-  prove groups[goal] == groups[from]
   if ways_out[goal] is some(way) {
     spec exit = exits[way]
     leads_on(graph, from, goal, exit)
@@ -174,7 +167,6 @@ proof fn no_trap_is_missed(
         if leads_to(graph, next, last) { leads_to(graph, from, last) }
       } by {
         edge_leads(graph, exit, next, last)
-        leads_on(graph, from, exit, last)
       }
     }
   }

@@ -36,29 +36,11 @@ fn sources_of(graph: Graph) -> List<List<Size>> {
 
   var sources = List.filled(graph.next.size, List<Size>())
   for from, targets in graph.next {
-    invariant sources.size == graph.next.size
     invariant every to, nodes in sources {
       every each in nodes { each < graph.next.size and graph.next[each].has(to) }
     }
 
-    invariant every each in 0..from {
-      every to in graph.next[each] { sources[to].has(each) }
-    }
-
-    for done, target in targets {
-      invariant sources.size == graph.next.size
-      invariant every to, nodes in sources {
-        every each in nodes { each < graph.next.size and graph.next[each].has(to) }
-      }
-
-      invariant every each in 0..from {
-        every to in graph.next[each] { sources[to].has(each) }
-      }
-
-      invariant every to in targets[..done] { sources[to].has(from) }
-
-      sources[target].push(from)
-    }
+    for target in targets { sources[target].push(from) }
   }
 
   sources
@@ -72,13 +54,6 @@ fn first_goals(graph: Graph, sources: [List<Size>], goals: [Size]) -> List<Size?
 
   var ranks: List<Size?> = List.filled(graph.next.size, none)
   for rank, goal in goals {
-    invariant ranks_lead(graph, goals, ranks) and ranks_rise(graph, ranks)
-    invariant every each in ranks {
-      if each is some(at) { at < rank }
-    }
-
-    invariant every at in 0..rank { has_rank_within(ranks, goals[at], at) }
-
     if ranks[goal] is none { spread_rank(graph, sources, goal, rank, edit ranks) }
   }
 
@@ -109,26 +84,8 @@ fn spread_rank(
   ranks[goal] = rank
   var found: List<Size> = [goal], done = 0
   while done < found.size {
-    invariant ranks.size == graph.next.size and ranks[goal] == rank and done <= found.size
-    invariant every node in found { node < ranks.size and ranks[node] == rank }
-    invariant every node, before in old ranks {
-      ranks[node] == before
-        or (before is none
-          and ranks[node] == rank
-          and leads_to(graph, node, goal)
-          and found.has(node))
-    }
-
-    invariant every at in 0..done {
-      every from in sources[found[at]] { ranks[from] is not none }
-    }
-
     to = found[done]
     for seen, source in sources[to] {
-      invariant ranks.size == graph.next.size
-        and ranks[goal] == rank
-        and done < found.size
-        and found[done] == to
       invariant every node in found { node < ranks.size and ranks[node] == rank }
       invariant every node, before in old ranks {
         ranks[node] == before
@@ -183,24 +140,6 @@ pub fn traps(graph: Graph, preferred: [Size]) -> List<Size> {
   ways_out = first_goals(graph, sources, exits)
   found =
     nodes.filter(node => ways_out[node] is none and groups[node] is some(at) and goals[at] == node)
-
-  prove every node in 0..graph.next.size {
-    goals[preferred.size + node] == node and groups[node] is not none
-  }
-
-  prove every node in 0..graph.next.size {
-    nodes[node] == node and exits.has(node) == is_exit(graph, groups, node)
-  }
-
-  prove every node in 0..graph.next.size {
-    if is_exit(graph, groups, node) { ways_out[node] is not none }
-  }
-
-  prove every node in 0..graph.next.size {
-    nodes[node] == node
-      and found.has(node)
-        == (ways_out[node] is none and groups[node] is some(at) and goals[at] == node)
-  }
 
   prove every node in found { is_trap(graph, node) } by {
     goal_is_trap(graph, goals, groups, ways_out, node)

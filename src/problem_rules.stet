@@ -47,10 +47,6 @@ proof fn equal_pause_is_reported(flow: Flow, problems: [Problem], pause: Command
   prove every node: Size {
     is_undo_of(flow, node, pause) == is_undo_of(flow, node, equal)
   }
-
-  prove every route: [Size] {
-    if ends_paused(flow, route, equal) { ends_paused(flow, route, pause) }
-  }
 }
 
 // It searches the whole graph, and keeps track of no pause.
@@ -190,7 +186,6 @@ proof fn walk_is_followed(flow: Flow, search: Search, nodes: [Size], from: Size,
 
   if nodes.size > 1 {
     walk_is_followed(flow, search, nodes[..nodes.size - 1], from, nodes[nodes.size - 2])
-    routes.edge_is_followed(search, nodes[nodes.size - 2], to)
   }
 }
 
@@ -217,29 +212,7 @@ proof fn reached_traps_suffice(flow: Flow, search: Search, traps: [Size], proble
     }
   }
 
-  prove every node: Size {
-    if search.has_found(node, false) { ends_or_is_told(flow, problems, node) }
-  }
-
   prove every route: [Size] {
     if routes.is_route(flow.graph, route) { search.has_found(route[route.size - 1], false) }
-  } by {
-    routes.every_route_is_found(search, route)
   }
-}
-
-proof fn hosts_are_kept(
-  flow: Flow,
-  listed: Hosts,
-  fewer: [Problem],
-  more: [Problem],
-  spot: Spot,
-  names: [Name],
-) {
-  require reports_hosts(flow, listed, fewer, spot, names),
-    every problem in fewer {
-      any each in more { identical(each, problem) }
-    }
-
-  claim reports_hosts(flow, listed, more, spot, names)
 }

@@ -55,21 +55,6 @@ pub fn find(runbooks: [Runbook], flow: Flow, hosts: Hosts) -> List<Problem> {
   }
 
   problems.sort_by(problem => (flow.nodes[problem.node].spot.runbook, problem.line))
-
-  prove every problem in found_hosts {
-    any each in problems { identical(each, problem) }
-  }
-
-  prove every spot: Spot {
-    every names: [Name] {
-      if reports_hosts(flow, hosts, found_hosts, spot, names) {
-        reports_hosts(flow, hosts, problems, spot, names)
-      }
-    }
-  } by {
-    hosts_are_kept(flow, hosts, found_hosts, problems, spot, names)
-  }
-
   problems
 }
 
@@ -82,10 +67,6 @@ fn reached_nodes(flow: Flow, search: Search) -> Reached {
 
   var reached = Reached()
   for at in 0..flow.nodes.size {
-    invariant every original, node in reached {
-      search.has_found(node, false) and flow.original(node) == original
-    }
-
     invariant every node in 0..at {
       if search.has_found(node, false) { reached.has(flow.original(node)) }
     }
@@ -112,12 +93,10 @@ fn bad_references(flow: Flow, search: Search, reached: Reached) -> List<Problem>
   claim every problem in result { shows(flow, problem) }
 
   var problems = List<Problem>()
-  for done, bad in flow.bad_references {
-    invariant every at in 0..done { reports_reference(problems, flow.bad_references[at]) }
+  for bad in flow.bad_references {
     invariant every problem in problems { shows(flow, problem) }
 
     route = route_to(search, reached, bad.node)
-    prove is_way_to(flow, route, bad.node)
     problems.push(Problem { kind: :bad_reference(bad), node: bad.node, line: bad.line, route })
   }
 
@@ -152,7 +131,6 @@ fn retired_hosts(
     blocks = runbook.outline.page.blocks
     var found = List<Problem>()
     for at, block in blocks {
-      invariant every problem in found { shows(flow, problem) }
       invariant every done in 0..at {
         reports_hosts(
           flow,
@@ -187,14 +165,7 @@ fn host_problems(
   if retired.is_empty() { return [] }
   node = flow.entries.get(spot) else panic("every block has a node")
   route = route_to(search, reached, node)
-  prove is_way_to(flow, route, node)
-  problems =
-    retired.map(host => Problem { kind: :retired_host(host), node, line: host.line, route })
-  prove every at, host in retired {
-    problems[at].line == host.line and tells_of_host(flow, problems, spot, host.name, host.line)
-  }
-
-  problems
+  retired.map(host => Problem { kind: :retired_host(host), node, line: host.line, route })
 }
 
 fn effect_on(pause: Command, node: Node) -> Effect {
@@ -235,7 +206,6 @@ fn pauses_left(flow: Flow) -> List<Problem> {
   var problems = List<Problem>()
   for done, pause in pauses {
     invariant every at in 0..done { reports_pause(flow, problems, pauses[at]) }
-    invariant every problem in problems { shows(flow, problem) }
 
     problems.append(left_in_effect(flow, pause))
   }
@@ -261,7 +231,6 @@ fn left_in_effect(flow: Flow, pause: Command) -> List<Problem> {
   effects = effects_on(pause, flow)
   var endings = List<Size>()
   for at, node in flow.nodes {
-    invariant every ending in endings { ending < at and flow.nodes[ending].kind is :ending(_) }
     invariant every earlier in 0..at {
       if flow.nodes[earlier].kind is :ending(_) { endings.has(earlier) }
     }
@@ -290,7 +259,6 @@ fn left_in_effect(flow: Flow, pause: Command) -> List<Problem> {
     place =
       route.find_last_where(each => effects[each] == :pause) else panic("the route has a pause")
     node = route[place]
-    prove every later in place + 1..route.size { not is_undo_of(flow, route[later], pause) }
     proof pause_stays(flow, route, place, pause)
     missed = next_undo(flow, effects, node)
     problems.push(Problem { kind: :still_paused(missed), node, line: flow.nodes[node].line, route })
@@ -323,15 +291,8 @@ fn endless_loops(flow: Flow, search: Search) -> List<Problem> {
   traps = loops.traps(flow.graph, preferred: in_order.reversed())
   edges = graph.Graph.of_lists(flow.graph.next.map(targets => targets.map(target => Int(target))))
   var problems = List<Problem>(), reported = Set<Size>()
-  for done, node in traps {
-    invariant every problem in problems {
-      problem.kind is :endless_loop and shows_loop(flow, problem)
-    }
-
+  for node in traps {
     invariant every original in reported { tells_of_loop(flow, problems, original) }
-    invariant every at in 0..done {
-      if search.has_found(traps[at], false) { reported.has(flow.original(traps[at])) }
-    }
 
     if reported.has(flow.original(node)) { continue }
     way_in = search.route_to(node) else continue
@@ -382,10 +343,6 @@ fn unreachable_text(flow: Flow, search: Search, reached: Reached) -> List<Proble
 
   var problems = List<Problem>(), last_reached = 0, is_reported = false
   for at, node in flow.nodes {
-    invariant every problem in problems {
-      problem.kind is :unreachable(_) and shows_way_past(flow, problem.route, problem.node)
-    }
-
     invariant 0 <= last_reached <= at
       and every each in last_reached + 1..at { is_cut_off(flow, each) }
 
@@ -396,7 +353,6 @@ fn unreachable_text(flow: Flow, search: Search, reached: Reached) -> List<Proble
     } else if is_meant_to_be_read(node) and not is_reported {
       route = route_to(search, reached, last_reached)
       prove is_way_to(flow, route, last_reached)
-      prove shows_way_past(flow, route, at)
       problems.push(Problem { kind: :unreachable(0), node: at, line: node.line, route })
       is_reported = true
     } else if node.kind is :step(_)

@@ -148,20 +148,12 @@ pub fn Search.new(graph: Graph, effects: [Effect]) -> Search {
   Search { graph, effects, found }
 }
 
-proof fn one_more_node(effects: [Effect], route: [Size], node: Size) {
-  require node < effects.size
-  claim leaves_paused(effects, route + [node])
-    == is_paused_after(leaves_paused(effects, route), effects[node])
-}
-
 pub proof fn every_route_is_found(search: Search, route: [Size]) {
   require is_route(search.graph, route)
   claim search.has_found(route[route.size - 1], leaves_paused(search.effects, route))
   decreases route.size
 
-  spec earlier = route[..route.size - 1]
-  if route.size > 1 { every_route_is_found(search, earlier) }
-  one_more_node(search.effects, earlier, route[route.size - 1])
+  if route.size > 1 { every_route_is_found(search, route[..route.size - 1]) }
 }
 
 // The nodes on the way to a visit.
