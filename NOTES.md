@@ -1,6 +1,9 @@
 # Notes
 
 ## Open questions
+- **Should a "repeat" among steps that are being repeated be followed?** It isn't, so rules 2 and 3 hold only for a reader who passes over it. If step 3 says "Repeat step 1" and step 5 says "Repeat step 3", step 1's pause isn't run again at step 5.
+- **May a reader skip a step because of words that they haven't come to?** Only if those are outside the steps, or in the steps to be skipped, or in the step that those are part of. So "On staging, skip step 2" in step 7 does nothing unless the reader goes back.
+- **Should a runbook with too many skips to keep track of be refused?** It's checked with a warning, as README.md describes. Rule 2 still holds then, but rule 3 and the loops of rule 4 may not.
 - **Can a redirection supply a word of a last `{name...}`?** No. The rule that a redirection never supplies a placeholder's word was put above the one that `{name...}` takes every later word. So `systemctl stop api < /dev/null` stops only api, and `xargs systemctl stop < units` isn't seen as a pause.
 - **Does an option that one half of a pair names count in the other half?** No. Each half is read by itself, since the two may be different programs.
 
@@ -24,12 +27,17 @@ Steps
 - Text that's hidden or struck out isn't read. A struck-out item still has its number.
 - "Step 2" means the reader's own list, or one that it's inside. Failing that, it means another list of the same procedure. "Above" and "below" narrow it down.
 - A step that's only mentioned, as in "the id from step 7", has to exist too.
-- While steps are being repeated, a "repeat" among them does nothing more.
+- While steps are being repeated, a "repeat" among them does nothing more. A reader who's sent out of them, or to a heading, doesn't come back. One who skips past the last of them does.
+- A skip is always optional, and a reader remembers it for the rest of their route. Someone who leaves a step by a jump or a repeat knows of a skip that comes later in that step.
+- In an ambiguous range, each step that could be the first goes with the nearest one that could be the last, below it if possible.
+- A title that isn't there is a dead end only after a phrase such as "go to". One with the word "runbook" in it is another document, though "step 3 of the runbook" means this one.
+- A loop with no way out is reported once, and only if a route gets into it. One that can be left only by a dead end is reported only as that dead end.
 
 Links
 - A link to a place in the runbooks is a route that the reader may take. It isn't one if it's in parentheses, after a word such as "from" or "in", or before "for details".
 - Being sent to a page that isn't being checked is an ending. A link to another site counts only after "continue with" or the like, or if it says runbook, playbook or procedure.
 - Outside the steps, a link back up the page is taken for navigation, unless it names a step.
+- A link that names a step, but goes to the top of its own page or to the very end of a page, means the step with that number.
 
 Conditions
 - Each condition can go either way, so an undo after "If you paused it" is reported as one that a route can miss.
@@ -46,6 +54,7 @@ Pauses and hosts
 - `<node>`, `<node name>`, `a->b` and `'lag>5'` aren't redirections.
 - The host list holds hosts that are each marked active or retired. One that isn't listed isn't reported.
 - A short name that's all letters, such as backup for backup.example.com, is reported only if it's listed itself.
+- A host's name is found across markup and invisible characters, after `-h` as in `mysql -hdb1`, beside `...` or `--`, and in a picture's link. What follows the `#` of a link counts only if it has a `/` or an `=`. A picture's own `src` and `alt` aren't read.
 
 Files
 - A runbook has to be UTF-8, or declare its encoding. If any file can't be read, nothing is reported.
