@@ -96,6 +96,8 @@ fn run(options: Options) -> u8 {
       and io.read_text never failed
       and mime.decode_web_page_strict never failed
       and HtmlParser.tokenize never failed
+      and Hosts.parse never failed
+      and Pairs.parse never failed
       and read_runbook never failed
       and read_list never failed
   }
