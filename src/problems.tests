@@ -199,6 +199,17 @@ test "a repeated step can pause again" {
   expect check([pause, "Run {resume}.", "If so, repeat steps 1-2."]) == []
 }
 
+test "a repeat among repeated steps can pause again" {
+  expect check([pause, "Run {resume}.", "Repeat step 1.", "Run {resume}.", "Repeat step 3."]) == [
+    `a.html:1: A, step 1: still paused: "pause a" is still in effect at the ending in A, step 5 (line 5)`,
+    `  path: A: 1 → 2 → 3 → "Repeat step 1" → 1 → 4 → 5 → "Repeat step 3" → 3 → "Repeat step 1" → 1 → "pause a" → end`,
+  ]
+}
+
+test "a repeat among repeated steps can undo a pause" {
+  expect check([pause, "Do step 5.", "If so, repeat steps 1-2.", "Stop.", "Run {resume}."]) == []
+}
+
 test "an ambiguous repeat or skip is followed to each step that it could mean" {
   steps = each(
     "Look.<li value=1>{pause}<li>Run {resume}.<li>Repeat step 1.",
