@@ -14,8 +14,8 @@ pub data Reader {
   at: Size,
   phase: Phase = :arriving,
   paused: List<Size?> = [none, none],  // the step that last ran each pause that's in effect
-  errand: Errand? = none,
-  told: List<Size> = [],  // the steps that have told the reader to skip others
+  errands: List<Errand> = [],          // the outermost is first
+  told: List<Size> = [],               // the steps that have told the reader to skip others
 }
 
 pub fn Reader.paused_at(self, service: Service) -> Size? { @paused[Int(service)] }
@@ -63,8 +63,9 @@ pub fn starters(drawn: Drawn) -> List<Reader> {
 
 // The reader is done with all that's above position `next`.
 fn carry_on(drawn: Drawn, reader: Reader, next: Size) -> Reader {
-  if reader.errand is some(errand) and next >= errand.steps.end {
-    return carry_on(drawn, Reader { ..reader, errand: none }, errand.home + 1)
+  if reader.errands.last() is some(errand) and next >= errand.steps.end {
+    errands = reader.errands.first_items(reader.errands.size - 1)
+    return carry_on(drawn, Reader { ..reader, errands }, errand.home + 1)
   }
 
   if drawn.steps.get(next)?.procedure == drawn.steps[next - 1].procedure {
@@ -130,7 +131,7 @@ fn obey(drawn: Drawn, before: Reader) -> List<Move> {
     :go(target) => jump(drawn, reader, meanings(drawn, reader.at, target))
     // A heading is never among the steps that are being repeated.
     :go_to_procedure(procedure) =>
-      jump(drawn, Reader { ..reader, errand: none }, [drawn.first_step(procedure)])
+      jump(drawn, Reader { ..reader, errands: [] }, [drawn.first_step(procedure)])
     :go_to_lost_anchor => jump(drawn, reader, [])
     :repeat(range) => repeat(drawn, reader, stretches(drawn, reader.at, range))
   }
@@ -144,8 +145,9 @@ fn jump(drawn: Drawn, reader: Reader, targets: [Size]) -> List<Move> {
 
   // Someone who's sent out of the steps that they're repeating doesn't come back.
   targets.map(at => {
-    errand: Errand? = if reader.errand?.steps.has(at) == true { reader.errand } else { none }
-    Move { reader: Reader { ..reader, at, phase: :arriving, errand }, shown }
+    var errands = copy reader.errands
+    while errands.last() is some(errand) and not errand.steps.has(at) { _ = errands.pop() }
+    Move { reader: Reader { ..reader, at, phase: :arriving, errands }, shown }
   })
 }
 
@@ -153,10 +155,15 @@ fn repeat(drawn: Drawn, reader: Reader, meant: [Stretch]) -> List<Move> {
   shown = drawn.quote(reader.at)
   onward = carry_on(drawn, reader, reader.at + 1)
   if meant.is_empty() { return [Move { reader: onward }] }
-  if reader.errand is not none { return [Move { reader: onward, shown }] }
+
+  // Someone who comes to the very repeat that they're carrying out doesn't start it again.
+  if reader.errands.any(errand => errand.home == reader.at) {
+    return [Move { reader: onward, shown }]
+  }
+
   meant.map(steps => {
-    errand = Errand { steps, home: reader.at }
-    Move { reader: Reader { ..reader, at: steps.first, phase: :arriving, errand }, shown }
+    errands = reader.errands + [Errand { steps, home: reader.at }]
+    Move { reader: Reader { ..reader, at: steps.first, phase: :arriving, errands }, shown }
   })
 }
 
