@@ -1,9 +1,8 @@
 # Notes
 
 ## Open questions
-- **Should a "repeat" among steps that are being repeated be followed?** It isn't, so rules 2 and 3 hold only for a reader who passes over it. If step 3 says "Repeat step 1" and step 5 says "Repeat step 3", step 1's pause isn't run again at step 5.
 - **May a reader skip a step because of words that they haven't come to?** Only if those are outside the steps, or in the steps to be skipped, or in the step that those are part of. So "On staging, skip step 2" in step 7 does nothing unless the reader goes back.
-- **Should a runbook with too many skips to keep track of be refused?** It's checked with a warning, as README.md describes. Rule 2 still holds then, but rule 3 and the loops of rule 4 may not.
+- **Should a runbook with too many skips or repeats to keep track of be refused?** It's checked with a warning, as README.md describes, and can exit with 0. Rule 3 and the loops of rule 4 may not hold then. With too many repeats, nor may rule 2.
 - **Can a redirection supply a word of a last `{name...}`?** No. The rule that a redirection never supplies a placeholder's word was put above the one that `{name...}` takes every later word. So `systemctl stop api < /dev/null` stops only api, and `xargs systemctl stop < units` isn't seen as a pause.
 - **Does an option that one half of a pair names count in the other half?** No. Each half is read by itself, since the two may be different programs.
 
@@ -27,7 +26,7 @@ Steps
 - Text that's hidden or struck out isn't read. A struck-out item still has its number.
 - "Step 2" means the reader's own list, or one that it's inside. Failing that, it means another list of the same procedure. "Above" and "below" narrow it down.
 - A step that's only mentioned, as in "the id from step 7", has to exist too.
-- While steps are being repeated, a "repeat" among them does nothing more. A reader who's sent out of them, or to a heading, doesn't come back. One who skips past the last of them does.
+- While steps are being repeated, a "repeat" among them is followed too, unless it's one that the reader is already carrying out. A reader who's sent out of them, or to a heading, doesn't come back. One who skips past the last of them does.
 - A skip is always optional, and a reader remembers it for the rest of their route. Someone who leaves a step by a jump or a repeat knows of a skip that comes later in that step.
 - In an ambiguous range, each step that could be the first goes with the nearest one that could be the last, below it if possible.
 - A title that isn't there is a dead end only after a phrase such as "go to". One with the word "runbook" in it is another document, though "step 3 of the runbook" means this one.

@@ -6,6 +6,7 @@ import ./cues { Verb }
 import ./destinations { Destination, Fault, Runbook, Spot }
 import ./pairs { Command, Pairs }
 import ./references { Place, Reference, Which }
+import ./repeats { Repeat }
 import ./routes { Graph }
 import ./skips { Shortcut }
 
@@ -38,6 +39,7 @@ pub data Flow {
   entries: Map<Spot, Size>,  // each block's first node
   bad_references: List<BadReference>,
   has_open_skips: Bool,  // there were too many to keep track of, so any reader may take any skip
+  has_dropped_repeats: Bool,  // there were too many inside one another to follow them all
 }
   where nodes.size == graph.next.size,
     // A reader is never left with nowhere to go, except at an ending or a dead end that's reported.
@@ -73,7 +75,7 @@ type Stretch { first: Spot, last: Spot }
 type Skip { steps: Stretch, told_at: Size? }
 
 // The reader goes from the node `from` through the steps, and comes back to the node `to`.
-type Repeat { steps: Stretch, from: Size, to: Size }
+type Errand { instruction: Size, steps: Stretch, from: Size, to: Size }
 
 type Builder {
   runbooks: [Runbook],
@@ -86,7 +88,7 @@ type Builder {
   jumps: List<(Size, Spot)> = [],  // edges that are added once every block has a node
   exits: Map<Spot, Size> = Map(),  // each step's last node
   skips: List<Skip> = [],
-  repeats: List<Repeat> = [],
+  errands: List<Errand> = [],
   spot: Spot = Spot { runbook: 0, block: 0 },
   choices: List<Choice> = [],  // those that are open, outermost first
   tail: Size? = none,  // the node that leads to the next one, unless the reader has left
@@ -113,7 +115,7 @@ pub fn Flow.of(runbooks: [Runbook], pairs: Pairs) -> Flow {
     told_at: skip.told_at,
   })
 
-  builder.add_repeats(edit shortcuts)
+  has_dropped_repeats = not builder.add_repeats(edit shortcuts)
   has_open_skips = not builder.add_skips(shortcuts)
   Flow {
     graph: Graph { starts: builder.starts, next: builder.next },
@@ -121,6 +123,7 @@ pub fn Flow.of(runbooks: [Runbook], pairs: Pairs) -> Flow {
     entries: builder.entries,
     bad_references: builder.bad_references,
     has_open_skips,
+    has_dropped_repeats,
   }
 }
 
@@ -353,6 +356,7 @@ fn Builder.add_errand(edit self, verb: Verb, reference: Reference, instruction: 
     is_noted(@bad_references, instruction)
   }
 
+  first_node = @nodes.size
   for range in reference.ranges {
     first = destinations.find(@runbooks, @spot, range.first, reference.place)
     last = destinations.find(@runbooks, @spot, range.last, reference.place)
@@ -369,7 +373,9 @@ fn Builder.add_errand(edit self, verb: Verb, reference: Reference, instruction: 
       if instruction.is_sure { @tail = from }
       to = @pass()
       if not instruction.is_sure { @next[from].push(to) }
-      for steps in meant { @repeats.push(Repeat { steps, from, to }) }
+      for steps in meant {
+        @errands.push(Errand { instruction: first_node, steps, from, to })
+      }
     }
   }
 }
@@ -420,42 +426,33 @@ fn Builder.add_skips(edit self, shortcuts: [Shortcut]) -> Bool {
   true
 }
 
-// A jump couldn't say where to come back to, so each repeat has its own copy of the steps. Within
-// a copy, a further repeat does nothing.
-fn Builder.add_repeats(edit self, edit shortcuts: List<Shortcut>) {
-  leaving = shortcuts.group_by(shortcut => shortcut.from)
-  var detours = List<(Size, Size)>()
-  for repeat in copy @repeats {
-    (entry, exit) = (@entry(repeat.steps.first), @exit(repeat.steps.last))
-    offset = @nodes.size - entry
-    for original in entry..=exit {
-      targets: List<Size> = if original == exit {
-        [repeat.to]
-      } else {
-        @next[original].map(target => {
-          is_copied = entry <= target <= exit and @nodes[target].kind is not :ending(_)
-          Size(if is_copied { target + offset } else { target })
-        })
-      }
+// Repeats that each take in the others can be carried out in any order, so their copies multiply.
+const max_inner_repeat_nodes = 200_000
 
-      @nodes.push(Node { ..@nodes[original], copy_of: original, is_repeated: true })
-      @next.push(targets)
+// Returns false if some repeats inside others had to be passed over.
+fn Builder.add_repeats(edit self, edit shortcuts: List<Shortcut>) -> Bool {
+  if @errands.is_empty() { return true }
+  wanted = @errands.map(errand => Repeat {
+    instruction: errand.instruction,
+    from: errand.from,
+    to: errand.to,
+    first: @entry(errand.steps.first),
+    last: @exit(errand.steps.last),
+  })
 
-      // A reader who skips past the last of the steps has finished repeating them.
-      for shortcut in leaving.get(original) else [] {
-        shortcuts.push(Shortcut {
-          ..shortcut,
-          from: original + offset,
-          to: min(shortcut.to, exit) + offset,
-        })
-      }
-    }
-
-    detours.push((repeat.from, entry + offset))
+  var endings = Set<Size>()
+  for at, node in @nodes {
+    if node.kind is :ending(_) { endings.add(at) }
   }
 
-  for (from, _) in detours { @next[from].clear() }
-  for (from, copied_entry) in detours { @next[from].push(copied_entry) }
+  repeated = repeats.add(@next, endings, shortcuts, wanted, max_inner_repeat_nodes)
+  for node in repeated.copied {
+    @nodes.push(Node { ..@nodes[node], copy_of: node, is_repeated: true })
+  }
+
+  @next = repeated.next
+  shortcuts = repeated.shortcuts
+  repeated.is_complete
 }
 
 // If the numbers are ambiguous, each step that could be the first goes with the nearest last one,

@@ -91,3 +91,8 @@ test "a reader who repeats steps comes back" {
     "<ol><li>Follow steps a to b of B.<li></ol><h2>B</h2><ol type=a><li>If so, stop.<li><li></ol>"
   ) == ["1 a b 2 last_step", "1 a stop"]
 }
+
+test "a repeat inside another is followed, but isn't started again from inside itself" {
+  expect routes_of("<ol><li><li>Repeat step 1.<li>Repeat step 2.</ol>") == ["1 2 1 3 2 1 last_step"]
+  expect routes_of("<ol><li><li>Repeat steps 1 and 2.</ol>") == ["1 2 1 2 last_step"]
+}

@@ -84,6 +84,12 @@ fn check_runbooks(runbooks: [Runbook], pairs: Pairs, hosts: Hosts) -> u8 {
     warn("there are too many skips to keep track of, so every reader is taken to know of them all")
   }
 
+  if flow.has_dropped_repeats {
+    warn(
+      "there are too many repeats inside one another to follow them all, so a pause may be missed"
+    )
+  }
+
   found = problems.find(runbooks, flow, hosts)
   print(report.list_problems(runbooks, flow, found))
   if found.is_empty() { 0 } else { 1 }

@@ -44,3 +44,15 @@ awk 'BEGIN {
 "$PROGRAM" --pairs pairs chain.html > out 2> err
 grep -qxF '0 problems in 9,000 steps' out
 test ! -s err
+
+# Repeats that each take in all the earlier ones are too many to follow inside one another.
+awk 'BEGIN {
+  print "<h1>Repeats</h1><ol><li>Run <code>mute all</code>."
+  for (step = 2; step <= 200; step++) print "<li>If so, repeat steps 1-" step - 1 "."
+}' > repeats.html
+
+code=0
+"$PROGRAM" --pairs pairs repeats.html > out 2> err || code=$?
+test "$code" = 1
+grep -qF '"mute all" is still in effect at the ending in Repeats, step 200' out
+grep -qF 'too many repeats' err
