@@ -168,6 +168,17 @@ test "an undo that a reader may not run doesn't count" {
   expect check([pause, last]).count(line => line.contains("still paused")) == 1
 }
 
+test "an undo that's forbidden or put off doesn't count" {
+  last = each(
+    "Do not run:<pre>resume a</pre>",
+    "You can undo this with:<pre>resume a</pre>",
+    "You shouldn't run {resume} yet.",
+    "Instead of {resume}, wait.",
+    "Wait rather than run {resume}.",
+  )
+  expect check([pause, last]).count(line => line.contains("still paused")) == 1
+}
+
 test "a pause that a reader may run does count" {
   step = each(
     "If so, run <code>pause a</code>.",
