@@ -179,6 +179,43 @@ test "an undo that's forbidden or put off doesn't count" {
   expect check([pause, last]).count(line => line.contains("still paused")) == 1
 }
 
+table LeadIn | words: Str                     | is_plain: Bool {
+  run        | "Run"                          | true
+  can_now    | "You can now run"              | true
+  after_wait | "Wait until it's up, then run" | true
+  before_end | "Before you finish, run"       | true
+  do_not     | "Do not run"                   | false
+  never_run  | "Never run"                    | false
+  should_not | "You shouldn't run"            | false
+  cannot     | "You cannot run"               | false
+  need_not   | "You won't need to run"        | false
+  avoid      | "Avoid running"                | false
+  will       | "You will run"                 | false
+  can        | "You can use"                  | false
+  later      | "Later, run"                   | false
+  remember   | "Remember to run"              | false
+}
+
+test "the words before an undo decide whether it counts, however it's laid out" {
+  lead_in = each(LeadIn.all)
+  rest = each(
+    " {resume}.",
+    ": {resume}.",
+    ":<br>{resume}",
+    ":<p>{resume}",
+    "<pre>resume a</pre>",
+    ":<pre>ls\nresume a</pre>",
+    " the following:<ul><li>Wait.<li>{resume}</ul>",
+  )
+  expect check([pause, "{lead_in.words}{rest}"]).is_empty() == lead_in.is_plain
+}
+
+test "words that only explain an undo don't put it in doubt" {
+  lead_in = each("This will resume it", "Run this before you finish", "So that we don't miss any")
+  expect check([pause, "{lead_in}:<pre>resume a</pre>"]) == []
+  expect check(["You can run:<pre>pause a\nls\nresume a</pre>"]) == []
+}
+
 test "a pause that a reader may run does count" {
   step = each(
     "If so, run <code>pause a</code>.",
