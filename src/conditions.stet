@@ -181,6 +181,8 @@ fn read_sentence(words: [Word], found: [Cue]) -> List<Part> {
       })
     } else if has_condition(text) {
       add_condition(edit parts, is_trailing(words, clause))
+    } else if is_doubtful_lead_in(words, clause) {
+      if parts[parts.size - 1].guard != :maybe { add_condition(edit parts, is_trailing: false) }
     } else if is_alternative(words, clause, found) {
       add_alternative(edit parts, previous_count)
     } else if key_at(words, clause.start - 1) == ";" and parts[parts.size - 1].leaves() {
@@ -250,17 +252,45 @@ fn add_alternative(edit parts: List<Part>, count: Size) {
   }
 }
 
+// Whether this word of prose keeps the rest of its clause from being a plain order.
+fn casts_doubt(words: [Word], at: Size) -> Bool {
+  match key_at(words, at) {
+    "can" | "may" => key_at(words, at + 1) != "now"
+    "not" => key_at(words, at - 1) != "if"
+    "instead" => key_at(words, at + 1) == "of"
+    "rather" => key_at(words, at + 1) == "than"
+    "could" | "might" | "will" | "you'll" | "before" | "until" | "never" | "cannot" | "without"
+      | "avoid" | "remember" => true
+    else => key_at(words, at).ends_with("n't")
+  }
+}
+
+// Whether the clause brings in commands without plainly asking for them, as "Do not run:" does. It
+// then covers them as a condition would.
+fn is_doubtful_lead_in(words: [Word], clause: Clause) -> Bool {
+  ending = key_at(words, clause.end - 1)
+  is_unfinished = ending == ":" or (clause.end == words.size and ending is not "." | "!" | "?")
+  if not is_unfinished or not clause.cues.is_empty() { return false }
+
+  var is_doubted = words.any(word => word.key == "later")
+  for at in clause.start..clause.end {
+    is_verb = key_at(words, at) is "run" | "running" | "execute" | "use" | "using" | "undo"
+      | "undone" | "revert" | "reverted"
+    if is_verb and is_doubted { return true }
+    if casts_doubt(words, at) { is_doubted = true }
+  }
+
+  false
+}
+
 // Whether a command may only be talked about, as in "you will run X later", or may do nothing.
 fn is_doubtful(words: [Word], clause: Clause, cue: Cue) -> Bool {
   for at in clause.start..cue.start {
     word = words[at]
-    is_doubt = match word.key {
-      "can" | "may" => key_at(words, at + 1) != "now"
-      "not" => key_at(words, at - 1) != "if"
-      "could" | "will" | "you'll" | "before" | "until" | "never" | "don't" | "without"
-        | "remember" => true
-      "" => word.text is "if" | "case" | "echo" or (word.text == "|" and words[at + 1].text == "|")
-      else => false
+    is_doubt = if word.is_code {
+      word.text is "if" | "case" | "echo" or (word.text == "|" and words[at + 1].text == "|")
+    } else {
+      casts_doubt(words, at)
     }
 
     // Apart from a shell's conditionals, one line of code casts no doubt on the next.
