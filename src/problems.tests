@@ -179,6 +179,21 @@ test "an undo that's forbidden or put off doesn't count" {
   expect check([pause, last]).count(line => line.contains("still paused")) == 1
 }
 
+test "an undo that a script may not run doesn't count" {
+  script =
+    each("check ||\n  resume a", "check || \{\n  page\n  resume a\n}", "-- resume a;\nSELECT 1;")
+  expect check([pause, "<pre>{script}</pre>"]).count(line => line.contains("still paused")) == 1
+}
+
+test "an undo that a script always runs does count" {
+  script = each(
+    "# See if it's up\nresume a",
+    "if check; then page; fi\nresume a",
+    "resume a --dry-run=none",
+  )
+  expect check([pause, "<pre>{script}</pre>"]) == []
+}
+
 table LeadIn | words: Str                     | is_plain: Bool {
   run        | "Run"                          | true
   can_now    | "You can now run"              | true
