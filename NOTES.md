@@ -45,7 +45,7 @@ Conditions
 
 Pauses and hosts
 - Commands are found in prose as well as in code. One undo ends a pause however often it was run.
-- An undo doesn't count in parentheses, a shell comment or a dry run, after `||` or a shell's `if`, or with words such as "later", "will", "avoid", "remember" and "to undo". Nor does it in a code block or a list that's brought in by "Do not run:", "You can undo it with:" or the like. A pause counts in all of those, unless it's simply forbidden, as in "Never run".
+- An undo doesn't count in parentheses, a shell or SQL comment or a dry run, after `||`, after `echo` on the same line, inside a shell's `if` or `case`, or with words such as "later", "will", "avoid", "remember" and "to undo". Nor does it in a code block or a list that's brought in by "Do not run:", "You can undo it with:" or the like. A pause counts in all of those, unless it's simply forbidden, as in "Never run".
 - A pause is reported once for each ending, with a shortest path. A route that sticks at a dead end is reported only as a dead end.
 - A command that fits both a pause and its undo is the pause. Pauses that differ only in where their `=` options are written are the same pause.
 - A word that starts with a dash is an option's value only if it's a number, or if the pair spells it out, as in `--signal=-STOP`. `--` has no value.

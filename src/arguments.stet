@@ -91,5 +91,9 @@ pub fn Argument.may_have_value(self) -> Bool {
 
 // Whether the command at `start` has an option that keeps it from doing anything.
 pub fn is_rehearsal(words: [Word], start: Size) -> Bool {
-  after(words, start).any(each => each.text == "--help" or each.text.starts_with("--dry-run"))
+  after(words, start).any(each => {
+    is_dry_run =
+      each.text.starts_with("--dry-run") and each.text is not "--dry-run=false" | "--dry-run=none"
+    is_dry_run or each.text == "--help"
+  })
 }

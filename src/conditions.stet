@@ -5,6 +5,7 @@ import ./cues { Action, Cue }
 import ./page { Block }
 import ./pairs { Pairs }
 import ./references { key_at }
+import ./shell
 import ./words { Word, quote, split }
 
 // If `is_sure` is false, the reader may leave it out even where the part's condition holds.
@@ -286,20 +287,11 @@ fn is_doubtful_lead_in(words: [Word], clause: Clause) -> Bool {
 // Whether a command may only be talked about, as in "you will run X later", or may do nothing.
 fn is_doubtful(words: [Word], clause: Clause, cue: Cue) -> Bool {
   for at in clause.start..cue.start {
-    word = words[at]
-    is_doubt = if word.is_code {
-      word.text is "if" | "case" | "echo" or (word.text == "|" and words[at + 1].text == "|")
-    } else {
-      casts_doubt(words, at)
-    }
-
-    // Apart from a shell's conditionals, one line of code casts no doubt on the next.
-    is_earlier_line =
-      word.text is "echo" | "|" and words[at..cue.start].any(each => each.text == "\n")
-    if is_doubt and not is_earlier_line { return true }
+    if casts_doubt(words, at) { return true }
   }
 
   words[cue.start].is_aside
+    or shell.may_pass_over(words, cue.start)
     or arguments.is_rehearsal(words, cue.start)
     or words.any(word => word.key == "later")
 }
