@@ -194,6 +194,29 @@ test "an undo that a script always runs does count" {
   expect check([pause, "<pre>{script}</pre>"]) == []
 }
 
+test "a condition's own words don't hide the jump or the stop after it" {
+  step = each(
+    "If it's not running go to step 4.",
+    "If the answer is no go to step 4.",
+    "If it's not running stop.",
+  )
+  expect check([pause, step, "Run {resume}.", "Look."]).count(line => line.contains("still paused"))
+    == 1
+}
+
+test "a jump that's forbidden isn't taken" {
+  expect check(["You shouldn't go to step 3 yet.", "Wait.", "Look."]) == []
+}
+
+test "a condition isn't cut short of its undo" {
+  last = each(
+    "If it's after 5 p.m., run {resume}.",
+    "If so, do the following.<ol type=a><li>Run {resume}.</ol>",
+    "If so, page. Run {resume}. Otherwise, wait.",
+  )
+  expect check([pause, last]).count(line => line.contains("still paused")) == 1
+}
+
 table LeadIn | words: Str                     | is_plain: Bool {
   run        | "Run"                          | true
   can_now    | "You can now run"              | true
