@@ -441,3 +441,38 @@ test "an undo in a script counts exactly when the script always runs it" (
     above.map(line => "{line.code}\n").join("") + "{setting.head}{body}resume a{setting.tail}"
   expect check([pause, "<pre>{script}</pre>"]).is_empty() == setting.always_runs
 }
+
+table Condition | words: Str {
+  bare          | "If so"
+  not_running   | "If it's not running"
+  terse         | "If Redis not running"
+  no_run        | "If the jobs do not run"
+  no_answer     | "If the answer is no"
+  unless        | "Unless it's not in use"
+  hour          | "If it's after 5 p.m."
+  country       | "If it's in the U.S."
+  unit          | "If the lag is over 5 s."
+  minutes       | "If it takes 5 min."
+}
+
+// The pause is in step 1, and the condition is in step 2.
+table Order | words: Str                         | later_step: Str                               | paused_endings: Int {
+  jump      | "go to step 4."                    | "Run <code>resume a</code>."                  | 1
+  skip      | "skip step 3."                     | "Run <code>resume a</code>."                  | 1
+  stop      | "stop."                            | "Run <code>resume a</code>."                  | 1
+  no_jump   | "do not go to step 4."             | "Run <code>resume a</code>."                  | 0
+  no_stop   | "never stop."                      | "Run <code>resume a</code>."                  | 0
+  no_need   | "no need to go to step 4."         | "Run <code>resume a</code>."                  | 0
+  undo      | "run <code>resume a</code>."       | "Wait."                                       | 1
+  code      | "run this.<pre>resume a</pre>"     | "Wait."                                       | 1
+  list      | "do these steps.<ol type=a><li>Run <code>resume a</code>.</ol>" | "Wait."          | 1
+  arm       | "page. Run <code>resume a</code>. Otherwise, wait." | "Wait."                      | 1
+  both_arms | "page. Run <code>resume a</code>. Otherwise, run <code>resume a</code>." | "Wait." | 0
+  sequel    | "page. Run <code>resume a</code>." | "Wait."                                       | 0
+}
+
+test "an instruction means the same after any condition, with or without a comma" {
+  (condition, comma, order) = (each(Condition.all), each(",", ""), each(Order.all))
+  found = check([pause, "{condition.words}{comma} {order.words}", order.later_step, "Look."])
+  expect found.count(line => line.contains("still paused")) == order.paused_endings
+}
