@@ -40,7 +40,7 @@ Links
 
 Conditions
 - Each condition can go either way, so an undo after "If you paused it" is reported as one that a route can miss.
-- A condition covers the rest of its sentence, a code block after it, a sentence that starts with "Then", and a list that it leads into. It also covers the rest of its paragraph as far as a jump or a stop.
+- A condition covers the rest of its sentence, a code block after it, a sentence that starts with "Then", and a list that it leads into, by a colon or by words such as "the following". It also covers the rest of its paragraph as far as a jump, a stop or an "otherwise".
 - A jump with "when", "until" or "can" may or may not be taken. So may a table's row, and a bullet that jumps or stops.
 
 Pauses and hosts

@@ -65,18 +65,26 @@ pub fn read(block: Block, titles: Set<Text>, declared: Pairs) -> List<Part> {
 
 fn ends_sentence(words: [Word], at: Size) -> Bool {
   next = words.get(at + 1) else return true
-  is_abbreviation = key_at(words, at - 1) is "min" | "mins" | "sec" | "secs" | "approx" | "etc"
-      | "vs"
-    and next.text == next.text.lower_ascii()
-  words[at].key is "!" | "?" | "\n" or (words[at].key == "." and not is_abbreviation)
+  carries_on = next.key == ","
+    or (is_abbreviation(key_at(words, at - 1)) and next.text == next.text.lower_ascii())
+  words[at].key is "!" | "?" | "\n" or (words[at].key == "." and not carries_on)
+}
+
+// The word comes without its last period, as "p.m" does.
+fn is_abbreviation(word: Str) -> Bool {
+  word is "s" | "ms" | "sec" | "secs" | "min" | "mins" | "hr" | "hrs" | "approx" | "etc" | "vs"
+    or (word.has('.') and word.split('.').all(part => part.size == 1 and part[0].is_letter()))
 }
 
 // In "If it fails, page the DBA. Undo the pause. Stop.", the condition lasts until the reader
-// leaves.
+// leaves. It also lasts until an "otherwise".
 fn extend_conditions(edit parts: List<Part>) {
   var condition: Size? = none
   for at in 0..parts.size {
-    if parts[at].guard is not :always | :then {
+    if parts[at].guard is :otherwise | :otherwise_maybe and condition is some(first) {
+      for covered in first + 1..at { parts[covered].guard = :same }
+      condition = none
+    } else if parts[at].guard is not :always | :then {
       condition = if parts[at].guard == :maybe and not parts[at].leaves() { at } else { none }
     } else if parts[at].leaves() and condition is some(first) {
       for covered in first + 1..=at { parts[covered].guard = :same }
@@ -212,10 +220,21 @@ fn read_sentence(words: [Word], found: [Cue]) -> List<Part> {
   for edit part in parts { part.put_in_order() }
 
   edit last = parts[parts.size - 1]
-  ending = key_at(words, words.size - if key_at(words, words.size - 1) == "\n" { 2 } else { 1 })
-  last.leads_on =
-    ending is ":" | "," or (ending is not "." | "!" | "?" and last.instructions.is_empty())
+  end = words.size - if key_at(words, words.size - 1) == "\n" { 2 } else { 1 }
+  ending = key_at(words, end)
+  last.leads_on = ending is ":" | ","
+    or (last.instructions.is_empty()
+      and (ending is not "." | "!" | "?" or points_ahead(words, end)))
   parts
+}
+
+// Whether the words before `end` stand for what comes next, as "the following steps" does.
+fn points_ahead(words: [Word], end: Int) -> Bool {
+  match (key_at(words, end - 2), key_at(words, end - 1)) {
+    ("the", "following") | ("following" | "these", "steps" | "commands") => true
+    ("steps" | "commands", "below") => true
+    else => false
+  }
 }
 
 // Whether a condition is on what came before it, as in "stop, unless it's green".
@@ -270,7 +289,9 @@ fn casts_doubt(words: [Word], at: Size) -> Bool {
 // then covers them as a condition would.
 fn is_doubtful_lead_in(words: [Word], clause: Clause) -> Bool {
   ending = key_at(words, clause.end - 1)
-  is_unfinished = ending == ":" or (clause.end == words.size and ending is not "." | "!" | "?")
+  is_unfinished = ending == ":"
+    or (clause.end == words.size and ending is not "." | "!" | "?")
+    or (ending == "." and points_ahead(words, clause.end - 1))
   if not is_unfinished or not clause.cues.is_empty() { return false }
 
   var is_doubted = words.any(word => word.key == "later")

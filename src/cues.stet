@@ -55,21 +55,37 @@ fn read_phrase(words: [Word], at: Size, phrase: Str) -> Size? {
   end
 }
 
-// Whether the words before `at` say not to do it, as "do not" and "never run" do.
+// Whether the words before the verb at `at` say not to do it, as "do not" and "no need to" do.
 fn is_negated(words: [Word], at: Size) -> Bool {
   var before: Int = at - 1
-  while key_at(words, before) is "run" | "running" | "use" | "execute" | "need" | "to" | "ever" {
-    before -= 1
-  }
+  while key_at(words, before) is "need" | "to" | "ever" { before -= 1 }
 
-  key_at(words, before) is "not" | "no" | "never" | "don't" | "without"
-    and key_at(words, before - 1) != "if"
+  match key_at(words, before) {
+    "never" | "don't" | "shouldn't" | "mustn't" | "without" => key_at(words, before - 1) != "if"
+    // They may be the end of a condition that has no comma, as in "if the answer is no go to 4".
+    "not" | "no" => before < at - 1
+      or key_at(words, before - 1) is "do" | "should" | "must"
+      or not is_in_condition(words, at)
+    else => false
+  }
+}
+
+// Whether an "if" comes before `at`, with no punctuation between them.
+fn is_in_condition(words: [Word], at: Size) -> Bool {
+  words[..at].last_where(word => word.is_mark or word.key is "if" | "unless") is some(found)
+    and not found.is_mark
+}
+
+// Whether the words before a command or a link say not to use it, as "never run" does.
+fn is_ruled_out(words: [Word], at: Size) -> Bool {
+  has_verb = key_at(words, at - 1) is "run" | "running" | "use" | "execute"
+  is_negated(words, if has_verb { at - 1 } else { at })
 }
 
 // "Never run X" forbids a command, but "never run X before Y" expects it to be run.
 fn is_forbidden(words: [Word], at: Size) -> Bool {
   prose_end = words[..at].find_last_where(word => not word.is_code) else return false
-  is_negated(words, prose_end + 1)
+  is_ruled_out(words, prose_end + 1)
     and not words.any(
       word => word.key is "unless" | "until" | "before" | "without" | "except" | "if"
     )
@@ -152,7 +168,7 @@ fn read_stop(words: [Word], at: Size) -> Cue? {
 // As in "if it fails stop", whose comma was left out.
 fn follows_condition(words: [Word], at: Size) -> Bool {
   key_at(words, at) is "stop" | "abort"
-    and key_at(words, 0) == "if"
+    and key_at(words, 0) is "if" | "unless"
     and not words[..at].any(word => word.is_mark)
     and key_at(words, at - 1) is not "to" | "not" | "won't" | "doesn't"
     and not words[at + 1..].any(word => word.key == ",")
@@ -281,5 +297,5 @@ fn is_background(words: [Word], start: Size, end: Size) -> Bool {
   is_remark = words[start].is_aside and not words.any(word => word.is_aside and word.key == "if")
   is_for_reading = key_at(words, end) == "for"
     and key_at(words, end + 1) is "details" | "background" | "more" | "context"
-  follows_preposition or is_remark or is_for_reading or is_negated(words, start)
+  follows_preposition or is_remark or is_for_reading or is_ruled_out(words, start)
 }

@@ -244,6 +244,7 @@ test "the words before an undo decide whether it counts, however it's laid out" 
     "<pre>resume a</pre>",
     ":<pre>ls\nresume a</pre>",
     " the following:<ul><li>Wait.<li>{resume}</ul>",
+    " these commands.<ul><li>{resume}</ul>",
   )
   expect check([pause, "{lead_in.words}{rest}"]).is_empty() == lead_in.is_plain
 }
