@@ -217,6 +217,12 @@ test "a condition isn't cut short of its undo" {
   expect check([pause, last]).count(line => line.contains("still paused")) == 1
 }
 
+test "a stop is an ending with other words around it" {
+  step =
+    each("If so, you must stop.", "If so, you're done here.", "If so, stop here because it's up.")
+  expect check([pause, step, "Run {resume}."]).count(line => line.contains("still paused")) == 1
+}
+
 table LeadIn | words: Str                     | is_plain: Bool {
   run        | "Run"                          | true
   can_now    | "You can now run"              | true
