@@ -33,12 +33,27 @@ test "phrases that end the procedure" {
     == "stop: stop"
 }
 
+test "an order to stop is one however politely it's given, and whatever its reason" {
+  opening =
+    each("", "please ", "you should ", "you must ", "we must ", "you need to ", "you have to ")
+  phrase = each("stop", "stop here", "abort", "stop the procedure", "end the procedure")
+  closing = each("", " now", " here", " immediately", " because it's up", ": it's up", " and page")
+  expect found("If so, {opening}{phrase}{closing}.").starts_with("stop: ")
+  expect found("If so, {opening}{phrase} the service{closing}.") == ""
+}
+
 test "words that only look like a phrase" {
   expect found(
     each(
       "Stop the service.",
       "Stop and start nginx.",
       "Do not stop here.",
+      "The writes should stop now that it's down.",
+      "The writes must stop.",
+      "You must not stop.",
+      "If you need to stop, page.",
+      "Stop: nginx.",
+      "If so, stop: <code>nginx</code>",
       "Click <b>Stop</b>.",
       "Type <code>stop</code>.",
       "When done, wait.",
