@@ -94,9 +94,7 @@ fn is_forbidden(words: [Word], at: Size) -> Bool {
 // A longer phrase comes before any that it starts with.
 const stop_phrases: List<Text> = [
   "stop here",
-  "stop now",
   "stop there",
-  "stop immediately",
   "stop the procedure",
   "stop this procedure",
   "stop",
@@ -136,27 +134,50 @@ fn starts_clause(words: [Word], at: Size) -> Bool {
   at == 0
     or words[at - 1].is_mark
     or key_at(words, at - 1) is "then" | "and" | "or" | "otherwise" | "else" | "can" | "may" | "so"
-      | "just"
+      | "just" | "please"
+}
+
+// Whether a clause starts with "you must" or the like, just before `at`.
+fn follows_you_must(words: [Word], at: Size) -> Bool {
+  subject = match (key_at(words, at - 2), key_at(words, at - 1)) {
+    (_, "must" | "should") => at - 2
+    ("need" | "have", "to") => at - 3
+    else => return false
+  }
+
+  key_at(words, subject) is "you" | "we" and starts_clause(words, subject)
 }
 
 // A phrase has to be a whole clause, so that "stop the service" isn't an ending.
 fn read_stop(words: [Word], at: Size) -> Cue? {
   is_emphatic = key_at(words, at) == "stop" and key_at(words, at + 1) is "here" | "now"
-  if not (starts_clause(words, at) or is_emphatic or follows_condition(words, at))
+  if not (starts_clause(words, at)
+        or is_emphatic
+        or follows_you_must(words, at)
+        or follows_condition(words, at))
       or is_negated(words, at) {
     return none
   }
 
   for phrase in stop_phrases {
-    end = read_phrase(words, at, phrase) else continue
+    var end = read_phrase(words, at, phrase) else continue
+    if phrase is not "done" | "finished" | "end"
+        and key_at(words, end) is "here" | "now" | "immediately" {
+      end += 1
+    }
+
     next = key_at(words, end)
     ends_sentence = end == words.size or next is "." | "!" | "\n" | ";" | ")"
     ends_clause = next is "," | "-" | "(" | "and" | "if" | "unless" | "when"
       and key_at(words, end + 1) is not "start" | "restart" | "disable" | "remove" | "delete"
+
+    // "Stop:" may also be a label, or lead into a command.
+    gives_reason =
+      next == "because" or (next == ":" and end > 1 and key_at(words, end + 1) is not "" | "\n")
     is_whole = if phrase is "done" | "finished" | "end" {
       starts_clause(words, at) and ends_sentence
     } else {
-      ends_sentence or ends_clause
+      ends_sentence or ends_clause or gives_reason
     }
 
     if is_whole { return Cue { action: :stop, start: at, end } }
