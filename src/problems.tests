@@ -66,6 +66,25 @@ test "a link whose number is stale" {
   ]
 }
 
+test "a range that's a link is checked by its numbers" {
+  steps = each("<a href=#b>steps 2-3</a>", "steps <a href=#b>2</a> to <a href=#c>3</a>")
+  expect check(["If so, repeat {steps}.", "<a id=b></a>Wait.", "<a id=c></a>Look."]) == []
+  expect check(["If so, repeat <a href=#b>steps 2-9</a>.", "<a id=b></a>Wait."])[0]
+    .contains("names a step that isn't there")
+}
+
+test "every step of a list is read" {
+  words =
+    each("Go to step 2 or 9.", "Repeat steps 2 or 9.", "Skip step 2 and 9.", "Go to step<br>9.")
+  expect check([words, "Look."])[0].contains("names a step that isn't there")
+  skip = "If so, skip step 3 and step 4."
+  expect check([pause, skip, "Look.", "Run {resume}."])[0].contains("still paused")
+}
+
+test "a count after a list of steps isn't one of them" {
+  expect check(["Look.", "Wait.", "Repeat steps 1 and 2, {each("10", "a few")} times."]) == []
+}
+
 test "a loop is a dead end only if it has no way out" {
   expect check(["Look.", "If it's down, go back to step 1."]) == []
   expect check(["If it's up, stop.", "Go back to step 1."]) == []
