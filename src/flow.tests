@@ -96,3 +96,39 @@ test "a repeat inside another is followed, but isn't started again from inside i
   expect routes_of("<ol><li><li>Repeat step 1.<li>Repeat step 2.</ol>") == ["1 2 1 3 2 1 last_step"]
   expect routes_of("<ol><li><li>Repeat steps 1 and 2.</ol>") == ["1 2 1 2 last_step"]
 }
+
+// Five steps, of which the first has these words.
+fn routes_after(words: Str) -> List<Text> {
+  routes_of("<ol><li>{words}<li id=s2><li id=s3><li id=s4><li id=s5></ol>")
+}
+
+// Writes the steps 2 and 4 with the joiner between them, in each of the ways that an author might.
+fn spellings(joiner: Str) -> List<Text> {
+  [
+    "steps 2 {joiner} 4",
+    "step 2 {joiner} step 4",
+    "steps<br>2 {joiner} 4",
+    "<a href=#s2>steps 2 {joiner} 4</a>",
+    "<a href=#s2>steps 2</a> {joiner} 4",
+    "steps 2 {joiner} <a href=#s4>4</a>",
+    "steps <a href=#s2>2</a> {joiner} <a href=#s4>4</a>",
+    "<a href=#s2>step 2</a> {joiner} <a href=#s4>step 4</a>",
+  ]
+}
+
+test "several steps mean the same however they're written" {
+  (verb, joiner, middles) = each(
+    ("Do", "to", "2 3 4 2 3 4"),
+    ("Do", "thru", "2 3 4 2 3 4"),
+    ("Do", "and", "2 4 2 3 4"),
+    ("Do", "&amp;", "2 4 2 3 4"),
+    ("Do", "or", "2 2 3 4/4 2 3 4"),
+    ("Skip", "through", "2 3 4/"),
+    ("Skip", "and", "2 3/2 3 4/3/3 4"),
+    ("Go to", "or", "2 3 4/4"),
+    ("Go<br>to<br>", "or", "2 3 4/4"),
+  )
+  expected = middles.split('/').map(middle => "1 {middle} 5 last_step".replace("  ", " ")).sorted()
+  steps = spellings(joiner)[each(0..8)]
+  expect routes_after("{verb} {steps}.") == expected
+}
