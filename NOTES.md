@@ -25,6 +25,7 @@ Steps
 - Numbers that were typed into paragraphs or headings aren't steps. A runbook with no steps gets a warning, and it's an error if none has any.
 - Text that's hidden or struck out isn't read. A struck-out item still has its number.
 - "Step 2" means the reader's own list, or one that it's inside. Failing that, it means another list of the same procedure. "Above" and "below" narrow it down.
+- "Step 3 or 4" is a choice, and both are followed. "Go to steps 3 and 4" goes to step 3.
 - A step that's only mentioned, as in "the id from step 7", has to exist too.
 - While steps are being repeated, a "repeat" among them is followed too, unless it's one that the reader is already carrying out. A reader who's sent out of them, or to a heading, doesn't come back. One who skips past the last of them does.
 - A skip is always optional, and a reader remembers it for the rest of their route. Someone who leaves a step by a jump or a repeat knows of a skip that comes later in that step.
@@ -36,6 +37,7 @@ Links
 - A link to a place in the runbooks is a route that the reader may take. It isn't one if it's in parentheses, after a word such as "from" or "in", or before "for details".
 - Being sent to a page that isn't being checked is an ending. A link to another site counts only after "continue with" or the like, or if it says runbook, playbook or procedure.
 - Outside the steps, a link back up the page is taken for navigation, unless it names a step.
+- A link that names several steps, as in "steps 2-4", should go to the first. The others are looked for near it.
 - A link that names a step, but goes to the top of its own page or to the very end of a page, means the step with that number.
 
 Conditions

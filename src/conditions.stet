@@ -29,7 +29,7 @@ fn Instruction.leaves(self) -> Bool { @action is :stop | :refer(:go, _) }
 fn Part.leaves(self) -> Bool { @instructions.any(instruction => instruction.leaves()) }
 
 pub fn read(block: Block, titles: Set<Text>, declared: Pairs) -> List<Part> {
-  all = split(block.spans)
+  all = join_wrapped_lines(split(block.spans))
   var parts = List<Part>(), start = 0, follows_question = false
   for at, word in all {
     if not ends_sentence(all, at) { continue }
@@ -61,6 +61,24 @@ pub fn read(block: Block, titles: Set<Text>, declared: Pairs) -> List<Part> {
 
   extend_conditions(edit parts)
   parts
+}
+
+// An export may keep its source's line breaks, even in the middle of "go to step 4".
+fn join_wrapped_lines(words: [Word]) -> List<Word> {
+  var joined = List<Word>()
+  for at, word in words {
+    (previous, next) = (key_at(words, at - 1), key_at(words, at + 1))
+    is_wrap = word.key == "\n" and match previous {
+      "go" | "jump" | "proceed" | "return" | "back" => next == "to"
+      "to" | "with" | "from" | "repeat" | "skip" => next is "step" | "steps" | "to"
+      "step" | "steps" => next.get(0) is some(first) and first.is_digit()
+      else => false
+    }
+
+    if not is_wrap { joined.push(word) }
+  }
+
+  joined
 }
 
 fn ends_sentence(words: [Word], at: Size) -> Bool {
@@ -180,6 +198,12 @@ fn read_sentence(words: [Word], found: [Cue]) -> List<Part> {
   for clause in clauses(words, found) {
     text = words[clause.start..clause.end]
     is_guarded = parts[parts.size - 1].guard is not :always | :then
+
+    // In "go to step 3, or step 4 if it's down", the condition only says which of them to take.
+    is_other_way = not is_guarded
+      and parts[parts.size - 1].leaves()
+      and not clause.cues.is_empty()
+      and is_alternative(words, clause, found)
     if is_otherwise(words, clause) {
       parts.push(Part {
         guard: if key_at(text, 0) != "if" and has_condition(text) {
@@ -188,7 +212,7 @@ fn read_sentence(words: [Word], found: [Cue]) -> List<Part> {
           :otherwise
         },
       })
-    } else if has_condition(text) {
+    } else if has_condition(text) and not is_other_way {
       add_condition(edit parts, is_trailing(words, clause))
     } else if is_doubtful_lead_in(words, clause) {
       if parts[parts.size - 1].guard != :maybe { add_condition(edit parts, is_trailing: false) }

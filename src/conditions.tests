@@ -50,6 +50,7 @@ test "otherwise" {
 
 test "or" {
   expect parts("Go to step 4 or stop.") == "maybe[go to step 4] otherwise[stop]"
+  expect parts("Go to step 3, or step 4 if it's down.") == "maybe[go to step 3] otherwise[step 4]"
   expect parts("If so, go to step 4 or stop.") == "maybe[go to step 4?, stop]"
 }
 

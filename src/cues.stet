@@ -22,6 +22,7 @@ pub fn find(words: [Word], titles: Set<Text>, pairs: Pairs) -> List<Cue> {
     if (read_stop(words, at)
           else read_jump(words, at, titles)
           else read_errand(words, at, titles)
+          else read_sequel(words, at, titles, cues.last())
           else read_mention(words, at, titles))
         is some(cue) {
       at = cue.end
@@ -257,6 +258,24 @@ fn read_errand(words: [Word], at: Size, titles: Set<Text>) -> Cue? {
     end: reference.end,
     action: :refer(if is_in_passing { :mention } else { verb }, reference),
   }
+}
+
+// A step that shares the verb of the cue before it, as in "skip step 3 and step 4".
+fn read_sequel(words: [Word], at: Size, titles: Set<Text>, previous: Cue?) -> Cue? {
+  cue = try previous
+  :refer(verb, _) = cue.action else return none
+  joiner = key_at(words, at - 1)
+  is_next = at == cue.end + 1 or (at == cue.end + 2 and key_at(words, cue.end) == ",")
+  shares_verb = match verb {
+    :go => joiner == "or"
+    :skip | :repeat => joiner is "," | "and" | "&" | "or"
+    :see | :mention => false
+  }
+
+  if not is_next or not shares_verb { return none }
+  reference = try references.read_step_reference(words, at, titles, is_expected: false)
+  if not references.ends_reference(words, reference.end) { return none }
+  Cue { start: at, end: reference.end, action: :refer(verb, reference) }
 }
 
 // A link with a scheme or a host could lead to anything, so it has to say that it's a runbook.

@@ -328,23 +328,30 @@ fn Builder.add_reference(edit self, verb: Verb, reference: Reference, instructio
     is_noted(@bad_references, instruction)
   }
 
-  first = destinations.find(@runbooks, @spot, reference.ranges.first()?.first, reference.place)
+  leading = reference.ranges.first()?.first
+  place = if leading is some(which) { reference.place_of(which) } else { reference.place }
+  first = destinations.find(@runbooks, @spot, leading, place)
   node = @add_jump(verb, first, instruction, is_numbered: not reference.ranges.is_empty())
   @note_fault(node, verb, first, instruction)
 
-  // The other steps of a range or a list only have to exist.
+  // The other steps of a range or a list only have to exist, unless the reader may go to any.
   for at, range in reference.ranges {
     for side, which in [range.first, range.last] {
       invariant side < 1
         or is_noted(@bad_references, instruction)
-        or may_exist(@runbooks, @spot, range.first, reference.place)
+        or may_exist(@runbooks, @spot, range.first, reference.place_of(range.first))
       invariant side < 2
         or is_noted(@bad_references, instruction)
-        or may_exist(@runbooks, @spot, range.last, reference.place)
+        or may_exist(@runbooks, @spot, range.last, reference.place_of(range.last))
 
       if at == 0 and which == range.first { continue }
-      other = destinations.find(@runbooks, @spot, which, reference.place)
-      if other.fault != first.fault { @note_fault(node, :mention, other, instruction) }
+      other = destinations.find(@runbooks, @spot, which, reference.place_of(which))
+      is_option = reference.is_choice and side == 0 and @nodes[node].kind is :jump(_)
+      if other.fault != first.fault {
+        @note_fault(node, if is_option { verb } else { :mention }, other, instruction)
+      }
+
+      if is_option { @jumps.append(other.spots.map(spot => (node, spot))) }
     }
   }
 }
@@ -357,13 +364,17 @@ fn Builder.add_errand(edit self, verb: Verb, reference: Reference, instruction: 
   }
 
   first_node = @nodes.size
-  for range in reference.ranges {
-    first = destinations.find(@runbooks, @spot, range.first, reference.place)
-    last = destinations.find(@runbooks, @spot, range.last, reference.place)
+  var meant = List<Stretch>()
+  for at, range in reference.ranges {
+    first = destinations.find(@runbooks, @spot, range.first, reference.place_of(range.first))
+    last = destinations.find(@runbooks, @spot, range.last, reference.place_of(range.last))
     node = @pass()
     @note_fault(node, verb, first, instruction)
     if last.fault != first.fault { @note_fault(node, verb, last, instruction) }
-    meant = @stretches(first, last)
+    meant.append(@stretches(first, last))
+
+    // A choice of steps is one instruction, which may mean any of them.
+    if reference.is_choice and at < reference.ranges.size - 1 { continue }
     if verb == :skip {
       for steps in meant {
         @skips.append(@tellers(steps, node).map(told_at => Skip { steps, told_at }))
@@ -377,6 +388,8 @@ fn Builder.add_errand(edit self, verb: Verb, reference: Reference, instruction: 
         @errands.push(Errand { instruction: first_node, steps, from, to })
       }
     }
+
+    meant.clear()
   }
 }
 

@@ -7,8 +7,8 @@ spec fn may_exist(runbooks: [Runbook], from: Spot, which: Which, place: Place) -
 
 spec fn names_missing_step(runbooks: [Runbook], from: Spot, reference: Reference) -> Bool {
   any range in reference.ranges {
-    not may_exist(runbooks, from, range.first, reference.place)
-      or not may_exist(runbooks, from, range.last, reference.place)
+    not may_exist(runbooks, from, range.first, reference.place_of(range.first))
+      or not may_exist(runbooks, from, range.last, reference.place_of(range.last))
   }
 }
 

@@ -18,7 +18,20 @@ pub type Place =
   | titled(Text)       // the key of a heading, which may not exist
 
 // `end` is just past its last word.
-pub data Reference { ranges: List<Range> = [], place: Place, end: Size }
+pub data Reference {
+  ranges: List<Range> = [],
+  place: Place,
+  end: Size,
+  is_choice: Bool = false,          // only one of the ranges is meant, as in "step 3 or 4"
+  links: List<(Which, Text)> = [],  // each link among the words, and the step that it starts at
+}
+
+// Where to look for one of the reference's steps. A link can go to only one step, so in a link that
+// says "steps 2-4", step 4 is looked for near step 2.
+pub fn Reference.place_of(self, which: Which) -> Place {
+  if @links.first_where(each => each.0 == which) is some((_, link)) { return :link(link) }
+  if @place is :link(link) and not @links.is_empty() { :within_link(link) } else { @place }
+}
 
 // Returns "" for code, and outside the sentence.
 pub fn key_at(words: [Word], at: Int) -> Str {
@@ -104,36 +117,83 @@ table relative_step(word: Str) -> Which? {
   else                  => none
 }
 
-// Reads "step 4", "steps 2 to 4 and 6" or "next two steps", and returns where it ends.
-fn read_steps(words: [Word], at: Size, is_expected: Bool) -> (List<Range>, Size)? {
+// Reads "step 4", "steps 2 to 4 and 6" or "next two steps".
+fn read_steps(words: [Word], at: Size, is_expected: Bool) -> Reference? {
   if relative_step(key_at(words, at)) is some(which) and key_at(words, at + 1) == "step" {
-    return ([Range { first: which, last: which }], at + 2)
+    return Reference { ranges: [Range { first: which, last: which }], place: :here, end: at + 2 }
   }
 
   if key_at(words, at) == "next" and key_at(words, at + 2) == "steps" {
     count = try Size.of(try label_parts(key_at(words, at + 1))[0].to_int())
-    return ([Range { first: :ahead(1), last: :ahead(count) }], at + 3)
+    return Reference {
+      ranges: [Range { first: :ahead(1), last: :ahead(count) }],
+      place: :here,
+      end: at + 3,
+    }
   }
 
   if key_at(words, at) is not "step" | "steps" { return none }
   is_plural = key_at(words, at) == "steps"
   (first, after_first) =
     try read_label(words, at + 1, accepts_any_word: is_expected and not is_plural)
-  var ranges: List<Range> = [first], end = after_first
+  var ranges: List<Range> = [first], end = after_first, is_choice = false
   loop {
     joiner = key_at(words, end)
-    repeats_step = key_at(words, end + 1) == "step"
+    second = key_at(words, end + 1)
     is_range =
-      joiner is "-" | "to" | "through" and (is_plural or repeats_step or joiner == "through")
-    if not is_range and not (is_plural and joiner is "," | "and") { break }
+      joiner is "through" | "thru" or (joiner is "-" | "to" and (is_plural or second == "step"))
+    if not is_range and joiner is not "," | "and" | "&" | "or" { break }
 
-    start = end + if repeats_step or key_at(words, end + 1) == "and" { 2 } else { 1 }
+    // In "step 3 and step 4", each is a reference of its own. "Step 3, 4" needs an "and" or an
+    // "or".
+    has_more = second is "and" | "or" or key_at(words, end + 2) is "," | "and" | "or"
+    if not is_range and not is_plural and (second == "step" or (joiner == "," and not has_more)) {
+      break
+    }
+
+    start = end + if second is "step" | "and" | "or" { 2 } else { 1 }
     (range, after) = read_label(words, start, accepts_any_word: false) else break
+    is_step =
+      ends_reference(words, after) or ((is_plural or is_range) and not is_count(words, after))
+    if not is_step { break }
+
     if is_range { ranges[ranges.size - 1].last = range.last } else { ranges.push(range) }
+    if key_at(words, start - 1) == "or" or joiner == "or" { is_choice = true }
     end = after
   }
 
-  (ranges, end)
+  Reference { ranges, place: :here, end, is_choice }
+}
+
+// Whether a reference could end at `at`, as "step 4" can't in "step 4 will pass".
+pub fn ends_reference(words: [Word], at: Size) -> Bool {
+  word = words.get(at) else return true
+  word.is_mark
+    or word.key is "and" | "or" | "if" | "unless" | "otherwise" | "until" | "again" | "as"
+      | "depending" | "of" | "in" | "above" | "below"
+}
+
+// Whether the number before `at` counts something else, as in "steps 1 and 2, 10 times".
+fn is_count(words: [Word], at: Size) -> Bool {
+  key_at(words, at) is "time" | "times" | "more" | "few" | "second" | "seconds" | "minute"
+    | "minutes"
+}
+
+// Pairs each link in `start..end` with the first step that's named from there on.
+fn linked_steps(words: [Word], start: Size, end: Size) -> List<(Which, Text)> {
+  var found = List<(Which, Text)>(), waiting: Text? = none
+  for at in start..end {
+    if words[at].link is some(link) and (at == start or words[at - 1].link != link) {
+      waiting = link
+    }
+
+    if read_label(words, at, accepts_any_word: false) is some((range, _))
+        and waiting.take() is some(link) {
+      found.push((range.first, link))
+    }
+  }
+
+  found
 }
 
 // Returns where the link at `at` ends.
@@ -193,14 +253,15 @@ pub fn read_step_reference(
   is_expected: Bool,
 ) -> Reference? {
   at = skip_article(words, from)
-  (ranges, end) = try read_steps(words, at, is_expected)
+  steps = try read_steps(words, at, is_expected)
+  end = steps.end
   if words[at..end].last_where(word => word.link is not none) is some(word)
       and word.link is some(link) {
-    return Reference { ranges, place: :link(link), end }
+    return Reference { ..steps, place: :link(link), links: linked_steps(words, at, end) }
   }
 
-  qualifier = read_qualifier(words, end, titles) else Reference { place: :here, end }
-  Reference { ..qualifier, ranges }
+  qualifier = read_qualifier(words, end, titles) else return steps
+  Reference { ..steps, place: qualifier.place, end: qualifier.end }
 }
 
 // Reads the number in "go to 4", which has to end its clause.
