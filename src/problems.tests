@@ -59,6 +59,13 @@ test "a jump to a heading that isn't there is a dead end, unless it's another ru
   expect check(["If so, go to step 2 of the runbook."])[0].contains("names a step that isn't there")
 }
 
+test "steps to do or to skip are a dead end if their heading isn't there" {
+  words = each("Follow steps 1-3 of Cleanup", "Skip step 2 of Cleanup")
+  expect check(["{words}."]).first()
+    == "a.html:1: A, step 1: dead end: \"{words}\" names a heading that isn't there"
+  expect check(["Follow steps 1-3 of the DNS runbook."]) == []
+}
+
 test "a link whose number is stale" {
   expect check(["If so, go to <a href=#c>step 2</a>.", "Wait.", "<a id=c></a>Look."]) == [
     `a.html:1: A, step 1: wrong number: "go to step 2" links to A, step 3 (line 3)`,
