@@ -324,7 +324,7 @@ fn Builder.leave(edit self, kind: Kind, instruction: Instruction, is_sure: Bool)
 
 fn Builder.add_reference(edit self, verb: Verb, reference: Reference, instruction: Instruction) {
   claim (old @bad_references).is_prefix_of(@bad_references)
-  claim if names_missing_step(@runbooks, @spot, reference) {
+  claim if names_missing_step(@runbooks, @spot, verb, reference) {
     is_noted(@bad_references, instruction)
   }
 
@@ -339,10 +339,10 @@ fn Builder.add_reference(edit self, verb: Verb, reference: Reference, instructio
     for side, which in [range.first, range.last] {
       invariant side < 1
         or is_noted(@bad_references, instruction)
-        or may_exist(@runbooks, @spot, range.first, reference.place_of(range.first))
+        or may_exist(@runbooks, @spot, verb, reference, range.first)
       invariant side < 2
         or is_noted(@bad_references, instruction)
-        or may_exist(@runbooks, @spot, range.last, reference.place_of(range.last))
+        or may_exist(@runbooks, @spot, verb, reference, range.last)
 
       if at == 0 and which == range.first { continue }
       other = destinations.find(@runbooks, @spot, which, reference.place_of(which))
@@ -359,7 +359,7 @@ fn Builder.add_reference(edit self, verb: Verb, reference: Reference, instructio
 // Adds an instruction about whole steps.
 fn Builder.add_errand(edit self, verb: Verb, reference: Reference, instruction: Instruction) {
   claim (old @bad_references).is_prefix_of(@bad_references)
-  claim if names_missing_step(@runbooks, @spot, reference) {
+  claim if names_missing_step(@runbooks, @spot, verb, reference) {
     is_noted(@bad_references, instruction)
   }
 
@@ -528,7 +528,7 @@ fn Builder.note_fault(
   instruction: Instruction,
 ) {
   claim (old @bad_references).is_prefix_of(@bad_references)
-  claim if destination.fault == :missing_step { is_noted(@bad_references, instruction) }
+  claim if is_dead_end(verb, destination.fault) { is_noted(@bad_references, instruction) }
 
   fault = destination.fault else return
 

@@ -1,20 +1,41 @@
 // The terms that the claims in flow.stet are written in. None of this is compiled.
 part of flow
 
-spec fn may_exist(runbooks: [Runbook], from: Spot, which: Which, place: Place) -> Bool {
-  if destinations.find(runbooks, from, which, place) returns found { found.fault != :missing_step }
+// A title that isn't there may be another document's, if the reader needn't act on it.
+spec fn is_dead_end(verb: Verb, fault: Fault?) -> Bool {
+  fault is some(:missing_step | :broken_link)
+    or (fault == :missing_heading and verb is :go | :skip | :repeat)
 }
 
-spec fn names_missing_step(runbooks: [Runbook], from: Spot, reference: Reference) -> Bool {
+spec fn may_exist(
+  runbooks: [Runbook],
+  from: Spot,
+  verb: Verb,
+  reference: Reference,
+  which: Which,
+) -> Bool {
+  if destinations.find(runbooks, from, which, reference.place_of(which)) returns found {
+    not is_dead_end(verb, found.fault)
+  }
+}
+
+spec fn names_missing_step(
+  runbooks: [Runbook],
+  from: Spot,
+  verb: Verb,
+  reference: Reference,
+) -> Bool {
   any range in reference.ranges {
-    not may_exist(runbooks, from, range.first, reference.place_of(range.first))
-      or not may_exist(runbooks, from, range.last, reference.place_of(range.last))
+    not may_exist(runbooks, from, verb, reference, range.first)
+      or not may_exist(runbooks, from, verb, reference, range.last)
   }
 }
 
 spec fn is_noted(noted: [BadReference], instruction: Instruction) -> Bool {
   any bad in noted {
-    bad.fault == :missing_step and bad.quote == instruction.quote and bad.line == instruction.line
+    bad.fault is :missing_step | :missing_heading | :broken_link
+      and bad.quote == instruction.quote
+      and bad.line == instruction.line
   }
 }
 
@@ -25,8 +46,8 @@ spec fn notes_instructions(
   noted: [BadReference],
 ) -> Bool {
   every instruction in instructions {
-    if instruction.action is :refer(_, reference)
-        and names_missing_step(runbooks, from, reference) {
+    if instruction.action is :refer(verb, reference)
+        and names_missing_step(runbooks, from, verb, reference) {
       is_noted(noted, instruction)
     }
   }
