@@ -30,7 +30,7 @@ Steps
 - While steps are being repeated, a "repeat" among them is followed too, unless it's one that the reader is already carrying out. A reader who's sent out of them, or to a heading, doesn't come back. One who skips past the last of them does.
 - A skip is always optional, and a reader remembers it for the rest of their route. Someone who leaves a step by a jump or a repeat knows of a skip that comes later in that step.
 - In an ambiguous range, each step that could be the first goes with the nearest one that could be the last, below it if possible.
-- A title that isn't there is a dead end only after a phrase such as "go to". One with the word "runbook" in it is another document, though "step 3 of the runbook" means this one.
+- A title that isn't there is a dead end only after a phrase such as "go to", "follow" or "skip", and only if it comes after a step's number or ends in "procedure". One with the word "runbook" in it is another document, though "step 3 of the runbook" means this one.
 - A loop with no way out is reported once, and only if a route gets into it. One that can be left only by a dead end is reported only as that dead end.
 
 Links

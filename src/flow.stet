@@ -347,8 +347,8 @@ fn Builder.add_reference(edit self, verb: Verb, reference: Reference, instructio
       if at == 0 and which == range.first { continue }
       other = destinations.find(@runbooks, @spot, which, reference.place_of(which))
       is_option = reference.is_choice and side == 0 and @nodes[node].kind is :jump(_)
-      if other.fault != first.fault {
-        @note_fault(node, if is_option { verb } else { :mention }, other, instruction)
+      if other.fault != first.fault and (is_option or other.fault != :ambiguous) {
+        @note_fault(node, verb, other, instruction)
       }
 
       if is_option { @jumps.append(other.spots.map(spot => (node, spot))) }
@@ -534,7 +534,8 @@ fn Builder.note_fault(
 
   // "See step 3 of the vendor's guide" is about another document, and a passing mention needn't
   // single a step out.
-  if (fault == :missing_heading and verb != :go) or (fault == :ambiguous and verb == :mention) {
+  if (fault == :missing_heading and verb is :see | :mention)
+      or (fault == :ambiguous and verb == :mention) {
     return
   }
 
