@@ -300,3 +300,13 @@ test "as few values are used as will do, and the first of those" (tokens: Tokens
   expect found.first().map(((command, quote)) => (command.values, quote.count(" ")))
     == slow_reading(pattern, tokens)
 }
+
+const ssh_pair = `ssh {host} systemctl stop {unit} => ssh {host} systemctl start {unit}`
+
+test "a pause isn't hidden by the way that a shell lets it be written" {
+  expect reading(ssh_pair, "<pre>ssh db1 sudo systemctl stop api") == "pause host=db1 unit=api"
+  expect reading(`echo 0 > {file} => echo 1 > {file}`, "<pre>echo 0 >/sys/x") == "pause file=/sys/x"
+  expect commands("<pre>mysql --execute='mute db1'").size == 1
+  expect commands("<pre>systemctl stop &lt;api> &lt;worker>").size == 2
+  expect commands("<pre>scale &#8209;&#8209;to=0 api").size == 1
+}
