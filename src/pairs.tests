@@ -310,3 +310,46 @@ test "a pause isn't hidden by the way that a shell lets it be written" {
   expect commands("<pre>systemctl stop &lt;api> &lt;worker>").size == 2
   expect commands("<pre>scale &#8209;&#8209;to=0 api").size == 1
 }
+
+// Ways to run the command that goes between `head` and `tail`.
+table Runner | head: Str           | tail: Str {
+  direct     | ""                  | ""
+  sudo       | "sudo "             | ""
+  as_user    | "sudo -u postgres " | ""
+  path       | "/usr/bin/"         | ""
+  nohup      | "nohup sudo /bin/"  | " &amp;"
+  quoted     | "'sudo "            | "'"
+}
+
+// Every pause in the code, wherever it starts.
+fn pauses_in(pair: Str, code: Str) -> List<Text> {
+  all = read_words("<pre>{code}")
+  pairs = Pairs.parse(pair)
+  List
+    .filled_by(all.size, start => pairs.read(all, start))
+    .flat_map(found => found.map(each => each.command.values.values().join(" ")))
+}
+
+test "a command means the same however the shell is asked to run it" {
+  (outer, inner) = (each(Runner.all), each(Runner.all))
+  unit = each("api-1", "'api-1'", "api&#8209;1")
+  command = "ssh db1 {inner.head}systemctl stop {unit}{inner.tail}"
+  expect pauses_in(ssh_pair, "{outer.head}{command}{outer.tail}") == ["db1 api-1"]
+
+  opening = each("-c '", "-c'", "--command='", "--command=\"")
+  expect pauses_in(ssh_pair, "su {opening}ssh db1 systemctl stop {unit}{opening.last_bytes(1)}")
+    == ["db1 api-1"]
+}
+
+test "spaces round a pair's own redirection make no difference" {
+  (listed, written) = (each(" > ", " >", "> ", ">"), each(" > ", " >", "> ", ">"))
+  pair = "echo off{listed}\{file} => echo on > \{file}"
+  expect pauses_in(pair, "echo off{written}/sys/x{each("", " 2>&1")}") == ["/sys/x"]
+}
+
+test "a last placeholder that repeats takes every name" {
+  names = List.filled_by(3, _ => "{each("api", "<unit>", "web@<n>")}")
+  ending = each("", ">log", " > log", " 2>&1")
+  code = "stop {names.join(" ").replace("<", "&lt;")}"
+  expect pauses_in(`stop {unit...} => start`, "{code} last{ending}") == names + ["last"]
+}
