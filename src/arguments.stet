@@ -14,6 +14,9 @@ pub data Argument { text: Str, place: Size, role: Role, is_remark: Bool }
 
 pub fn is_option(text: Str) -> Bool { text.starts_with("-") }
 
+// Whether it's a program that only runs the one after it.
+pub fn is_runner(text: Str) -> Bool { text is "sudo" | "doas" | "nohup" | "exec" }
+
 // Returns the arguments of the command at `start`. If `finds_redirections` is false, they're read
 // as ordinary words.
 pub fn after(words: [Word], start: Size, finds_redirections: Bool = true) -> List<Argument> {
@@ -39,8 +42,16 @@ pub fn after(words: [Word], start: Size, finds_redirections: Bool = true) -> Lis
     }
 
     is_remark = word.is_aside and not words[start].is_aside
-    if not text.is_empty() {
-      found.push(Argument { text, place, role: role_of(text, found.last()), is_remark })
+    parts: List<Str> = if finds_redirections or place < brackets_end {
+      [text]
+    } else {
+      parts_of(word)
+    }
+
+    for part in parts {
+      if not part.is_empty() {
+        found.push(Argument { text: part, place, role: role_of(part, found.last()), is_remark })
+      }
     }
 
     redirection = word.text[text.size..]
@@ -61,6 +72,17 @@ const angle_brackets = ascii_set("<>")
 fn before_redirection(word: Str) -> Str {
   text = word[..word.find_in(angle_brackets) else word.size]
   if text.bytes.all(byte => byte.is_digit()) { "" } else { text }
+}
+
+// Splits off>log into off, > and log, so that the spaces round a redirection make no difference.
+pub fn parts_of(word: Word) -> List<Str> {
+  text = word.text[..]
+  start = text.find_in(angle_brackets) else return [text]
+  is_numbered = start > 0 and before_redirection(text).is_empty()
+  is_bracketed = text[start] == '<' and text.has('>')
+  if not word.may_redirect or is_numbered or is_bracketed { return [text] }
+  end = text.skip(start, angle_brackets)
+  [text[..start], text[start..end], text[end..]].filter(part => not part.is_empty())
 }
 
 // Runbooks put what the reader fills in between angle brackets, as in <node> or <node name>. If

@@ -2,6 +2,7 @@
 import unicode
 import ./lists { InvalidLine }
 import ./page { Block }
+import ./words
 
 type Status = active | retired(Text?)  // with the host that replaces it
 
@@ -142,13 +143,11 @@ pub fn names_in(block: Block) -> List<Name> {
   names
 }
 
-// An export may put a soft hyphen in a long name, or a hyphen that keeps it on one line.
 fn as_seen(text: Str) -> Text {
   if text.is_ascii() { return text.lower_ascii() }
   var seen = ""
   for char in text.chars {
-    if unicode.is_default_ignorable(char) { continue }
-    seen.push_char(if char is '\u{2010}' | '\u{2011}' { '-' } else { char.lower_ascii() })
+    if words.as_seen(char) is some(shown) { seen.push_char(shown.lower_ascii()) }
   }
 
   seen

@@ -72,16 +72,18 @@ fn parse_pattern(text: Str, line: Size) -> List<Piece> {
       fail InvalidLine { line, reason: "expected one command, without \"{word.text}\"" }
     }
 
-    if pieces.last() is some(last) and last.repeats() {
-      fail InvalidLine { line, reason: "only the last word can repeat" }
-    }
+    for part in arguments.parts_of(word) {
+      if pieces.last() is some(last) and last.repeats() {
+        fail InvalidLine { line, reason: "only the last word can repeat" }
+      }
 
-    piece = parse_piece(word.text) else fail InvalidLine {
-      line,
-      reason: "expected one placeholder, such as \{name}, in {word.text}",
-    }
+      piece = parse_piece(part) else fail InvalidLine {
+        line,
+        reason: "expected one placeholder, such as \{name}, in {word.text}",
+      }
 
-    pieces.push(piece)
+      pieces.push(piece)
+    }
   }
 
   if pieces.first() is not some(:literal(_)) {
@@ -159,7 +161,9 @@ pub fn Pairs.read(self, words: [Word], start: Size) -> List<Found> {
 fn is_program(word: Word, piece: Piece) -> Bool {
   :literal(name) = piece else return false
   (_, last) = word.text.cut_last('/')
-  word.text.equals_no_case_ascii(name) or last == name
+  word.text.equals_no_case_ascii(name)
+    or last == name
+    or (word.quoted is some(quoted) and quoted.equals_no_case_ascii(name))
 }
 
 // Returns what stands for the placeholder, or "" for a literal, if the word fits.
@@ -239,8 +243,18 @@ fn Fit.advance(self, piece: Piece, given: [Argument], at: Size, is_code: Bool) -
   is_value = follows_option and argument.role == :value
 
   // Before a literal, even the word after `--option=value` can be passed over.
-  is_passable = is_option(argument.text) or is_value or (follows_option and piece is :literal(_))
-  if piece.value_in(argument.text) is none {
+  is_passable = is_option(argument.text)
+    or is_value
+    or (piece is :literal(_) and (follows_option or arguments.is_runner(argument.text)))
+
+  // A program that another one runs may be named by its path too.
+  text = if piece is :literal(name) and argument.text.ends_with("bin/{name}") {
+    name[..]
+  } else {
+    argument.text
+  }
+
+  if piece.value_in(text) is none {
     return if is_passable { [self] } else { [] }
   }
 
@@ -250,7 +264,7 @@ fn Fit.advance(self, piece: Piece, given: [Argument], at: Size, is_code: Bool) -
   var longer = copy self
   longer.taken.push(at)
   if has_choice or argument.is_remark { longer.guesses += 1 }
-  if piece.bind(argument.text, edit longer.values) { fits.push(longer) }
+  if piece.bind(text, edit longer.values) { fits.push(longer) }
   fits
 }
 
@@ -317,7 +331,7 @@ fn Pattern.read(self, words: [Word], start: Size) -> List<Found> {
     }
   } else if pieces.last() is some(piece) and piece.repeats() {
     for argument in rest {
-      if words[argument.place].text.has('>') { break }
+      if argument.text.has('>') and not argument.text.has('<') { break }
       if argument.role == :redirection { continue }
       if found[0].again(piece, argument.text, argument.place) is some(more) { found.push(more) }
     }

@@ -353,3 +353,5 @@ test "a last placeholder that repeats takes every name" {
   code = "stop {names.join(" ").replace("<", "&lt;")}"
   expect pauses_in(`stop {unit...} => start`, "{code} last{ending}") == names + ["last"]
 }
+
+expect pauses_in(`hold <{name}> => free`, "hold &lt;api>") == ["api"]

@@ -10,6 +10,7 @@ pub data Word {
   is_mark: Bool,       // punctuation, a line break or a shell operator
   is_aside: Bool,      // it's in a remark in parentheses, or in a shell comment
   may_redirect: Bool,  // it's code with a < or a > that's neither quoted nor part of an arrow
+  quoted: Text?,       // what follows a quote that it leaves open, as STOP does in -e'STOP SLAVE'
   link: Text?,
 }
 
@@ -18,7 +19,7 @@ type Splitter {
   pending: Text = "",
   parentheses: Size = 0,
   is_in_comment: Bool = false,
-  is_in_quotes: Bool = false,  // a quote was opened in the pending word
+  open_quote: Size? = none,  // where a quote that isn't closed yet was in the pending word
   may_redirect: Bool = false,
 }
 
@@ -27,8 +28,8 @@ pub fn split(spans: [Span]) -> List<Word> {
   has_root_prompts = has_root_prompts(spans)
   for span in spans {
     if not span.is_code { splitter.is_in_comment = false }
-    for char in span.text.chars {
-      if unicode.is_default_ignorable(char) { continue }
+    for written in span.text.chars {
+      char = as_seen(written) else continue
       if span.is_code {
         splitter.add_code(char, span, has_root_prompts)
       } else {
@@ -42,6 +43,12 @@ pub fn split(spans: [Span]) -> List<Word> {
   splitter.words
 }
 
+// An export may put a soft hyphen in a long name, or a hyphen that keeps it on one line.
+pub fn as_seen(char: Char) -> Char? {
+  if unicode.is_default_ignorable(char) { return none }
+  if char is '\u{2010}' | '\u{2011}' { '-' } else { char }
+}
+
 // If every line starts with #, those are a root shell's prompts and not comments.
 fn has_root_prompts(spans: [Span]) -> Bool {
   code = spans.filter(span => span.is_code).map(span => span.text).join("")
@@ -50,10 +57,14 @@ fn has_root_prompts(spans: [Span]) -> Bool {
 
 fn Splitter.add_code(edit self, char: Char, span: Span, has_root_prompts: Bool) {
   match char {
-    '"' | '\'' | '“' | '”' | '‘' | '’' => @is_in_quotes = not @is_in_quotes
+    '"' | '\'' | '“' | '”' | '‘' | '’' => @open_quote = if @open_quote is none {
+      @pending.size
+    } else {
+      none
+    }
     '<' | '>' => {
       is_arrow = @pending.ends_with("-") or @pending.ends_with("=")
-      if not @is_in_quotes and not is_arrow { @may_redirect = true }
+      if @open_quote is none and not is_arrow { @may_redirect = true }
       @pending.push_char(char)
     }
     '\n' if @pending.ends_with("\\") => {
@@ -102,9 +113,14 @@ fn Splitter.add_mark(edit self, mark: Str, span: Span) {
 
 fn Splitter.end_word(edit self, span: Span) {
   text = replace(edit @pending, "")
-  @is_in_quotes = false
+  quoted: Text? = if @open_quote.take() is some(at) and at < text.size {
+    "{text[at..]}"
+  } else {
+    none
+  }
+
   if span.is_code or text.lower_ascii() is "e.g." | "i.e." {
-    return @push(text, span, is_mark: false)
+    return @push(text, span, is_mark: false, quoted)
   }
 
   if text is "->" | "=>" { return @push(":", span, is_mark: true) }
@@ -116,7 +132,7 @@ fn Splitter.end_word(edit self, span: Span) {
   @push(text[end..].trim_chars("'").last_bytes(1), span, is_mark: true)
 }
 
-fn Splitter.push(edit self, text: Str, span: Span, is_mark: Bool) {
+fn Splitter.push(edit self, text: Str, span: Span, is_mark: Bool, quoted: Text? = none) {
   if text.is_empty() { return }
   @words.push(Word {
     text,
@@ -126,6 +142,7 @@ fn Splitter.push(edit self, text: Str, span: Span, is_mark: Bool) {
     is_mark,
     is_aside: @parentheses > 0 or @is_in_comment,
     may_redirect: replace(edit @may_redirect, false),
+    quoted,
     link: span.link,
   })
 }

@@ -13,6 +13,8 @@ test "code is split as a shell would, without its quotes" {
     == "psql~-c~SELECT~pause~;~--at=a.b~&~&~x~\n~y"
 }
 
+expect texts(code("a\\'\nb")) == "a~b"
+
 test "remarks and comments are asides" {
   expect texts(prose("a (b (c) d) e) f").filter(word => not word.is_aside and not word.is_mark))
     == "a~e~f"
