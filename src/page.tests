@@ -76,6 +76,27 @@ test "numbers that the page draws itself are guessed, and noted" {
   expect read_page("<ol><li></ol>").uncertain_line is none
 }
 
+test "a rule that a browser applies isn't dropped" {
+  css = each(`<!-- ol { list-style: lower-alpha } -->`, `body > ol { list-style: lower-alpha }`)
+  expect markers("<style>{css}</style><ol><li></ol>") == "a"
+  expect markers(`<template><style>ol { list-style: none }</style></template><ol><li></ol>`) == "1"
+  expect markers("<ol><li><li style=display:revert><li></ol>") == "1 2 3"
+  expect read_page(
+    `<style>ol { ol { list-style: lower-alpha } }</style><ol><li><ol><li>`
+  ).uncertain_line == 1
+}
+
+test "a tab that the reader can open is read" {
+  expect texts(
+    `<style>.tab { display: none } :checked + .tab { display: block }</style><p class=tab>a`
+  ) == ["a"]
+}
+
+test "items that draw their own numbers are steps, whatever their display" {
+  css = `li { display: flex } li:before { content: counter(k) }`
+  expect markers("<style>{css}</style><ol><li><li></ol>") == "1 2"
+}
+
 test "text is split where the reader sees a new block" {
   expect texts(
     "<title>t</title><h1>A</h1>b<i>c</i> <s>d</s><p>e<table><tr><td>f<td>g<tr><td>h</table>"
