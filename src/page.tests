@@ -86,6 +86,45 @@ test "a rule that a browser applies isn't dropped" {
   ).uncertain_line == 1
 }
 
+// Places where a browser may apply a rule. `is_understood` says that there should be no warning.
+table Surrounding | head: Str                        | tail: Str | is_understood: Bool {
+  alone           | ""                               | ""        | true
+  html_comment    | "<!--\n"                         | "\n-->"   | true
+  after_others    | `@import "a"; @font-face { src: url(a;b) } @keyframes a { to { top: 0 } }` | "" | true
+  after_nesting   | `p { b { color: red } top: 0 }`  | ""        | true
+  on_screen       | "@media screen \{"               | "}"       | true
+  when_wide       | "@media (min-width: 1px) \{"     | "}"       | false
+  container       | "@container (min-width: 1px) \{" | "}"       | false
+  scope           | "@scope (html) \{"               | "}"       | false
+  layer           | "@layer base \{"                 | "}"       | false
+  nested          | "html \{ color: red;"            | "}"       | false
+}
+
+test "wherever a rule is, it sets the numbers or there's a warning, and it can show text" {
+  around = each(Surrounding.all)
+  selector = each(".x", "body .x", "body > .x", "html body .x")
+  body = each("", "<body>", "<html><head><title>a</title><body>")
+  others = each("", "color: red;", `b { color: red }`)
+  sheet = "<style>{around.head}{selector} \{ {others} @ }{around.tail}</style>"
+
+  page = read_page("{body}{sheet.replace("@ ", "list-style: upper-roman ")}<ol class=x><li></ol>")
+  expect (page.uncertain_line is none) == around.is_understood
+  expect not around.is_understood
+    or (page.blocks[0].kind is :step(number) and number.marker() == "I")
+
+  hiding = `<style>.x { display: none }</style>`
+  expect texts("{body}{hiding}{sheet.replace("@ ", "display: block ")}<p class=x>a") == ["a"]
+}
+
+test "a rule that isn't understood doesn't show what it couldn't" {
+  css = each(
+    `[class^=icon] { display: block }`,
+    `p:hover { display: block }`,
+    `@media print { .x { display: block } }`,
+  )
+  expect texts("<style>.x.x \{ display: none } {css}</style><p class=x>a<script>b</script>") == []
+}
+
 test "a tab that the reader can open is read" {
   expect texts(
     `<style>.tab { display: none } :checked + .tab { display: block }</style><p class=tab>a`
