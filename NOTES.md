@@ -23,7 +23,7 @@ Steps
 - "Escalate" isn't an ending, since the reader often carries on afterwards. "Escalate and stop" is one.
 - A heading with no steps of its own is the introduction to the one below it. Text before, between and after a procedure's lists is read in its place.
 - Numbers that were typed into paragraphs or headings aren't steps. A runbook with no steps gets a warning, and it's an error if none has any.
-- Text that's hidden or struck out isn't read. A struck-out item still has its number.
+- Text that's hidden or struck out isn't read, unless the page's CSS may show it, as for a tab or a wide window. A struck-out item still has its number.
 - "Step 2" means the reader's own list, or one that it's inside. Failing that, it means another list of the same procedure. "Above" and "below" narrow it down.
 - "Step 3 or 4" is a choice, and both are followed. "Go to steps 3 and 4" goes to step 3.
 - A step that's only mentioned, as in "the id from step 7", has to exist too.

@@ -52,9 +52,12 @@ type Reader {
 
 pub fn Page.of(tokens: [Token]) -> Page {
   var reader = Reader { sheet: style_sheet(tokens) }
+
+  // A browser has one of each of these, whether or not the page writes them.
+  for name in ["html", "body"] { reader.start(first_tag(tokens, name)) }
   for token in tokens {
     match token {
-      :start(tag) => reader.start(tag)
+      :start(tag) => if tag.name is not "html" | "head" | "body" { reader.start(tag) }
       :end(tag) => reader.close_to(nesting.open_after_end(reader.open, tag.name))
       :characters(characters) => reader.add_characters(characters)
     }
@@ -70,12 +73,26 @@ pub fn Page.of(tokens: [Token]) -> Page {
   reader.page
 }
 
-// A `<style>` applies to the whole page, wherever it is.
+fn first_tag(tokens: [Token], name: Str) -> StartTag {
+  for token in tokens {
+    if token is :start(tag) and tag.name == name { return tag }
+  }
+
+  StartTag { name, attributes: [], line: 1 }
+}
+
+// A `<style>` applies to the whole page, wherever it is, unless that's in a template.
 fn style_sheet(tokens: [Token]) -> Sheet {
-  var sheet = Sheet.new()
+  var sheet = Sheet.new(), open_templates = 0
   for at, token in tokens {
+    if token is :start(opened) and opened.name == "template" { open_templates += 1 }
+    if token is :end(closed) and closed.name == "template" and open_templates > 0 {
+      open_templates -= 1
+    }
+
     if token is :start(tag)
         and tag.name == "style"
+        and open_templates == 0
         and tokens.get(at + 1) is some(:characters(css)) {
       sheet.add(css.text, tag.get("media") else "")
     }
@@ -114,7 +131,8 @@ fn Reader.start(edit self, tag: StartTag) {
     if nesting.is_block(tag.name) { @is_in_block = false }
     @add_anchors(tag)
     @enter(tag, edit context)
-    if style.display == :list_item { @add_item(tag, style.uses_counters, edit context) }
+    is_item = style.display == :list_item or (tag.name == "li" and style.uses_counters)
+    if is_item { @add_item(tag, style.uses_counters, edit context) }
 
     is_unclear = style.uses_counters or style.is_uncertain or context.marker == :unknown
     if is_unclear and tag.name is "ol" | "li" and @open.any(each => each.name == "ol") {

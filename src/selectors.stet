@@ -84,6 +84,11 @@ fn Selector.read_test(edit self, text: Str) -> (Test, Size) {
 const prefixes = ascii_set(".#:*")
 const quotes = ascii_set("\"'")
 
+// Whether it asks anything that's understood of the element itself.
+pub fn Selector.is_specific(self) -> Bool {
+  @compounds.last() is some(last) and last.tests.any(test => test != :tag("*"))
+}
+
 fn Compound.matches(self, element: StartTag) -> Bool {
   @tests.all(test => match test {
     :tag(name) => name == "*" or name == element.name

@@ -16,7 +16,7 @@ pub data Style {
   is_uncertain: Bool = false,  // a rule that couldn't be evaluated may change the display or marker
 }
 
-type Property = display(Display) | marker(Marker?) | struck(Bool) | counter
+type Property = display(Display) | marker(Marker?) | struck(Bool) | counter | unknown_display
 type Declaration { property: Property, is_important: Bool }
 
 type Rule {
@@ -32,31 +32,49 @@ pub fn Sheet.new() -> Sheet { Sheet {} }
 
 const rule_stops = ascii_set("\{};")
 
+// What a pair of braces is for. `applies` is none if that can't be worked out, and `selectors` is
+// none outside a rule.
+type Scope { applies: Bool?, selectors: Text? = none }
+
 // Adds the text of a `<style>` element, which has the given `media` attribute.
 pub fn Sheet.add(edit self, css: Str, media: Str) {
   text = css_syntax.strip_comments(css)
-  var rest = text[..], conditions: List<Bool?> = [applies_on_screen(media)]
+  var rest = text[..], scopes: List<Scope> = [Scope { applies: applies_on_screen(media) }]
   loop {
     (before, after) = css_syntax.cut_outside(rest, rule_stops)
-    stop = rest.get(before.size) else break
-    rest = after else break
-    prelude = before.trim()
-    if stop == '}' and conditions.size > 1 { _ = conditions.pop() }
-    if stop != '{' { continue }
-
-    if prelude.strip_prefix("@media") is some(queries) {
-      conditions.push(applies_on_screen(queries))
-    } else if prelude.starts_with("@supports") or prelude.starts_with("@layer") {
-      conditions.push(none)
-    } else {
-      (body, following) = css_syntax.cut_outside(rest, "}")
-      rest = following else ""
-      if prelude.starts_with("@") or conditions.has(false) { continue }
-      @add_rule(prelude, read_declarations(body), is_certain: not conditions.has(none))
+    stop = rest.get(before.size)
+    if stop == '{' {
+      scopes.push(scopes[scopes.size - 1].enter(before))
+    } else if scopes[scopes.size - 1].selectors is some(selector_list)
+        and not scopes.any(scope => scope.applies == false) {
+      is_certain = scopes.all(scope => scope.applies == true)
+      @add_rule(selector_list, read_declarations(before), is_certain)
     }
+
+    if stop == '}' and scopes.size > 1 { _ = scopes.pop() }
+    rest = after else break
   }
 
   @rules.sort_by(rule => rule.specificity)
+}
+
+// Returns the scope of the braces that come after `written`.
+fn Scope.enter(self, written: Str) -> Scope {
+  // A browser passes over the marks of an HTML comment, which Word puts round a sheet.
+  prelude = written.trim().trim_prefix("-->").trim().trim_prefix("<!--").trim()
+  at_rule = prelude.strip_prefix("@") else {
+    // A nested rule is taken without the selectors round it, so it may match too much.
+    return Scope { applies: if @selectors is none { true } else { none }, selectors: prelude }
+  }
+
+  name = at_rule[..css_syntax.name_size(at_rule)]
+  applies: Bool? = match name.lower_ascii() {
+    "media" => applies_on_screen(at_rule[name.size..])
+    "supports" | "layer" | "container" | "scope" => none
+    else => false
+  }
+
+  Scope { applies, selectors: @selectors }
 }
 
 fn applies_on_screen(queries: Str) -> Bool? {
@@ -92,6 +110,7 @@ fn read_declarations(block: Str) -> List<Declaration> {
 fn read_property(name: Str, value: Str) -> Property? {
   match name {
     "display" if value == "none" => :display(:hidden)
+    "display" if value.starts_with("revert") or value.contains("var(") => :unknown_display
     "display" => :display(if value.contains("list-item") { :list_item } else { :other })
     "list-style" | "list-style-type" => :marker(read_marker(value))
     "text-decoration" | "text-decoration-line" => :struck(value.contains("line-through"))
@@ -155,20 +174,32 @@ pub fn Sheet.style_of(self, lineage: [StartTag]) -> Style {
   require not lineage.is_empty()
 
   element = lineage[lineage.size - 1]
-  var declarations = List<Declaration>(), doubtful = List<Declaration>()
+  var certain = List<Declaration>(), possible = List<Declaration>(), is_uncertain = false
   for rule in @rules {
     if not rule.selector.matches(lineage) { continue }
     if rule.is_certain {
-      declarations.extend(rule.declarations)
+      certain.extend(rule.declarations)
+      possible.extend(rule.declarations)
     } else {
-      doubtful.extend(rule.declarations)
+      if rule.declarations.any(each => each.property is not :struck(_)) { is_uncertain = true }
+      if rule.selector.is_specific() {
+        possible.append(
+          rule.declarations.filter(each => each.property is :display(:list_item | :other))
+        )
+      }
     }
   }
 
-  if element.get("style") is some(own) {
-    declarations.append(read_declarations(css_syntax.strip_comments(own)))
-  }
+  own = read_declarations(css_syntax.strip_comments(element.get("style") else ""))
+  var style = cascade(element, certain + own)
 
+  // What a reader may be able to show, such as a tab, has to be checked.
+  if style.display == :hidden { style.display = cascade(element, possible + own).display }
+  if is_uncertain { style.is_uncertain = true }
+  style
+}
+
+fn cascade(element: StartTag, take declarations: List<Declaration>) -> Style {
   // The sort is stable, and the last declaration wins.
   declarations.sort_by(declaration => declaration.is_important)
   var style = default_style(element)
@@ -178,9 +209,9 @@ pub fn Sheet.style_of(self, lineage: [StartTag]) -> Style {
       :marker(marker) => style.marker = marker
       :struck(is_struck) => style.is_struck = is_struck
       :counter => style.uses_counters = true
+      :unknown_display => style.is_uncertain = true
     }
   }
 
-  style.is_uncertain = doubtful.any(declaration => declaration.property is not :struck(_))
   style
 }
