@@ -44,6 +44,13 @@ test "a retired host isn't hidden by markup, or by what it's run together with" 
   expect retired(source) == ["db1.example.com"]
 }
 
+test "a retired host is found behind an icon, in a printed address and in a range" {
+  expect retired("Look. <a href='https://db1.example.com/x'><i class=icon></i></a>")
+    == ["db1.example.com"]
+  expect retired("<pre>curl 'http://graphs/x?at=a%2Cdb1.example.com'") == ["db1.example.com"]
+  expect retired("Drain 10.0.0.1-10.0.0.5.") == ["10.0.0.1"]
+}
+
 test "a hyphen that doesn't break is still a hyphen" { expect retired("web&#8209;1") == ["web-1"] }
 
 test "a short name and a full one stand for each other" {
