@@ -51,6 +51,27 @@ test "a retired host is found behind an icon, in a printed address and in a rang
   expect retired("Drain 10.0.0.1-10.0.0.5.") == ["10.0.0.1"]
 }
 
+test "an address names the same hosts, whether it's printed or linked from anything" {
+  host = each("db1.example.com", "10.0.0.1")
+  address = each("https://@/x", "//graphs/?at=a%2C@", "//graphs/?at=100%&b=%22@%22", "//graphs/#/@")
+    .replace("@", host)
+  source = each(
+    "@",
+    "<code>curl '@'</code>",
+    "<a href='@'>graphs</a>",
+    "<a href='@'><img src=a.png></a>",
+    "<a href='@'><svg></svg></a>",
+    "<a href='@'> <i class=icon></i> </a>",
+    "<a href='@'><span hidden>graphs</span></a>",
+    "<a href='@'><i class=icon>",
+  )
+  blocks = read_outline(
+    each("", "<p>Look. ", "<ol><li>", "<h2>") + source.replace("@", address)
+  ).page.blocks
+  expect blocks.flat_map(block => Hosts.parse(listed).retired_in(block)).map(found => found.name)
+    == [host]
+}
+
 test "a hyphen that doesn't break is still a hyphen" { expect retired("web&#8209;1") == ["web-1"] }
 
 test "a short name and a full one stand for each other" {
