@@ -55,7 +55,7 @@ Pauses and hosts
 - `<node>`, `<node name>`, `a->b` and `'lag>5'` aren't redirections.
 - The host list holds hosts that are each marked active or retired. One that isn't listed isn't reported.
 - A short name that's all letters, such as backup for backup.example.com, is reported only if it's listed itself.
-- A host's name is found across markup and invisible characters, after `-h` as in `mysql -hdb1`, beside `...` or `--`, and in a picture's link. What follows the `#` of a link counts only if it has a `/` or an `=`. A picture's own `src` and `alt` aren't read.
+- A host's name is found across markup and invisible characters, after `-h` as in `mysql -hdb1`, beside `...` or `--`, behind `%` escapes, at either end of a range of IP addresses, and in a link that has no words. What follows the `#` of a link counts only if it has a `/` or an `=`. A picture's own `src` and `alt` aren't read.
 
 Files
 - A runbook has to be UTF-8, or declare its encoding. If any file can't be read, nothing is reported.

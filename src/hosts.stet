@@ -131,7 +131,10 @@ pub fn names_in(block: Block) -> List<Name> {
       "{unfinished}{text[..first_end]}"
     }
 
-    for word in name_words("{joined} {text} {as_seen(linked_address(span.link else ""))}") {
+    decoded = if text.has('%') { as_seen(unescaped(text)) } else { "" }
+    for word in name_words(
+      "{joined} {text} {decoded} {as_seen(linked_address(span.link else ""))}"
+    ) {
       names.push(Name { text: word, line: span.line })
     }
 
@@ -156,7 +159,10 @@ fn as_seen(text: Str) -> Text {
 // An anchor's name isn't a host's, but a dashboard may take one after the #, as in #/nodes/db1.
 fn linked_address(link: Str) -> Text {
   (page, fragment) = link.cut('#')
-  address = if fragment is some(rest) and (rest.has('/') or rest.has('=')) { link } else { page }
+  unescaped(if fragment is some(rest) and (rest.has('/') or rest.has('=')) { link } else { page })
+}
+
+fn unescaped(address: Str) -> Text {
   if address.percent_decode() is some(decoded) { return decoded }
 
   // A stray % doesn't keep the other escapes from being read.
@@ -178,6 +184,11 @@ fn name_words(text: Str) -> List<Text> {
     if word.contains("..") or word.contains("--") {
       spaced = word.replace("..", " ").replace("--", " ")
       for part in spaced.words() { found.push(part.trim_chars(edge_marks)) }
+    }
+
+    // Both ends of 10.0.0.1-10.0.0.5 are named.
+    if word.has('-') and not word.bytes.any(byte => byte.is_letter()) {
+      for part in word.split('-') { found.push(part.trim_chars(edge_marks)) }
     }
   }
 

@@ -63,6 +63,7 @@ pub fn Page.of(tokens: [Token]) -> Page {
     }
   }
 
+  reader.close_to(0)
   for list in reader.lists {
     for at, ordinal in list.counting.ordinals() {
       block = list.blocks[at] else continue
@@ -104,6 +105,10 @@ fn style_sheet(tokens: [Token]) -> Sheet {
 fn Reader.context(self) -> read Context { @contexts[@contexts.size - 1] }
 
 fn Reader.close_to(edit self, kept: Size) {
+  for at in reverse kept..@open.size {
+    if @open[at].name == "a" { @keep_link(@open[at].line, copy @contexts[at + 1]) }
+  }
+
   for at, tag in @open[kept..] {
     if nesting.is_block(tag.name) and not @contexts[kept + at + 1].is_hidden {
       @is_in_block = false
@@ -170,7 +175,6 @@ fn Reader.enter(edit self, tag: StartTag, edit context: Context) {
     }
     "code" | "kbd" | "tt" | "samp" => context.is_code = true
     "a" => context.link = tag.get("href")?.trim()
-    "img" if context.link is not none => @add_linked_picture(tag.line, context)
     "tr" => context.kind = :row
     "td" | "th" =>
       @add_text(" : ", tag.line, Context { ..context, is_code: false }, is_filler: true)
@@ -181,10 +185,12 @@ fn Reader.enter(edit self, tag: StartTag, edit context: Context) {
   }
 }
 
-// A picture has no words, but its link may name a host. It joins any text before it, since a block
-// of its own would come between an "if" and its "otherwise".
-fn Reader.add_linked_picture(edit self, line: Size, context: Context) {
-  if context.is_struck { return }
+// A link round a picture or an icon has no words, but may name a host. It joins any text before it,
+// since a block of its own would come between an "if" and its "otherwise".
+fn Reader.keep_link(edit self, line: Size, context: Context) {
+  link = context.link else return
+  is_kept = @page.blocks.last() is some(last) and last.spans.last()?.link == link
+  if is_kept or link.starts_with("#") or context.is_hidden or context.is_struck { return }
   if edit @page.blocks.last() is some(block) and block.kind is not :step(_) {
     block.spans.push(Span { text: " ", line, is_code: context.is_code, link: context.link })
   } else {
