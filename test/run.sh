@@ -39,6 +39,11 @@ expect_exit 1 "$PROGRAM" --pairs pairs touch.html
 expect_text out 'still paused'
 test ! -e ran
 
+# A link is followed when one runbook is named by its whole path and the other isn't.
+echo '<ol><li>If so, go to step 9 of <a href=drain.html>Drain</a>.</ol>' > first.html
+expect_exit 1 "$PROGRAM" "$PWD/first.html" drain.html
+expect_text out "names a step that isn't there"
+
 expect_exit 2 "$PROGRAM" missing
 expect_text err 'no such file or folder'
 
