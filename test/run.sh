@@ -44,6 +44,21 @@ echo '<ol><li>If so, go to step 9 of <a href=drain.html>Drain</a>.</ol>' > first
 expect_exit 1 "$PROGRAM" "$PWD/first.html" drain.html
 expect_text out "names a step that isn't there"
 
+# So it is however the link and the two files are spelled. A pipe has no path, but is still read.
+mkdir db
+ln -s db alias
+echo '<ol><li>Look.</ol>' > db/b.html
+for link in b.html ./b.html ../db/b.html; do
+  echo "<ol><li>If so, go to step 9 of <a href=$link>B</a>.</ol>" > db/a.html
+  for from in "" ./ ../db/ ../alias/ "$PWD/db/"; do
+    for to in "" ../alias/ "$PWD/db/"; do
+      (cd db && expect_exit 1 "$PROGRAM" "${from}a.html" "${to}b.html")
+    done
+  done
+done
+
+cat drain.html | expect_exit 0 "$PROGRAM" /dev/stdin
+
 expect_exit 2 "$PROGRAM" missing
 expect_text err 'no such file or folder'
 
