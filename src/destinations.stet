@@ -6,12 +6,13 @@ import ./words
 
 pub data Runbook {
   file: Text,
+  real_path: Text? = none,  // the whole path with links resolved, if it has one
   outline: Outline,
   headings: Map<Text, List<Size>>,          // the blocks that have each title
   markers: Map<(Size?, Text), List<Size>>,  // the steps that have each parent and marker
 }
 
-pub fn Runbook.of(take file: Text, take outline: Outline) -> Runbook {
+pub fn Runbook.of(take file: Text, take outline: Outline, take real_path: Text? = none) -> Runbook {
   var headings = Map<Text, List<Size>>(), markers = Map<(Size?, Text), List<Size>>()
   for at, block in outline.page.blocks {
     if block.kind is not :heading(_) { continue }
@@ -28,7 +29,7 @@ pub fn Runbook.of(take file: Text, take outline: Outline) -> Runbook {
     markers.get_or_insert((step.parent, label_key(step.number.marker())), []).push(at)
   }
 
-  Runbook { file, outline, headings, markers }
+  Runbook { file, real_path, outline, headings, markers }
 }
 
 pub fn Runbook.titles(self) -> Set<Text> { Set.of(@headings.keys()) }
@@ -162,10 +163,21 @@ fn linked_runbook(runbooks: [Runbook], from: Size, link: Str) -> Size? {
   if path.is_empty() { return from }
   if path.starts_with("/") or path.has(':') { return none }
 
-  file = runbooks[from].file
+  // The names that the files were given by come first, since a file may be a link to elsewhere.
+  relative = try path.percent_decode()
+  named = beside(runbooks[from].file, relative)
+  if runbooks.find_where(runbook => path_names(runbook.file) == named) is some(index) {
+    return index
+  }
+
+  real = beside(try runbooks[from].real_path, relative)
+  runbooks.find_where(runbook => runbook.real_path is some(other) and path_names(other) == real)
+}
+
+// The names in a path that starts from the file's folder.
+fn beside(file: Str, relative: Str) -> List<Text> {
   folder = if file.find_last('/') is some(slash) { file[..slash + 1] } else { "" }
-  wanted = path_names("{folder}{try path.percent_decode()}")
-  runbooks.find_where(runbook => path_names(runbook.file) == wanted)
+  path_names("{folder}{relative}")
 }
 
 // Splits a path, and resolves its dots. An absolute one starts with "".

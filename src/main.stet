@@ -60,7 +60,9 @@ fn read_runbook(file: cli.File) -> Runbook {
     )
   }
 
-  Runbook.of("{file}", outline)
+  // A pipe has been read, but has no path for a link to lead to.
+  real_path: Text? = io.real_path(file.path()) catch _ { none }
+  Runbook.of("{file}", outline, real_path)
 }
 
 fn print(text: Str) {
