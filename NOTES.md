@@ -1,6 +1,15 @@
 # Notes
 
 ## Open questions
+In the first six, a runbook with a real problem can pass as clean.
+
+- **Should two commands that might be different be taken for the same?** They are when the words that the pair uses agree. `kubectl -n staging scale api --replicas=3` undoes the same pause in prod unless the pair names `-n`, and `uncordon --timeout 60s --force node1` undoes such a drain of node2. A placeholder is one word, so `<old node>` and `<old replica>` agree, as do `$(cat a)` and `$(cat b)`, or `deployment api` and `deployment web`. `pause {svc} => resume {service}` is accepted, and any resume fits. The alternative is to report a pause whose other words differ from its undo's.
+- **Should an undo count when it's only probably run?** It does after a label such as "For replicas," or "Optional.", in the second paragraph after "If so:", after `&&`, as an argument of `grep` or `man`, and in code whose every line starts with `# `, which is taken for a root prompt. Doubting those would report more sound runbooks.
+- **Is "continue with Rollback" a dead end if there's no such heading?** No, and nor is "go to the Rollback section", since they can't be told from "go to Grafana". "The Rollback procedure" and "step 1 of Rollback" are.
+- **Should headings be read for instructions?** They're only searched for hosts. A pause, a jump or a link in one is passed over, and "If it fails" as a heading is no condition.
+- **What else names a retired host?** These aren't reported: a picture's or a frame's `src`, a form's field, `db1-db3`, `db{1,2}`, and `db1.prod` for db1.prod.example.com. But listing `cache` by itself reports `cache.log`.
+- **Which step does an anchor at the end of an item belong to?** That item, from its start. Markdown puts an anchor there that was written above the next item, and then a link to it seems to run an undo that the reader jumps past.
+- **Are footnotes steps?** A numbered list of them is a list of the last procedure, and a footnote's link is a route to it. So a footnote between a pause and its undo gets a sound runbook reported.
 - **May a reader skip a step because of words that they haven't come to?** Only if those are outside the steps, or in the steps to be skipped, or in the step that those are part of. So "On staging, skip step 2" in step 7 does nothing unless the reader goes back.
 - **Should a runbook with too many skips or repeats to keep track of be refused?** It's checked with a warning, as README.md describes, and can exit with 0. Rule 3 and the loops of rule 4 may not hold then. With too many repeats, nor may rule 2.
 - **Can a redirection supply a word of a last `{name...}`?** No. The rule that a redirection never supplies a placeholder's word was put above the one that `{name...}` takes every later word. So `systemctl stop api < /dev/null` stops only api, and `xargs systemctl stop < units` isn't seen as a pause.
@@ -50,6 +59,8 @@ Pauses and hosts
 - An undo doesn't count in parentheses, a shell or SQL comment or a dry run, after `||`, after `echo` on the same line, inside a shell's `if` or `case`, or with words such as "later", "will", "avoid", "remember" and "to undo". Nor does it in a code block or a list that's brought in by "Do not run:", "You can undo it with:" or the like. A pause counts in all of those, unless it's simply forbidden, as in "Never run".
 - A pause is reported once for each ending, with a shortest path. A route that sticks at a dead end is reported only as a dead end.
 - A command that fits both a pause and its undo is the pause. Pauses that differ only in where their `=` options are written are the same pause.
+- A pause that's listed twice has to have the same case and the same names for its placeholders, or it's two pauses.
+- A command has to be on one line, apart from a `\` at the end, and all in code or all in prose. Spaces count, so `read_only=ON` doesn't fit `read_only = ON`.
 - A word that starts with a dash is an option's value only if it's a number, or if the pair spells it out, as in `--signal=-STOP`. `--` has no value.
 - In prose, an option that the pair writes with `=` is looked for up to the next punctuation, or to where the program is named again.
 - `<node>`, `<node name>`, `a->b` and `'lag>5'` aren't redirections.
