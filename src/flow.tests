@@ -132,3 +132,8 @@ test "several steps mean the same however they're written" {
   steps = spellings(joiner)[each(0..8)]
   expect routes_after("{verb} {steps}.") == expected
 }
+
+test "the next two steps are counted from the reader, even in a link" {
+  steps = each("the next two steps", "<a href=#s2>the next two steps</a>")
+  expect routes_after("Skip {steps}.") == ["1 2 3 4 5 last_step", "1 4 5 last_step"]
+}

@@ -29,6 +29,10 @@ pub data Reference {
 // Where to look for one of the reference's steps. A link can go to only one step, so in a link that
 // says "steps 2-4", step 4 is looked for near step 2.
 pub fn Reference.place_of(self, which: Which) -> Place {
+  if which is not :labeled(_) {
+    return if which is :ahead(count) and count > 1 and @place is :link(_) { :here } else { @place }
+  }
+
   if @links.first_where(each => each.0 == which) is some((_, link)) { return :link(link) }
   if @place is :link(link) and not @links.is_empty() { :within_link(link) } else { @place }
 }
