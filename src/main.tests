@@ -260,3 +260,32 @@ test "a placeholder that repeats takes the word after an option" with scenarios 
     "1 problem in 2 steps",
   ])
 }
+
+// Checks a procedure named Patch, whose first step is on line 3. `below` comes after its list.
+fn check_patch(
+  steps: [Str],
+  pairs: Str = mute_pair,
+  hosts: Str = "",
+  below: Str = "",
+) -> CommandResult {
+  write_file("pairs.txt", pairs)
+  write_file("hosts.txt", hosts)
+  items = steps.map(step => "<li>{step}</li>\n").join("")
+  write_file("r.html", "<h1>Patch</h1>\n<ol>\n{items}</ol>\n{below}")
+  run_command("--pairs pairs.txt --hosts hosts.txt r.html")
+}
+
+fn report_of(lines: [Str]) -> CommandResult {
+  CommandResult { exit_code: 1, stdout: "{lines.join("\n")}\n" }
+}
+
+const mute_pair = `alertctl mute {service} => alertctl unmute {service}`
+const mute = "Run <code>alertctl mute orders</code>."
+const unmute = "Run <code>alertctl unmute orders</code>."
+
+test "a list with CR line ends is read past its first comment" with scenarios {
+  with_tool(() => {
+    expect check_patch([mute], pairs: "# Pairs\r{mute_pair}\r").stdout.contains("still paused")
+    expect check_patch(["Ask db1."], hosts: "# Hosts\rdb1 retired\r").stdout.contains("retired")
+  })
+}
