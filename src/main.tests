@@ -289,3 +289,12 @@ test "a list with CR line ends is read past its first comment" with scenarios {
     expect check_patch(["Ask db1."], hosts: "# Hosts\rdb1 retired\r").stdout.contains("retired")
   })
 }
+
+test "a pair whose halves share no placeholder is refused" with scenarios {
+  declared = "{kubectl_pairs}\n" + `alertctl mute {svc} => alertctl unmute {service}`
+  with_tool(() => {
+    ended = check_patch([mute, "Run <code>alertctl unmute billing</code>."], declared)
+    expect ended.exit_code == 2 and ended.stdout == ""
+    expect ended.stderr.starts_with("runbook-check: pairs.txt:3: ")
+  })
+}
