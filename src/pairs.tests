@@ -355,3 +355,29 @@ test "a last placeholder that repeats takes every name" {
 }
 
 expect pauses_in(`hold <{name}> => free`, "hold &lt;api>") == ["api"]
+
+// What a half of a pair has after its program's name. Each word that a test fills in is an @.
+table Half | pattern: Str         | command: Str     | names: Str {
+  plain    | "all"                | "all"            | ""
+  word     | `{a}`                | "@"              | "a"
+  other    | `{b}`                | "@"              | "b"
+  capital  | `{A}`                | "@"              | "A"
+  repeated | `{a...}`             | "@"              | "a"
+  option   | `--on={b}`           | "--on @"         | "b"
+  two      | `node/{a} --for={c}` | "node/@ --for=@" | "a c"
+}
+
+test "a pair with placeholders on both sides tells things apart, or is refused" {
+  (pause, undo) = (each(Half.all), each(Half.all))
+  pair = "hold {pause.pattern} => free {undo.pattern}"
+  is_general = pause == :plain or undo == :plain
+  if not is_general and not pause.names.words().any(name => undo.names.words().has(name)) {
+    expect Pairs.parse(pair) fails InvalidLine { line: 1, .. }
+    return
+  }
+
+  thing = each("api", "web")
+  held = read_first(pair, "<pre>hold {pause.command.replace("@", "api")}")[0].0
+  freed = read_first(pair, "<pre>free {undo.command.replace("@", thing)}")[0].0
+  expect freed.undoes(held) == (is_general or thing == "api")
+}
