@@ -3,7 +3,7 @@
 ## Open questions
 In the first six, a runbook with a real problem can pass as clean.
 
-- **Should two commands that might be different be taken for the same?** They are when the words that the pair uses agree. `kubectl -n staging scale api --replicas=3` undoes the same pause in prod unless the pair names `-n`, and `uncordon --timeout 60s --force node1` undoes such a drain of node2. A placeholder is one word, so `<old node>` and `<old replica>` agree, as do `$(cat a)` and `$(cat b)`, or `deployment api` and `deployment web`. `pause {svc} => resume {service}` is accepted, and any resume fits. The alternative is to report a pause whose other words differ from its undo's.
+- **Should two commands that might be different be taken for the same?** They are when the words that the pair uses agree. `kubectl -n staging scale api --replicas=3` undoes the same pause in prod unless the pair names `-n`, and `uncordon --timeout 60s --force node1` undoes such a drain of node2. A placeholder is one word, so `<old node>` and `<old replica>` agree, as do `$(cat a)` and `$(cat b)`, or `deployment api` and `deployment web`. The alternative is to report a pause whose other words differ from its undo's.
 - **Should an undo count when it's only probably run?** It does after a label such as "For replicas," or "Optional.", in the second paragraph after "If so:", after `&&`, as an argument of `grep` or `man`, and in code whose every line starts with `# `, which is taken for a root prompt. Doubting those would report more sound runbooks.
 - **Is "continue with Rollback" a dead end if there's no such heading?** No, and nor is "go to the Rollback section", since they can't be told from "go to Grafana". "The Rollback procedure" and "step 1 of Rollback" are.
 - **Should headings be read for instructions?** They're only searched for hosts. A pause, a jump or a link in one is passed over, and "If it fails" as a heading is no condition.

@@ -51,6 +51,17 @@ pub fn Pairs.parse(source: Str) -> Pairs {
       fail InvalidLine { line: entry.line, reason: "a command can't undo itself" }
     }
 
+    // Any undo would fit, whatever it was an undo of.
+    (pause_names, undo_names) = (placeholder_names(pieces), placeholder_names(undo))
+    if not pause_names.is_empty()
+        and not undo_names.is_empty()
+        and not pause_names.has_any(undo_names) {
+      fail InvalidLine {
+        line: entry.line,
+        reason: "both sides of => have placeholders, but they share none",
+      }
+    }
+
     // A pause that's declared twice has two undos.
     shape = Shape.of(pieces)
     known = pairs.patterns.find_where(pattern => not pattern.is_undo and pattern.shape == shape)
@@ -63,6 +74,10 @@ pub fn Pairs.parse(source: Str) -> Pairs {
   }
 
   pairs
+}
+
+fn placeholder_names(pieces: [Piece]) -> Set<Text> {
+  Set.of(pieces.filter_map(piece => if piece is :placeholder(found) { found.name } else { none }))
 }
 
 fn parse_pattern(text: Str, line: Size) -> List<Piece> {
