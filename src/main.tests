@@ -298,3 +298,15 @@ test "a pair whose halves share no placeholder is refused" with scenarios {
     expect ended.stderr.starts_with("runbook-check: pairs.txt:3: ")
   })
 }
+
+test "skipping the rest of the procedure is an ending" with scenarios {
+  with_tool(() => {
+    expect check_patch([mute, "If it is healthy, skip the rest of the procedure.", unmute])
+      == report_of([
+        `r.html:3: Patch, step 1: still paused: "alertctl mute orders" is still in effect at the ending in Patch, step 2 (line 4)`,
+        `  path: Patch: 1 → "alertctl mute orders" → 2 → "skip the rest of the procedure"`,
+        `  misses: "alertctl unmute orders" in Patch, step 3 (line 5)`,
+        "1 problem in 3 steps",
+      ])
+  })
+}
