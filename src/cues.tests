@@ -92,3 +92,17 @@ test "a link or a step that's offered may be followed" {
 }
 
 expect found("If so, go to 4; otherwise skip to 12.") == "go: go to 4; go: skip to 12"
+
+test "skipping the rest is an ending wherever skipping the remaining steps is" {
+  phrase = each(
+    "skip the remaining steps",
+    "skip the rest",
+    "skip the rest of the steps",
+    "skip the rest of the procedure",
+  )
+  opening = each("", "If so, ", "If so, you can ", "Page and ", "Healthy: ")
+  closing = each("", ".", "; page", " if it's up", " and page", " (it's up)", " because it's up")
+  expect found("{opening}{phrase}{closing}") == "stop: {phrase}"
+  expect found("{opening}{phrase} of the output{closing}") == ""
+  expect found("{opening}do not {phrase}{closing}") == ""
+}
