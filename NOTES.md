@@ -30,6 +30,7 @@ In the first six, a runbook with a real problem can pass as clean.
 Steps
 - A procedure ends at the next heading, unless the numbering carries on below it. A list that restarts under the same heading belongs to the same procedure. So two phases that each have a heading and start at 1 need a "continue with" between them.
 - "Escalate" isn't an ending, since the reader often carries on afterwards. "Escalate and stop" is one.
+- "Skip the remaining steps", "skip the rest", "skip the rest of the steps" and "skip the rest of the procedure" are endings, each as a whole clause. "Skip the rest of the output" isn't one.
 - A heading with no steps of its own is the introduction to the one below it. Text before, between and after a procedure's lists is read in its place.
 - Numbers that were typed into paragraphs or headings aren't steps. A runbook with no steps gets a warning, and it's an error if none has any.
 - Text that's hidden or struck out isn't read, unless the page's CSS may show it, as for a tab or a wide window. A struck-out item still has its number.

@@ -129,6 +129,9 @@ const stop_phrases: List<Text> = [
   "go to the end",
   "skip to the end",
   "skip the remaining steps",
+  "skip the rest of the procedure",
+  "skip the rest of the steps",
+  "skip the rest",
 ]
 
 fn starts_clause(words: [Word], at: Size) -> Bool {
