@@ -310,3 +310,14 @@ test "skipping the rest of the procedure is an ending" with scenarios {
       ])
   })
 }
+
+test "an undo after \"Optional.\" doesn't count" with scenarios {
+  with_tool(() => {
+    expect check_patch([mute, "Optional. {unmute}", "Close the incident."]) == report_of([
+      `r.html:3: Patch, step 1: still paused: "alertctl mute orders" is still in effect at the ending in Patch, step 3 (line 5)`,
+      `  path: Patch: 1 → "alertctl mute orders" → 2 → 3 → end`,
+      `  misses: "alertctl unmute orders" in Patch, step 2 (line 4)`,
+      "1 problem in 3 steps",
+    ])
+  })
+}
