@@ -509,3 +509,29 @@ test "an instruction means the same after any condition, with or without a comma
   found = check([pause, "{condition.words}{comma} {order.words}", order.later_step, "Look."])
   expect found.count(line => line.contains("still paused")) == order.paused_endings
 }
+
+test "the label Optional means the same with a period as with a colon" {
+  label = each(
+    "Optional@",
+    "OPTIONAL@",
+    "<b>Optional@</b>",
+    "<b>Optional</b>@",
+    "(Optional@)",
+    "Wait. Optional@",
+    "Alerts: optional@",
+  )
+  rest = each(
+    " Run {resume}.",
+    " {resume}",
+    "<br>Run {resume}.",
+    "<p>Run {resume}.",
+    "<pre>resume a</pre>",
+    "<ol type=a><li>Wait.<li>Run {resume}.</ol>",
+    " Wait. Run {resume}.",
+    " Stop.<li>Run {resume}.",
+  )
+  expect check([pause, label.replace("@", ".") + rest])
+    == check([pause, label.replace("@", ":") + rest])
+}
+
+expect check([pause, "The reboot is optional. Run {resume}."]) == []
