@@ -4,7 +4,7 @@
 In the first six, a runbook with a real problem can pass as clean.
 
 - **Should two commands that might be different be taken for the same?** They are when the words that the pair uses agree. `kubectl -n staging scale api --replicas=3` undoes the same pause in prod unless the pair names `-n`, and `uncordon --timeout 60s --force node1` undoes such a drain of node2. A placeholder is one word, so `<old node>` and `<old replica>` agree, as do `$(cat a)` and `$(cat b)`, or `deployment api` and `deployment web`. The alternative is to report a pause whose other words differ from its undo's.
-- **Should an undo count when it's only probably run?** It does after a label such as "For replicas," or "Optional.", in the second paragraph after "If so:", after `&&`, as an argument of `grep` or `man`, and in code whose every line starts with `# `, which is taken for a root prompt. Doubting those would report more sound runbooks.
+- **Should an undo count when it's only probably run?** It does after a label such as "For replicas,", in the second paragraph after "If so:", after `&&`, as an argument of `grep` or `man`, and in code whose every line starts with `# `, which is taken for a root prompt. Doubting those would report more sound runbooks.
 - **Is "continue with Rollback" a dead end if there's no such heading?** No, and nor is "go to the Rollback section", since they can't be told from "go to Grafana". "The Rollback procedure" and "step 1 of Rollback" are.
 - **Should headings be read for instructions?** They're only searched for hosts. A pause, a jump or a link in one is passed over, and "If it fails" as a heading is no condition.
 - **What else names a retired host?** These aren't reported: a picture's or a frame's `src`, a form's field, `db1-db3`, `db{1,2}`, and `db1.prod` for db1.prod.example.com. But listing `cache` by itself reports `cache.log`.
@@ -53,6 +53,7 @@ Links
 Conditions
 - Each condition can go either way, so an undo after "If you paused it" is reported as one that a route can miss.
 - A condition covers the rest of its sentence, a code block after it, a sentence that starts with "Then", and a list that it leads into, by a colon or by words such as "the following". It also covers the rest of its paragraph as far as a jump, a stop or an "otherwise".
+- "Optional." by itself is a condition, as "Optional:" is. A sentence that only ends in "optional" has no say over the next one.
 - A jump with "when", "until" or "can" may or may not be taken. So may a table's row, and a bullet that jumps or stops.
 
 Pauses and hosts

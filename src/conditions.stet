@@ -29,7 +29,8 @@ fn Instruction.leaves(self) -> Bool { @action is :stop | :refer(:go, _) }
 fn Part.leaves(self) -> Bool { @instructions.any(instruction => instruction.leaves()) }
 
 pub fn read(block: Block, titles: Set<Text>, declared: Pairs) -> List<Part> {
-  all = join_wrapped_lines(split(block.spans))
+  var all = join_wrapped_lines(split(block.spans))
+  mark_optional_labels(edit all)
   var parts = List<Part>(), start = 0, follows_question = false
   for at, word in all {
     if not ends_sentence(all, at) { continue }
@@ -79,6 +80,14 @@ fn join_wrapped_lines(words: [Word]) -> List<Word> {
   }
 
   joined
+}
+
+// "Optional." is a label for what follows, as "Optional:" is. "The reboot is optional." isn't one.
+fn mark_optional_labels(edit words: List<Word>) {
+  for at in 1..words.size {
+    is_label = words[at - 1].key == "optional" and (at == 1 or words[at - 2].is_mark)
+    if is_label and words[at].key == "." { words[at].key = ":" }
+  }
 }
 
 fn ends_sentence(words: [Word], at: Size) -> Bool {
