@@ -321,3 +321,10 @@ test "an undo after \"Optional.\" doesn't count" with scenarios {
     ])
   })
 }
+
+test "plain English isn't taken for a step or an ending" with scenarios {
+  step = each("Apply the patches one step a time.", "Stop and drain the node.", "Stop and mask it.")
+  with_tool(() => {
+    expect check_patch([mute, step, unmute]) == CommandResult { stdout: "0 problems in 3 steps\n" }
+  })
+}
