@@ -106,3 +106,18 @@ test "skipping the rest is an ending wherever skipping the remaining steps is" {
   expect found("{opening}{phrase} of the output{closing}") == ""
   expect found("{opening}do not {phrase}{closing}") == ""
 }
+
+test "a stop that shares its object with one of README's verbs isn't an ending" {
+  opening = each("", "If so, ", "You must ", "Wait and ")
+  joiner = each(" and", ",")
+  verb = each("start", "restart", "disable", "remove", "delete", "drain", "mask")
+  expect found("{opening}stop{joiner} {verb} the node.") == ""
+  expect found("{opening}stop{joiner} page the DBA.") == "stop: stop"
+}
+
+test "a step a time names no step, though there can be a step a" {
+  opening = each("One", "Patch one", "Go a", "Repeat the", "Take it:")
+  closing = each("", ".", ", and wait.", " until it's up.")
+  expect found("{opening} step a time{closing}") == ""
+  expect found("{opening} step a{closing}").ends_with("step a")
+}
