@@ -36,7 +36,7 @@ Steps
 - Text that's hidden or struck out isn't read, unless the page's CSS may show it, as for a tab or a wide window. A struck-out item still has its number.
 - "Step 2" means the reader's own list, or one that it's inside. Failing that, it means another list of the same procedure. "Above" and "below" narrow it down.
 - "Step 3 or 4" is a choice, and both are followed. "Go to steps 3 and 4" goes to step 3.
-- A step that's only mentioned, as in "the id from step 7", has to exist too.
+- A step that's only mentioned, as in "the id from step 7", has to exist too. "One step a time" names no step.
 - While steps are being repeated, a "repeat" among them is followed too, unless it's one that the reader is already carrying out. A reader who's sent out of them, or to a heading, doesn't come back. One who skips past the last of them does.
 - A skip is always optional, and a reader remembers it for the rest of their route. Someone who leaves a step by a jump or a repeat knows of a skip that comes later in that step.
 - In an ambiguous range, each step that could be the first goes with the nearest one that could be the last, below it if possible.

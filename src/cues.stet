@@ -174,6 +174,7 @@ fn read_stop(words: [Word], at: Size) -> Cue? {
     ends_sentence = end == words.size or next is "." | "!" | "\n" | ";" | ")"
     ends_clause = next is "," | "-" | "(" | "and" | "if" | "unless" | "when"
       and key_at(words, end + 1) is not "start" | "restart" | "disable" | "remove" | "delete"
+        | "drain" | "mask"
 
     // "Stop:" may also be a label, or lead into a command.
     gives_reason =

@@ -137,6 +137,7 @@ fn read_steps(words: [Word], at: Size, is_expected: Bool) -> Reference? {
   }
 
   if key_at(words, at) is not "step" | "steps" { return none }
+  if key_at(words, at + 1) == "a" and key_at(words, at + 2) == "time" { return none }
   is_plural = key_at(words, at) == "steps"
   (first, after_first) =
     try read_label(words, at + 1, accepts_any_word: is_expected and not is_plural)
