@@ -328,3 +328,16 @@ test "plain English isn't taken for a step or an ending" with scenarios {
     expect check_patch([mute, step, unmute]) == CommandResult { stdout: "0 problems in 3 steps\n" }
   })
 }
+
+const repeats_refusal = CommandResult {
+  exit_code: 2,
+  stderr: "runbook-check: there are too many repeats inside one another to follow them all\n",
+}
+
+test "a runbook with too many repeats inside one another is refused" with scenarios {
+  repeats = List.filled(9, "If needed, repeat steps 1 to 10."[..])
+  with_tool(() => {
+    expect check_patch(["Look at the graphs."] + repeats + ["Close the incident."])
+      == repeats_refusal
+  })
+}
