@@ -341,3 +341,25 @@ test "a runbook with too many repeats inside one another is refused" with scenar
       == repeats_refusal
   })
 }
+
+test "however many repeats there are, a pause that's left in effect isn't clean" with scenarios {
+  set_time_limit(120s)
+  tangled = each(0, 3, 6, 7, 12)
+
+  // Each of these steps repeats the one before it, and each is undone straight away but the last.
+  // So only a reader who follows all of them, one inside another, ends with the pause in effect.
+  var steps: List<Text> = [mute, unmute]
+  for _ in 0..8 { steps.append(["Repeat step {steps.size - 1}.", unmute]) }
+  _ = steps.pop()
+  first = steps.size + 1
+  steps.grow_by(tangled, "If needed, repeat steps {first} to {first + tangled - 1}.")
+
+  with_tool(() => {
+    ended = check_patch(steps.map(step => step[..]))
+    if tangled <= 6 {
+      expect ended.exit_code == 1 and ended.stdout.contains("still paused") and ended.stderr == ""
+    } else {
+      expect ended == repeats_refusal
+    }
+  })
+}
