@@ -11,7 +11,7 @@ In the first six, a runbook with a real problem can pass as clean.
 - **Which step does an anchor at the end of an item belong to?** That item, from its start. Markdown puts an anchor there that was written above the next item, and then a link to it seems to run an undo that the reader jumps past.
 - **Are footnotes steps?** A numbered list of them is a list of the last procedure, and a footnote's link is a route to it. So a footnote between a pause and its undo gets a sound runbook reported.
 - **May a reader skip a step because of words that they haven't come to?** Only if those are outside the steps, or in the steps to be skipped, or in the step that those are part of. So "On staging, skip step 2" in step 7 does nothing unless the reader goes back.
-- **Should a runbook with too many skips or repeats to keep track of be refused?** It's checked with a warning, as README.md describes, and can exit with 0. Rule 3 and the loops of rule 4 may not hold then. With too many repeats, nor may rule 2.
+- **Should a runbook with too many skips to keep track of be refused?** It's checked with a warning, as README.md describes, and can exit with 0. Rule 3 and the loops of rule 4 may not hold then.
 - **Can a redirection supply a word of a last `{name...}`?** No. The rule that a redirection never supplies a placeholder's word was put above the one that `{name...}` takes every later word. So `systemctl stop api < /dev/null` stops only api, and `xargs systemctl stop < units` isn't seen as a pause.
 - **Does an option that one half of a pair names count in the other half?** No. Each half is read by itself, since the two may be different programs.
 
@@ -25,6 +25,7 @@ In the first six, a runbook with a real problem can pass as clean.
 7. A file that couldn't be read is never passed as clean.
 8. If a route ends with a declared pause still in effect, I'm told, wherever in the command I put an option that the pair writes with `=`.
 9. Adding `-n prod` or `--timeout 60s` to a command in code, where it is the only option that the pair doesn't name, never changes what a one-word placeholder stands for, so long as the placeholder's word is there.
+10. However many repeats a runbook has, a pause left in effect never passes as clean.
 
 ## Other rules
 Steps

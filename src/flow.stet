@@ -39,7 +39,6 @@ pub data Flow {
   entries: Map<Spot, Size>,  // each block's first node
   bad_references: List<BadReference>,
   has_open_skips: Bool,  // there were too many to keep track of, so any reader may take any skip
-  has_dropped_repeats: Bool,  // there were too many inside one another to follow them all
 }
   where nodes.size == graph.next.size,
     // A reader is never left with nowhere to go, except at an ending or a dead end that's reported.
@@ -97,8 +96,8 @@ type Builder {
 
 pub fn Flow.of(runbooks: [Runbook], pairs: Pairs) -> Flow {
   // No reference to a missing step is dropped, whatever its verb and even if no route gets to it.
-  claim every index in 0..runbooks.size {
-    notes_runbook(runbooks, pairs, index, result.bad_references)
+  claim if succeeds {
+    every index in 0..runbooks.size { notes_runbook(runbooks, pairs, index, result.bad_references) }
   }
 
   var builder = Builder { runbooks, pairs }
@@ -115,7 +114,7 @@ pub fn Flow.of(runbooks: [Runbook], pairs: Pairs) -> Flow {
     told_at: skip.told_at,
   })
 
-  has_dropped_repeats = not builder.add_repeats(edit shortcuts)
+  builder.add_repeats(edit shortcuts)
   has_open_skips = not builder.add_skips(shortcuts)
   Flow {
     graph: Graph { starts: builder.starts, next: builder.next },
@@ -123,7 +122,6 @@ pub fn Flow.of(runbooks: [Runbook], pairs: Pairs) -> Flow {
     entries: builder.entries,
     bad_references: builder.bad_references,
     has_open_skips,
-    has_dropped_repeats,
   }
 }
 
@@ -442,9 +440,8 @@ fn Builder.add_skips(edit self, shortcuts: [Shortcut]) -> Bool {
 // Repeats that each take in the others can be carried out in any order, so their copies multiply.
 const max_inner_repeat_nodes = 200_000
 
-// Returns false if some repeats inside others had to be passed over.
-fn Builder.add_repeats(edit self, edit shortcuts: List<Shortcut>) -> Bool {
-  if @errands.is_empty() { return true }
+fn Builder.add_repeats(edit self, edit shortcuts: List<Shortcut>) {
+  if @errands.is_empty() { return }
   wanted = @errands.map(errand => Repeat {
     instruction: errand.instruction,
     from: errand.from,
@@ -465,7 +462,6 @@ fn Builder.add_repeats(edit self, edit shortcuts: List<Shortcut>) -> Bool {
 
   @next = repeated.next
   shortcuts = repeated.shortcuts
-  repeated.is_complete
 }
 
 // If the numbers are ambiguous, each step that could be the first goes with the nearest last one,

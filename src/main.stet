@@ -71,25 +71,30 @@ fn print(text: Str) {
 
 // Prints the report, and returns the exit code.
 fn check_runbooks(runbooks: [Runbook], pairs: Pairs, hosts: Hosts) -> u8 {
-  spec whole_flow = Flow.of(runbooks, pairs)
-  spec all_problems = problems.find(runbooks, whole_flow, hosts)
   claim if succeeds {
-    io.printed() == report.list_problems(runbooks, whole_flow, all_problems).bytes
+    Flow.of(runbooks, pairs) returns whole_flow
+      and io.printed()
+        == report.list_problems(
+          runbooks,
+          whole_flow,
+          problems.find(runbooks, whole_flow, hosts),
+        ).bytes
   }
 
   claim if succeeds {
-    result == if all_problems.size == 0 { 0 } else { 1 }
+    Flow.of(runbooks, pairs) returns whole_flow
+      and result == if problems.find(runbooks, whole_flow, hosts).size == 0 { 0 } else { 1 }
   }
 
-  flow = Flow.of(runbooks, pairs)
+  // Nothing is reported unless every repeat was followed.
+  claim before print(_) { Flow.of returned _ }
+
+  flow = Flow.of(runbooks, pairs) catch _ {
+    fail Failure { message: "there are too many repeats inside one another to follow them all" }
+  }
+
   if flow.has_open_skips {
     warn("there are too many skips to keep track of, so every reader is taken to know of them all")
-  }
-
-  if flow.has_dropped_repeats {
-    warn(
-      "there are too many repeats inside one another to follow them all, so a pause may be missed"
-    )
   }
 
   found = problems.find(runbooks, flow, hosts)

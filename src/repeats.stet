@@ -9,18 +9,16 @@ import ./skips { Shortcut }
 pub data Repeat { instruction: Size, from: Size, to: Size, first: Size, last: Size }
 
 // The graph's own nodes come first in `next`, and then a copy of each of `copied`.
-pub data Routes {
-  next: List<List<Size>>,
-  shortcuts: List<Shortcut>,
-  copied: List<Size> = [],
-  is_complete: Bool = true,  // false if some repeats inside others were passed over
-}
+pub data Routes { next: List<List<Size>>, shortcuts: List<Shortcut>, copied: List<Size> = [] }
+
+// A graph without some of its routes could hide a pause, so none is made.
+pub data TooMany {}
 
 // One copy of a repeat's steps, whose nodes are `offset` past the originals. `outer` is the copy
 // that the reader came from.
 type Round { repeat: Repeat, offset: Int, outer: Size? }
 
-// `limit` is on the nodes that are copied for repeats inside others.
+// Fails if more than `limit` nodes would be copied for repeats inside others.
 pub fn add(
   next: [List<Size>],
   endings: Set<Size>,
@@ -65,11 +63,8 @@ pub fn add(
       inner = starting.get(node) else continue
       if under_way.any(each => each.repeat.instruction == inner[0].instruction) { continue }
       spent += inner.sum(each => each.last - each.first + 1)
-      if spent > limit {
-        routes.is_complete = false
-      } else {
-        for each in inner { pending.push((each, rounds.size - 1)) }
-      }
+      if spent > limit { fail TooMany {} }
+      for each in inner { pending.push((each, rounds.size - 1)) }
     }
   }
 

@@ -53,6 +53,6 @@ awk 'BEGIN {
 
 code=0
 "$PROGRAM" --pairs pairs repeats.html > out 2> err || code=$?
-test "$code" = 1
-grep -qF '"mute all" is still in effect at the ending in Repeats, step 200' out
+test "$code" = 2
+test ! -s out
 grep -qF 'too many repeats' err
