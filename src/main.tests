@@ -363,3 +363,24 @@ test "however many repeats there are, a pause that's left in effect isn't clean"
     }
   })
 }
+
+test "a step's number is read in other spellings" with scenarios {
+  steps: List<Str> = [
+    mute,
+    "If it is healthy, go to #6.",
+    "If it is slow, go to Step9.",
+    "If it is stuck, go to step number 5.",
+    unmute,
+    "Close the incident.",
+  ]
+  with_tool(() => {
+    expect check_patch(steps) == report_of([
+      `r.html:3: Patch, step 1: still paused: "alertctl mute orders" is still in effect at the ending in Patch, step 6 (line 8)`,
+      `  path: Patch: 1 → "alertctl mute orders" → 2 → "go to #6" → 6 → end`,
+      `  misses: "alertctl unmute orders" in Patch, step 5 (line 7)`,
+      `r.html:5: Patch, step 3: dead end: "go to Step9" names a step that isn't there`,
+      `  path: Patch: 1 → 2 → 3 → "go to Step9"`,
+      "2 problems in 6 steps",
+    ])
+  })
+}
