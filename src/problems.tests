@@ -535,3 +535,53 @@ test "the label Optional means the same with a period as with a colon" {
 }
 
 expect check([pause, "The reboot is optional. Run {resume}."]) == []
+
+test "a step means the same in every spelling, after every phrase" {
+  spelling = each("step (@)", "Step@", "#@", "(@)", "step number @", "step no. @", "Step No.@")
+  sentence = each(
+    "If so, go to X.",
+    "If so go back to X and wait.",
+    "If so, continue with X of A.",
+    "If so, skip to <a href=#last>X</a>.",
+    "Go to Y or X.",
+    "Do not go to X.",
+    "If so, skip X.",
+    "If so, skip Y and X.",
+    "If so, skip Y to X.",
+    "Repeat X until it's up.",
+    "Run X.",
+    "Follow Y through X.",
+  )
+  number = each("1", "4", "9")
+  plain = ("step 3", "step {number}")
+  spelled = (spelling.replace("@", "3"), spelling.replace("@", number))
+  reports = [plain, spelled].map(((other, named)) => {
+    step = sentence.replace("Y", other).replace("X", named)
+    check([pause, step, "Run {resume}.", "<a id=last></a>Look."]).join("\n")
+  })
+
+  // A report quotes the spelling that's there.
+  expect reports[1].replace(spelled.0, plain.0).replace(spelled.1, plain.1) == reports[0]
+}
+
+test "other numbers and names after those phrases aren't steps" {
+  step = each(
+    "Go to #ops.",
+    "Go to #9-alerts.",
+    "Go to the #9 channel.",
+    "Go to <a href=https://tracker/9>#9</a>.",
+    "Retry (9) times.",
+    "Retry (9 times).",
+    "Retry (30s).",
+    "Run step9.sh.",
+    "Look at run #9.",
+    "Repeat the step(s) that failed.",
+    "See ticket #9 (9).",
+  )
+  expect check([pause, step, "Run {resume}."]) == []
+}
+
+test "a title or a link that starts with a number is still followed" {
+  place = each("(9) Undo", "<a href=#undo>#9 Undo</a>")
+  expect check([pause, "Go to {place}.</ol><h2 id=undo>9. Undo</h2><ol><li>Run {resume}."]) == []
+}
