@@ -36,6 +36,7 @@ Steps
 - Numbers that were typed into paragraphs or headings aren't steps. A runbook with no steps gets a warning, and it's an error if none has any.
 - Text that's hidden or struck out isn't read, unless the page's CSS may show it, as for a tab or a wide window. A struck-out item still has its number.
 - "Step 2" means the reader's own list, or one that it's inside. Failing that, it means another list of the same procedure. "Above" and "below" narrow it down.
+- `#4`, `(4)` and `Step4` name a step only straight after a phrase that jumps, skips or repeats, or in a list or range that starts there. They don't in "the #4 channel", "retry (4) times", "look at run #4", a `#4` that links to another site, or the start of a heading's title. `[4]` is read as `(4)`.
 - "Step 3 or 4" is a choice, and both are followed. "Go to steps 3 and 4" goes to step 3.
 - A step that's only mentioned, as in "the id from step 7", has to exist too. "One step a time" names no step.
 - While steps are being repeated, a "repeat" among them is followed too, unless it's one that the reader is already carrying out. A reader who's sent out of them, or to a heading, doesn't come back. One who skips past the last of them does.

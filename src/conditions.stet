@@ -4,7 +4,7 @@ import ./arguments
 import ./cues { Action, Cue }
 import ./page { Block }
 import ./pairs { Pairs }
-import ./references { key_at }
+import ./references { is_shorthand, key_at, starts_with_digit }
 import ./shell
 import ./words { Word, quote, split }
 
@@ -71,8 +71,10 @@ fn join_wrapped_lines(words: [Word]) -> List<Word> {
     (previous, next) = (key_at(words, at - 1), key_at(words, at + 1))
     is_wrap = word.key == "\n" and match previous {
       "go" | "jump" | "proceed" | "return" | "back" => next == "to"
-      "to" | "with" | "from" | "repeat" | "skip" => next is "step" | "steps" | "to"
-      "step" | "steps" => next.get(0) is some(first) and first.is_digit()
+      "to" | "with" | "from" | "repeat" | "skip" =>
+        next is "step" | "steps" | "to" or is_shorthand(words, at + 1)
+      "step" | "steps" =>
+        starts_with_digit(next) or next is "number" | "no" or is_shorthand(words, at + 1)
       else => false
     }
 
@@ -94,6 +96,9 @@ fn ends_sentence(words: [Word], at: Size) -> Bool {
   next = words.get(at + 1) else return true
   carries_on = next.key == ","
     or (is_abbreviation(key_at(words, at - 1)) and next.text == next.text.lower_ascii())
+    or (key_at(words, at - 2) is "step" | "steps"
+      and key_at(words, at - 1) == "no"
+      and starts_with_digit(next.text))
   words[at].key is "!" | "?" | "\n" or (words[at].key == "." and not carries_on)
 }
 

@@ -236,9 +236,10 @@ fn read_jump(words: [Word], at: Size, titles: Set<Text>) -> Cue? {
 
   reference = try (bare else references.read_destination(words, after, titles))
 
-  // "Go to the dashboard" doesn't leave the runbook, though "continue with" always does.
+  // "Go to the dashboard" doesn't leave the runbook, nor does going to a ticket such as #4512,
+  // though "continue with" always does.
   is_visit = reference.place is :link(link)
-    and reference.ranges.is_empty()
+    and (reference.ranges.is_empty() or key_at(words, after).starts_with("#"))
     and not names_runbook(link, words[after..reference.end])
     and key_at(words, after - 1) != "with"
   is_in_passing = key_at(words, at - 1) == "you" and key_at(words, at - 2) is "before" | "after"
@@ -255,7 +256,15 @@ fn read_errand(words: [Word], at: Size, titles: Set<Text>) -> Cue? {
     else => return none
   }
 
-  reference = try references.read_step_reference(words, at + 1, titles, is_expected: false)
+  // In "look at run #4", it isn't a verb.
+  is_noun = key_at(words, at) == "run"
+    and key_at(words, at - 1) is "a" | "the" | "that" | "if" | "at" | "in" | "of" | "for" | "from"
+  reference = try references.read_step_reference(
+    words,
+    at + 1,
+    titles,
+    if is_noun { :mention } else { :errand },
+  )
   is_in_passing = key_at(words, at - 1) == "you" or is_negated(words, at)
   Cue {
     start: at,
@@ -277,7 +286,7 @@ fn read_sequel(words: [Word], at: Size, titles: Set<Text>, previous: Cue?) -> Cu
   }
 
   if not is_next or not shares_verb { return none }
-  reference = try references.read_step_reference(words, at, titles, is_expected: false)
+  reference = try references.read_step_reference(words, at, titles, :errand)
   if not references.ends_reference(words, reference.end) { return none }
   Cue { start: at, end: reference.end, action: :refer(verb, reference) }
 }
@@ -301,7 +310,7 @@ fn read_mention(words: [Word], at: Size, titles: Set<Text>) -> Cue? {
     return none
   }
 
-  reference = try references.read_step_reference(words, at, titles, is_expected: false)
+  reference = try references.read_step_reference(words, at, titles, :mention)
   is_offered = reference.place is :link(_)
     or key_at(words, at - 1) is "see" | ":" | "or" | "otherwise" | "else"
   verb: Verb = if is_offered and not is_background(words, at, reference.end) {

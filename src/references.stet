@@ -65,7 +65,7 @@ const number_words: List<Text> =
 fn label_parts(label: Str) -> List<Text> {
   if number_words.find(label) is some(number) { return ["{number}"] }
   var parts = List<Text>()
-  for part in label.trim_prefix("#").split('.') {
+  for part in without_sign(label).split('.') {
     digits = part.skip(0, digit_bytes)
     if 0 < digits < part.size {
       parts.append([label_key(part[..digits]), label_key(part[digits..])])
@@ -77,6 +77,17 @@ fn label_parts(label: Str) -> List<Text> {
   parts
 }
 
+// Returns "4" for "#4", "step4" and "no.4".
+fn without_sign(label: Str) -> Str {
+  for sign in ["step", "steps", "no."] {
+    if label.strip_prefix(sign) is some(rest) and starts_with_digit(rest) { return rest }
+  }
+
+  label.trim_prefix("#")
+}
+
+pub fn starts_with_digit(text: Str) -> Bool { text.get(0) is some(first) and first.is_digit() }
+
 const digit_bytes = ascii_set("-0123456789")
 
 fn looks_like_label(text: Str) -> Bool {
@@ -86,8 +97,56 @@ fn looks_like_label(text: Str) -> Bool {
     or text.bytes.all(byte => byte is 'i' | 'v' | 'x')
 }
 
-// Reads "4", "4(b)" or "4-6", and returns where it ends.
-fn read_label(words: [Word], at: Size, accepts_any_word: Bool) -> (Range, Size)? {
+// Whether it's a number such as 4, 4b or 2-4, and not a name or a measure such as 4-alerts or 30s.
+fn is_step_number(text: Str) -> Bool {
+  text.split('-').all(label => {
+    starts_with_digit(without_sign(label))
+      and label_parts(label)
+        .all(part => looks_like_label(part) and part is not "s" | "m" | "h" | "x")
+  })
+}
+
+fn is_parenthesized_number(words: [Word], at: Size) -> Bool {
+  key_at(words, at) == "("
+    and key_at(words, at + 2) == ")"
+    and is_step_number(words[at + 1].text.lower_ascii())
+    and not is_count(words, at + 3)
+}
+
+// Whether it's Step4, #4 or (4), which need no "step" before them.
+pub fn is_shorthand(words: [Word], at: Size) -> Bool {
+  key = key_at(words, at)
+  is_parenthesized_number(words, at)
+    or ((key.starts_with("#") or key.starts_with("step")) and is_step_number(key))
+}
+
+// The words that come before a reference. The more that they promise a step, the more spellings
+// count: "#4" does after a verb, and even "step TBD" does after a jump.
+pub type Lead = mention | errand | jump
+
+// Reads a label, which after a verb may also be "(4)", "number 4" or "no. 4".
+fn read_spelled_label(
+  words: [Word],
+  from: Size,
+  lead: Lead,
+  accepts_any_word: Bool,
+) -> (Range, Size)? {
+  if lead == :mention { return read_label(words, from, accepts_any_word) }
+  at = from + match (key_at(words, from), key_at(words, from + 1)) {
+    ("no", ".") => 2
+    ("no" | "number", _) => 1
+    else => 0
+  }
+
+  if is_parenthesized_number(words, at) {
+    return read_label(words, at + 1, accepts_any_word: false, width: 2)
+  }
+
+  read_label(words, at, accepts_any_word: false) else read_label(words, from, accepts_any_word)
+}
+
+// Reads "4", "4(b)" or "4-6", and returns where it ends. `width` is 2 if a ) closes the number.
+fn read_label(words: [Word], at: Size, accepts_any_word: Bool, width: Size = 1) -> (Range, Size)? {
   word = try words.get(at)
   text = word.text.lower_ascii()
   if word.is_mark or not (looks_like_label(text) or (accepts_any_word and word.link is none)) {
@@ -97,11 +156,11 @@ fn read_label(words: [Word], at: Size, accepts_any_word: Bool) -> (Range, Size)?
   if text.cut('-') is (first, some(last)) and not first.is_empty() and not last.is_empty() {
     return (
       Range { first: :labeled(label_parts(first)), last: :labeled(label_parts(last)) },
-      at + 1,
+      at + width,
     )
   }
 
-  var parts = label_parts(text), end = at + 1
+  var parts = label_parts(text), end = at + width
   while key_at(words, end) == "("
       and key_at(words, end + 2) == ")"
       and key_at(words, end + 1).size <= 3
@@ -122,7 +181,7 @@ table relative_step(word: Str) -> Which? {
 }
 
 // Reads "step 4", "steps 2 to 4 and 6" or "next two steps".
-fn read_steps(words: [Word], at: Size, is_expected: Bool) -> Reference? {
+fn read_steps(words: [Word], at: Size, lead: Lead) -> Reference? {
   if relative_step(key_at(words, at)) is some(which) and key_at(words, at + 1) == "step" {
     return Reference { ranges: [Range { first: which, last: which }], place: :here, end: at + 2 }
   }
@@ -136,28 +195,32 @@ fn read_steps(words: [Word], at: Size, is_expected: Bool) -> Reference? {
     }
   }
 
-  if key_at(words, at) is not "step" | "steps" { return none }
+  is_short = lead != :mention and is_shorthand(words, at) and key_at(words, at - 1) != "the"
+  if not is_short and key_at(words, at) is not "step" | "steps" { return none }
   if key_at(words, at + 1) == "a" and key_at(words, at + 2) == "time" { return none }
-  is_plural = key_at(words, at) == "steps"
+  is_plural = key_at(words, at).starts_with("steps")
+  label = if is_short { at } else { at + 1 }
   (first, after_first) =
-    try read_label(words, at + 1, accepts_any_word: is_expected and not is_plural)
+    try read_spelled_label(words, label, lead, accepts_any_word: lead == :jump and not is_plural)
   var ranges: List<Range> = [first], end = after_first, is_choice = false
   loop {
     joiner = key_at(words, end)
     second = key_at(words, end + 1)
-    is_range =
-      joiner is "through" | "thru" or (joiner is "-" | "to" and (is_plural or second == "step"))
+    names_step = second == "step" or (lead != :mention and is_shorthand(words, end + 1))
+    is_range = joiner is "through" | "thru" or (joiner is "-" | "to" and (is_plural or names_step))
     if not is_range and joiner is not "," | "and" | "&" | "or" { break }
 
     // In "step 3 and step 4", each is a reference of its own. "Step 3, 4" needs an "and" or an
     // "or".
     has_more = second is "and" | "or" or key_at(words, end + 2) is "," | "and" | "or"
-    if not is_range and not is_plural and (second == "step" or (joiner == "," and not has_more)) {
+    if not is_range
+        and not is_plural
+        and (second == "step" or (is_short and names_step) or (joiner == "," and not has_more)) {
       break
     }
 
     start = end + if second is "step" | "and" | "or" { 2 } else { 1 }
-    (range, after) = read_label(words, start, accepts_any_word: false) else break
+    (range, after) = read_spelled_label(words, start, lead, accepts_any_word: false) else break
     is_step =
       ends_reference(words, after) or ((is_plural or is_range) and not is_count(words, after))
     if not is_step { break }
@@ -249,16 +312,9 @@ fn read_qualifier(words: [Word], at: Size, titles: Set<Text>) -> Reference? {
   if key is "" | "runbook" { none } else { Reference { place: :titled(key), end } }
 }
 
-// Reads a reference to steps. `is_expected` says that the words before it promised one, so that
-// "go to step TBD" counts.
-pub fn read_step_reference(
-  words: [Word],
-  from: Size,
-  titles: Set<Text>,
-  is_expected: Bool,
-) -> Reference? {
+pub fn read_step_reference(words: [Word], from: Size, titles: Set<Text>, lead: Lead) -> Reference? {
   at = skip_article(words, from)
-  steps = try read_steps(words, at, is_expected)
+  steps = try read_steps(words, at, lead)
   end = steps.end
   if words[at..end].last_where(word => word.link is not none) is some(word)
       and word.link is some(link) {
@@ -281,7 +337,19 @@ pub fn read_bare_number(words: [Word], at: Size) -> Reference? {
 
 // Reads the place after a phrase such as "go to": steps, a link or a heading's title.
 pub fn read_destination(words: [Word], from: Size, titles: Set<Text>) -> Reference? {
-  if read_step_reference(words, from, titles, is_expected: true) is some(steps) { return steps }
+  steps = read_step_reference(words, from, titles, :jump)
+    else return read_link_or_title(words, from, titles)
+
+  // A number may only be the start of a name, as in "(2) Rollback".
+  if is_shorthand(words, from) and read_link_or_title(words, from, titles) is some(named) {
+    is_name = if named.place is :titled(key) { titles.has(key) } else { named.end > steps.end }
+    if is_name { return named }
+  }
+
+  steps
+}
+
+fn read_link_or_title(words: [Word], from: Size, titles: Set<Text>) -> Reference? {
   var at = skip_article(words, from)
   if key_at(words, at) is "step" | "section" | "procedure" { at += 1 }
   word = try words.get(at)
