@@ -1,0 +1,22 @@
+#!/bin/sh
+# Checks sentences that are very long and have no punctuation. Each gets a second of CPU time.
+set -eu
+
+# Checks a step that has the opening, and then the words as many times as the count says.
+expect_quick() {
+  awk -v opening="$1" -v words="$2" -v count="$3" 'BEGIN {
+    printf "<h1>Long</h1><ol><li>%s", opening
+    for (at = 0; at < count; at++) printf " %s", words
+    print "<li>Look.</ol><h2 id=undo>Undo the change</h2><ol><li>Look.</ol>"
+  }' > long.html
+
+  code=0
+  (ulimit -t 1 && exec "$PROGRAM" long.html > out) || code=$?
+  if [ "$code" != "$4" ] || ! grep -q ' in 3 steps$' out; then
+    echo "'$1' and $3 of '$2': expected exit code $4 within a second, but got $code"
+    exit 1
+  fi
+}
+
+expect_quick 'Go to' word 20000 0
+expect_quick '' 'go to' 5000 0
