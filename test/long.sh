@@ -20,3 +20,16 @@ expect_quick() {
 
 expect_quick 'Go to' word 20000 0
 expect_quick '' 'go to' 5000 0
+
+# So it is whatever the words are, and whichever phrase they follow.
+for opening in 'Go to' 'If so continue with' 'Repeat step 2 in'; do
+  for words in the Undo and or to not if stop step '(' '<code>x</code>'; do
+    expect_quick "$opening it" "$words" 20000 0
+  done
+done
+
+for words in 'go to the dashboard' 'go to it then' 'go to Undo' 'go to Undo the change' 'no go to it' \
+  'go to step 2 and' 'go to step 2 or' 'go to #2' 'go to step 2 in it' 'go to <a href=#undo>it</a>' \
+  'go to step 1 of Undo the change' 'go to it and stop it' 'and if so go to step 2'; do
+  expect_quick 'If so' "$words" 5000 0
+done
