@@ -4,7 +4,7 @@ import ./arguments
 import ./cues { Action, Cue }
 import ./page { Block }
 import ./pairs { Pairs }
-import ./references { is_shorthand, key_at, starts_with_digit }
+import ./references { Titles, is_shorthand, key_at, starts_with_digit }
 import ./shell
 import ./words { Word, quote, split }
 
@@ -28,7 +28,7 @@ fn Instruction.leaves(self) -> Bool { @action is :stop | :refer(:go, _) }
 
 fn Part.leaves(self) -> Bool { @instructions.any(instruction => instruction.leaves()) }
 
-pub fn read(block: Block, titles: Set<Text>, declared: Pairs) -> List<Part> {
+pub fn read(block: Block, titles: Titles, declared: Pairs) -> List<Part> {
   var all = join_wrapped_lines(split(block.spans))
   mark_optional_labels(edit all)
   var parts = List<Part>(), start = 0, follows_question = false
@@ -198,10 +198,9 @@ fn is_alternative(words: [Word], clause: Clause, found: [Cue]) -> Bool {
 }
 
 // Words such as "until" may be a condition on a jump, or may only say when to take it.
-fn has_hedge(words: [Word], clause: Clause) -> Bool {
+fn has_hedge(words: [Word]) -> Bool {
   key_at(words, 0) is "to" | "on" | "in"
     or words.any(word => word.key is "when" | "whenever" | "until" | "while" | "can" | "may")
-    or clause.cues.any(cue => key_at(words, cue.end) is "for" | "on")
 }
 
 fn read_sentence(words: [Word], found: [Cue]) -> List<Part> {
@@ -209,6 +208,8 @@ fn read_sentence(words: [Word], found: [Cue]) -> List<Part> {
     Part { guard: if key_at(words, 0) is "then" | "and" { :then } else { :always } },
   ]
   var previous_count = 0  // how many instructions the previous clause had
+  is_sentence_hedged = has_hedge(words)
+  label_end = words.find_where(word => word.key is ":" | "-") else words.size
   for clause in clauses(words, found) {
     text = words[clause.start..clause.end]
     is_guarded = parts[parts.size - 1].guard is not :always | :then
@@ -237,7 +238,9 @@ fn read_sentence(words: [Word], found: [Cue]) -> List<Part> {
     }
 
     edit part = parts[parts.size - 1]
-    is_hedged = not is_guarded and part.guard is :always | :then and has_hedge(words, clause)
+    is_hedged = not is_guarded
+      and part.guard is :always | :then
+      and (is_sentence_hedged or clause.cues.any(cue => key_at(words, cue.end) is "for" | "on"))
     for cue in clause.cues {
       part.instructions.push(instruction_for(words, clause, cue, is_hedged))
     }
@@ -246,8 +249,7 @@ fn read_sentence(words: [Word], found: [Cue]) -> List<Part> {
 
     // A label can stand for a condition, as in "Replica down: go to step 4" or "For replicas,
     // stop".
-    has_label =
-      key_at(words, 0) == "for" or words[..clause.start].any(word => word.key is ":" | "-")
+    has_label = key_at(words, 0) == "for" or label_end < clause.start
     if has_label and part.guard is :always | :then and part.leaves() { part.guard = :maybe }
   }
 

@@ -2,7 +2,7 @@ import ./helpers { read_outline }
 
 // Each part's guard and instructions. A ? marks one that isn't sure, and … a part that leads on.
 fn parts(source: Str) -> Text {
-  read(read_outline(source).page.blocks[0], Set(), Pairs.new())
+  read(read_outline(source).page.blocks[0], Titles.of([]), Pairs.new())
     .map(part => {
       quotes =
         part.instructions.map(each => if each.is_sure { each.quote } else { "{each.quote}?" })

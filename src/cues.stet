@@ -1,7 +1,7 @@
 // Finds the set phrases in a sentence, such as "go to step 4" and "stop here", and the declared
 // commands.
 import ./pairs { Command, Pairs }
-import ./references { Reference, key_at }
+import ./references { Reference, Titles, key_at }
 import ./words { Word, quote }
 
 pub type Verb =
@@ -16,7 +16,7 @@ pub type Action = stop | refer(Verb, Reference) | run(Command)
 // The words from `start` up to `end` call for the action.
 pub data Cue { action: Action, start: Size, end: Size }
 
-pub fn find(words: [Word], titles: Set<Text>, pairs: Pairs) -> List<Cue> {
+pub fn find(words: [Word], titles: Titles, pairs: Pairs) -> List<Cue> {
   var cues = List<Cue>(), at = 0
   while at < words.size {
     if (read_stop(words, at)
@@ -155,13 +155,8 @@ fn follows_you_must(words: [Word], at: Size) -> Bool {
 // A phrase has to be a whole clause, so that "stop the service" isn't an ending.
 fn read_stop(words: [Word], at: Size) -> Cue? {
   is_emphatic = key_at(words, at) == "stop" and key_at(words, at + 1) is "here" | "now"
-  if not (starts_clause(words, at)
-        or is_emphatic
-        or follows_you_must(words, at)
-        or follows_condition(words, at))
-      or is_negated(words, at) {
-    return none
-  }
+  is_order = starts_clause(words, at) or is_emphatic or follows_you_must(words, at)
+  if not is_order and key_at(words, at) is not "stop" | "abort" { return none }
 
   for phrase in stop_phrases {
     var end = read_phrase(words, at, phrase) else continue
@@ -185,7 +180,10 @@ fn read_stop(words: [Word], at: Size) -> Cue? {
       ends_sentence or ends_clause or gives_reason
     }
 
-    if is_whole { return Cue { action: :stop, start: at, end } }
+    // These come last, since they may look through the whole sentence.
+    if is_whole and (is_order or follows_condition(words, at)) and not is_negated(words, at) {
+      return Cue { action: :stop, start: at, end }
+    }
   }
 
   none
@@ -193,8 +191,7 @@ fn read_stop(words: [Word], at: Size) -> Cue? {
 
 // As in "if it fails stop", whose comma was left out.
 fn follows_condition(words: [Word], at: Size) -> Bool {
-  key_at(words, at) is "stop" | "abort"
-    and key_at(words, 0) is "if" | "unless"
+  key_at(words, 0) is "if" | "unless"
     and not words[..at].any(word => word.is_mark)
     and key_at(words, at - 1) is not "to" | "not" | "won't" | "doesn't"
     and not words[at + 1..].any(word => word.key == ",")
@@ -224,7 +221,7 @@ fn read_jump_phrase(words: [Word], at: Size) -> Size? {
   }
 }
 
-fn read_jump(words: [Word], at: Size, titles: Set<Text>) -> Cue? {
+fn read_jump(words: [Word], at: Size, titles: Titles) -> Cue? {
   after = try read_jump_phrase(words, at)
 
   // "Wait for the lag to go to 0" isn't a jump.
@@ -248,7 +245,7 @@ fn read_jump(words: [Word], at: Size, titles: Set<Text>) -> Cue? {
 }
 
 // A verb that's about whole steps, as in "skip steps 2 to 4".
-fn read_errand(words: [Word], at: Size, titles: Set<Text>) -> Cue? {
+fn read_errand(words: [Word], at: Size, titles: Titles) -> Cue? {
   verb: Verb = match key_at(words, at) {
     "skip" | "omit" => :skip
     "repeat" | "redo" | "rerun" | "re-run" | "retry" | "do" | "follow" | "perform" | "run" =>
@@ -274,7 +271,7 @@ fn read_errand(words: [Word], at: Size, titles: Set<Text>) -> Cue? {
 }
 
 // A step that shares the verb of the cue before it, as in "skip step 3 and step 4".
-fn read_sequel(words: [Word], at: Size, titles: Set<Text>, previous: Cue?) -> Cue? {
+fn read_sequel(words: [Word], at: Size, titles: Titles, previous: Cue?) -> Cue? {
   cue = try previous
   :refer(verb, _) = cue.action else return none
   joiner = key_at(words, at - 1)
@@ -304,7 +301,7 @@ fn names_runbook(link: Str, text: [Word]) -> Bool {
 }
 
 // A step that's named without a phrase such as "go to".
-fn read_mention(words: [Word], at: Size, titles: Set<Text>) -> Cue? {
+fn read_mention(words: [Word], at: Size, titles: Titles) -> Cue? {
   if key_at(words, at) is not "step" | "steps" { return none }
   if key_at(words, at - 1) is "each" | "every" | "this" | "that" | "next" | "previous" | "last" {
     return none

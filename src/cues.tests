@@ -3,7 +3,7 @@ import ./helpers { read_words }
 // Each cue's verb and words.
 fn found(source: Str) -> Text {
   words = read_words(source)
-  find(words, Set.of(["rollback"]), Pairs.new())
+  find(words, Titles.of(["rollback"]), Pairs.new())
     .map(cue => {
       verb = if cue.action is :refer(named, _) { named.name } else { "stop" }
       "{verb}: {quote(words[cue.start..cue.end])}"

@@ -1,7 +1,7 @@
 // Finds the step or heading that a reference means.
 
 import ./outline { Outline }
-import ./references { Place, Which, label_key, title_key }
+import ./references { Place, Titles, Which, label_key, title_key }
 import ./words
 
 pub data Runbook {
@@ -32,7 +32,7 @@ pub fn Runbook.of(take file: Text, take outline: Outline, take real_path: Text? 
   Runbook { file, real_path, outline, headings, markers }
 }
 
-pub fn Runbook.titles(self) -> Set<Text> { Set.of(@headings.keys()) }
+pub fn Runbook.titles(self) -> Titles { Titles.of(@headings.keys()) }
 
 // A block of one of the runbooks. A step's is its first.
 pub data Spot { runbook: Size, block: Size }

@@ -6,7 +6,7 @@ fn look_up(source: Str) -> Text {
   runbooks: List<Runbook> = [Runbook.of("a.html", read_outline(source))]
   outline = runbooks[0].outline
   block = outline.page.blocks.find_where(each => each.text().starts_with("@")) else panic("no @")
-  titles = Set.of(runbooks[0].headings.keys())
+  titles = runbooks[0].titles()
   reference = references.read_destination(words.split(outline.page.blocks[block].spans), 1, titles)
     else panic("no reference")
   found =

@@ -5,7 +5,7 @@ import ./conditions { Guard, Instruction, Part }
 import ./cues { Verb }
 import ./destinations { Destination, Fault, Runbook, Spot }
 import ./pairs { Command, Pairs }
-import ./references { Place, Reference, Which }
+import ./references { Place, Reference, Titles, Which }
 import ./repeats { Repeat }
 import ./routes { Graph }
 import ./skips { Shortcut }
@@ -170,7 +170,7 @@ fn Builder.add_runbook(edit self, index: Size) {
   }
 }
 
-fn Builder.add_block(edit self, titles: Set<Text>) {
+fn Builder.add_block(edit self, titles: Titles) {
   claim (old @bad_references).is_prefix_of(@bad_references)
   claim notes_block(@runbooks, @pairs, titles, @spot, @bad_references)
 

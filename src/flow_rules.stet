@@ -57,7 +57,7 @@ spec fn notes_instructions(
 spec fn notes_block(
   runbooks: [Runbook],
   declared: Pairs,
-  titles: Set<Text>,
+  titles: Titles,
   spot: Spot,
   noted: [BadReference],
 ) -> Bool {

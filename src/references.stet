@@ -53,6 +53,21 @@ pub fn title_key(title: [Word]) -> Text {
     .join(" ")
 }
 
+// The keys of a runbook's headings. They're in order, so that the start of one can be looked up.
+pub type Titles { keys: List<Text> }
+
+pub fn Titles.of(keys: [Text]) -> Titles { Titles { keys: keys.sorted() } }
+
+fn Titles.first_from(self, key: Str) -> Str? {
+  try @keys.get(@keys.partition_point(each => each < key))
+}
+
+fn Titles.has(self, key: Str) -> Bool { @first_from(key) == key }
+
+fn Titles.has_start(self, start: Str) -> Bool {
+  @first_from(start) is some(key) and key.starts_with(start)
+}
+
 // "07" and "7" are the same step, and so are "B" and "b".
 pub fn label_key(marker: Str) -> Text {
   if marker.to_int() is some(number) { "{number}" } else { marker.lower_ascii() }
@@ -270,15 +285,19 @@ pub fn link_end(words: [Word], at: Size) -> Size {
 }
 
 // Finds the longest title that starts at `at`, or else a name that ends in "procedure".
-fn read_title(words: [Word], at: Size, titles: Set<Text>) -> Reference? {
-  var found: Reference? = none
+fn read_title(words: [Word], at: Size, titles: Titles) -> Reference? {
+  var found: Reference? = none, key = ""
   for end in at + 1..=words.size {
     last = words[end - 1]
     if last.key is "," | ";" { break }
     if last.is_mark { continue }
-    key = title_key(words[at..end])
-    is_named =
-      found is none and last.key == "procedure" and end - at <= 4 and key is not "" | "this"
+    word = title_key([last])
+    if not key.is_empty() and not word.is_empty() { key.add(" ") }
+    key.add(word)
+    is_short = end - at <= 4
+    if not is_short and not titles.has_start(key) { break }
+
+    is_named = found is none and last.key == "procedure" and is_short and key is not "" | "this"
     if titles.has(key) or is_named { found = Reference { place: :titled(key), end } }
   }
 
@@ -290,7 +309,7 @@ fn skip_article(words: [Word], at: Size) -> Size {
 }
 
 // Reads what follows a step's number, such as "above" or "of Rollback".
-fn read_qualifier(words: [Word], at: Size, titles: Set<Text>) -> Reference? {
+fn read_qualifier(words: [Word], at: Size, titles: Titles) -> Reference? {
   joiner = key_at(words, at)
   if joiner == "above" { return Reference { place: :above, end: at + 1 } }
   if joiner == "below" { return Reference { place: :below, end: at + 1 } }
@@ -312,7 +331,7 @@ fn read_qualifier(words: [Word], at: Size, titles: Set<Text>) -> Reference? {
   if key is "" | "runbook" { none } else { Reference { place: :titled(key), end } }
 }
 
-pub fn read_step_reference(words: [Word], from: Size, titles: Set<Text>, lead: Lead) -> Reference? {
+pub fn read_step_reference(words: [Word], from: Size, titles: Titles, lead: Lead) -> Reference? {
   at = skip_article(words, from)
   steps = try read_steps(words, at, lead)
   end = steps.end
@@ -336,7 +355,7 @@ pub fn read_bare_number(words: [Word], at: Size) -> Reference? {
 }
 
 // Reads the place after a phrase such as "go to": steps, a link or a heading's title.
-pub fn read_destination(words: [Word], from: Size, titles: Set<Text>) -> Reference? {
+pub fn read_destination(words: [Word], from: Size, titles: Titles) -> Reference? {
   steps = read_step_reference(words, from, titles, :jump)
     else return read_link_or_title(words, from, titles)
 
@@ -349,7 +368,7 @@ pub fn read_destination(words: [Word], from: Size, titles: Set<Text>) -> Referen
   steps
 }
 
-fn read_link_or_title(words: [Word], from: Size, titles: Set<Text>) -> Reference? {
+fn read_link_or_title(words: [Word], from: Size, titles: Titles) -> Reference? {
   var at = skip_article(words, from)
   if key_at(words, at) is "step" | "section" | "procedure" { at += 1 }
   word = try words.get(at)

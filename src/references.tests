@@ -1,7 +1,7 @@
 import ./helpers { read_words }
 
 fn destination(source: Str) -> Reference? {
-  read_destination(read_words(source), 0, Set.of(["roll back", "roll back and retry"]))
+  read_destination(read_words(source), 0, Titles.of(["roll back", "roll back and retry"]))
 }
 
 fn show(which: Which) -> Text {

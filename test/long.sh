@@ -28,8 +28,13 @@ for opening in 'Go to' 'If so continue with' 'Repeat step 2 in'; do
   done
 done
 
-for words in 'go to the dashboard' 'go to it then' 'go to Undo' 'go to Undo the change' 'no go to it' \
-  'go to step 2 and' 'go to step 2 or' 'go to #2' 'go to step 2 in it' 'go to <a href=#undo>it</a>' \
-  'go to step 1 of Undo the change' 'go to it and stop it' 'and if so go to step 2'; do
+for words in 'go to the dashboard' 'go to it then' 'go to Undo' 'no go to it' 'go to step 2 or' \
+  'go to it and stop it' 'and if so go to step 2'; do
   expect_quick 'If so' "$words" 5000 0
+done
+
+# In these, no route gets past the first jump to the others.
+for words in 'go to Undo the change' 'go to step 2 and' 'go to #2' 'go to step 2 in it' \
+  'go to <a href=#undo>it</a>' 'go to step 1 of Undo the change'; do
+  expect_quick 'If so' "$words" 5000 1
 done
