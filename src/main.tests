@@ -384,3 +384,14 @@ test "a step's number is read in other spellings" with scenarios {
     ])
   })
 }
+
+test "a retired host is found in a picture's address" with scenarios {
+  steps: List<Str> = ["Look.", `Look at the lag. <img src="https://graphs1.example.com/lag.png">`]
+  with_tool(() => {
+    expect check_patch(steps, hosts: "graphs1.example.com retired") == report_of([
+      "r.html:4: Patch, step 2: retired host: graphs1.example.com",
+      "  path: Patch: 1 → 2",
+      "1 problem in 2 steps",
+    ])
+  })
+}
