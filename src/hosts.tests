@@ -64,6 +64,10 @@ test "an address names the same hosts, whether it's printed or linked from anyth
     "<a href='@'> <i class=icon></i> </a>",
     "<a href='@'><span hidden>graphs</span></a>",
     "<a href='@'><i class=icon>",
+    "<img src='@'>",
+    "<a href=#x><img src=' @ '></a>",
+    "<iframe src='@'>Ask cache.</iframe>",
+    "<frame src='@'>",
   )
   blocks = read_outline(
     each("", "<p>Look. ", "<ol><li>", "<h2>") + source.replace("@", address)
@@ -132,4 +136,14 @@ test "the hosts that are reported are those that the list retires" (
   block = read_outline("Ask {named.map(host => host.text()).join(", ")}.").page.blocks[0]
   expect Hosts.parse(lines.join("\n")).retired_in(block).map(host => host.name)
     == Set.of(named).keys().filter(host => should_report(is_retired, host)).map(host => host.text())
+}
+
+test "a picture that isn't shown, or that's in the page itself, names no host" {
+  picture = each(
+    "<del><img src=//db1></del>",
+    "<img hidden src=//db1>",
+    "<iframe style=display:none src=//db1></iframe>",
+    "<img src='data:image/png;base64,AA/db1+AA'>",
+  )
+  expect retired("Look. {picture}") == []
 }

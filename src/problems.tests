@@ -585,3 +585,29 @@ test "a title or a link that starts with a number is still followed" {
   place = each("(9) Undo", "<a href=#undo>#9 Undo</a>")
   expect check([pause, "Go to {place}.</ol><h2 id=undo>9. Undo</h2><ol><li>Run {resume}."]) == []
 }
+
+test "a picture's host is reported in its step, and the picture changes nothing else" {
+  steps = each(
+    "@",
+    "@Look.",
+    "<p>@<p id=x>Look.",
+    "@<ol type=a><li id=x>Look.</ol>",
+    "<pre>ls@</pre>",
+    "If so:@<ul><li>Run {resume}.</ul>",
+    "If so, stop.<p>@<p>Otherwise go to step 4.",
+  )
+  pictured = each("<img src=//db1/a.png>", "<iframe src=//db1></iframe>")
+  reports = ["", pictured].map(picture => {
+    check([
+      pause,
+      "If so, go to <a href=#x>it</a>.",
+      steps.replace("@", picture),
+      "<a id=x></a>Look.",
+    ])
+  })
+
+  at = reports[1].find("a.html:3: A, step 3: retired host: db1, which db7 replaces")
+    else panic("no host")
+  expect reports[1][at + 1].ends_with("→ 3")
+  expect reports[1][..at] + reports[1][at + 2..] == reports[0]
+}
