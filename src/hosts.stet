@@ -117,7 +117,7 @@ pub data Name { text: Text, line: Size }
 
 const max_name_size = 253  // This is the limit in DNS.
 
-// Looks in the block's text and in the addresses that it links to.
+// Looks in the block's text and in the addresses of its links, pictures and frames.
 pub fn names_in(block: Block) -> List<Name> {
   var names = List<Name>(), unfinished = ""
   for span in block.spans {
@@ -132,9 +132,8 @@ pub fn names_in(block: Block) -> List<Name> {
     }
 
     decoded = if text.has('%') { as_seen(unescaped(text)) } else { "" }
-    for word in name_words(
-      "{joined} {text} {decoded} {as_seen(linked_address(span.link else ""))}"
-    ) {
+    addresses = as_seen("{linked_address(span.link else "")} {linked_address(span.source else "")}")
+    for word in name_words("{joined} {text} {decoded} {addresses}") {
       names.push(Name { text: word, line: span.line })
     }
 

@@ -7,7 +7,14 @@ import ./style { Marker, Sheet }
 import ./tokens { Characters, StartTag, Token }
 
 // Text from one line of the source. A line break in it is one that the reader sees.
-pub data Span { text: Text, line: Size, is_code: Bool = false, link: Text? = none }
+// `source` is the address of a picture or a frame that's there.
+pub data Span {
+  text: Text,
+  line: Size,
+  is_code: Bool = false,
+  link: Text? = none,
+  source: Text? = none,
+}
 
 // `list` tells one list on the page from another.
 pub data Number { list: Size, format: Format, ordinal: Int }
@@ -48,6 +55,7 @@ type Reader {
   contexts: List<Context> = [Context {}],  // the page's, and then one for each open element
   lists: List<OpenList> = [OpenList {}],   // the first is for items that are in no list
   is_in_block: Bool = false,               // whether more text goes into the last block
+  pictures: List<Span> = [],               // those that are waiting for a block to go into
 }
 
 pub fn Page.of(tokens: [Token]) -> Page {
@@ -64,6 +72,7 @@ pub fn Page.of(tokens: [Token]) -> Page {
   }
 
   reader.close_to(0)
+  reader.place_pictures()
   for list in reader.lists {
     for at, ordinal in list.counting.ordinals() {
       block = list.blocks[at] else continue
@@ -107,6 +116,7 @@ fn Reader.context(self) -> read Context { @contexts[@contexts.size - 1] }
 fn Reader.close_to(edit self, kept: Size) {
   for at in reverse kept..@open.size {
     if @open[at].name == "a" { @keep_link(@open[at].line, copy @contexts[at + 1]) }
+    if @open[at].name is "ol" | "li" { @place_pictures() }
   }
 
   for at, tag in @open[kept..] {
@@ -134,6 +144,7 @@ fn Reader.start(edit self, tag: StartTag) {
   context.marker = style.marker else context.marker
   if not context.is_hidden {
     if nesting.is_block(tag.name) { @is_in_block = false }
+    if tag.name is "ol" | "li" { @place_pictures() }
     @add_anchors(tag)
     @enter(tag, edit context)
     is_item = style.display == :list_item or (tag.name == "li" and style.uses_counters)
@@ -175,6 +186,11 @@ fn Reader.enter(edit self, tag: StartTag, edit context: Context) {
     }
     "code" | "kbd" | "tt" | "samp" => context.is_code = true
     "a" => context.link = tag.get("href")?.trim()
+    "img" | "frame" => @add_picture(tag, context)
+    "iframe" => {
+      @add_picture(tag, context)
+      context.is_hidden = true  // Its contents are only for browsers that have no frames.
+    }
     "tr" => context.kind = :row
     "td" | "th" =>
       @add_text(" : ", tag.line, Context { ..context, is_code: false }, is_filler: true)
@@ -189,13 +205,33 @@ fn Reader.enter(edit self, tag: StartTag, edit context: Context) {
 // since a block of its own would come between an "if" and its "otherwise".
 fn Reader.keep_link(edit self, line: Size, context: Context) {
   link = context.link else return
-  is_kept = @page.blocks.last() is some(last) and last.spans.last()?.link == link
+  is_kept = @page.blocks.last() is some(last)
+    and last.spans.last_where(span => span.source is none)?.link == link
   if is_kept or link.starts_with("#") or context.is_hidden or context.is_struck { return }
   if edit @page.blocks.last() is some(block) and block.kind is not :step(_) {
     block.spans.push(Span { text: " ", line, is_code: context.is_code, link: context.link })
   } else {
     @add_text(" ", line, context, is_filler: false)
   }
+}
+
+// Like such a link, a picture joins any text before it. Otherwise it waits for the text after it.
+fn Reader.add_picture(edit self, tag: StartTag, context: Context) {
+  source = tag.get("src")?.trim() else return
+  if context.is_struck or source.first_bytes(5).equals_no_case_ascii("data:") { return }
+  span = Span { text: " ", line: tag.line, is_code: context.is_code, source }
+  if edit @page.blocks.last() is some(block) and block.kind is not :step(_) {
+    block.spans.push(span)
+  } else {
+    @pictures.push(span)
+  }
+}
+
+// Gives the waiting pictures a block of their own, since their step has no text for them to join.
+fn Reader.place_pictures(edit self) {
+  line = @pictures.first()?.line else return
+  depth = @page.blocks.last()?.depth else 0
+  @page.blocks.push(Block { kind: :paragraph, depth, line, spans: replace(edit @pictures, []) })
 }
 
 fn Reader.add_item(edit self, tag: StartTag, uses_counters: Bool, edit context: Context) {
@@ -243,7 +279,7 @@ fn Reader.add_text(edit self, text: Str, line: Size, context: Context, is_filler
     // Markdown converters often close a list just before a step's code block.
     follows_list = context.kind == :code and @page.blocks.last() is some(last) and last.depth > 0
     depth = if follows_list { max(context.depth, 1) } else { context.depth }
-    @page.blocks.push(Block { kind: context.kind, depth, line })
+    @page.blocks.push(Block { kind: context.kind, depth, line, spans: replace(edit @pictures, []) })
     @is_in_block = true
   }
 

@@ -157,7 +157,7 @@ fn default_style(element: StartTag) -> Style {
     "ul" | "menu" => style.marker = :bullet
     "li" => style.display = :list_item
     "del" | "s" | "strike" => style.is_struck = true
-    "script" | "style" | "title" | "template" | "noscript" | "iframe" => style.display = :hidden
+    "script" | "style" | "title" | "template" | "noscript" => style.display = :hidden
     else => {}
   }
 
