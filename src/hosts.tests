@@ -107,6 +107,9 @@ table Domain | text: Str {
   bare       | ""
   com        | ".example.com"
   net        | ".example.net"
+  cut        | ".example"
+  longer     | ".example.com.au"
+  lookalike  | ".exam"
 }
 
 type Host { short: Short, domain: Domain }
@@ -116,14 +119,12 @@ fn Host.text(self) -> Text { "{@short.text}{@domain.text}" }
 // The rule as README.md and NOTES.md give it.
 fn should_report(is_retired: Map<Host, Bool>, host: Host) -> Bool {
   if is_retired.get(host) is some(answer) { return answer }
-  if host.domain != :bare {
-    return is_retired.get(Host { ..host, domain: :bare }) == true
-  }
+  if host == Host { short: :backup, domain: :bare } { return false }
+  meant = is_retired.keys().filter(other => {
+    other.text().starts_with("{host.text()}.") or host.text().starts_with("{other.text()}.")
+  })
 
-  meant = is_retired.keys().filter(other => other.short == host.short)
-  host.short != :backup
-    and not meant.is_empty()
-    and meant.all(other => is_retired.get(other) == true)
+  not meant.is_empty() and meant.all(other => is_retired.get(other) == true)
 }
 
 test "the hosts that are reported are those that the list retires" (
@@ -147,3 +148,5 @@ test "a picture that isn't shown, or that's in the page itself, names no host" {
   )
   expect retired("Look. {picture}") == []
 }
+
+expect retired("10.0 10.0.0 10.0.0.1.5") == []
