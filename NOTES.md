@@ -7,7 +7,7 @@ In the first six, a runbook with a real problem can pass as clean.
 - **Should an undo count when it's only probably run?** It does after a label such as "For replicas,", in the second paragraph after "If so:", after `&&`, as an argument of `grep` or `man`, and in code whose every line starts with `# `, which is taken for a root prompt. Doubting those would report more sound runbooks.
 - **Is "continue with Rollback" a dead end if there's no such heading?** No, and nor is "go to the Rollback section", since they can't be told from "go to Grafana". "The Rollback procedure" and "step 1 of Rollback" are.
 - **Should headings be read for instructions?** They're only searched for hosts. A pause, a jump or a link in one is passed over, and "If it fails" as a heading is no condition.
-- **What else names a retired host?** These aren't reported: a form's field, `db1-db3`, `db{1,2}`, and `db1.prod` for db1.prod.example.com. But listing `cache` by itself reports `cache.log`.
+- **What else names a retired host?** These aren't reported: a form's field, `db1-db3` and `db{1,2}`. But listing `cache` by itself reports `cache.log`.
 - **Which step does an anchor at the end of an item belong to?** That item, from its start. Markdown puts an anchor there that was written above the next item, and then a link to it seems to run an undo that the reader jumps past.
 - **Are footnotes steps?** A numbered list of them is a list of the last procedure, and a footnote's link is a route to it. So a footnote between a pause and its undo gets a sound runbook reported.
 - **May a reader skip a step because of words that they haven't come to?** Only if those are outside the steps, or in the steps to be skipped, or in the step that those are part of. So "On staging, skip step 2" in step 7 does nothing unless the reader goes back.
@@ -69,7 +69,8 @@ Pauses and hosts
 - In prose, an option that the pair writes with `=` is looked for up to the next punctuation, or to where the program is named again.
 - `<node>`, `<node name>`, `a->b` and `'lag>5'` aren't redirections.
 - The host list holds hosts that are each marked active or retired. One that isn't listed isn't reported.
-- A short name that's all letters, such as backup for backup.example.com, is reported only if it's listed itself.
+- A short name that's all letters, such as backup for backup.example.com, is reported only if it's listed itself. An IP address has no short names, and isn't one.
+- A listed name may be the short one, so retiring db1.example.com reports db1.example.com.au, unless that's listed as active.
 - A host's name is found across markup and invisible characters, after `-h` as in `mysql -hdb1`, beside `...` or `--`, behind `%` escapes, at either end of a range of IP addresses, and in a link that has no words. What follows the `#` of a link counts only if it has a `/` or an `=`. A picture's or a frame's `src` is read as a link's address is, unless it's a `data:` one.
 
 Files

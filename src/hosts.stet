@@ -9,7 +9,7 @@ type Status = active | retired(Text?)  // with the host that replaces it
 // The names are in lower case.
 pub type Hosts {
   statuses: Map<Text, Status> = Map(),
-  by_short_name: Map<Text, List<Text>> = Map(),  // db1 stands for db1.example.com
+  by_short_name: Map<Text, List<Text>> = Map(),  // db1 and db1.prod stand for db1.prod.example.com
 }
 
 pub fn Hosts.new() -> Hosts { Hosts {} }
@@ -49,11 +49,37 @@ pub fn Hosts.parse(source: Str) -> Hosts {
       }
     }
 
-    (short, _) = host.cut('.')
-    if is_distinctive(short) { hosts.by_short_name.get_or_insert(short, []).push(host) }
+    for short in short_names(host) {
+      if is_distinctive(short) { hosts.by_short_name.get_or_insert(short, []).push(host) }
+    }
   }
 
   hosts
+}
+
+// The name cut short at each of its dots, longest first.
+fn short_names(name: Str) -> List<Text> {
+  claim every at in 0..name.size {
+    if can_cut(name, at) { result.has(name[..at]) }
+  }
+
+  claim every short in result { can_cut(name, short.size) and short == name[..short.size] }
+
+  var found = List<Text>()
+  for at in reverse 0..min(name.size, max_name_size + 1) {
+    if name[at] == '.' and not is_address(name[..at]) { found.push(name[..at]) }
+  }
+
+  found
+}
+
+pub spec fn can_cut(name: Str, at: Int) -> Bool {
+  name.get(at) == '.' and at <= max_name_size and not is_address(name[..at])
+}
+
+// An IP address, or the start of one, is never short for anything.
+pub fn is_address(name: Str) -> Bool {
+  name.has('.') and not name.bytes.any(byte => byte.is_letter())
 }
 
 // The first part of backup.example.com is also a plain word, and that of an address is a number.
@@ -70,26 +96,27 @@ fn Hosts.status_of(self, name: Str) -> Status? {
   claim (result is some(:retired(_))) == @is_retired(name)
 
   if @statuses.get(name) is some(listed) { return listed }
-  (short, domain) = name.cut('.')
-  if domain is not none { return @statuses.get(short) }
-  statuses = (try @by_short_name.get(name)).filter_map(host => @statuses.get(host))
+  meant = (@by_short_name.get(name) else []) + short_names(name)
+  statuses = meant.filter_map(host => @statuses.get(host))
   if statuses.has(:active) { :active } else { statuses.first() }
 }
 
-pub spec fn Hosts.lists_as_retired(self, name: Str) -> Bool {
-  @statuses.get(name) is some(:retired(_))
+// The name is short for a host with this status, or such a host's name is short for it.
+pub spec fn Hosts.could_mean(self, name: Str, is_active: Bool) -> Bool {
+  (@by_short_name.get(name) is some(longer) and any host in longer { @lists_as(host, is_active) })
+    or any at in 0..name.size { can_cut(name, at) and @lists_as(name[..at], is_active) }
+}
+
+pub spec fn Hosts.lists_as(self, name: Str, is_active: Bool) -> Bool {
+  @statuses.get(name) is some(status) and (status == :active) == is_active
 }
 
 // The name is that of a retired host, or stands for one and for no active host.
 pub spec fn Hosts.is_retired(self, name: Str) -> Bool {
   if @statuses.has(name) {
-    @lists_as_retired(name)
-  } else if name.has('.') {
-    @lists_as_retired(name.cut('.').0)
+    @lists_as(name, is_active: false)
   } else {
-    @by_short_name.get(name) is some(meant)
-      and any host in meant { @lists_as_retired(host) }
-      and every host in meant { @statuses.get(host) != :active }
+    @could_mean(name, is_active: false) and not @could_mean(name, is_active: true)
   }
 }
 

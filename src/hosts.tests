@@ -80,11 +80,12 @@ test "a hyphen that doesn't break is still a hyphen" { expect retired("web&#8209
 
 test "a short name and a full one stand for each other" {
   expect retired("db1, cache.example.com, 10.0.0.1:80") == ["db1", "cache.example.com", "10.0.0.1"]
+  expect retired("db1.example db1.example.com.au") == ["db1.example", "db1.example.com.au"]
 }
 
 test "other names aren't reported" {
   expect retired(
-    "db10 old-db1 db1.example.org db1.example.com.au 10.0.0.10 10 backup db2 cache.example.net <a href=#db1>x</a>"
+    "db10 old-db1 db1.example.org 10.0.0.10 10 backup db2 cache.example.net <a href=#db1>x</a>"
   ) == []
 }
 
