@@ -419,3 +419,19 @@ test "a retired host is found by a name that's cut short at any dot" with scenar
     ])
   })
 }
+
+test "an undo of one blank doesn't end the pause of another" with scenarios {
+  steps: List<Str> = [
+    "Run <code>kubectl drain &lt;old node&gt;</code>.",
+    "Run <code>kubectl drain $(cat a)</code>.",
+    `Run <code>kubectl drain {{ spare }}; kubectl uncordon {{ spare }}</code>.`,
+    "Run <code>kubectl uncordon &lt;old replica&gt;; kubectl uncordon $(cat b)</code>.",
+  ]
+  expect_report(kubectl_pairs, steps, 1, [
+    `r.html:3: Drain, step 1: still paused: "kubectl drain <old node>" is still in effect at the ending in Drain, step 4 (line 6)`,
+    `  path: Drain: 1 → "kubectl drain <old node>" → 2 → 3 → 4 → end`,
+    `r.html:4: Drain, step 2: still paused: "kubectl drain $(cat a)" is still in effect at the ending in Drain, step 4 (line 6)`,
+    `  path: Drain: 1 → 2 → "kubectl drain $(cat a)" → 3 → 4 → end`,
+    "2 problems in 4 steps",
+  ])
+}
