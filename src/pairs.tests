@@ -381,3 +381,46 @@ test "a pair with placeholders on both sides tells things apart, or is refused" 
   freed = read_first(pair, "<pre>free {undo.command.replace("@", thing)}")[0].0
   expect freed.undoes(held) == (is_general or thing == "api")
 }
+
+test "a command inside quotation marks or $(…) is found, with its own blank" {
+  (head, tail) = each(
+    ("ssh db1 \"", "\""),
+    ("ssh db1 -t \"sudo ", "; ls\" 'a b'"),
+    ("x=$(ssh db1 ", ")"),
+    ("`ssh db1 ", "`"),
+  )
+  (written, unit) = each(("api", "api"), ("'stop gap'", "stop gap"), ("&lt;an api>", "<an api>"))
+  expect pauses_in(ssh_pair, "{head}systemctl stop {written}{tail}") == ["db1 {unit}"]
+}
+
+test "a pair's own words are found inside quotation marks" {
+  expect pauses_in(`ssh {host} /opt/{app}/hold => free`, `ssh db1 "/opt/api/hold -f"`)
+    == ["db1 api"]
+  expect pauses_in(`tool {app} --do=hold => free`, `tool api --do "hold now"`) == ["api"]
+  expect pauses_in(`mute {app} => free`, "ssh db1 'cd /\nmute api' && echo '=='") == ["api"]
+  expect reading(drain_pair, "drain [--force] node1.") == "pause node=node1"
+}
+
+test "a redirection isn't a blank, and a blank isn't a redirection" {
+  redirection = each(
+    " &lt;in >out",
+    " &lt; in > out",
+    " &lt;in 2>err",
+    " &lt;in 2> err",
+    " &lt;in 2>&1",
+    " &lt;in; echo x>out",
+    " &lt;in | tr -d '>'",
+    " > 'my log'",
+    " 2>$(mktemp x)",
+    ">log",
+  )
+  unit = each("api", "<an api>", "$(cat a 2>/dev/null)")
+  code = "stop {unit.replace("<", "&lt;")}{redirection}"
+  expect pauses_in(`stop {unit...} => start`, code) == [unit]
+}
+
+test "angle brackets are a blank if no file follows them" {
+  node = each("<node 2>", "<primary|replica>", "< old node >", "<node's peer>")
+  ending = each("", "; ls", " && ls", " --force", " > log")
+  expect pauses_in(drain_pair, "drain {node.replace("<", "&lt;")}{ending}") == [node]
+}
