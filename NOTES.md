@@ -3,7 +3,7 @@
 ## Open questions
 In the first six, a runbook with a real problem can pass as clean.
 
-- **Should two commands that might be different be taken for the same?** They are when the words that the pair uses agree. `kubectl -n staging scale api --replicas=3` undoes the same pause in prod unless the pair names `-n`, and `uncordon --timeout 60s --force node1` undoes such a drain of node2. A placeholder is one word, so `<old node>` and `<old replica>` agree, as do `$(cat a)` and `$(cat b)`, or `deployment api` and `deployment web`. The alternative is to report a pause whose other words differ from its undo's.
+- **Should two commands that might be different be taken for the same?** They are when the words that the pair uses agree. `kubectl -n staging scale api --replicas=3` undoes the same pause in prod unless the pair names `-n`, and `uncordon --timeout 60s --force node1` undoes such a drain of node2. A placeholder is one word, so `deployment api` and `deployment web` agree. The alternative is to report a pause whose other words differ from its undo's.
 - **Should an undo count when it's only probably run?** It does after a label such as "For replicas,", in the second paragraph after "If so:", after `&&`, as an argument of `grep` or `man`, and in code whose every line starts with `# `, which is taken for a root prompt. Doubting those would report more sound runbooks.
 - **Is "continue with Rollback" a dead end if there's no such heading?** No, and nor is "go to the Rollback section", since they can't be told from "go to Grafana". "The Rollback procedure" and "step 1 of Rollback" are.
 - **Should headings be read for instructions?** They're only searched for hosts. A pause, a jump or a link in one is passed over, and "If it fails" as a heading is no condition.
@@ -26,6 +26,7 @@ In the first six, a runbook with a real problem can pass as clean.
 8. If a route ends with a declared pause still in effect, I'm told, wherever in the command I put an option that the pair writes with `=`.
 9. Adding `-n prod` or `--timeout 60s` to a command in code, where it is the only option that the pair doesn't name, never changes what a one-word placeholder stands for, so long as the placeholder's word is there.
 10. However many repeats a runbook has, a pause left in effect never passes as clean.
+11. An undo never ends a pause whose placeholder stands for a different blank, however many words the blanks have.
 
 ## Other rules
 Steps
@@ -67,7 +68,9 @@ Pauses and hosts
 - A command has to be on one line, apart from a `\` at the end, and all in code or all in prose. Spaces count, so `read_only=ON` doesn't fit `read_only = ON`.
 - A word that starts with a dash is an option's value only if it's a number, or if the pair spells it out, as in `--signal=-STOP`. `--` has no value.
 - In prose, an option that the pair writes with `=` is looked for up to the next punctuation, or to where the program is named again.
-- `<node>`, `<node name>`, `a->b` and `'lag>5'` aren't redirections.
+- `<node>`, `<node name>`, `a->b` and `'lag>5'` aren't redirections. A `>` that's written as one, as in `<list >log` or `<list 2> log`, closes a blank only if no file could follow it. So `<node 2>` is a blank at the end of a command, or before an option.
+- A blank is also one word in the middle of a word, as in `pool/<old node>`, and as an option's value or a redirection's file. A run of spaces in it counts as one, but `{{node}}` isn't `{{ node }}`.
+- A stretch is read word by word only if the pair can't be fitted otherwise, and it holds a word that the pair spells out. In prose, `[--force]` is the option, and `node1[2]` is node1.
 - The host list holds hosts that are each marked active or retired. One that isn't listed isn't reported.
 - A short name that's all letters, such as backup for backup.example.com, is reported only if it's listed itself. An IP address has no short names, and isn't one.
 - A listed name may be the short one, so retiring db1.example.com reports db1.example.com.au, unless that's listed as active.

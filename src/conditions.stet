@@ -368,6 +368,6 @@ fn instruction_for(words: [Word], clause: Clause, cue: Cue, is_hedged: Bool) -> 
     action: cue.action,
     is_sure,
     line: words[cue.start].line,
-    quote: quote(words[cue.start..cue.end]),
+    quote: cue.quote else quote(words[cue.start..cue.end]),
   }
 }

@@ -13,8 +13,8 @@ pub type Verb =
 
 pub type Action = stop | refer(Verb, Reference) | run(Command)
 
-// The words from `start` up to `end` call for the action.
-pub data Cue { action: Action, start: Size, end: Size }
+// The words from `start` up to `end` call for the action. A command has a quote of its own.
+pub data Cue { action: Action, start: Size, end: Size, quote: Text? = none }
 
 pub fn find(words: [Word], titles: Titles, pairs: Pairs) -> List<Cue> {
   var cues = List<Cue>(), at = 0
@@ -36,7 +36,7 @@ pub fn find(words: [Word], titles: Titles, pairs: Pairs) -> List<Cue> {
   for start in 0..words.size {
     for found in pairs.read(words, start) {
       if not is_forbidden(words, start) {
-        cues.push(Cue { action: :run(found.command), start, end: found.end })
+        cues.push(Cue { action: :run(found.command), start, end: found.end, quote: found.quote })
       }
     }
   }

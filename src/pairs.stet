@@ -1,9 +1,10 @@
 // The declared pairs of commands, such as `systemctl stop {unit} => systemctl start {unit}`, and
 // where they appear in a runbook. They're only ever compared with its words.
 import ./arguments { Argument, is_option }
+import ./blanks { Joined }
 import ./lists { InvalidLine }
 import ./page { Span }
-import ./words { Word, split }
+import ./words { Word, quote, split }
 
 // A placeholder can be part of a word, as in `--host={name}`.
 type Placeholder { before: Text, name: Text, after: Text, repeats: Bool }
@@ -156,7 +157,7 @@ fn Piece.option_name(self) -> Text? {
 }
 
 // `end` is just past the command's last word.
-pub data Found { command: Command, end: Size }
+pub data Found { command: Command, end: Size, quote: Text = "" }
 
 // Returns the commands that start at `start`.
 pub fn Pairs.read(self, words: [Word], start: Size) -> List<Found> {
@@ -311,19 +312,50 @@ fn best_fit(pieces: [Piece], given: [Argument], take values: Values, is_code: Bo
   whole.min_by(fit => fit.rank())
 }
 
+// Whether the word could be one that the shape spells out, in whole or in part.
+fn Shape.has_word(self, word: Str) -> Bool {
+  arguments.is_runner(word)
+    or @pieces[1..].any(piece => {
+      piece.text() != `{}`
+        and (piece.value_in(word) is not none or word.ends_with("/{piece.text()}"))
+    })
+    or @options.any(option => {
+      option.value_in(word) is not none or option.text().split('=').has(word)
+    })
+}
+
+// Each blank is one word, unless the pattern can be fitted only by looking inside it.
 fn Pattern.read(self, words: [Word], start: Size) -> List<Found> {
-  (pieces, options) = (@shape.pieces, @shape.options)
-  is_code = words[start].is_code
-  var given = arguments.after(words, start, finds_redirections: not @shape.redirects)
+  var depth = 0
+  loop {
+    command = blanks.join(words[start..], depth, word => @shape.has_word(word))
+    found = @fit(command)
+    if not found.is_empty() or not command.has_more {
+      return found.map(each => Found {
+        ..each,
+        end: start + command.ends[each.end - 1],
+        quote: quote(command.words[..each.end]),
+      })
+    }
+
+    depth += 1
+  }
+}
+
+// The ends of what's found are among the command's own words.
+fn Pattern.fit(self, command: Joined) -> List<Found> {
+  (pieces, options, words) = (@shape.pieces, @shape.options, command.words[..])
+  is_code = words[0].is_code
+  var given = arguments.of(command, finds_redirections: not @shape.redirects)
   var settings = @shape.take_settings(edit given)
-  var values = Values(), end = start + 1
+  var values = Values(), end = 1
   for option in options {
     at = settings.find_where(setting => option.bind(setting.text, edit values)) else return []
     end = max(end, settings.remove(at).place + 1)
   }
 
   fit = best_fit(pieces[1..], given, values, is_code) else return []
-  last_place = if fit.taken.last() is some(at) { given[at].place } else { start }
+  last_place = if fit.taken.last() is some(at) { given[at].place } else { 0 }
   end = max(end, last_place + 1)
   rest = given.filter(argument => argument.place > last_place and argument.role != :declared)
   var found: List<Found> = [
@@ -346,7 +378,9 @@ fn Pattern.read(self, words: [Word], start: Size) -> List<Found> {
     }
   } else if pieces.last() is some(piece) and piece.repeats() {
     for argument in rest {
-      if argument.text.has('>') and not argument.text.has('<') { break }
+      is_output = argument.text.has('>') and not argument.text.has('<')
+      is_blank = words[argument.place].is_blank and argument.role != :redirection
+      if is_output and not is_blank { break }
       if argument.role == :redirection { continue }
       if found[0].again(piece, argument.text, argument.place) is some(more) { found.push(more) }
     }

@@ -82,7 +82,7 @@ test "a line that isn't a pair is refused" {
 // The commands that start at the first word, each with its quote.
 fn read_first(pair: Str, source: Str) -> List<(Command, Text)> {
   all = read_words(source)
-  Pairs.parse(pair).read(all, 0).map(found => (found.command, words.quote(all[..found.end])))
+  Pairs.parse(pair).read(all, 0).map(found => (found.command, found.quote))
 }
 
 const scale_pair =
@@ -226,7 +226,7 @@ test "not every angle bracket is a redirection" {
   node = each("<node>", "pool/<name>", "a->b")
   expect reading(drain_pair, "<pre>drain {node.replace("<", "&lt;")}") == "pause node={node}"
   expect reading(drain_pair, "<pre>drain 'lag>5'") == "pause node=lag>5"
-  expect reading(replicas_pair, "<pre>scale &lt;app name> --to=0") == "pause app=<app"
+  expect reading(replicas_pair, "<pre>scale &lt;app name> --to=0") == "pause app=<app name>"
 }
 
 test "a pair can have a redirection of its own" {

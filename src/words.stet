@@ -1,40 +1,51 @@
 // Splits prose and shell code into words and punctuation.
 import unicode
 import ./page { Span }
+import ./stretches { Letter }
 
 pub data Word {
   text: Text,
   key: Text,  // the text in lower case, or "" for code, which is never part of a phrase
   line: Size,
   is_code: Bool,
-  is_mark: Bool,       // punctuation, a line break or a shell operator
-  is_aside: Bool,      // it's in a remark in parentheses, or in a shell comment
-  may_redirect: Bool,  // it's code with a < or a > that's neither quoted nor part of an arrow
-  quoted: Text?,       // what follows a quote that it leaves open, as STOP does in -e'STOP SLAVE'
+  is_mark: Bool,  // punctuation, a line break or a shell operator
+  is_blank: Bool = false,  // it's been joined with the rest of a blank
+  is_aside: Bool,  // it's in a remark in parentheses, or in a shell comment
+  redirection: Size?,  // in code, its first < or > that's neither quoted nor part of an arrow
+  quoted: Text?,  // what follows a quote that it leaves open, as STOP does in -e'STOP SLAVE'
   link: Text?,
+  letters: Frozen<List<Letter>>,  // the whole text that it's from, where it has `start..end`
+  start: Size,
+  end: Size,
 }
 
 type Splitter {
+  letters: Frozen<List<Letter>>,
+  at: Size = 0,     // the letter that's being read
+  start: Size = 0,  // the pending word's first letter
   words: List<Word> = [],
   pending: Text = "",
   parentheses: Size = 0,
   is_in_comment: Bool = false,
   open_quote: Size? = none,  // where a quote that isn't closed yet was in the pending word
-  may_redirect: Bool = false,
+  redirection: Size? = none,
 }
 
 pub fn split(spans: [Span]) -> List<Word> {
-  var splitter = Splitter {}
+  var splitter = Splitter { letters: Frozen.of(stretches.letters_of(spans)) }
   has_root_prompts = has_root_prompts(spans)
   for span in spans {
     if not span.is_code { splitter.is_in_comment = false }
     for written in span.text.chars {
       char = as_seen(written) else continue
+      if splitter.pending.is_empty() { splitter.start = splitter.at }
       if span.is_code {
         splitter.add_code(char, span, has_root_prompts)
       } else {
         splitter.add_prose(char, span)
       }
+
+      splitter.at += 1
     }
 
     splitter.end_word(span)
@@ -64,7 +75,7 @@ fn Splitter.add_code(edit self, char: Char, span: Span, has_root_prompts: Bool) 
     }
     '<' | '>' => {
       is_arrow = @pending.ends_with("-") or @pending.ends_with("=")
-      if @open_quote is none and not is_arrow { @may_redirect = true }
+      if @open_quote is none and not is_arrow { @redirection = @redirection else @pending.size }
       @pending.push_char(char)
     }
     '\n' if @pending.ends_with("\\") => {
@@ -108,7 +119,7 @@ fn Splitter.add_prose(edit self, char: Char, span: Span) {
 
 fn Splitter.add_mark(edit self, mark: Str, span: Span) {
   @end_word(span)
-  @push(mark, span, is_mark: true)
+  @push(mark, span, end: @at + 1, is_mark: true)
 }
 
 fn Splitter.end_word(edit self, span: Span) {
@@ -120,19 +131,19 @@ fn Splitter.end_word(edit self, span: Span) {
   }
 
   if span.is_code or text.lower_ascii() is "e.g." | "i.e." {
-    return @push(text, span, is_mark: false, quoted)
+    return @push(text, span, end: @at, is_mark: false, quoted)
   }
 
-  if text is "->" | "=>" { return @push(":", span, is_mark: true) }
-  if text is "-" | "--" { return @push("-", span, is_mark: true) }
+  if text is "->" | "=>" { return @push(":", span, end: @at, is_mark: true) }
+  if text is "-" | "--" { return @push("-", span, end: @at, is_mark: true) }
 
   var end = text.size
   while end > 0 and text[end - 1] is '.' | ':' | '!' | '?' | '\'' { end -= 1 }
-  @push(text[..end].trim_chars("'"), span, is_mark: false)
-  @push(text[end..].trim_chars("'").last_bytes(1), span, is_mark: true)
+  @push(text[..end].trim_chars("'"), span, end: @at - (text.size - end), is_mark: false)
+  @push(text[end..].trim_chars("'").last_bytes(1), span, end: @at, is_mark: true)
 }
 
-fn Splitter.push(edit self, text: Str, span: Span, is_mark: Bool, quoted: Text? = none) {
+fn Splitter.push(edit self, text: Str, span: Span, end: Size, is_mark: Bool, quoted: Text? = none) {
   if text.is_empty() { return }
   @words.push(Word {
     text,
@@ -141,9 +152,12 @@ fn Splitter.push(edit self, text: Str, span: Span, is_mark: Bool, quoted: Text? 
     is_code: span.is_code,
     is_mark,
     is_aside: @parentheses > 0 or @is_in_comment,
-    may_redirect: replace(edit @may_redirect, false),
+    redirection: @redirection.take(),
     quoted,
     link: span.link,
+    letters: @letters,
+    start: replace(edit @start, end),
+    end,
   })
 }
 
