@@ -435,3 +435,23 @@ test "an undo of one blank doesn't end the pause of another" with scenarios {
     "2 problems in 4 steps",
   ])
 }
+
+test "a footnote between a pause and its undo is no route past the undo" with scenarios {
+  steps: List<Str> = [
+    mute,
+    `Stop and drain the node.<sup><a href="#fn1" id="ref1">1</a></sup>`,
+    "Apply the patches one step a time.",
+    unmute,
+  ]
+  below = """
+    <section class="footnotes">
+    <hr>
+    <ol>
+    <li id="fn1"><p>This takes a while. <a href="#ref1">↩</a></p></li>
+    </ol>
+    </section>
+    """
+  with_tool(() => {
+    expect check_patch(steps, below: below) == CommandResult { stdout: "0 problems in 4 steps\n" }
+  })
+}
