@@ -9,7 +9,6 @@ In the first six, a runbook with a real problem can pass as clean.
 - **Should headings be read for instructions?** They're only searched for hosts. A pause, a jump or a link in one is passed over, and "If it fails" as a heading is no condition.
 - **What else names a retired host?** These aren't reported: a form's field, `db1-db3` and `db{1,2}`. But listing `cache` by itself reports `cache.log`.
 - **Which step does an anchor at the end of an item belong to?** That item, from its start. Markdown puts an anchor there that was written above the next item, and then a link to it seems to run an undo that the reader jumps past.
-- **Are footnotes steps?** A numbered list of them is a list of the last procedure, and a footnote's link is a route to it. So a footnote between a pause and its undo gets a sound runbook reported.
 - **May a reader skip a step because of words that they haven't come to?** Only if those are outside the steps, or in the steps to be skipped, or in the step that those are part of. So "On staging, skip step 2" in step 7 does nothing unless the reader goes back.
 - **Should a runbook with too many skips to keep track of be refused?** It's checked with a warning, as README.md describes, and can exit with 0. Rule 3 and the loops of rule 4 may not hold then.
 - **Can a redirection supply a word of a last `{name...}`?** No. The rule that a redirection never supplies a placeholder's word was put above the one that `{name...}` takes every later word. So `systemctl stop api < /dev/null` stops only api, and `xargs systemctl stop < units` isn't seen as a pause.
@@ -27,6 +26,7 @@ In the first six, a runbook with a real problem can pass as clean.
 9. Adding `-n prod` or `--timeout 60s` to a command in code, where it is the only option that the pair doesn't name, never changes what a one-word placeholder stands for, so long as the placeholder's word is there.
 10. However many repeats a runbook has, a pause left in effect never passes as clean.
 11. An undo never ends a pause whose placeholder stands for a different blank, however many words the blanks have.
+12. A pause or a retired host in a cited footnote is still reported.
 
 ## Other rules
 Steps
@@ -52,6 +52,12 @@ Links
 - Outside the steps, a link back up the page is taken for navigation, unless it names a step.
 - A link that names several steps, as in "steps 2-4", should go to the first. The others are looked for near it.
 - A link that names a step, but goes to the top of its own page or to the very end of a page, means the step with that number.
+
+Footnotes
+- The class may be on the list itself, and the list may have bullets. A list inside a footnote is part of it.
+- Any link to a footnote cites it, even from a heading, another footnote or another runbook. A problem in it is reported in each step that cites it, at the footnote's own line if that's in the same file.
+- A footnote comes under the condition of the sentence that cites it, and its own sentences don't end that one. One that starts with a bare condition, such as "Only if needed.", puts that on the clause that cites it, unless it's cited after the period.
+- An undo in a footnote doesn't count. A stop, or a phrase such as "go to step 4", is followed even if the step is a link. Other links in it only have to lead somewhere.
 
 Conditions
 - Each condition can go either way, so an undo after "If you paused it" is reported as one that a route can miss.

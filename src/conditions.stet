@@ -2,14 +2,21 @@
 // and where the wording leaves doubt, the reader is taken to have a choice.
 import ./arguments
 import ./cues { Action, Cue }
-import ./page { Block }
+import ./page { Block, Citation, Span }
 import ./pairs { Pairs }
 import ./references { Titles, is_shorthand, key_at, starts_with_digit }
 import ./shell
 import ./words { Word, quote, split }
 
-// If `is_sure` is false, the reader may leave it out even where the part's condition holds.
-pub data Instruction { action: Action, is_sure: Bool, line: Size, quote: Text }
+// If `is_sure` is false, the reader may leave it out even where the part's condition holds. One
+// that's cited is from a footnote, and has no say in how the sentence around it is read.
+pub data Instruction {
+  action: Action,
+  is_sure: Bool,
+  line: Size,
+  quote: Text,
+  is_cited: Bool = false,
+}
 
 pub type Guard =
   | always
@@ -24,29 +31,16 @@ pub type Guard =
 pub data Part { guard: Guard, instructions: List<Instruction> = [], leads_on: Bool = false }
 
 // Whether the reader doesn't come back for what follows.
-fn Instruction.leaves(self) -> Bool { @action is :stop | :refer(:go, _) }
+fn Instruction.leaves(self) -> Bool { @action is :stop | :refer(:go, _) and not @is_cited }
 
 fn Part.leaves(self) -> Bool { @instructions.any(instruction => instruction.leaves()) }
 
+fn Part.is_bare(self) -> Bool { @instructions.all(instruction => instruction.is_cited) }
+
 pub fn read(block: Block, titles: Titles, declared: Pairs) -> List<Part> {
-  var all = join_wrapped_lines(split(block.spans))
-  mark_optional_labels(edit all)
-  var parts = List<Part>(), start = 0, follows_question = false
-  for at, word in all {
-    if not ends_sentence(all, at) { continue }
-    sentence = all[start..at + 1]
-    start = at + 1
-    if sentence.all(each => each.is_mark) { continue }
-
-    var found = read_sentence(sentence, cues.find(sentence, titles, declared))
-    if found[0].guard == :always and (word.key == "?" or follows_question) {
-      found[0].guard = :maybe
-    }
-
-    follows_question = word.key == "?"
-    parts.append(found)
-  }
-
+  notes = block.citations.map(citation => read_footnote(citation, titles, declared))
+  var parts =
+    read_text(prepare(block.spans), notes, sentence => cues.find(sentence, titles, declared))
   if block.kind == :code and not parts.is_empty() { parts[0].guard = :same }
 
   // A table's row is one of several cases, and so is a bullet that sends the reader elsewhere.
@@ -62,6 +56,91 @@ pub fn read(block: Block, titles: Titles, declared: Pairs) -> List<Part> {
 
   extend_conditions(edit parts)
   parts
+}
+
+fn prepare(spans: [Span]) -> List<Word> {
+  var words = join_wrapped_lines(split(spans))
+  mark_optional_labels(edit words)
+  words
+}
+
+fn read_text(words: [Word], notes: [Note], find: fn([Word]) -> List<Cue>) -> List<Part> {
+  var parts = List<Part>(), start = 0, follows_question = false, unread = notes
+  for at, word in words {
+    if not ends_sentence(words, at) { continue }
+    sentence = words[start..at + 1]
+    start = at + 1
+    if sentence.all(each => each.is_mark) { continue }
+
+    cited = notes_before(unread, words, start)
+    unread = unread[cited.size..]
+    var found = read_sentence(sentence, find(sentence), cited)
+    if found[0].guard == :always and (word.key == "?" or follows_question) {
+      found[0].guard = :maybe
+    }
+
+    follows_question = word.key == "?"
+    parts.append(found)
+  }
+
+  // These are cited where there are no words.
+  instructions = unread.flat_map(note => note.instructions)
+  if not instructions.is_empty() { parts.push(Part { guard: :always, instructions }) }
+  parts
+}
+
+// What a footnote adds to the sentence that cites it. It's read by itself, since its own sentences
+// would cut that one short. `is_condition` says that it only qualifies it, as "If needed" does.
+type Note { at: Size, instructions: List<Instruction>, is_condition: Bool }
+
+fn notes_before(notes: [Note], words: [Word], end: Size) -> [Note] {
+  next = words.get(end) else return notes
+  notes[..notes.partition_point(note => note.at <= next.start)]
+}
+
+fn read_footnote(citation: Citation, titles: Titles, declared: Pairs) -> Note {
+  var words = prepare(citation.spans)
+  for edit word in words { word.is_aside = true }
+  var parts =
+    read_text(words, [], sentence => cues.find(sentence, titles, declared).map(without_route))
+  extend_conditions(edit parts)
+
+  var instructions = List<Instruction>(), is_reached = true, is_covered = false
+  for at, part in parts {
+    is_reached = not is_covered and match part.guard {
+      :always => true
+      :same | :then => is_reached
+      :otherwise => at > 0 and parts[at - 1].leaves()
+      :maybe | :otherwise_maybe => false
+    }
+
+    if part.leads_on and not is_reached { is_covered = true }
+    for each in part.instructions {
+      instructions.push(Instruction {
+        ..each,
+        is_sure: each.is_sure and is_reached,
+        is_cited: true,
+      })
+    }
+  }
+
+  rest = words[words.find_where(word => not word.is_mark) else words.size..]
+  opening = rest[..rest.find_where(word => word.is_mark) else rest.size]
+  is_condition = (has_condition(opening) or opening.any(word => word.key == "later"))
+    and rest.get(opening.size)?.text is some("." | "\n")
+    and parts[0].instructions.is_empty()
+  Note { at: citation.at, instructions, is_condition }
+}
+
+// A footnote's link is no route, though a phrase such as "go to step 4" is one even if it's linked.
+fn without_route(cue: Cue) -> Cue {
+  if cue.action is :refer(verb, reference)
+      and reference.place is :link(_) | :within_link(_)
+      and (verb == :see or reference.ranges.is_empty()) {
+    Cue { ..cue, action: :refer(:mention, reference) }
+  } else {
+    cue
+  }
 }
 
 // An export may keep its source's line breaks, even in the middle of "go to step 4".
@@ -129,8 +208,8 @@ fn extend_conditions(edit parts: List<Part>) {
 // isn't an ending at all.
 fn Part.put_in_order(edit self) {
   @instructions.sort_by(instruction => instruction.leaves())
-  if @instructions.any(each => each.is_sure and each.action is :refer(:go, _)) {
-    @instructions.retain(each => not (each.is_sure and each.action is :stop))
+  if @instructions.any(each => each.is_sure and each.leaves() and each.action is not :stop) {
+    @instructions.retain(each => not (each.is_sure and each.leaves() and each.action is :stop))
   }
 }
 
@@ -203,11 +282,12 @@ fn has_hedge(words: [Word]) -> Bool {
     or words.any(word => word.key is "when" | "whenever" | "until" | "while" | "can" | "may")
 }
 
-fn read_sentence(words: [Word], found: [Cue]) -> List<Part> {
+fn read_sentence(words: [Word], found: [Cue], notes: [Note]) -> List<Part> {
   var parts: List<Part> = [
     Part { guard: if key_at(words, 0) is "then" | "and" { :then } else { :always } },
   ]
   var previous_count = 0  // how many instructions the previous clause had
+  var unread = notes
   is_sentence_hedged = has_hedge(words)
   label_end = words.find_where(word => word.key is ":" | "-") else words.size
   for clause in clauses(words, found) {
@@ -241,11 +321,11 @@ fn read_sentence(words: [Word], found: [Cue]) -> List<Part> {
     is_hedged = not is_guarded
       and part.guard is :always | :then
       and (is_sentence_hedged or clause.cues.any(cue => key_at(words, cue.end) is "for" | "on"))
-    for cue in clause.cues {
-      part.instructions.push(instruction_for(words, clause, cue, is_hedged))
-    }
-
-    previous_count = clause.cues.size
+    cited = notes_before(unread, words, clause.end)
+    unread = unread[cited.size..]
+    instructions = instructions_in(words, clause, cited, is_hedged)
+    previous_count = instructions.size
+    part.instructions.append(instructions)
 
     // A label can stand for a condition, as in "Replica down: go to step 4" or "For replicas,
     // stop".
@@ -263,8 +343,7 @@ fn read_sentence(words: [Word], found: [Cue]) -> List<Part> {
   end = words.size - if key_at(words, words.size - 1) == "\n" { 2 } else { 1 }
   ending = key_at(words, end)
   last.leads_on = ending is ":" | ","
-    or (last.instructions.is_empty()
-      and (ending is not "." | "!" | "?" or points_ahead(words, end)))
+    or (last.is_bare() and (ending is not "." | "!" | "?" or points_ahead(words, end)))
   parts
 }
 
@@ -289,7 +368,7 @@ fn is_trailing(words: [Word], clause: Clause) -> Bool {
 
 fn add_condition(edit parts: List<Part>, is_trailing: Bool) {
   edit part = parts[parts.size - 1]
-  if part.guard == :otherwise and part.instructions.is_empty() {
+  if part.guard == :otherwise and part.is_bare() {
     part.guard = :otherwise_maybe
   } else if is_trailing and part.guard is :always | :then {
     part.guard = :maybe
@@ -355,6 +434,26 @@ fn is_doubtful(words: [Word], clause: Clause, cue: Cue) -> Bool {
     or shell.may_pass_over(words, cue.start)
     or arguments.is_rehearsal(words, cue.start)
     or words.any(word => word.key == "later")
+}
+
+// The clause's own instructions, with those of each footnote at the place that cites it.
+fn instructions_in(
+  words: [Word],
+  clause: Clause,
+  cited: [Note],
+  is_hedged: Bool,
+) -> List<Instruction> {
+  last = words[words.size - 1]
+  is_qualified =
+    cited.any(note => note.is_condition and (note.at <= last.start or not last.is_mark))
+  var placed = cited.flat_map(note => note.instructions.map(instruction => (note.at, instruction)))
+  for cue in clause.cues {
+    var instruction = instruction_for(words, clause, cue, is_hedged)
+    if is_qualified { instruction.is_sure = false }
+    placed.push((words[cue.start].start, instruction))
+  }
+
+  placed.sorted_by(each => each.0).map(each => each.1)
 }
 
 fn instruction_for(words: [Word], clause: Clause, cue: Cue, is_hedged: Bool) -> Instruction {

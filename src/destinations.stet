@@ -1,6 +1,7 @@
 // Finds the step or heading that a reference means.
 
 import ./outline { Outline }
+import ./page { Page }
 import ./references { Place, Titles, Which, label_key, title_key }
 import ./words
 
@@ -195,22 +196,44 @@ fn path_names(path: Str) -> List<Text> {
   names
 }
 
-// Follows a link into the runbook at `index`.
-fn follow(outline: Outline, index: Size, from: Spot, link: Str) -> Destination {
-  (_address, fragment) = link.cut('#')
-  anchors = outline.page.anchors
-  name = fragment else ""
+// Returns the id of the page's anchor that the link names.
+fn anchor_id(page: Page, link: Str) -> Text? {
+  name = link.cut('#').1 else ""
   decoded = name.percent_decode() else name
 
   // GitHub puts a prefix on each id, and has a script take it off.
-  block = anchors.get(name)
-    else anchors.get(decoded)
-    else anchors.get("user-content-{decoded}") else {
-      // These go to the top of the page. In the same page, that's only for finding one's way.
-      if name.lower_ascii() is not "" | "top" { return Destination { fault: :broken_link } }
-      if index == from.runbook { return Destination {} }
-      0
-    }
+  ids: List<Text> = [name, decoded, "user-content-{decoded}"]
+  ids.first_where(id => page.anchors.has(id))
+}
+
+// Returns where the anchor is that a link in the runbook at `from` goes to, and its id.
+pub fn anchor_at(runbooks: [Runbook], from: Size, link: Str) -> (Spot, Text)? {
+  runbook = try linked_runbook(runbooks, from, link)
+  page = runbooks[runbook].outline.page
+  id = try anchor_id(page, link)
+  (Spot { runbook, block: page.anchors[id] }, id)
+}
+
+// Returns the footnote that a link in the runbook at `from` cites.
+pub fn footnote_at(runbooks: [Runbook], from: Size, link: Str) -> Spot? {
+  (spot, id) = try anchor_at(runbooks, from, link)
+  page = runbooks[spot.runbook].outline.page
+  if page.footnote_ids.has(id) and page.blocks.get(spot.block)?.kind == :footnote {
+    spot
+  } else {
+    none
+  }
+}
+
+// Follows a link into the runbook at `index`.
+fn follow(outline: Outline, index: Size, from: Spot, link: Str) -> Destination {
+  block = anchor_id(outline.page, link).map(id => outline.page.anchors[id]) else {
+    // These go to the top of the page. In the same page, that's only for finding one's way.
+    name = link.cut('#').1 else ""
+    if name.lower_ascii() is not "" | "top" { return Destination { fault: :broken_link } }
+    if index == from.runbook { return Destination {} }
+    0
+  }
 
   // Nothing that's being checked comes after an anchor at the very end.
   if block == outline.page.blocks.size { return Destination { is_outside: true } }

@@ -4,6 +4,7 @@ part flow_rules
 import ./conditions { Guard, Instruction, Part }
 import ./cues { Verb }
 import ./destinations { Destination, Fault, Runbook, Spot }
+import ./page { Block }
 import ./pairs { Command, Pairs }
 import ./references { Place, Reference, Titles, Which }
 import ./repeats { Repeat }
@@ -181,7 +182,13 @@ fn Builder.add_block(edit self, titles: Titles) {
     :heading(_) => {
       @close_choices(from_depth: 0)
       @entries[@spot] = @pass()
+
+      // A heading gives no instructions, but a footnote that it cites may.
+      for part in conditions.read(Block { ..block, spans: [] }, titles, @pairs) {
+        @add_part(part, block.depth, is_first: false)
+      }
     }
+    :footnote => @entries[@spot] = @pass()
     :step(_) => {
       step = outline.owners[@spot.block].step else panic("a step owns its first block")
       @close_choices(from_depth: block.depth)
@@ -213,6 +220,14 @@ fn Builder.end_steps(edit self) {
 }
 
 fn Builder.end_procedure(edit self) {
+  // The ending is at the procedure's last words, and not at the footnotes below them.
+  runbooks = @runbooks
+  outline = runbooks[@spot.runbook].outline
+  first = outline.procedures[outline.owners[@spot.block].procedure].first_block
+  while @spot.block > first and outline.page.blocks[@spot.block].kind == :footnote {
+    @spot.block -= 1
+  }
+
   @close_choices(from_depth: 0)
   _ = @pass(:ending(:last_step))
   @tail = none

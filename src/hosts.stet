@@ -1,7 +1,7 @@
 // The host list, and the retired hosts that a runbook names.
 import unicode
 import ./lists { InvalidLine }
-import ./page { Block }
+import ./page { Block, Span }
 import ./words
 
 type Status = active | retired(Text?)  // with the host that replaces it
@@ -144,10 +144,15 @@ pub data Name { text: Text, line: Size }
 
 const max_name_size = 253  // This is the limit in DNS.
 
-// Looks in the block's text and in the addresses of its links, pictures and frames.
+// Looks in the block's text in the footnotes that it cites, and in the addresses of their links,
+// pictures and frames.
 pub fn names_in(block: Block) -> List<Name> {
+  names_among(block.spans) + block.citations.flat_map(citation => names_among(citation.spans))
+}
+
+fn names_among(spans: [Span]) -> List<Name> {
   var names = List<Name>(), unfinished = ""
-  for span in block.spans {
+  for span in spans {
     text = as_seen(span.text)
 
     // Markup may come in the middle of a name, as in db<code>1</code>, or between two names.

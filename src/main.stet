@@ -7,6 +7,7 @@ import system
 import extra/mime
 import ./destinations { Runbook }
 import ./flow { Flow }
+import ./footnotes
 import ./hosts { Hosts }
 import ./lists
 import ./pairs { Pairs }
@@ -70,25 +71,23 @@ fn print(text: Str) {
 }
 
 // Prints the report, and returns the exit code.
-fn check_runbooks(runbooks: [Runbook], pairs: Pairs, hosts: Hosts) -> u8 {
+fn check_runbooks(written: [Runbook], pairs: Pairs, hosts: Hosts) -> u8 {
+  spec cited = footnotes.cite(written)
   claim if succeeds {
-    Flow.of(runbooks, pairs) returns whole_flow
+    Flow.of(cited, pairs) returns whole_flow
       and io.printed()
-        == report.list_problems(
-          runbooks,
-          whole_flow,
-          problems.find(runbooks, whole_flow, hosts),
-        ).bytes
+        == report.list_problems(cited, whole_flow, problems.find(cited, whole_flow, hosts)).bytes
   }
 
   claim if succeeds {
-    Flow.of(runbooks, pairs) returns whole_flow
-      and result == if problems.find(runbooks, whole_flow, hosts).size == 0 { 0 } else { 1 }
+    Flow.of(cited, pairs) returns whole_flow
+      and result == if problems.find(cited, whole_flow, hosts).size == 0 { 0 } else { 1 }
   }
 
   // Nothing is reported unless every repeat was followed.
   claim before print(_) { Flow.of returned _ }
 
+  runbooks = footnotes.cite(written)
   flow = Flow.of(runbooks, pairs) catch _ {
     fail Failure { message: "there are too many repeats inside one another to follow them all" }
   }

@@ -21,16 +21,27 @@ pub data Number { list: Size, format: Format, ordinal: Int }
 
 pub fn Number.marker(self) -> Text { @format.marker(@ordinal) }
 
-// A step has no text of its own. That's in the blocks that follow it.
-pub type Kind = heading(Int) | step(Number) | paragraph | bullet | row | code
+// A step has no text of its own. That's in the blocks that follow it. A footnote is one block,
+// with a line break between its paragraphs.
+pub type Kind = heading(Int) | step(Number) | paragraph | bullet | row | code | footnote
 
-// `depth` counts the lists that the block is in.
-pub data Block { kind: Kind, depth: Size, line: Size, spans: List<Span> = [] }
+// The text of a footnote that a block cites. `at` counts the block's letters that come before it.
+pub data Citation { at: Size, spans: List<Span> }
+
+// `depth` counts the lists that the block is in. footnotes.stet fills in the citations.
+pub data Block {
+  kind: Kind,
+  depth: Size,
+  line: Size,
+  spans: List<Span> = [],
+  citations: List<Citation> = [],
+}
 
 pub data Page {
   blocks: List<Block> = [],
   anchors: Map<Text, Size> = Map(),  // the block for each id, or the number of blocks for the end
   uncertain_line: Size? = none,      // the first list whose numbers may not be the browser's
+  footnote_ids: Set<Text> = Set(),   // the ids that are on or in an element for footnotes
 }
 
 // What an element passes on to its contents.
@@ -43,6 +54,9 @@ type Context {
   is_code: Bool = false,
   is_hidden: Bool = false,
   is_struck: Bool = false,
+  holds_footnotes: Bool = false,   // it's on or in an element whose class says so
+  is_footnote_list: Bool = false,  // the innermost list is in such an element
+  footnote: Size? = none,          // the block of the footnote that it's in
 }
 
 // `blocks` has each item's block, or none for an item that's counted but shows no number.
@@ -53,9 +67,9 @@ type Reader {
   page: Page = Page {},
   open: List<StartTag> = [],
   contexts: List<Context> = [Context {}],  // the page's, and then one for each open element
-  lists: List<OpenList> = [OpenList {}],   // the first is for items that are in no list
-  is_in_block: Bool = false,               // whether more text goes into the last block
-  pictures: List<Span> = [],               // those that are waiting for a block to go into
+  lists: List<OpenList> = [OpenList {}],  // the first is for items that are in no list
+  is_in_block: Bool = false,  // whether more text goes into the last block
+  waiting: List<Span> = [],  // pictures and links with no words, which have no block yet
 }
 
 pub fn Page.of(tokens: [Token]) -> Page {
@@ -72,7 +86,7 @@ pub fn Page.of(tokens: [Token]) -> Page {
   }
 
   reader.close_to(0)
-  reader.place_pictures()
+  reader.place_waiting()
   for list in reader.lists {
     for at, ordinal in list.counting.ordinals() {
       block = list.blocks[at] else continue
@@ -116,7 +130,7 @@ fn Reader.context(self) -> read Context { @contexts[@contexts.size - 1] }
 fn Reader.close_to(edit self, kept: Size) {
   for at in reverse kept..@open.size {
     if @open[at].name == "a" { @keep_link(@open[at].line, copy @contexts[at + 1]) }
-    if @open[at].name is "ol" | "li" { @place_pictures() }
+    if @open[at].name is "ol" | "li" { @place_waiting() }
   }
 
   for at, tag in @open[kept..] {
@@ -142,29 +156,45 @@ fn Reader.start(edit self, tag: StartTag) {
   context.is_hidden = context.is_hidden or style.display == :hidden
   context.is_struck = context.is_struck or style.is_struck
   context.marker = style.marker else context.marker
+  if tag.get("class") is some(classes)
+      and classes.words().any(name => name is "footnote" | "footnotes") {
+    context.holds_footnotes = true
+  }
+
   if not context.is_hidden {
     if nesting.is_block(tag.name) { @is_in_block = false }
-    if tag.name is "ol" | "li" { @place_pictures() }
-    @add_anchors(tag)
+    if tag.name is "ol" | "li" { @place_waiting() }
+    @add_anchors(tag, context)
     @enter(tag, edit context)
-    is_item = style.display == :list_item or (tag.name == "li" and style.uses_counters)
-    if is_item { @add_item(tag, style.uses_counters, edit context) }
+    if context.is_footnote_list {
+      if tag.name == "li" and context.footnote is none { @add_footnote(tag, edit context) }
+    } else {
+      is_item = style.display == :list_item or (tag.name == "li" and style.uses_counters)
+      if is_item { @add_item(tag, style.uses_counters, edit context) }
 
-    is_unclear = style.uses_counters or style.is_uncertain or context.marker == :unknown
-    if is_unclear and tag.name is "ol" | "li" and @open.any(each => each.name == "ol") {
-      @page.uncertain_line = @page.uncertain_line else tag.line
+      is_unclear = style.uses_counters or style.is_uncertain or context.marker == :unknown
+      if is_unclear and tag.name is "ol" | "li" and @open.any(each => each.name == "ol") {
+        @page.uncertain_line = @page.uncertain_line else tag.line
+      }
     }
   }
 
   if html.is_void(tag.name) { _ = @open.pop() } else { @contexts.push(context) }
 }
 
-fn Reader.add_anchors(edit self, tag: StartTag) {
-  block = @page.blocks.size - if @is_in_block { 1 } else { 0 }
-  if tag.get("id") is some(id) { _ = @page.anchors.get_or_insert(id, block) }
-  if tag.name == "a" and tag.get("name") is some(name) {
-    _ = @page.anchors.get_or_insert(name, block)
+fn Reader.add_anchors(edit self, tag: StartTag, context: Context) {
+  block = context.footnote else (@page.blocks.size - if @is_in_block { 1 } else { 0 })
+  for written in [tag.get("id"), if tag.name == "a" { tag.get("name") } else { none }] {
+    id = written else continue
+    if @page.anchors.has(id) { continue }
+    @page.anchors[id] = block
+    if context.holds_footnotes { @page.footnote_ids.add(id) }
   }
+}
+
+fn Reader.add_footnote(edit self, tag: StartTag, edit context: Context) {
+  context.footnote = @page.blocks.size
+  @page.blocks.push(Block { kind: :footnote, depth: context.depth - 1, line: tag.line })
 }
 
 fn Reader.enter(edit self, tag: StartTag, edit context: Context) {
@@ -178,6 +208,7 @@ fn Reader.enter(edit self, tag: StartTag, edit context: Context) {
 
       context.list = @lists.size
       context.depth += 1
+      context.is_footnote_list = context.holds_footnotes
       @lists.push(list)
     }
     "pre" => {
@@ -201,37 +232,40 @@ fn Reader.enter(edit self, tag: StartTag, edit context: Context) {
   }
 }
 
-// A link round a picture or an icon has no words, but may name a host. It joins any text before it,
-// since a block of its own would come between an "if" and its "otherwise".
+// A link round a picture or an icon has no words, but may name a host or cite a footnote.
 fn Reader.keep_link(edit self, line: Size, context: Context) {
   link = context.link else return
   is_kept = @page.blocks.last() is some(last)
     and last.spans.last_where(span => span.source is none)?.link == link
-  if is_kept or link.starts_with("#") or context.is_hidden or context.is_struck { return }
-  if edit @page.blocks.last() is some(block) and block.kind is not :step(_) {
-    block.spans.push(Span { text: " ", line, is_code: context.is_code, link: context.link })
-  } else {
-    @add_text(" ", line, context, is_filler: false)
+  if not is_kept {
+    @add_wordless(Span { text: " ", line, link: context.link }, context)
   }
 }
 
-// Like such a link, a picture joins any text before it. Otherwise it waits for the text after it.
 fn Reader.add_picture(edit self, tag: StartTag, context: Context) {
   source = tag.get("src")?.trim() else return
-  if context.is_struck or source.first_bytes(5).equals_no_case_ascii("data:") { return }
-  span = Span { text: " ", line: tag.line, is_code: context.is_code, source }
-  if edit @page.blocks.last() is some(block) and block.kind is not :step(_) {
-    block.spans.push(span)
+  if source.first_bytes(5).equals_no_case_ascii("data:") { return }
+  @add_wordless(Span { text: " ", line: tag.line, source }, context)
+}
+
+// It joins any text before it, since a block of its own would come between an "if" and its
+// "otherwise". If there's none, it waits for the text after it.
+fn Reader.add_wordless(edit self, take span: Span, context: Context) {
+  if context.is_hidden or context.is_struck { return }
+  if edit @page.blocks.last() is some(block)
+      and block.kind is not :step(_)
+      and (block.kind == :footnote) == (context.footnote is not none) {
+    block.spans.push(Span { ..span, is_code: context.is_code })
   } else {
-    @pictures.push(span)
+    @waiting.push(span)
   }
 }
 
-// Gives the waiting pictures a block of their own, since their step has no text for them to join.
-fn Reader.place_pictures(edit self) {
-  line = @pictures.first()?.line else return
+// Gives the waiting spans a block of their own, since their step has no text for them to join.
+fn Reader.place_waiting(edit self) {
+  line = @waiting.first()?.line else return
   depth = @page.blocks.last()?.depth else 0
-  @page.blocks.push(Block { kind: :paragraph, depth, line, spans: replace(edit @pictures, []) })
+  @page.blocks.push(Block { kind: :paragraph, depth, line, spans: replace(edit @waiting, []) })
 }
 
 fn Reader.add_item(edit self, tag: StartTag, uses_counters: Bool, edit context: Context) {
@@ -273,13 +307,15 @@ fn Reader.add_characters(edit self, characters: Characters) {
 // Filler, such as a space, can separate words but doesn't start a block.
 fn Reader.add_text(edit self, text: Str, line: Size, context: Context, is_filler: Bool) {
   if context.is_hidden or context.is_struck or text.is_empty() { return }
-  if not @is_in_block {
-    if is_filler { return }
-
+  if not @is_in_block and is_filler { return }
+  if not @is_in_block and context.footnote is some(block) {
+    @page.blocks[block].spans.push(Span { text: "\n", line })
+    @is_in_block = true
+  } else if not @is_in_block {
     // Markdown converters often close a list just before a step's code block.
     follows_list = context.kind == :code and @page.blocks.last() is some(last) and last.depth > 0
     depth = if follows_list { max(context.depth, 1) } else { context.depth }
-    @page.blocks.push(Block { kind: context.kind, depth, line, spans: replace(edit @pictures, []) })
+    @page.blocks.push(Block { kind: context.kind, depth, line, spans: replace(edit @waiting, []) })
     @is_in_block = true
   }
 
