@@ -182,11 +182,7 @@ fn Builder.add_block(edit self, titles: Titles) {
     :heading(_) => {
       @close_choices(from_depth: 0)
       @entries[@spot] = @pass()
-
-      // A heading gives no instructions, but a footnote that it cites may.
-      for part in conditions.read(Block { ..block, spans: [] }, titles, @pairs) {
-        @add_part(part, block.depth, is_first: false)
-      }
+      @add_heading_footnotes(block, titles)
     }
     :footnote => @entries[@spot] = @pass()
     :step(_) => {
@@ -201,8 +197,23 @@ fn Builder.add_block(edit self, titles: Titles) {
     :paragraph | :bullet | :row | :code => {
       parts = conditions.read(block, titles, @pairs)
       if parts.is_empty() { @entries[@spot] = @pass() }
-      for at, part in parts { @add_part(part, block.depth, is_first: at == 0) }
+      for at, part in parts {
+        invariant every done in 0..at {
+          notes_instructions(@runbooks, @spot, parts[done].instructions, @bad_references)
+        }
+
+        @add_part(part, block.depth, is_first: at == 0)
+      }
     }
+  }
+}
+
+// A heading gives no instructions, but a footnote that it cites may.
+fn Builder.add_heading_footnotes(edit self, heading: Block, titles: Titles) {
+  claim (old @bad_references).is_prefix_of(@bad_references)
+
+  for part in conditions.read(Block { ..heading, spans: [] }, titles, @pairs) {
+    @add_part(part, heading.depth, is_first: false)
   }
 }
 

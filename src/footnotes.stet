@@ -6,6 +6,12 @@ import ./words
 
 // Afterwards no link leads to a footnote, and only those that aren't cited have text of their own.
 pub fn cite(runbooks: [Runbook]) -> List<Runbook> {
+  // No runbook and no block is lost on the way to the check.
+  claim result.size == runbooks.size and every index, runbook in runbooks {
+    result[index].file == runbook.file
+      and result[index].outline.page.blocks.size == runbook.outline.page.blocks.size
+  }
+
   var changed = copy runbooks, cited = Set<Spot>()
   if runbooks.all(runbook => runbook.outline.page.footnote_ids.is_empty()) { return changed }
 
