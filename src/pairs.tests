@@ -424,3 +424,8 @@ test "angle brackets are a blank if no file follows them" {
   ending = each("", "; ls", " && ls", " --force", " > log")
   expect pauses_in(drain_pair, "drain {node.replace("<", "&lt;")}{ending}") == [node]
 }
+
+test "a blank may end in 2, or have an ampersand, with more of the command after it" {
+  node = each("<old node 2>", "<db & cache>")
+  expect pauses_in(drain_pair, "drain {node.replace("<", "&lt;")} now") == [node]
+}

@@ -38,3 +38,14 @@ for words in 'go to Undo the change' 'go to step 2 and' 'go to #2' 'go to step 2
   'go to <a href=#undo>it</a>' 'go to step 1 of Undo the change'; do
   expect_quick 'If so' "$words" 5000 1
 done
+
+# So is a command whose stretches are thousands deep, with one of the pair's words at the bottom.
+echo 'scale {app} --to=0 => scale {app} --to=1' > pairs
+awk 'BEGIN {
+  printf "<ol><li><code>scale "
+  for (at = 0; at < 1000; at++) printf "$(a "
+  printf "--to=1"
+  for (at = 0; at < 1000; at++) printf ")"
+}' > deep.html
+
+(ulimit -t 1 && exec "$PROGRAM" --pairs pairs deep.html > out)
