@@ -74,7 +74,7 @@ Pauses and hosts
 - A command has to be on one line, apart from a `\` at the end, and all in code or all in prose. Spaces count, so `read_only=ON` doesn't fit `read_only = ON`.
 - A word that starts with a dash is an option's value only if it's a number, or if the pair spells it out, as in `--signal=-STOP`. `--` has no value.
 - In prose, an option that the pair writes with `=` is looked for up to the next punctuation, or to where the program is named again.
-- `<node>`, `<node name>`, `a->b` and `'lag>5'` aren't redirections. A `>` that's written as one, as in `<list >log` or `<list 2> log`, closes a blank only if no file could follow it. So `<node 2>` is a blank at the end of a command, or before an option.
+- `<node>`, `<node name>`, `a->b` and `'lag>5'` aren't redirections. A `>` that's written as one, as in `<list >log` or `<list 2> log`, closes a blank only if no file could follow it. So `<node 2>` is a blank at the end of a command or before an option, and `<old node 2>` is one before any space.
 - A blank is also one word in the middle of a word, as in `pool/<old node>`, and as an option's value or a redirection's file. A run of spaces in it counts as one, but `{{node}}` isn't `{{ node }}`.
 - A stretch is read word by word only if the pair can't be fitted otherwise, and it holds a word that the pair spells out. In prose, `[--force]` is the option, and `node1[2]` is node1.
 - The host list holds hosts that are each marked active or retired. One that isn't listed isn't reported.

@@ -324,22 +324,21 @@ fn Shape.has_word(self, word: Str) -> Bool {
     })
 }
 
-// Each blank is one word, unless the pattern can be fitted only by looking inside it.
+// Each blank is one word, unless the pattern can be fitted only by looking inside it. The last try
+// looks as deep as there is, so that the tries don't multiply.
 fn Pattern.read(self, words: [Word], start: Size) -> List<Found> {
-  var depth = 0
-  loop {
+  for depth in [0, 1, 2, words.size] {
     command = blanks.join(words[start..], depth, word => @shape.has_word(word))
     found = @fit(command)
-    if not found.is_empty() or not command.has_more {
-      return found.map(each => Found {
-        ..each,
-        end: start + command.ends[each.end - 1],
-        quote: quote(command.words[..each.end]),
-      })
-    }
-
-    depth += 1
+    if found.is_empty() and command.has_more { continue }
+    return found.map(each => Found {
+      ..each,
+      end: start + command.ends[each.end - 1],
+      quote: quote(command.words[..each.end]),
+    })
   }
+
+  []
 }
 
 // The ends of what's found are among the command's own words.

@@ -636,6 +636,7 @@ table Filler | text: Str {
   number     | "2 x"
   piped      | "a | b"
   listed     | "a, b"
+  joined     | "a & b"
   remark     | "(the first) one"
   nested     | "$(ls [a b])"
 }

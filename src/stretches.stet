@@ -15,8 +15,8 @@ pub data Letter {
 // What's open, by the character that opened it. An escaped " goes by its backslash.
 type Open {
   places: Map<Char, List<Size>> = Map(),
-  last_operator: Int = -1,  // the latest ;, & or redirection of output
-  last_pipe: Int = -1,
+  last_operator: Int = -1,  // the latest ;, &&, || or redirection of output
+  last_joiner: Int = -1,    // the latest | or &, which a blank may have too
 }
 
 // Returns -1 if none is open.
@@ -94,8 +94,8 @@ fn Open.read(edit self, at: Size, edit letters: List<Letter>) {
     ']' => @close('[', at, edit letters)
     '}' if previous == '}' => @close('{', at, edit letters)
     ')' if not @is_quoted_in('(') => @close('(', at, edit letters)
-    ';' | '&' => @last_operator = at
-    '|' => @last_pipe = at
+    ';' => @last_operator = at
+    '|' | '&' => if previous == char { @last_operator = at } else { @last_joiner = at }
     '\'' if @is_apostrophe(letters, at) => {}
     '"' | '\'' | '`' => @read_quote(at, edit letters)
     else => {}
@@ -138,17 +138,24 @@ fn Open.read_quote(edit self, at: Size, edit letters: List<Letter>) {
 }
 
 // Whether this > is a redirection or an arrow, and doesn't close a <. It has to be written as one,
-// which it isn't in <primary|replica>, and to have a file after it.
+// and to have a file after it.
 fn Open.is_redirection(self, letters: [Letter], at: Size) -> Bool {
-  start = @innermost('<')
+  is_arrow = char_at(letters, at - 1) is '-' | '='
+  (is_arrow or (letters[at].is_code and @is_shell_like(letters, at)))
+    and (@is_quoted_in('<') or has_file(letters, at + 1))
+}
+
+fn Open.is_shell_like(self, letters: [Letter], at: Size) -> Bool {
+  start = Size.of(@innermost('<')) else return true
   previous = char_at(letters, at - 1)
-  is_shell_like = letters[at].is_code
-    and (@last_operator > start
-      or (@last_pipe > start and not char_at(letters, at + 1).is_space())
-      or char_at(letters, start + 1).is_space()
-      or previous.is_space()
-      or (previous == '2' and char_at(letters, at - 2).is_space()))
-  (is_shell_like or previous is '-' | '=') and (@is_quoted_in('<') or has_file(letters, at + 1))
+  if @last_operator > start or previous.is_space() or letters[start + 1].char.is_space() {
+    return true
+  }
+
+  // With a space after them, <primary|replica> and <old node 2> are blanks, but <list 2> isn't.
+  is_stream = previous is '2' | '&' and char_at(letters, at - 2).is_space()
+  if not char_at(letters, at + 1).is_space() { return is_stream or @last_joiner > start }
+  is_stream and letters[start..at].find_where(each => each.char.is_space()) == at - 2 - start
 }
 
 fn has_file(letters: [Letter], at: Size) -> Bool {
