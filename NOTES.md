@@ -1,24 +1,15 @@
 # Notes
 
 ## Open questions
-In the first six, a runbook with a real problem can pass as clean.
-
-- **Should two commands that might be different be taken for the same?** They are when the words that the pair uses agree. `kubectl -n staging scale api --replicas=3` undoes the same pause in prod unless the pair names `-n`, and `uncordon --timeout 60s --force node1` undoes such a drain of node2. A placeholder is one word, so `deployment api` and `deployment web` agree. The alternative is to report a pause whose other words differ from its undo's.
-- **Should an undo count when it's only probably run?** It does after a label such as "For replicas,", in the second paragraph after "If so:", after `&&`, as an argument of `grep` or `man`, and in code whose every line starts with `# `, which is taken for a root prompt. Doubting those would report more sound runbooks.
-- **Is "continue with Rollback" a dead end if there's no such heading?** No, and nor is "go to the Rollback section", since they can't be told from "go to Grafana". "The Rollback procedure" and "step 1 of Rollback" are.
-- **Should headings be read for instructions?** They're only searched for hosts. A pause, a jump or a link in one is passed over, and "If it fails" as a heading is no condition.
-- **What else names a retired host?** These aren't reported: a form's field, `db1-db3` and `db{1,2}`. But listing `cache` by itself reports `cache.log`.
-- **Which step does an anchor at the end of an item belong to?** That item, from its start. Markdown puts an anchor there that was written above the next item, and then a link to it seems to run an undo that the reader jumps past.
-- **May a reader skip a step because of words that they haven't come to?** Only if those are outside the steps, or in the steps to be skipped, or in the step that those are part of. So "On staging, skip step 2" in step 7 does nothing unless the reader goes back.
-- **Should a runbook with too many skips to keep track of be refused?** It's checked with a warning, as README.md describes, and can exit with 0. Rule 3 and the loops of rule 4 may not hold then.
-- **Can a redirection supply a word of a last `{name...}`?** No. The rule that a redirection never supplies a placeholder's word was put above the one that `{name...}` takes every later word. So `systemctl stop api < /dev/null` stops only api, and `xargs systemctl stop < units` isn't seen as a pause.
-- **Does an option that one half of a pair names count in the other half?** No. Each half is read by itself, since the two may be different programs.
+- **Is `drain <node 2> now` a blank, or two redirections?** It has just the form of `stop <list 2> log`, and redirections were to stay as they are, so it's read as those. The same goes for `< old node > now` and `<a; b> now`. Rule 11 can fail there, since the words aren't seen as a blank.
+- **Should a retired db1.example.com report db1.example.com.au?** It does, unless that's listed as active, since the first is the second cut short at a dot.
+- **Is "go to step 4" in a footnote a route if "step 4" is a link?** Yes. The words would be one without the link, and rule 2 comes first. A link that's only offered, or that names no step, isn't one.
 
 ## Rules that must always hold
 1. The step numbers that I'm told are the ones that I see in my browser, even where a list restarts.
 2. If any route reaches an ending with a declared pause still in effect, I'm told.
-3. Every path that I'm shown is one that a reader could follow, and it shows the problem.
-4. I'm told of every jump to a step that isn't there, and of every loop with no way out.
+3. Every path that I'm shown is one that a reader could follow, and it shows the problem, unless I'm warned of too many skips.
+4. I'm told of every jump to a step that isn't there, and of every loop with no way out, though a loop may be missed if I'm warned of too many skips.
 5. I'm told of every retired host that a runbook names.
 6. Nothing in a runbook is ever run.
 7. A file that couldn't be read is never passed as clean.
@@ -34,6 +25,7 @@ Steps
 - "Escalate" isn't an ending, since the reader often carries on afterwards. "Escalate and stop" is one.
 - "Skip the remaining steps", "skip the rest", "skip the rest of the steps" and "skip the rest of the procedure" are endings, each as a whole clause. "Skip the rest of the output" isn't one.
 - A heading with no steps of its own is the introduction to the one below it. Text before, between and after a procedure's lists is read in its place.
+- A heading is only searched for hosts, and for footnotes that it cites. It's no instruction and no condition.
 - Numbers that were typed into paragraphs or headings aren't steps. A runbook with no steps gets a warning, and it's an error if none has any.
 - Text that's hidden or struck out isn't read, unless the page's CSS may show it, as for a tab or a wide window. A struck-out item still has its number.
 - "Step 2" means the reader's own list, or one that it's inside. Failing that, it means another list of the same procedure. "Above" and "below" narrow it down.
@@ -41,14 +33,16 @@ Steps
 - "Step 3 or 4" is a choice, and both are followed. "Go to steps 3 and 4" goes to step 3.
 - A step that's only mentioned, as in "the id from step 7", has to exist too. "One step a time" names no step.
 - While steps are being repeated, a "repeat" among them is followed too, unless it's one that the reader is already carrying out. A reader who's sent out of them, or to a heading, doesn't come back. One who skips past the last of them does.
-- A skip is always optional, and a reader remembers it for the rest of their route. Someone who leaves a step by a jump or a repeat knows of a skip that comes later in that step.
+- A skip is always optional, and a reader remembers it for the rest of their route. Someone who leaves a step by a jump or a repeat knows of a skip that comes later in that step. Otherwise words that they haven't come to count only if those are outside the steps, in the steps to be skipped, or in the step that those are part of.
+- A runbook with too many skips to keep track of is checked with a warning, and can exit with 0.
 - In an ambiguous range, each step that could be the first goes with the nearest one that could be the last, below it if possible.
-- A title that isn't there is a dead end only after a phrase such as "go to", "follow" or "skip", and only if it comes after a step's number or ends in "procedure". One with the word "runbook" in it is another document, though "step 3 of the runbook" means this one.
+- A title that isn't there is a dead end only after a phrase such as "go to", "follow" or "skip", and only if it comes after a step's number or ends in "procedure". So "continue with Rollback" and "go to the Rollback section" aren't dead ends, since they can't be told from "go to Grafana". One with the word "runbook" in it is another document, though "step 3 of the runbook" means this one.
 - A loop with no way out is reported once, and only if a route gets into it. One that can be left only by a dead end is reported only as that dead end.
 
 Links
 - A link to a place in the runbooks is a route that the reader may take. It isn't one if it's in parentheses, after a word such as "from" or "in", or before "for details".
 - Being sent to a page that isn't being checked is an ending. A link to another site counts only after "continue with" or the like, or if it says runbook, playbook or procedure.
+- An anchor at the end of an item belongs to that item.
 - Outside the steps, a link back up the page is taken for navigation, unless it names a step.
 - A link that names several steps, as in "steps 2-4", should go to the first. The others are looked for near it.
 - A link that names a step, but goes to the top of its own page or to the very end of a page, means the step with that number.
@@ -68,6 +62,10 @@ Conditions
 Pauses and hosts
 - Commands are found in prose as well as in code. One undo ends a pause however often it was run.
 - An undo doesn't count in parentheses, a shell or SQL comment or a dry run, after `||`, after `echo` on the same line, inside a shell's `if` or `case`, or with words such as "later", "will", "avoid", "remember" and "to undo". Nor does it in a code block or a list that's brought in by "Do not run:", "You can undo it with:" or the like. A pause counts in all of those, unless it's simply forbidden, as in "Never run".
+- An undo that's only probably run does count: after a label such as "For replicas,", in the second paragraph after "If so:", after `&&`, as an argument of `grep` or `man`, and in code whose every line starts with `# `.
+- The pair alone says what tells two pauses apart, so `-n staging` undoes `-n prod` unless the pair names `-n`.
+- Each half of a pair is read by itself, so an option that one names doesn't count in the other.
+- A redirection supplies no word of a last `{name...}`. So `systemctl stop api < /dev/null` stops only api.
 - A pause is reported once for each ending, with a shortest path. A route that sticks at a dead end is reported only as a dead end.
 - A command that fits both a pause and its undo is the pause. Pauses that differ only in where their `=` options are written are the same pause.
 - A pause that's listed twice has to have the same case and the same names for its placeholders, or it's two pauses.
@@ -79,7 +77,7 @@ Pauses and hosts
 - A stretch is read word by word only if the pair can't be fitted otherwise, and it holds a word that the pair spells out. In prose, `[--force]` is the option, and `node1[2]` is node1.
 - The host list holds hosts that are each marked active or retired. One that isn't listed isn't reported.
 - A short name that's all letters, such as backup for backup.example.com, is reported only if it's listed itself. An IP address has no short names, and isn't one.
-- A listed name may be the short one, so retiring db1.example.com reports db1.example.com.au, unless that's listed as active.
+- A form's field, a picture's `alt`, `db1-db3` and `db{1,2}` name no host. But listing `cache` by itself reports `cache.log`.
 - A host's name is found across markup and invisible characters, after `-h` as in `mysql -hdb1`, beside `...` or `--`, behind `%` escapes, at either end of a range of IP addresses, and in a link that has no words. What follows the `#` of a link counts only if it has a `/` or an `=`. A picture's or a frame's `src` is read as a link's address is, unless it's a `data:` one.
 
 Files
