@@ -1,9 +1,10 @@
 # Notes
 
 ## Open questions
-- **Is `drain <node 2> now` a blank, or two redirections?** It has just the form of `stop <list 2> log`, and redirections were to stay as they are, so it's read as those. The same goes for `< old node > now` and `<a; b> now`. Rule 11 can fail there, since the words aren't seen as a blank.
-- **Should a retired db1.example.com report db1.example.com.au?** It does, unless that's listed as active, since the first is the second cut short at a dot.
-- **Is "go to step 4" in a footnote a route if "step 4" is a link?** Yes. The words would be one without the link, and rule 2 comes first. A link that's only offered, or that names no step, isn't one.
+- **Does the last phase inside another phase, or inside a step, end the route?** No. The reader carries on with what it's inside, so the stages of Part 1 lead to Part 2. It's an ending only if a phase that it doesn't lead to comes next at its level.
+- **Does the last phase end the route even if the numbering carries on under the next heading?** Yes, since rule 14 asks for it. So an undo in a "Verify" section that starts at 7 no longer counts, unless that's made a phase.
+- **What is "Step 3.1" if it isn't inside a step 3?** It keeps the number 3.1, is read in its place, and can be jumped to from anywhere in its runbook. As the first of its level it isn't a wrong number, even inside step 2.
+- **Does a "Step 1" heading end a phase whose heading has the same level?** No. It's in the phase, as a list's item would be (rule 13).
 
 ## Rules that must always hold
 1. The step numbers that I'm told are the ones that I see in my browser, even where a list restarts.
@@ -18,15 +19,18 @@
 10. However many repeats a runbook has, a pause left in effect never passes as clean.
 11. An undo never ends a pause whose placeholder stands for a different blank, however many words the blanks have.
 12. A pause or a retired host in a cited footnote is still reported.
+13. Typed steps get the same problems as the same steps in a numbered list, apart from wrong numbers and sections that may be passed over.
+14. A pause that's in effect at a stop in any phase, or at the end of the last, is reported.
+15. A runbook with no typed steps or phases gets the report that it would if they weren't looked for.
 
 ## Other rules
 Steps
-- A procedure ends at the next heading, unless the numbering carries on below it. A list that restarts under the same heading belongs to the same procedure. So two phases that each have a heading and start at 1 need a "continue with" between them.
+- A procedure ends at the next heading, unless the numbering carries on below it. A list that restarts under the same heading belongs to the same procedure. So two sections that aren't phases, and that each start at 1, need a "continue with" between them.
 - "Escalate" isn't an ending, since the reader often carries on afterwards. "Escalate and stop" is one.
 - "Skip the remaining steps", "skip the rest", "skip the rest of the steps" and "skip the rest of the procedure" are endings, each as a whole clause. "Skip the rest of the output" isn't one.
 - A heading with no steps of its own is the introduction to the one below it. Text before, between and after a procedure's lists is read in its place.
-- A heading is only searched for hosts, and for footnotes that it cites. It's no instruction and no condition.
-- Numbers that were typed into paragraphs or headings aren't steps. A runbook with no steps gets a warning, and it's an error if none has any.
+- A heading that isn't a step is only searched for hosts, and for footnotes that it cites. It's no instruction and no condition.
+- A runbook with no steps gets a warning, and it's an error if none has any.
 - Text that's hidden or struck out isn't read, unless the page's CSS may show it, as for a tab or a wide window. A struck-out item still has its number.
 - "Step 2" means the reader's own list, or one that it's inside. Failing that, it means another list of the same procedure. "Above" and "below" narrow it down.
 - `#4`, `(4)` and `Step4` name a step only straight after a phrase that jumps, skips or repeats, or in a list or range that starts there. They don't in "the #4 channel", "retry (4) times", "look at run #4", a `#4` that links to another site, or the start of a heading's title. `[4]` is read as `(4)`.
@@ -39,11 +43,27 @@ Steps
 - A title that isn't there is a dead end only after a phrase such as "go to", "follow" or "skip", and only if it comes after a step's number or ends in "procedure". So "continue with Rollback" and "go to the Rollback section" aren't dead ends, since they can't be told from "go to Grafana". One with the word "runbook" in it is another document, though "step 3 of the runbook" means this one.
 - A loop with no way out is reported once, and only if a route gets into it. One that can be left only by a dead end is reported only as that dead end.
 
+Typed steps
+- Outside lists, tables, code and footnotes, a heading that starts with "Step" and a number is that step. So is a paragraph, or a line after `<br>`, that starts "Step 3:", "Step 3.", "Step 3 -", "3." or "3)" and then has a space or ends. "Step 3.1" and "Step 3a" are substeps of step 3.
+- A heading step lasts until the next heading of its level or higher, and a paragraph step until the next one or any heading. Numbered lists inside either are its substeps, as are typed steps inside a heading step.
+- A typed number that's neither 1 nor one more than the previous step's, at its level in its procedure, is a wrong number. The first may be any number, and a 1 restarts. The previous step may be a list's item.
+- A paragraph or a line that's wholly a link is a contents entry. A heading is one only if the link goes further down the page.
+- A heading step's link to itself, or from its number back up the page, isn't a route, and a sign such as ¶ isn't one of its words.
+- Only a heading step has a title to jump to. "Step 2 of" that title is its substep, but a link to it is read as a link to a list's item is.
+- A code block just after a list inside a typed step belongs to the typed step, unless the list's last sentence isn't finished.
+
+Phases
+- A heading that starts with "Phase", "Part" or "Stage" and a whole number is a phase, and lasts as a heading step does. Its end leads to the next phase of its level, if that has the same word and a higher number and no higher heading comes between. Otherwise it's an ending. A reader may start at any phase.
+- Inside a heading step or a phase, a section under a deeper heading that's neither may be followed or passed over.
+- In a runbook that has phases, "Phase 2" names that heading wherever a title can, and can be skipped or repeated. After a phrase that jumps, skips or repeats, one that isn't there is a dead end, whichever of the three words it has.
+- Two phases with the same word and number are ambiguous, unless the whole title is given, or a heading above as in "Phase 2 of Rollback".
+- Phases can be listed as steps can, as in "skip Phases 2 and 3". A reader who's told to skip the phase that they're in may leave out all of it, or the rest of it.
+
 Links
 - A link to a place in the runbooks is a route that the reader may take. It isn't one if it's in parentheses, after a word such as "from" or "in", or before "for details".
 - Being sent to a page that isn't being checked is an ending. A link to another site counts only after "continue with" or the like, or if it says runbook, playbook or procedure.
 - An anchor at the end of an item belongs to that item.
-- Outside the steps, a link back up the page is taken for navigation, unless it names a step.
+- Outside the steps, a link back up the page is taken for navigation, unless it names a step, or a phrase sends the reader to a phase by its number.
 - A link that names several steps, as in "steps 2-4", should go to the first. The others are looked for near it.
 - A link that names a step, but goes to the top of its own page or to the very end of a page, means the step with that number.
 
@@ -72,10 +92,11 @@ Pauses and hosts
 - A command has to be on one line, apart from a `\` at the end, and all in code or all in prose. Spaces count, so `read_only=ON` doesn't fit `read_only = ON`.
 - A word that starts with a dash is an option's value only if it's a number, or if the pair spells it out, as in `--signal=-STOP`. `--` has no value.
 - In prose, an option that the pair writes with `=` is looked for up to the next punctuation, or to where the program is named again.
-- `<node>`, `<node name>`, `a->b` and `'lag>5'` aren't redirections. A `>` that's written as one, as in `<list >log` or `<list 2> log`, closes a blank only if no file could follow it. So `<node 2>` is a blank at the end of a command or before an option, and `<old node 2>` is one before any space.
+- `<node>`, `<node name>`, `a->b` and `'lag>5'` aren't redirections. A `>` that's written as one, as in `<list >log` or `<list 2> log`, closes a blank only if no file could follow it. So `<node 2>` is a blank at the end of a command or before an option, and `<old node 2>` is one before any space. `<node 2> now`, `< old node > now` and `<a; b> now` are redirections, so rule 11 doesn't cover them.
 - A blank is also one word in the middle of a word, as in `pool/<old node>`, and as an option's value or a redirection's file. A run of spaces in it counts as one, but `{{node}}` isn't `{{ node }}`.
 - A stretch is read word by word only if the pair can't be fitted otherwise, and it holds a word that the pair spells out. In prose, `[--force]` is the option, and `node1[2]` is node1.
 - The host list holds hosts that are each marked active or retired. One that isn't listed isn't reported.
+- A retired db1.example.com reports db1.example.com.au, unless that's listed as active.
 - A short name that's all letters, such as backup for backup.example.com, is reported only if it's listed itself. An IP address has no short names, and isn't one.
 - A form's field, a picture's `alt`, `db1-db3` and `db{1,2}` name no host. But listing `cache` by itself reports `cache.log`.
 - A host's name is found across markup and invisible characters, after `-h` as in `mysql -hdb1`, beside `...` or `--`, behind `%` escapes, at either end of a range of IP addresses, and in a link that has no words. What follows the `#` of a link counts only if it has a `/` or an `=`. A picture's or a frame's `src` is read as a link's address is, unless it's a `data:` one.
