@@ -1,5 +1,12 @@
+import ./destinations { Runbook }
+import ./flow { Flow }
+import ./footnotes
+import ./hosts { Hosts }
 import ./outline { Outline }
 import ./page { Page }
+import ./pairs { Pairs }
+import ./problems
+import ./report
 import ./tokens { HtmlParser }
 import ./words { Word }
 
@@ -8,4 +15,14 @@ pub fn read_outline(source: Str) -> Outline { Outline.of(Page.of(HtmlParser.toke
 // The words of the page's first block.
 pub fn read_words(source: Str) -> List<Word> {
   words.split(read_outline(source).page.blocks[0].spans)
+}
+
+// Checks a page named a.html, and returns the report without its last line.
+pub fn check_page(source: Str) -> List<Text> {
+  runbooks = footnotes.cite([Runbook.of("a.html", read_outline(source))])
+  built = Flow.of(runbooks, Pairs.parse(`pause {name} => resume {name}`))
+  found = problems.find(runbooks, built, Hosts.parse("db1 retired"))
+  var lines = report.list_problems(runbooks, built, found).lines().map(line => "{line}")
+  _ = lines.pop()
+  lines
 }

@@ -50,7 +50,7 @@ test "the exit code says whether there are problems" with scenarios {
   with_tool(() => {
     write_file("good.html", "<ol><li>Look.</ol>")
     write_file("bad.html", "<ol><li>Go to step 2.</ol>")
-    write_file("none.html", "<p>1. Look.")
+    write_file("none.html", "<p>Look.")
     expect run_command("good.html") == CommandResult { stdout: "0 problems in 1 step\n" }
     expect run_command("good.html bad.html").exit_code == 1
     expect run_command("good.html missing.html").exit_code == 2

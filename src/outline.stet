@@ -1,5 +1,6 @@
 // Groups a page's blocks into procedures and steps.
 import ./page { Block, Number, Page }
+import ./typed
 
 pub data Step {
   number: Number,
@@ -25,7 +26,7 @@ pub data Outline {
 }
 
 pub fn Outline.of(take page: Page) -> Outline {
-  var outline = Outline { page }
+  var outline = Outline { page: typed.find_steps(page) }
   starts = procedure_starts(outline.page.blocks)
   for at, first in starts {
     outline.add_procedure(first, end: starts.get(at + 1) else outline.page.blocks.size)
@@ -49,7 +50,7 @@ fn procedure_starts(blocks: [Block]) -> List<Size> {
     } else if block.kind is :step(number) and open_depth is none {
       if previous is some((before_at, before))
           and before.format == number.format
-          and number.ordinal == before.ordinal + 1
+          and number.ordinal - 1 == before.ordinal
           and number.ordinal != 1 {
         starts.truncate(starts.partition_point(start => start <= before_at))
       }
@@ -126,7 +127,13 @@ fn Outline.next_step(self, number: Number, block: Size, parent: Size?, previous:
 }
 
 fn continues(before: Number, number: Number) -> Bool {
-  number.list == before.list or (number.format == before.format and number.ordinal > before.ordinal)
+  is_same_list = if number.origin is :typed(_) {
+    number.ordinal != 1
+  } else {
+    number.origin == before.origin
+  }
+
+  is_same_list or (number.format == before.format and number.ordinal > before.ordinal)
 }
 
 pub fn Outline.line_of(self, step: Size) -> Size { @page.blocks[@steps[step].first_block].line }

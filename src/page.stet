@@ -16,10 +16,17 @@ pub data Span {
   source: Text? = none,
 }
 
-// `list` tells one list on the page from another.
-pub data Number { list: Size, format: Format, ordinal: Int }
+// A number that's part of the page's text. typed.stet finds those.
+pub data Typed { marker: Text }
 
-pub fn Number.marker(self) -> Text { @format.marker(@ordinal) }
+// `list` tells one list on the page from another.
+pub type Origin = list(Size) | typed(Typed)
+
+pub data Number { origin: Origin, format: Format, ordinal: Int }
+
+pub fn Number.marker(self) -> Text {
+  if @origin is :typed(typed) { typed.marker } else { @format.marker(@ordinal) }
+}
 
 // A step has no text of its own. That's in the blocks that follow it. A footnote is one block,
 // with a line break between its paragraphs.
@@ -28,20 +35,23 @@ pub type Kind = heading(Int) | step(Number) | paragraph | bullet | row | code | 
 // The text of a footnote that a block cites. `at` counts the block's letters that come before it.
 pub data Citation { at: Size, spans: List<Span> }
 
-// `depth` counts the lists that the block is in. footnotes.stet fills in the citations.
+// `depth` counts the lists and typed steps that the block is in. footnotes.stet fills in the
+// citations.
 pub data Block {
   kind: Kind,
   depth: Size,
   line: Size,
   spans: List<Span> = [],
   citations: List<Citation> = [],
+  is_plain: Bool = false,  // its text is outside lists, tables and footnotes
 }
 
 pub data Page {
   blocks: List<Block> = [],
   anchors: Map<Text, Size> = Map(),  // the block for each id, or the number of blocks for the end
-  uncertain_line: Size? = none,      // the first list whose numbers may not be the browser's
-  footnote_ids: Set<Text> = Set(),   // the ids that are on or in an element for footnotes
+  anchor_lines: Map<Text, Size> = Map(),  // how many <br>s are above an id in its paragraph
+  uncertain_line: Size? = none,  // the first list whose numbers may not be the browser's
+  footnote_ids: Set<Text> = Set(),  // the ids that are on or in an element for footnotes
 }
 
 // What an element passes on to its contents.
@@ -54,10 +64,13 @@ type Context {
   is_code: Bool = false,
   is_hidden: Bool = false,
   is_struck: Bool = false,
+  is_in_table: Bool = false,
   holds_footnotes: Bool = false,   // it's on or in an element whose class says so
   is_footnote_list: Bool = false,  // the innermost list is in such an element
   footnote: Size? = none,          // the block of the footnote that it's in
 }
+
+fn Context.is_plain(self) -> Bool { @depth == 0 and not @is_in_table and not @holds_footnotes }
 
 // `blocks` has each item's block, or none for an item that's counted but shows no number.
 type OpenList { counting: Counting = Counting {}, blocks: List<Size?> = [] }
@@ -69,6 +82,7 @@ type Reader {
   contexts: List<Context> = [Context {}],  // the page's, and then one for each open element
   lists: List<OpenList> = [OpenList {}],  // the first is for items that are in no list
   is_in_block: Bool = false,  // whether more text goes into the last block
+  breaks: Size = 0,  // how many <br>s that block has
   waiting: List<Span> = [],  // pictures and links with no words, which have no block yet
 }
 
@@ -188,6 +202,10 @@ fn Reader.add_anchors(edit self, tag: StartTag, context: Context) {
     id = written else continue
     if @page.anchors.has(id) { continue }
     @page.anchors[id] = block
+    if @is_in_block and @page.blocks[block].kind == :paragraph and @page.blocks[block].is_plain {
+      @page.anchor_lines[id] = @breaks
+    }
+
     if context.holds_footnotes { @page.footnote_ids.add(id) }
   }
 }
@@ -222,6 +240,7 @@ fn Reader.enter(edit self, tag: StartTag, edit context: Context) {
       @add_picture(tag, context)
       context.is_hidden = true  // Its contents are only for browsers that have no frames.
     }
+    "table" => context.is_in_table = true
     "tr" => context.kind = :row
     "td" | "th" =>
       @add_text(" : ", tag.line, Context { ..context, is_code: false }, is_filler: true)
@@ -285,7 +304,7 @@ fn Reader.add_item(edit self, tag: StartTag, uses_counters: Bool, edit context: 
     context.kind = :paragraph
 
     // The ordinal is set at the end, since a reversed list's depends on the items still to come.
-    number = Number { list: context.list, format: shown, ordinal: 0 }
+    number = Number { origin: :list(context.list), format: shown, ordinal: 0 }
     @page.blocks.push(Block { kind: :step(number), depth: context.depth, line: tag.line })
     @is_in_block = false
   } else {
@@ -315,9 +334,20 @@ fn Reader.add_text(edit self, text: Str, line: Size, context: Context, is_filler
     // Markdown converters often close a list just before a step's code block.
     follows_list = context.kind == :code and @page.blocks.last() is some(last) and last.depth > 0
     depth = if follows_list { max(context.depth, 1) } else { context.depth }
-    @page.blocks.push(Block { kind: context.kind, depth, line, spans: replace(edit @waiting, []) })
+    spans = replace(edit @waiting, [])
+    @page.blocks.push(Block {
+      kind: context.kind,
+      depth,
+      line,
+      spans,
+      is_plain: context.is_plain(),
+    })
+
     @is_in_block = true
+    @breaks = 0
   }
+
+  if text == "\n" { @breaks += 1 }
 
   // Markup such as syntax highlighting mustn't split a word.
   edit spans = @page.blocks[@page.blocks.size - 1].spans

@@ -1,0 +1,87 @@
+// Reads a number that was typed at the start of a line, such as "Step 3:".
+import unicode
+import ./page { Span }
+import ./words { as_seen }
+
+// A number as it was typed, and its value.
+pub data Numeral { text: Text, ordinal: Int }
+
+// `size` counts the letters that come before the line's own words.
+pub data Marker { numeral: Numeral, size: Size }
+
+const digits = ascii_set("0123456789")
+
+// Reads "Step 3:", "Step 3.", "Step 3 -", "3." or "3)", if a space or the end comes next.
+pub fn of_line(spans: [Span]) -> Marker? {
+  text = shape(spans)
+  after_word = skip_word(text, "step")
+  marker = try read_number(text, after_word else text.skip(0, " "))
+  sign = text.skip(marker.size, " ")
+  is_closed = match try text.get(sign) {
+    '.' => sign == marker.size
+    ':' => sign == marker.size and after_word is not none
+    ')' => sign == marker.size and after_word is none
+    '-' => sign > marker.size and after_word is not none
+    else => false
+  }
+
+  if not is_closed or (text.get(sign + 1) else ' ') != ' ' { return none }
+  Marker { ..marker, size: text.skip(sign + 1, " ") }
+}
+
+// Returns where the text goes on, if it starts with the word in any case.
+fn skip_word(text: Str, word: Str) -> Size? {
+  start = text.skip(0, " ")
+  if not text[start..].first_bytes(word.size).equals_no_case_ascii(word) { return none }
+  text.skip(start + word.size, " ")
+}
+
+fn read_number(text: Str, start: Size) -> Marker? {
+  end = text.skip(start, digits)
+  written = text[start..end]
+  Marker { numeral: Numeral { text: written, ordinal: try written.parse_digits(10) }, size: end }
+}
+
+// The text with one byte for each letter that the reader sees, and a ? for one that can't be part
+// of a marker. A link after the number can't be, since it may cite a footnote.
+fn shape(spans: [Span]) -> Text {
+  var text = "", has_number = false
+  for span in spans {
+    is_apart = span.is_code or (has_number and span.link is not none)
+    for char in span.text.chars.filter_map(as_seen) {
+      if char.is_digit() { has_number = true }
+      text.push_char(match char {
+        _ if char.is_space() => ' '
+        _ if is_apart => '?'
+        '–' | '—' => '-'
+        '!'..='~' => char
+        else => '?'
+      })
+    }
+  }
+
+  text
+}
+
+pub fn has_words(span: Span) -> Bool {
+  span.text.chars.any(char => char.is_digit() or unicode.is_letter(char))
+}
+
+// The line without its marker. A link or a picture that's left with no text may still name a host.
+pub fn Marker.rest_of(self, spans: [Span]) -> List<Span> {
+  var rest = List<Span>(), left = @size
+  for span in spans {
+    var text = ""
+    for char in span.text.chars {
+      if left == 0 { text.push_char(char) } else if as_seen(char) is not none { left -= 1 }
+    }
+
+    if not text.is_empty() {
+      rest.push(Span { ..span, text })
+    } else if span.link is not none or span.source is not none {
+      rest.push(Span { ..span, text: " " })
+    }
+  }
+
+  rest
+}

@@ -1,0 +1,101 @@
+import ./helpers { check_page, read_outline }
+
+// Each step's name and its first words.
+fn steps(source: Str) -> List<Text> {
+  outline = read_outline(source)
+  List.filled_by(outline.steps.size, step => "{outline.steps[step].name}: {outline.summary(step)}")
+}
+
+// The text of each block that has any, after the name of its step.
+fn owners(source: Str) -> List<Text> {
+  outline = read_outline(source)
+  var found = List<Text>()
+  for at, block in outline.page.blocks {
+    name = if outline.owners[at].step is some(step) { outline.steps[step].name } else { "-" }
+    if not block.text().is_empty() { found.push("{name} {block.text()}") }
+  }
+
+  found
+}
+
+test "a paragraph or a line that starts with a number is a step" {
+  marker =
+    each("Step 3:", "step 3.", "STEP&nbsp;3 -", "Step 3 –", "3.", "3)", "<b>3</b>.", "\u{200b} 3.")
+  opening = each("<p>", "<div>\n", "<p>First:<br>", "<p><a href=#x>Top</a><br>\n")
+  gap = each(" ", "&nbsp;&nbsp; ", "<br>", "<p>")
+  expect steps("{opening}{marker}{gap}Look.") == ["3: Look."]
+}
+
+test "other numbers aren't steps" {
+  text = each(
+    "Step 3 takes a while.",
+    "Step 3",
+    "Step 3:30",
+    "1.5 GB",
+    "3: Look.",
+    "3 - 1 is 2.",
+    "3.<code>x</code>",
+    "Steps 3. Look.",
+    "See step 3. Look.",
+    "99999999999999999999. Look.",
+    "<code>3. Look.</code>",
+    "<a href=#x>Step 3: Look</a>.",
+    "<a href=#x>1. Look</a><br><a href=#y>2. Wait</a>",
+    "<h2>2. Rollback</h2>",
+  )
+  expect steps("<div>{text}") == []
+}
+
+test "a number in a list, a table, code or a footnote isn't a step" {
+  opening = each(
+    "<ul><li>",
+    "<ul><li><p>",
+    "<table><tr><td><p>",
+    "<table><caption>",
+    "<pre>",
+    "<div class=footnote><p>",
+    "<ol class=footnotes><li>",
+  )
+  expect steps("{opening}1. Look.<br>2. Wait.") == []
+  expect steps("<ol><li><p>2. Look.") == ["1: 2. Look."]
+}
+
+test "a number is named as it was typed" {
+  expect steps("<p>09. a<p>10. b<p>9223372036854775807. c<p>1. d")
+    == ["09: a", "10: b", "9223372036854775807: c", "1: d"]
+}
+
+test "a paragraph step lasts until the next one or a heading, and has substeps" {
+  expect owners("<p>a<br>1. b<br>c<p>d<ol type=a><li>e</ol><p>f<br>2) g<h6>h</h6><p>i")
+    == ["- a", "1 b c", "1 d", "1.a e", "1 f", "2 g", "- h", "- i"]
+}
+
+test "code after a step's list is the step's, unless the list leads into it" {
+  expect owners("<p>1. a<ol><li>b.</ol><pre>c</pre><pre>d</pre>") == ["1 a", "1.1 b.", "1 c", "1 d"]
+  expect owners("<p>1. a<ol><li>b:</ol><pre>c</pre><pre>d</pre>")
+    == ["1 a", "1.1 b:", "1.1 c", "1.1 d"]
+}
+
+test "footnotes below the last step are no part of it" {
+  expect owners("<p>1. a<ol class=footnotes><li>b</ol><p>c<ol class=footnotes><li>d</ol>")
+    == ["1 a", "1 b", "1 c", "- d"]
+}
+
+test "a 1 restarts, and numbering carries on past a heading or from a list" {
+  outline = read_outline("<h2>A</h2><ol><li></ol><p>2. a<h2>B</h2><p>3. a<p>1. a<h2>C</h2><p>1. a")
+  expect List.filled_by(5, step => outline.step_name(step))
+    == ["A, step 1", "A, step 2", "A, step 3", "A (list 2), step 1", "C, step 1"]
+}
+
+test "a link leads to the line that has its anchor" {
+  third = each("<a id=x></a>3. Look.", "<span id=x>3.</span> Look.", "3. Look.<a id=x></a>")
+  expect check_page("<p>1. Go to <a href=#x>step 3</a>.<br>\n2. Wait.<br>\n{third}<br>") == [
+    `a.html:2: (untitled), step 2: unreachable: no route gets to this step`,
+    `  path: (untitled): 1 → "Go to step 3"`,
+  ]
+}
+
+test "a retired host is found in a link or a picture at the number" {
+  opening = each("<a href=//db1>1.</a>", "<img src=//db1/a.png>1.")
+  expect check_page("<p>{opening} Look.")[0] == "a.html:1: (untitled), step 1: retired host: db1"
+}
