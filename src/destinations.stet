@@ -1,7 +1,6 @@
 // Finds the step or heading that a reference means.
 
 import ./outline { Outline }
-import ./page { Page }
 import ./references { Place, Titles, Which, label_key, title_key }
 import ./words
 
@@ -16,7 +15,11 @@ pub data Runbook {
 pub fn Runbook.of(take file: Text, take outline: Outline, take real_path: Text? = none) -> Runbook {
   var headings = Map<Text, List<Size>>(), markers = Map<(Size?, Text), List<Size>>()
   for at, block in outline.page.blocks {
-    if block.kind is not :heading(_) { continue }
+    if block.kind is :step(number) and number.heading() is some(heading) {
+      for title in heading.titles { headings.get_or_insert(title, []).push(at) }
+    }
+
+    if block.kind is not :heading(_) | :inner_heading(_) { continue }
     key = title_key(words.split(block.spans))
     if not key.is_empty() { headings.get_or_insert(key, []).push(at) }
 
@@ -80,7 +83,7 @@ pub fn find(runbooks: [Runbook], from: Spot, which: Which?, place: Place) -> Des
         return steps_destination(
           runbook,
           from.runbook,
-          blocks.flat_map(block => runbook.steps_under(block, step)),
+          blocks.flat_map(block => runbook.steps_of_title(block, step)),
         )
       }
 
@@ -196,21 +199,11 @@ fn path_names(path: Str) -> List<Text> {
   names
 }
 
-// Returns the id of the page's anchor that the link names.
-fn anchor_id(page: Page, link: Str) -> Text? {
-  name = link.cut('#').1 else ""
-  decoded = name.percent_decode() else name
-
-  // GitHub puts a prefix on each id, and has a script take it off.
-  ids: List<Text> = [name, decoded, "user-content-{decoded}"]
-  ids.first_where(id => page.anchors.has(id))
-}
-
 // Returns where the anchor is that a link in the runbook at `from` goes to, and its id.
 pub fn anchor_at(runbooks: [Runbook], from: Size, link: Str) -> (Spot, Text)? {
   runbook = try linked_runbook(runbooks, from, link)
   page = runbooks[runbook].outline.page
-  id = try anchor_id(page, link)
+  id = try page.anchor_id(link)
   (Spot { runbook, block: page.anchors[id] }, id)
 }
 
@@ -227,7 +220,7 @@ pub fn footnote_at(runbooks: [Runbook], from: Size, link: Str) -> Spot? {
 
 // Follows a link into the runbook at `index`.
 fn follow(outline: Outline, index: Size, from: Spot, link: Str) -> Destination {
-  block = anchor_id(outline.page, link).map(id => outline.page.anchors[id]) else {
+  block = outline.page.anchor_id(link).map(id => outline.page.anchors[id]) else {
     // These go to the top of the page. In the same page, that's only for finding one's way.
     name = link.cut('#').1 else ""
     if name.lower_ascii() is not "" | "top" { return Destination { fault: :broken_link } }
@@ -241,6 +234,7 @@ fn follow(outline: Outline, index: Size, from: Spot, link: Str) -> Destination {
   // An anchor in a step's first paragraph stands for the step.
   starts_step = block > 0
     and outline.page.blocks[block - 1].kind is :step(_)
+    and outline.page.blocks[block].kind is not :inner_heading(_)
     and outline.owners[block].step == outline.owners[block - 1].step
   Destination {
     spots: [Spot { runbook: index, block: if starts_step { block - 1 } else { block } }],
@@ -327,15 +321,26 @@ fn Runbook.relative_step(self, block: Size, which: Which) -> Size? {
   }
 }
 
+// If the title is a step's, these are its substeps.
+fn Runbook.steps_of_title(self, block: Size, which: Which) -> List<Size> {
+  if which is :labeled(label) and @outline.page.blocks[block].kind is :step(_) {
+    @labeled(@outline.owners[block].step, label)
+  } else {
+    @steps_under(block, which)
+  }
+}
+
 // The steps under a heading, or else those in the list or procedure that starts at the block.
 fn Runbook.steps_under(self, block: Size, which: Which) -> List<Size> {
   :labeled(label) = which else return @steps_near(block, which, :here)
   blocks = @outline.page.blocks
-  :heading(level) = blocks[block].kind else return @steps_near(block, which, :here)
-  size = blocks[block + 1..].find_where(each => each.kind is :heading(other) and other <= level)
-    else blocks.size
-  found =
-    @labeled(none, label).filter(step => block < @outline.steps[step].first_block <= block + size)
+  if blocks[block].kind is not :heading(_) | :inner_heading(_) {
+    return @steps_near(block, which, :here)
+  }
+
+  end = @outline.section_end(block)
+  found = @labeled(@outline.owners[block].step, label)
+    .filter(step => block < @outline.steps[step].first_block < end)
 
   // The heading's own steps come before those of a procedure below it.
   own = found.filter(step => @outline.steps[step].procedure == @outline.owners[block].procedure)

@@ -179,8 +179,8 @@ fn Builder.add_block(edit self, titles: Titles) {
   outline = runbooks[@spot.runbook].outline
   block = outline.page.blocks[@spot.block]
   match block.kind {
-    :heading(_) => {
-      @close_choices(from_depth: 0)
+    :heading(_) | :inner_heading(_) => {
+      @close_choices(from_depth: if block.kind is :heading(_) { 0 } else { block.depth })
       @entries[@spot] = @pass()
       @add_heading_footnotes(block, titles)
     }

@@ -65,7 +65,7 @@ spec fn notes_block(
 
   if runbooks.get(spot.runbook) is some(runbook)
       and runbook.outline.page.blocks.get(spot.block) is some(block)
-      and block.kind is not :heading(_) | :step(_) | :footnote {
+      and block.kind is not :heading(_) | :inner_heading(_) | :step(_) | :footnote {
     if conditions.read(block, titles, declared) returns parts {
       every each in parts { notes_instructions(runbooks, spot, each.instructions, noted) }
     }

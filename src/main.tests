@@ -455,3 +455,38 @@ test "a footnote between a pause and its undo is no route past the undo" with sc
     expect check_patch(steps, below: below) == CommandResult { stdout: "0 problems in 4 steps\n" }
   })
 }
+
+// Runs the tool on a page that has these lines.
+fn check_lines(options: Str, lines: [Str]) -> CommandResult {
+  write_file("pairs.txt", "{mute_pair}\n" + `kubectl drain {node} => kubectl uncordon {node}`)
+  write_file("hosts.txt", "db1.example.com retired db3.example.com\ndb3.example.com active\n")
+  write_file("r.html", "{lines.join("\n")}\n")
+  run_command("{options} r.html")
+}
+
+test "headings that are steps are checked as a list is" with scenarios {
+  lines: List<Str> = [
+    "<h1>Patch</h1>",
+    "<h2>Step 1: Mute alerts</h2>",
+    "<pre>alertctl mute orders</pre>",
+    "<h2>Step 2: Check db1</h2>",
+    `<p>If it's healthy, go to <a href="#close">step 3</a>.</p>`,
+    "<h2>Step 3: Unmute alerts</h2>",
+    "<pre>alertctl unmute orders</pre>",
+    `<h2 id="close">Step 4: Close the ticket</h2>`,
+    "<h2>Rollback</h2>",
+    "<ol><li>{unmute}</li></ol>",
+  ]
+  with_tool(() => {
+    expect check_lines("--pairs pairs.txt --hosts hosts.txt", lines) == report_of([
+      `r.html:3: Patch, step 1: still paused: "alertctl mute orders" is still in effect at the ending in Patch, step 4 (line 8)`,
+      `  path: Patch: 1 → "alertctl mute orders" → 2 → "go to step 3" → 4 → end`,
+      `  misses: "alertctl unmute orders" in Patch, step 3 (line 7)`,
+      "r.html:4: Patch, step 2: retired host: db1, which db3.example.com replaces",
+      "  path: Patch: 1 → 2",
+      `r.html:5: Patch, step 2: wrong number: "go to step 3" links to Patch, step 4 (line 8)`,
+      `  path: Patch: 1 → 2 → "go to step 3"`,
+      "3 problems in 5 steps",
+    ])
+  })
+}

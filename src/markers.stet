@@ -29,6 +29,15 @@ pub fn of_line(spans: [Span]) -> Marker? {
   Marker { ..marker, size: text.skip(sign + 1, " ") }
 }
 
+// Reads "Step 3", and any punctuation between that and the title.
+pub fn of_heading(spans: [Span]) -> Marker? {
+  text = shape(spans)
+  marker = try read_number(text, try skip_word(text, "step"))
+  sign = text.skip(marker.size, " ")
+  end = if text.get(sign) is some(':' | '.' | ')') { sign + 1 } else { text.skip(sign, "-") }
+  Marker { ..marker, size: text.skip(end, " ") }
+}
+
 // Returns where the text goes on, if it starts with the word in any case.
 fn skip_word(text: Str, word: Str) -> Size? {
   start = text.skip(0, " ")

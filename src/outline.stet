@@ -157,3 +157,17 @@ pub fn Outline.summary(self, step: Size) -> Text {
   blocks = @page.blocks[@steps[step].first_block + 1..@steps[step].end_block]
   blocks.first_where(block => block.kind is :step(_) or not block.text().is_empty())?.text() else ""
 }
+
+// Returns where the text under a heading ends.
+pub fn Outline.section_end(self, heading: Size) -> Size {
+  blocks = @page.blocks
+  first = blocks[heading]
+  :heading(level) | :inner_heading(level) = first.kind else panic("it's a heading")
+  size = blocks[heading + 1..].find_where(block => match block.kind {
+    :heading(other) => other <= level or first.kind is :inner_heading(_)
+    :inner_heading(other) if block.depth == first.depth => other <= level
+    else => first.kind is :inner_heading(_) and ends_step(block, first.depth)
+  })
+
+  heading + 1 + (size else blocks.size - heading - 1)
+}

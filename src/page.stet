@@ -16,13 +16,20 @@ pub data Span {
   source: Text? = none,
 }
 
+// The heading that a step was typed in. `titles` has its keys, with the number and without it.
+pub data Heading { level: Int, titles: List<Text> }
+
 // A number that's part of the page's text. typed.stet finds those.
-pub data Typed { marker: Text }
+pub data Typed { marker: Text, heading: Heading? = none }
 
 // `list` tells one list on the page from another.
 pub type Origin = list(Size) | typed(Typed)
 
 pub data Number { origin: Origin, format: Format, ordinal: Int }
+
+pub fn Number.heading(self) -> Heading? {
+  if @origin is :typed(typed) { typed.heading } else { none }
+}
 
 pub fn Number.marker(self) -> Text {
   if @origin is :typed(typed) { typed.marker } else { @format.marker(@ordinal) }
@@ -30,7 +37,15 @@ pub fn Number.marker(self) -> Text {
 
 // A step has no text of its own. That's in the blocks that follow it. A footnote is one block,
 // with a line break between its paragraphs.
-pub type Kind = heading(Int) | step(Number) | paragraph | bullet | row | code | footnote
+pub type Kind =
+  | heading(Int)
+  | inner_heading(Int)  // it's inside a typed step, so it starts no procedure
+  | step(Number)
+  | paragraph
+  | bullet
+  | row
+  | code
+  | footnote
 
 // The text of a footnote that a block cites. `at` counts the block's letters that come before it.
 pub data Citation { at: Size, spans: List<Span> }
@@ -364,4 +379,14 @@ fn Reader.add_text(edit self, text: Str, line: Size, context: Context, is_filler
 // The block's text on one line.
 pub fn Block.text(self) -> Text {
   @spans.map(span => span.text).join("").replace("\u{a0}", " ").words().list().join(" ")
+}
+
+// Returns the id of the anchor that the link names, if the link is to this page.
+pub fn Page.anchor_id(self, link: Str) -> Text? {
+  name = link.cut('#').1 else ""
+  decoded = name.percent_decode() else name
+
+  // GitHub puts a prefix on each id, and has a script take it off.
+  ids: List<Text> = [name, decoded, "user-content-{decoded}"]
+  ids.first_where(id => @anchors.has(id))
 }

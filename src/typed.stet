@@ -1,19 +1,25 @@
 // Gives the steps whose numbers are typed the blocks that a list's items would have, so that the
 // rest of the program reads both in the same way.
 import ./markers { Marker, has_words }
-import ./page { Block, Number, Page, Span, Typed }
+import ./page { Block, Heading, Number, Page, Span, Typed }
+import ./references { title_key }
+import ./words
+
+// `level` is that of its heading, if it has one.
+type OpenStep { level: Int? }
 
 type Writer {
   blocks: List<Block> = [],
-  open: List<Marker> = [],  // the typed steps that the next block is in, outermost first
+  open: List<OpenStep> = [],  // the typed steps that the next block is in, outermost first
 }
 
 pub fn find_steps(take page: Page) -> Page {
   var writer = Writer {}
   var places = List<List<Size>>()  // for each of the page's blocks, where each of its lines went
-  for block in page.blocks {
-    if block.kind is :heading(_) { writer.close_to(0) }
-    if block.kind == :paragraph and block.is_plain {
+  for at, block in page.blocks {
+    if block.kind is :heading(level) {
+      places.push([writer.add_heading(page, at, level)])
+    } else if block.kind == :paragraph and block.is_plain {
       places.push(writer.add_paragraph(block))
     } else {
       places.push([writer.add(block)])
@@ -59,6 +65,56 @@ fn Writer.close_to(edit self, kept: Size) {
   }
 }
 
+// Ends the steps that don't last past a heading of this level, or past a paragraph step.
+fn Writer.close_for(edit self, level: Int?) {
+  around = @open.find_last_where(step => step.level is some(own) and own < (level else own + 1))
+  @close_to(if around is some(at) { at + 1 } else { 0 })
+}
+
+// Returns where it went.
+fn Writer.add_heading(edit self, page: Page, at: Size, level: Int) -> Size {
+  block = page.blocks[at]
+  place = @blocks.size
+  spans = without_permalinks(page, at)
+  @close_for(level)
+  if block.is_plain
+      and not is_contents_entry(page, at)
+      and markers.of_heading(spans) is some(marker) {
+    titles = [spans, marker.rest_of(spans)].map(title => title_key(words.split(title)))
+    @add_step(marker, spans, Heading { level, titles: titles.filter(key => not key.is_empty()) })
+  } else {
+    _ = @add(Block {
+      ..block,
+      kind: if @open.is_empty() { block.kind } else { :inner_heading(level) },
+    })
+  }
+
+  place
+}
+
+fn linked_block(page: Page, span: Span) -> Size? { page.anchors[try page.anchor_id(try span.link)] }
+
+// A step's own heading may be all one link too, but that leads to itself or back to the contents.
+fn is_contents_entry(page: Page, heading: Size) -> Bool {
+  spans = page.blocks[heading].spans
+  is_all_links(spans)
+    and spans.any(span => has_words(span) and linked_block(page, span) is some(to) and to > heading)
+}
+
+// The heading's spans, where the links that are only for finding one's way aren't routes. Their
+// addresses may still name a host.
+fn without_permalinks(page: Page, heading: Size) -> List<Span> {
+  spans = page.blocks[heading].spans
+  opening = spans.first_where(has_words)?.link
+  spans.map(span => {
+    is_permalink = linked_block(page, span) is some(to)
+      and (to == heading or (to < heading and span.link == opening))
+    if not is_permalink { return span }
+    text = if has_words(span) { span.text } else { " " }
+    Span { ..span, text, link: none, source: span.source else span.link }
+  })
+}
+
 // Returns where each of its lines went.
 fn Writer.add_paragraph(edit self, block: Block) -> List<Size> {
   lines = lines_of(block.spans)
@@ -72,8 +128,8 @@ fn Writer.add_paragraph(edit self, block: Block) -> List<Size> {
     spans = lines[first..end].flat_map(line => copy line)
     places.grow_to(end, @blocks.size)
     if found[first] is some(marker) {
-      @close_to(0)
-      @add_step(marker, spans)
+      @close_for(none)
+      @add_step(marker, spans, none)
     } else {
       _ = @add(Block { ..block, spans })
     }
@@ -101,15 +157,15 @@ fn is_all_links(spans: [Span]) -> Bool {
 }
 
 // `spans` has the marker and the step's first words.
-fn Writer.add_step(edit self, marker: Marker, spans: [Span]) {
+fn Writer.add_step(edit self, marker: Marker, spans: [Span], take heading: Heading?) {
   line = spans.first_where(has_words)?.line else panic("a marker has a number")
+  @open.push(OpenStep { level: heading?.level })
   number = Number {
-    origin: :typed(Typed { marker: marker.numeral.text }),
+    origin: :typed(Typed { marker: marker.numeral.text, heading }),
     format: :decimal,
     ordinal: marker.numeral.ordinal,
   }
 
-  @open.push(marker)
   _ = @add(Block { kind: :step(number), depth: 0, line })
   rest = marker.rest_of(spans)
   if rest.is_empty() { return }

@@ -99,3 +99,80 @@ test "a retired host is found in a link or a picture at the number" {
   opening = each("<a href=//db1>1.</a>", "<img src=//db1/a.png>1.")
   expect check_page("<p>{opening} Look.")[0] == "a.html:1: (untitled), step 1: retired host: db1"
 }
+
+test "a heading that starts with Step and a number is that step" {
+  marker = each("Step 3:", "STEP 3 -", "step 3", "Step3.", "Step&nbsp;3 —", "Step 3)", "Step 3<br>")
+  expect steps("<h2>{marker} Look</h2>") == ["3: Look"]
+  expect steps("<h2>{marker}</h2><p>Look") == ["3: Look"]
+}
+
+test "other headings aren't steps" {
+  heading = each(
+    "<h2>Steps 1 to 3",
+    "<h2>Step IV",
+    "<h2>Before step 3",
+    "<h2><code>Step 3</code>",
+    "<h2><a href=#x>Step 3: Look</a></h2><p id=x>",
+    "<ul><li><h2>Step 3",
+    "<table><tr><td><h2>Step 3",
+    "<div class=footnotes><h2>Step 3",
+  )
+  expect steps(heading) == []
+}
+
+test "a heading step lasts until a heading of its level or higher" {
+  expect owners(
+    "<h3>Step 1</h3>a<h4>b</h4><ol><li>c</ol><p>2. d<h4>e</h4>f<h4>Step 3: g</h4><p>1) h<h3>i</h3>j"
+  ) == ["1 a", "1 b", "1.1 c", "1.2 d", "1 e", "1 f", "1.3 g", "1.3.1 h", "- i", "- j"]
+  expect owners("<p>1. a<h3>Step 2: b</h3><h2>Step 3: c</h2><h1>d</h1>")
+    == ["1 a", "2 b", "3 c", "- d"]
+}
+
+test "a heading inside a step starts no procedure and names none" {
+  outline =
+    read_outline("<h1>A</h1><h2>Step 1</h2><h3>B</h3><ol><li></ol><h2>C</h2><h2>Step 1</h2>")
+  expect outline.procedures.map(procedure => procedure.title) == ["A", "C"]
+}
+
+test "a heading step's words are instructions, whatever links to itself it has" {
+  words = "Step 2: If so, stop"
+  heading = each(
+    "<h2>{words}</h2>",
+    "<h2 id=s>{words}<a href=#s>¶</a></h2>",
+    "<h2 id=s><a href=#s>#</a> {words}</h2>",
+    "<h2 id=s><a href=#s>{words}</a></h2>",
+    "<section id=s><h2><a href=#contents>{words}</a><a href=#s>¶</a></h2></section>",
+  )
+  expect check_page(
+    "<h1 id=contents>A</h1><h2>Step 1: Run pause a</h2>\n{heading}\n<h2>Step 3: Run resume a</h2>"
+  )
+    == [
+      `a.html:1: A, step 1: still paused: "pause a" is still in effect at the ending in A, step 2 (line 2)`,
+      `  path: A: 1 → "pause a" → 2 → "stop"`,
+      `  misses: "resume a" in A, step 3 (line 3)`,
+    ]
+}
+
+test "a footnote's number isn't taken for part of a step's" {
+  source = "<h2>Step 1<sup><a href=#n>2</a></sup></h2><ol class=footnotes><li id=n>Ask db1.</ol>"
+  expect check_page(source)[0] == "a.html:1: (untitled), step 1: retired host: db1"
+}
+
+test "a link to a heading step, or a jump to its title, leads to it" {
+  words = each("<a href=#x>the last part</a>", "Close the ticket", "Step 3: Close the ticket")
+  found = check_page(
+    "<h2>Step 1: If so, go to {words}. Otherwise stop.</h2><h2>Step 2</h2>\n<h2 id=x>Step 3: Close the ticket</h2>Ask db1."
+  )
+  expect found[0].ends_with("step 2: unreachable: no route gets to this step")
+  expect found[3].ends_with("\" → 3")
+}
+
+test "a step of a title is a substep of that step, or of that section inside one" {
+  (title, ending) = each(("Drain", "2.1"), ("Evict", "3.1"))
+  found = check_page(
+    "<h2>Step 1</h2>If so, go to step 1 of {title}. Otherwise stop.<h2>Step 2: Drain</h2><p>1. Ask db1."
+      + "<h2>Step 3</h2><h3>Cordon</h3><p>1. a<h3>Evict</h3><p>1. Ask db1."
+  )
+  expect found.has("  path: (untitled): 1 → \"go to step 1 of {title}\" → {ending}")
+  expect not found.any(line => line.contains("ambiguous"))
+}
