@@ -1,6 +1,6 @@
 // Finds the step or heading that a reference means.
 
-import ./outline { Outline }
+import ./outline { Outline, Step }
 import ./references { Place, Titles, Which, label_key, title_key }
 import ./words
 
@@ -10,6 +10,7 @@ pub data Runbook {
   outline: Outline,
   headings: Map<Text, List<Size>>,          // the blocks that have each title
   markers: Map<(Size?, Text), List<Size>>,  // the steps that have each parent and marker
+  strays: Map<List<Text>, List<Size>>,      // the strays and their substeps that have each label
 }
 
 pub fn Runbook.of(take file: Text, take outline: Outline, take real_path: Text? = none) -> Runbook {
@@ -29,12 +30,17 @@ pub fn Runbook.of(take file: Text, take outline: Outline, take real_path: Text? 
     }
   }
 
+  var strays = Map<List<Text>, List<Size>>(), stray_end = 0
   for at, step in outline.steps {
+    if step.number.is_stray() { stray_end = max(stray_end, step.end_block) }
+    if step.first_block < stray_end { strays.get_or_insert(label_of(step), []).push(at) }
     markers.get_or_insert((step.parent, label_key(step.number.marker())), []).push(at)
   }
 
-  Runbook { file, real_path, outline, headings, markers }
+  Runbook { file, real_path, outline, headings, markers, strays }
 }
+
+fn label_of(step: Step) -> List<Text> { step.name.split('.').map(label_key) }
 
 pub fn Runbook.titles(self) -> Titles { Titles.of(@headings.keys()) }
 
@@ -150,8 +156,7 @@ fn compare_number(
   from: Size,
 ) -> Destination {
   :labeled(label) = which else return Destination { spots: [spot] }
-  markers =
-    runbook.lineage(linked_step).map(step => label_key(runbook.outline.steps[step].number.marker()))
+  markers = label_of(runbook.outline.steps[linked_step])
   if markers.last_items(label.size) == label[..] or markers.first_items(label.size) == label[..] {
     return Destination { spots: [spot] }
   }
@@ -284,6 +289,11 @@ fn Runbook.steps_near(self, block: Size, which: Which, side: Place) -> List<Size
   var others =
     @labeled(none, label).filter(step => is_apart or steps[step].procedure == owner.procedure)
   for current in @lineage(owner.step) { others.append(@labeled(current, label)) }
+
+  // A stray's number may start with that of its section, so it can be named from another.
+  strays = @strays.get(label) else []
+  others.append(strays.filter(step => steps[step].procedure == owner.procedure))
+  if others.is_empty() { others.extend(strays) }
   others.filter(step => @is_on_side(step, block, side)).sorted()
 }
 
@@ -339,8 +349,9 @@ fn Runbook.steps_under(self, block: Size, which: Which) -> List<Size> {
   }
 
   end = @outline.section_end(block)
-  found = @labeled(@outline.owners[block].step, label)
-    .filter(step => block < @outline.steps[step].first_block < end)
+  found = (@labeled(@outline.owners[block].step, label) + (@strays.get(label) else [])).filter(
+    step => block < @outline.steps[step].first_block < end
+  )
 
   // The heading's own steps come before those of a procedure below it.
   own = found.filter(step => @outline.steps[step].procedure == @outline.owners[block].procedure)

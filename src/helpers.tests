@@ -12,9 +12,9 @@ import ./words { Word }
 
 pub fn read_outline(source: Str) -> Outline { Outline.of(Page.of(HtmlParser.tokenize(source))) }
 
-// The words of the page's first block.
+// The words of the page's first block, with any typed number.
 pub fn read_words(source: Str) -> List<Word> {
-  words.split(read_outline(source).page.blocks[0].spans)
+  words.split(Page.of(HtmlParser.tokenize(source)).blocks[0].spans)
 }
 
 // Checks a page named a.html, and returns the report without its last line.

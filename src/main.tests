@@ -490,3 +490,35 @@ test "headings that are steps are checked as a list is" with scenarios {
     ])
   })
 }
+
+test "typed steps are listed without their markers" with scenarios {
+  lines: List<Str> = [
+    "<h1>Patch</h1>",
+    `<p><a href="#drain">Step 2: Drain the node</a></p>`,
+    "<h2>STEP 1 - Mute alerts</h2>",
+    "<p>Step 2 takes a while.</p>",
+    `<h2 id="drain">Step 2: Drain the node</h2>`,
+    `<ol type="a"><li>Cordon it.</li>`,
+    "<li>Evict the pods.</li></ol>",
+    "<h2>Step 3</h2>",
+    "<p>1.5 GB has to be free.</p>",
+    "<h3>Step 3.1: Install the patch</h3>",
+    "<h2>4. Rollback</h2>",
+    "<p>1) Restore the snapshot.</p>",
+    "<p><b>Step 2.</b> Reboot.</p>",
+  ]
+  listed = """
+    r.html:3: Patch, step 1: Mute alerts
+    r.html:5: Patch, step 2: Drain the node
+    r.html:6: Patch, step 2.a: Cordon it.
+    r.html:7: Patch, step 2.b: Evict the pods.
+    r.html:8: Patch, step 3: 1.5 GB has to be free.
+    r.html:10: Patch, step 3.1: Install the patch
+    r.html:12: 4. Rollback, step 1: Restore the snapshot.
+    r.html:13: 4. Rollback, step 2: Reboot.
+
+    """
+  with_tool(() => {
+    expect check_lines("--steps", lines) == CommandResult { stdout: listed }
+  })
+}

@@ -1,21 +1,24 @@
 // Reads a number that was typed at the start of a line, such as "Step 3:".
 import unicode
+import ./numbering { Format }
 import ./page { Span }
 import ./words { as_seen }
 
-// A number as it was typed, and its value.
-pub data Numeral { text: Text, ordinal: Int }
+// A number or a letter as it was typed, and its value.
+pub data Numeral { text: Text, format: Format, ordinal: Int }
 
-// `size` counts the letters that come before the line's own words.
-pub data Marker { numeral: Numeral, size: Size }
+// "Step 3a" has two numerals. `size` counts the letters that come before the line's own words.
+pub data Marker { numerals: List<Numeral>, size: Size } where numerals.size > 0
 
 const digits = ascii_set("0123456789")
+const letters = ascii_set_where(byte => byte.is_letter())
 
 // Reads "Step 3:", "Step 3.", "Step 3 -", "3." or "3)", if a space or the end comes next.
 pub fn of_line(spans: [Span]) -> Marker? {
   text = shape(spans)
   after_word = skip_word(text, "step")
   marker = try read_number(text, after_word else text.skip(0, " "))
+  if after_word is none and marker.numerals.size > 1 { return none }
   sign = text.skip(marker.size, " ")
   is_closed = match try text.get(sign) {
     '.' => sign == marker.size
@@ -45,10 +48,34 @@ fn skip_word(text: Str, word: Str) -> Size? {
   text.skip(start + word.size, " ")
 }
 
+// Reads "3", "3.1", "3a" or "3.1.a".
 fn read_number(text: Str, start: Size) -> Marker? {
-  end = text.skip(start, digits)
-  written = text[start..end]
-  Marker { numeral: Numeral { text: written, ordinal: try written.parse_digits(10) }, size: end }
+  first = try read_digits(text, start)
+  var end = start + first.text.size
+  var numerals: List<Numeral> = [first]
+  loop {
+    next = if text.get(end) == '.' { end + 1 } else { end }
+    numeral = (read_digits(text, next) else read_letter(text, next)) else break
+    end = next + numeral.text.size
+    numerals.push(numeral)
+  }
+
+  Marker { numerals, size: end }
+}
+
+fn read_digits(text: Str, start: Size) -> Numeral? {
+  written = text[start..text.skip(start, digits)]
+  Numeral { text: written, format: :decimal, ordinal: try written.parse_digits(10) }
+}
+
+fn read_letter(text: Str, start: Size) -> Numeral? {
+  if text.skip(start, letters) != start + 1 { return none }
+  letter = text[start]
+  Numeral {
+    text: text[start..start + 1],
+    format: if letter is 'a'..='z' { :lower_alpha } else { :upper_alpha },
+    ordinal: Int(letter.lower_ascii() - 'a') + 1,
+  }
 }
 
 // The text with one byte for each letter that the reader sees, and a ? for one that can't be part

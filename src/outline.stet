@@ -4,7 +4,8 @@ import ./typed
 
 pub data Step {
   number: Number,
-  name: Text,  // its marker, after those of the steps that it's in, as in "3.b"
+  name: Text,       // its marker, after those of the steps that it's in, as in "3.b"
+  path: List<Int>,  // the ordinal of each part of its name
   parent: Size?,
   series: Size,  // the first of the steps that are numbered with it, which may be in several lists
   restarts: Size,  // how often the procedure's numbering has restarted before it
@@ -48,10 +49,7 @@ fn procedure_starts(blocks: [Block]) -> List<Size> {
       level = next_level
       has_steps = false
     } else if block.kind is :step(number) and open_depth is none {
-      if previous is some((before_at, before))
-          and before.format == number.format
-          and number.ordinal - 1 == before.ordinal
-          and number.ordinal != 1 {
+      if previous is some((before_at, before)) and carries_on(before, number) {
         starts.truncate(starts.partition_point(start => start <= before_at))
       }
 
@@ -62,6 +60,19 @@ fn procedure_starts(blocks: [Block]) -> List<Size> {
   }
 
   starts
+}
+
+fn carries_on(before: Number, number: Number) -> Bool {
+  (above, own) = (before.parts(), number.parts())
+  is_alike = above.size > own.size or before.format == number.format
+  is_next(above, own) and (above.size < own.size or (is_alike and number.ordinal != 1))
+}
+
+// Whether a path is one more than the path above it, as 4 is after 3 or 3.2, or is a substep of it.
+fn is_next(above: [Int], path: [Int]) -> Bool {
+  level = path.size - 1
+  above.first_items(level) == path[..level]
+    and (above.size == level or above[level] == path[level] - 1)
 }
 
 // Whether the block is past the end of a step at this depth.
@@ -101,6 +112,7 @@ fn Outline.next_step(self, number: Number, block: Size, parent: Size?, previous:
   var step = Step {
     number,
     name: number.marker(),
+    path: number.parts(),
     parent,
     series: @steps.size,
     restarts: 0,
@@ -109,31 +121,30 @@ fn Outline.next_step(self, number: Number, block: Size, parent: Size?, previous:
     end_block: block + 1,
   }
 
+  if parent is some(outer) and not number.is_stray() {
+    step.name = "{@steps[outer].name}.{step.name}"
+    step.path = @steps[outer].path + step.path
+  }
+
   if previous is some(before) {
     step.restarts = @steps[before].restarts
-    if continues(@steps[before].number, number) {
+    if continues(@steps[before], step) {
       step.series = @steps[before].series
     } else {
       step.restarts += 1
     }
   }
 
-  if parent is some(outer) {
-    step.name = "{@steps[outer].name}.{step.name}"
-    step.restarts = @steps[outer].restarts
-  }
+  if parent is some(outer) { step.restarts = @steps[outer].restarts }
 
   step
 }
 
-fn continues(before: Number, number: Number) -> Bool {
-  is_same_list = if number.origin is :typed(_) {
-    number.ordinal != 1
-  } else {
-    number.origin == before.origin
-  }
-
-  is_same_list or (number.format == before.format and number.ordinal > before.ordinal)
+fn continues(above: Step, step: Step) -> Bool {
+  (before, number) = (above.number, step.number)
+  if number.origin is :typed(_) { return number.ordinal != 1 or step.path > above.path }
+  number.origin == before.origin
+    or (number.format == before.format and number.ordinal > before.ordinal)
 }
 
 pub fn Outline.line_of(self, step: Size) -> Size { @page.blocks[@steps[step].first_block].line }

@@ -19,8 +19,9 @@ pub data Span {
 // The heading that a step was typed in. `titles` has its keys, with the number and without it.
 pub data Heading { level: Int, titles: List<Text> }
 
-// A number that's part of the page's text. typed.stet finds those.
-pub data Typed { marker: Text, heading: Heading? = none }
+// A number that's part of the page's text. typed.stet finds those. A "Step 3.1" that's in no step 3
+// is a stray. Its marker is all of "3.1", and `outer` has the 3.
+pub data Typed { marker: Text, outer: List<Int> = [], heading: Heading? = none }
 
 // `list` tells one list on the page from another.
 pub type Origin = list(Size) | typed(Typed)
@@ -30,6 +31,13 @@ pub data Number { origin: Origin, format: Format, ordinal: Int }
 pub fn Number.heading(self) -> Heading? {
   if @origin is :typed(typed) { typed.heading } else { none }
 }
+
+// It has more than the ordinal only for a stray.
+pub fn Number.parts(self) -> List<Int> {
+  if @origin is :typed(typed) { typed.outer + [@ordinal] } else { [@ordinal] }
+}
+
+pub fn Number.is_stray(self) -> Bool { @origin is :typed(typed) and not typed.outer.is_empty() }
 
 pub fn Number.marker(self) -> Text {
   if @origin is :typed(typed) { typed.marker } else { @format.marker(@ordinal) }

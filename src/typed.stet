@@ -5,8 +5,9 @@ import ./page { Block, Heading, Number, Page, Span, Typed }
 import ./references { title_key }
 import ./words
 
-// `level` is that of its heading, if it has one.
-type OpenStep { level: Int? }
+// `level` is that of its heading, if it has one. A "Step 1" inside step 2 is `typed` as 1, and its
+// `path` is 2, 1.
+type OpenStep { level: Int?, typed: List<Int>, path: List<Int> }
 
 type Writer {
   blocks: List<Block> = [],
@@ -76,13 +77,13 @@ fn Writer.add_heading(edit self, page: Page, at: Size, level: Int) -> Size {
   block = page.blocks[at]
   place = @blocks.size
   spans = without_permalinks(page, at)
-  @close_for(level)
   if block.is_plain
       and not is_contents_entry(page, at)
       and markers.of_heading(spans) is some(marker) {
     titles = [spans, marker.rest_of(spans)].map(title => title_key(words.split(title)))
     @add_step(marker, spans, Heading { level, titles: titles.filter(key => not key.is_empty()) })
   } else {
+    @close_for(level)
     _ = @add(Block {
       ..block,
       kind: if @open.is_empty() { block.kind } else { :inner_heading(level) },
@@ -128,7 +129,6 @@ fn Writer.add_paragraph(edit self, block: Block) -> List<Size> {
     spans = lines[first..end].flat_map(line => copy line)
     places.grow_to(end, @blocks.size)
     if found[first] is some(marker) {
-      @close_for(none)
       @add_step(marker, spans, none)
     } else {
       _ = @add(Block { ..block, spans })
@@ -156,16 +156,31 @@ fn is_all_links(spans: [Span]) -> Bool {
   spans.all(span => span.link is not none or not has_words(span))
 }
 
+// Ends the steps that this one isn't in, and returns its number.
+fn Writer.open_step(edit self, marker: Marker, take heading: Heading?) -> Number {
+  typed = marker.numerals.map(numeral => numeral.ordinal)
+  outer = typed[..typed.size - 1]
+  parent = @open.find_last_where(step => step.path == outer)
+    else @open.find_last_where(step => step.typed == outer)
+  if parent is some(at) { @close_to(at + 1) } else { @close_for(heading?.level) }
+
+  own = marker.numerals[outer.size]
+  is_stray = parent is none and not outer.is_empty()
+  path = if not is_stray and @open.last() is some(step) { step.path + [own.ordinal] } else { typed }
+  @open.push(OpenStep { level: heading?.level, typed, path })
+  written = if is_stray {
+    Typed { marker: marker.numerals.map(numeral => numeral.text).join("."), outer, heading }
+  } else {
+    Typed { marker: own.text, heading }
+  }
+
+  Number { origin: :typed(written), format: own.format, ordinal: own.ordinal }
+}
+
 // `spans` has the marker and the step's first words.
 fn Writer.add_step(edit self, marker: Marker, spans: [Span], take heading: Heading?) {
   line = spans.first_where(has_words)?.line else panic("a marker has a number")
-  @open.push(OpenStep { level: heading?.level })
-  number = Number {
-    origin: :typed(Typed { marker: marker.numeral.text, heading }),
-    format: :decimal,
-    ordinal: marker.numeral.ordinal,
-  }
-
+  number = @open_step(marker, heading)
   _ = @add(Block { kind: :step(number), depth: 0, line })
   rest = marker.rest_of(spans)
   if rest.is_empty() { return }

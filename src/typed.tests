@@ -32,6 +32,8 @@ test "other numbers aren't steps" {
     "Step 3",
     "Step 3:30",
     "1.5 GB",
+    "1.5. Look.",
+    "Step 3.1 takes a while.",
     "3: Look.",
     "3 - 1 is 2.",
     "3.<code>x</code>",
@@ -175,4 +177,41 @@ test "a step of a title is a substep of that step, or of that section inside one
   )
   expect found.has("  path: (untitled): 1 → \"go to step 1 of {title}\" → {ending}")
   expect not found.any(line => line.contains("ambiguous"))
+}
+
+test "a step with a dot or a letter is a substep of the step above" {
+  (outer, inner) = (each("<p>", "<h2>"), each("<p>", "<h2>", "<h3>"))
+  (first, second, names) = each(
+    ("3.1", "3.2", ["3", "3.1", "3.2"]),
+    ("3a", "3.B", ["3", "3.a", "3.B"]),
+    ("3.1", "3.1a", ["3", "3.1", "3.1.a"]),
+  )
+  closer = "</p></h2>"
+  outline = read_outline(
+    "{outer}Step 3: a{closer}{inner}Step {first}: b{closer}{inner}Step {second}. c{closer}<h2>Step 4"
+  )
+  expect outline.steps.map(step => step.name[..]) == [names[0], names[1], names[2], "4"]
+  expect outline.steps[1].parent == 0 and outline.steps[0].end_block == outline.steps[3].first_block
+}
+
+test "a substep's number may start with its parent's own, or with all of its parent's name" {
+  expect steps("<h2>Step 2</h2><p>Step 1: a<p>Step 1a: b<p>Step 2.1b: c<p>Step 2.2: d")
+    == ["2: ", "2.1: a", "2.1.a: b", "2.1.b: c", "2.2: d"]
+}
+
+test "a substep that's in no such step keeps its number" {
+  expect steps("<h2>Step 2</h2><h3>Step 3.1</h3><ol type=a><li>a</ol><h2>Step 4b: b</h2>")
+    == ["2: ", "3.1: ", "3.1.a: a", "4.b: b"]
+  outline = read_outline("<h2>A</h2><p>3. a<h2>B</h2><p>Step 3a: b<h2>C</h2><p>4. c<p>Step 5.1: d")
+  expect List.filled_by(4, step => outline.step_name(step))
+    == ["A, step 3", "A, step 3.a", "A, step 4", "A, step 5.1"]
+}
+
+test "a substep that's in no such step can be jumped to" {
+  words = each("step 2.2", "step 2.2 of Patch", "<a href=#x>step 2.2</a>", "step 1.2", "step 2.2a")
+  expect check_page(
+    "<h2>1. Prepare</h2><p>Step 1.1: If so, go to {words}.<p>Step 1.2: Look."
+      + "<h2>2. Patch</h2><p>Step 2.1: Look.<p id=x>Step 2.2: Look.<ol type=a><li>Wait.</ol>"
+  ) == []
+  expect check_page("<p>Step 1.1: Go to step 1.2.")[0].ends_with("names a step that isn't there")
 }
