@@ -29,7 +29,7 @@ pub data Node {
   is_repeated: Bool = false,
 }
 
-// A reference at this node doesn't lead to exactly one place.
+// A reference at this node doesn't lead to exactly one place, or a step's own number is wrong.
 pub data BadReference { node: Size, quote: Text, line: Size, fault: Fault, spots: List<Spot> }
 
 // The nodes are in the order of the text, and then come the copies. The graph starts at each
@@ -192,7 +192,8 @@ fn Builder.add_block(edit self, titles: Titles) {
 
       // A reader who skips the step leaves from its entry, before the step itself.
       @entries[@spot] = @pass()
-      _ = @pass(:step(step))
+      node = @pass(:step(step))
+      if outline.is_misnumbered(step) { @note_wrong_number(node, step) }
     }
     :paragraph | :bullet | :row | :code => {
       parts = conditions.read(block, titles, @pairs)
@@ -206,6 +207,21 @@ fn Builder.add_block(edit self, titles: Titles) {
       }
     }
   }
+}
+
+fn Builder.note_wrong_number(edit self, node: Size, step: Size) {
+  claim (old @bad_references).is_prefix_of(@bad_references)
+
+  runbooks = @runbooks
+  outline = runbooks[@spot.runbook].outline
+  previous = outline.steps[step].previous else panic("the first step may have any number")
+  @bad_references.push(BadReference {
+    node,
+    quote: outline.steps[step].name,
+    line: outline.line_of(step),
+    fault: :out_of_order,
+    spots: [Spot { ..@spot, block: outline.steps[previous].first_block }],
+  })
 }
 
 // A heading gives no instructions, but a footnote that it cites may.

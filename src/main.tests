@@ -522,3 +522,22 @@ test "typed steps are listed without their markers" with scenarios {
     expect check_lines("--steps", lines) == CommandResult { stdout: listed }
   })
 }
+
+test "a gap in typed numbers is a wrong number, and a jump into it is a dead end" with scenarios {
+  lines: List<Str> = [
+    "<h2>Restart</h2>",
+    "<p>1. Check the queue.</p>",
+    "<p>2. If it's empty, go to step 3.</p>",
+    "<p>4. Flush the queue.<br>",
+    "5. Restart the worker.</p>",
+  ]
+  with_tool(() => {
+    expect check_lines("", lines) == report_of([
+      `r.html:3: Restart, step 2: dead end: "go to step 3" names a step that isn't there`,
+      `  path: Restart: 1 → 2 → "go to step 3"`,
+      "r.html:4: Restart, step 4: wrong number: step 4 follows step 2",
+      "  path: Restart: 1 → 2 → 4",
+      "2 problems in 4 steps",
+    ])
+  })
+}

@@ -7,6 +7,7 @@ pub data Step {
   name: Text,       // its marker, after those of the steps that it's in, as in "3.b"
   path: List<Int>,  // the ordinal of each part of its name
   parent: Size?,
+  previous: Size?,  // the latest step above it with the same parent, in its procedure
   series: Size,  // the first of the steps that are numbered with it, which may be in several lists
   restarts: Size,  // how often the procedure's numbering has restarted before it
   procedure: Size,
@@ -107,13 +108,13 @@ fn Outline.add_procedure(edit self, first: Size, end: Size) {
   }
 }
 
-// `previous` is the latest step with the same parent.
 fn Outline.next_step(self, number: Number, block: Size, parent: Size?, previous: Size?) -> Step {
   var step = Step {
     number,
     name: number.marker(),
     path: number.parts(),
     parent,
+    previous,
     series: @steps.size,
     restarts: 0,
     procedure: @procedures.size - 1,
@@ -145,6 +146,15 @@ fn continues(above: Step, step: Step) -> Bool {
   if number.origin is :typed(_) { return number.ordinal != 1 or step.path > above.path }
   number.origin == before.origin
     or (number.format == before.format and number.ordinal > before.ordinal)
+}
+
+// Whether the step's number was typed, and can't follow that of the previous step.
+pub fn Outline.is_misnumbered(self, at: Size) -> Bool {
+  step = @steps[at]
+  previous = step.previous else return false
+  step.number.origin is :typed(_)
+    and step.number.ordinal != 1
+    and not is_next(@steps[previous].path, step.path)
 }
 
 pub fn Outline.line_of(self, step: Size) -> Size { @page.blocks[@steps[step].first_block].line }

@@ -138,6 +138,11 @@ fn Report.reference_message(self, bad: BadReference, problem: Problem) -> Text {
     :broken_link => "dead end: \"{bad.quote}\" links to an anchor that isn't there"
     :ambiguous => "ambiguous: \"{bad.quote}\" could mean {places.join(" or ")}"
     :wrong_number => "wrong number: \"{bad.quote}\" links to {places[0]}"
+    :out_of_order => {
+      outline = @runbooks[bad.spots[0].runbook].outline
+      previous = outline.owners[bad.spots[0].block].step else panic("a step owns its first block")
+      "wrong number: step {bad.quote} follows step {outline.steps[previous].name}"
+    }
   }
 }
 

@@ -215,3 +215,39 @@ test "a substep that's in no such step can be jumped to" {
   ) == []
   expect check_page("<p>Step 1.1: Go to step 1.2.")[0].ends_with("names a step that isn't there")
 }
+
+// What's wrong with a page that has a paragraph for each of these markers.
+fn faults(labels: Str, above: Str = "") -> List<Text> {
+  check_page(above + labels.words().map(label => "<p>Step {label}: Look.").join(""))
+    .filter_map(line => "{try line.cut_text("wrong number: ").1}")
+}
+
+test "a typed number has to be 1, or one more than the previous step's" {
+  expect faults(each("7 8 9", "0 1 2", "1 2 1 2", "1 1", "09 10", "1 1.4 1.5 2 2a 2b 2a 3")) == []
+  expect faults("1 2 4 5") == ["step 4 follows step 2"]
+  expect faults("1 2 2 0") == ["step 2 follows step 2", "step 0 follows step 2"]
+  expect faults("1 1a 1c 2 2.1 2.3") == ["step 1.c follows step 1.a", "step 2.3 follows step 2.1"]
+  expect faults("9223372036854775807 2") == ["step 2 follows step 9223372036854775807"]
+}
+
+test "the previous step is at the same level and in the same procedure, and may be in a list" {
+  expect faults("4", above: "<ol><li><li><ol><li><li><li></ol></ol>") == ["step 4 follows step 2"]
+  expect faults("3", above: "<p>2. a<ol><li><li value=9></ol>") == []
+  expect faults("4", above: "<p>2. a<h2>Other</h2>") == []
+  expect faults("5 7", above: "<h2>Step 1</h2>") == ["step 1.7 follows step 1.5"]
+}
+
+test "a substep that's in no such step is checked by its whole number" {
+  expect faults("1.1 1.2 2.1 2.2 3 4a 5") == []
+  expect faults("1.1 2.2 4") == ["step 2.2 follows step 1.1", "step 4 follows step 2.2"]
+  expect faults("2.1 3.2", above: "<h2>Step 2</h2>") == ["step 3.2 follows step 2.1"]
+}
+
+test "a wrong number doesn't restart the steps, and is reported even if no route gets to it" {
+  expect check_page("<h2>A</h2><p>3. Stop.\n<p>2. Look.") == [
+    "a.html:2: A, step 2: wrong number: step 2 follows step 3",
+    "  path: none, since no route gets here",
+    "a.html:2: A, step 2: unreachable: no route gets to this step",
+    `  path: A: 3 → "Stop"`,
+  ]
+}
