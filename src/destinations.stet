@@ -2,6 +2,7 @@
 
 import ./outline { Outline, Step }
 import ./references { Place, Titles, Which, label_key, title_key }
+import ./sections
 import ./words
 
 pub data Runbook {
@@ -20,7 +21,7 @@ pub fn Runbook.of(take file: Text, take outline: Outline, take real_path: Text? 
       for title in heading.titles { headings.get_or_insert(title, []).push(at) }
     }
 
-    if block.kind is not :heading(_) | :inner_heading(_) { continue }
+    if block.heading_level() is none { continue }
     key = title_key(words.split(block.spans))
     if not key.is_empty() { headings.get_or_insert(key, []).push(at) }
 
@@ -345,11 +346,8 @@ fn Runbook.steps_of_title(self, block: Size, which: Which) -> List<Size> {
 fn Runbook.steps_under(self, block: Size, which: Which) -> List<Size> {
   :labeled(label) = which else return @steps_near(block, which, :here)
   blocks = @outline.page.blocks
-  if blocks[block].kind is not :heading(_) | :inner_heading(_) {
-    return @steps_near(block, which, :here)
-  }
-
-  end = @outline.section_end(block)
+  if blocks[block].heading_level() is none { return @steps_near(block, which, :here) }
+  end = sections.end_of(blocks, block)
   found = (@labeled(@outline.owners[block].step, label) + (@strays.get(label) else [])).filter(
     step => block < @outline.steps[step].first_block < end
   )

@@ -9,6 +9,7 @@ import ./pairs { Command, Pairs }
 import ./references { Place, Reference, Titles, Which }
 import ./repeats { Repeat }
 import ./routes { Graph }
+import ./sections { Section }
 import ./skips { Shortcut }
 
 pub type Ending = stop | last_step | hand_off
@@ -77,6 +78,9 @@ type Skip { steps: Stretch, told_at: Size? }
 // The reader goes from the node `from` through the steps, and comes back to the node `to`.
 type Errand { instruction: Size, steps: Stretch, from: Size, to: Size }
 
+// `entry` is the node from which a reader may pass it over.
+type OpenSection { section: Section, depth: Size, entry: Size }
+
 type Builder {
   runbooks: [Runbook],
   pairs: read Pairs,
@@ -88,9 +92,11 @@ type Builder {
   jumps: List<(Size, Spot)> = [],  // edges that are added once every block has a node
   exits: Map<Spot, Size> = Map(),  // each step's last node
   skips: List<Skip> = [],
+  shortcuts: List<Shortcut> = [],  // those past sections
   errands: List<Errand> = [],
   spot: Spot = Spot { runbook: 0, block: 0 },
   choices: List<Choice> = [],  // those that are open, outermost first
+  sections: List<OpenSection> = [],  // the same
   tail: Size? = none,  // the node that leads to the next one, unless the reader has left
   follows_departure: Bool = false,  // the latest part was an if whose reader leaves
 }
@@ -109,7 +115,7 @@ pub fn Flow.of(runbooks: [Runbook], pairs: Pairs) -> Flow {
     builder.next[node].push(entry)
   }
 
-  var shortcuts = builder.skips.map(skip => Shortcut {
+  var shortcuts = builder.shortcuts + builder.skips.map(skip => Shortcut {
     from: builder.entry(skip.steps.first),
     to: builder.exit(skip.steps.last),
     told_at: skip.told_at,
@@ -162,6 +168,7 @@ fn Builder.add_runbook(edit self, index: Size) {
     }
 
     @spot = Spot { runbook: index, block }
+    if outline.sections.get(block) is some(section) { @begin_section(section) }
     if block == outline.procedures[owner.procedure].first_block { @starts.push(@pass()) }
 
     @add_block(titles)
@@ -233,16 +240,37 @@ fn Builder.add_heading_footnotes(edit self, heading: Block, titles: Titles) {
   }
 }
 
-// Ends each step whose last block this is, and the choices in it.
+// Ends each step whose last block this is, and the sections and choices in it.
 fn Builder.end_steps(edit self) {
   runbooks = @runbooks
   outline = runbooks[@spot.runbook].outline
   var innermost = outline.owners[@spot.block].step
   while innermost is some(step) and outline.steps[step].end_block == @spot.block + 1 {
     block = outline.steps[step].first_block
+    @end_sections(from_depth: outline.page.blocks[block].depth)
     @close_choices(from_depth: outline.page.blocks[block].depth)
     @exits[Spot { ..@spot, block }] = @pass()
     innermost = outline.steps[step].parent
+  }
+}
+
+fn Builder.begin_section(edit self, section: Section) {
+  depth = @runbooks[@spot.runbook].outline.page.blocks[@spot.block].depth
+  @close_choices(from_depth: depth)
+  entry = @pass()
+  @sections.push(OpenSection { section, depth, entry })
+}
+
+// Ends the sections whose last block this is.
+fn Builder.end_sections(edit self, from_depth: Size) {
+  while @sections.last() is some(last)
+      and last.section.end_block == @spot.block + 1
+      and last.depth >= from_depth {
+    open = @sections.pop() else panic("a section is open")
+    @close_choices(from_depth: open.depth)
+    exit = @pass()
+    @shortcuts.push(Shortcut { from: open.entry, to: exit, told_at: none })
+    @follows_departure = false
   }
 }
 

@@ -541,3 +541,23 @@ test "a gap in typed numbers is a wrong number, and a jump into it is a dead end
     ])
   })
 }
+
+test "an undo under a deeper heading in a step can be missed" with scenarios {
+  lines: List<Str> = [
+    "<h1>Patch</h1>",
+    "<h2>Step 1: Mute alerts</h2>",
+    "<pre>alertctl mute orders</pre>",
+    "<h2>Step 2: Install the patch</h2>",
+    "<h3>If it fails</h3>",
+    "<pre>alertctl unmute orders</pre>",
+    "<h2>Step 3: Close the ticket</h2>",
+  ]
+  with_tool(() => {
+    expect check_lines("--pairs pairs.txt", lines) == report_of([
+      `r.html:3: Patch, step 1: still paused: "alertctl mute orders" is still in effect at the ending in Patch, step 3 (line 7)`,
+      `  path: Patch: 1 → "alertctl mute orders" → 2 → 3 → end`,
+      `  misses: "alertctl unmute orders" in Patch, step 2 (line 6)`,
+      "1 problem in 3 steps",
+    ])
+  })
+}

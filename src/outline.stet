@@ -1,5 +1,6 @@
 // Groups a page's blocks into procedures and steps.
 import ./page { Block, Number, Page }
+import ./sections { Section }
 import ./typed
 
 pub data Step {
@@ -24,11 +25,13 @@ pub data Outline {
   page: Page,
   procedures: List<Procedure> = [],
   steps: List<Step> = [],
-  owners: List<Owner> = [],  // one for each block
+  owners: List<Owner> = [],              // one for each block
+  sections: Map<Size, Section> = Map(),  // by their headings' blocks
 }
 
 pub fn Outline.of(take page: Page) -> Outline {
   var outline = Outline { page: typed.find_steps(page) }
+  outline.sections = sections.find(outline.page.blocks)
   starts = procedure_starts(outline.page.blocks)
   for at, first in starts {
     outline.add_procedure(first, end: starts.get(at + 1) else outline.page.blocks.size)
@@ -177,18 +180,4 @@ pub fn Outline.step_name(self, step: Size) -> Text {
 pub fn Outline.summary(self, step: Size) -> Text {
   blocks = @page.blocks[@steps[step].first_block + 1..@steps[step].end_block]
   blocks.first_where(block => block.kind is :step(_) or not block.text().is_empty())?.text() else ""
-}
-
-// Returns where the text under a heading ends.
-pub fn Outline.section_end(self, heading: Size) -> Size {
-  blocks = @page.blocks
-  first = blocks[heading]
-  :heading(level) | :inner_heading(level) = first.kind else panic("it's a heading")
-  size = blocks[heading + 1..].find_where(block => match block.kind {
-    :heading(other) => other <= level or first.kind is :inner_heading(_)
-    :inner_heading(other) if block.depth == first.depth => other <= level
-    else => first.kind is :inner_heading(_) and ends_step(block, first.depth)
-  })
-
-  heading + 1 + (size else blocks.size - heading - 1)
 }

@@ -384,6 +384,10 @@ fn Reader.add_text(edit self, text: Str, line: Size, context: Context, is_filler
   }
 }
 
+pub fn Block.heading_level(self) -> Int? {
+  if @kind is :heading(level) | :inner_heading(level) { level } else { none }
+}
+
 // The block's text on one line.
 pub fn Block.text(self) -> Text {
   @spans.map(span => span.text).join("").replace("\u{a0}", " ").words().list().join(" ")
