@@ -16,6 +16,7 @@ pub type Ending = stop | last_step | hand_off
 
 pub type Kind =
   | passage     // text, a fork or a join
+  | border      // the start or the end of a section, for a reader who may not go into it
   | step(Size)  // the start of a step
   | jump(Verb)  // if it leads nowhere, the reader is stuck
   | run(Command)
@@ -34,7 +35,7 @@ pub data Node {
 pub data BadReference { node: Size, quote: Text, line: Size, fault: Fault, spots: List<Spot> }
 
 // The nodes are in the order of the text, and then come the copies. The graph starts at each
-// procedure.
+// procedure and each phase.
 pub data Flow {
   graph: Graph,
   nodes: List<Node>,
@@ -78,7 +79,7 @@ type Skip { steps: Stretch, told_at: Size? }
 // The reader goes from the node `from` through the steps, and comes back to the node `to`.
 type Errand { instruction: Size, steps: Stretch, from: Size, to: Size }
 
-// `entry` is the node from which a reader may pass it over.
+// `entry` is the node from which a reader may pass it over, unless it's a phase.
 type OpenSection { section: Section, depth: Size, entry: Size }
 
 type Builder {
@@ -169,13 +170,38 @@ fn Builder.add_runbook(edit self, index: Size) {
 
     @spot = Spot { runbook: index, block }
     if outline.sections.get(block) is some(section) { @begin_section(section) }
-    if block == outline.procedures[owner.procedure].first_block { @starts.push(@pass()) }
+    if block == outline.procedures[owner.procedure].first_block or @is_at_phase() { @add_start() }
 
     @add_block(titles)
 
-    @end_steps()
-    if outline.owners.get(block + 1)?.procedure != owner.procedure { @end_procedure() }
+    @end_block()
   }
+}
+
+fn Builder.is_at_phase(self) -> Bool {
+  @runbooks[@spot.runbook].outline.sections.get(@spot.block) is some(section)
+    and section.phase is not none
+}
+
+fn Builder.add_start(edit self) { @starts.push(@pass(:border)) }
+
+// Ends all that this is the last block of.
+fn Builder.end_block(edit self) {
+  @end_steps()
+  @end_sections(from_depth: 0)
+  if @ends_procedure() and @sections.is_empty() { @add_ending() }
+
+  // A choice that ended under the next heading would show that heading in every path.
+  runbooks = @runbooks
+  outline = runbooks[@spot.runbook].outline
+  if outline.sections.has(@spot.block + 1) {
+    @close_choices(from_depth: outline.page.blocks[@spot.block + 1].depth)
+  }
+}
+
+fn Builder.ends_procedure(self) -> Bool {
+  owners = @runbooks[@spot.runbook].outline.owners
+  owners.get(@spot.block + 1)?.procedure != owners[@spot.block].procedure
 }
 
 fn Builder.add_block(edit self, titles: Titles) {
@@ -256,8 +282,7 @@ fn Builder.end_steps(edit self) {
 
 fn Builder.begin_section(edit self, section: Section) {
   depth = @runbooks[@spot.runbook].outline.page.blocks[@spot.block].depth
-  @close_choices(from_depth: depth)
-  entry = @pass()
+  entry = @pass(:border)
   @sections.push(OpenSection { section, depth, entry })
 }
 
@@ -268,23 +293,41 @@ fn Builder.end_sections(edit self, from_depth: Size) {
       and last.depth >= from_depth {
     open = @sections.pop() else panic("a section is open")
     @close_choices(from_depth: open.depth)
-    exit = @pass()
-    @shortcuts.push(Shortcut { from: open.entry, to: exit, told_at: none })
+    exit = @pass(:border)
     @follows_departure = false
+    if open.section.phase is none {
+      @shortcuts.push(Shortcut { from: open.entry, to: exit, told_at: none })
+    }
+
+    match open.section.sequel {
+      :text_below => {}
+      :phase(block) => {
+        @jumps.push((exit, Spot { ..@spot, block }))
+        if @ends_procedure() { @tail = none }
+      }
+      :ending => {
+        @add_ending()
+
+        // What's below stays apart, even if the numbering carries on.
+        if not @ends_procedure() { @add_start() }
+      }
+    }
   }
 }
 
-fn Builder.end_procedure(edit self) {
+fn Builder.add_ending(edit self) {
   // The ending is at the procedure's last words, and not at the footnotes below them.
   runbooks = @runbooks
   outline = runbooks[@spot.runbook].outline
   first = outline.procedures[outline.owners[@spot.block].procedure].first_block
+  last = @spot.block
   while @spot.block > first and outline.page.blocks[@spot.block].kind == :footnote {
     @spot.block -= 1
   }
 
   @close_choices(from_depth: 0)
   _ = @pass(:ending(:last_step))
+  @spot.block = last
   @tail = none
   @follows_departure = false
 }

@@ -561,3 +561,26 @@ test "an undo under a deeper heading in a step can be missed" with scenarios {
     ])
   })
 }
+
+test "a pause that only a rollback undoes lasts until the end of the last phase" with scenarios {
+  lines: List<Str> = [
+    "<h1>Patch a node</h1>",
+    "<h2>Part 1</h2><ol>",
+    "<li>{mute}</li>",
+    "<li>Run <code>kubectl drain n1</code>.</li></ol>",
+    "<h2>Part 2</h2><ol>",
+    "<li>Install the patch.</li>",
+    "<li>Run <code>kubectl uncordon n1</code>.</li></ol>",
+    "<h2>Rollback</h2><ol>",
+    "<li>Restore the snapshot.</li>",
+    "<li>{unmute}</li></ol>",
+  ]
+  with_tool(() => {
+    expect check_lines("--pairs pairs.txt", lines) == report_of([
+      `r.html:3: Part 1, step 1: still paused: "alertctl mute orders" is still in effect at the ending in Part 2, step 2 (line 7)`,
+      `  path: Part 1: 1 → "alertctl mute orders" → 2 → Part 2: 1 → 2 → end`,
+      `  misses: "alertctl unmute orders" in Rollback, step 2 (line 10)`,
+      "1 problem in 6 steps",
+    ])
+  })
+}

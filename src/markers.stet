@@ -41,6 +41,26 @@ pub fn of_heading(spans: [Span]) -> Marker? {
   Marker { ..marker, size: text.skip(end, " ") }
 }
 
+// The word is in lower case.
+pub data Phase { word: Text, number: Int }
+
+pub const phase_words: List<Text> = ["phase", "part", "stage"]
+
+// Reads "Phase 2" at the start of a heading, or after the sign of a link to it.
+pub fn of_phase(spans: [Span]) -> Phase? {
+  start = try spans.find_where(
+    span => has_words(span) or (span.link is none and not span.text.is_blank())
+  )
+  text = shape(spans[start..])
+  for word in phase_words {
+    after_word = skip_word(text, word) else continue
+    [numeral] = (try read_number(text, after_word)).numerals else return none
+    return Phase { word, number: numeral.ordinal }
+  }
+
+  none
+}
+
 // Returns where the text goes on, if it starts with the word in any case.
 fn skip_word(text: Str, word: Str) -> Size? {
   start = text.skip(0, " ")

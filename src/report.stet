@@ -157,8 +157,9 @@ fn Report.path(self, route: [Size], culprit: Size) -> Text {
   var list: (Size, Size)? = none
   var previous_step: Size? = none
   var heading = ""
-  for at in route {
+  for position, at in route {
     node = @flow.nodes[at]
+    if node.kind == :border and position < route.size - 1 { continue }
     outline = @runbooks[node.spot.runbook].outline
     owner = outline.owners[node.spot.block]
     restarts = if owner.step is some(step) { outline.steps[step].restarts } else { 0 }
@@ -180,7 +181,7 @@ fn Report.path(self, route: [Size], culprit: Size) -> Text {
     }
 
     var waypoint = match node.kind {
-      :passage => continue
+      :passage | :border => continue
       :run(_) if at != culprit => continue
       :step(step) => Waypoint {
         text: outline.steps[step].name,
