@@ -236,7 +236,9 @@ fn read_jump(words: [Word], at: Size, titles: Titles) -> Cue? {
   // "Go to the dashboard" doesn't leave the runbook, nor does going to a ticket such as #4512,
   // though "continue with" always does.
   is_visit = reference.place is :link(link)
-    and (reference.ranges.is_empty() or key_at(words, after).starts_with("#"))
+    and (reference.ranges.is_empty()
+      or reference.names_phase()
+      or key_at(words, after).starts_with("#"))
     and not names_runbook(link, words[after..reference.end])
     and key_at(words, after - 1) != "with"
   is_in_passing = key_at(words, at - 1) == "you" and key_at(words, at - 2) is "before" | "after"

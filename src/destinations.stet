@@ -25,6 +25,10 @@ pub fn Runbook.of(take file: Text, take outline: Outline, take real_path: Text? 
     key = title_key(words.split(block.spans))
     if not key.is_empty() { headings.get_or_insert(key, []).push(at) }
 
+    if outline.phase_at(at) is some(phase) and phase.key() != key {
+      headings.get_or_insert(phase.key(), []).push(at)
+    }
+
     // "2. Rollback" is also called "Rollback".
     if key.cut(' ') is (number, some(rest)) and number.bytes.all(byte => byte is '0'..='9' | '.') {
       headings.get_or_insert(rest, []).push(at)
@@ -43,7 +47,12 @@ pub fn Runbook.of(take file: Text, take outline: Outline, take real_path: Text? 
 
 fn label_of(step: Step) -> List<Text> { step.name.split('.').map(label_key) }
 
-pub fn Runbook.titles(self) -> Titles { Titles.of(@headings.keys()) }
+pub fn Runbook.titles(self) -> Titles {
+  Titles.of(
+    @headings.keys(),
+    has_phases: @outline.sections.any((_, each) => each.phase is not none),
+  )
+}
 
 // A block of one of the runbooks. A step's is its first.
 pub data Spot { runbook: Size, block: Size }
@@ -73,6 +82,8 @@ pub fn find(runbooks: [Runbook], from: Spot, which: Which?, place: Place) -> Des
     }
   }
 
+  if which is some(:phase(key)) { return find_phase(runbooks, from, key, place) }
+
   runbook = runbooks[from.runbook]
   match place {
     :here | :above | :below => {
@@ -80,13 +91,7 @@ pub fn find(runbooks: [Runbook], from: Spot, which: Which?, place: Place) -> Des
       steps_destination(runbook, from.runbook, runbook.steps_near(from.block, step, place))
     }
     :titled(key) => {
-      blocks = runbook.headings.get(key)
-        else return if key.contains("runbook") {
-          Destination { is_outside: true }
-        } else {
-          Destination { fault: :missing_heading }
-        }
-
+      blocks = runbook.headings.get(key) else return unknown_title(key)
       if which is some(step) {
         return steps_destination(
           runbook,
@@ -95,10 +100,7 @@ pub fn find(runbooks: [Runbook], from: Spot, which: Which?, place: Place) -> Des
         )
       }
 
-      Destination {
-        spots: blocks.map(block => Spot { ..from, block }),
-        fault: if blocks.size > 1 { :ambiguous } else { none },
-      }
+      headings_destination(from.runbook, blocks)
     }
     :link(link) | :within_link(link) => {
       index = linked_runbook(runbooks, from.runbook, link)
@@ -133,6 +135,60 @@ pub fn find(runbooks: [Runbook], from: Spot, which: Which?, place: Place) -> Des
       steps_destination(target, spot.runbook, target.steps_under(spot.block, step))
     }
   }
+}
+
+fn unknown_title(key: Str) -> Destination {
+  if key.contains("runbook") {
+    Destination { is_outside: true }
+  } else {
+    Destination { fault: :missing_heading }
+  }
+}
+
+fn headings_destination(index: Size, blocks: [Size]) -> Destination {
+  fault: Fault? = match blocks.size {
+    0 => :missing_heading
+    1 => none
+    else => :ambiguous
+  }
+
+  Destination { spots: blocks.map(block => Spot { runbook: index, block }), fault }
+}
+
+fn find_phase(runbooks: [Runbook], from: Spot, key: Str, place: Place) -> Destination {
+  runbook = runbooks[from.runbook]
+  match place {
+    :here | :above | :below => {
+      named = runbook.headings.get(key) else []
+      headings_destination(from.runbook, named.filter(at => is_on_side(at, from.block, place)))
+    }
+    :titled(title) => {
+      blocks = runbook.headings.get(title) else return unknown_title(title)
+      headings_destination(from.runbook, blocks.flat_map(at => runbook.headings_under(at, key)))
+    }
+    :link(link) | :within_link(link) => {
+      index = linked_runbook(runbooks, from.runbook, link)
+        else return Destination { is_outside: true }
+      target = runbooks[index]
+      linked = follow(target.outline, index, from, link)
+      if linked.fault is not none { return linked }
+      if place is :link(_) and linked.spots is [spot] { return Destination { spots: [spot] } }
+
+      under = linked.spots.flat_map(spot => target.headings_under(spot.block, key))
+      headings_destination(
+        index,
+        if under.is_empty() { target.headings.get(key) else [] } else { under },
+      )
+    }
+  }
+}
+
+// The headings with this key that are in the block's section, if it's a heading.
+fn Runbook.headings_under(self, block: Size, key: Str) -> List<Size> {
+  blocks = @outline.page.blocks
+  if blocks[block].heading_level() is none { return [] }
+  end = sections.end_of(blocks, block)
+  (@headings.get(key) else []).filter(at => block <= at < end)
 }
 
 fn step_spots(runbook: Runbook, index: Size, steps: [Size]) -> List<Spot> {
@@ -283,7 +339,7 @@ fn Runbook.steps_near(self, block: Size, which: Which, side: Place) -> List<Size
     }
   }
 
-  found.retain(step => @is_on_side(step, block, side))
+  found.retain(step => is_on_side(steps[step].first_block, block, side))
   if not found.is_empty() { return found.sorted() }
 
   // Text that's apart from every procedure, such as a closing note, can mean any of them.
@@ -296,11 +352,11 @@ fn Runbook.steps_near(self, block: Size, which: Which, side: Place) -> List<Size
   strays = @strays.get(label) else []
   others.append(strays.filter(step => steps[step].procedure == owner.procedure))
   if others.is_empty() { others.extend(strays) }
-  others.filter(step => @is_on_side(step, block, side)).sorted()
+  others.filter(step => is_on_side(steps[step].first_block, block, side)).sorted()
 }
 
-fn Runbook.is_on_side(self, step: Size, block: Size, side: Place) -> Bool {
-  is_below = @outline.steps[step].first_block > block
+fn is_on_side(block: Size, reader: Size, side: Place) -> Bool {
+  is_below = block > reader
   if side is :above { not is_below } else { is_below or side is not :below }
 }
 
@@ -329,7 +385,7 @@ fn Runbook.relative_step(self, block: Size, which: Which) -> Size? {
       step => steps[step].end_block <= start and steps[step].parent == parent
     ) else parent
     :last => candidates.last_where(step => steps[step].parent is none)
-    :labeled(_) => none
+    :labeled(_) | :phase(_) => none
   }
 }
 

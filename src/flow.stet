@@ -70,11 +70,12 @@ type Choice {
   reach: Reach = :sequel,
 }
 
-// The steps from `first` to `last`.
+// The steps or the phases from `first` to `last`.
 type Stretch { first: Spot, last: Spot }
 
-// `told_at` is the node at which a reader learns of it, or none if it's for every reader.
-type Skip { steps: Stretch, told_at: Size? }
+// `told_at` is the node at which a reader learns of it, or none if it's for every reader. `from` is
+// the node that they leave from, unless that's the first of the stretch.
+type Skip { steps: Stretch, told_at: Size?, from: Size? = none }
 
 // The reader goes from the node `from` through the steps, and comes back to the node `to`.
 type Errand { instruction: Size, steps: Stretch, from: Size, to: Size }
@@ -91,7 +92,7 @@ type Builder {
   bad_references: List<BadReference> = [],
   entries: Map<Spot, Size> = Map(),
   jumps: List<(Size, Spot)> = [],  // edges that are added once every block has a node
-  exits: Map<Spot, Size> = Map(),  // each step's last node
+  exits: Map<Spot, Size> = Map(),  // the last node of each step and each phase
   skips: List<Skip> = [],
   shortcuts: List<Shortcut> = [],  // those past sections
   errands: List<Errand> = [],
@@ -117,7 +118,7 @@ pub fn Flow.of(runbooks: [Runbook], pairs: Pairs) -> Flow {
   }
 
   var shortcuts = builder.shortcuts + builder.skips.map(skip => Shortcut {
-    from: builder.entry(skip.steps.first),
+    from: skip.from else builder.entry(skip.steps.first),
     to: builder.exit(skip.steps.last),
     told_at: skip.told_at,
   })
@@ -137,7 +138,9 @@ fn Builder.entry(self, spot: Spot) -> Size {
   @entries.get(spot) else panic("every block has a node")
 }
 
-fn Builder.exit(self, step: Spot) -> Size { @exits.get(step) else panic("every step has an exit") }
+fn Builder.exit(self, spot: Spot) -> Size {
+  @exits.get(spot) else panic("every step and every phase has an exit")
+}
 
 // Adds a node that the tail leads to. The tail stays where it is.
 fn Builder.branch(edit self, kind: Kind, line: Size, quote: Str = "") -> Size {
@@ -170,17 +173,15 @@ fn Builder.add_runbook(edit self, index: Size) {
 
     @spot = Spot { runbook: index, block }
     if outline.sections.get(block) is some(section) { @begin_section(section) }
-    if block == outline.procedures[owner.procedure].first_block or @is_at_phase() { @add_start() }
+    if block == outline.procedures[owner.procedure].first_block
+        or outline.phase_at(block) is not none {
+      @add_start()
+    }
 
     @add_block(titles)
 
     @end_block()
   }
-}
-
-fn Builder.is_at_phase(self) -> Bool {
-  @runbooks[@spot.runbook].outline.sections.get(@spot.block) is some(section)
-    and section.phase is not none
 }
 
 fn Builder.add_start(edit self) { @starts.push(@pass(:border)) }
@@ -214,7 +215,11 @@ fn Builder.add_block(edit self, titles: Titles) {
   match block.kind {
     :heading(_) | :inner_heading(_) => {
       @close_choices(from_depth: if block.kind is :heading(_) { 0 } else { block.depth })
-      @entries[@spot] = @pass()
+
+      // A reader who skips a phase leaves from its entry, before the phase itself.
+      @entries[@spot] =
+        @pass(if outline.phase_at(@spot.block) is none { :passage } else { :border })
+      if outline.phase_at(@spot.block) is not none { _ = @pass() }
       @add_heading_footnotes(block, titles)
     }
     :footnote => @entries[@spot] = @pass()
@@ -297,6 +302,8 @@ fn Builder.end_sections(edit self, from_depth: Size) {
     @follows_departure = false
     if open.section.phase is none {
       @shortcuts.push(Shortcut { from: open.entry, to: exit, told_at: none })
+    } else {
+      @exits[Spot { ..@spot, block: open.section.first_block }] = exit
     }
 
     match open.section.sequel {
@@ -467,7 +474,7 @@ fn Builder.add_reference(edit self, verb: Verb, reference: Reference, instructio
   }
 }
 
-// Adds an instruction about whole steps.
+// Adds an instruction about whole steps or phases.
 fn Builder.add_errand(edit self, verb: Verb, reference: Reference, instruction: Instruction) {
   claim (old @bad_references).is_prefix_of(@bad_references)
   claim if names_missing_step(@runbooks, @spot, verb, reference) {
@@ -482,13 +489,18 @@ fn Builder.add_errand(edit self, verb: Verb, reference: Reference, instruction: 
     node = @pass()
     @note_fault(node, verb, first, instruction)
     if last.fault != first.fault { @note_fault(node, verb, last, instruction) }
-    meant.append(@stretches(first, last))
+    meant.append(@stretches(first, last, are_phases: reference.names_phase()))
 
     // A choice of steps is one instruction, which may mean any of them.
     if reference.is_choice and at < reference.ranges.size - 1 { continue }
     if verb == :skip {
       for steps in meant {
         @skips.append(@tellers(steps, node).map(told_at => Skip { steps, told_at }))
+
+        // A reader who's already in the phase leaves out the rest of it.
+        if reference.names_phase() and @is_under_way(steps, @spot.block) {
+          @skips.push(Skip { steps, told_at: none, from: node })
+        }
       }
     } else if not meant.is_empty() {
       from = @branch(:jump(:repeat), instruction.line, instruction.quote)
@@ -513,12 +525,7 @@ fn Builder.tellers(self, skipped: Stretch, node: Size) -> List<Size?> {
 
   // They read a step before they do it, so they see "skip this step" in time, and likewise a skip
   // of the substeps above.
-  if skipped.first.runbook == @spot.runbook
-      and skipped.first.block <= @spot.block
-      and outline.owners[skipped.last.block].step is some(last)
-      and own.first_block < outline.steps[last].end_block {
-    return [none]
-  }
+  if @is_under_way(skipped, own.first_block) { return [none] }
 
   // They also know of it when they leave, as in "Repeat steps 1 to 4, but skip step 3".
   var found: List<Size?> = [node]
@@ -527,6 +534,14 @@ fn Builder.tellers(self, skipped: Stretch, node: Size) -> List<Size?> {
   }
 
   found
+}
+
+// Whether the reader has come to the stretch, and it lasts past the block.
+fn Builder.is_under_way(self, stretch: Stretch, block: Size) -> Bool {
+  if stretch.first.runbook != @spot.runbook or stretch.first.block > @spot.block { return false }
+  outline = @runbooks[@spot.runbook].outline
+  if outline.sections.get(stretch.last.block) is some(phase) { return block < phase.end_block }
+  outline.owners[stretch.last.block].step is some(last) and block < outline.steps[last].end_block
 }
 
 // Each skip that a reader may or may not have been told of can double the copies. This keeps them
@@ -579,10 +594,15 @@ fn Builder.add_repeats(edit self, edit shortcuts: List<Shortcut>) {
 
 // If the numbers are ambiguous, each step that could be the first goes with the nearest last one,
 // which is below it if any is.
-fn Builder.stretches(self, first: Destination, last: Destination) -> List<Stretch> {
-  ends = last.spots.filter_map(spot => @step_at(spot)).sorted_by(spot => spot.block)
+fn Builder.stretches(
+  self,
+  first: Destination,
+  last: Destination,
+  are_phases: Bool,
+) -> List<Stretch> {
+  ends = last.spots.filter_map(spot => @start_of(spot, are_phases)).sorted_by(spot => spot.block)
   first.spots.filter_map(spot => {
-    from = try @step_at(spot)
+    from = try @start_of(spot, are_phases)
     if ends.first_where(end => end.block >= from.block) is some(to) {
       Stretch { first: from, last: to }
     } else {
@@ -591,10 +611,21 @@ fn Builder.stretches(self, first: Destination, last: Destination) -> List<Stretc
   })
 }
 
-// A link may go to the middle of a step.
-fn Builder.step_at(self, spot: Spot) -> Spot? {
+// A link may go to the middle of a step or a phase.
+fn Builder.start_of(self, spot: Spot, is_phase: Bool) -> Spot? {
   outline = @runbooks[spot.runbook].outline
-  Spot { ..spot, block: outline.steps[try outline.owners[spot.block].step].first_block }
+  if not is_phase {
+    return Spot { ..spot, block: outline.steps[try outline.owners[spot.block].step].first_block }
+  }
+
+  for block in reverse 0..=spot.block {
+    section = outline.sections.get(block) else continue
+    if section.phase is not none and spot.block < section.end_block {
+      return Spot { ..spot, block }
+    }
+  }
+
+  none
 }
 
 // Returns the node that stands for the reference.

@@ -584,3 +584,73 @@ test "a pause that only a rollback undoes lasts until the end of the last phase"
     ])
   })
 }
+
+test "a later phase undoes the pauses of an earlier one" with scenarios {
+  lines: List<Str> = [
+    "<h1>Patch a node</h1>",
+    "<h2>Phase 1: Prepare</h2><ol>",
+    "<li>{mute}</li>",
+    "<li>If it's already patched, go to step 2 of Phase 3.</li>",
+    "<li>Run <code>kubectl drain n1</code>.</li></ol>",
+    "<h2>Phase 2: Patch</h2><ol>",
+    "<li>Install the patch.</li>",
+    "<li>Reboot.</li></ol>",
+    "<h2>Phase 3: Finish</h2><ol>",
+    "<li>Run <code>kubectl uncordon n1</code>.</li>",
+    "<li>If the check fails, repeat Phase 2.</li>",
+    "<li>{unmute}</li></ol>",
+    "<h2>Rollback</h2><ol>",
+    "<li>Restore the snapshot.</li></ol>",
+  ]
+  with_tool(() => {
+    expect check_lines("--pairs pairs.txt", lines)
+      == CommandResult { stdout: "0 problems in 9 steps\n" }
+  })
+}
+
+test "a stop ends the route through all the phases, and a missing phase is a dead end"
+    with scenarios {
+  lines: List<Str> = [
+    "<h1>Patch a node</h1>",
+    "<h2>Phase 1: Prepare</h2><ol>",
+    "<li>{mute}</li>",
+    "<li>Take a snapshot.</li></ol>",
+    "<h2>Phase 2: Patch</h2><ol>",
+    "<li>If the patch is missing, go to Phase 5.</li>",
+    "<li>If it fails, page the owner and stop.</li></ol>",
+    "<h2>Phase 3: Finish</h2><ol>",
+    "<li>{unmute}</li></ol>",
+  ]
+  with_tool(() => {
+    expect check_lines("--pairs pairs.txt", lines) == report_of([
+      `r.html:3: Phase 1: Prepare, step 1: still paused: "alertctl mute orders" is still in effect at the ending in Phase 2: Patch, step 2 (line 7)`,
+      `  path: Phase 1: Prepare: 1 → "alertctl mute orders" → 2 → Phase 2: Patch: 1 → 2 → "stop"`,
+      `  misses: "alertctl unmute orders" in Phase 3: Finish, step 1 (line 9)`,
+      `r.html:6: Phase 2: Patch, step 1: dead end: "go to Phase 5" names a heading that isn't there`,
+      `  path: Phase 2: Patch: 1 → "go to Phase 5"`,
+      "2 problems in 5 steps",
+    ])
+  })
+}
+
+test "an undo in a phase that's skipped is missed" with scenarios {
+  lines: List<Str> = [
+    "<h1>Patch a node</h1>",
+    "<h2>Phase 1: Prepare</h2><ol>",
+    "<li>{mute}</li>",
+    "<li>If it's already patched, skip Phase 2.</li></ol>",
+    "<h2>Phase 2: Patch</h2><ol>",
+    "<li>Install the patch.</li>",
+    "<li>{unmute}</li></ol>",
+    "<h2>Phase 3: Finish</h2><ol>",
+    "<li>Close the ticket.</li></ol>",
+  ]
+  with_tool(() => {
+    expect check_lines("--pairs pairs.txt", lines) == report_of([
+      `r.html:3: Phase 1: Prepare, step 1: still paused: "alertctl mute orders" is still in effect at the ending in Phase 3: Finish, step 1 (line 9)`,
+      `  path: Phase 1: Prepare: 1 → "alertctl mute orders" → 2 → Phase 3: Finish: 1 → end`,
+      `  misses: "alertctl unmute orders" in Phase 2: Patch, step 2 (line 7)`,
+      "1 problem in 5 steps",
+    ])
+  })
+}

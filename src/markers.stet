@@ -44,6 +44,9 @@ pub fn of_heading(spans: [Span]) -> Marker? {
 // The word is in lower case.
 pub data Phase { word: Text, number: Int }
 
+// The key of its title, if it had no other words.
+pub fn Phase.key(self) -> Text { "{@word} {@number}" }
+
 pub const phase_words: List<Text> = ["phase", "part", "stage"]
 
 // Reads "Phase 2" at the start of a heading, or after the sign of a link to it.

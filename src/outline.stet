@@ -1,4 +1,5 @@
 // Groups a page's blocks into procedures and steps.
+import ./markers { Phase }
 import ./page { Block, Number, Page }
 import ./sections { Section }
 import ./typed
@@ -159,6 +160,9 @@ pub fn Outline.is_misnumbered(self, at: Size) -> Bool {
     and step.number.ordinal != 1
     and not is_next(@steps[previous].path, step.path)
 }
+
+// The phase that the block is the heading of.
+pub fn Outline.phase_at(self, block: Size) -> Phase? { @sections.get(block)?.phase }
 
 pub fn Outline.line_of(self, step: Size) -> Size { @page.blocks[@steps[step].first_block].line }
 

@@ -1,10 +1,11 @@
 // Reads the words that name a place in a runbook, such as "step 3b of Rollback", or a link.
 import unicode
+import ./markers { Phase, phase_words }
 import ./words { Word }
 
 // A label has a part for each level, so "3b" and "3.b" are both ["3", "b"]. `ahead(1)` is the next
-// step.
-pub type Which = labeled(List<Text>) | this | ahead(Size) | previous | last
+// step. A phase goes by the key of its heading, which may not exist.
+pub type Which = labeled(List<Text>) | this | ahead(Size) | previous | last | phase(Text)
 
 pub data Range { first: Which, last: Which }
 
@@ -25,6 +26,8 @@ pub data Reference {
   is_choice: Bool = false,          // only one of the ranges is meant, as in "step 3 or 4"
   links: List<(Which, Text)> = [],  // each link among the words, and the step that it starts at
 }
+
+pub fn Reference.names_phase(self) -> Bool { @ranges.first()?.first is some(:phase(_)) }
 
 // Where to look for one of the reference's steps. A link can go to only one step, so in a link that
 // says "steps 2-4", step 4 is looked for near step 2.
@@ -54,9 +57,11 @@ pub fn title_key(title: [Word]) -> Text {
 }
 
 // The keys of a runbook's headings. They're in order, so that the start of one can be looked up.
-pub type Titles { keys: List<Text> }
+pub type Titles { keys: List<Text>, has_phases: Bool }
 
-pub fn Titles.of(keys: [Text]) -> Titles { Titles { keys: keys.sorted() } }
+pub fn Titles.of(keys: [Text], has_phases: Bool = false) -> Titles {
+  Titles { keys: keys.sorted(), has_phases }
+}
 
 fn Titles.first_from(self, key: Str) -> Str? {
   try @keys.get(@keys.partition_point(each => each < key))
@@ -210,10 +215,15 @@ fn read_steps(words: [Word], at: Size, lead: Lead) -> Reference? {
     }
   }
 
+  read_numbered(words, at, lead, "step")
+}
+
+// Reads the noun, such as "step", and one or more numbers.
+fn read_numbered(words: [Word], at: Size, lead: Lead, noun: Str) -> Reference? {
   is_short = lead != :mention and is_shorthand(words, at) and key_at(words, at - 1) != "the"
-  if not is_short and key_at(words, at) is not "step" | "steps" { return none }
+  if not is_short and key_at(words, at).trim_suffix("s") != noun { return none }
   if key_at(words, at + 1) == "a" and key_at(words, at + 2) == "time" { return none }
-  is_plural = key_at(words, at).starts_with("steps")
+  is_plural = key_at(words, at).starts_with("{noun}s")
   label = if is_short { at } else { at + 1 }
   (first, after_first) =
     try read_spelled_label(words, label, lead, accepts_any_word: lead == :jump and not is_plural)
@@ -221,7 +231,7 @@ fn read_steps(words: [Word], at: Size, lead: Lead) -> Reference? {
   loop {
     joiner = key_at(words, end)
     second = key_at(words, end + 1)
-    names_step = second == "step" or (lead != :mention and is_shorthand(words, end + 1))
+    names_step = second == noun or (lead != :mention and is_shorthand(words, end + 1))
     is_range = joiner is "through" | "thru" or (joiner is "-" | "to" and (is_plural or names_step))
     if not is_range and joiner is not "," | "and" | "&" | "or" { break }
 
@@ -230,11 +240,11 @@ fn read_steps(words: [Word], at: Size, lead: Lead) -> Reference? {
     has_more = second is "and" | "or" or key_at(words, end + 2) is "," | "and" | "or"
     if not is_range
         and not is_plural
-        and (second == "step" or (is_short and names_step) or (joiner == "," and not has_more)) {
+        and (second == noun or (is_short and names_step) or (joiner == "," and not has_more)) {
       break
     }
 
-    start = end + if second is "step" | "and" | "or" { 2 } else { 1 }
+    start = end + if second == noun or second is "and" | "or" { 2 } else { 1 }
     (range, after) = read_spelled_label(words, start, lead, accepts_any_word: false) else break
     is_step =
       ends_reference(words, after) or ((is_plural or is_range) and not is_count(words, after))
@@ -246,6 +256,40 @@ fn read_steps(words: [Word], at: Size, lead: Lead) -> Reference? {
   }
 
   Reference { ranges, place: :here, end, is_choice }
+}
+
+// Reads "Phase 2", with any more of its title, or several as in "Phases 2 and 3".
+fn read_phases(words: [Word], at: Size, titles: Titles) -> Reference? {
+  word = key_at(words, at).trim_suffix("s")
+  if not titles.has_phases or not phase_words.has(word) { return none }
+  var phases = try read_numbered(words, at, :mention, word)
+  for edit range in phases.ranges {
+    range = Range { first: try as_phase(word, range.first), last: try as_phase(word, range.last) }
+  }
+
+  if read_title(words, at, titles) is some(titled)
+      and titled.end > phases.end
+      and titled.place is :titled(key)
+      and titles.has(key) {
+    range = Range { first: :phase(key), last: :phase(key) }
+    phases = Reference { ranges: [range], place: :here, end: titled.end }
+  }
+
+  // A link can go to only one of them, so several are looked for in the runbook that it leads to.
+  link = words[at..phases.end].last_where(each => each.link is not none)?.link
+    else return qualified(phases, words, titles)
+  is_one = phases.ranges.size == 1 and phases.ranges[0].first == phases.ranges[0].last
+  is_cut = words[phases.end - 1].link is not none
+  Reference {
+    ..phases,
+    place: if is_one { :link(link) } else { :within_link(link) },
+    end: if is_cut { link_end(words, phases.end - 1) } else { phases.end },
+  }
+}
+
+fn as_phase(word: Str, which: Which) -> Which? {
+  :labeled([number]) = which else return none
+  :phase(Phase { word, number: try number.parse_digits(10) }.key())
 }
 
 // Whether a reference could end at `at`, as "step 4" can't in "step 4 will pass".
@@ -284,9 +328,15 @@ pub fn link_end(words: [Word], at: Size) -> Size {
   at + (words[at..].find_where(word => word.link != words[at].link) else words.size - at)
 }
 
-// Finds the longest title that starts at `at`, or else a name that ends in "procedure".
+// Finds the longest title that starts at `at`, or else a phase or a name that ends in "procedure".
 fn read_title(words: [Word], at: Size, titles: Titles) -> Reference? {
   var found: Reference? = none, key = ""
+  if titles.has_phases
+      and phase_words.has(key_at(words, at))
+      and key_at(words, at + 1).parse_digits(10) is some(number) {
+    found = Reference { place: :titled(Phase { word: words[at].key, number }.key()), end: at + 2 }
+  }
+
   for end in at + 1..=words.size {
     last = words[end - 1]
     if last.key is "," | ";" { break }
@@ -333,14 +383,18 @@ fn read_qualifier(words: [Word], at: Size, titles: Titles) -> Reference? {
 
 pub fn read_step_reference(words: [Word], from: Size, titles: Titles, lead: Lead) -> Reference? {
   at = skip_article(words, from)
-  steps = try read_steps(words, at, lead)
+  steps = read_steps(words, at, lead) else return read_phases(words, at, titles)
   end = steps.end
   if words[at..end].last_where(word => word.link is not none) is some(word)
       and word.link is some(link) {
     return Reference { ..steps, place: :link(link), links: linked_steps(words, at, end) }
   }
 
-  qualifier = read_qualifier(words, end, titles) else return steps
+  qualified(steps, words, titles)
+}
+
+fn qualified(steps: Reference, words: [Word], titles: Titles) -> Reference {
+  qualifier = read_qualifier(words, steps.end, titles) else return steps
   Reference { ..steps, place: qualifier.place, end: qualifier.end }
 }
 

@@ -152,3 +152,105 @@ test "a retired host in a phase's heading has a path to it" {
   expect check_page("<h2>Phase 1</h2>{look}<h2>Phase 2: db1</h2>{look}")
     == ["a.html:1: Phase 2: db1: retired host: db1", "  path: Phase 2: db1"]
 }
+
+// Three phases, where only the second has the undo. The words are in step 2 of the first.
+fn phases(words: Str) -> Text {
+  "<h1>Patch</h1><h2>Phase 1: Mute</h2><ol><li>Run pause a.<li>{words}</ol>"
+    + "<h2 id=two>Phase 02: Unmute</h2><ol><li>Run resume a.<li>Look.</ol>"
+    + "<h2 id=three>Phase 3</h2>{look}"
+}
+
+test "a phase is named by its word and number, wherever a title can be" {
+  words = each(
+    "go to Phase 3",
+    "continue with the phase 03",
+    "skip to <a href=#three>Phase 3: Close</a>",
+    "go to Phase 3 below",
+    "go to Phase 3 of Patch",
+    "go to Phase 2 or 3",
+    "go to step 1 of Phase 3",
+    "go to step 2 in Phase 2",
+    "go to step 2 of Phase 02: Unmute",
+  )
+  expect paused_at(phases("If so, {words}.")) == ["Phase 3, step 1"]
+  expect check_page(phases(each("Go to Phase 2.", "Go to Phase 02: Unmute."))) == []
+}
+
+test "a phase that isn't there is a dead end after a phrase that jumps, skips or repeats" {
+  words = each(
+    "go to Phase 4",
+    "go to Stage 2",
+    "go to Phase 3 above",
+    "go to step 1 of Phase 4",
+    "go to step 1 in Phase 4",
+    "skip Phase 4",
+    "repeat Phase 4",
+    "repeat Phases 1 to 4",
+    "follow step 1 of Part 1",
+  )
+  expect check_page(phases("If so, {words}."))[0]
+    .ends_with("dead end: \"{words}\" names a heading that isn't there")
+}
+
+test "a phase that's only talked about, or that's somewhere else, is no route and no dead end" {
+  words = each(
+    "Phase 4 is next week.",
+    "Do not skip Phase 2.",
+    "Do not go to Phase 4.",
+    "If so, repeat Phase 4 of the DNS runbook.",
+    "Go to <a href=//ci/7>stage 4</a>.",
+    "Skip part of the output.",
+  )
+  expect check_page(phases(words)) == []
+  expect check_page("<ol><li>Go to Phase 2.<li>Skip Phase 3.<li>Go to step 4 in Phase 2.<li>") == []
+}
+
+test "two phases with one number are ambiguous, unless more is said" {
+  book =
+    "</ol><h1>Undo</h1><h2>Phase 3: Restore</h2><ol><li>Run resume a.</ol><h1>Rest</h1><ol><li>"
+  expect check_page(phases("If so, go to Phase 3.{book}")).any(line => line.contains("ambiguous"))
+  words = each("Phase 3: Restore", "Phase 3 of Undo")
+  expect check_page(phases("Go to {words}.{book}")) == []
+}
+
+test "a phase that's skipped is left out whole, and isn't in the path" {
+  words = each(
+    "skip Phase 2",
+    "omit phase 02: Unmute",
+    "skip <a href=#two>Phase 2</a>",
+    "skip Phases 2 and 3",
+    "skip Phase 3 and Phase 2",
+    "skip <a href=#two>Phases 2-3</a>",
+  )
+  found = check_page(phases("If so, {words}."))
+  expect found[0].contains("still paused") and not found[1].contains("Unmute") and found.size == 3
+  expect check_page(phases("If so, skip Phase 3.")) == []
+}
+
+test "only a reader who was told to skips a phase" {
+  expect check_page(phases("If so, run resume a and skip Phase 2.")) == []
+}
+
+test "a phase can say to skip itself, or the rest of itself" {
+  expect paused_at(
+    "<h2>Phase 1</h2>{pause}<h2>Phase 2</h2><ol><li>Run resume a.<li>Skip Phase 2."
+  ).size == 1
+  expect paused_at(
+    "<h2>Phase 1</h2><ol><li>Run pause a.<li>If so, skip Phase 1.<li>Run resume a."
+  ).size == 1
+}
+
+test "a reader who repeats a phase comes back at its end" {
+  inside = each("", "<h3>Notes</h3>{look}", "<h3>Stage 1</h3>{look}<h3>Stage 2</h3>{look}")
+  source = "<h2>Phase 1</h2>{pause}{inside}<h2>Phase 2</h2>{resume}"
+    + "<h2>Phase 3</h2><ol><li>If so, repeat @.<li>Look.</ol>"
+  expect paused_at(source.replace("@", "Phase 1")) == ["Phase 3, step 2"]
+  expect check_page(source.replace("@", each("Phases 1 and 2", "Phase 1 to Phase 2"))) == []
+  expect check_page(source.replace("@", "Phase 1").replace("Look.", "Run resume a.")) == []
+}
+
+test "text outside the steps can send a reader back to a phase" {
+  words = each("Phase 1", "<a href=#one>Phase 1</a>")
+  source = "<h2 id=one>Phase 1</h2>{look}<h2>Phase 2</h2>{look}<p>Go back to {words}."
+  expect check_page(source)[0].ends_with("closes a loop that has no way out")
+}
