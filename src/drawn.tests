@@ -136,14 +136,22 @@ pub fn Drawn.line(self, at: Size) -> Size {
   @steps[..at + 1].count(step => @file(step.procedure) == @file(@steps[at].procedure))
 }
 
+// How the steps' numbers get onto the page.
+pub type Style = lists | headings | paragraphs | lines | mixed
+
 // Each file's name and its HTML.
-pub fn Drawn.pages(self) -> Map<Text, Text> {
+pub fn Drawn.pages(self, style: Style = :lists) -> Map<Text, Text> {
   var pages = Map<Text, Text>()
   for at, step in @steps {
     edit html = pages.get_or_insert(@file(step.procedure), "")
     (previous, next) = (@steps.get(at - 1), @steps.get(at + 1))
     title = titles[step.procedure]
     if previous?.procedure != step.procedure { html.add("<h2 id={title}>{title}</h2>") }
+    if style != :lists {
+      html.add("{@typed_step(at, style)}\n")
+      continue
+    }
+
     if not is_same_list(previous, step) { html.add("<ol start={step.name}>") }
     if step.name.ends_with(".a") { html.add("<ol type=a>") }
     html.add("<li id=s{at}>{@sentence(at)}\n")
@@ -152,6 +160,21 @@ pub fn Drawn.pages(self) -> Map<Text, Text> {
   }
 
   pages
+}
+
+fn Drawn.typed_step(self, at: Size, style: Style) -> Text {
+  (number, letter) = @steps[at].name.cut('.')
+  name = "{number}{letter else ""}"
+  words = @sentence(at)
+  match (style, letter) {
+    (:headings, none) => "<h3 id=s{at}>Step {name}: {words}</h3>"
+    (:headings, _) => "<h4 id=s{at}>STEP {name} - {words}</h4>"
+    (:paragraphs, none) => "<p id=s{at}>{name}. {words}</p>"
+    (:paragraphs, _) => "<p id=s{at}><b>Step {name}.</b> {words}</p>"
+    (:lines, _) => "<a id=s{at}></a>Step {name}: {words}<br>"
+    (_, none) => "<h3 id=s{at}>Step {name}</h3><p>{words}</p>"
+    else => "<ol type=a start={if letter == "a" { 1 } else { 2 }}><li id=s{at}>{words}</ol>"
+  }
 }
 
 fn is_same_list(other: Step?, step: Step) -> Bool {

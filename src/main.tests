@@ -1,6 +1,6 @@
 // These tests run the real main, and the real Python, on a simulated machine.
 import server/scenarios { CommandResult, run_command, write_file }
-import ./drawn { Drawn }
+import ./drawn { Drawn, Style }
 import ./printed { expect_true_report }
 
 fn with_tool(scene: fn()) { scenarios.run(main, autostart: false, scene) }
@@ -139,20 +139,31 @@ test "a path names each runbook that it enters" with scenarios {
   })
 }
 
-fn check_drawn(seed: Int) {
-  drawn = Drawn.new(seed)
-  pages = drawn.pages()
+fn run_drawn(drawn: Drawn, style: Style = :lists) -> CommandResult {
+  pages = drawn.pages(style)
   for file, html in pages { write_file(file, html) }
   write_file("pairs", `pause {name} => undo {name}`)
   write_file("hosts", "db1 retired")
-  ended = run_command("--pairs pairs --hosts hosts {pages.keys().join(" ")}")
+  run_command("--pairs pairs --hosts hosts {pages.keys().join(" ")}")
+}
+
+fn check_drawn(drawn: Drawn) {
+  ended = run_drawn(drawn)
   expect ended.stderr == ""
   expect_true_report(drawn, ended.stdout, ended.exit_code)
 }
 
 test "the report says just what simulated readers meet, by paths that they can follow" (seed: u32)
     with scenarios {
-  with_tool(() => for round in 0..5 { check_drawn(Int(seed) * 5 + round) })
+  with_tool(() => for round in 0..5 { check_drawn(Drawn.new(Int(seed) * 5 + round)) })
+}
+
+test "typed steps get the report that the same steps get in a list" (seed: u32) with scenarios {
+  drawn = Drawn.new(Int(seed))
+  with_tool(() => {
+    listed = run_drawn(drawn)
+    for style in Style.all[1..] { expect run_drawn(drawn, style) == listed }
+  })
 }
 
 const kubectl_pairs = """

@@ -251,3 +251,31 @@ test "a wrong number doesn't restart the steps, and is reported even if no route
     `  path: A: 3 → "Stop"`,
   ]
 }
+
+test "a typed step's text is read as an item's is, however it's laid out" {
+  (opening, closer) = each(("<h2>Step @: ", "</h2>"), ("<p>@. ", "</p>"), ("<p>Step @ - ", "</p>"))
+  (words, below) = each(
+    ("If so:", "<pre>resume a</pre>"),
+    ("If it fails", "<p>Run resume a."),
+    ("If so, do the following.", "<ol><li>Run resume a.<li>Stop.</ol>"),
+    ("Is it up?", "<ul><li>Yes: stop<li>No: run resume a</ul>"),
+    ("Look.", "<ul><li>If so, wait.</ul><pre>resume a</pre>"),
+    ("Look.", "<table><tr><td>Up<td>Go to step 4</table><p>Run resume a."),
+    ("Optional.", "<p>Run resume a."),
+    ("If so, skip this step.", "<ol><li>Run resume a.</ol>"),
+    ("If so, go to the next step.", "<ol><li>Run resume a.</ol>"),
+    ("If so, run resume a and go to step 4.", ""),
+    ("Wait.<a href=#n>1</a>", "<p>Run resume a."),
+  )
+  third = each("Look.", "Otherwise, run resume a.")
+  intro = "<h1>A</h1>" + each("", "<p>If so:</p>")
+  notes = "<ol class=footnotes><li id=n>If so, stop.<li>Ask db1.</ol>"
+  var typed = copy intro, listed = "{intro}<ol>"
+  for at, text in ["Run pause a.", words, third, "Look."] {
+    rest = if at == 1 { below } else { "" }
+    typed += "\n{opening.replace("@", "{at + 1}")}{text}{closer}{rest}"
+    listed += "\n<li>{text}{rest}"
+  }
+
+  expect check_page(typed + notes) == check_page("{listed}</ol>{notes}")
+}
