@@ -1,5 +1,5 @@
 // Draws runbooks at random, and writes them as HTML. They have up to two files and four procedures,
-// with substeps and lists that restart.
+// which may be phases, with substeps and lists that restart.
 import random { Rng }
 
 pub type Service = a | b
@@ -24,6 +24,8 @@ pub type Act =
   | go_to_lost_anchor
   | repeat(Range)
   | skip(Range)
+  | repeat_phase(Size)
+  | skip_phase(Size)
 
 // `end` is the position just past its substeps. Any undo comes before the act, under the same
 // condition.
@@ -38,16 +40,20 @@ pub data Step {
 }
 
 // The steps are in the order of the text. The procedures from `split` on are in the second file.
-pub data Drawn { steps: List<Step> = [], split: Size }
+pub data Drawn {
+  steps: List<Step> = [],
+  split: Size,
+  titles: List<Text> = ["Alpha", "Bravo", "Charlie", "Delta"],
+}
 
-pub const titles: List<Text> = ["Alpha", "Bravo", "Charlie", "Delta"]
+const max_skips = 3          // Each can double the number of readers to simulate.
+const max_phase_repeats = 2  // Many more inside one another would get the runbook refused.
 
-const max_skips = 3  // Each can double the number of readers to simulate.
-
-pub fn Drawn.new(seed: Int) -> Drawn {
+pub fn Drawn.new(seed: Int, has_phases: Bool = false) -> Drawn {
   var rng = random.new(seed)
   procedures = rng.between(1, 4)
   var drawn = Drawn { split: rng.between(1, procedures) }
+  if has_phases { drawn.draw_phases(edit rng) }
   for procedure in 0..procedures {
     for list in 0..max(1, rng.between(0, 3)) {
       start = if drawn.steps.is_empty() { rng.between(1, 3) } else { 1 }
@@ -76,7 +82,37 @@ pub fn Drawn.new(seed: Int) -> Drawn {
   drawn
 }
 
+// Most of them lead to the next, but some have another word or a lower number.
+fn Drawn.draw_phases(edit self, edit rng: Rng) {
+  for at, edit title in @titles {
+    match rng.below(8) {
+      0 => {}
+      1 => title = "Part {10 + at}"
+      2 => title = "Phase {at}"
+      else => title = "Phase {10 + 2 * at}"
+    }
+  }
+}
+
+// The word and the number in a procedure's title, if it's a phase.
+pub fn Drawn.phase(self, procedure: Size) -> (Str, Int)? {
+  (word, number) = @titles[procedure].cut(' ')
+  (word, try (try number).to_int())
+}
+
 fn Drawn.draw_act(self, edit rng: Rng, at: Size) -> Act {
+  may_skip = @steps.count(step => step.act is :skip(_) | :skip_phase(_)) < max_skips
+  phases = @steps
+    .map(step => step.procedure)
+    .filter(each => @phase(each) is not none and @file(each) == @file(@steps[at].procedure))
+  if not phases.is_empty() and rng.chance(0.15) {
+    phase = phases[rng.below(phases.size)]
+    if may_skip and rng.chance(0.6) { return :skip_phase(phase) }
+    if @steps.count(step => step.act is :repeat_phase(_)) < max_phase_repeats {
+      return :repeat_phase(phase)
+    }
+  }
+
   match rng.below(18) {
     0 => :log_in
     1 => :stop
@@ -85,8 +121,7 @@ fn Drawn.draw_act(self, edit rng: Rng, at: Size) -> Act {
     4..=6 => :pause(if rng.chance(0.5) { :a } else { :b })
     7..=10 => :go(@draw_target(edit rng, at))
     11..=12 => :repeat(@draw_range(edit rng, at))
-    13..=15 if @steps.count(step => step.act is :skip(_)) < max_skips =>
-      :skip(@draw_range(edit rng, at))
+    13..=15 if may_skip => :skip(@draw_range(edit rng, at))
     else => :look
   }
 }
@@ -145,8 +180,8 @@ pub fn Drawn.pages(self, style: Style = :lists) -> Map<Text, Text> {
   for at, step in @steps {
     edit html = pages.get_or_insert(@file(step.procedure), "")
     (previous, next) = (@steps.get(at - 1), @steps.get(at + 1))
-    title = titles[step.procedure]
-    if previous?.procedure != step.procedure { html.add("<h2 id={title}>{title}</h2>") }
+    title = @titles[step.procedure]
+    if previous?.procedure != step.procedure { html.add("<h2 id=p{step.procedure}>{title}</h2>") }
     if style != :lists {
       html.add("{@typed_step(at, style)}\n")
       continue
@@ -200,6 +235,8 @@ fn Drawn.phrase(self, at: Size) -> Text {
     :go_to_lost_anchor => "go to <a href=#lost>Lost</a>"
     :repeat(range) => "repeat {@range_reference(at, range)}"
     :skip(range) => "skip {@range_reference(at, range)}"
+    :repeat_phase(procedure) => "repeat {@titles[procedure]}"
+    :skip_phase(procedure) => "skip {@titles[procedure]}"
   }
 }
 
@@ -226,11 +263,11 @@ fn Drawn.range_reference(self, from: Size, range: Range) -> Text {
 }
 
 fn Drawn.title(self, from: Size, procedure: Size) -> Text {
-  title = titles[procedure]
+  title = @titles[procedure]
   if @file(procedure) == @file(@steps[from].procedure) {
     title
   } else {
-    @link(from, procedure, title, title)
+    @link(from, procedure, "p{procedure}", title)
   }
 }
 

@@ -158,8 +158,18 @@ test "the report says just what simulated readers meet, by paths that they can f
   with_tool(() => for round in 0..5 { check_drawn(Drawn.new(Int(seed) * 5 + round)) })
 }
 
-test "typed steps get the report that the same steps get in a list" (seed: u32) with scenarios {
-  drawn = Drawn.new(Int(seed))
+test "it says just that of runbooks with phases too" (seed: u32) with scenarios {
+  set_time_limit(120s)
+  with_tool(
+    () => for round in 0..5 {
+      check_drawn(Drawn.new(Int(seed) * 5 + round, has_phases: true))
+    }
+  )
+}
+
+test "typed steps get the report that the same steps get in a list" (seed: u32, has_phases: Bool)
+    with scenarios {
+  drawn = Drawn.new(Int(seed), has_phases)
   with_tool(() => {
     listed = run_drawn(drawn)
     for style in Style.all[1..] { expect run_drawn(drawn, style) == listed }

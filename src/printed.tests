@@ -1,5 +1,5 @@
 // Reads a printed report back, and holds it to what simulated readers meet in the same runbooks.
-import ./drawn { Drawn, Service, Target, titles }
+import ./drawn { Drawn, Service, Target }
 import ./reader { Reader, followers, futures, meanings, starters }
 
 // A problem at a step. Its path has each step as a position, and nothing left out.
@@ -7,7 +7,7 @@ data Entry { at: Size, message: Text, path: List<Text>? }
 
 fn list_name(drawn: Drawn, at: Size) -> Text {
   step = drawn.steps[at]
-  titles[step.procedure] + if step.list == 0 { "" } else { " (list {step.list + 1})" }
+  drawn.titles[step.procedure] + if step.list == 0 { "" } else { " (list {step.list + 1})" }
 }
 
 fn step_name(drawn: Drawn, at: Size) -> Text {
@@ -45,7 +45,7 @@ fn read_path(drawn: Drawn, text: Str, first_file: Str) -> List<Text> {
   var is_abridged = false
   for waypoint in text.split_text(" → ") {
     (heading, after) = waypoint.cut_text(": ")
-    if titles.any(title => heading.starts_with(title)) {
+    if drawn.titles.any(title => heading.starts_with(title)) {
       (name, named_file) = heading.cut_text(" in ")
       if named_file is some(other) { file = other }
       list =
@@ -79,7 +79,13 @@ fn faults(drawn: Drawn, at: Size) -> List<Text> {
     :go_to_lost_anchor => return ["dead end: {quote} links to an anchor that isn't there"]
     :go(target) => [target]
     :repeat(range) | :skip(range) => [range.first, range.last]
-    :look | :pause(_) | :stop | :hand_off | :go_to_procedure(_) => return []
+    :look
+      | :pause(_)
+      | :stop
+      | :hand_off
+      | :go_to_procedure(_)
+      | :repeat_phase(_)
+      | :skip_phase(_) => return []
   }
 
   found = targets.map(target => meanings(drawn, at, target))

@@ -2,13 +2,14 @@
 // It shares no code with the checker.
 import ./drawn { Drawn, Range, Service, Target }
 
-pub type Phase = arriving | reading | past_last_step | stopped | finished | stuck
+pub type Phase = at_heading | arriving | reading | past_last_step | stopped | finished | stuck
 
 // The steps from `first` to just before `end`.
 pub data Stretch { first: Size, end: Size }
 
-// The reader is repeating these steps, and will come back to the step `home`.
-pub data Errand { steps: Stretch, home: Size }
+// The reader is repeating these steps, and will come back to the step `home`. If they're a whole
+// phase, its heading is among them.
+pub data Errand { steps: Stretch, home: Size, has_heading: Bool = false }
 
 pub data Reader {
   at: Size,
@@ -58,7 +59,25 @@ fn Stretch.has(self, at: Size) -> Bool { @first <= at < @end }
 
 pub fn starters(drawn: Drawn) -> List<Reader> {
   Set.of(drawn.steps.map(step => step.procedure))
-    .map(procedure => Reader { at: drawn.first_step(procedure) })
+    .map(procedure => Reader { at: drawn.first_step(procedure), phase: :at_heading })
+}
+
+fn all_steps(drawn: Drawn, procedure: Size) -> Stretch {
+  first = drawn.first_step(procedure)
+  Stretch { first, end: first + drawn.steps.count(step => step.procedure == procedure) }
+}
+
+// The phase that a reader goes on to from the end of this procedure.
+fn next_phase(drawn: Drawn, procedure: Size) -> Size? {
+  (word, number) = try drawn.phase(procedure)
+  later = try drawn.steps.first_where(step => {
+    step.procedure > procedure
+      and drawn.file(step.procedure) == drawn.file(procedure)
+      and drawn.phase(step.procedure) is not none
+  })
+
+  (later_word, later_number) = try drawn.phase(later.procedure)
+  if later_word == word and later_number > number { later.procedure } else { none }
 }
 
 // The reader is done with all that's above position `next`.
@@ -70,6 +89,8 @@ fn carry_on(drawn: Drawn, reader: Reader, next: Size) -> Reader {
 
   if drawn.steps.get(next)?.procedure == drawn.steps[next - 1].procedure {
     Reader { ..reader, at: next, phase: :arriving }
+  } else if next_phase(drawn, drawn.steps[next - 1].procedure) is some(procedure) {
+    Reader { ..reader, at: drawn.first_step(procedure), phase: :at_heading }
   } else {
     Reader { ..reader, at: next - 1, phase: :past_last_step }
   }
@@ -77,6 +98,8 @@ fn carry_on(drawn: Drawn, reader: Reader, next: Size) -> Reader {
 
 fn moves(drawn: Drawn, reader: Reader) -> List<Move> {
   match reader.phase {
+    :at_heading =>
+      phase_skips(drawn, reader) + [Move { reader: Reader { ..reader, phase: :arriving } }]
     :arriving => skips(drawn, reader)
       + [Move { reader: Reader { ..reader, phase: :reading }, shown: "{reader.at}" }]
     :reading => {
@@ -112,32 +135,48 @@ fn skips(drawn: Drawn, reader: Reader) -> List<Move> {
   found
 }
 
+// The same goes for a phase, for a reader who comes to it by its heading.
+fn phase_skips(drawn: Drawn, reader: Reader) -> List<Move> {
+  procedure = drawn.steps[reader.at].procedure
+  steps = all_steps(drawn, procedure)
+  for teller, step in drawn.steps {
+    if step.act == :skip_phase(procedure) and (reader.told.has(teller) or steps.has(teller)) {
+      return [Move { reader: carry_on(drawn, reader, steps.end) }]
+    }
+  }
+
+  []
+}
+
 fn obey(drawn: Drawn, before: Reader) -> List<Move> {
   var reader = copy before
   step = drawn.steps[reader.at]
   if step.undo is some(service) { reader.paused[Int(service)] = none }
   if step.act is :pause(service) { reader.paused[Int(service)] = reader.at }
-  if step.act is :skip(_) and not reader.told.has(reader.at) {
+  if step.act is :skip(_) | :skip_phase(_) and not reader.told.has(reader.at) {
     reader.told = (reader.told + [reader.at]).sorted()
   }
 
   match step.act {
-    :look | :log_in | :pause(_) | :skip(_) => [
+    :skip_phase(procedure) if procedure == step.procedure => [
+      reader.at + 1,
+      all_steps(drawn, procedure).end,
+    ].map(next => Move { reader: carry_on(drawn, reader, next) })
+    :look | :log_in | :pause(_) | :skip(_) | :skip_phase(_) => [
       Move { reader: carry_on(drawn, reader, reader.at + 1) },
     ]
     :stop | :hand_off => [
       Move { reader: Reader { ..reader, phase: :stopped }, shown: drawn.quote(reader.at) },
     ]
     :go(target) => jump(drawn, reader, meanings(drawn, reader.at, target))
-    // A heading is never among the steps that are being repeated.
-    :go_to_procedure(procedure) =>
-      jump(drawn, Reader { ..reader, errands: [] }, [drawn.first_step(procedure)])
+    :go_to_procedure(procedure) => jump(drawn, reader, [drawn.first_step(procedure)], :at_heading)
     :go_to_lost_anchor => jump(drawn, reader, [])
     :repeat(range) => repeat(drawn, reader, stretches(drawn, reader.at, range))
+    :repeat_phase(procedure) => repeat(drawn, reader, [all_steps(drawn, procedure)], :at_heading)
   }
 }
 
-fn jump(drawn: Drawn, reader: Reader, targets: [Size]) -> List<Move> {
+fn jump(drawn: Drawn, reader: Reader, targets: [Size], phase: Phase = :arriving) -> List<Move> {
   shown = drawn.quote(reader.at)
   if targets.is_empty() {
     return [Move { reader: Reader { ..reader, phase: :stuck }, shown }]
@@ -146,12 +185,16 @@ fn jump(drawn: Drawn, reader: Reader, targets: [Size]) -> List<Move> {
   // Someone who's sent out of the steps that they're repeating doesn't come back.
   targets.map(at => {
     var errands = copy reader.errands
-    while errands.last() is some(errand) and not errand.steps.has(at) { _ = errands.pop() }
-    Move { reader: Reader { ..reader, at, phase: :arriving, errands }, shown }
+    while errands.last() is some(errand)
+        and not (errand.steps.has(at) and (errand.has_heading or phase != :at_heading)) {
+      _ = errands.pop()
+    }
+
+    Move { reader: Reader { ..reader, at, phase, errands }, shown }
   })
 }
 
-fn repeat(drawn: Drawn, reader: Reader, meant: [Stretch]) -> List<Move> {
+fn repeat(drawn: Drawn, reader: Reader, meant: [Stretch], phase: Phase = :arriving) -> List<Move> {
   shown = drawn.quote(reader.at)
   onward = carry_on(drawn, reader, reader.at + 1)
   if meant.is_empty() { return [Move { reader: onward }] }
@@ -162,8 +205,9 @@ fn repeat(drawn: Drawn, reader: Reader, meant: [Stretch]) -> List<Move> {
   }
 
   meant.map(steps => {
-    errands = reader.errands + [Errand { steps, home: reader.at }]
-    Move { reader: Reader { ..reader, at: steps.first, phase: :arriving, errands }, shown }
+    errands =
+      reader.errands + [Errand { steps, home: reader.at, has_heading: phase == :at_heading }]
+    Move { reader: Reader { ..reader, at: steps.first, phase, errands }, shown }
   })
 }
 
