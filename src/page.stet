@@ -73,6 +73,7 @@ pub data Page {
   blocks: List<Block> = [],
   anchors: Map<Text, Size> = Map(),  // the block for each id, or the number of blocks for the end
   anchor_lines: Map<Text, Size> = Map(),  // how many <br>s are above an id in its paragraph
+  heading_ids: Set<Text> = Set(),  // the ids that are just after a heading, but stand for it
   uncertain_line: Size? = none,  // the first list whose numbers may not be the browser's
   footnote_ids: Set<Text> = Set(),  // the ids that are on or in an element for footnotes
 }
@@ -229,8 +230,18 @@ fn Reader.add_anchors(edit self, tag: StartTag, context: Context) {
       @page.anchor_lines[id] = @breaks
     }
 
+    if @is_after_heading(tag, id) { @page.heading_ids.add(id) }
     if context.holds_footnotes { @page.footnote_ids.add(id) }
   }
+}
+
+// GitHub puts a heading in a <div>, and then a link that has the heading's id.
+fn Reader.is_after_heading(self, tag: StartTag, id: Str) -> Bool {
+  id.starts_with("user-content-")
+    and tag.get("href") is not none
+    and @open.get(@open.size - 2)?.name == "div"
+    and not @is_in_block
+    and @page.blocks.last()?.kind is some(:heading(_))
 }
 
 fn Reader.add_footnote(edit self, tag: StartTag, edit context: Context) {

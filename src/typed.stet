@@ -30,7 +30,9 @@ pub fn find_steps(take page: Page) -> Page {
   writer.close_to(0)
   var anchors = Map<Text, Size>()
   for id, block in page.anchors {
-    anchors[id] = if places.get(block) is some(lines) {
+    anchors[id] = if page.heading_ids.has(id) and writer.is_step_or_phase(places[block - 1][0]) {
+      places[block - 1][0]
+    } else if places.get(block) is some(lines) {
       lines[page.anchor_lines.get(id) else 0]
     } else {
       writer.blocks.size
@@ -38,6 +40,10 @@ pub fn find_steps(take page: Page) -> Page {
   }
 
   Page { ..page, blocks: writer.blocks, anchors, anchor_lines: Map() }
+}
+
+fn Writer.is_step_or_phase(self, heading: Size) -> Bool {
+  @blocks[heading].kind is :step(_) or markers.of_phase(@blocks[heading].spans) is not none
 }
 
 // Puts the block inside the open steps, and returns where it is.

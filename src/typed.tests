@@ -279,3 +279,14 @@ test "a typed step's text is read as an item's is, however it's laid out" {
 
   expect check_page(typed + notes) == check_page("{listed}</ol>{notes}")
 }
+
+test "GitHub's anchor after a heading leads to that step or phase" {
+  (word, between) =
+    each(("Step", ""), ("Step", "<p>Look."), ("Phase", "<h3>Notes</h3>Run resume a."))
+  heading = `<div><h2>@</h2><a id=user-content-x href=#x><svg></svg></a></div>`
+  source =
+    "<h2>{word} 1</h2>Run pause a and go to <a href=#x>{word} 2</a>.@{between}<h2>{word} 3</h2>"
+  found = check_page(source.replace("@", heading.replace("@", "{word} 2")))
+  expect found == check_page(source.replace("@", "<h2 id=x>{word} 2</h2>"))
+  expect found[0].contains("still paused")
+}
