@@ -57,6 +57,7 @@ Phases
 - Inside a heading step or a phase, a section under a deeper heading that's neither may be followed or passed over.
 - In a runbook that has phases, "Phase 2" names that heading wherever a title can, and can be skipped or repeated. After a phrase that jumps, skips or repeats, one that isn't there is a dead end, whichever of the three words it has.
 - Two phases with the same word and number are ambiguous, unless the whole title is given, or a heading above as in "Phase 2 of Rollback".
+- "Phase 2, step 3" is "step 3 of Phase 2".
 - Phases can be listed as steps can, as in "skip Phases 2 and 3". A reader who's told to skip the phase that they're in may leave out all of it, or the rest of it.
 
 Links

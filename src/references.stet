@@ -277,14 +277,25 @@ fn read_phases(words: [Word], at: Size, titles: Titles) -> Reference? {
 
   // A link can go to only one of them, so several are looked for in the runbook that it leads to.
   link = words[at..phases.end].last_where(each => each.link is not none)?.link
-    else return qualified(phases, words, titles)
-  is_one = phases.ranges.size == 1 and phases.ranges[0].first == phases.ranges[0].last
+    else return steps_of_phase(phases, words) else qualified(phases, words, titles)
   is_cut = words[phases.end - 1].link is not none
   Reference {
     ..phases,
-    place: if is_one { :link(link) } else { :within_link(link) },
+    place: if phases.only_phase() is not none { :link(link) } else { :within_link(link) },
     end: if is_cut { link_end(words, phases.end - 1) } else { phases.end },
   }
+}
+
+fn Reference.only_phase(self) -> Text? {
+  [range] = @ranges else return none
+  if range.first == range.last and range.first is :phase(key) { key } else { none }
+}
+
+// Reads the rest of "Phase 2, step 3".
+fn steps_of_phase(phase: Reference, words: [Word]) -> Reference? {
+  at = phase.end + if key_at(words, phase.end) == "," { 1 } else { 0 }
+  steps = try read_numbered(words, at, :mention, "step")
+  Reference { ..steps, place: :titled(try phase.only_phase()) }
 }
 
 fn as_phase(word: Str, which: Which) -> Which? {

@@ -170,6 +170,8 @@ test "a phase is named by its word and number, wherever a title can be" {
     "go to Phase 2 or 3",
     "go to step 1 of Phase 3",
     "go to step 2 in Phase 2",
+    "go to Phase 2, step 2",
+    "skip Phase 02: Unmute step 1",
     "go to step 2 of Phase 02: Unmute",
   )
   expect paused_at(phases("If so, {words}.")) == ["Phase 3, step 1"]
