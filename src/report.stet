@@ -102,7 +102,7 @@ fn Report.message(self, problem: Problem) -> Text {
   node = @flow.nodes[problem.node]
   match problem.kind {
     :still_paused(_) => {
-      ending = problem.route?.last() else panic("a pause is reported with its route")
+      ending = @last_place(problem.route else panic("a pause is reported with its route"))
       "still paused: \"{node.quote}\" is still in effect at the ending in {@node_place(ending, problem)}"
     }
     :retired_host(host) => {
@@ -122,6 +122,26 @@ fn Report.message(self, problem: Problem) -> Text {
       "unreachable: no route gets to {what}{others}"
     }
   }
+}
+
+// The node that says where a route ends. A reader who passes over the last sections of a phase ends
+// above them, though the phase's ending is below.
+fn Report.last_place(self, route: [Size]) -> Size {
+  last = route[route.size - 1]
+  if @flow.nodes[last].kind != :ending(:last_step) { return last }
+  ending = @flow.nodes[last].spot
+  outline = @runbooks[ending.runbook].outline
+  for at in reverse route[..route.size - 1] {
+    node = @flow.nodes[at]
+    if outline.owners[node.spot.block].procedure != outline.owners[ending.block].procedure
+        and node.kind != :border {
+      return at
+    }
+
+    if node.kind != :border or outline.phase_at(node.spot.block) is not none { break }
+  }
+
+  last
 }
 
 fn Report.reference_message(self, bad: BadReference, problem: Problem) -> Text {
@@ -161,7 +181,8 @@ fn Report.path(self, route: [Size], culprit: Size) -> Text {
     node = @flow.nodes[at]
     if node.kind == :border and position < route.size - 1 { continue }
     outline = @runbooks[node.spot.runbook].outline
-    owner = outline.owners[node.spot.block]
+    shown_at = if position == route.size - 1 { @last_place(route) } else { at }
+    owner = outline.owners[@flow.nodes[shown_at].spot.block]
     restarts = if owner.step is some(step) { outline.steps[step].restarts } else { 0 }
     is_elsewhere = node.spot.runbook != runbook or list?.0 != owner.procedure
     if is_elsewhere or (owner.step is not none and list?.1 != restarts) {

@@ -133,6 +133,16 @@ test "a section inside a phase may be passed over, and isn't in the path if it i
   expect paused_at(source).size == 1
 }
 
+test "a route ends above the last phase's sections, unless it goes into them" {
+  sections = "<h3>If it fails</h3>\n{resume}<h3>Notes</h3>\n<p>Look."
+  expect check_page("<h2>Phase 1</h2>{pause}{sections}") == [
+    `a.html:1: Phase 1, step 1: still paused: "pause a" is still in effect at the ending in Phase 1, step 1 (line 1)`,
+    `  path: Phase 1: 1 → "pause a" → end`,
+    `  misses: "resume a" in If it fails, step 1 (line 2)`,
+  ]
+  expect paused_at("<h2>Phase 1</h2>{look}<h3>If it fails</h3>{pause}") == ["If it fails, step 1"]
+}
+
 test "a pause in a section inside a phase lasts into the next phase" {
   source = "<h2>Phase 1</h2>{look}<h3>If it fails</h3>{pause}<h2>Phase 2</h2>"
   expect check_page(source + resume) == [] and paused_at(source + look) == ["Phase 2, step 1"]
