@@ -104,7 +104,8 @@ type Builder {
 }
 
 pub fn Flow.of(runbooks: [Runbook], pairs: Pairs) -> Flow {
-  // No reference to a missing step is dropped, whatever its verb and even if no route gets to it.
+  // No wrong number and no reference to a missing step or phase is dropped, whatever its verb and
+  // even if no route gets to it.
   claim if succeeds {
     every index in 0..runbooks.size { notes_runbook(runbooks, pairs, index, result.bad_references) }
   }
@@ -249,6 +250,7 @@ fn Builder.add_block(edit self, titles: Titles) {
 
 fn Builder.note_wrong_number(edit self, node: Size, step: Size) {
   claim (old @bad_references).is_prefix_of(@bad_references)
+  claim has_wrong_number(@bad_references, @runbooks[@spot.runbook], step)
 
   runbooks = @runbooks
   outline = runbooks[@spot.runbook].outline

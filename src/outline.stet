@@ -154,6 +154,22 @@ fn continues(above: Step, step: Step) -> Bool {
 
 // Whether the step's number was typed, and can't follow that of the previous step.
 pub fn Outline.is_misnumbered(self, at: Size) -> Bool {
+  // A list's own numbers are never wrong, and nor is a first step or a restart.
+  claim if result {
+    @steps[at].number.origin is :typed(_)
+      and @steps[at].previous is not none
+      and @steps[at].number.ordinal != 1
+  }
+
+  // Any other plain number is wrong unless it's one more than the number above it.
+  claim if @steps[at].number.origin is :typed(_)
+      and @steps[at].number.ordinal != 1
+      and @steps[at].path is [own]
+      and @steps[at].previous is some(previous)
+      and @steps[previous].path is [above] {
+    result == (own != above + 1)
+  }
+
   step = @steps[at]
   previous = step.previous else return false
   step.number.origin is :typed(_)
