@@ -44,18 +44,16 @@ Steps
 - A loop with no way out is reported once, and only if a route gets into it. One that can be left only by a dead end is reported only as that dead end.
 
 Typed steps
-- Outside lists, tables, code and footnotes, a heading that starts with "Step" and a number is that step. So is a paragraph, or a line after `<br>`, that starts "Step 3:", "Step 3.", "Step 3 -", "3." or "3)" and then has a space or ends. "Step 3.1" and "Step 3a" are substeps of step 3.
-- A heading step lasts until the next heading of its level or higher, and a paragraph step until the next one or any heading. Numbered lists inside either are its substeps, as are typed steps inside a heading step.
-- A typed number that's neither 1 nor one more than the previous step's, at its level in its procedure, is a wrong number. The first may be any number, and a 1 restarts. The previous step may be a list's item.
+- The step that a typed number has to follow may be a list's item. A wrong number doesn't restart the steps.
 - A paragraph or a line that's wholly a link is a contents entry. A heading is one only if the link goes further down the page.
 - A heading step's link to itself, or from its number back up the page, isn't a route, and a sign such as ¶ isn't one of its words.
 - Only a heading step has a title to jump to. "Step 2 of" that title is its substep, but a link to it is read as a link to a list's item is.
 - A code block just after a list inside a typed step belongs to the typed step, unless the list's last sentence isn't finished.
 
 Phases
-- A heading that starts with "Phase", "Part" or "Stage" and a whole number is a phase, and lasts as a heading step does. Its end leads to the next phase of its level, if that has the same word and a higher number and no higher heading comes between. Otherwise it's an ending. A reader may start at any phase.
-- Inside a heading step or a phase, a section under a deeper heading that's neither may be followed or passed over.
-- In a runbook that has phases, "Phase 2" names that heading wherever a title can, and can be skipped or repeated. After a phrase that jumps, skips or repeats, one that isn't there is a dead end, whichever of the three words it has.
+- A section between two phases may be followed or passed over, if the numbering goes through it.
+- "The next step" doesn't reach into the next phase, unless the numbering carries on.
+- A phase that isn't there is a dead end whichever of the three words it has, so "run stage 2" is one among headings that say "Phase".
 - Two phases with the same word and number are ambiguous, unless the whole title is given, or a heading above as in "Phase 2 of Rollback".
 - "Phase 2, step 3" is "step 3 of Phase 2".
 - Phases can be listed as steps can, as in "skip Phases 2 and 3". A reader who's told to skip the phase that they're in may leave out all of it, or the rest of it.
@@ -63,7 +61,7 @@ Phases
 Links
 - A link to a place in the runbooks is a route that the reader may take. It isn't one if it's in parentheses, after a word such as "from" or "in", or before "for details".
 - Being sent to a page that isn't being checked is an ending. A link to another site counts only after "continue with" or the like, or if it says runbook, playbook or procedure.
-- An anchor at the end of an item belongs to that item.
+- An anchor at the end of an item belongs to that item. GitHub's anchor just after the heading of a step or a phase belongs to that heading.
 - Outside the steps, a link back up the page is taken for navigation, unless it names a step, or a phrase sends the reader to a phase by its number.
 - A link that names several steps, as in "steps 2-4", should go to the first. The others are looked for near it.
 - A link that names a step, but goes to the top of its own page or to the very end of a page, means the step with that number.
