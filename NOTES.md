@@ -1,10 +1,9 @@
 # Notes
 
 ## Open questions
-- **Does the last phase inside another phase, or inside a step, end the route?** No. The reader carries on with what it's inside, so the stages of Part 1 lead to Part 2. It's an ending only if a phase that it doesn't lead to comes next at its level.
-- **Does the last phase end the route even if the numbering carries on under the next heading?** Yes, since rule 14 asks for it. So an undo in a "Verify" section that starts at 7 no longer counts, unless that's made a phase.
-- **What is "Step 3.1" if it isn't inside a step 3?** It keeps the number 3.1, is read in its place, and can be jumped to from anywhere in its runbook. As the first of its level it isn't a wrong number, even inside step 2.
-- **Does a "Step 1" heading end a phase whose heading has the same level?** No. It's in the phase, as a list's item would be (rule 13).
+- **Is a page that's a symbolic link to somewhere outside its folder checked?** No. The tool may read only what the command line names, so it's a file that can't be read, and the run is refused (rule 7). Naming that page itself does work, so this falls short of rule 16. Following it would take leave to read any file.
+- **Is a symbolic link to a folder entered?** Only if the command line names it. Inside a folder it's passed over, as everything is that isn't a page.
+- **Are two hard links to one file the same runbook?** Yes, as with a symbolic link. Its own links are read from where it's first reached.
 
 ## Rules that must always hold
 1. The step numbers that I'm told are the ones that I see in my browser, even where a list restarts.
@@ -20,8 +19,10 @@
 11. An undo never ends a pause whose placeholder stands for a different blank, however many words the blanks have.
 12. A pause or a retired host in a cited footnote is still reported.
 13. Typed steps get the same problems as the same steps in a numbered list, apart from wrong numbers and sections that may be passed over.
-14. A pause that's in effect at a stop in any phase, or at the end of the last, is reported.
+14. A pause that's in effect at a stop in any phase is reported. So is one at the end of the last, unless the numbering carries on under the next heading.
 15. A runbook with no typed steps or phases gets the report that it would if they weren't looked for.
+16. A folder gets the same report and exit code as naming its pages in that order would.
+17. No problem is reported twice because its runbook was reached twice.
 
 ## Other rules
 Steps
@@ -45,12 +46,16 @@ Steps
 
 Typed steps
 - The step that a typed number has to follow may be a list's item. A wrong number doesn't restart the steps.
+- A "Step 3.1" that isn't inside a step 3 keeps the number 3.1, is read in its place, and can be jumped to from anywhere in its runbook. As the first of its level it isn't a wrong number, even inside step 2.
 - A paragraph or a line that's wholly a link is a contents entry. A heading is one only if the link goes further down the page.
 - A heading step's link to itself, or from its number back up the page, isn't a route, and a sign such as ¶ isn't one of its words.
 - Only a heading step has a title to jump to. "Step 2 of" that title is its substep, but a link to it is read as a link to a list's item is.
 - A code block just after a list inside a typed step belongs to the typed step, unless the list's last sentence isn't finished.
 
 Phases
+- If the numbering carries on under the heading after the last phase, so does the reader, as between any two such sections. That heading may be a phase that it wouldn't otherwise lead to, or one with no steps that introduces the next.
+- The last phase inside another phase or a step is an ending only if a phase that it doesn't lead to comes next at its level, and then however they're numbered.
+- A "Step 1" heading doesn't end a phase whose heading has the same level. It's in the phase, as a list's item would be (rule 13).
 - A section between two phases may be followed or passed over, if the numbering goes through it.
 - "The next step" doesn't reach into the next phase, unless the numbering carries on.
 - A phase that isn't there is a dead end whichever of the three words it has, so "run stage 2" is one among headings that say "Phase".
@@ -61,6 +66,8 @@ Phases
 Links
 - A link to a place in the runbooks is a route that the reader may take. It isn't one if it's in parentheses, after a word such as "from" or "in", or before "for details".
 - Being sent to a page that isn't being checked is an ending. A link to another site counts only after "continue with" or the like, or if it says runbook, playbook or procedure.
+- A link to a folder, with or without the last slash, is read as a link to its index.html if that's being checked. Otherwise it's read as a link to another site. No other name will do, not even index.htm.
+- A link to any of the names by which a runbook was reached leads to it.
 - An anchor at the end of an item belongs to that item. GitHub's anchor just after the heading of a step or a phase belongs to that heading.
 - Outside the steps, a link back up the page is taken for navigation, unless it names a step, or a phrase sends the reader to a phase by its number.
 - A link that names several steps, as in "steps 2-4", should go to the first. The others are looked for near it.
@@ -102,3 +109,6 @@ Pauses and hosts
 
 Files
 - A runbook has to be UTF-8, or declare its encoding. If any file can't be read, nothing is reported.
+- A folder stands for its pages at any depth, in the byte order of their paths. Those are the files whose names end in ".html" or ".htm", in any case, leaving out each file and folder whose name starts with a dot. A folder with no pages is an error.
+- A runbook that's reached twice is checked once, in the place and under the name by which it's first reached.
+- A folder below the named one that can't be listed is a file that can't be read, and so is a page that's a broken link.
