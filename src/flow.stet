@@ -301,7 +301,7 @@ fn Builder.end_sections(edit self, from_depth: Size) {
     open = @sections.pop() else panic("a section is open")
     @close_choices(from_depth: open.depth)
     exit = @pass(:border)
-    @follows_departure = false
+    if open.section.sequel != :procedure { @follows_departure = false }
     if open.section.phase is none {
       @shortcuts.push(Shortcut { from: open.entry, to: exit, told_at: none })
     } else {
@@ -309,7 +309,7 @@ fn Builder.end_sections(edit self, from_depth: Size) {
     }
 
     match open.section.sequel {
-      :text_below => {}
+      :text_below | :procedure => {}
       :phase(block) => {
         @jumps.push((exit, Spot { ..@spot, block }))
         if @ends_procedure() { @tail = none }

@@ -675,3 +675,18 @@ test "an undo in a phase that's skipped is missed" with scenarios {
     ])
   })
 }
+
+test "an undo counts after the last phase if the numbering carries on" with scenarios {
+  lines: List<Str> = [
+    "<h2>Phase 1</h2><ol>",
+    "<li>{mute}</li></ol>",
+    `<h2>Phase 2</h2><ol start="2">`,
+    "<li>Promote the replica.</li></ol>",
+    `<h2>Verify</h2><ol start="3">`,
+    "<li>{unmute}</li></ol>",
+  ]
+  with_tool(() => {
+    expect check_lines("--pairs pairs.txt", lines)
+      == CommandResult { stdout: "0 problems in 3 steps\n" }
+  })
+}

@@ -7,6 +7,7 @@ import ./page { Block }
 pub type Sequel =
   | text_below   // since it's inside a phase or a step
   | phase(Size)  // the heading of the next phase
+  | procedure    // the rest of it, which is nothing unless the numbering carries on
   | ending
 
 // The text from a heading to just before `end_block`. If it isn't a phase, then it's inside one or
@@ -51,14 +52,17 @@ fn sequel_of(blocks: [Block], heading: Size, phase: Phase, is_inside: Bool) -> S
   var at = end_of(blocks, heading)
   while blocks.get(at) is some(block) and block.kind == first.kind and block.depth == first.depth {
     if markers.of_phase(block.spans) is some(next) {
-      if next.word != phase.word or next.number <= phase.number { return :ending }
+      if next.word != phase.word or next.number <= phase.number {
+        return if is_inside { :ending } else { :procedure }
+      }
+
       return if is_inside { :text_below } else { :phase(at) }
     }
 
     at = end_of(blocks, at)
   }
 
-  if is_inside { :text_below } else { :ending }
+  if is_inside { :text_below } else { :procedure }
 }
 
 // Returns where the text under a heading ends. Steps count as a list's items would, even if they

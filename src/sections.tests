@@ -94,10 +94,39 @@ test "an undo in a section between two phases doesn't count, however they're num
     "{resume}<h2>Phase 2</h2>{look}",
     "<p>Run resume a.<h2>Phase 2</h2><ol start=2><li>Look.",
     "<ol start=2><li>Run resume a.</ol><h2>Phase 2</h2><ol start=3><li>Look.",
-    "<ol start=2><li>Run resume a.</ol>",
   )
   found = check_page("<h2>Phase 1</h2>{pause}<h2>Rollback</h2>{source}")
   expect found.size == 3 and found[0].contains("still paused")
+}
+
+test "the reader carries on from the last phase if the numbering does" {
+  last = each("{pause}", "{pause}<h3>Notes</h3><p>Look.", "<h3>Stage 1</h3>{pause}")
+  next = each(
+    "<h2>Verify</h2>",
+    "<h1>Verify</h1>",
+    "<h2>Verify</h2><h3>Alerts</h3>",
+    "<h2>Notes</h2><p>Look.<h2>Verify</h2>",
+    "<h2>Part 1</h2>",
+  )
+  above = "<h2>Phase 2</h2>{last}{next}"
+  expect check_page("{above}<ol start=2><li>Run resume a.") == []
+  expect paused_at("{above}<ol start=2><li>Look.").map(at => at.ends_with(", step 2")) == [true]
+  expect paused_at("{above}<ol start=3><li>Run resume a.").size == 1
+}
+
+test "they do so just as between any two sections" {
+  last = each("Look.", "Stop.", "If so, stop.", "If so, go to step 4.", "Go to the next step.")
+  first = each("Look.", "Run resume a.", "Otherwise, run resume a.", "Repeat steps 1 to 2.")
+  source = "<h2>@</h2><ol><li>Run pause a.<li>{last}</ol><h2>Verify</h2><ol start=3><li>{first}<li>"
+  expect check_page(source.replace("@", "Phase 1"))
+    == check_page(source.replace("@", "Patch")).map(line => line.replace("Patch", "Phase 1"))
+}
+
+test "a phase inside another ends at one that it doesn't lead to, however they're numbered" {
+  outer = each("Part 1", "Step 1")
+  expect paused_at(
+    "<h2>{outer}</h2><h3>Stage 2</h3>{pause}<h3>Stage 1</h3><ol start=2><li>Run resume a."
+  ).size == 1
 }
 
 test "a stop between two phases is met if the numbering goes through it" {
