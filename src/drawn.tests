@@ -34,6 +34,7 @@ pub data Step {
   list: Size,
   name: Text,
   end: Size,
+  is_under_verify: Bool = false,  // it's past the end of the last phase, but numbered on from it
   is_optional: Bool = false,
   undo: Service? = none,
   act: Act = :look,
@@ -73,6 +74,7 @@ pub fn Drawn.new(seed: Int, has_phases: Bool = false) -> Drawn {
     }
   }
 
+  if has_phases { drawn.draw_verify(edit rng) }
   for at in 0..drawn.steps.size {
     drawn.steps[at].act = drawn.draw_act(edit rng, at)
     drawn.steps[at].is_optional = rng.chance(0.6)
@@ -91,6 +93,15 @@ fn Drawn.draw_phases(edit self, edit rng: Rng) {
       2 => title = "Phase {at}"
       else => title = "Phase {10 + 2 * at}"
     }
+  }
+}
+
+// Often puts a "Verify" heading in the middle of one of the last procedure's lists.
+fn Drawn.draw_verify(edit self, edit rng: Rng) {
+  first = @first_step(@steps[@steps.size - 1].procedure)
+  at = rng.between(first, @steps.size - 1)
+  if is_same_list(@steps.get(at - 1), @steps[at]) and not @steps[at].name.has('.') {
+    for edit step in @steps[at..] { step.is_under_verify = true }
   }
 }
 
@@ -182,6 +193,7 @@ pub fn Drawn.pages(self, style: Style = :lists) -> Map<Text, Text> {
     (previous, next) = (@steps.get(at - 1), @steps.get(at + 1))
     title = @titles[step.procedure]
     if previous?.procedure != step.procedure { html.add("<h2 id=p{step.procedure}>{title}</h2>") }
+    if step.is_under_verify and previous?.is_under_verify == false { html.add("<h2>Verify</h2>") }
     if style != :lists {
       html.add("{@typed_step(at, style)}\n")
       continue
@@ -213,7 +225,9 @@ fn Drawn.typed_step(self, at: Size, style: Style) -> Text {
 }
 
 fn is_same_list(other: Step?, step: Step) -> Bool {
-  other?.procedure == step.procedure and other?.list == step.list
+  other?.procedure == step.procedure
+    and other?.list == step.list
+    and other?.is_under_verify == step.is_under_verify
 }
 
 fn Drawn.sentence(self, at: Size) -> Text {

@@ -37,7 +37,8 @@ fn steps_named(drawn: Drawn, procedure: Size, name: Str) -> List<Size> {
 pub fn meanings(drawn: Drawn, from: Size, target: Target) -> List<Size> {
   match target {
     :linked(step) => [step]
-    :titled(name, procedure) => steps_named(drawn, procedure, name)
+    :titled(name, procedure) =>
+      steps_named(drawn, procedure, name).filter(at => not drawn.steps[at].is_under_verify)
     :number(name) => {
       found = steps_named(drawn, drawn.steps[from].procedure, name)
       own = found.filter(at => drawn.steps[at].list == drawn.steps[from].list)
@@ -62,9 +63,14 @@ pub fn starters(drawn: Drawn) -> List<Reader> {
     .map(procedure => Reader { at: drawn.first_step(procedure), phase: :at_heading })
 }
 
+// Those under the procedure's own heading.
 fn all_steps(drawn: Drawn, procedure: Size) -> Stretch {
   first = drawn.first_step(procedure)
-  Stretch { first, end: first + drawn.steps.count(step => step.procedure == procedure) }
+  Stretch {
+    first,
+    end: first
+      + drawn.steps.count(step => step.procedure == procedure and not step.is_under_verify),
+  }
 }
 
 // The phase that a reader goes on to from the end of this procedure.
@@ -158,7 +164,7 @@ fn obey(drawn: Drawn, before: Reader) -> List<Move> {
   }
 
   match step.act {
-    :skip_phase(procedure) if procedure == step.procedure => [
+    :skip_phase(procedure) if all_steps(drawn, procedure).has(reader.at) => [
       reader.at + 1,
       all_steps(drawn, procedure).end,
     ].map(next => Move { reader: carry_on(drawn, reader, next) })
