@@ -1,5 +1,6 @@
 // Finds the step or heading that a reference means.
 
+import ./links { Links, path_of }
 import ./outline { Outline, Step }
 import ./references { Place, Titles, Which, label_key, title_key }
 import ./sections
@@ -7,14 +8,14 @@ import ./words
 
 pub data Runbook {
   file: Text,
-  real_path: Text? = none,  // the whole path with links resolved, if it has one
   outline: Outline,
+  links: Links,
   headings: Map<Text, List<Size>>,          // the blocks that have each title
   markers: Map<(Size?, Text), List<Size>>,  // the steps that have each parent and marker
   strays: Map<List<Text>, List<Size>>,      // the strays and their substeps that have each label
 }
 
-pub fn Runbook.of(take file: Text, take outline: Outline, take real_path: Text? = none) -> Runbook {
+pub fn Runbook.of(take file: Text, take outline: Outline, take links: Links) -> Runbook {
   var headings = Map<Text, List<Size>>(), markers = Map<(Size?, Text), List<Size>>()
   for at, block in outline.page.blocks {
     if block.kind is :step(number) and number.heading() is some(heading) {
@@ -42,7 +43,7 @@ pub fn Runbook.of(take file: Text, take outline: Outline, take real_path: Text? 
     markers.get_or_insert((step.parent, label_key(step.number.marker())), []).push(at)
   }
 
-  Runbook { file, real_path, outline, headings, markers, strays }
+  Runbook { file, outline, links, headings, markers, strays }
 }
 
 fn label_of(step: Step) -> List<Text> { step.name.split('.').map(label_key) }
@@ -223,43 +224,8 @@ fn compare_number(
   Destination { spots: [spot] + numbered, fault: :wrong_number }
 }
 
-// Finds the runbook that a relative address names. No file is opened because of a link.
 fn linked_runbook(runbooks: [Runbook], from: Size, link: Str) -> Size? {
-  (address, _fragment) = link.cut('#')
-  (path, _query) = address.cut('?')
-  if path.is_empty() { return from }
-  if path.starts_with("/") or path.has(':') { return none }
-
-  // The names that the files were given by come first, since a file may be a link to elsewhere.
-  relative = try path.percent_decode()
-  named = beside(runbooks[from].file, relative)
-  if runbooks.find_where(runbook => path_names(runbook.file) == named) is some(index) {
-    return index
-  }
-
-  real = beside(try runbooks[from].real_path, relative)
-  runbooks.find_where(runbook => runbook.real_path is some(other) and path_names(other) == real)
-}
-
-// The names in a path that starts from the file's folder.
-fn beside(file: Str, relative: Str) -> List<Text> {
-  folder = if file.find_last('/') is some(slash) { file[..slash + 1] } else { "" }
-  path_names("{folder}{relative}")
-}
-
-// Splits a path, and resolves its dots. An absolute one starts with "".
-fn path_names(path: Str) -> List<Text> {
-  var names = List<Text>()
-  for name in path.split('/') {
-    if name == "." or (name.is_empty() and not names.is_empty()) { continue }
-    if name == ".." and names.last() is some(last) and last != ".." {
-      _ = names.pop()
-    } else {
-      names.push(name)
-    }
-  }
-
-  names
+  if path_of(link).is_empty() { from } else { runbooks[from].links.targets.get(link) }
 }
 
 // Returns where the anchor is that a link in the runbook at `from` goes to, and its id.

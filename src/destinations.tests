@@ -1,9 +1,9 @@
-import ./helpers { read_outline }
+import ./helpers { read_runbooks }
 import ./references
 
 // Looks up the words after the page's @, and names what's found.
 fn look_up(source: Str) -> Text {
-  runbooks: List<Runbook> = [Runbook.of("a.html", read_outline(source))]
+  runbooks = read_runbooks([source])
   outline = runbooks[0].outline
   block = outline.page.blocks.find_where(each => each.text().starts_with("@")) else panic("no @")
   titles = runbooks[0].titles()

@@ -1,9 +1,9 @@
-import ./helpers { read_outline }
+import ./helpers { read_runbooks }
 
 // Lists every route from the first procedure, by its steps and how it ends. There mustn't be a
 // loop.
 fn routes_of(source: Str) -> List<Text> {
-  runbooks: List<Runbook> = [Runbook.of("a.html", read_outline(source))]
+  runbooks = read_runbooks([source])
   flow = Flow.of(runbooks, Pairs.new())
   var finished = Set<Text>(), pending: List<(Size, Text)> = [(flow.graph.starts[0], "")]
   while pending.pop() is some((node, before)) {

@@ -1,5 +1,5 @@
 import ./flow { Flow }
-import ./helpers { read_outline }
+import ./helpers { read_runbooks }
 import ./hosts { Hosts }
 import ./pairs { Pairs }
 import ./problems
@@ -7,12 +7,7 @@ import ./report
 
 // Checks pages named a.html and b.html, and returns the report's lines.
 fn check_pages(sources: [Text]) -> List<Text> {
-  runbooks = cite(
-    List.filled_by(
-      sources.size,
-      at => Runbook.of(["a.html", "b.html"][at], read_outline(sources[at])),
-    )
-  )
+  runbooks = cite(read_runbooks(sources.map(source => source[..])))
   flow = Flow.of(runbooks, Pairs.parse(`pause {name} => resume {name}`))
   found = problems.find(runbooks, flow, Hosts.parse("db1 retired"))
   report.list_problems(runbooks, flow, found).lines().map(line => "{line}")

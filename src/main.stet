@@ -9,6 +9,7 @@ import ./destinations { Runbook }
 import ./flow { Flow }
 import ./footnotes
 import ./hosts { Hosts }
+import ./links { Location, Site }
 import ./lists
 import ./pairs { Pairs }
 import ./problems
@@ -41,7 +42,13 @@ fn read_list<T: Owned>(file: cli.File, parse: fn(Str) -> T fails lists.InvalidLi
   parse(source) catch e { fail Failure { message: "{file}:{e.line}: {e.reason}" } }
 }
 
-fn read_runbook(file: cli.File) -> Runbook {
+fn locate(file: cli.File) -> Location {
+  // A pipe can be read, but has no path for a link to lead to.
+  real_path: Text? = io.real_path(file.path()) catch _ { none }
+  Location { name: "{file}", real_path }
+}
+
+fn read_runbook(file: cli.File, site: Site) -> Runbook {
   bytes = io.read(file.path()) catch e { fail Failure { message: e.unquoted() } }
   source = mime.decode_web_page_strict(bytes, "text/html") catch _ {
     fail Failure {
@@ -61,9 +68,8 @@ fn read_runbook(file: cli.File) -> Runbook {
     )
   }
 
-  // A pipe has been read, but has no path for a link to lead to.
-  real_path: Text? = io.real_path(file.path()) catch _ { none }
-  Runbook.of("{file}", outline, real_path)
+  found = site.links_of(outline.page, locate(file))
+  Runbook.of("{file}", outline, found)
 }
 
 fn print(text: Str) {
@@ -133,8 +139,9 @@ fn run(options: Options) -> u8 {
 
   hosts = if options.hosts is some(file) { read_list(file, Hosts.parse) } else { Hosts.new() }
   pairs = if options.pairs is some(file) { read_list(file, Pairs.parse) } else { Pairs.new() }
-  var runbooks = List<Runbook>()
-  for file in options.runbooks { runbooks.push(read_runbook(file)) }
+  var site = Site.new(), runbooks = List<Runbook>()
+  for at, file in options.runbooks { site.add(locate(file), at) }
+  for file in options.runbooks { runbooks.push(read_runbook(file, site)) }
 
   // An export that lost its lists mustn't pass as clean.
   if runbooks.all(runbook => runbook.outline.steps.is_empty()) {

@@ -1,8 +1,7 @@
 // Writes runbooks from generated steps, and compares what's found in the HTML with a plain
 // simulation of readers who follow those steps. The simulation shares no code with the checker.
-import ./destinations { Runbook }
 import ./flow { Flow }
-import ./helpers { read_outline }
+import ./helpers { read_runbooks }
 import ./hosts { Hosts }
 import ./pairs { Pairs }
 import ./problems
@@ -135,7 +134,7 @@ fn can_follow(steps: [Step], path: [Size], paused: Service?) -> Bool {
 }
 
 test "the problems are those that a simulated reader meets" (steps: List<Step>, start: Start) {
-  runbooks: List<Runbook> = [Runbook.of("a.html", read_outline(html_for(steps, start)))]
+  runbooks = read_runbooks([html_for(steps, start)])
   built = Flow.of(runbooks, Pairs.parse(`pause {name} => undo {name}`))
   var found = Set<Text>()
   for problem in problems.find(runbooks, built, Hosts.parse("db1 retired")) {

@@ -1,12 +1,11 @@
-import ./destinations { Runbook }
-import ./helpers { read_outline }
+import ./helpers { read_runbooks }
 import ./pairs { Pairs }
 import ./report
 
 // Checks a procedure named A that has these steps, and returns the report without its last line.
 fn check(steps: [Str], declared: Str = `pause {name} => resume {name}`) -> List<Text> {
   source = "<h1>A</h1><ol>{steps.map(step => "<li>{step}").join("\n")}</ol>"
-  runbooks: List<Runbook> = [Runbook.of("a.html", read_outline(source))]
+  runbooks = read_runbooks([source])
   built = Flow.of(runbooks, Pairs.parse(declared))
   text =
     report.list_problems(runbooks, built, find(runbooks, built, Hosts.parse("db1 retired db7")))
