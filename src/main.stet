@@ -9,13 +9,14 @@ import ./destinations { Runbook }
 import ./flow { Flow }
 import ./footnotes
 import ./hosts { Hosts }
-import ./links { Location, Site }
+import ./links { Site }
 import ./lists
 import ./pairs { Pairs }
 import ./problems
 import ./outline { Outline }
 import ./page { Page }
 import ./report
+import ./sources { Source }
 import ./tokens { HtmlParser }
 
 // Checks the routes through runbooks that were exported as HTML.
@@ -42,21 +43,16 @@ fn read_list<T: Owned>(file: cli.File, parse: fn(Str) -> T fails lists.InvalidLi
   parse(source) catch e { fail Failure { message: "{file}:{e.line}: {e.reason}" } }
 }
 
-fn locate(file: cli.File) -> Location {
-  // A pipe can be read, but has no path for a link to lead to.
-  real_path: Text? = io.real_path(file.path()) catch _ { none }
-  Location { name: "{file}", real_path }
-}
-
-fn read_runbook(file: cli.File, site: Site) -> Runbook {
-  bytes = io.read(file.path()) catch e { fail Failure { message: e.unquoted() } }
-  source = mime.decode_web_page_strict(bytes, "text/html") catch _ {
+fn read_runbook(source: Source, site: Site) -> Runbook {
+  file = source.location.name
+  bytes = io.read(source.path) catch e { fail Failure { message: e.unquoted() } }
+  html = mime.decode_web_page_strict(bytes, "text/html") catch _ {
     fail Failure {
       message: "{file}: it isn't valid in the encoding that it declares, or else in UTF-8",
     }
   }
 
-  tokens = HtmlParser.tokenize(source) catch e {
+  tokens = HtmlParser.tokenize(html) catch e {
     fail Failure { message: "{file}: html.parser can't read it: {e.message}" }
   }
 
@@ -68,8 +64,8 @@ fn read_runbook(file: cli.File, site: Site) -> Runbook {
     )
   }
 
-  found = site.links_of(outline.page, locate(file))
-  Runbook.of("{file}", outline, found)
+  found = site.links_of(outline.page, source.location)
+  Runbook.of(file, outline, found)
 }
 
 fn print(text: Str) {
@@ -120,10 +116,12 @@ fn run(options: Options) -> u8 {
       and read_list never failed
   }
 
-  // Every runbook that's named is checked, against the lists that were read.
+  // Every runbook that's reached is checked once, against the lists that were read.
   claim before check_runbooks(checked, _, _) {
-    checked.size == options.runbooks.size
-      and every at, file in options.runbooks { checked[at].file == "{file}" }
+    last sources.reach(named) returned found
+      and identical(named, options.runbooks[..])
+      and checked.size == sources.distinct(found).size
+      and every at, source in sources.distinct(found) { checked[at].file == source.location.name }
       and every read_runbook returned runbook {
         any each in checked { identical(each, runbook) }
       }
@@ -139,9 +137,11 @@ fn run(options: Options) -> u8 {
 
   hosts = if options.hosts is some(file) { read_list(file, Hosts.parse) } else { Hosts.new() }
   pairs = if options.pairs is some(file) { read_list(file, Pairs.parse) } else { Pairs.new() }
-  var site = Site.new(), runbooks = List<Runbook>()
-  for at, file in options.runbooks { site.add(locate(file), at) }
-  for file in options.runbooks { runbooks.push(read_runbook(file, site)) }
+  reached = sources.reach(options.runbooks) catch e { fail Failure { message: e.unquoted() } }
+  kept = sources.distinct(reached)
+  site = sources.site_of(reached, kept)
+  var runbooks = List<Runbook>()
+  for source in kept { runbooks.push(read_runbook(source, site)) }
 
   // An export that lost its lists mustn't pass as clean.
   if runbooks.all(runbook => runbook.outline.steps.is_empty()) {

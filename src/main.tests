@@ -690,3 +690,22 @@ test "an undo counts after the last phase if the numbering carries on" with scen
       == CommandResult { stdout: "0 problems in 3 steps\n" }
   })
 }
+
+// A runbook with the title, whose first step may jump to one that isn't there.
+fn faulty(title: Str) -> Text {
+  "<h1>{title}</h1>\n<ol>\n<li>If it fails, go to step 9.</li>\n<li>Look.</li>\n</ol>\n"
+}
+
+test "a runbook that's named twice is checked once, where and as it's first named" with scenarios {
+  names: List<Str> = ["db/a.html", "./db/a.html", "db/../db//a.html", "/here/db/a.html"]
+  (first, again) = (each(names), each(names))
+  with_tool(() => {
+    write_file("db/a.html", faulty("A"))
+    write_file("copy.html", faulty("A"))
+    once = run_command("{first} copy.html")
+    expect once.stdout.starts_with("{first}:3: ")
+      and once.stdout.ends_with("2 problems in 4 steps\n")
+    expect run_command("{first} copy.html {again}") == once
+    expect run_command("--steps {first} {again}") == run_command("--steps {first}")
+  })
+}

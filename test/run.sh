@@ -59,6 +59,15 @@ done
 
 cat drain.html | expect_exit 0 "$PROGRAM" /dev/stdin
 
+# A runbook is checked once under all of its names, and a link to any of them leads to it.
+ln -s db/b.html soft.html
+ln db/b.html hard.html
+for link in db/b.html alias/b.html soft.html hard.html; do
+  echo "<ol><li>If so, go to step 9 of <a href=$link>B</a>.</ol>" > first.html
+  expect_exit 1 "$PROGRAM" soft.html db/b.html hard.html alias/b.html first.html
+  expect_text out '1 problem in 2 steps'
+done
+
 expect_exit 2 "$PROGRAM" missing
 expect_text err 'no such file or folder'
 
