@@ -21,7 +21,7 @@ import ./tokens { HtmlParser }
 
 // Checks the routes through runbooks that were exported as HTML.
 data Options {
-  runbooks: Files,
+  runbooks: Files,   // a page, or a folder of them
   hosts: cli.File?,  // the host list, as NAME active or NAME retired on each line
   pairs: cli.File?,  // commands that undo each other, as PAUSE => UNDO on each line
   steps: Bool,       // only list the steps, with the numbers that a browser shows
@@ -137,7 +137,15 @@ fn run(options: Options) -> u8 {
 
   hosts = if options.hosts is some(file) { read_list(file, Hosts.parse) } else { Hosts.new() }
   pairs = if options.pairs is some(file) { read_list(file, Pairs.parse) } else { Pairs.new() }
-  reached = sources.reach(options.runbooks) catch e { fail Failure { message: e.unquoted() } }
+  reached = sources.reach(options.runbooks) catch e {
+    fail Failure {
+      message: match e {
+        io.Error(error) => error.unquoted()
+        sources.NoPages(empty) => "{empty.folder}: it has no .html or .htm pages"
+      },
+    }
+  }
+
   kept = sources.distinct(reached)
   site = sources.site_of(reached, kept)
   var runbooks = List<Runbook>()

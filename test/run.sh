@@ -68,6 +68,28 @@ for link in db/b.html alias/b.html soft.html hard.html; do
   expect_text out '1 problem in 2 steps'
 done
 
+# A folder's pages are named and ordered as arguments are, whatever bytes their names have. Pipes
+# and links to folders are passed over, and a link to a page is that page.
+mkdir -p docs/db
+for name in 'b c' 'db/a' 'e\033' 'n\nl' '\364\217\277\277' '\377'; do
+  cp drain.html "docs/$(printf "$name").html"
+  set -- "$@" "docs/$(printf "$name").html"
+done
+mkfifo docs/pipe.html
+ln -s .. docs/db/up.html
+ln -s '../b c.html' docs/db/same.html
+"$PROGRAM" --steps "$@" > named
+expect_exit 0 "$PROGRAM" --steps docs
+cmp out named
+
+# A link that's broken or that leaves the folder is never passed as clean.
+for target in gone.html ../drain.html; do
+  ln -sf $target docs/link.html
+  expect_exit 2 "$PROGRAM" docs
+  expect_text err 'runbook-check: docs/link.html: '
+  test ! -s out
+done
+
 expect_exit 2 "$PROGRAM" missing
 expect_text err 'no such file or folder'
 
