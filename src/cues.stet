@@ -32,7 +32,7 @@ pub fn find(words: [Word], titles: Titles, pairs: Pairs) -> List<Cue> {
     }
   }
 
-  cues.append(plain_links(words, cues))
+  cues.append(plain_links(words, cues, titles))
   for start in 0..words.size {
     for found in pairs.read(words, start) {
       if not is_forbidden(words, start) {
@@ -239,7 +239,7 @@ fn read_jump(words: [Word], at: Size, titles: Titles) -> Cue? {
     and (reference.ranges.is_empty()
       or reference.names_phase()
       or key_at(words, after).starts_with("#"))
-    and not names_runbook(link, words[after..reference.end])
+    and not names_runbook(link, words[after..reference.end], titles)
     and key_at(words, after - 1) != "with"
   is_in_passing = key_at(words, at - 1) == "you" and key_at(words, at - 2) is "before" | "after"
   verb: Verb = if is_visit or is_in_passing or is_negated(words, at) { :mention } else { :go }
@@ -291,7 +291,7 @@ fn read_sequel(words: [Word], at: Size, titles: Titles, previous: Cue?) -> Cue? 
 }
 
 // A link with a scheme or a host could lead to anything, so it has to say that it's a runbook.
-fn names_runbook(link: Str, text: [Word]) -> Bool {
+fn names_runbook(link: Str, text: [Word], titles: Titles) -> Bool {
   (address, _) = link.cut('#')
   is_beside = not address.contains(":")
     and not address.starts_with("//")
@@ -299,6 +299,7 @@ fn names_runbook(link: Str, text: [Word]) -> Bool {
   description = "{link} {quote(text)}".lower_ascii()
   address.is_empty()
     or is_beside
+    or titles.folder_links.has(link)
     or ["runbook", "playbook", "procedure"].any(word => description.contains(word))
 }
 
@@ -322,7 +323,7 @@ fn read_mention(words: [Word], at: Size, titles: Titles) -> Cue? {
 }
 
 // The links that aren't part of any cue.
-fn plain_links(words: [Word], cues: [Cue]) -> List<Cue> {
+fn plain_links(words: [Word], cues: [Cue], titles: Titles) -> List<Cue> {
   var links = List<Cue>()
   for start, word in words {
     link = word.link else continue
@@ -332,7 +333,8 @@ fn plain_links(words: [Word], cues: [Cue]) -> List<Cue> {
       continue
     }
 
-    is_route = names_runbook(link, words[start..end]) and not is_background(words, start, end)
+    is_route =
+      names_runbook(link, words[start..end], titles) and not is_background(words, start, end)
     verb: Verb = if is_route { :see } else { :mention }
     links.push(Cue { start, end, action: :refer(verb, Reference { place: :link(link), end }) })
   }

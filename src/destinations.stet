@@ -52,6 +52,7 @@ pub fn Runbook.titles(self) -> Titles {
   Titles.of(
     @headings.keys(),
     has_phases: @outline.sections.any((_, each) => each.phase is not none),
+    folder_links: @links.to_folders,
   )
 }
 

@@ -17,15 +17,26 @@ pub fn Site.add(edit self, location: Location, runbook: Size) {
   if location.real_path is some(path) { _ = @by_real_path.get_or_insert(path_names(path), runbook) }
 }
 
-// The runbook that each of a page's links leads to, if it has a path and that's being checked.
-pub data Links { targets: Map<Text, Size> = Map() }
+// A page's links that have a path, and lead to a runbook that's being checked.
+pub data Links {
+  targets: Map<Text, Size> = Map(),
+  to_folders: Set<Text> = Set(),  // those that get there as a folder's index.html
+}
 
 pub fn Site.links_of(self, page: Page, from: Location) -> Links {
   var links = Links {}
   for block in page.blocks {
     for span in block.spans {
       link = span.link else continue
-      if @find(from, path_of(link)) is some(runbook) { links.targets[link] = runbook }
+      path = path_of(link)
+      if path.is_empty() or path.starts_with("/") or path.has(':') { continue }
+      relative = path.percent_decode() else continue
+      if @find(from, relative) is some(runbook) {
+        links.targets[link] = runbook
+      } else if @find(from, "{relative.trim_suffix("/")}/index.html") is some(runbook) {
+        links.targets[link] = runbook
+        links.to_folders.add(link)
+      }
     }
   }
 
@@ -35,11 +46,8 @@ pub fn Site.links_of(self, page: Page, from: Location) -> Links {
 // A link without its query and its anchor. If that's empty, it stays in its own page.
 pub fn path_of(link: Str) -> Str { link.cut('#').0.cut('?').0 }
 
-fn Site.find(self, from: Location, path: Str) -> Size? {
-  if path.is_empty() or path.starts_with("/") or path.has(':') { return none }
-
+fn Site.find(self, from: Location, relative: Str) -> Size? {
   // The names that the files were given by come first, since a file may be a link to elsewhere.
-  relative = try path.percent_decode()
   if @by_name.get(beside(from.name, relative)) is some(runbook) { return runbook }
   @by_real_path.get(beside(try from.real_path, relative))
 }

@@ -852,3 +852,82 @@ test "a folder gets the report that naming each of its pages once would" (seed: 
     }
   })
 }
+
+test "a link to a folder leads to its index.html" with scenarios {
+  with_tool(() => {
+    write_file("pairs.txt", mute_pair)
+    write_steps("site/failover/index.html", "Failover", [
+      mute,
+      `If it fails, continue with <a href="../rollback/">the rollback</a>.`,
+      `If it is slow, continue with <a href="../rollback#unmute">the unmuting</a>.`,
+      unmute,
+    ])
+    write_steps("site/rollback/index.html", "Rollback", [
+      "Demote the replica.",
+      "<a id=unmute></a>{unmute}",
+    ])
+    expect run_command("--pairs pairs.txt site")
+      == CommandResult { stdout: "0 problems in 6 steps\n" }
+  })
+}
+
+test "its anchor is looked for there, however the page was named" with scenarios {
+  rollback = each("site/rollback/index.html", "/here/site/rollback/index.html", "./site/rollback/")
+  with_tool(() => {
+    write_steps("site/failover/index.html", "Failover", [
+      `If it fails, go to <a href="../rollback/#demote">the demotion</a>.`,
+      "Look.",
+    ])
+    write_steps("site/rollback/index.html", "Rollback", ["Demote the replica."])
+    expect run_command("site/failover/index.html {rollback}") == report_of([
+      `site/failover/index.html:3: Failover, step 1: dead end: "go to the demotion" links to an anchor that isn't there`,
+      `  path: Failover: 1 → "go to the demotion"`,
+      "1 problem in 3 steps",
+    ])
+  })
+}
+
+// Checks a page whose second step has the words, with an index.html that has no undo.
+fn check_link(words: Str, address: Str, index: Str) -> CommandResult {
+  write_file("pairs.txt", mute_pair)
+  write_steps("db/a.html", "A", [mute, words.replace("@", "<a href='{address}'>"), unmute])
+  write_steps(index, "B", ["Look.", "<a id=s></a>Look again."])
+  run_command("--pairs pairs.txt db/a.html '{index}'")
+}
+
+test "a link to a folder is a route wherever a link to its page is" with scenarios {
+  words = each(
+    "If so, go to @that</a>.",
+    "If so, see @that</a>.",
+    "If so, continue with @that</a>.",
+    "If so, go to step 2 of @that</a>.",
+  )
+  (address, index) = each(
+    ("../undo/", "undo/index.html"),
+    ("../undo?v=2", "undo/index.html"),
+    ("a%20b#s", "db/a b/index.html"),
+    ("./", "db/index.html"),
+    (".", "db/index.html"),
+    ("../#s", "index.html"),
+    ("..", "index.html"),
+  )
+  with_tool(() => {
+    ended = check_link(words, address, index)
+    expect ended.stdout.contains("in effect at the ending in B, step 2")
+    expect ended == check_link(words, "../{index}#{address.cut('#').1 else ""}", index)
+  })
+}
+
+test "a link to a folder whose index.html isn't being checked is a link to another site"
+    with scenarios {
+  words = each("Go to @that</a>.", "If so, see @that</a>.", "If so, continue with @that</a>.")
+  (address, index) = each(
+    ("../undo/", "undo/index.htm"),
+    ("../undo/", "undo/more/index.html"),
+    ("undo/", "undo/index.html"),
+    ("/undo/", "undo/index.html"),
+  )
+  with_tool(() => {
+    expect check_link(words, address, index) == check_link(words, "https://example.com/", index)
+  })
+}

@@ -57,10 +57,15 @@ pub fn title_key(title: [Word]) -> Text {
 }
 
 // The keys of a runbook's headings. They're in order, so that the start of one can be looked up.
-pub type Titles { keys: List<Text>, has_phases: Bool }
+// `folder_links` are its links that lead to a runbook by naming that one's folder.
+pub type Titles { keys: List<Text>, has_phases: Bool, pub readonly folder_links: Set<Text> }
 
-pub fn Titles.of(keys: [Text], has_phases: Bool = false) -> Titles {
-  Titles { keys: keys.sorted(), has_phases }
+pub fn Titles.of(
+  keys: [Text],
+  has_phases: Bool = false,
+  take folder_links: Set<Text> = Set(),
+) -> Titles {
+  Titles { keys: keys.sorted(), has_phases, folder_links }
 }
 
 fn Titles.first_from(self, key: Str) -> Str? {
