@@ -16,6 +16,8 @@ pub data Runbook {
 }
 
 pub fn Runbook.of(take file: Text, take outline: Outline, take links: Links) -> Runbook {
+  claim result.file == old file
+
   var headings = Map<Text, List<Size>>(), markers = Map<(Size?, Text), List<Size>>()
   for at, block in outline.page.blocks {
     if block.kind is :step(number) and number.heading() is some(heading) {

@@ -44,6 +44,8 @@ fn read_list<T: Owned>(file: cli.File, parse: fn(Str) -> T fails lists.InvalidLi
 }
 
 fn read_runbook(source: Source, site: Site) -> Runbook {
+  claim if succeeds { result.file == source.location.name }
+
   file = source.location.name
   bytes = io.read(source.path) catch e { fail Failure { message: e.unquoted() } }
   html = mime.decode_web_page_strict(bytes, "text/html") catch _ {
@@ -149,7 +151,12 @@ fn run(options: Options) -> u8 {
   kept = sources.distinct(reached)
   site = sources.site_of(reached, kept)
   var runbooks = List<Runbook>()
-  for source in kept { runbooks.push(read_runbook(source, site)) }
+  for at, source in kept {
+    invariant runbooks.size == at
+      and every done in 0..at { runbooks[done].file == kept[done].location.name }
+
+    runbooks.push(read_runbook(source, site))
+  }
 
   // An export that lost its lists mustn't pass as clean.
   if runbooks.all(runbook => runbook.outline.steps.is_empty()) {

@@ -13,6 +13,20 @@ pub data NoPages { folder: Text }
 
 // Returns them in order, each as often as it's reached.
 pub fn reach(named: [cli.File]) -> List<Source> {
+  // No argument is left out. Each stands for something, and none of that is lost.
+  claim if succeeds {
+    every file in named {
+      any sources_of(_, name) returned found {
+        name == "{file}" and not found.is_empty() and every source in found {
+          any each in result { identical(each, source) }
+        }
+      }
+    }
+  }
+
+  // Nor is a folder that can't be listed passed over.
+  claim if succeeds { sources_of never failed and io.list_names never failed }
+
   var reached = List<Source>()
   for file in named { reached.append(sources_of(file.path(), "{file}")) }
   reached
@@ -86,6 +100,15 @@ fn Source.of(take path: Path, name: Str, stat: io.Stat?) -> Source {
 
 // Keeps each file only where it's first reached.
 pub fn distinct(reached: [Source]) -> List<Source> {
+  // No file is there twice, and none is lost.
+  claim every at, source in result {
+    every before in 0..at { result[before].identity != source.identity }
+  }
+
+  claim every source in reached {
+    any each in result { each.identity == source.identity }
+  }
+
   var kept = List<Source>(), seen = Set<Identity>()
   for source in reached {
     if seen.add(source.identity) { kept.push(source) }
