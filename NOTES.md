@@ -1,7 +1,7 @@
 # Notes
 
 ## Open questions
-- **Is a page that's a symbolic link to somewhere outside its folder checked?** No. The tool may read only what the command line names, so it's a file that can't be read, and the run is refused (rule 7). Naming that page itself does work, so this falls short of rule 16. Following it would take leave to read any file.
+- **Is a page that's a symbolic link to somewhere outside its folder checked?** No. The tool may read only what the command line names, so it's a file that can't be read, and the run is refused (rule 7). Naming the pages in place of the folder does work, so this falls short of rule 16. Following it would take leave to read any file.
 - **Is a symbolic link to a folder entered?** Only if the command line names it. Inside a folder it's passed over, as everything is that isn't a page.
 - **Are two hard links to one file the same runbook?** Yes, as with a symbolic link. Its own links are read from where it's first reached.
 
@@ -109,6 +109,4 @@ Pauses and hosts
 
 Files
 - A runbook has to be UTF-8, or declare its encoding. If any file can't be read, nothing is reported.
-- A folder stands for its pages at any depth, in the byte order of their paths. Those are the files whose names end in ".html" or ".htm", in any case, leaving out each file and folder whose name starts with a dot. A folder with no pages is an error.
-- A runbook that's reached twice is checked once, in the place and under the name by which it's first reached.
-- A folder below the named one that can't be listed is a file that can't be read, and so is a page that's a broken link.
+- A folder below the named one that can't be listed is a file that can't be read.
