@@ -99,3 +99,136 @@ Each of these follows README.md or NOTES.md, but could hurt a user. I saw them a
 - **Should more wordings be endings or jumps?** After "If it fails,", each of these hid a pause: "do not
   proceed further", "do not continue with this procedure", "stop right here", "stop at once", "stop the
   runbook", "stop…", "⛔ stop", "GOTO 4" and "skip this step and the next".
+
+## 2027-01-08, a second review, at 448cd47
+I looked where the review above didn't, and ran the built program on over 300 small inputs:
+- Where a condition or a "do not" stands, cases in tables and bullets, and undos in scripts and SQL.
+- Ways to name a step of another procedure, and titles with punctuation.
+- Numbering under CSS, hidden tabs, tags that are misnested or left open, footnotes, and odd pairs.
+
+I also ran 20,000 pages of random tags and phrases, half of which had steps, and nothing panicked.
+Large inputs took under 5 s each: a table of 50,000 rows, 100,000 hosts, 2,000 pairs, 5,000 footnotes,
+5,000 procedures, 10,000 CSS rules and a 30 MB picture. There's no browser here, so what I say of one
+comes from the HTML standard.
+
+MUTE, UNMUTE and the lists are as above. The pairs also have `STOP SLAVE => START SLAVE` and
+`kubectl scale {d} --replicas=0 => kubectl scale {d} --replicas={n}`. "Clean" means `0 problems`,
+exit 0 and no warning.
+
+### Bugs, worst first
+
+**1. A condition that comes after an undo is often ignored.**
+
+    <ol><li>MUTE</li>
+    <li>Run <code>alertctl unmute orders</code>, but only if the replica is healthy.</li></ol>
+
+- Right: still paused (NOTES.md, rule 2, and "Each condition can go either way"), as it reports without
+  the ", but". README.md's table of undos that may not be run has no such case.
+- Seen: clean. So it is with these after the command: ", if it is healthy; otherwise page the DBA",
+  ", unless db2 or db3 is down", ", if db2 and db3 are healthy" and ", but not if it is down". Yet
+  ", unless db2 is down" is reported.
+- Sound runbooks are reported too. After "Stop, but only if it fails." or "Go to step 3, but only if
+  it fails.", the next step is called unreachable.
+
+**2. "Go to Rollback, step 2" goes to the top of Rollback.** The report itself names steps that way.
+
+    <h2>Failover</h2><ol><li>MUTE</li><li>If it fails, go to Rollback, step 2.</li><li>UNMUTE</li></ol>
+    <h2>Rollback</h2><ol><li>UNMUTE</li><li>Demote.</li></ol>
+
+- Right: still paused at the ending in Rollback, as it reports for "go to step 2 of Rollback". The
+  reader never does Rollback's step 1.
+- Seen: clean. So are "Rollback step 2", "Rollback (step 2)", "continue with Rollback at step 2", and
+  "Rollback, step 2" as a link to the heading.
+- "Go to Rollback, step 3" is clean too, though there's no such step (rule 4). And if Rollback has five
+  steps, "go to Rollback, step 5" gets `"step 5" names a step that isn't there`.
+
+**3. An undo counts although it's forbidden, or is in a comment.**
+
+    <ol><li><pre>STOP SLAVE;</pre></li>
+    <li><pre>SHOW SLAVE STATUS; -- do not START SLAVE yet</pre></li></ol>
+
+- Right: still paused. README.md says that an undo counts only where the reader is plainly told to run
+  it, and NOTES.md that it doesn't count in an SQL comment, or with words such as "will".
+- Seen: clean, and so is `/* START SLAVE; */`. A `--` that starts its line is read rightly.
+- After MUTE, each of these steps is clean too, with the undo's command for X:
+  - "X must not be run yet." and "X will undo this."
+  - "Do not, under any circumstances, run X."
+  - "You can't run step 1 of Cleanup yet.", where that step is UNMUTE. "You can't run X yet." is reported.
+
+**4. Two tags closed in the wrong order hide the rest of the page.**
+
+    <h1>F</h1><p>Check:</p><code><pre>uptime</code></pre>
+    <ol><li>MUTE</li><li>If it fails, go to step 9.</li><li>UNMUTE</li></ol>
+
+- Right: a dead end (rule 4), as it reports with `</pre></code>`. A browser ends the code there either
+  way, and shows the list as ordinary text.
+- Seen: clean. Typed steps below such a block aren't counted either.
+- `<s><p>Old.</s></p>` above a list hides its pauses and its retired hosts (rules 2 and 5).
+- A browser also takes `</br>` for `<br>`. But `<li>Log in to db1.example.com</br>Look.</li>` is clean,
+  and `<p>1. a</br>2. b</br>3. c</p>` is one step (rule 1).
+
+**5. A jump to a heading that's there isn't followed, for some titles.**
+
+    <h2>Failover</h2><ol><li>MUTE</li>
+    <li>If it fails, continue with Demote, drain and restore.</li><li>UNMUTE</li></ol>
+    <h2>Demote, drain and restore</h2><ol><li>Demote.</li></ol>
+
+- Right: still paused, as it reports with the title "Demote and restore". It's a set phrase and the
+  heading's exact title.
+- Seen: clean. So it is with "2. Rollback" in both places, and with "continue with Rollback" where the
+  heading ends in a wiki's "[edit]" link.
+- "Go to step 1 of Demote, drain and restore" gets `names a heading that isn't there`.
+
+**6. An undo in one row of a table of cases counts for every row.** After MUTE:
+
+    <li><table><tr><td>Healthy</td><td>Tell the team.<ul><li>UNMUTE</li></ul></td></tr>
+    <tr><td>Down</td><td>Page the DBA.</td></tr></table></li>
+
+- Right: still paused, by the "Down" row, as it reports without the `<ul>` or without "Tell the team."
+  README.md lists a table of cases as a branch.
+- Seen: clean. So is a row whose first cell is the undo in a `<pre>`.
+
+**7. A code block with a `<div>` for each line is misread.** Some highlighters write them so.
+
+    <ol><li><pre><div>kubectl scale api \</div><div> --replicas=0</div></pre></li></ol>
+
+- Right: still paused, as it reports with a plain line break. A browser shows the same two lines.
+- Seen: clean. In such a block, an undo also counts in a `#` comment below a command, or between
+  `if …; then` and `fi`. With plain line breaks both are reported.
+
+**8. An ordinary sentence is taken for an ending.**
+
+    <ol><li>MUTE</li><li>Confirm that the job has started and finished.</li><li>UNMUTE</li></ol>
+
+- Right: no problems, since nothing tells the reader to stop (rule 3).
+- Seen: still paused, with a path that ends `2 → "finished"`, and step 3 is called unreachable. "Note the
+  start and end." does the same. A table with the columns "Start" and "End" gets the pause reported.
+
+### For the owner to decide
+I saw each of these. They follow README.md or NOTES.md, or those leave them open.
+
+- **Should these undos count?** After a pause, each is clean:
+  - in one bullet after "Do one of the following:", or after "Alternatively,"
+  - in the substeps of "If it is healthy, turn the alerts back on.", which has no colon
+  - in the second sentence of a "Yes:" bullet, or in a list inside a bullet that says only "No"
+  - in a second list, under a bold "Rollback" or in `<details><summary>Rollback</summary>`
+  - in a here-document that writes `undo.sh`, or in a shell function that's never called
+- **Should a tab that a script opens be read?** With `.tab{display:none}.tab.active{display:block}`, or
+  `<div role="tabpanel" hidden>`, a pause in the second tab is clean, and with that CSS so are a retired
+  host and a dead end. README.md lists hidden text as a limit, but NOTES.md says that a tab is read.
+- **Should more ways of naming a procedure be followed?** "Follow the Rollback procedure" hid a pause.
+  "Follow the Recovery procedure" and "go to step 1 in Recovery" are clean with no such heading, though
+  NOTES.md's rule on a title that isn't there seems to make both dead ends. "Make sure you skip step 3"
+  and "skip over step 3" hid a pause too.
+- **Should a pair fit more spellings of its pause?** Each of these is clean with no undo at all:
+  - `systemctl stop api`, if the pair starts with `sudo` or `/usr/bin/`
+  - `iptables -A INPUT -j DROP -s 1.2.3.4`, if the pair has `-s {ip} -j DROP`
+  - `ssh db2 "cd /; systemctl stop api"`, with README.md's own pair for ssh
+  - `STOP SLAVE\G`
+- **Should a pair be able to hold JSON?** In `curl -d '{"enabled":false}' {url}`, the braces are taken
+  for a placeholder without a word. The undo with `true` is then reported as a second pause, and any
+  other `curl -d` to an address as a pause too.
+- **Should a wiki's references be footnotes?** `<ol class="references">` is read as steps. So a sound
+  runbook that cites one between a pause and its undo is reported, "at the ending in References".
+- **Is the limit on repeats too low?** Twenty steps that each repeat the two above them if they fail are
+  refused. README.md's example is of repeats that each take in all the others.
