@@ -931,3 +931,55 @@ test "a link to a folder whose index.html isn't being checked is a link to anoth
     expect check_link(words, address, index) == check_link(words, "https://example.com/", index)
   })
 }
+
+fn write_lines(file: Str, lines: [Str]) { write_file(file, "{lines.join("\n")}\n") }
+
+test "line numbers hide no command and no host" with scenarios {
+  with_tool(() => {
+    write_file("hosts.txt", "db1.example.com retired")
+    write_file("pairs.txt", mute_pair)
+    write_lines("a.html", [
+      "<h1>Failover</h1>",
+      "<ol>",
+      `<li>Run:<pre><span class="linenos">1</span>alertctl mute orders`,
+      `<span class="linenos">2</span>db1.example.com</pre></li>`,
+      `<li>Run:<pre><span class="ln"> 9</span>alertctl mute billing`,
+      `<span class="ln">10</span>uptime</pre></li>`,
+      "<li>Run <code>alertctl unmute billing</code>.</li>",
+      "</ol>",
+    ])
+    expect run_command("--hosts hosts.txt --pairs pairs.txt a.html") == report_of([
+      `a.html:3: Failover, step 1: still paused: "alertctl mute orders" is still in effect at the ending in Failover, step 3 (line 7)`,
+      `  path: Failover: 1 → "alertctl mute orders" → 2 → 3 → end`,
+      "a.html:4: Failover, step 1: retired host: db1.example.com",
+      "  path: Failover: 1",
+      "2 problems in 3 steps",
+    ])
+  })
+}
+
+test "a code block has the lines that a browser shows" with scenarios {
+  with_tool(() => {
+    write_lines("pairs.txt", [
+      `alertctl mute {service} => alertctl unmute {service}`,
+      `kubectl scale {d} --replicas=0 => kubectl scale {d} --replicas={n}`,
+    ])
+    write_lines("a.html", [
+      `<style>.line{display:block}</style>`,
+      "<h1>Failover</h1>",
+      "<ol>",
+      `<li>Run:<pre><span class="line">cd /srv</span><span class="line">alertctl mute orders</span></pre></li>`,
+      `<li>Run:<pre><div>kubectl scale api \</div><div> --replicas=0</div></pre></li>`,
+      "<li>Run:<pre><div>uptime</div><div># alertctl unmute orders</div></pre></li>",
+      "</ol>",
+    ])
+    expect run_command("--pairs pairs.txt a.html") == report_of([
+      `a.html:4: Failover, step 1: still paused: "alertctl mute orders" is still in effect at the ending in Failover, step 3 (line 6)`,
+      `  path: Failover: 1 → "alertctl mute orders" → 2 → 3 → end`,
+      `  misses: "alertctl unmute orders" in Failover, step 3 (line 6)`,
+      `a.html:5: Failover, step 2: still paused: "kubectl scale api --replicas=0" is still in effect at the ending in Failover, step 3 (line 6)`,
+      `  path: Failover: 1 → 2 → "kubectl scale api --replicas=0" → 3 → end`,
+      "2 problems in 3 steps",
+    ])
+  })
+}
