@@ -23,6 +23,7 @@
 15. A runbook with no typed steps or phases gets the report that it would if they weren't looked for.
 16. A folder gets the same report and exit code as naming its pages in that order would.
 17. No problem is reported twice because its runbook was reached twice.
+18. A code block's line numbers, marked as README.md says, never change a report.
 
 ## Other rules
 Steps
@@ -43,6 +44,10 @@ Steps
 - In an ambiguous range, each step that could be the first goes with the nearest one that could be the last, below it if possible.
 - A title that isn't there is a dead end only after a phrase such as "go to", "follow" or "skip", and only if it comes after a step's number or ends in "procedure". So "continue with Rollback" and "go to the Rollback section" aren't dead ends, since they can't be told from "go to Grafana". One with the word "runbook" in it is another document, though "step 3 of the runbook" means this one.
 - A loop with no way out is reported once, and only if a route gets into it. One that can be left only by a dead end is reported only as that dead end.
+
+Code blocks
+- A `<p>` in code is a line, as a `<div>` is, unless the page's CSS displays it inline. Flex, grid and a table's parts count as blocks. Mere space between two such lines isn't a blank line, so a `\` carries on past it.
+- An element with a line number's class is passed over in any code, and outside code if it's a block or a table's cell, as a column of numbers is. Among words of prose it's read. A link can still lead to its id.
 
 Typed steps
 - The step that a typed number has to follow may be a list's item. A wrong number doesn't restart the steps.

@@ -53,6 +53,7 @@ test "a script gets the same report however its lines are marked up and numbered
 ) {
   // A browser shows no line for an element with nothing in it, unless there's a break.
   shown = script.filter(line => line != :blank or layout is :plain | :breaks | :spans | :divs)
+    + [:look]  // so that a \ always has a line to carry on to
   lines = List.filled_by(shown.size, at => {
     number = numbering.html.replace("0", "{at + 9}")
     layout.line.replace("#", number).replace("@", shown[at].code)

@@ -17,6 +17,8 @@ pub fn is_block(name: Str) -> Bool {
       | "tbody" | "tfoot" | "thead" | "tr" | "ul"
 }
 
+pub fn is_code(name: Str) -> Bool { name is "pre" | "code" | "kbd" | "tt" | "samp" }
+
 // Only a table's own tags can close anything outside a cell.
 fn is_barrier(name: Str) -> Bool { name is "table" | "td" | "th" | "caption" | "template" }
 

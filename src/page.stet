@@ -1,9 +1,10 @@
 // A page as its reader sees it: a flat list of headings, step numbers and paragraphs.
 import html
 import html/appearance
+import ./line_numbers
 import ./nesting
 import ./numbering { Counting, Format }
-import ./style { Marker, Sheet }
+import ./style { Display, Marker, Sheet }
 import ./tokens { Characters, StartTag, Token }
 
 // Text from one line of the source. A line break in it is one that the reader sees.
@@ -78,8 +79,12 @@ pub data Page {
   footnote_ids: Set<Text> = Set(),  // the ids that are on or in an element for footnotes
 }
 
+// What ends where an element starts, and again where it ends.
+type Edge = nothing | line_of_code | block
+
 // What an element passes on to its contents.
 type Context {
+  edge: Edge = :nothing,  // this one is the element's own
   kind: Kind = :paragraph,
   depth: Size = 0,
   list: Size = 0,
@@ -88,6 +93,7 @@ type Context {
   is_code: Bool = false,
   is_hidden: Bool = false,
   is_struck: Bool = false,
+  is_line_number: Bool = false,
   is_in_table: Bool = false,
   holds_footnotes: Bool = false,   // it's on or in an element whose class says so
   is_footnote_list: Bool = false,  // the innermost list is in such an element
@@ -95,6 +101,8 @@ type Context {
 }
 
 fn Context.is_plain(self) -> Bool { @depth == 0 and not @is_in_table and not @holds_footnotes }
+
+fn Context.is_read(self) -> Bool { not (@is_hidden or @is_struck or @is_line_number) }
 
 // `blocks` has each item's block, or none for an item that's counted but shows no number.
 type OpenList { counting: Counting = Counting {}, blocks: List<Size?> = [] }
@@ -107,6 +115,7 @@ type Reader {
   lists: List<OpenList> = [OpenList {}],  // the first is for items that are in no list
   is_in_block: Bool = false,  // whether more text goes into the last block
   breaks: Size = 0,  // how many <br>s that block has
+  is_between_lines: Bool = false,  // an element that's a line of code has just ended
   waiting: List<Span> = [],  // pictures and links with no words, which have no block yet
 }
 
@@ -115,9 +124,12 @@ pub fn Page.of(tokens: [Token]) -> Page {
 
   // A browser has one of each of these, whether or not the page writes them.
   for name in ["html", "body"] { reader.start(first_tag(tokens, name)) }
-  for token in tokens {
+  numbers = line_numbers.find(tokens)
+  for at, token in tokens {
     match token {
-      :start(tag) => if tag.name is not "html" | "head" | "body" { reader.start(tag) }
+      :start(tag) => if tag.name is not "html" | "head" | "body" {
+        reader.start(tag, is_line_number: numbers.has(at))
+      }
       :end(tag) => reader.close_to(nesting.open_after_end(reader.open, tag.name))
       :characters(characters) => reader.add_characters(characters)
     }
@@ -171,14 +183,31 @@ fn Reader.close_to(edit self, kept: Size) {
     if @open[at].name is "ol" | "li" { @place_waiting() }
   }
 
-  for at, tag in @open[kept..] {
-    if nesting.is_block(tag.name) and not @contexts[kept + at + 1].is_hidden {
-      @is_in_block = false
-    }
+  for at in kept..@open.size {
+    edge = @contexts[at + 1].edge
+    @cross(edge)
+    if edge == :line_of_code { @is_between_lines = true }
   }
 
   @open.truncate(kept)
   @contexts.truncate(kept + 1)
+}
+
+fn edge_of(name: Str, display: Display, is_code: Bool) -> Edge {
+  if nesting.is_block(name) and not (is_code and name is "div" | "p") { return :block }
+  if is_code and display is :block | :list_item { :line_of_code } else { :nothing }
+}
+
+fn Reader.cross(edit self, edge: Edge) {
+  if edge != :nothing { @is_between_lines = false }
+  if edge == :block { @is_in_block = false }
+  if edge == :line_of_code
+      and @is_in_block
+      and edit @page.blocks[@page.blocks.size - 1].spans.last() is some(last)
+      and last.is_code
+      and not last.text.ends_with("\n") {
+    last.text.add("\n")
+  }
 }
 
 // A browser ignores a number that doesn't fit in 32 bits.
@@ -186,21 +215,23 @@ fn integer_attribute(tag: StartTag, name: Str) -> i32? {
   i32.of(try appearance.parse_integer(try tag.get(name)))
 }
 
-fn Reader.start(edit self, tag: StartTag) {
+fn Reader.start(edit self, tag: StartTag, is_line_number: Bool = false) {
   @close_to(nesting.open_before_start(@open, tag.name))
   @open.push(tag)
   style = @sheet.style_of(@open)
-  var context = copy @context()
+  var context = Context { ..@context(), edge: :nothing }
   context.is_hidden = context.is_hidden or style.display == :hidden
   context.is_struck = context.is_struck or style.is_struck
   context.marker = style.marker else context.marker
-  if tag.get("class") is some(classes)
-      and classes.words().any(name => name is "footnote" | "footnotes") {
-    context.holds_footnotes = true
-  }
+  if tag.has_class(name => name is "footnote" | "footnotes") { context.holds_footnotes = true }
+  if nesting.is_code(tag.name) { context.is_code = true }
+  if is_line_number { context.is_line_number = true }
 
-  if not context.is_hidden {
-    if nesting.is_block(tag.name) { @is_in_block = false }
+  if context.is_line_number and not context.is_hidden {
+    @add_anchors(tag, context)
+  } else if not context.is_hidden {
+    context.edge = edge_of(tag.name, style.display, context.is_code)
+    @cross(context.edge)
     if tag.name is "ol" | "li" { @place_waiting() }
     @add_anchors(tag, context)
     @enter(tag, edit context)
@@ -263,11 +294,7 @@ fn Reader.enter(edit self, tag: StartTag, edit context: Context) {
       context.is_footnote_list = context.holds_footnotes
       @lists.push(list)
     }
-    "pre" => {
-      context.kind = :code
-      context.is_code = true
-    }
-    "code" | "kbd" | "tt" | "samp" => context.is_code = true
+    "pre" => context.kind = :code
     "a" => context.link = tag.get("href")?.trim()
     "img" | "frame" => @add_picture(tag, context)
     "iframe" => {
@@ -304,7 +331,7 @@ fn Reader.add_picture(edit self, tag: StartTag, context: Context) {
 // It joins any text before it, since a block of its own would come between an "if" and its
 // "otherwise". If there's none, it waits for the text after it.
 fn Reader.add_wordless(edit self, take span: Span, context: Context) {
-  if context.is_hidden or context.is_struck { return }
+  if not context.is_read() { return }
   if edit @page.blocks.last() is some(block)
       and block.kind is not :step(_)
       and (block.kind == :footnote) == (context.footnote is not none) {
@@ -359,8 +386,9 @@ fn Reader.add_characters(edit self, characters: Characters) {
 
 // Filler, such as a space, can separate words but doesn't start a block.
 fn Reader.add_text(edit self, text: Str, line: Size, context: Context, is_filler: Bool) {
-  if context.is_hidden or context.is_struck or text.is_empty() { return }
-  if not @is_in_block and is_filler { return }
+  if not context.is_read() or text.is_empty() { return }
+  if is_filler and (not @is_in_block or (@is_between_lines and context.is_code)) { return }
+  @is_between_lines = false
   if not @is_in_block and context.footnote is some(block) {
     @page.blocks[block].spans.push(Span { text: "\n", line })
     @is_in_block = true

@@ -1,11 +1,11 @@
-// The few CSS properties that decide which items a reader sees, and how they're numbered.
+// The few CSS properties that decide what a reader sees, on which lines and with what numbers.
 import html/css_syntax
 import html/specificity
 import ./numbering { Format }
 import ./selectors { Selector }
 import ./tokens { StartTag }
 
-pub type Display = hidden | list_item | other
+pub type Display = hidden | list_item | block | other
 pub type Marker = number(Format) | bullet | blank | unknown
 
 pub data Style {
@@ -111,13 +111,18 @@ fn read_property(name: Str, value: Str) -> Property? {
   match name {
     "display" if value == "none" => :display(:hidden)
     "display" if value.starts_with("revert") or value.contains("var(") => :unknown_display
-    "display" => :display(if value.contains("list-item") { :list_item } else { :other })
+    "display" if value.contains("list-item") => :display(:list_item)
+    "display" => :display(if is_block_level(value) { :block } else { :other })
     "list-style" | "list-style-type" => :marker(read_marker(value))
     "text-decoration" | "text-decoration-line" => :struck(value.contains("line-through"))
     "counter-reset" | "counter-set" | "counter-increment" if value.contains("list-item") => :counter
     "content" if value.contains("counter") => :counter
     else => none
   }
+}
+
+fn is_block_level(display: Str) -> Bool {
+  display.cut(' ').0 is "block" | "flex" | "grid" | "flow-root" or display.starts_with("table")
 }
 
 fn read_marker(value: Str) -> Marker? {
@@ -156,6 +161,7 @@ fn default_style(element: StartTag) -> Style {
     "ol" => style.marker = :number(:decimal)
     "ul" | "menu" => style.marker = :bullet
     "li" => style.display = :list_item
+    "div" | "p" => style.display = :block
     "del" | "s" | "strike" => style.is_struck = true
     "script" | "style" | "title" | "template" | "noscript" => style.display = :hidden
     else => {}
@@ -184,7 +190,7 @@ pub fn Sheet.style_of(self, lineage: [StartTag]) -> Style {
       if rule.declarations.any(each => each.property is not :struck(_)) { is_uncertain = true }
       if rule.selector.is_specific() {
         possible.append(
-          rule.declarations.filter(each => each.property is :display(:list_item | :other))
+          rule.declarations.filter(each => each.property is :display(:list_item | :block | :other))
         )
       }
     }

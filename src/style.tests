@@ -24,7 +24,7 @@ test "a rule beats the type attribute, and the style attribute beats a rule" {
 
 test "the more specific rule wins, then the later one, unless one is important" {
   expect styled(`.steps { display: none } ol { display: block }`).display == :hidden
-  expect styled(`ol { display: none } p, ol { display: block }`).display == :other
+  expect styled(`ol { display: none } p, ol { display: block }`).display == :block
   expect styled(`ol { display: none !important }`, own: "display: block").display == :hidden
 }
 

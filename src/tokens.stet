@@ -21,3 +21,7 @@ pub fn StartTag.get(self, name: Str) -> Str? {
   attribute = try @attributes.first_where(each => each.name == name)
   attribute.value
 }
+
+pub fn StartTag.has_class(self, is_wanted: fn(Str) -> Bool) -> Bool {
+  @get("class") is some(classes) and classes.words().any(name => is_wanted(name))
+}
