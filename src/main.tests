@@ -983,3 +983,36 @@ test "a code block has the lines that a browser shows" with scenarios {
     ])
   })
 }
+
+test "a condition counts when it comes after an undo, a stop or a jump" with scenarios {
+  with_tool(() => {
+    write_file("pairs.txt", mute_pair)
+    write_lines("a.html", [
+      "<h1>Failover</h1>",
+      "<ol>",
+      "<li>Run <code>alertctl mute orders</code>.</li>",
+      "<li>Run <code>alertctl mute billing</code>.</li>",
+      "<li>Run <code>alertctl mute search</code>.</li>",
+      "<li>Run <code>alertctl unmute orders</code>, but only if the replica is healthy.</li>",
+      "<li>Run <code>alertctl unmute billing</code>, unless db2 or db3 is down.</li>",
+      "<li>Run <code>alertctl unmute search</code>, and if it fails, page the DBA.</li>",
+      "</ol>",
+      "<h1>Checks</h1>",
+      "<ol>",
+      "<li>Stop, but only if it fails.</li>",
+      "<li>Go to step 4, but only if it is slow.</li>",
+      "<li>Read the log.</li>",
+      "<li>Close the ticket.</li>",
+      "</ol>",
+    ])
+    expect run_command("--pairs pairs.txt a.html") == report_of([
+      `a.html:3: Failover, step 1: still paused: "alertctl mute orders" is still in effect at the ending in Failover, step 6 (line 8)`,
+      `  path: Failover: 1 → "alertctl mute orders" → 2 → … → 6 → end`,
+      `  misses: "alertctl unmute orders" in Failover, step 4 (line 6)`,
+      `a.html:4: Failover, step 2: still paused: "alertctl mute billing" is still in effect at the ending in Failover, step 6 (line 8)`,
+      `  path: Failover: 1 → 2 → "alertctl mute billing" → 3 → 4 → 5 → 6 → end`,
+      `  misses: "alertctl unmute billing" in Failover, step 5 (line 7)`,
+      "2 problems in 10 steps",
+    ])
+  })
+}
