@@ -1,4 +1,4 @@
-import ./helpers { read_outline }
+import ./helpers { check_page, read_outline }
 
 // Each part's guard and instructions. A ? marks one that isn't sure, and … a part that leads on.
 fn parts(source: Str) -> Text {
@@ -77,3 +77,60 @@ test "a condition on something else leaves an instruction alone" {
 }
 
 expect parts("If it fails, stop and go to step 4.") == "maybe[go to step 4]"
+
+// The report on a pause, a step with these words, and a last step. Only the words vary.
+fn report_on(words: Str) -> List<Text> {
+  check_page("<h1>A</h1><ol><li>Run pause a.<li>{words}<li>Look.<li id=s>Look.</ol>")
+}
+
+const orders: List<Text> = ["run <code>resume a</code>", "stop", "go to step 4"]
+
+test "a condition after an instruction counts as a plain \"only if\" does, however it's worded" {
+  order = orders[each(0..3)]
+  opening = each(
+    ", if",
+    ", only if",
+    ", unless",
+    ", except if",
+    ", but only if",
+    " but only if",
+    "; but only if",
+    " - but not if",
+    ", and only if",
+    ", but do this only if",
+  )
+  condition = each("it is up", "db2 or db3 is up", "db2, db3 and db4 (all) are up", "step 1 passed")
+  closing = each(".", "", "; otherwise page.", ", otherwise page.", ", and then wait.")
+  expect report_on("{order}{opening} {condition}{closing}")
+    == report_on("{order} if it is up{closing}")
+}
+
+test "so it does in parentheses, after an otherwise, and in the sentence that has the pause" {
+  words = each(
+    "Run resume a (but only if it is up).",
+    "Run resume a (if db2 or db3 is up).",
+    "If so, run resume a. Otherwise run resume a, but only if it is up.",
+    "If so, run resume a. Otherwise run resume a, unless it is down.",
+    "Run resume a. Run pause a, wait and run resume a, but only if it is up.",
+    "Run resume a, but only if:<ul><li>it is up</ul>",
+  )
+  expect report_on(words).first() is some(line) and line.contains("still paused")
+}
+
+test "a condition that has its own instruction leaves the one before it certain" {
+  order = orders[each(0..3)]
+  joiner = each(", and", ", but", " and,", ", then", ";", ",")
+  sequel = each(
+    "if it fails, page the DBA.",
+    "if db2 or db3 is down, page the DBA and wait.",
+    "if it fails then page the DBA; otherwise wait.",
+    "page the DBA if db2 or db3 is down.",
+    "if it fails:<ul><li>Page the DBA.</ul>",
+  )
+  expect report_on("{order}{joiner} {sequel}") == report_on("{order}.")
+}
+
+test "so does one that starts with \"unless\", if it's set apart" {
+  joiner = each(", and", ", but", " and,", ";")
+  expect report_on("Run resume a{joiner} unless it is up, page the DBA.") == []
+}
