@@ -87,6 +87,8 @@ Footnotes
 Conditions
 - Each condition can go either way, so an undo after "If you paused it" is reported as one that a route can miss.
 - A condition covers the rest of its sentence, a code block after it, a sentence that starts with "Then", and a list that it leads into, by a colon or by words such as "the following". It also covers the rest of its paragraph as far as a jump, a stop or an "otherwise".
+- A condition with no instruction of its own, such as ", but only if it's up" or ", unless db2 or db3 is down", is on all that its sentence has asked for so far. If that's both a pause and its undo, a reader may run the pause alone.
+- One that has its own instruction, after a comma, a colon or "then", leaves what came before it certain. "But only if", "but not if" and "unless" straight after a comma are never taken to have one.
 - "Optional." by itself is a condition, as "Optional:" is. A sentence that only ends in "optional" has no say over the next one.
 - A jump with "when", "until" or "can" may or may not be taken. So may a table's row, and a bullet that jumps or stops.
 

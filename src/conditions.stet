@@ -308,7 +308,10 @@ fn read_sentence(words: [Word], found: [Cue], notes: [Note]) -> List<Part> {
         },
       })
     } else if has_condition(text) and not is_other_way {
-      add_condition(edit parts, is_trailing(words, clause))
+      // After another condition it makes no difference, and finding out may take the whole
+      // sentence.
+      is_first = parts[parts.size - 1].guard is :always | :then | :otherwise
+      add_condition(edit parts, is_first and is_trailing(words, clause))
     } else if is_doubtful_lead_in(words, clause) {
       if parts[parts.size - 1].guard != :maybe { add_condition(edit parts, is_trailing: false) }
     } else if is_alternative(words, clause, found) {
@@ -358,22 +361,102 @@ fn points_ahead(words: [Word], end: Int) -> Bool {
 
 // Whether a condition is on what came before it, as in "stop, unless it's green".
 fn is_trailing(words: [Word], clause: Clause) -> Bool {
+  if is_only_condition(words, clause) { return true }
   text = words[clause.start..clause.end]
-  if not clause.cues.is_empty() or key_at(text, 0) is "and" | "but" | "then" { return false }
+  if not clause.cues.is_empty() or is_conjunction(key_at(text, 0)) { return false }
   ending = key_at(text, text.size - 1)
   (clause.end == words.size and ending != ":")
     or (ending == "," and key_at(words, clause.end) == "and")
     or (key_at(text, 0) == "(" and text.any(word => word.key == ")"))
 }
 
+fn is_conjunction(key: Str) -> Bool { key is "and" | "but" | "then" }
+
+fn restricts(key: Str) -> Bool {
+  key is "only" | "not" | "never" | "don't" | "except" | "skip"
+}
+
+// Whether the clause starts a condition that has no instruction of its own, before it or after it.
+fn is_only_condition(words: [Word], clause: Clause) -> Bool {
+  first = clause.start + if key_at(words, clause.start) == "(" { 1 } else { 0 }
+
+  // These are words such as "but do this only".
+  lead = words[first..clause.end].find_where(word => {
+    not (is_conjunction(word.key)
+      or restricts(word.key)
+      or word.key is "do" | "run" | "so" | "this" | "it")
+  }) else return false
+
+  opener = key_at(words, first + lead)
+  if opener is not "if" | "unless" | "in" | "on" | "upon" | "as" | "when" | "where" { return false }
+
+  joiner = if is_conjunction(key_at(words, first)) {
+    key_at(words, first)
+  } else if key_at(words, first - 1) == "," and is_conjunction(key_at(words, first - 2)) {
+    key_at(words, first - 2)
+  } else {
+    key_at(words, first - 1)
+  }
+
+  is_restricted = words[first..first + lead].any(word => restricts(word.key))
+  if (is_conjunction(joiner) or joiner == ";") and not is_restricted { return false }
+  if joiner is "but" | "," | "-" and (is_restricted or opener == "unless") { return true }
+
+  // A condition may name a step or have a link, as in "if step 3 passed".
+  is_naming = clause.cues.all(
+    cue => cue.action is :refer(:mention | :see, _) and key_at(words, cue.start - 1) != "see"
+  )
+  is_naming and not leads_to_instruction(words, first + lead)
+}
+
+// Whether the condition at `start` is followed by what to do if it holds.
+fn leads_to_instruction(words: [Word], start: Size) -> Bool {
+  var parentheses = 0
+  for at in start..words.size {
+    next = key_at(words, at + 1)
+    match words[at].key {
+      ";" | "otherwise" | "else" => return false
+      "(" => parentheses += 1
+      ")" if parentheses == 0 => return false
+      ")" => parentheses -= 1
+      _ if parentheses > 0 => {}
+      ":" => return true
+      "then" => return key_at(words, at - 1) != "and"
+      "," | "-" if next != "or" and not is_in_list(words, start, at) =>
+        return next is not "and" | "but" | "otherwise" | "else" | "because" | "since"
+      else => {}
+    }
+  }
+
+  false
+}
+
+// Whether the comma at `at` is between single words, as in "if db2, db3 and db4 are up".
+fn is_in_list(words: [Word], condition: Size, at: Size) -> Bool {
+  (at == condition + 2 or key_at(words, at - 2) == ",")
+    and key_at(words, at + 2) is "," | "and" | "or"
+}
+
 fn add_condition(edit parts: List<Part>, is_trailing: Bool) {
   edit part = parts[parts.size - 1]
-  if part.guard == :otherwise and part.is_bare() {
+  if is_trailing { part.doubt_own_undos() }
+  if part.guard == :otherwise and (is_trailing or part.is_bare()) {
     part.guard = :otherwise_maybe
   } else if is_trailing and part.guard is :always | :then {
     part.guard = :maybe
   } else {
     parts.push(Part { guard: :maybe })
+  }
+}
+
+// In "pause it, wait and undo that, but only if it's up", the condition may be on the undo alone.
+fn Part.doubt_own_undos(edit self) {
+  commands = @instructions.filter_map(each => if each.action is :run(run) { run } else { none })
+  pauses = commands.filter(command => not command.is_undo)
+  for edit instruction in @instructions {
+    if instruction.action is :run(undo) and pauses.any(pause => undo.undoes(pause)) {
+      instruction.is_sure = false
+    }
   }
 }
 

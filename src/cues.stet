@@ -167,7 +167,8 @@ fn read_stop(words: [Word], at: Size) -> Cue? {
 
     next = key_at(words, end)
     ends_sentence = end == words.size or next is "." | "!" | "\n" | ";" | ")"
-    ends_clause = next is "," | "-" | "(" | "and" | "if" | "unless" | "when"
+    is_restricted = next == "but" and key_at(words, end + 1) is "only" | "not"
+    ends_clause = (is_restricted or next is "," | "-" | "(" | "and" | "if" | "unless" | "when")
       and key_at(words, end + 1) is not "start" | "restart" | "disable" | "remove" | "delete"
         | "drain" | "mask"
 
