@@ -1016,3 +1016,31 @@ test "a condition counts when it comes after an undo, a stop or a jump" with sce
     ])
   })
 }
+
+test "a title followed by a step leads to that step" with scenarios {
+  with_tool(() => {
+    write_file("pairs.txt", mute_pair)
+    write_lines("a.html", [
+      "<h2>Failover</h2>",
+      "<ol>",
+      "<li>Run <code>alertctl mute orders</code>.</li>",
+      "<li>If it fails, go to Rollback, step 2.</li>",
+      "<li>If it is slow, continue with Rollback at step 3.</li>",
+      "<li>Run <code>alertctl unmute orders</code>.</li>",
+      "</ol>",
+      "<h2>Rollback</h2>",
+      "<ol>",
+      "<li>Run <code>alertctl unmute orders</code>.</li>",
+      "<li>Demote the replica.</li>",
+      "</ol>",
+    ])
+    expect run_command("--pairs pairs.txt a.html") == report_of([
+      `a.html:3: Failover, step 1: still paused: "alertctl mute orders" is still in effect at the ending in Rollback, step 2 (line 11)`,
+      `  path: Failover: 1 → "alertctl mute orders" → 2 → "go to Rollback, step 2" → Rollback: 2 → end`,
+      `  misses: "alertctl unmute orders" in Failover, step 4 (line 6)`,
+      `a.html:5: Failover, step 3: dead end: "continue with Rollback at step 3" names a step that isn't there`,
+      `  path: Failover: 1 → 2 → 3 → "continue with Rollback at step 3"`,
+      "2 problems in 6 steps",
+    ])
+  })
+}
