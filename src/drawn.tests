@@ -40,11 +40,21 @@ pub data Step {
   act: Act = :look,
 }
 
+// How a step of another procedure is named, where # is the step and @ the title.
+pub table Spelling | pattern: Str {
+  of | "# of @"
+  comma | "@, #"
+  space | "@ #"
+  parentheses | "@ (#)"
+  at | "@ at #"
+}
+
 // The steps are in the order of the text. The procedures from `split` on are in the second file.
 pub data Drawn {
   steps: List<Step> = [],
   split: Size,
   titles: List<Text> = ["Alpha", "Bravo", "Charlie", "Delta"],
+  spelling: Spelling = :of,
 }
 
 const max_skips = 3          // Each can double the number of readers to simulate.
@@ -262,18 +272,22 @@ pub fn Drawn.quote(self, at: Size) -> Text {
 fn Drawn.reference(self, from: Size, target: Target) -> Text {
   match target {
     :number(name) => "step {name}"
-    :titled(name, procedure) => "step {name} of {@title(from, procedure)}"
+    :titled(name, procedure) => @steps_of(from, procedure, "step {name}")
     :linked(to) => @link(from, @steps[to].procedure, "s{to}", "step {@steps[to].name}")
   }
 }
 
 fn Drawn.range_reference(self, from: Size, range: Range) -> Text {
-  last = @reference(from, range.last)
-  match range.first {
-    :number(name) | :titled(name, _) if range.first != range.last =>
-      "steps {name} to {last.trim_prefix("step ")}"
-    else => last
+  match (range.first, range.last) {
+    (:number(first), :number(last)) if first != last => "steps {first} to {last}"
+    (:titled(first, procedure), :titled(last, _)) if first != last =>
+      @steps_of(from, procedure, "steps {first} to {last}")
+    else => @reference(from, range.last)
   }
+}
+
+fn Drawn.steps_of(self, from: Size, procedure: Size, steps: Str) -> Text {
+  @spelling.pattern.replace("#", steps).replace("@", @title(from, procedure))
 }
 
 fn Drawn.title(self, from: Size, procedure: Size) -> Text {

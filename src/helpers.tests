@@ -31,8 +31,11 @@ pub fn read_words(source: Str) -> List<Word> {
 }
 
 // Checks a page named a.html, and returns the report without its last line.
-pub fn check_page(source: Str) -> List<Text> {
-  runbooks = footnotes.cite(read_runbooks([source]))
+pub fn check_page(source: Str) -> List<Text> { check_linked([source]) }
+
+// The same for one or two pages.
+pub fn check_linked(sources: [Str]) -> List<Text> {
+  runbooks = footnotes.cite(read_runbooks(sources))
   built = Flow.of(runbooks, Pairs.parse(`pause {name} => resume {name}`))
   found = problems.find(runbooks, built, Hosts.parse("db1 retired"))
   var lines = report.list_problems(runbooks, built, found).lines().map(line => "{line}")

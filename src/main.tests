@@ -1,7 +1,7 @@
 // These tests run the real main, and the real Python, on a simulated machine.
 import random
 import server/scenarios { CommandResult, main_host, run_command, write_file }
-import ./drawn { Drawn, Style }
+import ./drawn { Drawn, Spelling, Style }
 import ./printed { expect_true_report }
 
 fn with_tool(scene: fn()) { scenarios.run(main, autostart: false, scene) }
@@ -166,6 +166,13 @@ test "it says just that of runbooks with phases too" (seed: u32) with scenarios 
       check_drawn(Drawn.new(Int(seed) * 5 + round, has_phases: true))
     }
   )
+}
+
+test "it says just that when titles come before their steps" (seed: u32, has_phases: Bool)
+    with scenarios {
+  set_time_limit(120s)
+  drawn = Drawn.new(Int(seed), has_phases)
+  with_tool(() => for spelling in Spelling.all[1..] { check_drawn(Drawn { ..drawn, spelling }) })
 }
 
 test "typed steps get the report that the same steps get in a list" (seed: u32, has_phases: Bool)

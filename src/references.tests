@@ -1,4 +1,4 @@
-import ./helpers { read_words }
+import ./helpers { check_linked, read_words }
 
 fn destination(source: Str) -> Reference? {
   read_destination(read_words(source), 0, Titles.of(["roll back", "roll back and retry"]))
@@ -50,4 +50,66 @@ test "a place needn't be a step" {
     == Reference { place: :link("#r"), end: 3 }
   expect destination("the cleanup procedure")?.place == :titled("cleanup")
   expect destination("the dashboard") is none
+}
+
+// The report on a procedure whose second step has the words. Step 1 of either Rollback is an undo.
+fn report_on(words: Str) -> List<Text> {
+  steps = "<ol><li>Run resume a.<li id=s2>Look.<li>Look.<li>Look.<li>Stop.</ol>"
+  github = "<div><h2>Back out</h2><a id=user-content-out href=#out></a></div>{steps}"
+  check_linked([
+    "<h2>A</h2><ol><li>Run pause a.<li>{words}<li>Run resume a.</ol>"
+      + "<h2 id=r>Rollback</h2>{steps}{github}<h2>Phase 2: Undo</h2>{steps}",
+    "<h1 id=r>Recovery</h1>{steps}",
+  ])
+}
+
+fn without_quotes(report: [Text]) -> List<Text> {
+  report.map(line => line.split('"').list().chunks(2).map(pair => pair[0]).join("…"))
+}
+
+test "a title followed by a step gets the problems of that step \"of\" the title" {
+  verb = each("If so, go to", "If so, repeat", "If so, see", "Use the id from", "Do not go to")
+  title = each(
+    "Rollback",
+    "the Rollback procedure",
+    "<a href=#r>Rollback</a>",
+    "the <a href=#r>other</a> procedure",
+    "<a href=#out>Back out</a>",
+    "<a href=b.html>Recovery</a>",
+    "<a href=b.html#r>Recovery</a>",
+    "<a href=c.html>Elsewhere</a>",
+    "Phase 2",
+  )
+  step = each("step 2", "step 5", "step 9", "steps 2 to 3")
+  expected = without_quotes(report_on("{verb} {step} of {title}."))
+  for written in [", {step}", " {step}", " ({step})", " at {step}"] {
+    expect without_quotes(report_on("{verb} {title}{written}.")) == expected
+  }
+}
+
+test "so it does when both are in one link" {
+  verb = each("If so, go to", "If so, repeat", "If so, see", "Use the id from")
+  (address, title) =
+    each(("#r", "Rollback"), ("#s2", "Rollback"), ("b.html", "Recovery"), ("b.html#r", "Recovery"))
+  step = each("step 2", "step 5", "step 9")
+  expected = without_quotes(report_on("{verb} <a href={address}>{step} of {title}</a>."))
+  for written in [", {step}", " {step}", " ({step})", " at {step}"] {
+    expect without_quotes(report_on("{verb} <a href={address}>{title}{written}</a>.")) == expected
+  }
+}
+
+test "the phrase is quoted as it's written" {
+  phrase = each("go to Rollback (step 9)", "skip Rollback at step 9", "Rollback, step 9")
+  expect report_on("If so, {phrase}.")[0].contains("dead end: \"{phrase}\" names a step")
+}
+
+test "a step isn't a title's just because it comes after other words or another link" {
+  words = each(
+    "Open <a href=//graphs>the graphs</a> (step 5).",
+    "After <a href=#s2>the check</a>, step 5 is quick.",
+    "Run the upgrade procedure (step 5).",
+    "After Rollback, step 5 of A is quick.",
+    "Read Rollback (step 5 is quick).",
+  )
+  expect report_on(words).any(line => line.contains("dead end: \"step 5"))
 }
