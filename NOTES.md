@@ -24,6 +24,7 @@
 16. A folder gets the same report and exit code as naming its pages in that order would.
 17. No problem is reported twice because its runbook was reached twice.
 18. A code block's line numbers, marked as README.md says, never change a report.
+19. A title followed by a step gets the same problems as that step "of" the title.
 
 ## Other rules
 Steps
@@ -36,6 +37,8 @@ Steps
 - Text that's hidden or struck out isn't read, unless the page's CSS may show it, as for a tab or a wide window. A struck-out item still has its number.
 - "Step 2" means the reader's own list, or one that it's inside. Failing that, it means another list of the same procedure. "Above" and "below" narrow it down.
 - `#4`, `(4)` and `Step4` name a step only straight after a phrase that jumps, skips or repeats, or in a list or range that starts there. They don't in "the #4 channel", "retry (4) times", "look at run #4", a `#4` that links to another site, or the start of a heading's title. `[4]` is read as `(4)`.
+- A title may come before a step wherever "step 2 of" it could stand, as in "repeat Cleanup, steps 1-3", "see Rollback (step 2)" or "Phase 2, step 3". The step isn't that title's if it has one of its own, or if its parentheses hold more.
+- Any words will do for a title if they're a link to a heading or a page. A link to another site will only after a phrase that jumps, or if it says runbook, playbook or procedure.
 - "Step 3 or 4" is a choice, and both are followed. "Go to steps 3 and 4" goes to step 3.
 - A step that's only mentioned, as in "the id from step 7", has to exist too. "One step a time" names no step.
 - While steps are being repeated, a "repeat" among them is followed too, unless it's one that the reader is already carrying out. A reader who's sent out of them, or to a heading, doesn't come back. One who skips past the last of them does.
@@ -65,7 +68,6 @@ Phases
 - "The next step" doesn't reach into the next phase, unless the numbering carries on.
 - A phase that isn't there is a dead end whichever of the three words it has, so "run stage 2" is one among headings that say "Phase".
 - Two phases with the same word and number are ambiguous, unless the whole title is given, or a heading above as in "Phase 2 of Rollback".
-- "Phase 2, step 3" is "step 3 of Phase 2".
 - Phases can be listed as steps can, as in "skip Phases 2 and 3". A reader who's told to skip the phase that they're in may leave out all of it, or the rest of it.
 
 Links

@@ -1,8 +1,8 @@
 // Finds the set phrases in a sentence, such as "go to step 4" and "stop here", and the declared
 // commands.
 import ./pairs { Command, Pairs }
-import ./references { Reference, Titles, key_at }
-import ./words { Word, quote }
+import ./references { Reference, Titles, key_at, names_runbook }
+import ./words { Word }
 
 pub type Verb =
   | go       // the reader goes there
@@ -18,12 +18,11 @@ pub data Cue { action: Action, start: Size, end: Size, quote: Text? = none }
 
 pub fn find(words: [Word], titles: Titles, pairs: Pairs) -> List<Cue> {
   var cues = List<Cue>(), at = 0
+  last_step = words.find_last_where(word => word.key is "step" | "steps") else 0
   while at < words.size {
-    if (read_stop(words, at)
-          else read_jump(words, at, titles)
-          else read_errand(words, at, titles)
+    if (read_order(words, at, titles)
           else read_sequel(words, at, titles, cues.last())
-          else read_mention(words, at, titles))
+          else read_mention(words, at, titles, last_step))
         is some(cue) {
       at = cue.end
       cues.push(cue)
@@ -43,6 +42,10 @@ pub fn find(words: [Word], titles: Titles, pairs: Pairs) -> List<Cue> {
 
   cues.sort_by(cue => cue.start)
   cues
+}
+
+fn read_order(words: [Word], at: Size, titles: Titles) -> Cue? {
+  read_stop(words, at) else read_jump(words, at, titles) else read_errand(words, at, titles)
 }
 
 // Returns where the phrase ends, if it starts at `at`.
@@ -291,28 +294,33 @@ fn read_sequel(words: [Word], at: Size, titles: Titles, previous: Cue?) -> Cue? 
   Cue { start: at, end: reference.end, action: :refer(verb, reference) }
 }
 
-// A link with a scheme or a host could lead to anything, so it has to say that it's a runbook.
-fn names_runbook(link: Str, text: [Word], titles: Titles) -> Bool {
-  (address, _) = link.cut('#')
-  is_beside = not address.contains(":")
-    and not address.starts_with("//")
-    and (address.ends_with(".html") or address.ends_with(".htm"))
-  description = "{link} {quote(text)}".lower_ascii()
-  address.is_empty()
-    or is_beside
-    or titles.folder_links.has(link)
-    or ["runbook", "playbook", "procedure"].any(word => description.contains(word))
-}
-
 // A step that's named without a phrase such as "go to".
-fn read_mention(words: [Word], at: Size, titles: Titles) -> Cue? {
-  if key_at(words, at) is not "step" | "steps" { return none }
-  if key_at(words, at - 1) is "each" | "every" | "this" | "that" | "next" | "previous" | "last" {
+// `last_step` is where the sentence last has the word "step".
+fn read_mention(words: [Word], at: Size, titles: Titles, last_step: Size) -> Cue? {
+  starts_with_step = key_at(words, at) is "step" | "steps"
+  if at > last_step
+      or (starts_with_step
+        and key_at(words, at - 1) is "each" | "every" | "this" | "that" | "next" | "previous"
+          | "last") {
     return none
   }
 
-  reference = try references.read_step_reference(words, at, titles, :mention)
+  reference = try if starts_with_step {
+    references.read_step_reference(words, at, titles, :mention)
+  } else {
+    references.read_titled_steps(words, at, titles, :mention)
+  }
+
+  // What looks like a title may have a phrase in it, as a link that says "Now repeat step 2" does.
+  for inner in at + 1..reference.end {
+    if not starts_with_step and read_order(words, inner, titles) is not none { return none }
+  }
+
   is_offered = reference.place is :link(_)
+    or (not starts_with_step
+      and words[at..reference.end].any(
+        word => word.key is "step" | "steps" and word.link is not none
+      ))
     or key_at(words, at - 1) is "see" | ":" | "or" | "otherwise" | "else"
   verb: Verb = if is_offered and not is_background(words, at, reference.end) {
     :see

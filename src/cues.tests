@@ -1,4 +1,5 @@
 import ./helpers { read_words }
+import ./words { quote }
 
 // Each cue's verb and words.
 fn found(source: Str) -> Text {

@@ -50,12 +50,33 @@ pub fn Runbook.of(take file: Text, take outline: Outline, take links: Links) -> 
 
 fn label_of(step: Step) -> List<Text> { step.name.split('.').map(label_key) }
 
-pub fn Runbook.titles(self) -> Titles {
+pub fn titles_of(runbooks: [Runbook], index: Size) -> Titles {
+  runbook = runbooks[index]
+  var step_links = Set<Text>()
+  for block in runbook.outline.page.blocks {
+    for span in block.spans + block.citations.flat_map(citation => copy citation.spans) {
+      if span.link is some(link) and leads_into_step(runbooks, index, link) { step_links.add(link) }
+    }
+  }
+
   Titles.of(
-    @headings.keys(),
-    has_phases: @outline.sections.any((_, each) => each.phase is not none),
-    folder_links: @links.to_folders,
+    runbook.headings.keys(),
+    has_phases: runbook.outline.sections.any((_, each) => each.phase is not none),
+    folder_links: runbook.links.to_folders,
+    step_links,
   )
+}
+
+// Whether the link's anchor is in a step, and isn't a heading's.
+fn leads_into_step(runbooks: [Runbook], from: Size, link: Str) -> Bool {
+  if not link.has('#') { return false }
+  (spot, id) = anchor_at(runbooks, from, link) else return false
+  outline = runbooks[spot.runbook].outline
+  block = outline.page.blocks.get(spot.block) else return false
+  is_heading = outline.page.heading_ids.has(id)
+    or block.heading_level() is not none
+    or (block.kind is :step(number) and number.heading() is not none)
+  outline.owners[spot.block].step is not none and not is_heading
 }
 
 // A block of one of the runbooks. A step's is its first.

@@ -6,7 +6,7 @@ fn look_up(source: Str) -> Text {
   runbooks = read_runbooks([source])
   outline = runbooks[0].outline
   block = outline.page.blocks.find_where(each => each.text().starts_with("@")) else panic("no @")
-  titles = runbooks[0].titles()
+  titles = titles_of(runbooks, 0)
   reference = references.read_destination(words.split(outline.page.blocks[block].spans), 1, titles)
     else panic("no reference")
   found =

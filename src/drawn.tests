@@ -42,11 +42,11 @@ pub data Step {
 
 // How a step of another procedure is named, where # is the step and @ the title.
 pub table Spelling | pattern: Str {
-  of | "# of @"
-  comma | "@, #"
-  space | "@ #"
-  parentheses | "@ (#)"
-  at | "@ at #"
+  of               | "# of @"
+  comma            | "@, #"
+  space            | "@ #"
+  parentheses      | "@ (#)"
+  at               | "@ at #"
 }
 
 // The steps are in the order of the text. The procedures from `split` on are in the second file.

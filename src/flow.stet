@@ -166,7 +166,7 @@ fn Builder.add_runbook(edit self, index: Size) {
 
   runbooks = @runbooks
   outline = runbooks[index].outline
-  titles = runbooks[index].titles()
+  titles = destinations.titles_of(runbooks, index)
   for block, owner in outline.owners {
     invariant every done in 0..block {
       notes_block(@runbooks, @pairs, titles, Spot { runbook: index, block: done }, @bad_references)

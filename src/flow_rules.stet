@@ -97,7 +97,7 @@ spec fn notes_runbook(
   noted: [BadReference],
 ) -> Bool {
   if runbooks.get(index) is some(runbook) {
-    if runbook.titles() returns titles {
+    if destinations.titles_of(runbooks, index) returns titles {
       every block in 0..runbook.outline.owners.size {
         notes_block(runbooks, declared, titles, Spot { runbook: index, block }, noted)
       }

@@ -1,7 +1,7 @@
 // Reads the words that name a place in a runbook, such as "step 3b of Rollback", or a link.
 import unicode
 import ./markers { Phase, phase_words }
-import ./words { Word }
+import ./words { Word, quote }
 
 // A label has a part for each level, so "3b" and "3.b" are both ["3", "b"]. `ahead(1)` is the next
 // step. A phase goes by the key of its heading, which may not exist.
@@ -58,14 +58,21 @@ pub fn title_key(title: [Word]) -> Text {
 
 // The keys of a runbook's headings. They're in order, so that the start of one can be looked up.
 // `folder_links` are its links that lead to a runbook by naming that one's folder.
-pub type Titles { keys: List<Text>, has_phases: Bool, pub readonly folder_links: Set<Text> }
+// `step_links` lead into a step, and not to a heading.
+pub type Titles {
+  keys: List<Text>,
+  has_phases: Bool,
+  folder_links: Set<Text>,
+  step_links: Set<Text>,
+}
 
 pub fn Titles.of(
   keys: [Text],
   has_phases: Bool = false,
   take folder_links: Set<Text> = Set(),
+  take step_links: Set<Text> = Set(),
 ) -> Titles {
-  Titles { keys: keys.sorted(), has_phases, folder_links }
+  Titles { keys: keys.sorted(), has_phases, folder_links, step_links }
 }
 
 fn Titles.first_from(self, key: Str) -> Str? {
@@ -76,6 +83,19 @@ fn Titles.has(self, key: Str) -> Bool { @first_from(key) == key }
 
 fn Titles.has_start(self, start: Str) -> Bool {
   @first_from(start) is some(key) and key.starts_with(start)
+}
+
+// A link with a scheme or a host could lead to anything, so it has to say that it's a runbook.
+pub fn names_runbook(link: Str, text: [Word], titles: Titles) -> Bool {
+  (address, _) = link.cut('#')
+  is_beside = not address.contains(":")
+    and not address.starts_with("//")
+    and (address.ends_with(".html") or address.ends_with(".htm"))
+  description = "{link} {quote(text)}".lower_ascii()
+  address.is_empty()
+    or is_beside
+    or titles.folder_links.has(link)
+    or ["runbook", "playbook", "procedure"].any(word => description.contains(word))
 }
 
 // "07" and "7" are the same step, and so are "B" and "b".
@@ -282,7 +302,7 @@ fn read_phases(words: [Word], at: Size, titles: Titles) -> Reference? {
 
   // A link can go to only one of them, so several are looked for in the runbook that it leads to.
   link = words[at..phases.end].last_where(each => each.link is not none)?.link
-    else return steps_of_phase(phases, words) else qualified(phases, words, titles)
+    else return steps_of_phase(phases, words, titles) else qualified(phases, words, titles)
   is_cut = words[phases.end - 1].link is not none
   Reference {
     ..phases,
@@ -297,9 +317,8 @@ fn Reference.only_phase(self) -> Text? {
 }
 
 // Reads the rest of "Phase 2, step 3".
-fn steps_of_phase(phase: Reference, words: [Word]) -> Reference? {
-  at = phase.end + if key_at(words, phase.end) == "," { 1 } else { 0 }
-  steps = try read_numbered(words, at, :mention, "step")
+fn steps_of_phase(phase: Reference, words: [Word], titles: Titles) -> Reference? {
+  steps = try steps_after_title(words, phase.end, titles, :mention)
   Reference { ..steps, place: :titled(try phase.only_phase()) }
 }
 
@@ -399,14 +418,101 @@ fn read_qualifier(words: [Word], at: Size, titles: Titles) -> Reference? {
 
 pub fn read_step_reference(words: [Word], from: Size, titles: Titles, lead: Lead) -> Reference? {
   at = skip_article(words, from)
-  steps = read_steps(words, at, lead) else return read_phases(words, at, titles)
-  end = steps.end
-  if words[at..end].last_where(word => word.link is not none) is some(word)
-      and word.link is some(link) {
-    return Reference { ..steps, place: :link(link), links: linked_steps(words, at, end) }
+  steps = read_steps(words, at, lead)
+    else return read_titled_steps(words, from, titles, lead) else read_phases(words, at, titles)
+  as_linked(steps, words, at) else qualified(steps, words, titles)
+}
+
+// Returns none unless there's a link among the steps' words, which start at `start`.
+fn as_linked(steps: Reference, words: [Word], start: Size) -> Reference? {
+  link = try words[start..steps.end].last_where(word => word.link is not none)?.link
+  Reference { ..steps, place: :link(link), links: linked_steps(words, start, steps.end) }
+}
+
+// Reads "Rollback, step 2" as "step 2 of Rollback". The title may be a link.
+pub fn read_titled_steps(words: [Word], from: Size, titles: Titles, lead: Lead) -> Reference? {
+  var at = skip_article(words, from)
+  if key_at(words, at) is "section" | "procedure" { at += 1 }
+  first = try words.get(at)
+  if first.link is none and title_key([first]).is_empty() { return none }
+
+  named = read_title(words, at, titles)
+  heading_end: Size? = if named is some(title) and title.place is :titled(key) and titles.has(key) {
+    title.end
+  } else {
+    none
   }
 
-  qualified(steps, words, titles)
+  link = first.link else {
+    // Only a jump can be sure that "the upgrade procedure" is meant as a heading.
+    if heading_end is none and lead != :jump { return none }
+    steps = try steps_after_title(words, (try named).end, titles, lead)
+    return if steps.place is :link(_) {
+      steps
+    } else {
+      Reference { ..steps, place: (try named).place }
+    }
+  }
+
+  steps = try if heading_end is some(end)
+      and steps_after_title(words, end, titles, lead) is some(found) {
+    some(found)
+  } else if titles.step_links.has(link) or (lead != :jump and words.get(from - 1)?.link == link) {
+    none
+  } else {
+    steps_after_link(words, at, heading_end else at + 1, titles, lead)
+  }
+
+  // Any other link is on the step's own words.
+  if steps.place is :link(own) and (own != link or titles.step_links.has(link)) { return steps }
+  Reference { ..steps, place: :within_link(link), links: [] }
+}
+
+// A link's words may be any page's title, so that ends where a step is named, from `earliest` on.
+fn steps_after_link(
+  words: [Word],
+  start: Size,
+  earliest: Size,
+  titles: Titles,
+  lead: Lead,
+) -> Reference? {
+  var last = link_end(words, start)
+  if lead != :jump and not names_runbook(try words[start].link, words[start..last], titles) {
+    return none
+  }
+
+  if key_at(words, last) is "procedure" | "section" { last += 1 }
+  for end in earliest..=last {
+    is_unfinished = (words[end - 1].is_mark and key_at(words, end - 1) != ")")
+      or key_at(words, end - 1) is "to" | "from" | "of" | "in" | "with" | "see" | "and" | "or"
+        | "before" | "after"
+    if not is_unfinished and steps_after_title(words, end, titles, lead) is some(steps) {
+      return steps
+    }
+  }
+
+  none
+}
+
+// Reads ", step 2", " step 2", " (step 2)" or " at step 2" where a title ends.
+fn steps_after_title(words: [Word], end: Size, titles: Titles, lead: Lead) -> Reference? {
+  var at = end
+  if key_at(words, at) is "," | "(" { at += 1 }
+  if key_at(words, at) == "at" { at += 1 }
+  if not key_at(words, at).starts_with("step") { return none }
+
+  // "Go to Rollback step by step" names no step.
+  found = try read_numbered(words, at, if lead == :jump { :errand } else { lead }, "step")
+  is_elsewhere = match read_qualifier(words, found.end, titles)?.place {
+    some(:titled(key)) => titles.has(key)
+    some(:within_link(_)) => true
+    else => false
+  }
+
+  if is_elsewhere { return none }
+  steps = as_linked(found, words, at) else found
+  if key_at(words, end) != "(" { return steps }
+  if key_at(words, steps.end) == ")" { Reference { ..steps, end: steps.end + 1 } } else { none }
 }
 
 fn qualified(steps: Reference, words: [Word], titles: Titles) -> Reference {
