@@ -1051,3 +1051,57 @@ test "a title followed by a step leads to that step" with scenarios {
     ])
   })
 }
+
+test "navigation is no way out of a page, but its hosts are reported" with scenarios {
+  with_tool(() => {
+    write_file("hosts.txt", "db1.example.com retired")
+    write_file("pairs.txt", mute_pair)
+    write_lines("docs/index.html", ["<h1>Home</h1>", "<p>Our runbooks.</p>"])
+    write_lines("docs/a/index.html", [
+      `<ol id="breadcrumbs"><li><a href="../">Home</a></li><li>A</li></ol>`,
+      "<h1>A</h1>",
+      "<ol>",
+      "<li>Run <code>alertctl mute orders</code>.</li>",
+      `<li>Continue with <a href="../b/">B</a>.</li>`,
+      "</ol>",
+    ])
+    write_lines("docs/b/index.html", [
+      `<nav><ol class="breadcrumb"><li><a href="../">Home</a></li><li>B</li></ol></nav>`,
+      `<div role="navigation"><a href="../">Home</a> <a href="http://db1.example.com/">Graphs</a></div>`,
+      "<h1>B</h1>",
+      "<ol>",
+      "<li>Run <code>alertctl unmute orders</code>.</li>",
+      "</ol>",
+    ])
+    expect run_command("--hosts hosts.txt --pairs pairs.txt docs") == report_of([
+      "docs/b/index.html:2: B: retired host: db1.example.com",
+      "  path: B",
+      "1 problem in 3 steps",
+    ])
+  })
+}
+
+test "a footer sends nobody to an undo" with scenarios {
+  with_tool(() => {
+    write_file("pairs.txt", mute_pair)
+    write_lines("docs/a/index.html", [
+      "<h1>A</h1>",
+      "<ol>",
+      "<li>Run <code>alertctl mute orders</code>.</li>",
+      "<li>Promote the replica.</li>",
+      "</ol>",
+      `<p>Last reviewed in March.</p><footer><a href="../b/">Continue to B</a></footer>`,
+    ])
+    write_lines("docs/b/index.html", [
+      "<h1>B</h1>",
+      "<ol>",
+      "<li>Run <code>alertctl unmute orders</code>.</li>",
+      "</ol>",
+    ])
+    expect run_command("--pairs pairs.txt docs") == report_of([
+      `docs/a/index.html:3: A, step 1: still paused: "alertctl mute orders" is still in effect at the ending in A (line 6)`,
+      `  path: A: 1 → "alertctl mute orders" → 2 → end`,
+      "1 problem in 3 steps",
+    ])
+  })
+}
