@@ -25,6 +25,7 @@
 17. No problem is reported twice because its runbook was reached twice.
 18. A code block's line numbers, marked as README.md says, never change a report.
 19. A title followed by a step gets the same problems as that step "of" the title.
+20. Adding navigation to pages never changes which pauses in their steps are reported.
 
 ## Other rules
 Steps
@@ -76,9 +77,14 @@ Links
 - A link to a folder, with or without the last slash, is read as a link to its index.html if that's being checked. Otherwise it's read as a link to another site. No other name will do, not even index.htm.
 - A link to any of the names by which a runbook was reached leads to it.
 - An anchor at the end of an item belongs to that item. GitHub's anchor just after the heading of a step or a phase belongs to that heading.
-- Outside the steps, a link back up the page is taken for navigation, unless it names a step, or a phrase sends the reader to a phase by its number.
+- Outside the steps, a link back up the page isn't a route, unless it names a step, or a phrase sends the reader to a phase by its number.
 - A link that names several steps, as in "steps 2-4", should go to the first. The others are looked for near it.
 - A link that names a step, but goes to the top of its own page or to the very end of a page, means the step with that number.
+
+Navigation
+- A pause in it still counts (rule 2). Its links have to lead somewhere, but the steps that it names needn't exist. A footnote that it cites gives no undo, stop or route.
+- It ends no sentence, condition or step, unless the page's tags do, and a procedure's ending is at the last words above it. An item of a numbered list that's navigation still takes its number.
+- A link to a place in it leads to the text that comes after it.
 
 Footnotes
 - The class may be on the list itself, and the list may have bullets. A list inside a footnote is part of it.

@@ -2,6 +2,7 @@
 // and where the wording leaves doubt, the reader is taken to have a choice.
 import ./arguments
 import ./cues { Action, Cue }
+import ./navigation
 import ./page { Block, Citation, Span }
 import ./pairs { Pairs }
 import ./references { Titles, is_shorthand, key_at, starts_with_digit }
@@ -41,6 +42,11 @@ pub fn read(block: Block, titles: Titles, declared: Pairs) -> List<Part> {
   notes = block.citations.map(citation => read_footnote(citation, titles, declared))
   var parts =
     read_text(prepare(block.spans), notes, sentence => cues.find(sentence, titles, declared))
+  if block.kind == :navigation {
+    instructions = parts.flat_map(part => part.instructions.flat_map(navigation.disarmed))
+    return [Part { guard: :always, instructions }]
+  }
+
   if block.kind == :code and not parts.is_empty() { parts[0].guard = :same }
 
   // A table's row is one of several cases, and so is a bullet that sends the reader elsewhere.

@@ -140,7 +140,7 @@ pub fn find(runbooks: [Runbook], from: Spot, which: Which?, place: Place) -> Des
         near = if index == from.runbook {
           some(from.block)
         } else {
-          Size.of(target.outline.owners.size - 1)
+          target.outline.page.block_before(target.outline.owners.size)
         }
 
         steps = if near is some(block) { target.steps_near(block, step, :here) } else { [] }
@@ -278,20 +278,18 @@ fn follow(outline: Outline, index: Size, from: Spot, link: Str) -> Destination {
     name = link.cut('#').1 else ""
     if name.lower_ascii() is not "" | "top" { return Destination { fault: :broken_link } }
     if index == from.runbook { return Destination {} }
-    0
+    outline.page.top()
   }
 
   // Nothing that's being checked comes after an anchor at the very end.
   if block == outline.page.blocks.size { return Destination { is_outside: true } }
 
   // An anchor in a step's first paragraph stands for the step.
-  starts_step = block > 0
-    and outline.page.blocks[block - 1].kind is :step(_)
+  above = outline.page.block_before(block) else block
+  starts_step = outline.page.blocks[above].kind is :step(_)
     and outline.page.blocks[block].kind is not :inner_heading(_)
-    and outline.owners[block].step == outline.owners[block - 1].step
-  Destination {
-    spots: [Spot { runbook: index, block: if starts_step { block - 1 } else { block } }],
-  }
+    and outline.owners[block].step == outline.owners[above].step
+  Destination { spots: [Spot { runbook: index, block: if starts_step { above } else { block } }] }
 }
 
 // The steps that a step is in, outermost first, and then the step.

@@ -68,7 +68,11 @@ type Choice {
   arm_ends: List<Size> = [],
   has_otherwise: Bool = false,
   reach: Reach = :sequel,
+  detours: List<Detour> = [],  // those that wait for its arms to join
 }
+
+// The nodes of some navigation.
+type Detour { first: Size, last: Size }
 
 // The steps or the phases from `first` to `last`.
 type Stretch { first: Spot, last: Spot }
@@ -91,8 +95,9 @@ type Builder {
   starts: List<Size> = [],
   bad_references: List<BadReference> = [],
   entries: Map<Spot, Size> = Map(),
-  jumps: List<(Size, Spot)> = [],  // edges that are added once every block has a node
-  exits: Map<Spot, Size> = Map(),  // the last node of each step and each phase
+  jumps: List<(Size, Spot)> = [],    // edges that are added once every block has a node
+  detours: Map<Size, Size> = Map(),  // the last node of the navigation that's beside each of these
+  exits: Map<Spot, Size> = Map(),    // the last node of each step and each phase
   skips: List<Skip> = [],
   shortcuts: List<Shortcut> = [],  // those past sections
   errands: List<Errand> = [],
@@ -117,6 +122,8 @@ pub fn Flow.of(runbooks: [Runbook], pairs: Pairs) -> Flow {
     entry = builder.entry(spot)
     builder.next[node].push(entry)
   }
+
+  for from, last in copy builder.detours { builder.next[last] = builder.next[from] }
 
   var shortcuts = builder.shortcuts + builder.skips.map(skip => Shortcut {
     from: skip.from else builder.entry(skip.steps.first),
@@ -224,6 +231,7 @@ fn Builder.add_block(edit self, titles: Titles) {
       @add_heading_footnotes(block, titles)
     }
     :footnote => @entries[@spot] = @pass()
+    :navigation => @add_navigation(conditions.read(block, titles, @pairs))
     :step(_) => {
       step = outline.owners[@spot.block].step else panic("a step owns its first block")
       @close_choices(from_depth: block.depth)
@@ -246,6 +254,34 @@ fn Builder.add_block(edit self, titles: Titles) {
       }
     }
   }
+}
+
+// Navigation is a detour that a reader may take, so it makes no other route longer.
+fn Builder.add_navigation(edit self, parts: [Part]) {
+  claim (old @bad_references).is_prefix_of(@bad_references)
+  claim every part in parts {
+    notes_instructions(@runbooks, @spot, part.instructions, @bad_references)
+  }
+
+  tail = @tail.take()
+  first = @pass()
+  @entries[@spot] = first
+  for part in parts { @add_instructions(part.instructions) }
+  detour = Detour { first, last: @tail else panic("navigation sends nobody away") }
+  if tail is some(from) {
+    @add_detour(from, detour)
+    @tail = from
+  } else if edit @choices.last() is some(choice) {
+    // After "If so, stop", it's there for the readers who go on.
+    choice.detours.push(detour)
+    @tail = none
+  }
+}
+
+// It comes after any others from the same node.
+fn Builder.add_detour(edit self, from: Size, detour: Detour) {
+  @next[@detours.get(from) else from].push(detour.first)
+  @detours[from] = detour.last
 }
 
 fn Builder.note_wrong_number(edit self, node: Size, step: Size) {
@@ -325,12 +361,12 @@ fn Builder.end_sections(edit self, from_depth: Size) {
 }
 
 fn Builder.add_ending(edit self) {
-  // The ending is at the procedure's last words, and not at the footnotes below them.
+  // The ending is at the procedure's last words, and not at footnotes or navigation below them.
   runbooks = @runbooks
   outline = runbooks[@spot.runbook].outline
   first = outline.procedures[outline.owners[@spot.block].procedure].first_block
   last = @spot.block
-  while @spot.block > first and outline.page.blocks[@spot.block].kind == :footnote {
+  while @spot.block > first and outline.page.blocks[@spot.block].kind is :footnote | :navigation {
     @spot.block -= 1
   }
 
@@ -351,6 +387,7 @@ fn Builder.close_choice(edit self) {
   join = @pass()
   for end in choice.arm_ends { @next[end].push(join) }
   if not choice.has_otherwise { @next[choice.fork].push(join) }
+  for detour in choice.detours { @add_detour(join, detour) }
 }
 
 // Closes the choices that text with this guard and depth is past. Returns whether it needs a choice
@@ -402,7 +439,23 @@ fn Builder.add_part(edit self, part: Part, depth: Size, is_first: Bool) {
     @choices.push(Choice { depth, fork })
   }
 
-  for instruction in part.instructions {
+  @add_instructions(part.instructions)
+  if edit @choices.last() is some(choice) and choice.depth == depth {
+    choice.reach = if @tail is none {
+      :nothing
+    } else if part.leads_on {
+      :anything
+    } else {
+      :sequel
+    }
+  }
+}
+
+fn Builder.add_instructions(edit self, instructions: [Instruction]) {
+  claim (old @bad_references).is_prefix_of(@bad_references)
+  claim notes_instructions(@runbooks, @spot, instructions, @bad_references)
+
+  for instruction in instructions {
     match instruction.action {
       :stop => _ = @leave(:ending(:stop), instruction, instruction.is_sure)
       :refer(verb, reference) => if verb is :skip | :repeat {
@@ -411,16 +464,6 @@ fn Builder.add_part(edit self, part: Part, depth: Size, is_first: Bool) {
         @add_reference(verb, reference, instruction)
       }
       :run(command) => @add_command(command, instruction)
-    }
-  }
-
-  if edit @choices.last() is some(choice) and choice.depth == depth {
-    choice.reach = if @tail is none {
-      :nothing
-    } else if part.leads_on {
-      :anything
-    } else {
-      :sequel
     }
   }
 }

@@ -1073,11 +1073,14 @@ test "navigation is no way out of a page, but its hosts are reported" with scena
       "<li>Run <code>alertctl unmute orders</code>.</li>",
       "</ol>",
     ])
-    expect run_command("--hosts hosts.txt --pairs pairs.txt docs") == report_of([
-      "docs/b/index.html:2: B: retired host: db1.example.com",
-      "  path: B",
-      "1 problem in 3 steps",
-    ])
+    expect run_command("--hosts hosts.txt --pairs pairs.txt docs") == CommandResult {
+      ..report_of([
+        "docs/b/index.html:2: B: retired host: db1.example.com",
+        "  path: B",
+        "1 problem in 3 steps",
+      ]),
+      stderr: "runbook-check: warning: docs/index.html: it has no numbered steps\n",
+    }
   })
 }
 

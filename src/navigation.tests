@@ -23,7 +23,7 @@ table Content | html: Str {
   condition   | "If so:"
   link        | "<a href=a.html>Home</a> <a href=b.html>Next</a> <a href=b.html><img src=next.png></a>"
   jump        | "Continue to <a href=b.html>B</a>. Continue with <a href=//wiki>the wiki</a>."
-  title       | "Go to Alpha."
+  title       | "Go to Alpha. Go to step 99, or <a href=a.html>step 98</a>."
 }
 
 fn wrapped(wrapper: Wrapper, content: Content) -> Text { wrapper.html.replace("@", content.html) }
@@ -32,11 +32,16 @@ fn draw_navigation(edit rng: Rng) -> Text {
   wrapped(Wrapper.all[rng.below(Wrapper.all.size)], Content.all[rng.below(Content.all.size)])
 }
 
-// Puts navigation before some of the tags and at the end. In a paragraph, it would end that.
+// Puts navigation before some of the tags and at the end. In a paragraph it would end that, and
+// in a broken link it would be one too.
 fn with_navigation(html: Str, edit rng: Rng) -> Text {
   var changed = "", is_in_paragraph = false
   for piece in html.split('<').list()[1..] {
-    if not is_in_paragraph and rng.chance(0.3) { changed.add(draw_navigation(edit rng)) }
+    is_in_broken_link = changed.ends_with("#lost>Lost")
+    if not is_in_paragraph and not is_in_broken_link and rng.chance(0.3) {
+      changed.add(draw_navigation(edit rng))
+    }
+
     if piece.starts_with("p") or piece.starts_with("/p") { is_in_paragraph = piece[0] == 'p' }
     changed.add("<{piece}")
   }
@@ -57,6 +62,13 @@ test "navigation changes nothing in a report, wherever it's put" (
     .values()
     .map(html => html.replace("undo ", "resume "))
   expect check_all(pages.map(html => with_navigation(html, edit rng))) == check_all(pages)
+}
+
+test "it doesn't change which of two runs of a pause has the shorter path" {
+  page = "<ol><li>Run pause a.¦<li>Go to step 1 of C.</ol><h2>B</h2><ol><li>Run pause a.<li>Look."
+    + "<li>Go to step 1 of C.</ol><h2>C</h2><ol><li>Look.</ol>"
+  expect check_page(page.replace("¦", wrapped(:nav, :link).repeat(9)))
+    == check_page(page.replace("¦", ""))
 }
 
 test "it doesn't come between things that belong together" {

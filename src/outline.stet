@@ -1,5 +1,6 @@
 // Groups a page's blocks into procedures and steps.
 import ./markers { Phase }
+import ./navigation
 import ./page { Block, Number, Page }
 import ./sections { Section }
 import ./typed
@@ -31,7 +32,7 @@ pub data Outline {
 }
 
 pub fn Outline.of(take page: Page) -> Outline {
-  var outline = Outline { page: typed.find_steps(page) }
+  var outline = Outline { page: navigation.put_back(typed.find_steps(page)) }
   outline.sections = sections.find(outline.page.blocks)
   starts = procedure_starts(outline.page.blocks)
   for at, first in starts {
@@ -196,8 +197,14 @@ pub fn Outline.step_name(self, step: Size) -> Text {
   "{@list_name(step)}, step {@steps[step].name}"
 }
 
-// The step's first paragraph, apart from one that's only a picture.
+// The step's first paragraph, apart from one that's only a picture or is navigation.
 pub fn Outline.summary(self, step: Size) -> Text {
   blocks = @page.blocks[@steps[step].first_block + 1..@steps[step].end_block]
-  blocks.first_where(block => block.kind is :step(_) or not block.text().is_empty())?.text() else ""
+  blocks
+      .first_where(
+        block => block.kind is :step(_)
+          or (block.kind != :navigation and not block.text().is_empty())
+      )
+      ?.text()
+    else ""
 }

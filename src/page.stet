@@ -2,6 +2,7 @@
 import html
 import html/appearance
 import ./line_numbers
+import ./navigation
 import ./nesting
 import ./numbering { Counting, Format }
 import ./style { Display, Marker, Sheet }
@@ -55,6 +56,7 @@ pub type Kind =
   | row
   | code
   | footnote
+  | navigation
 
 // The text of a footnote that a block cites. `at` counts the block's letters that come before it.
 pub data Citation { at: Size, spans: List<Span> }
@@ -70,8 +72,12 @@ pub data Block {
   is_plain: Bool = false,  // its text is outside lists, tables and footnotes
 }
 
+// Some navigation, and the block that it comes before.
+pub data Aside { before: Size, block: Block }
+
 pub data Page {
   blocks: List<Block> = [],
+  navigation: List<Aside> = [],  // until navigation.stet puts it among the blocks
   anchors: Map<Text, Size> = Map(),  // the block for each id, or the number of blocks for the end
   anchor_lines: Map<Text, Size> = Map(),  // how many <br>s are above an id in its paragraph
   heading_ids: Set<Text> = Set(),  // the ids that are just after a heading, but stand for it
@@ -80,7 +86,7 @@ pub data Page {
 }
 
 // What ends where an element starts, and again where it ends.
-type Edge = nothing | line_of_code | block
+type Edge = nothing | line_of_code | block | block_of_navigation
 
 // What an element passes on to its contents.
 type Context {
@@ -94,6 +100,7 @@ type Context {
   is_hidden: Bool = false,
   is_struck: Bool = false,
   is_line_number: Bool = false,
+  is_navigation: Bool = false,
   is_in_table: Bool = false,
   holds_footnotes: Bool = false,   // it's on or in an element whose class says so
   is_footnote_list: Bool = false,  // the innermost list is in such an element
@@ -114,6 +121,7 @@ type Reader {
   contexts: List<Context> = [Context {}],  // the page's, and then one for each open element
   lists: List<OpenList> = [OpenList {}],  // the first is for items that are in no list
   is_in_block: Bool = false,  // whether more text goes into the last block
+  is_in_navigation: Bool = false,  // whether more navigation goes into its last block
   breaks: Size = 0,  // how many <br>s that block has
   is_between_lines: Bool = false,  // an element that's a line of code has just ended
   waiting: List<Span> = [],  // pictures and links with no words, which have no block yet
@@ -180,7 +188,7 @@ fn Reader.context(self) -> read Context { @contexts[@contexts.size - 1] }
 fn Reader.close_to(edit self, kept: Size) {
   for at in reverse kept..@open.size {
     if @open[at].name == "a" { @keep_link(@open[at].line, copy @contexts[at + 1]) }
-    if @open[at].name is "ol" | "li" { @place_waiting() }
+    if @open[at].name is "ol" | "li" and not @contexts[at + 1].is_navigation { @place_waiting() }
   }
 
   for at in kept..@open.size {
@@ -193,13 +201,18 @@ fn Reader.close_to(edit self, kept: Size) {
   @contexts.truncate(kept + 1)
 }
 
-fn edge_of(name: Str, display: Display, is_code: Bool) -> Edge {
-  if nesting.is_block(name) and not (is_code and name is "div" | "p") { return :block }
-  if is_code and display is :block | :list_item { :line_of_code } else { :nothing }
+fn edge_of(name: Str, display: Display, context: Context) -> Edge {
+  if context.is_navigation {
+    return if nesting.is_block(name) { :block_of_navigation } else { :nothing }
+  }
+
+  if nesting.is_block(name) and not (context.is_code and name is "div" | "p") { return :block }
+  if context.is_code and display is :block | :list_item { :line_of_code } else { :nothing }
 }
 
 fn Reader.cross(edit self, edge: Edge) {
-  if edge != :nothing { @is_between_lines = false }
+  if edge is :block | :line_of_code { @is_between_lines = false }
+  if edge is :block | :block_of_navigation { @is_in_navigation = false }
   if edge == :block { @is_in_block = false }
   if edge == :line_of_code
       and @is_in_block
@@ -226,23 +239,35 @@ fn Reader.start(edit self, tag: StartTag, is_line_number: Bool = false) {
   if tag.has_class(name => name is "footnote" | "footnotes") { context.holds_footnotes = true }
   if nesting.is_code(tag.name) { context.is_code = true }
   if is_line_number { context.is_line_number = true }
+  starts_footnote = tag.name == "li" and context.is_footnote_list and context.footnote is none
+  if starts_footnote {
+    context.is_navigation = false
+  } else if not context.is_navigation and navigation.is_marked(tag) {
+    // It keeps the words on either side apart, but doesn't end their sentence.
+    @add_text(" ", tag.line, context, is_filler: true)
+    @is_in_navigation = false
+    context.is_navigation = true
+  }
 
   if context.is_line_number and not context.is_hidden {
     @add_anchors(tag, context)
   } else if not context.is_hidden {
-    context.edge = edge_of(tag.name, style.display, context.is_code)
+    context.edge = edge_of(tag.name, style.display, context)
     @cross(context.edge)
-    if tag.name is "ol" | "li" { @place_waiting() }
+    if tag.name is "ol" | "li" and not context.is_navigation { @place_waiting() }
     @add_anchors(tag, context)
     @enter(tag, edit context)
-    if context.is_footnote_list {
-      if tag.name == "li" and context.footnote is none { @add_footnote(tag, edit context) }
-    } else {
+    if starts_footnote {
+      @add_footnote(tag, edit context)
+    } else if not context.is_footnote_list {
       is_item = style.display == :list_item or (tag.name == "li" and style.uses_counters)
       if is_item { @add_item(tag, style.uses_counters, edit context) }
 
       is_unclear = style.uses_counters or style.is_uncertain or context.marker == :unknown
-      if is_unclear and tag.name is "ol" | "li" and @open.any(each => each.name == "ol") {
+      if is_unclear
+          and not context.is_navigation
+          and tag.name is "ol" | "li"
+          and @open.any(each => each.name == "ol") {
         @page.uncertain_line = @page.uncertain_line else tag.line
       }
     }
@@ -252,12 +277,13 @@ fn Reader.start(edit self, tag: StartTag, is_line_number: Bool = false) {
 }
 
 fn Reader.add_anchors(edit self, tag: StartTag, context: Context) {
-  block = context.footnote else (@page.blocks.size - if @is_in_block { 1 } else { 0 })
+  is_in_block = @is_in_block and not context.is_navigation
+  block = context.footnote else (@page.blocks.size - if is_in_block { 1 } else { 0 })
   for written in [tag.get("id"), if tag.name == "a" { tag.get("name") } else { none }] {
     id = written else continue
     if @page.anchors.has(id) { continue }
     @page.anchors[id] = block
-    if @is_in_block and @page.blocks[block].kind == :paragraph and @page.blocks[block].is_plain {
+    if is_in_block and @page.blocks[block].kind == :paragraph and @page.blocks[block].is_plain {
       @page.anchor_lines[id] = @breaks
     }
 
@@ -290,7 +316,7 @@ fn Reader.enter(edit self, tag: StartTag, edit context: Context) {
       }
 
       context.list = @lists.size
-      context.depth += 1
+      if context.holds_footnotes or not context.is_navigation { context.depth += 1 }
       context.is_footnote_list = context.holds_footnotes
       @lists.push(list)
     }
@@ -315,8 +341,9 @@ fn Reader.enter(edit self, tag: StartTag, edit context: Context) {
 // A link round a picture or an icon has no words, but may name a host or cite a footnote.
 fn Reader.keep_link(edit self, line: Size, context: Context) {
   link = context.link else return
-  is_kept = @page.blocks.last() is some(last)
-    and last.spans.last_where(span => span.source is none)?.link == link
+  latest = if context.is_navigation { @page.navigation.last()?.block } else { @page.blocks.last() }
+  is_kept =
+    latest is some(last) and last.spans.last_where(span => span.source is none)?.link == link
   if not is_kept {
     @add_wordless(Span { text: " ", line, link: context.link }, context)
   }
@@ -332,13 +359,24 @@ fn Reader.add_picture(edit self, tag: StartTag, context: Context) {
 // "otherwise". If there's none, it waits for the text after it.
 fn Reader.add_wordless(edit self, take span: Span, context: Context) {
   if not context.is_read() { return }
-  if edit @page.blocks.last() is some(block)
+  if context.is_navigation {
+    @open_navigation(span.line, context)
+    @page.navigation[@page.navigation.size - 1].block.spans.push(span)
+  } else if edit @page.blocks.last() is some(block)
       and block.kind is not :step(_)
       and (block.kind == :footnote) == (context.footnote is not none) {
     block.spans.push(Span { ..span, is_code: context.is_code })
   } else {
     @waiting.push(span)
   }
+}
+
+// Starts a block of navigation, unless one is under way.
+fn Reader.open_navigation(edit self, line: Size, context: Context) {
+  if @is_in_navigation { return }
+  block = Block { kind: :navigation, depth: context.depth, line }
+  @page.navigation.push(Aside { before: @page.blocks.size, block })
+  @is_in_navigation = true
 }
 
 // Gives the waiting spans a block of their own, since their step has no text for them to join.
@@ -359,7 +397,7 @@ fn Reader.add_item(edit self, tag: StartTag, uses_counters: Bool, edit context: 
 
   edit list = @lists[context.list]
   list.counting.values.push(integer_attribute(tag, "value"))
-  if format is some(shown) {
+  if format is some(shown) and not context.is_navigation {
     list.blocks.push(@page.blocks.size)
     context.depth = max(context.depth, 1)
     context.kind = :paragraph
@@ -387,6 +425,12 @@ fn Reader.add_characters(edit self, characters: Characters) {
 // Filler, such as a space, can separate words but doesn't start a block.
 fn Reader.add_text(edit self, text: Str, line: Size, context: Context, is_filler: Bool) {
   if not context.is_read() or text.is_empty() { return }
+  if context.is_navigation {
+    if is_filler and not @is_in_navigation { return }
+    @open_navigation(line, context)
+    return @page.navigation[@page.navigation.size - 1].block.add_text(text, line, context)
+  }
+
   if is_filler and (not @is_in_block or (@is_between_lines and context.is_code)) { return }
   @is_between_lines = false
   if not @is_in_block and context.footnote is some(block) {
@@ -410,9 +454,12 @@ fn Reader.add_text(edit self, text: Str, line: Size, context: Context, is_filler
   }
 
   if text == "\n" { @breaks += 1 }
+  @page.blocks[@page.blocks.size - 1].add_text(text, line, context)
+}
 
-  // Markup such as syntax highlighting mustn't split a word.
-  edit spans = @page.blocks[@page.blocks.size - 1].spans
+// Markup such as syntax highlighting mustn't split a word.
+fn Block.add_text(edit self, text: Str, line: Size, context: Context) {
+  edit spans = @spans
   if spans.last() is some(last)
       and last.is_code == context.is_code
       and last.link == context.link
@@ -430,6 +477,16 @@ pub fn Block.heading_level(self) -> Int? {
 // The block's text on one line.
 pub fn Block.text(self) -> Text {
   @spans.map(span => span.text).join("").replace("\u{a0}", " ").words().list().join(" ")
+}
+
+// The first block that isn't navigation, or else the end of the page.
+pub fn Page.top(self) -> Size {
+  @blocks.find_where(block => block.kind != :navigation) else @blocks.size
+}
+
+// The last block before `end` that isn't navigation.
+pub fn Page.block_before(self, end: Size) -> Size? {
+  @blocks[..end].find_last_where(block => block.kind != :navigation)
 }
 
 // Returns the id of the anchor that the link names, if the link is to this page.

@@ -133,6 +133,11 @@ fn Report.last_place(self, route: [Size]) -> Size {
   outline = @runbooks[ending.runbook].outline
   for at in reverse route[..route.size - 1] {
     node = @flow.nodes[at]
+    if node.spot.runbook == ending.runbook
+        and outline.page.blocks[node.spot.block].kind == :navigation {
+      continue
+    }
+
     if outline.owners[node.spot.block].procedure != outline.owners[ending.block].procedure
         and node.kind != :border {
       return at

@@ -1,7 +1,7 @@
 // Gives the steps whose numbers are typed the blocks that a list's items would have, so that the
 // rest of the program reads both in the same way.
 import ./markers { Marker, has_words }
-import ./page { Block, Heading, Number, Page, Span, Typed }
+import ./page { Aside, Block, Heading, Number, Page, Span, Typed }
 import ./references { title_key }
 import ./words
 
@@ -17,7 +17,14 @@ type Writer {
 pub fn find_steps(take page: Page) -> Page {
   var writer = Writer {}
   var places = List<List<Size>>()  // for each of the page's blocks, where each of its lines went
-  for at, block in page.blocks {
+  var navigation = List<Aside>()
+  for at in 0..=page.blocks.size {
+    while page.navigation.get(navigation.size) is some(aside) and aside.before == at {
+      depth = aside.block.depth + writer.open.size
+      navigation.push(Aside { before: writer.blocks.size, block: Block { ..aside.block, depth } })
+    }
+
+    block = page.blocks.get(at) else break
     if block.kind is :heading(level) {
       places.push([writer.add_heading(page, at, level)])
     } else if block.kind == :paragraph and block.is_plain {
@@ -39,7 +46,7 @@ pub fn find_steps(take page: Page) -> Page {
     }
   }
 
-  Page { ..page, blocks: writer.blocks, anchors, anchor_lines: Map() }
+  Page { ..page, blocks: writer.blocks, navigation, anchors, anchor_lines: Map() }
 }
 
 fn Writer.is_step_or_phase(self, heading: Size) -> Bool {
