@@ -1108,3 +1108,64 @@ test "a footer sends nobody to an undo" with scenarios {
     ])
   })
 }
+
+test "a reader goes through a page's opening sections to its steps" with scenarios {
+  with_tool(() => {
+    write_file("pairs.txt", mute_pair)
+    write_lines("a.html", [
+      "<h1>A</h1>",
+      "<h2>Before you start</h2>",
+      "<p>Run <code>alertctl mute orders</code>.</p>",
+      "<h2>Steps</h2>",
+      "<ol>",
+      "<li>Promote the replica.</li>",
+      `<li>Continue with <a href="b.html">B</a>.</li>`,
+      "</ol>",
+    ])
+    write_lines("b.html", [
+      "<h1>B</h1>",
+      "<h2>Overview</h2>",
+      "<p>This turns the alerts back on.</p>",
+      "<h2>Who can do it</h2>",
+      "<p>Anyone on call.</p>",
+      "<h2>Steps</h2>",
+      "<ol>",
+      "<li>Run <code>alertctl unmute orders</code>.</li>",
+      "</ol>",
+    ])
+    expect run_command("--pairs pairs.txt a.html b.html")
+      == CommandResult { stdout: "0 problems in 3 steps\n" }
+  })
+}
+
+test "one who's sent straight to a section with no steps ends there" with scenarios {
+  with_tool(() => {
+    write_file("pairs.txt", mute_pair)
+    write_lines("a.html", [
+      "<h2>Escalation</h2>",
+      "<p>Page the DBA.</p>",
+      "<h2>Failover</h2>",
+      "<ol>",
+      "<li>Run <code>alertctl mute orders</code>.</li>",
+      "<li>If it fails, go to Escalation.</li>",
+      "<li>If it is slow, go to Handover.</li>",
+      "<li>Run <code>alertctl unmute orders</code>.</li>",
+      "</ol>",
+      "<h2>Handover</h2>",
+      "<p>Tell the next shift.</p>",
+      "<h2>Cleanup</h2>",
+      "<ol>",
+      "<li>Run <code>alertctl unmute orders</code>.</li>",
+      "</ol>",
+    ])
+    expect run_command("--pairs pairs.txt a.html") == report_of([
+      `a.html:5: Failover, step 1: still paused: "alertctl mute orders" is still in effect at the ending in Escalation (line 2)`,
+      `  path: Failover: 1 → "alertctl mute orders" → 2 → "go to Escalation" → Escalation: end`,
+      `  misses: "alertctl unmute orders" in Failover, step 4 (line 8)`,
+      `a.html:5: Failover, step 1: still paused: "alertctl mute orders" is still in effect at the ending in Handover (line 11)`,
+      `  path: Failover: 1 → "alertctl mute orders" → 2 → 3 → "go to Handover" → Handover: end`,
+      `  misses: "alertctl unmute orders" in Failover, step 4 (line 8)`,
+      "2 problems in 5 steps",
+    ])
+  })
+}
