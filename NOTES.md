@@ -29,10 +29,12 @@
 
 ## Other rules
 Steps
-- A procedure ends at the next heading, unless the numbering carries on below it. A list that restarts under the same heading belongs to the same procedure. So two sections that aren't phases, and that each start at 1, need a "continue with" between them.
+- A procedure ends at the next heading, unless the numbering carries on below it or it's an opening section. A list that restarts under the same heading belongs to the same procedure. So two sections that aren't phases, and that each start at 1, need a "continue with" between them.
 - "Escalate" isn't an ending, since the reader often carries on afterwards. "Escalate and stop" is one.
 - "Skip the remaining steps", "skip the rest", "skip the rest of the steps" and "skip the rest of the procedure" are endings, each as a whole clause. "Skip the rest of the output" isn't one.
 - A heading with no steps of its own is the introduction to the one below it. Text before, between and after a procedure's lists is read in its place.
+- A reader who starts at an opening section goes on to the first steps too, and so does one who's sent to the text above it. One who's sent to an anchor in it ends there, unless they were reading it already.
+- A page or a heading with no steps below it has no opening sections. A phase is never one, even if it has no steps (rule 14).
 - A heading that isn't a step is only searched for hosts, and for footnotes that it cites. It's no instruction and no condition.
 - A runbook with no steps gets a warning, and it's an error if none has any.
 - Text that's hidden or struck out isn't read, unless the page's CSS may show it, as for a tab or a wide window. A struck-out item still has its number.
@@ -76,7 +78,7 @@ Links
 - Being sent to a page that isn't being checked is an ending. A link to another site counts only after "continue with" or the like, or if it says runbook, playbook or procedure.
 - A link to a folder, with or without the last slash, is read as a link to its index.html if that's being checked. Otherwise it's read as a link to another site. No other name will do, not even index.htm.
 - A link to any of the names by which a runbook was reached leads to it.
-- An anchor at the end of an item belongs to that item. GitHub's anchor just after the heading of a step or a phase belongs to that heading.
+- An anchor at the end of an item belongs to that item. GitHub's anchor just after the heading of a step or a phase, or between a heading and its first subsection, belongs to that heading.
 - Outside the steps, a link back up the page isn't a route, unless it names a step, or a phrase sends the reader to a phase by its number.
 - A link that names several steps, as in "steps 2-4", should go to the first. The others are looked for near it.
 - A link that names a step, but goes to the top of its own page or to the very end of a page, means the step with that number.

@@ -91,7 +91,13 @@ pub type Fault =
   | out_of_order  // a step's own typed number, where the spot is the step that it follows
 
 // If `is_outside`, it's in a page that isn't being checked.
-pub data Destination { spots: List<Spot> = [], is_outside: Bool = false, fault: Fault? = none }
+// If `is_whole_page`, its spot is only where that page starts.
+pub data Destination {
+  spots: List<Spot> = [],
+  is_outside: Bool = false,
+  is_whole_page: Bool = false,
+  fault: Fault? = none,
+}
 
 pub fn find(runbooks: [Runbook], from: Spot, which: Which?, place: Place) -> Destination {
   // A step that's named is found, or is reported, unless it's in a page that isn't being checked.
@@ -157,7 +163,16 @@ pub fn find(runbooks: [Runbook], from: Spot, which: Which?, place: Place) -> Des
         )
       }
 
-      steps_destination(target, spot.runbook, target.steps_under(spot.block, step))
+      // A page that opens with "Overview" has its own steps under a later heading.
+      start = if linked.is_whole_page
+          and target.outline.opening_section(spot.block) is not none
+          and target.outline.steps.first() is some(first) {
+        target.outline.procedures[first.procedure].first_block
+      } else {
+        spot.block
+      }
+
+      steps_destination(target, spot.runbook, target.steps_under(start, step))
     }
   }
 }
@@ -197,7 +212,7 @@ fn find_phase(runbooks: [Runbook], from: Spot, key: Str, place: Place) -> Destin
       target = runbooks[index]
       linked = follow(target.outline, index, from, link)
       if linked.fault is not none { return linked }
-      if place is :link(_) and linked.spots is [spot] { return Destination { spots: [spot] } }
+      if place is :link(_) and linked.spots.size == 1 { return linked }
 
       under = linked.spots.flat_map(spot => target.headings_under(spot.block, key))
       headings_destination(
@@ -273,7 +288,8 @@ pub fn footnote_at(runbooks: [Runbook], from: Size, link: Str) -> Spot? {
 
 // Follows a link into the runbook at `index`.
 fn follow(outline: Outline, index: Size, from: Spot, link: Str) -> Destination {
-  block = outline.page.anchor_id(link).map(id => outline.page.anchors[id]) else {
+  anchor = outline.page.anchor_id(link)
+  block = anchor.map(id => outline.page.anchors[id]) else {
     // These go to the top of the page. In the same page, that's only for finding one's way.
     name = link.cut('#').1 else ""
     if name.lower_ascii() is not "" | "top" { return Destination { fault: :broken_link } }
@@ -289,7 +305,10 @@ fn follow(outline: Outline, index: Size, from: Spot, link: Str) -> Destination {
   starts_step = outline.page.blocks[above].kind is :step(_)
     and outline.page.blocks[block].kind is not :inner_heading(_)
     and outline.owners[block].step == outline.owners[above].step
-  Destination { spots: [Spot { runbook: index, block: if starts_step { above } else { block } }] }
+  Destination {
+    spots: [Spot { runbook: index, block: if starts_step { above } else { block } }],
+    is_whole_page: anchor is none,
+  }
 }
 
 // The steps that a step is in, outermost first, and then the step.

@@ -1,5 +1,5 @@
 // Turns runbooks into one graph of everything that a reader can do next.
-part flow_rules
+part flow_openings, flow_rules
 
 import ./conditions { Guard, Instruction, Part }
 import ./cues { Verb }
@@ -27,7 +27,7 @@ pub data Node {
   spot: Spot,
   line: Size,
   quote: Text = "",       // the words that call for it, if any do
-  copy_of: Size? = none,  // nodes are copied for a reader who's repeating steps, or may skip some
+  copy_of: Size? = none,  // nodes are copied for readers whose way on isn't the usual one
   is_repeated: Bool = false,
 }
 
@@ -74,6 +74,8 @@ type Choice {
 // The nodes of some navigation.
 type Detour { first: Size, last: Size }
 
+type Jump { from: Size, to: Spot, is_to_page: Bool = false }
+
 // The steps or the phases from `first` to `last`.
 type Stretch { first: Spot, last: Spot }
 
@@ -95,9 +97,11 @@ type Builder {
   starts: List<Size> = [],
   bad_references: List<BadReference> = [],
   entries: Map<Spot, Size> = Map(),
-  jumps: List<(Size, Spot)> = [],    // edges that are added once every block has a node
+  jumps: List<Jump> = [],            // edges that are added once every block has a node
   detours: Map<Size, Size> = Map(),  // the last node of the navigation that's beside each of these
-  exits: Map<Spot, Size> = Map(),    // the last node of each step and each phase
+  // The last node of each opening section, and the ending for a reader who's sent straight there.
+  section_endings: Map<Size, Size> = Map(),
+  exits: Map<Spot, Size> = Map(),  // the last node of each step and each phase
   skips: List<Skip> = [],
   shortcuts: List<Shortcut> = [],  // those past sections
   errands: List<Errand> = [],
@@ -118,12 +122,7 @@ pub fn Flow.of(runbooks: [Runbook], pairs: Pairs) -> Flow {
   var builder = Builder { runbooks, pairs }
   for index in 0..runbooks.size { builder.add_runbook(index) }
 
-  for (node, spot) in builder.jumps {
-    entry = builder.entry(spot)
-    builder.next[node].push(entry)
-  }
-
-  for from, last in copy builder.detours { builder.next[last] = builder.next[from] }
+  builder.add_jumps()
 
   var shortcuts = builder.shortcuts + builder.skips.map(skip => Shortcut {
     from: skip.from else builder.entry(skip.steps.first),
@@ -139,6 +138,28 @@ pub fn Flow.of(runbooks: [Runbook], pairs: Pairs) -> Flow {
     entries: builder.entries,
     bad_references: builder.bad_references,
     has_open_skips,
+  }
+}
+
+fn Builder.add_jumps(edit self) {
+  claim identical(@bad_references, old @bad_references)
+
+  copies = @copy_openings()
+  for jump in copy @jumps {
+    entry = @entry(jump.to)
+    is_straight = @is_straight(jump)
+    within_section = copies.get(entry) else entry
+    @next[jump.from].push(
+      if is_straight and not @stays_in_section(jump) { within_section } else { entry }
+    )
+    if copies.get(jump.from) is some(from) {
+      @next[from].push(if is_straight { within_section } else { entry })
+    }
+  }
+
+  for from, last in copy @detours {
+    @next[last] = @next[from]
+    if copies.get(from) is some(copied) { @next[copies[last]] = @next[copied] }
   }
 }
 
@@ -198,11 +219,13 @@ fn Builder.add_start(edit self) { @starts.push(@pass(:border)) }
 fn Builder.end_block(edit self) {
   @end_steps()
   @end_sections(from_depth: 0)
-  if @ends_procedure() and @sections.is_empty() { @add_ending() }
-
-  // A choice that ended under the next heading would show that heading in every path.
   runbooks = @runbooks
   outline = runbooks[@spot.runbook].outline
+  if @ends_procedure() and @sections.is_empty() {
+    @add_ending(is_opening: outline.openings.has(@spot.block))
+  }
+
+  // A choice that ended under the next heading would show that heading in every path.
   if outline.sections.has(@spot.block + 1) {
     @close_choices(from_depth: outline.page.blocks[@spot.block + 1].depth)
   }
@@ -347,7 +370,7 @@ fn Builder.end_sections(edit self, from_depth: Size) {
     match open.section.sequel {
       :text_below | :procedure => {}
       :phase(block) => {
-        @jumps.push((exit, Spot { ..@spot, block }))
+        @jumps.push(Jump { from: exit, to: Spot { ..@spot, block } })
         if @ends_procedure() { @tail = none }
       }
       :ending => {
@@ -360,7 +383,8 @@ fn Builder.end_sections(edit self, from_depth: Size) {
   }
 }
 
-fn Builder.add_ending(edit self) {
+// From an opening section, the reader goes on instead.
+fn Builder.add_ending(edit self, is_opening: Bool = false) {
   // The ending is at the procedure's last words, and not at footnotes or navigation below them.
   runbooks = @runbooks
   outline = runbooks[@spot.runbook].outline
@@ -371,9 +395,12 @@ fn Builder.add_ending(edit self) {
   }
 
   @close_choices(from_depth: 0)
-  _ = @pass(:ending(:last_step))
+  way_on: Size? = if is_opening { @pass(:border) } else { none }
+  if is_opening { @tail = none }
+  ending = @pass(:ending(:last_step))
+  if way_on is some(node) { @section_endings[node] = ending }
   @spot.block = last
-  @tail = none
+  @tail = way_on
   @follows_departure = false
 }
 
@@ -514,7 +541,9 @@ fn Builder.add_reference(edit self, verb: Verb, reference: Reference, instructio
         @note_fault(node, verb, other, instruction)
       }
 
-      if is_option { @jumps.append(other.spots.map(spot => (node, spot))) }
+      if is_option {
+        @jumps.append(other.spots.map(spot => Jump { from: node, to: spot }))
+      }
     }
   }
 }
@@ -701,7 +730,10 @@ fn Builder.add_jump(
   if verb == :mention or is_back_link or not is_followed { return @pass() }
 
   node = @leave(:jump(verb), instruction, is_sure)
-  for spot in destination.spots { @jumps.push((node, spot)) }
+  for spot in destination.spots {
+    @jumps.push(Jump { from: node, to: spot, is_to_page: destination.is_whole_page })
+  }
+
   node
 }
 

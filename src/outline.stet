@@ -1,6 +1,7 @@
 // Groups a page's blocks into procedures and steps.
 import ./markers { Phase }
 import ./navigation
+import ./openings { Opening }
 import ./page { Block, Number, Page }
 import ./sections { Section }
 import ./typed
@@ -29,6 +30,7 @@ pub data Outline {
   steps: List<Step> = [],
   owners: List<Owner> = [],              // one for each block
   sections: Map<Size, Section> = Map(),  // by their headings' blocks
+  openings: Map<Size, Opening> = Map(),
 }
 
 pub fn Outline.of(take page: Page) -> Outline {
@@ -39,6 +41,7 @@ pub fn Outline.of(take page: Page) -> Outline {
     outline.add_procedure(first, end: starts.get(at + 1) else outline.page.blocks.size)
   }
 
+  outline.openings = openings.find(outline)
   outline
 }
 
@@ -180,6 +183,11 @@ pub fn Outline.is_misnumbered(self, at: Size) -> Bool {
 
 // The phase that the block is the heading of.
 pub fn Outline.phase_at(self, block: Size) -> Phase? { @sections.get(block)?.phase }
+
+// The heading of the opening section that the block is in, if that section has no steps.
+pub fn Outline.opening_section(self, block: Size) -> Size? {
+  if @openings.get(block) is some(:section(heading)) { heading } else { none }
+}
 
 pub fn Outline.line_of(self, step: Size) -> Size { @page.blocks[@steps[step].first_block].line }
 

@@ -37,7 +37,7 @@ pub fn find_steps(take page: Page) -> Page {
   writer.close_to(0)
   var anchors = Map<Text, Size>()
   for id, block in page.anchors {
-    anchors[id] = if page.heading_ids.has(id) and writer.is_step_or_phase(places[block - 1][0]) {
+    anchors[id] = if page.heading_ids.has(id) and writer.leads_elsewhere(places[block - 1][0]) {
       places[block - 1][0]
     } else if places.get(block) is some(lines) {
       lines[page.anchor_lines.get(id) else 0]
@@ -49,8 +49,14 @@ pub fn find_steps(take page: Page) -> Page {
   Page { ..page, blocks: writer.blocks, navigation, anchors, anchor_lines: Map() }
 }
 
-fn Writer.is_step_or_phase(self, heading: Size) -> Bool {
-  @blocks[heading].kind is :step(_) or markers.of_phase(@blocks[heading].spans) is not none
+// Whether a link to the heading means more than one to the block after it would.
+fn Writer.leads_elsewhere(self, heading: Size) -> Bool {
+  has_subsection = @blocks[heading].kind is :heading(level)
+    and @blocks.get(heading + 1)?.kind is some(:heading(next))
+    and next > level
+  has_subsection
+    or @blocks[heading].kind is :step(_)
+    or markers.of_phase(@blocks[heading].spans) is not none
 }
 
 // Puts the block inside the open steps, and returns where it is.
