@@ -434,9 +434,7 @@ pub fn read_titled_steps(words: [Word], from: Size, titles: Titles, lead: Lead) 
   var at = skip_article(words, from)
   if key_at(words, at) is "section" | "procedure" { at += 1 }
   first = try words.get(at)
-  if first.link is none and title_key([first]).is_empty() { return none }
-
-  named = read_title(words, at, titles)
+  named = if title_key([first]).is_empty() { none } else { read_title(words, at, titles) }
   heading_end: Size? = if named is some(title) and title.place is :titled(key) and titles.has(key) {
     title.end
   } else {
@@ -501,8 +499,10 @@ fn steps_after_title(words: [Word], end: Size, titles: Titles, lead: Lead) -> Re
   if key_at(words, at) == "at" { at += 1 }
   if not key_at(words, at).starts_with("step") { return none }
 
-  // "Go to Rollback step by step" names no step.
-  found = try read_numbered(words, at, if lead == :jump { :errand } else { lead }, "step")
+  // "Go to Rollback, step TBD" names a step, but "go to the Rollback step now" doesn't.
+  takes_any_word = lead == :jump and at > end and ends_reference(words, at + 2)
+  spelling: Lead = if lead == :jump and not takes_any_word { :errand } else { lead }
+  found = try read_numbered(words, at, spelling, "step")
   is_elsewhere = match read_qualifier(words, found.end, titles)?.place {
     some(:titled(key)) => titles.has(key)
     some(:within_link(_)) => true

@@ -103,6 +103,11 @@ test "the phrase is quoted as it's written" {
   expect report_on("If so, {phrase}.")[0].contains("dead end: \"{phrase}\" names a step")
 }
 
+test "after a jump, a word in place of the number is a dead end if it's set apart" {
+  expect report_on("If so, go to Rollback, step TBD.")[0].contains("names a step that isn't there")
+  expect report_on("If so, go to {each("Rollback, step by step", "the Rollback step now")}.") == []
+}
+
 test "a step isn't a title's just because it comes after other words or another link" {
   words = each(
     "Open <a href=//graphs>the graphs</a> (step 5).",
