@@ -2,12 +2,13 @@
 # Checks sentences that are very long and have no punctuation. Each gets a second of CPU time.
 set -eu
 
-# Checks a step that has the opening, and then the words as many times as the count says.
+# Checks a step that has the opening, and then the words as many times as the count says. The fourth
+# argument is the exit code, and any fifth is the step's last words.
 expect_quick() {
-  awk -v opening="$1" -v words="$2" -v count="$3" 'BEGIN {
+  awk -v opening="$1" -v words="$2" -v count="$3" -v closing="${5-}" 'BEGIN {
     printf "<h1>Long</h1><ol><li>%s", opening
     for (at = 0; at < count; at++) printf " %s", words
-    print "<li>Look.</ol><h2 id=undo>Undo the change</h2><ol><li>Look.</ol>"
+    print closing "<li>Look.</ol><h2 id=undo>Undo the change</h2><ol><li>Look.</ol>"
   }' > long.html
 
   code=0
@@ -31,6 +32,16 @@ done
 for words in 'go to the dashboard' 'go to it then' 'go to Undo' 'no go to it' 'go to step 2 or' \
   'go to it and stop it' 'and if so go to step 2'; do
   expect_quick 'If so' "$words" 5000 0
+done
+
+# The same goes for conditions that may be on what came before, and for titles before steps.
+for words in 'or if it' 'but only if it' 'otherwise stop or if (' 'a, b' 'Undo the change step 1' \
+  '<a href=#undo>it</a> at step 1'; do
+  expect_quick 'If so wait, if' "$words" 5000 0
+done
+
+for words in the Undo 'do it'; do
+  expect_quick 'If so <a href=#undo>' "$words" 20000 0 '</a> then step 1'
 done
 
 # In these, no route gets past the first jump to the others.
