@@ -6,6 +6,8 @@
 - **Are two hard links to one file the same runbook?** Yes, as with a symbolic link. Its own links are read from where it's first reached.
 
 ## Rules that must always hold
+The program falls short of these only where README.md gives a limit, or an open question says so. Those limits apply to the other rules too.
+
 1. The step numbers that I'm told are the ones that I see in my browser, even where a list restarts.
 2. If any route reaches an ending with a declared pause still in effect, I'm told.
 3. Every path that I'm shown is one that a reader could follow, and it shows the problem, unless I'm warned of too many skips.
@@ -37,7 +39,7 @@ Steps
 - A page or a heading with no steps below it has no opening sections. A phase is never one, even if it has no steps (rule 14).
 - A heading that isn't a step is only searched for hosts, and for footnotes that it cites. It's no instruction and no condition.
 - A runbook with no steps gets a warning, and it's an error if none has any.
-- Text that's hidden or struck out isn't read, unless the page's CSS may show it, as for a tab or a wide window. A struck-out item still has its number.
+- Text that's hidden or struck out isn't read, unless the page's CSS alone may show it, as for a wide window or a tab that needs no script. A struck-out item still has its number.
 - "Step 2" means the reader's own list, or one that it's inside. Failing that, it means another list of the same procedure. "Above" and "below" narrow it down.
 - `#4`, `(4)` and `Step4` name a step only straight after a phrase that jumps, skips or repeats, or in a list or range that starts there. They don't in "the #4 channel", "retry (4) times", "look at run #4", a `#4` that links to another site, or the start of a heading's title. `[4]` is read as `(4)`.
 - A title may come before a step wherever "step 2 of" it could stand, as in "repeat Cleanup, steps 1-3", "see Rollback (step 2)" or "Phase 2, step 3". The step isn't that title's if it has one of its own, or if its parentheses hold more.
@@ -48,7 +50,7 @@ Steps
 - A skip is always optional, and a reader remembers it for the rest of their route. Someone who leaves a step by a jump or a repeat knows of a skip that comes later in that step. Otherwise words that they haven't come to count only if those are outside the steps, in the steps to be skipped, or in the step that those are part of.
 - A runbook with too many skips to keep track of is checked with a warning, and can exit with 0.
 - In an ambiguous range, each step that could be the first goes with the nearest one that could be the last, below it if possible.
-- A title that isn't there is a dead end only after a phrase such as "go to", "follow" or "skip", and only if it comes after a step's number or ends in "procedure". So "continue with Rollback" and "go to the Rollback section" aren't dead ends, since they can't be told from "go to Grafana". One with the word "runbook" in it is another document, though "step 3 of the runbook" means this one.
+- A title that isn't there is a dead end only after a phrase that jumps, skips or repeats, and only if it comes after a step's number and "of". After a phrase that jumps, it's also one if it ends in "procedure". So "continue with Rollback", "go to Rollback, step 2" and "go to the Rollback section" aren't dead ends, since they can't be told from "go to Grafana". One with the word "runbook" in it is another document, though "step 3 of the runbook" means this one.
 - A loop with no way out is reported once, and only if a route gets into it. One that can be left only by a dead end is reported only as that dead end.
 
 Code blocks
@@ -64,7 +66,7 @@ Typed steps
 - A code block just after a list inside a typed step belongs to the typed step, unless the list's last sentence isn't finished.
 
 Phases
-- If the numbering carries on under the heading after the last phase, so does the reader, as between any two such sections. That heading may be a phase that it wouldn't otherwise lead to, or one with no steps that introduces the next.
+- If the numbering carries on under the heading after the last phase, so does the reader, as between any two such sections. That heading may be a phase that it wouldn't otherwise lead to, or one with no steps that introduces the next. If it's inside a phase, it may be passed over all the same.
 - The last phase inside another phase or a step is an ending only if a phase that it doesn't lead to comes next at its level, and then however they're numbered.
 - A "Step 1" heading doesn't end a phase whose heading has the same level. It's in the phase, as a list's item would be (rule 13).
 - A section between two phases may be followed or passed over, if the numbering goes through it.
@@ -74,7 +76,7 @@ Phases
 - Phases can be listed as steps can, as in "skip Phases 2 and 3". A reader who's told to skip the phase that they're in may leave out all of it, or the rest of it.
 
 Links
-- A link to a place in the runbooks is a route that the reader may take. It isn't one if it's in parentheses, after a word such as "from" or "in", or before "for details".
+- A link to a place in the runbooks is a route that the reader may take, unless its path starts with `/` or has a colon. It isn't one if it's in navigation or parentheses, after a word such as "from" or "in", or before "for details".
 - Being sent to a page that isn't being checked is an ending. A link to another site counts only after "continue with" or the like, or if it says runbook, playbook or procedure.
 - A link to a folder, with or without the last slash, is read as a link to its index.html if that's being checked. Otherwise it's read as a link to another site. No other name will do, not even index.htm.
 - A link to any of the names by which a runbook was reached leads to it.
@@ -95,17 +97,17 @@ Footnotes
 - An undo in a footnote doesn't count. A stop, or a phrase such as "go to step 4", is followed even if the step is a link. Other links in it only have to lead somewhere.
 
 Conditions
-- Each condition can go either way, so an undo after "If you paused it" is reported as one that a route can miss.
+- Each condition that's recognized can go either way, so an undo after "If you paused it" is reported as one that a route can miss.
 - A condition covers the rest of its sentence, a code block after it, a sentence that starts with "Then", and a list that it leads into, by a colon or by words such as "the following". It also covers the rest of its paragraph as far as a jump, a stop or an "otherwise".
 - A condition with no instruction of its own, such as ", but only if it's up" or ", unless db2 or db3 is down", is on all that its sentence has asked for so far. If that's both a pause and its undo, a reader may run the pause alone.
 - One that has its own instruction, after a comma, a colon or "then", leaves what came before it certain. "But only if", "but not if" and "unless" straight after a comma are never taken to have one.
 - "Optional." by itself is a condition, as "Optional:" is. A sentence that only ends in "optional" has no say over the next one.
-- A jump with "when", "until" or "can" may or may not be taken. So may a table's row, and a bullet that jumps or stops.
+- A jump with "when", "until" or "can" may or may not be taken. So may the text of a table's row, though not always a list or a code block in it, and a bullet that jumps or stops.
 
 Pauses and hosts
 - Commands are found in prose as well as in code. One undo ends a pause however often it was run.
-- An undo doesn't count in parentheses, a shell or SQL comment or a dry run, after `||`, after `echo` on the same line, inside a shell's `if` or `case`, or with words such as "later", "will", "avoid", "remember" and "to undo". Nor does it in a code block or a list that's brought in by "Do not run:", "You can undo it with:" or the like. A pause counts in all of those, unless it's simply forbidden, as in "Never run".
-- An undo that's only probably run does count: after a label such as "For replicas,", in the second paragraph after "If so:", after `&&`, as an argument of `grep` or `man`, and in code whose every line starts with `# `.
+- An undo doesn't count in parentheses, a shell comment, a line that starts with `--` or a dry run, after `||`, after `echo` on the same line, inside a shell's `if` or `case`, in a sentence that has "later", after "to undo", or after words such as "will", "avoid" and "remember" in its own clause. Nor does it in a code block or a list that's brought in by "Do not run:", "You can undo it with:" or the like. A pause counts in all of those, unless it's simply forbidden, as in "Never run".
+- An undo that's only probably run does count in the cases that README.md lists, such as after a label such as "For replicas,", in the second paragraph after "If so:", after `&&`, as an argument of `grep` or `man`, and in code whose every line starts with `# `.
 - The pair alone says what tells two pauses apart, so `-n staging` undoes `-n prod` unless the pair names `-n`.
 - Each half of a pair is read by itself, so an option that one names doesn't count in the other.
 - A redirection supplies no word of a last `{name...}`. So `systemctl stop api < /dev/null` stops only api.
