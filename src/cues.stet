@@ -22,7 +22,8 @@ pub fn find(words: [Word], titles: Titles, pairs: Pairs) -> List<Cue> {
   while at < words.size {
     if (read_order(words, at, titles)
           else read_sequel(words, at, titles, cues.last())
-          else read_mention(words, at, titles, last_step))
+          else read_mention(words, at, titles)
+          else if at < last_step { read_titled_mention(words, at, titles) } else { none })
         is some(cue) {
       at = cue.end
       cues.push(cue)
@@ -295,33 +296,33 @@ fn read_sequel(words: [Word], at: Size, titles: Titles, previous: Cue?) -> Cue? 
 }
 
 // A step that's named without a phrase such as "go to".
-// `last_step` is where the sentence last has the word "step".
-fn read_mention(words: [Word], at: Size, titles: Titles, last_step: Size) -> Cue? {
-  starts_with_step = key_at(words, at) is "step" | "steps"
-  if at > last_step
-      or (starts_with_step
-        and key_at(words, at - 1) is "each" | "every" | "this" | "that" | "next" | "previous"
-          | "last") {
+fn read_mention(words: [Word], at: Size, titles: Titles) -> Cue? {
+  if key_at(words, at) is not "step" | "steps" { return none }
+  if key_at(words, at - 1) is "each" | "every" | "this" | "that" | "next" | "previous" | "last" {
     return none
   }
 
-  reference = try if starts_with_step {
-    references.read_step_reference(words, at, titles, :mention)
-  } else {
-    references.read_titled_steps(words, at, titles, :mention)
-  }
+  reference = try references.read_step_reference(words, at, titles, :mention)
+  mention_of(reference, words, at, is_link: reference.place is :link(_))
+}
+
+// The same where its title comes first, as in "see Rollback, step 2".
+fn read_titled_mention(words: [Word], at: Size, titles: Titles) -> Cue? {
+  reference = try references.read_titled_steps(words, at, titles, :mention)
 
   // What looks like a title may have a phrase in it, as a link that says "Now repeat step 2" does.
   for inner in at + 1..reference.end {
-    if not starts_with_step and read_order(words, inner, titles) is not none { return none }
+    if read_order(words, inner, titles) is not none { return none }
   }
 
-  is_offered = reference.place is :link(_)
-    or (not starts_with_step
-      and words[at..reference.end].any(
-        word => word.key is "step" | "steps" and word.link is not none
-      ))
-    or key_at(words, at - 1) is "see" | ":" | "or" | "otherwise" | "else"
+  is_link = reference.place is :link(_)
+    or words[at..reference.end].any(word => word.key is "step" | "steps" and word.link is not none)
+  mention_of(reference, words, at, is_link)
+}
+
+// `is_link` says that the step's own words are one.
+fn mention_of(reference: Reference, words: [Word], at: Size, is_link: Bool) -> Cue {
+  is_offered = is_link or key_at(words, at - 1) is "see" | ":" | "or" | "otherwise" | "else"
   verb: Verb = if is_offered and not is_background(words, at, reference.end) {
     :see
   } else {

@@ -121,8 +121,8 @@ type Reader {
   contexts: List<Context> = [Context {}],  // the page's, and then one for each open element
   lists: List<OpenList> = [OpenList {}],  // the first is for items that are in no list
   is_in_block: Bool = false,  // whether more text goes into the last block
-  is_in_navigation: Bool = false,  // whether more navigation goes into its last block
   breaks: Size = 0,  // how many <br>s that block has
+  is_in_navigation: Bool = false,  // whether more navigation goes into its own last block
   is_between_lines: Bool = false,  // an element that's a line of code has just ended
   waiting: List<Span> = [],  // pictures and links with no words, which have no block yet
 }
@@ -210,6 +210,7 @@ fn edge_of(name: Str, display: Display, context: Context) -> Edge {
   if context.is_code and display is :block | :list_item { :line_of_code } else { :nothing }
 }
 
+// A line that's empty so far isn't ended, since a browser shows no line for it.
 fn Reader.cross(edit self, edge: Edge) {
   if edge is :block | :line_of_code { @is_between_lines = false }
   if edge is :block | :block_of_navigation { @is_in_navigation = false }

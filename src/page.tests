@@ -155,21 +155,25 @@ test "an anchor belongs to its block, or else to the next" {
   expect page.anchors == Map.of_pairs([("in", 0), ("before", 1), ("item", 1)])
 }
 
-table Piece   | html: Str {
-  list        | "<ol>"
-  list_end    | "</ol>"
-  bullets     | "<ul>"
-  item        | "<li>"
-  hidden_item | "<li hidden>"
-  item_end    | "</li>"
-  cell        | "<table><td>"
-  row         | "<tr>"
-  table_end   | "</table>"
-  heading     | "<h2>"
-  code        | "<pre>"
-  line_break  | "<br>"
-  link        | "<a id=a href=#a>"
-  text        | "é\n"
+table Piece      | html: Str {
+  list           | "<ol>"
+  list_end       | "</ol>"
+  bullets        | "<ul>"
+  item           | "<li>"
+  hidden_item    | "<li hidden>"
+  item_end       | "</li>"
+  cell           | "<table><td>"
+  row            | "<tr>"
+  table_end      | "</table>"
+  heading        | "<h2>"
+  code           | "<pre>"
+  line_break     | "<br>"
+  link           | "<a id=a href=#a>"
+  navigation     | "<nav>"
+  navigation_end | "</nav>"
+  line           | "<div>"
+  line_number    | "<b class=ln>1"
+  text           | "é\n"
 }
 
 test "any mix of tags can be read" (pieces: List<Piece>) {
