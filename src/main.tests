@@ -1169,3 +1169,70 @@ test "one who's sent straight to a section with no steps ends there" with scenar
     ])
   })
 }
+
+test "\"stop only if\" is an ending" with scenarios {
+  with_tool(() => {
+    write_file("pairs.txt", mute_pair)
+    write_lines("a.html", [
+      "<h1>Failover</h1>",
+      "<ol>",
+      "<li>Run <code>alertctl mute orders</code>.</li>",
+      "<li>Stop only if the replica is healthy.</li>",
+      "<li>Run <code>alertctl unmute orders</code>.</li>",
+      "</ol>",
+    ])
+    expect run_command("--pairs pairs.txt a.html") == report_of([
+      `a.html:3: Failover, step 1: still paused: "alertctl mute orders" is still in effect at the ending in Failover, step 2 (line 4)`,
+      `  path: Failover: 1 → "alertctl mute orders" → 2 → "Stop"`,
+      `  misses: "alertctl unmute orders" in Failover, step 3 (line 5)`,
+      "1 problem in 3 steps",
+    ])
+  })
+}
+
+test "so are the other phrases, with \"only\" before them or after them" with scenarios {
+  with_tool(() => {
+    write_file("pairs.txt", mute_pair)
+    write_lines("a.html", [
+      "<h1>Failover</h1>",
+      "<ol>",
+      "<li>Run <code>alertctl mute orders</code>.</li>",
+      "<li>You are done only if the lag is zero.</li>",
+      "<li>Only stop if the promotion fails.</li>",
+      "<li>Skip the rest only when the queue is empty.</li>",
+      "<li>Run <code>alertctl unmute orders</code>.</li>",
+      "</ol>",
+    ])
+    expect run_command("--pairs pairs.txt a.html") == report_of([
+      `a.html:3: Failover, step 1: still paused: "alertctl mute orders" is still in effect at the ending in Failover, step 2 (line 4)`,
+      `  path: Failover: 1 → "alertctl mute orders" → 2 → "You are done"`,
+      `  misses: "alertctl unmute orders" in Failover, step 5 (line 7)`,
+      `a.html:3: Failover, step 1: still paused: "alertctl mute orders" is still in effect at the ending in Failover, step 3 (line 5)`,
+      `  path: Failover: 1 → "alertctl mute orders" → 2 → 3 → "stop"`,
+      `  misses: "alertctl unmute orders" in Failover, step 5 (line 7)`,
+      `a.html:3: Failover, step 1: still paused: "alertctl mute orders" is still in effect at the ending in Failover, step 4 (line 6)`,
+      `  path: Failover: 1 → "alertctl mute orders" → 2 → 3 → 4 → "Skip the rest"`,
+      `  misses: "alertctl unmute orders" in Failover, step 5 (line 7)`,
+      "3 problems in 5 steps",
+    ])
+  })
+}
+
+test "stopping only a service is no ending" with scenarios {
+  with_tool(() => {
+    write_file("pairs.txt", mute_pair)
+    write_lines("a.html", [
+      "<h1>Failover</h1>",
+      "<ol>",
+      "<li>Run <code>alertctl mute orders</code>.</li>",
+      "<li>Stop only the replica if it is down.</li>",
+      "<li>Only stop the cache if it is full.</li>",
+      "<li>Run <code>alertctl unmute orders</code>.</li>",
+      "<li>Stop here only if the graphs are flat.</li>",
+      "<li>Page the DBA.</li>",
+      "</ol>",
+    ])
+    expect run_command("--pairs pairs.txt a.html")
+      == CommandResult { stdout: "0 problems in 6 steps\n" }
+  })
+}
