@@ -1,4 +1,4 @@
-import ./helpers { read_words }
+import ./helpers { check_page, read_words }
 import ./words { quote }
 
 // Each cue's verb and words.
@@ -122,3 +122,79 @@ test "a step a time names no step, though there can be a step a" {
   expect found("{opening} step a time{closing}") == ""
   expect found("{opening} step a{closing}").ends_with("step a")
 }
+
+// The report on a step with these words, between a pause and its undo.
+fn report_on(words: Str) -> List<Text> {
+  check_page("<h1>A</h1><ol><li>Run pause a.<li>{words}<li>Run resume a.</ol>")
+}
+
+// A line of the source ends before the phrase, since the report has to give the phrase's own line.
+fn expect_same_with_only(opening: Str, phrase: Str, condition: Str) {
+  expected = report_on("{opening}\n{phrase} {condition}")
+  expect report_on("{opening}\n{phrase} only {condition}") == expected
+  expect report_on("{opening} only\n{phrase} {condition}") == expected
+}
+
+test "every phrase that ends is the same with \"only\" before it or before its condition" {
+  phrase = stop_phrases[each(0..stop_phrases.size)] + each("", " now")
+  expect_same_with_only("", phrase, each("if it is up.", "when it is up."))
+}
+
+test "so it is whatever is round it, and a phrase that's no ending doesn't become one" {
+  opening = each(
+    "Wait and",
+    "Healthy:",
+    "You can",
+    "You should",
+    "We need to",
+    "The writes should",
+    "If it fails",
+    "If so, wait. Otherwise",
+    "Go to step 3, or please",
+    "Run resume a, then",
+    "<ul><li>",
+  )
+  phrase = each("stop", "stop here", "abort", "skip the rest", "stop the cache")
+  condition = each(
+    "if it is up.",
+    "when it is up",
+    "when needed.",
+    "if db2 or db3 is up; otherwise wait.",
+    "if:<ul><li>it is up</ul>",
+  )
+  expect_same_with_only(opening, phrase, condition)
+}
+
+test "\"only\" before the \"if\" of a stop hides no pause, wherever that \"if\" is" {
+  words = each(
+    "Stop if it is up.",
+    "Stop, if it is up.",
+    "Stop (if it is up).",
+    "Stop - if it is up.",
+    "Stop and page the DBA if it is down.",
+    "if it is up, stop.",
+    "if it is up stop.",
+    "if it is up then stop.",
+    "if it is up:<ul><li>Stop.</ul>",
+    "Wait, and if it is up, stop.",
+    "Wait, but if it is up, stop.",
+    "If it is up, wait. Run resume a. if not, stop.",
+  )
+  expect report_on(words)[0].contains("still paused")
+  expect report_on(words.replace("if ", "only if ")) == report_on(words)
+}
+
+test "\"only\" makes no ending without an \"if\" or a \"when\" straight after the phrase" {
+  expect found(
+    each(
+      "Stop only the replica if it is down.",
+      "Only stop the cache if it is full.",
+      "Stop only.",
+      "Only stop.",
+      "Only stop and wait.",
+      "Stop only <code>if</code>.",
+    )
+  ) == ""
+}
+
+expect found(each("Do not stop only if it is up.", "Do not only stop if it is up.")) == ""
