@@ -28,12 +28,14 @@ The program falls short of these only where README.md gives a limit, or an open 
 18. A code block's line numbers, marked as README.md says, never change a report.
 19. A title followed by a step gets the same problems as that step "of" the title.
 20. Adding navigation to pages never changes which pauses in their steps are reported.
+21. Putting "only" before the "if" of a stop never hides a pause.
 
 ## Other rules
 Steps
 - A procedure ends at the next heading, unless the numbering carries on below it or it's an opening section. A list that restarts under the same heading belongs to the same procedure. So two sections that aren't phases, and that each start at 1, need a "continue with" between them.
 - "Escalate" isn't an ending, since the reader often carries on afterwards. "Escalate and stop" is one.
 - "Skip the remaining steps", "skip the rest", "skip the rest of the steps" and "skip the rest of the procedure" are endings, each as a whole clause. "Skip the rest of the output" isn't one.
+- "Only if it fails stop" and "Only if not, stop" are read as they are without "only".
 - A heading with no steps of its own is the introduction to the one below it. Text before, between and after a procedure's lists is read in its place.
 - A reader who starts at an opening section goes on to the first steps too, and so does one who's sent to the text above it. One who's sent to an anchor in it ends there, unless they were reading it already.
 - A page or a heading with no steps below it has no opening sections. A phase is never one, even if it has no steps (rule 14).

@@ -264,13 +264,16 @@ fn has_condition(clause: [Word]) -> Bool {
   false
 }
 
-fn is_otherwise(words: [Word], clause: Clause) -> Bool {
+fn is_otherwise(words: [Word], clause: Clause, found: [Cue]) -> Bool {
   // "If not" is one only when no condition is spelled out after it.
   rest = clause.start + 2
   is_bare = key_at(words, rest) is "," | ":" | "-" or clause.cues.any(cue => cue.start == rest)
   match (key_at(words, clause.start), key_at(words, clause.start + 1)) {
     ("otherwise" | "else", _) | ("failing", "that") | ("no", ":" | "," | "-") => true
     ("if", "no" | "not") => is_bare
+    ("only", "if") => key_at(words, rest) is "no" | "not"
+      and key_at(words, rest + 1) is "," | ":" | "-"
+      and found.any(cue => cue.action is :stop and cue.start > rest)
     else => false
   }
 }
@@ -305,7 +308,7 @@ fn read_sentence(words: [Word], found: [Cue], notes: [Note]) -> List<Part> {
       and parts[parts.size - 1].leaves()
       and not clause.cues.is_empty()
       and is_alternative(words, clause, found)
-    if is_otherwise(words, clause) {
+    if is_otherwise(words, clause, found) {
       parts.push(Part {
         guard: if key_at(text, 0) != "if" and has_condition(text) {
           :otherwise_maybe
@@ -552,10 +555,11 @@ fn instruction_for(words: [Word], clause: Clause, cue: Cue, is_hedged: Bool) -> 
     :run(_) => not is_doubtful(words, clause, cue)
   }
 
+  start = if cue.action is :stop { cues.skip_only(words, cue.start) } else { cue.start }
   Instruction {
     action: cue.action,
     is_sure,
-    line: words[cue.start].line,
-    quote: cue.quote else quote(words[cue.start..cue.end]),
+    line: words[start].line,
+    quote: cue.quote else quote(words[start..cue.end]),
   }
 }

@@ -156,24 +156,30 @@ fn follows_you_must(words: [Word], at: Size) -> Bool {
   key_at(words, subject) is "you" | "we" and starts_clause(words, subject)
 }
 
-// A phrase has to be a whole clause, so that "stop the service" isn't an ending.
+// A phrase has to be a whole clause, so that "stop the service" isn't an ending. If it's
+// followed by "if" or "when", it may have an "only" on either side.
 fn read_stop(words: [Word], at: Size) -> Cue? {
-  is_emphatic = key_at(words, at) == "stop" and key_at(words, at + 1) is "here" | "now"
+  first = skip_only(words, at)
+  is_emphatic = key_at(words, first) == "stop" and key_at(words, first + 1) is "here" | "now"
   is_order = starts_clause(words, at) or is_emphatic or follows_you_must(words, at)
-  if not is_order and key_at(words, at) is not "stop" | "abort" { return none }
+  if not is_order and key_at(words, first) is not "stop" | "abort" { return none }
 
   for phrase in stop_phrases {
-    var end = read_phrase(words, at, phrase) else continue
+    var end = read_phrase(words, first, phrase) else continue
     if phrase is not "done" | "finished" | "end"
         and key_at(words, end) is "here" | "now" | "immediately" {
       end += 1
     }
 
-    next = key_at(words, end)
+    has_condition = key_at(words, skip_only(words, end)) is "if" | "when"
+    if first > at and not has_condition { continue }
+
+    after = if has_condition { skip_only(words, end) } else { end }
+    next = key_at(words, after)
     ends_sentence = end == words.size or next is "." | "!" | "\n" | ";" | ")"
     is_restricted = next == "but" and key_at(words, end + 1) is "only" | "not"
     ends_clause = (is_restricted or next is "," | "-" | "(" | "and" | "if" | "unless" | "when")
-      and key_at(words, end + 1) is not "start" | "restart" | "disable" | "remove" | "delete"
+      and key_at(words, after + 1) is not "start" | "restart" | "disable" | "remove" | "delete"
         | "drain" | "mask"
 
     // "Stop:" may also be a label, or lead into a command.
@@ -194,9 +200,13 @@ fn read_stop(words: [Word], at: Size) -> Cue? {
   none
 }
 
+pub fn skip_only(words: [Word], at: Size) -> Size {
+  if key_at(words, at) == "only" { at + 1 } else { at }
+}
+
 // As in "if it fails stop", whose comma was left out.
 fn follows_condition(words: [Word], at: Size) -> Bool {
-  key_at(words, 0) is "if" | "unless"
+  (key_at(words, skip_only(words, 0)) == "if" or key_at(words, 0) == "unless")
     and not words[..at].any(word => word.is_mark)
     and key_at(words, at - 1) is not "to" | "not" | "won't" | "doesn't"
     and not words[at + 1..].any(word => word.key == ",")
