@@ -1236,3 +1236,110 @@ test "stopping only a service is no ending" with scenarios {
       == CommandResult { stdout: "0 problems in 6 steps\n" }
   })
 }
+
+test "a step that its title lacks is the reader's own" with scenarios {
+  with_tool(() => {
+    write_file("pairs.txt", mute_pair)
+    write_lines("a.html", [
+      "<h1>Failover</h1>",
+      "<ol>",
+      "<li>Run <code>alertctl mute orders</code>.</li>",
+      "<li>Note the id for the rollback (step 5).</li>",
+      "<li>Promote the replica.</li>",
+      "<li>Verify step 3 worked. If it fails, rollback step 3.</li>",
+      "<li>Run <code>alertctl unmute orders</code>.</li>",
+      "</ol>",
+      "<h2>Verify</h2>",
+      "<ol>",
+      "<li>Check the graphs.</li>",
+      "</ol>",
+      `<h2 id="rollback">Rollback</h2>`,
+      "<ol>",
+      "<li>Demote the replica.</li>",
+      "</ol>",
+    ])
+    expect run_command("--pairs pairs.txt a.html")
+      == CommandResult { stdout: "0 problems in 7 steps\n" }
+  })
+}
+
+test "one that both of them lack is a dead end" with scenarios {
+  with_tool(() => {
+    write_file("pairs.txt", mute_pair)
+    write_lines("a.html", [
+      "<h1>Failover</h1>",
+      "<ol>",
+      "<li>Promote the replica.</li>",
+      "<li>Verify step 1 worked.</li>",
+      "<li>Verify steps 1 and 2 worked.</li>",
+      "<li>Verify step 9 worked.</li>",
+      "</ol>",
+      "<h2>Verify</h2>",
+      "<ol>",
+      "<li>Check the graphs.</li>",
+      "</ol>",
+      `<h2 id="rollback">Rollback</h2>`,
+      "<ol>",
+      "<li>Demote the replica.</li>",
+      "</ol>",
+    ])
+    expect run_command("--pairs pairs.txt a.html") == report_of([
+      `a.html:6: Failover, step 4: dead end: "Verify step 9" names a step that isn't there`,
+      "  path: Failover: 1 → 2 → 3 → 4",
+      "1 problem in 6 steps",
+    ])
+  })
+}
+
+test "so is one that the title lacks, after a jump or \"see\", or where the title is a link"
+    with scenarios {
+  with_tool(() => {
+    write_file("pairs.txt", mute_pair)
+    write_lines("a.html", [
+      "<h1>Failover</h1>",
+      "<ol>",
+      "<li>If it is down, go to Rollback, step 3.</li>",
+      "<li>If it is slow, see Rollback, step 3.</li>",
+      `<li>The id is in <a href="#rollback">Rollback</a>, step 3.</li>`,
+      "</ol>",
+      "<h2>Verify</h2>",
+      "<ol>",
+      "<li>Check the graphs.</li>",
+      "</ol>",
+      `<h2 id="rollback">Rollback</h2>`,
+      "<ol>",
+      "<li>Demote the replica.</li>",
+      "</ol>",
+    ])
+    expect run_command("--pairs pairs.txt a.html") == report_of([
+      `a.html:3: Failover, step 1: dead end: "go to Rollback, step 3" names a step that isn't there`,
+      `  path: Failover: 1 → "go to Rollback, step 3"`,
+      `a.html:4: Failover, step 2: dead end: "Rollback, step 3" names a step that isn't there`,
+      "  path: Failover: 1 → 2",
+      `a.html:5: Failover, step 3: dead end: "Rollback, step 3" names a step that isn't there`,
+      "  path: Failover: 1 → 2 → 3",
+      "3 problems in 5 steps",
+    ])
+  })
+}
+
+test "a step that only the title has is found" with scenarios {
+  with_tool(() => {
+    write_file("pairs.txt", mute_pair)
+    write_lines("a.html", [
+      "<h1>Failover</h1>",
+      "<ol>",
+      "<li>Promote the replica.</li>",
+      "<li>Keep the id, since Rollback, step 3 needs it.</li>",
+      "</ol>",
+      "<h2>Rollback</h2>",
+      "<ol>",
+      "<li>Demote the replica.</li>",
+      "<li>Check the lag.</li>",
+      "<li>Enter the id.</li>",
+      "</ol>",
+    ])
+    expect run_command("--pairs pairs.txt a.html")
+      == CommandResult { stdout: "0 problems in 5 steps\n" }
+  })
+}
