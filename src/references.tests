@@ -1,4 +1,4 @@
-import ./helpers { check_linked, read_words }
+import ./helpers { check_linked, check_page, read_words }
 
 fn destination(source: Str) -> Reference? {
   read_destination(read_words(source), 0, Titles.of(["roll back", "roll back and retry"]))
@@ -117,4 +117,90 @@ test "a step isn't a title's just because it comes after other words or another 
     "Read Rollback (step 5 is quick).",
   )
   expect report_on(words).any(line => line.contains("dead end: \"step 5"))
+}
+
+// The report on five steps, whose second has the words, and a section with `count` steps. A route
+// into that section gets a pause reported.
+fn report_beside(words: Str, count: Size, heading: Str = "Verify") -> List<Text> {
+  check_page(
+    "<h2>A</h2><ol><li>Run pause a.<li>{words}<li>Run resume a.<li>Look.<li>Look.</ol>"
+      + "<h2 id=v>{heading}</h2><ol>{"<li>Look.".repeat(count)}</ol>"
+  )
+}
+
+test "steps that a title lacks are read as if it were no title, so long as all are then found" {
+  opening = each("", "If so, ", "If so: ", "Use the id for the ", "Skip step 4 and ")
+  (steps, highest) = each(
+    ("step 1", 1),
+    ("step 4", 4),
+    ("step 7", 7),
+    ("steps 1 and 4", 4),
+    ("steps 4 to 7", 7),
+    ("step 7 or 1", 7),
+  )
+  count = each(0, 1, 4, 7)
+  for written in [", {steps}", " {steps}", " ({steps})", " at {steps}"] {
+    words = "{opening}verify{written}."
+    report = report_beside(words, count)
+    if count < highest <= 5 {
+      expect report == report_beside(words, count, heading: "Other")
+      expect report == []
+    } else {
+      expect without_quotes(report)
+        == without_quotes(report_beside("{opening}{steps} of Verify.", count))
+      expect report.any(line => line.contains("verify{written}\" names a step"))
+        == (count < highest)
+    }
+  }
+}
+
+test "they're still the title's if it's a link or a phase, or follows \"see\" or a set phrase" {
+  (opening, title, heading) = each(
+    ("If so, see", "Verify", "Verify"),
+    ("If so, see", "the Verify section", "Verify"),
+    ("If so, go to", "Verify", "Verify"),
+    ("Do not go to", "Verify", "Verify"),
+    ("If so, skip", "Verify", "Verify"),
+    ("If so, repeat", "the Verify procedure", "Verify"),
+    ("Use the id from", "<a href=#v>Verify</a>", "Verify"),
+    ("Skip step 5 and", "<a href=#v>Verify</a>", "Verify"),
+    ("Use the id from", "Phase 2", "Phase 2: Verify"),
+    ("Use the id from", "Stage 2: Verify", "Stage 2: Verify"),
+    ("Skip step 5 and", "Phase 2", "Phase 2"),
+  )
+  count = each(1, 4)
+  expected = without_quotes(report_beside("{opening} step 4 of {title}.", count, heading))
+  expect expected.any(line => line.contains("dead end")) == (count < 4)
+  for written in [", step 4", " step 4", " (step 4)", " at step 4"] {
+    expect without_quotes(report_beside("{opening} {title}{written}.", count, heading)) == expected
+  }
+}
+
+test "without the title, a step is looked for where the words after it say" {
+  (words, is_found) = each(
+    ("step 4 below", true),
+    ("step 4 above", false),
+    ("step 4 of this procedure", true),
+    ("step 4 of the guide", false),
+  )
+  expect report_beside("Verify {words}.", count: 1).is_empty() == is_found
+}
+
+test "or under a shorter title that the longer one ends in" {
+  (step, is_found) = each((2, true), (4, true), (5, false))
+  report = check_page(
+    "<h2>A</h2><ol start=4><li>Use the id from Full rollback, step {step}.</ol>"
+      + "<h2>Full rollback</h2><ol><li>Look.</ol><h2>Rollback</h2><ol><li>Look.<li>Look.</ol>"
+  )
+  expect report.is_empty() == is_found
+}
+
+test "the title may be a heading step's, and the words may be in a footnote" {
+  (step, is_found) = each((1, true), (3, false))
+  page = each(
+    "<h2>Step 1: Promote</h2><h2>Step 2: Verify</h2><p>Verify step {step} worked.",
+    "<h2>A</h2><ol><li>Look.<a href=#n>1</a></ol><h2>Verify</h2><p>Look.</p>"
+      + "<ol class=footnotes><li id=n>Verify step {step} worked.</ol>",
+  )
+  expect check_page(page).is_empty() == is_found
 }
