@@ -26,7 +26,7 @@ The program falls short of these only where README.md gives a limit, or an open 
 16. A folder gets the same report and exit code as naming its pages in that order would.
 17. No problem is reported twice because its runbook was reached twice.
 18. A code block's line numbers, marked as README.md says, never change a report.
-19. A title followed by a step gets the same problems as that step "of" the title.
+19. A title followed by a step gets the same problems as that step "of" the title, if the title has the step, is a link, or follows "see" or a phrase that jumps, skips or repeats.
 20. Adding navigation to pages never changes which pauses in their steps are reported.
 21. Putting "only" before the "if" of a stop never hides a pause.
 
@@ -45,6 +45,8 @@ Steps
 - "Step 2" means the reader's own list, or one that it's inside. Failing that, it means another list of the same procedure. "Above" and "below" narrow it down.
 - `#4`, `(4)` and `Step4` name a step only straight after a phrase that jumps, skips or repeats, or in a list or range that starts there. They don't in "the #4 channel", "retry (4) times", "look at run #4", a `#4` that links to another site, or the start of a heading's title. `[4]` is read as `(4)`.
 - A title may come before a step wherever "step 2 of" it could stand, as in "repeat Cleanup, steps 1-3", "see Rollback (step 2)" or "Phase 2, step 3". The step isn't that title's if it has one of its own, or if its parentheses hold more.
+- Steps that a title lacks, and that are found without it, are read wholly as if it were no title. So "Otherwise verify step 3" then sends nobody to step 3, and "skip step 2 and verify step 3" doesn't skip it. A range names its first and its last step.
+- A phase's whole title keeps its steps, as "Phase 2" does. In "see the Rollback section, step 3", the title counts as coming straight after "see".
 - Any words will do for a title if they're a link to a heading or a page. A link to another site will only after a phrase that jumps, or if it says runbook, playbook or procedure.
 - "Step 3 or 4" is a choice, and both are followed. "Go to steps 3 and 4" goes to step 3.
 - A step that's only mentioned, as in "the id from step 7", has to exist too. "One step a time" names no step.

@@ -2,6 +2,7 @@
 // and where the wording leaves doubt, the reader is taken to have a choice.
 import ./arguments
 import ./cues { Action, Cue }
+import ./destinations { Runbook, Spot }
 import ./navigation
 import ./page { Block, Citation, Span }
 import ./pairs { Pairs }
@@ -38,10 +39,22 @@ fn Part.leaves(self) -> Bool { @instructions.any(instruction => instruction.leav
 
 fn Part.is_bare(self) -> Bool { @instructions.all(instruction => instruction.is_cited) }
 
-pub fn read(block: Block, titles: Titles, declared: Pairs) -> List<Part> {
-  notes = block.citations.map(citation => read_footnote(citation, titles, declared))
-  var parts =
-    read_text(prepare(block.spans), notes, sentence => cues.find(sentence, titles, declared))
+// Reads the block for a reader who's at `from`.
+pub fn read(
+  block: Block,
+  titles: Titles,
+  declared: Pairs,
+  runbooks: [Runbook],
+  from: Spot,
+) -> List<Part> {
+  read_block(block, sentence => {
+    cues.find(sentence, titles, declared, named => destinations.finds_steps(runbooks, from, named))
+  })
+}
+
+fn read_block(block: Block, find: fn([Word]) -> List<Cue>) -> List<Part> {
+  notes = block.citations.map(citation => read_footnote(citation, find))
+  var parts = read_text(prepare(block.spans), notes, find)
   if block.kind == :navigation {
     instructions = parts.flat_map(part => part.instructions.flat_map(navigation.disarmed))
     return [Part { guard: :always, instructions }]
@@ -104,11 +117,10 @@ fn notes_before(notes: [Note], words: [Word], end: Size) -> [Note] {
   notes[..notes.partition_point(note => note.at <= next.start)]
 }
 
-fn read_footnote(citation: Citation, titles: Titles, declared: Pairs) -> Note {
+fn read_footnote(citation: Citation, find: fn([Word]) -> List<Cue>) -> Note {
   var words = prepare(citation.spans)
   for edit word in words { word.is_aside = true }
-  var parts =
-    read_text(words, [], sentence => cues.find(sentence, titles, declared).map(without_route))
+  var parts = read_text(words, [], sentence => find(sentence).map(without_route))
   extend_conditions(edit parts)
 
   var instructions = List<Instruction>(), is_reached = true, is_covered = false

@@ -1,8 +1,10 @@
-import ./helpers { check_page, read_outline }
+import ./helpers { check_page, read_runbooks }
 
 // Each part's guard and instructions. A ? marks one that isn't sure, and … a part that leads on.
 fn parts(source: Str) -> Text {
-  read(read_outline(source).page.blocks[0], Titles.of([]), Pairs.new())
+  runbooks = read_runbooks([source])
+  block = runbooks[0].outline.page.blocks[0]
+  read(block, Titles.of([]), Pairs.new(), runbooks, Spot { runbook: 0, block: 0 })
     .map(part => {
       quotes =
         part.instructions.map(each => if each.is_sure { each.quote } else { "{each.quote}?" })

@@ -4,7 +4,7 @@ import ./words { quote }
 // Each cue's verb and words.
 fn found(source: Str) -> Text {
   words = read_words(source)
-  find(words, Titles.of(["rollback"]), Pairs.new())
+  find(words, Titles.of(["rollback"]), Pairs.new(), _ => true)
     .map(cue => {
       verb = if cue.action is :refer(named, _) { named.name } else { "stop" }
       "{verb}: {quote(words[cue.start..cue.end])}"

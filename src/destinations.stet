@@ -2,7 +2,7 @@
 
 import ./links { Links, path_of }
 import ./outline { Outline, Step }
-import ./references { Place, Titles, Which, label_key, title_key }
+import ./references { Place, Reference, Titles, Which, label_key, title_key }
 import ./sections
 import ./words
 
@@ -175,6 +175,15 @@ pub fn find(runbooks: [Runbook], from: Spot, which: Which?, place: Place) -> Des
       steps_destination(target, spot.runbook, target.steps_under(start, step))
     }
   }
+}
+
+// Whether each step that the reference names is there. A range names its first and its last.
+pub fn finds_steps(runbooks: [Runbook], from: Spot, reference: Reference) -> Bool {
+  reference.ranges.all(
+    range => [range.first, range.last].all(
+      which => not find(runbooks, from, which, reference.place_of(which)).spots.is_empty()
+    )
+  )
 }
 
 fn unknown_title(key: Str) -> Destination {

@@ -254,7 +254,7 @@ fn Builder.add_block(edit self, titles: Titles) {
       @add_heading_footnotes(block, titles)
     }
     :footnote => @entries[@spot] = @pass()
-    :navigation => @add_navigation(conditions.read(block, titles, @pairs))
+    :navigation => @add_navigation(conditions.read(block, titles, @pairs, @runbooks, @spot))
     :step(_) => {
       step = outline.owners[@spot.block].step else panic("a step owns its first block")
       @close_choices(from_depth: block.depth)
@@ -266,7 +266,7 @@ fn Builder.add_block(edit self, titles: Titles) {
       if outline.is_misnumbered(step) { @note_wrong_number(node, step) }
     }
     :paragraph | :bullet | :row | :code => {
-      parts = conditions.read(block, titles, @pairs)
+      parts = conditions.read(block, titles, @pairs, @runbooks, @spot)
       if parts.is_empty() { @entries[@spot] = @pass() }
       for at, part in parts {
         invariant every done in 0..at {
@@ -327,7 +327,7 @@ fn Builder.note_wrong_number(edit self, node: Size, step: Size) {
 fn Builder.add_heading_footnotes(edit self, heading: Block, titles: Titles) {
   claim (old @bad_references).is_prefix_of(@bad_references)
 
-  for part in conditions.read(Block { ..heading, spans: [] }, titles, @pairs) {
+  for part in conditions.read(Block { ..heading, spans: [] }, titles, @pairs, @runbooks, @spot) {
     @add_part(part, heading.depth, is_first: false)
   }
 }

@@ -84,7 +84,7 @@ spec fn notes_block(
       and runbook.outline.page.blocks.get(spot.block) is some(block) {
     if block.kind is :heading(_) | :inner_heading(_) | :step(_) | :footnote {
       notes_number(runbook, spot.block, noted)
-    } else if conditions.read(block, titles, declared) returns parts {
+    } else if conditions.read(block, titles, declared, runbooks, spot) returns parts {
       every each in parts { notes_instructions(runbooks, spot, each.instructions, noted) }
     }
   }

@@ -23,8 +23,9 @@ pub data Reference {
   ranges: List<Range> = [],
   place: Place,
   end: Size,
-  is_choice: Bool = false,          // only one of the ranges is meant, as in "step 3 or 4"
-  links: List<(Which, Text)> = [],  // each link among the words, and the step that it starts at
+  is_choice: Bool = false,           // only one of the ranges is meant, as in "step 3 or 4"
+  links: List<(Which, Text)> = [],   // each link among the words, and the step that it starts at
+  has_doubtful_title: Bool = false,  // it may only seem to start with one, as "verify step 3" may
 }
 
 pub fn Reference.names_phase(self) -> Bool { @ranges.first()?.first is some(:phase(_)) }
@@ -363,13 +364,17 @@ pub fn link_end(words: [Word], at: Size) -> Size {
   at + (words[at..].find_where(word => word.link != words[at].link) else words.size - at)
 }
 
+// Reads the "Phase 2" that a title starts with.
+fn read_phase(words: [Word], at: Size, titles: Titles) -> Phase? {
+  if not titles.has_phases or not phase_words.has(key_at(words, at)) { return none }
+  Phase { word: words[at].key, number: try key_at(words, at + 1).parse_digits(10) }
+}
+
 // Finds the longest title that starts at `at`, or else a phase or a name that ends in "procedure".
 fn read_title(words: [Word], at: Size, titles: Titles) -> Reference? {
   var found: Reference? = none, key = ""
-  if titles.has_phases
-      and phase_words.has(key_at(words, at))
-      and key_at(words, at + 1).parse_digits(10) is some(number) {
-    found = Reference { place: :titled(Phase { word: words[at].key, number }.key()), end: at + 2 }
+  if read_phase(words, at, titles) is some(phase) {
+    found = Reference { place: :titled(phase.key()), end: at + 2 }
   }
 
   for end in at + 1..=words.size {
@@ -445,11 +450,9 @@ pub fn read_titled_steps(words: [Word], from: Size, titles: Titles, lead: Lead) 
     // Only a jump can be sure that "the upgrade procedure" is meant as a heading.
     if heading_end is none and lead != :jump { return none }
     steps = try steps_after_title(words, (try named).end, titles, lead)
-    return if steps.place is :link(_) {
-      steps
-    } else {
-      Reference { ..steps, place: (try named).place }
-    }
+    if steps.place is :link(_) { return steps }
+    has_doubtful_title = read_phase(words, at, titles) is none
+    return Reference { ..steps, place: (try named).place, has_doubtful_title }
   }
 
   steps = try if heading_end is some(end)
