@@ -18,6 +18,20 @@ test "$code" = 1
 grep -qF '"mute all" is still in effect at the ending in Large, step 20001' out
 grep -qxF '1 problem in 20,001 steps' out
 
+# Each of 20,000 steps verifies the one above it, beside a short section that's called Verify.
+awk 'BEGIN {
+  print "<h2>Checked</h2><ol><li>Run <code>mute all</code>."
+  for (step = 2; step < 19999; step++) print "<li>Verify step " step - 1 " worked."
+  print "<li>Stop only if it is up.<li>Run <code>unmute all</code>.</ol>"
+  print "<h2>Verify</h2><ol><li>Look.</ol>"
+}' > checked.html
+
+code=0
+"$PROGRAM" --pairs pairs checked.html > out || code=$?
+test "$code" = 1
+grep -qF '"mute all" is still in effect at the ending in Checked, step 19999' out
+grep -qxF '1 problem in 20,001 steps' out
+
 # Forty skips that can be taken in any mix are too many to keep track of. The pause is still found.
 awk 'BEGIN {
   print "<h1>Skips</h1><ol><li>Run <code>mute all</code>."

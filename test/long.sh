@@ -40,6 +40,15 @@ for words in 'or if it' 'but only if it' 'otherwise stop or if (' 'a, b' 'Undo t
   expect_quick 'If so wait, if' "$words" 5000 0
 done
 
+# And for endings with "only", and for titles that lack their steps.
+for words in only 'only stop if' 'stop only when' 'or only if not,' 'Undo the change step 2' \
+  'Undo the change (steps 1 and 2)'; do
+  expect_quick 'Only if' "$words" 5000 0
+done
+
+expect_quick 'Undo the change steps 1' ', step 2' 5000 0
+expect_quick 'Undo the change steps 1' ', step 2' 5000 1 ' and 9'
+
 for words in the Undo 'do it'; do
   expect_quick 'If so <a href=#undo>' "$words" 20000 0 '</a> then step 1'
 done
