@@ -179,11 +179,9 @@ pub fn find(runbooks: [Runbook], from: Spot, which: Which?, place: Place) -> Des
 
 // Whether each step that the reference names is there. A range names its first and its last.
 pub fn finds_steps(runbooks: [Runbook], from: Spot, reference: Reference) -> Bool {
-  reference.ranges.all(
-    range => [range.first, range.last].all(
-      which => not find(runbooks, from, which, reference.place_of(which)).spots.is_empty()
-    )
-  )
+  var named = reference.ranges.flat_map(range => [range.first, range.last])
+  named.dedup()
+  named.all(which => not find(runbooks, from, which, reference.place_of(which)).spots.is_empty())
 }
 
 fn unknown_title(key: Str) -> Destination {
