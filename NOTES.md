@@ -4,6 +4,8 @@
 - **Is a page that's a symbolic link to somewhere outside its folder checked?** No. The tool may read only what the command line names, so it's a file that can't be read, and the run is refused (rule 7). Naming the pages in place of the folder does work, so this falls short of rule 16. Following it would take leave to read any file.
 - **Is a symbolic link to a folder entered?** Only if the command line names it. Inside a folder it's passed over, as everything is that isn't a page.
 - **Are two hard links to one file the same runbook?** Yes, as with a symbolic link. Its own links are read from where it's first reached.
+- **Is "Stop if drain fails" an ending?** No, with "only" or without, since it's taken for the likes of "Stop and drain". That falls short of rule 2. It's been left because "only" was to change no other ending.
+- **Whose "if" is it in "Run X, but only if it fails, undo it and stop"?** The pause's, by the rule on "but only if" under Conditions. So that passes as clean, though it doesn't without "only". If it's the stop's, this falls short of rule 21.
 
 ## Rules that must always hold
 The program falls short of these only where README.md gives a limit, or an open question says so. Those limits apply to the other rules too.
