@@ -1,36 +1,28 @@
 # Notes
 
-## Open questions
-- **Is a page that's a symbolic link to somewhere outside its folder checked?** No. The tool may read only what the command line names, so it's a file that can't be read, and the run is refused (rule 7). Naming the pages in place of the folder does work, so this falls short of rule 16. Following it would take leave to read any file.
-- **Is a symbolic link to a folder entered?** Only if the command line names it. Inside a folder it's passed over, as everything is that isn't a page.
-- **Are two hard links to one file the same runbook?** Yes, as with a symbolic link. Its own links are read from where it's first reached.
-- **Is "Stop if drain fails" an ending?** No, with "only" or without, since it's taken for the likes of "Stop and drain". That falls short of rule 2. It's been left because "only" was to change no other ending.
-- **Whose "if" is it in "Run X, but only if it fails, undo it and stop"?** The pause's, by the rule on "but only if" under Conditions. So that passes as clean, though it doesn't without "only". If it's the stop's, this falls short of rule 21.
-
 ## Rules that must always hold
-The program falls short of these only where README.md gives a limit, or an open question says so. Those limits apply to the other rules too.
+The program falls short of these only where README.md gives a limit. Those limits apply to the other rules too.
 
 1. The step numbers that I'm told are the ones that I see in my browser, even where a list restarts.
-2. If any route reaches an ending with a declared pause still in effect, I'm told.
+2. If any route reaches an ending with a declared pause still in effect, I'm told. That's so:
+   - wherever in the command I put an option that the pair writes with `=`
+   - if the pause is in a cited footnote
+   - if it's followed by an undo for a different blank, however many words the blanks have
+   - if I put "only" before the "if" of the stop
+   - at a stop in any phase, and at the end of the last, unless the numbering carries on under the next heading
+   - however many repeats the runbook has, unless the run is refused, which never passes as clean
 3. Every path that I'm shown is one that a reader could follow, and it shows the problem, unless I'm warned of too many skips.
 4. I'm told of every jump to a step that isn't there, and of every loop with no way out, though a loop may be missed if I'm warned of too many skips.
-5. I'm told of every retired host that a runbook names.
+5. I'm told of every retired host that a runbook names, even in a footnote.
 6. Nothing in a runbook is ever run.
 7. A file that couldn't be read is never passed as clean.
-8. If a route ends with a declared pause still in effect, I'm told, wherever in the command I put an option that the pair writes with `=`.
-9. Adding `-n prod` or `--timeout 60s` to a command in code, where it is the only option that the pair doesn't name, never changes what a one-word placeholder stands for, so long as the placeholder's word is there.
-10. However many repeats a runbook has, a pause left in effect never passes as clean.
-11. An undo never ends a pause whose placeholder stands for a different blank, however many words the blanks have.
-12. A pause or a retired host in a cited footnote is still reported.
-13. Typed steps get the same problems as the same steps in a numbered list, apart from wrong numbers and sections that may be passed over.
-14. A pause that's in effect at a stop in any phase is reported. So is one at the end of the last, unless the numbering carries on under the next heading.
-15. A runbook with no typed steps or phases gets the report that it would if they weren't looked for.
-16. A folder gets the same report and exit code as naming its pages in that order would.
-17. No problem is reported twice because its runbook was reached twice.
-18. A code block's line numbers, marked as README.md says, never change a report.
-19. A title followed by a step gets the same problems as that step "of" the title, if the title has the step, is a link, or follows "see" or a phrase that jumps, skips or repeats.
-20. Adding navigation to pages never changes which pauses in their steps are reported.
-21. Putting "only" before the "if" of a stop never hides a pause.
+8. Writing or exporting the same runbook in another way doesn't change what I'm told:
+   - Typed steps get the same problems as the same steps in a numbered list, apart from wrong numbers and sections that may be passed over.
+   - A title followed by a step gets the same problems as that step "of" the title, if the title has the step, is a link, or follows "see" or a phrase that jumps, skips or repeats.
+   - Adding `-n prod` or `--timeout 60s` to a command in code, where it is the only option that the pair doesn't name, never changes what a one-word placeholder stands for, so long as the placeholder's word is there.
+   - A code block's line numbers, marked as README.md says, never change a report.
+   - Adding navigation to pages never changes which pauses in their steps are reported.
+9. A folder gets the same report and exit code as naming its pages in that order would, and no problem is reported twice because its runbook was reached twice.
 
 ## Other rules
 Steps
@@ -40,7 +32,7 @@ Steps
 - "Only if it fails stop" and "Only if not, stop" are read as they are without "only".
 - A heading with no steps of its own is the introduction to the one below it. Text before, between and after a procedure's lists is read in its place.
 - A reader who starts at an opening section goes on to the first steps too, and so does one who's sent to the text above it. One who's sent to an anchor in it ends there, unless they were reading it already.
-- A page or a heading with no steps below it has no opening sections. A phase is never one, even if it has no steps (rule 14).
+- A page or a heading with no steps below it has no opening sections. A phase is never one, even if it has no steps (rule 2).
 - A heading that isn't a step is only searched for hosts, and for footnotes that it cites. It's no instruction and no condition.
 - A runbook with no steps gets a warning, and it's an error if none has any.
 - Text that's hidden or struck out isn't read, unless the page's CSS alone may show it, as for a wide window or a tab that needs no script. A struck-out item still has its number.
@@ -74,7 +66,7 @@ Typed steps
 Phases
 - If the numbering carries on under the heading after the last phase, so does the reader, as between any two such sections. That heading may be a phase that it wouldn't otherwise lead to, or one with no steps that introduces the next. If it's inside a phase, it may be passed over all the same.
 - The last phase inside another phase or a step is an ending only if a phase that it doesn't lead to comes next at its level, and then however they're numbered.
-- A "Step 1" heading doesn't end a phase whose heading has the same level. It's in the phase, as a list's item would be (rule 13).
+- A "Step 1" heading doesn't end a phase whose heading has the same level. It's in the phase, as a list's item would be (rule 8).
 - A section between two phases may be followed or passed over, if the numbering goes through it.
 - "The next step" doesn't reach into the next phase, unless the numbering carries on.
 - A phase that isn't there is a dead end whichever of the three words it has, so "run stage 2" is one among headings that say "Phase".
@@ -123,7 +115,7 @@ Pauses and hosts
 - A command has to be on one line, apart from a `\` at the end, and all in code or all in prose. Spaces count, so `read_only=ON` doesn't fit `read_only = ON`.
 - A word that starts with a dash is an option's value only if it's a number, or if the pair spells it out, as in `--signal=-STOP`. `--` has no value.
 - In prose, an option that the pair writes with `=` is looked for up to the next punctuation, or to where the program is named again.
-- `<node>`, `<node name>`, `a->b` and `'lag>5'` aren't redirections. A `>` that's written as one, as in `<list >log` or `<list 2> log`, closes a blank only if no file could follow it. So `<node 2>` is a blank at the end of a command or before an option, and `<old node 2>` is one before any space. `<node 2> now`, `< old node > now` and `<a; b> now` are redirections, so rule 11 doesn't cover them.
+- `<node>`, `<node name>`, `a->b` and `'lag>5'` aren't redirections. A `>` that's written as one, as in `<list >log` or `<list 2> log`, closes a blank only if no file could follow it. So `<node 2>` is a blank at the end of a command or before an option, and `<old node 2>` is one before any space. `<node 2> now`, `< old node > now` and `<a; b> now` are redirections, so rule 2 doesn't cover them.
 - A blank is also one word in the middle of a word, as in `pool/<old node>`, and as an option's value or a redirection's file. A run of spaces in it counts as one, but `{{node}}` isn't `{{ node }}`.
 - A stretch is read word by word only if the pair can't be fitted otherwise, and it holds a word that the pair spells out. In prose, `[--force]` is the option, and `node1[2]` is node1.
 - The host list holds hosts that are each marked active or retired. One that isn't listed isn't reported.
