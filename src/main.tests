@@ -6,6 +6,37 @@ import ./printed { expect_true_report }
 
 fn with_tool(scene: fn()) { scenarios.run(main, autostart: false, scene) }
 
+const mute_pair = `alertctl mute {service} => alertctl unmute {service}`
+const mute = "Run <code>alertctl mute orders</code>."
+const unmute = "Run <code>alertctl unmute orders</code>."
+const host_list = "db1.example.com retired db3.example.com\ndb3.example.com active\n"
+
+fn text_of(lines: [Str]) -> Text { "{lines.join("\n")}\n" }
+
+// Its first step is on its third line.
+fn procedure(title: Str, steps: [Str]) -> Text {
+  "<h1>{title}</h1>\n<ol>\n{steps.map(step => "<li>{step}</li>\n").join("")}</ol>"
+}
+
+// Runs the tool with these two lists, on files that have been written.
+fn check_files(files: Str, pairs: Str = mute_pair, hosts: Str = "") -> CommandResult {
+  write_file("pairs.txt", pairs)
+  write_file("hosts.txt", hosts)
+  run_command("--pairs pairs.txt --hosts hosts.txt {files}")
+}
+
+// The same for one page, which is named a.html.
+fn check(page: Str, pairs: Str = mute_pair, hosts: Str = "") -> CommandResult {
+  write_file("a.html", page)
+  check_files("a.html", pairs, hosts)
+}
+
+fn report_of(lines: [Str]) -> CommandResult {
+  CommandResult { exit_code: 1, stdout: text_of(lines) }
+}
+
+fn clean(steps: Size) -> CommandResult { CommandResult { stdout: "0 problems in {steps} steps\n" } }
+
 test "steps are listed with the browser's numbers" with scenarios {
   with_tool(() => {
     write_file(
@@ -143,9 +174,7 @@ test "a path names each runbook that it enters" with scenarios {
 fn run_drawn(drawn: Drawn, style: Style = :lists) -> CommandResult {
   pages = drawn.pages(style)
   for file, html in pages { write_file(file, html) }
-  write_file("pairs", `pause {name} => undo {name}`)
-  write_file("hosts", "db1 retired")
-  run_command("--pairs pairs --hosts hosts {pages.keys().join(" ")}")
+  check_files(pages.keys().join(" "), `pause {name} => undo {name}`, "db1 retired")
 }
 
 fn check_drawn(drawn: Drawn) {
@@ -189,17 +218,6 @@ const kubectl_pairs = """
   kubectl drain \{node} => kubectl uncordon \{node}
   """
 
-// Checks a procedure named Drain, whose first step is on line 3.
-fn expect_report(declared: Str, steps: [Str], exit_code: u8, lines: [Str]) {
-  with_tool(() => {
-    write_file("pairs.txt", declared)
-    items = steps.map(step => "<li>{step}</li>\n").join("")
-    write_file("r.html", "<h1>Drain</h1>\n<ol>\n{items}</ol>\n")
-    expect run_command("--pairs pairs.txt r.html")
-      == CommandResult { exit_code, stdout: "{lines.join("\n")}\n" }
-  })
-}
-
 test "a pause is reported when its option comes first" with scenarios {
   steps: List<Str> = [
     "Run <code>kubectl scale --replicas=0 deployment/api</code>.",
@@ -207,12 +225,14 @@ test "a pause is reported when its option comes first" with scenarios {
     "Run <code>kubectl scale --replicas=3 deployment/api</code>.",
     "Close the ticket.",
   ]
-  expect_report(kubectl_pairs, steps, 1, [
-    `r.html:3: Drain, step 1: still paused: "kubectl scale --replicas=0 deployment/api" is still in effect at the ending in Drain, step 4 (line 6)`,
-    `  path: Drain: 1 → "kubectl scale --replicas=0 deployment/api" → 2 → "go to step 4" → 4 → end`,
-    `  misses: "kubectl scale --replicas=3 deployment/api" in Drain, step 3 (line 5)`,
-    "1 problem in 4 steps",
-  ])
+  with_tool(() => {
+    expect check(procedure("Drain", steps), kubectl_pairs) == report_of([
+      `a.html:3: Drain, step 1: still paused: "kubectl scale --replicas=0 deployment/api" is still in effect at the ending in Drain, step 4 (line 6)`,
+      `  path: Drain: 1 → "kubectl scale --replicas=0 deployment/api" → 2 → "go to step 4" → 4 → end`,
+      `  misses: "kubectl scale --replicas=3 deployment/api" in Drain, step 3 (line 5)`,
+      "1 problem in 4 steps",
+    ])
+  })
 }
 
 test "a pause is reported when its option has a space before the value" with scenarios {
@@ -220,11 +240,13 @@ test "a pause is reported when its option has a space before the value" with sce
     "Run <code>kubectl scale deployment/api --replicas 0</code>.",
     "Run <code>kubectl scale --replicas 3 deployment/web</code>.",
   ]
-  expect_report(kubectl_pairs, steps, 1, [
-    `r.html:3: Drain, step 1: still paused: "kubectl scale deployment/api --replicas 0" is still in effect at the ending in Drain, step 2 (line 4)`,
-    `  path: Drain: 1 → "kubectl scale deployment/api --replicas 0" → 2 → end`,
-    "1 problem in 2 steps",
-  ])
+  with_tool(() => {
+    expect check(procedure("Drain", steps), kubectl_pairs) == report_of([
+      `a.html:3: Drain, step 1: still paused: "kubectl scale deployment/api --replicas 0" is still in effect at the ending in Drain, step 2 (line 4)`,
+      `  path: Drain: 1 → "kubectl scale deployment/api --replicas 0" → 2 → end`,
+      "1 problem in 2 steps",
+    ])
+  })
 }
 
 test "an option that the pair names tells two pauses apart" with scenarios {
@@ -233,11 +255,13 @@ test "an option that the pair names tells two pauses apart" with scenarios {
     "Run <code>kubectl -n prod scale deployment/api --replicas=0</code>.",
     "Run <code>kubectl scale deployment/api --replicas=3 -n staging</code>.",
   ]
-  expect_report(declared, steps, 1, [
-    `r.html:3: Drain, step 1: still paused: "kubectl -n prod scale deployment/api --replicas=0" is still in effect at the ending in Drain, step 2 (line 4)`,
-    `  path: Drain: 1 → "kubectl -n prod scale deployment/api --replicas=0" → 2 → end`,
-    "1 problem in 2 steps",
-  ])
+  with_tool(() => {
+    expect check(procedure("Drain", steps), declared) == report_of([
+      `a.html:3: Drain, step 1: still paused: "kubectl -n prod scale deployment/api --replicas=0" is still in effect at the ending in Drain, step 2 (line 4)`,
+      `  path: Drain: 1 → "kubectl -n prod scale deployment/api --replicas=0" → 2 → end`,
+      "1 problem in 2 steps",
+    ])
+  })
 }
 
 test "another option's value doesn't make two pauses the same" with scenarios {
@@ -245,11 +269,13 @@ test "another option's value doesn't make two pauses the same" with scenarios {
     "Run <code>kubectl scale -n prod deployment/api --replicas=0</code>.",
     "Run <code>kubectl scale -n prod deployment/web --replicas=3</code>.",
   ]
-  expect_report(kubectl_pairs, steps, 1, [
-    `r.html:3: Drain, step 1: still paused: "kubectl scale -n prod deployment/api --replicas=0" is still in effect at the ending in Drain, step 2 (line 4)`,
-    `  path: Drain: 1 → "kubectl scale -n prod deployment/api --replicas=0" → 2 → end`,
-    "1 problem in 2 steps",
-  ])
+  with_tool(() => {
+    expect check(procedure("Drain", steps), kubectl_pairs) == report_of([
+      `a.html:3: Drain, step 1: still paused: "kubectl scale -n prod deployment/api --replicas=0" is still in effect at the ending in Drain, step 2 (line 4)`,
+      `  path: Drain: 1 → "kubectl scale -n prod deployment/api --replicas=0" → 2 → end`,
+      "1 problem in 2 steps",
+    ])
+  })
 }
 
 test "another option's value doesn't part a pause from its undo" with scenarios {
@@ -260,8 +286,8 @@ test "another option's value doesn't part a pause from its undo" with scenarios 
       "kubectl scale --replicas 3 -n prod deployment/api",
     ),
   )
-  steps = [pause, undo].map(command => "Run <code>{command}</code>.")
-  expect_report(kubectl_pairs, steps.map(step => step[..]), 0, ["0 problems in 2 steps"])
+  page = procedure("Drain", ["Run <code>{pause}</code>.", "Run <code>{undo}</code>."])
+  with_tool(() => { expect check(page, kubectl_pairs) == clean(steps: 2) })
 }
 
 test "the word after an option is used if there's no other" with scenarios {
@@ -271,11 +297,13 @@ test "the word after an option is used if there's no other" with scenarios {
     "Run kubectl drain --force node3 and wait.",
     "Run <code>kubectl uncordon node1; kubectl uncordon node3</code>.",
   ]
-  expect_report(kubectl_pairs, steps, 1, [
-    `r.html:4: Drain, step 2: still paused: "kubectl drain --force node2" is still in effect at the ending in Drain, step 4 (line 6)`,
-    `  path: Drain: 1 → 2 → "kubectl drain --force node2" → 3 → 4 → end`,
-    "1 problem in 4 steps",
-  ])
+  with_tool(() => {
+    expect check(procedure("Drain", steps), kubectl_pairs) == report_of([
+      `a.html:4: Drain, step 2: still paused: "kubectl drain --force node2" is still in effect at the ending in Drain, step 4 (line 6)`,
+      `  path: Drain: 1 → 2 → "kubectl drain --force node2" → 3 → 4 → end`,
+      "1 problem in 4 steps",
+    ])
+  })
 }
 
 test "a placeholder that repeats takes the word after an option" with scenarios {
@@ -283,46 +311,29 @@ test "a placeholder that repeats takes the word after an option" with scenarios 
     "Run <code>systemctl stop --no-block api worker</code>.",
     "Run <code>systemctl start worker</code>.",
   ]
-  expect_report(`systemctl stop {unit...} => systemctl start {unit...}`, steps, 1, [
-    `r.html:3: Drain, step 1: still paused: "systemctl stop --no-block api" is still in effect at the ending in Drain, step 2 (line 4)`,
-    `  path: Drain: 1 → "systemctl stop --no-block api" → 2 → end`,
-    "1 problem in 2 steps",
-  ])
+  with_tool(() => {
+    expect check(procedure("Drain", steps), `systemctl stop {unit...} => systemctl start {unit...}`)
+      == report_of([
+        `a.html:3: Drain, step 1: still paused: "systemctl stop --no-block api" is still in effect at the ending in Drain, step 2 (line 4)`,
+        `  path: Drain: 1 → "systemctl stop --no-block api" → 2 → end`,
+        "1 problem in 2 steps",
+      ])
+  })
 }
-
-// Checks a procedure named Patch, whose first step is on line 3. `below` comes after its list.
-fn check_patch(
-  steps: [Str],
-  pairs: Str = mute_pair,
-  hosts: Str = "",
-  below: Str = "",
-) -> CommandResult {
-  write_file("pairs.txt", pairs)
-  write_file("hosts.txt", hosts)
-  items = steps.map(step => "<li>{step}</li>\n").join("")
-  write_file("r.html", "<h1>Patch</h1>\n<ol>\n{items}</ol>\n{below}")
-  run_command("--pairs pairs.txt --hosts hosts.txt r.html")
-}
-
-fn report_of(lines: [Str]) -> CommandResult {
-  CommandResult { exit_code: 1, stdout: "{lines.join("\n")}\n" }
-}
-
-const mute_pair = `alertctl mute {service} => alertctl unmute {service}`
-const mute = "Run <code>alertctl mute orders</code>."
-const unmute = "Run <code>alertctl unmute orders</code>."
 
 test "a list with CR line ends is read past its first comment" with scenarios {
   with_tool(() => {
-    expect check_patch([mute], pairs: "# Pairs\r{mute_pair}\r").stdout.contains("still paused")
-    expect check_patch(["Ask db1."], hosts: "# Hosts\rdb1 retired\r").stdout.contains("retired")
+    expect check(procedure("Patch", [mute]), pairs: "# Pairs\r{mute_pair}\r").stdout
+      .contains("still paused")
+    expect check(procedure("Patch", ["Ask db1."]), hosts: "# Hosts\rdb1 retired\r").stdout
+      .contains("retired")
   })
 }
 
 test "a pair whose halves share no placeholder is refused" with scenarios {
   declared = "{kubectl_pairs}\n" + `alertctl mute {svc} => alertctl unmute {service}`
   with_tool(() => {
-    ended = check_patch([mute, "Run <code>alertctl unmute billing</code>."], declared)
+    ended = check(procedure("Patch", [mute, "Run <code>alertctl unmute billing</code>."]), declared)
     expect ended.exit_code == 2 and ended.stdout == ""
     expect ended.stderr.starts_with("runbook-check: pairs.txt:3: ")
   })
@@ -330,9 +341,13 @@ test "a pair whose halves share no placeholder is refused" with scenarios {
 
 test "skipping the rest of the procedure is an ending" with scenarios {
   with_tool(() => {
-    expect check_patch([mute, "If it is healthy, skip the rest of the procedure.", unmute])
+    expect check(procedure("Patch", [
+      mute,
+      "If it is healthy, skip the rest of the procedure.",
+      unmute,
+    ]))
       == report_of([
-        `r.html:3: Patch, step 1: still paused: "alertctl mute orders" is still in effect at the ending in Patch, step 2 (line 4)`,
+        `a.html:3: Patch, step 1: still paused: "alertctl mute orders" is still in effect at the ending in Patch, step 2 (line 4)`,
         `  path: Patch: 1 → "alertctl mute orders" → 2 → "skip the rest of the procedure"`,
         `  misses: "alertctl unmute orders" in Patch, step 3 (line 5)`,
         "1 problem in 3 steps",
@@ -342,19 +357,20 @@ test "skipping the rest of the procedure is an ending" with scenarios {
 
 test "an undo after \"Optional.\" doesn't count" with scenarios {
   with_tool(() => {
-    expect check_patch([mute, "Optional. {unmute}", "Close the incident."]) == report_of([
-      `r.html:3: Patch, step 1: still paused: "alertctl mute orders" is still in effect at the ending in Patch, step 3 (line 5)`,
-      `  path: Patch: 1 → "alertctl mute orders" → 2 → 3 → end`,
-      `  misses: "alertctl unmute orders" in Patch, step 2 (line 4)`,
-      "1 problem in 3 steps",
-    ])
+    expect check(procedure("Patch", [mute, "Optional. {unmute}", "Close the incident."]))
+      == report_of([
+        `a.html:3: Patch, step 1: still paused: "alertctl mute orders" is still in effect at the ending in Patch, step 3 (line 5)`,
+        `  path: Patch: 1 → "alertctl mute orders" → 2 → 3 → end`,
+        `  misses: "alertctl unmute orders" in Patch, step 2 (line 4)`,
+        "1 problem in 3 steps",
+      ])
   })
 }
 
 test "plain English isn't taken for a step or an ending" with scenarios {
   step = each("Apply the patches one step a time.", "Stop and drain the node.", "Stop and mask it.")
   with_tool(() => {
-    expect check_patch([mute, step, unmute]) == CommandResult { stdout: "0 problems in 3 steps\n" }
+    expect check(procedure("Patch", [mute, step, unmute])) == clean(steps: 3)
   })
 }
 
@@ -366,7 +382,7 @@ const repeats_refusal = CommandResult {
 test "a runbook with too many repeats inside one another is refused" with scenarios {
   repeats = List.filled(9, "If needed, repeat steps 1 to 10."[..])
   with_tool(() => {
-    expect check_patch(["Look at the graphs."] + repeats + ["Close the incident."])
+    expect check(procedure("Patch", ["Look at the graphs."] + repeats + ["Close the incident."]))
       == repeats_refusal
   })
 }
@@ -384,7 +400,7 @@ test "however many repeats there are, a pause that's left in effect isn't clean"
   steps.grow_by(tangled, "If needed, repeat steps {first} to {first + tangled - 1}.")
 
   with_tool(() => {
-    ended = check_patch(steps.map(step => step[..]))
+    ended = check(procedure("Patch", steps.map(step => step[..])))
     if tangled <= 6 {
       expect ended.exit_code == 1 and ended.stdout.contains("still paused") and ended.stderr == ""
     } else {
@@ -403,11 +419,11 @@ test "a step's number is read in other spellings" with scenarios {
     "Close the incident.",
   ]
   with_tool(() => {
-    expect check_patch(steps) == report_of([
-      `r.html:3: Patch, step 1: still paused: "alertctl mute orders" is still in effect at the ending in Patch, step 6 (line 8)`,
+    expect check(procedure("Patch", steps)) == report_of([
+      `a.html:3: Patch, step 1: still paused: "alertctl mute orders" is still in effect at the ending in Patch, step 6 (line 8)`,
       `  path: Patch: 1 → "alertctl mute orders" → 2 → "go to #6" → 6 → end`,
       `  misses: "alertctl unmute orders" in Patch, step 5 (line 7)`,
-      `r.html:5: Patch, step 3: dead end: "go to Step9" names a step that isn't there`,
+      `a.html:5: Patch, step 3: dead end: "go to Step9" names a step that isn't there`,
       `  path: Patch: 1 → 2 → 3 → "go to Step9"`,
       "2 problems in 6 steps",
     ])
@@ -417,8 +433,8 @@ test "a step's number is read in other spellings" with scenarios {
 test "a retired host is found in a picture's address" with scenarios {
   steps: List<Str> = ["Look.", `Look at the lag. <img src="https://graphs1.example.com/lag.png">`]
   with_tool(() => {
-    expect check_patch(steps, hosts: "graphs1.example.com retired") == report_of([
-      "r.html:4: Patch, step 2: retired host: graphs1.example.com",
+    expect check(procedure("Patch", steps), hosts: "graphs1.example.com retired") == report_of([
+      "a.html:4: Patch, step 2: retired host: graphs1.example.com",
       "  path: Patch: 1 → 2",
       "1 problem in 2 steps",
     ])
@@ -439,10 +455,10 @@ test "a retired host is found by a name that's cut short at any dot" with scenar
     "db2.prod.example.net active",
   ]
   with_tool(() => {
-    expect check_patch(steps, hosts: listed.join("\r")) == report_of([
-      "r.html:3: Patch, step 1: retired host: db1.prod, which db3.prod.example.com replaces",
+    expect check(procedure("Patch", steps), hosts: listed.join("\r")) == report_of([
+      "a.html:3: Patch, step 1: retired host: db1.prod, which db3.prod.example.com replaces",
       "  path: Patch: 1",
-      "r.html:4: Patch, step 2: retired host: graphs1.example.com",
+      "a.html:4: Patch, step 2: retired host: graphs1.example.com",
       "  path: Patch: 1 → 2",
       "2 problems in 3 steps",
     ])
@@ -456,13 +472,15 @@ test "an undo of one blank doesn't end the pause of another" with scenarios {
     `Run <code>kubectl drain {{ spare }}; kubectl uncordon {{ spare }}</code>.`,
     "Run <code>kubectl uncordon &lt;old replica&gt;; kubectl uncordon $(cat b)</code>.",
   ]
-  expect_report(kubectl_pairs, steps, 1, [
-    `r.html:3: Drain, step 1: still paused: "kubectl drain <old node>" is still in effect at the ending in Drain, step 4 (line 6)`,
-    `  path: Drain: 1 → "kubectl drain <old node>" → 2 → 3 → 4 → end`,
-    `r.html:4: Drain, step 2: still paused: "kubectl drain $(cat a)" is still in effect at the ending in Drain, step 4 (line 6)`,
-    `  path: Drain: 1 → 2 → "kubectl drain $(cat a)" → 3 → 4 → end`,
-    "2 problems in 4 steps",
-  ])
+  with_tool(() => {
+    expect check(procedure("Drain", steps), kubectl_pairs) == report_of([
+      `a.html:3: Drain, step 1: still paused: "kubectl drain <old node>" is still in effect at the ending in Drain, step 4 (line 6)`,
+      `  path: Drain: 1 → "kubectl drain <old node>" → 2 → 3 → 4 → end`,
+      `a.html:4: Drain, step 2: still paused: "kubectl drain $(cat a)" is still in effect at the ending in Drain, step 4 (line 6)`,
+      `  path: Drain: 1 → 2 → "kubectl drain $(cat a)" → 3 → 4 → end`,
+      "2 problems in 4 steps",
+    ])
+  })
 }
 
 test "a footnote between a pause and its undo is no route past the undo" with scenarios {
@@ -481,20 +499,12 @@ test "a footnote between a pause and its undo is no route past the undo" with sc
     </section>
     """
   with_tool(() => {
-    expect check_patch(steps, below: below) == CommandResult { stdout: "0 problems in 4 steps\n" }
+    expect check(text_of([procedure("Patch", steps), below])) == clean(steps: 4)
   })
 }
 
-// Runs the tool on a page that has these lines.
-fn check_lines(options: Str, lines: [Str]) -> CommandResult {
-  write_file("pairs.txt", "{mute_pair}\n" + `kubectl drain {node} => kubectl uncordon {node}`)
-  write_file("hosts.txt", "db1.example.com retired db3.example.com\ndb3.example.com active\n")
-  write_file("r.html", "{lines.join("\n")}\n")
-  run_command("{options} r.html")
-}
-
 test "headings that are steps are checked as a list is" with scenarios {
-  lines: List<Str> = [
+  page = text_of([
     "<h1>Patch</h1>",
     "<h2>Step 1: Mute alerts</h2>",
     "<pre>alertctl mute orders</pre>",
@@ -505,15 +515,15 @@ test "headings that are steps are checked as a list is" with scenarios {
     `<h2 id="close">Step 4: Close the ticket</h2>`,
     "<h2>Rollback</h2>",
     "<ol><li>{unmute}</li></ol>",
-  ]
+  ])
   with_tool(() => {
-    expect check_lines("--pairs pairs.txt --hosts hosts.txt", lines) == report_of([
-      `r.html:3: Patch, step 1: still paused: "alertctl mute orders" is still in effect at the ending in Patch, step 4 (line 8)`,
+    expect check(page, hosts: host_list) == report_of([
+      `a.html:3: Patch, step 1: still paused: "alertctl mute orders" is still in effect at the ending in Patch, step 4 (line 8)`,
       `  path: Patch: 1 → "alertctl mute orders" → 2 → "go to step 3" → 4 → end`,
       `  misses: "alertctl unmute orders" in Patch, step 3 (line 7)`,
-      "r.html:4: Patch, step 2: retired host: db1, which db3.example.com replaces",
+      "a.html:4: Patch, step 2: retired host: db1, which db3.example.com replaces",
       "  path: Patch: 1 → 2",
-      `r.html:5: Patch, step 2: wrong number: "go to step 3" links to Patch, step 4 (line 8)`,
+      `a.html:5: Patch, step 2: wrong number: "go to step 3" links to Patch, step 4 (line 8)`,
       `  path: Patch: 1 → 2 → "go to step 3"`,
       "3 problems in 5 steps",
     ])
@@ -521,7 +531,7 @@ test "headings that are steps are checked as a list is" with scenarios {
 }
 
 test "typed steps are listed without their markers" with scenarios {
-  lines: List<Str> = [
+  page = text_of([
     "<h1>Patch</h1>",
     `<p><a href="#drain">Step 2: Drain the node</a></p>`,
     "<h2>STEP 1 - Mute alerts</h2>",
@@ -535,36 +545,37 @@ test "typed steps are listed without their markers" with scenarios {
     "<h2>4. Rollback</h2>",
     "<p>1) Restore the snapshot.</p>",
     "<p><b>Step 2.</b> Reboot.</p>",
-  ]
+  ])
   listed = """
-    r.html:3: Patch, step 1: Mute alerts
-    r.html:5: Patch, step 2: Drain the node
-    r.html:6: Patch, step 2.a: Cordon it.
-    r.html:7: Patch, step 2.b: Evict the pods.
-    r.html:8: Patch, step 3: 1.5 GB has to be free.
-    r.html:10: Patch, step 3.1: Install the patch
-    r.html:12: 4. Rollback, step 1: Restore the snapshot.
-    r.html:13: 4. Rollback, step 2: Reboot.
+    a.html:3: Patch, step 1: Mute alerts
+    a.html:5: Patch, step 2: Drain the node
+    a.html:6: Patch, step 2.a: Cordon it.
+    a.html:7: Patch, step 2.b: Evict the pods.
+    a.html:8: Patch, step 3: 1.5 GB has to be free.
+    a.html:10: Patch, step 3.1: Install the patch
+    a.html:12: 4. Rollback, step 1: Restore the snapshot.
+    a.html:13: 4. Rollback, step 2: Reboot.
 
     """
   with_tool(() => {
-    expect check_lines("--steps", lines) == CommandResult { stdout: listed }
+    write_file("a.html", page)
+    expect run_command("--steps a.html") == CommandResult { stdout: listed }
   })
 }
 
 test "a gap in typed numbers is a wrong number, and a jump into it is a dead end" with scenarios {
-  lines: List<Str> = [
+  page = text_of([
     "<h2>Restart</h2>",
     "<p>1. Check the queue.</p>",
     "<p>2. If it's empty, go to step 3.</p>",
     "<p>4. Flush the queue.<br>",
     "5. Restart the worker.</p>",
-  ]
+  ])
   with_tool(() => {
-    expect check_lines("", lines) == report_of([
-      `r.html:3: Restart, step 2: dead end: "go to step 3" names a step that isn't there`,
+    expect check(page) == report_of([
+      `a.html:3: Restart, step 2: dead end: "go to step 3" names a step that isn't there`,
       `  path: Restart: 1 → 2 → "go to step 3"`,
-      "r.html:4: Restart, step 4: wrong number: step 4 follows step 2",
+      "a.html:4: Restart, step 4: wrong number: step 4 follows step 2",
       "  path: Restart: 1 → 2 → 4",
       "2 problems in 4 steps",
     ])
@@ -572,7 +583,7 @@ test "a gap in typed numbers is a wrong number, and a jump into it is a dead end
 }
 
 test "an undo under a deeper heading in a step can be missed" with scenarios {
-  lines: List<Str> = [
+  page = text_of([
     "<h1>Patch</h1>",
     "<h2>Step 1: Mute alerts</h2>",
     "<pre>alertctl mute orders</pre>",
@@ -580,10 +591,10 @@ test "an undo under a deeper heading in a step can be missed" with scenarios {
     "<h3>If it fails</h3>",
     "<pre>alertctl unmute orders</pre>",
     "<h2>Step 3: Close the ticket</h2>",
-  ]
+  ])
   with_tool(() => {
-    expect check_lines("--pairs pairs.txt", lines) == report_of([
-      `r.html:3: Patch, step 1: still paused: "alertctl mute orders" is still in effect at the ending in Patch, step 3 (line 7)`,
+    expect check(page) == report_of([
+      `a.html:3: Patch, step 1: still paused: "alertctl mute orders" is still in effect at the ending in Patch, step 3 (line 7)`,
       `  path: Patch: 1 → "alertctl mute orders" → 2 → 3 → end`,
       `  misses: "alertctl unmute orders" in Patch, step 2 (line 6)`,
       "1 problem in 3 steps",
@@ -592,7 +603,7 @@ test "an undo under a deeper heading in a step can be missed" with scenarios {
 }
 
 test "a pause that only a rollback undoes lasts until the end of the last phase" with scenarios {
-  lines: List<Str> = [
+  page = text_of([
     "<h1>Patch a node</h1>",
     "<h2>Part 1</h2><ol>",
     "<li>{mute}</li>",
@@ -603,10 +614,10 @@ test "a pause that only a rollback undoes lasts until the end of the last phase"
     "<h2>Rollback</h2><ol>",
     "<li>Restore the snapshot.</li>",
     "<li>{unmute}</li></ol>",
-  ]
+  ])
   with_tool(() => {
-    expect check_lines("--pairs pairs.txt", lines) == report_of([
-      `r.html:3: Part 1, step 1: still paused: "alertctl mute orders" is still in effect at the ending in Part 2, step 2 (line 7)`,
+    expect check(page, "{mute_pair}\n{kubectl_pairs}") == report_of([
+      `a.html:3: Part 1, step 1: still paused: "alertctl mute orders" is still in effect at the ending in Part 2, step 2 (line 7)`,
       `  path: Part 1: 1 → "alertctl mute orders" → 2 → Part 2: 1 → 2 → end`,
       `  misses: "alertctl unmute orders" in Rollback, step 2 (line 10)`,
       "1 problem in 6 steps",
@@ -615,7 +626,7 @@ test "a pause that only a rollback undoes lasts until the end of the last phase"
 }
 
 test "a later phase undoes the pauses of an earlier one" with scenarios {
-  lines: List<Str> = [
+  page = text_of([
     "<h1>Patch a node</h1>",
     "<h2>Phase 1: Prepare</h2><ol>",
     "<li>{mute}</li>",
@@ -630,16 +641,15 @@ test "a later phase undoes the pauses of an earlier one" with scenarios {
     "<li>{unmute}</li></ol>",
     "<h2>Rollback</h2><ol>",
     "<li>Restore the snapshot.</li></ol>",
-  ]
+  ])
   with_tool(() => {
-    expect check_lines("--pairs pairs.txt", lines)
-      == CommandResult { stdout: "0 problems in 9 steps\n" }
+    expect check(page, "{mute_pair}\n{kubectl_pairs}") == clean(steps: 9)
   })
 }
 
 test "a stop ends the route through all the phases, and a missing phase is a dead end"
     with scenarios {
-  lines: List<Str> = [
+  page = text_of([
     "<h1>Patch a node</h1>",
     "<h2>Phase 1: Prepare</h2><ol>",
     "<li>{mute}</li>",
@@ -649,13 +659,13 @@ test "a stop ends the route through all the phases, and a missing phase is a dea
     "<li>If it fails, page the owner and stop.</li></ol>",
     "<h2>Phase 3: Finish</h2><ol>",
     "<li>{unmute}</li></ol>",
-  ]
+  ])
   with_tool(() => {
-    expect check_lines("--pairs pairs.txt", lines) == report_of([
-      `r.html:3: Phase 1: Prepare, step 1: still paused: "alertctl mute orders" is still in effect at the ending in Phase 2: Patch, step 2 (line 7)`,
+    expect check(page) == report_of([
+      `a.html:3: Phase 1: Prepare, step 1: still paused: "alertctl mute orders" is still in effect at the ending in Phase 2: Patch, step 2 (line 7)`,
       `  path: Phase 1: Prepare: 1 → "alertctl mute orders" → 2 → Phase 2: Patch: 1 → 2 → "stop"`,
       `  misses: "alertctl unmute orders" in Phase 3: Finish, step 1 (line 9)`,
-      `r.html:6: Phase 2: Patch, step 1: dead end: "go to Phase 5" names a heading that isn't there`,
+      `a.html:6: Phase 2: Patch, step 1: dead end: "go to Phase 5" names a heading that isn't there`,
       `  path: Phase 2: Patch: 1 → "go to Phase 5"`,
       "2 problems in 5 steps",
     ])
@@ -663,7 +673,7 @@ test "a stop ends the route through all the phases, and a missing phase is a dea
 }
 
 test "an undo in a phase that's skipped is missed" with scenarios {
-  lines: List<Str> = [
+  page = text_of([
     "<h1>Patch a node</h1>",
     "<h2>Phase 1: Prepare</h2><ol>",
     "<li>{mute}</li>",
@@ -673,10 +683,10 @@ test "an undo in a phase that's skipped is missed" with scenarios {
     "<li>{unmute}</li></ol>",
     "<h2>Phase 3: Finish</h2><ol>",
     "<li>Close the ticket.</li></ol>",
-  ]
+  ])
   with_tool(() => {
-    expect check_lines("--pairs pairs.txt", lines) == report_of([
-      `r.html:3: Phase 1: Prepare, step 1: still paused: "alertctl mute orders" is still in effect at the ending in Phase 3: Finish, step 1 (line 9)`,
+    expect check(page) == report_of([
+      `a.html:3: Phase 1: Prepare, step 1: still paused: "alertctl mute orders" is still in effect at the ending in Phase 3: Finish, step 1 (line 9)`,
       `  path: Phase 1: Prepare: 1 → "alertctl mute orders" → 2 → Phase 3: Finish: 1 → end`,
       `  misses: "alertctl unmute orders" in Phase 2: Patch, step 2 (line 7)`,
       "1 problem in 5 steps",
@@ -685,30 +695,19 @@ test "an undo in a phase that's skipped is missed" with scenarios {
 }
 
 test "an undo counts after the last phase if the numbering carries on" with scenarios {
-  lines: List<Str> = [
+  page = text_of([
     "<h2>Phase 1</h2><ol>",
     "<li>{mute}</li></ol>",
     `<h2>Phase 2</h2><ol start="2">`,
     "<li>Promote the replica.</li></ol>",
     `<h2>Verify</h2><ol start="3">`,
     "<li>{unmute}</li></ol>",
-  ]
-  with_tool(() => {
-    expect check_lines("--pairs pairs.txt", lines)
-      == CommandResult { stdout: "0 problems in 3 steps\n" }
-  })
-}
-
-// The first step is on line 3.
-fn write_steps(file: Str, title: Str, steps: [Str]) {
-  items = steps.map(step => "<li>{step}</li>\n").join("")
-  write_file(file, "<h1>{title}</h1>\n<ol>\n{items}</ol>\n")
+  ])
+  with_tool(() => { expect check(page) == clean(steps: 3) })
 }
 
 // A runbook with the title, whose first step may jump to one that isn't there.
-fn faulty(title: Str) -> Text {
-  "<h1>{title}</h1>\n<ol>\n<li>If it fails, go to step 9.</li>\n<li>Look.</li>\n</ol>\n"
-}
+fn faulty(title: Str) -> Text { procedure(title, ["If it fails, go to step 9.", "Look."]) }
 
 test "a runbook that's named twice is checked once, where and as it's first named" with scenarios {
   names: List<Str> = ["db/a.html", "./db/a.html", "db/../db//a.html", "/here/db/a.html"]
@@ -728,23 +727,21 @@ const look_page = "<ol><li>Look.</ol>"
 
 test "a folder stands for its pages, and for nothing else in it" with scenarios {
   with_tool(() => {
-    write_file("pairs.txt", mute_pair)
-    write_file("hosts.txt", "db1.example.com retired db3.example.com\ndb3.example.com active\n")
-    write_steps("docs/db/failover.html", "Failover", [
+    write_file("docs/db/failover.html", procedure("Failover", [
       mute,
       `If it fails, continue with <a href="../rollback.html">the rollback</a>.`,
       unmute,
-    ])
-    write_steps("docs/rollback.html", "Rollback", [
+    ]))
+    write_file("docs/rollback.html", procedure("Rollback", [
       "Log in to db1.example.com.",
       "If it is healthy, stop.",
       unmute,
-    ])
+    ]))
     for other in ["site.css", "notes.txt", ".old/failover.html", ".draft.html"] {
       write_file("docs/{other}", faulty("Other"))
     }
 
-    expect run_command("--pairs pairs.txt --hosts hosts.txt docs") == report_of([
+    expect check_files("docs", hosts: host_list) == report_of([
       `docs/db/failover.html:3: Failover, step 1: still paused: "alertctl mute orders" is still in effect at the ending in Rollback, step 2 (docs/rollback.html, line 4)`,
       `  path: Failover: 1 → "alertctl mute orders" → 2 → "continue with the rollback" → Rollback in docs/rollback.html: 1 → 2 → "stop"`,
       `  misses: "alertctl unmute orders" in Failover, step 3 (line 5)`,
@@ -764,18 +761,18 @@ test "a folder's pages are in the byte order of their paths" with scenarios {
 
     """
   with_tool(() => {
-    write_steps("docs/web/restart.html", "Restart", ["Restart it."])
-    write_steps("docs/web.html", "Web", ["Check the site."])
-    write_steps("docs/Zones.HTM", "Zones", ["List the zones."])
-    write_steps("docs/api.htm", "API", ["Check the API."])
+    write_file("docs/web/restart.html", procedure("Restart", ["Restart it."]))
+    write_file("docs/web.html", procedure("Web", ["Check the site."]))
+    write_file("docs/Zones.HTM", procedure("Zones", ["List the zones."]))
+    write_file("docs/api.htm", procedure("API", ["Check the API."]))
     expect run_command("--steps docs/") == CommandResult { stdout: listed }
   })
 }
 
 test "they take its place among the arguments, unless they've been reached" with scenarios {
   with_tool(() => {
-    write_steps("docs/a.html", "Drain", ["If it fails, go to step 7.", "Look."])
-    write_steps("docs/b.html", "Restore", ["If it fails, go to step 8.", "Look."])
+    write_file("docs/a.html", procedure("Drain", ["If it fails, go to step 7.", "Look."]))
+    write_file("docs/b.html", procedure("Restore", ["If it fails, go to step 8.", "Look."]))
     write_file("extra.txt", faulty("Extra"))
     expect run_command("./docs/b.html docs extra.txt docs/a.html") == report_of([
       `./docs/b.html:3: Restore, step 1: dead end: "go to step 8" names a step that isn't there`,
@@ -849,7 +846,10 @@ test "a folder gets the report that naming each of its pages once would" (seed: 
       up = "../".repeat(file.path.count("/"))
       link = "Continue with <a href='{up}{pages[rng.below(pages.size)].path}'>that</a>."
       steps: List<Str> = [mute, unmute, link, "If so, go to step 9."]
-      write_steps(".site/docs/{file.path}", file.name, List.filled_by(2, _ => steps[rng.below(4)]))
+      write_file(
+        ".site/docs/{file.path}",
+        procedure(file.name, List.filled_by(2, _ => steps[rng.below(4)])),
+      )
     }
 
     names = pages.map(page => "'{prefix}{page.path}'").join(" ")
@@ -862,30 +862,28 @@ test "a folder gets the report that naming each of its pages once would" (seed: 
 
 test "a link to a folder leads to its index.html" with scenarios {
   with_tool(() => {
-    write_file("pairs.txt", mute_pair)
-    write_steps("site/failover/index.html", "Failover", [
+    write_file("site/failover/index.html", procedure("Failover", [
       mute,
       `If it fails, continue with <a href="../rollback/">the rollback</a>.`,
       `If it is slow, continue with <a href="../rollback#unmute">the unmuting</a>.`,
       unmute,
-    ])
-    write_steps("site/rollback/index.html", "Rollback", [
+    ]))
+    write_file("site/rollback/index.html", procedure("Rollback", [
       "Demote the replica.",
       "<a id=unmute></a>{unmute}",
-    ])
-    expect run_command("--pairs pairs.txt site")
-      == CommandResult { stdout: "0 problems in 6 steps\n" }
+    ]))
+    expect check_files("site") == clean(steps: 6)
   })
 }
 
 test "its anchor is looked for there, however the page was named" with scenarios {
   rollback = each("site/rollback/index.html", "/here/site/rollback/index.html", "./site/rollback/")
   with_tool(() => {
-    write_steps("site/failover/index.html", "Failover", [
+    write_file("site/failover/index.html", procedure("Failover", [
       `If it fails, go to <a href="../rollback/#demote">the demotion</a>.`,
       "Look.",
-    ])
-    write_steps("site/rollback/index.html", "Rollback", ["Demote the replica."])
+    ]))
+    write_file("site/rollback/index.html", procedure("Rollback", ["Demote the replica."]))
     expect run_command("site/failover/index.html {rollback}") == report_of([
       `site/failover/index.html:3: Failover, step 1: dead end: "go to the demotion" links to an anchor that isn't there`,
       `  path: Failover: 1 → "go to the demotion"`,
@@ -896,10 +894,13 @@ test "its anchor is looked for there, however the page was named" with scenarios
 
 // Checks a page whose second step has the words, with an index.html that has no undo.
 fn check_link(words: Str, address: Str, index: Str) -> CommandResult {
-  write_file("pairs.txt", mute_pair)
-  write_steps("db/a.html", "A", [mute, words.replace("@", "<a href='{address}'>"), unmute])
-  write_steps(index, "B", ["Look.", "<a id=s></a>Look again."])
-  run_command("--pairs pairs.txt db/a.html '{index}'")
+  write_file("db/a.html", procedure("A", [
+    mute,
+    words.replace("@", "<a href='{address}'>"),
+    unmute,
+  ]))
+  write_file(index, procedure("B", ["Look.", "<a id=s></a>Look again."]))
+  check_files("db/a.html '{index}'")
 }
 
 test "a link to a folder is a route wherever a link to its page is" with scenarios {
@@ -939,23 +940,19 @@ test "a link to a folder whose index.html isn't being checked is a link to anoth
   })
 }
 
-fn write_lines(file: Str, lines: [Str]) { write_file(file, "{lines.join("\n")}\n") }
-
 test "line numbers hide no command and no host" with scenarios {
+  page = text_of([
+    "<h1>Failover</h1>",
+    "<ol>",
+    `<li>Run:<pre><span class="linenos">1</span>alertctl mute orders`,
+    `<span class="linenos">2</span>db1.example.com</pre></li>`,
+    `<li>Run:<pre><span class="ln"> 9</span>alertctl mute billing`,
+    `<span class="ln">10</span>uptime</pre></li>`,
+    "<li>Run <code>alertctl unmute billing</code>.</li>",
+    "</ol>",
+  ])
   with_tool(() => {
-    write_file("hosts.txt", "db1.example.com retired")
-    write_file("pairs.txt", mute_pair)
-    write_lines("a.html", [
-      "<h1>Failover</h1>",
-      "<ol>",
-      `<li>Run:<pre><span class="linenos">1</span>alertctl mute orders`,
-      `<span class="linenos">2</span>db1.example.com</pre></li>`,
-      `<li>Run:<pre><span class="ln"> 9</span>alertctl mute billing`,
-      `<span class="ln">10</span>uptime</pre></li>`,
-      "<li>Run <code>alertctl unmute billing</code>.</li>",
-      "</ol>",
-    ])
-    expect run_command("--hosts hosts.txt --pairs pairs.txt a.html") == report_of([
+    expect check(page, hosts: "db1.example.com retired") == report_of([
       `a.html:3: Failover, step 1: still paused: "alertctl mute orders" is still in effect at the ending in Failover, step 3 (line 7)`,
       `  path: Failover: 1 → "alertctl mute orders" → 2 → 3 → end`,
       "a.html:4: Failover, step 1: retired host: db1.example.com",
@@ -966,21 +963,16 @@ test "line numbers hide no command and no host" with scenarios {
 }
 
 test "a code block has the lines that a browser shows" with scenarios {
+  page = text_of([
+    `<style>.line{display:block}</style>`,
+    procedure("Failover", [
+      `Run:<pre><span class="line">cd /srv</span><span class="line">alertctl mute orders</span></pre>`,
+      `Run:<pre><div>kubectl scale api \</div><div> --replicas=0</div></pre>`,
+      "Run:<pre><div>uptime</div><div># alertctl unmute orders</div></pre>",
+    ]),
+  ])
   with_tool(() => {
-    write_lines("pairs.txt", [
-      `alertctl mute {service} => alertctl unmute {service}`,
-      `kubectl scale {d} --replicas=0 => kubectl scale {d} --replicas={n}`,
-    ])
-    write_lines("a.html", [
-      `<style>.line{display:block}</style>`,
-      "<h1>Failover</h1>",
-      "<ol>",
-      `<li>Run:<pre><span class="line">cd /srv</span><span class="line">alertctl mute orders</span></pre></li>`,
-      `<li>Run:<pre><div>kubectl scale api \</div><div> --replicas=0</div></pre></li>`,
-      "<li>Run:<pre><div>uptime</div><div># alertctl unmute orders</div></pre></li>",
-      "</ol>",
-    ])
-    expect run_command("--pairs pairs.txt a.html") == report_of([
+    expect check(page, "{mute_pair}\n{kubectl_pairs}") == report_of([
       `a.html:4: Failover, step 1: still paused: "alertctl mute orders" is still in effect at the ending in Failover, step 3 (line 6)`,
       `  path: Failover: 1 → "alertctl mute orders" → 2 → 3 → end`,
       `  misses: "alertctl unmute orders" in Failover, step 3 (line 6)`,
@@ -992,27 +984,24 @@ test "a code block has the lines that a browser shows" with scenarios {
 }
 
 test "a condition counts when it comes after an undo, a stop or a jump" with scenarios {
+  page = text_of([
+    procedure("Failover", [
+      mute,
+      "Run <code>alertctl mute billing</code>.",
+      "Run <code>alertctl mute search</code>.",
+      "Run <code>alertctl unmute orders</code>, but only if the replica is healthy.",
+      "Run <code>alertctl unmute billing</code>, unless db2 or db3 is down.",
+      "Run <code>alertctl unmute search</code>, and if it fails, page the DBA.",
+    ]),
+    procedure("Checks", [
+      "Stop, but only if it fails.",
+      "Go to step 4, but only if it is slow.",
+      "Read the log.",
+      "Close the ticket.",
+    ]),
+  ])
   with_tool(() => {
-    write_file("pairs.txt", mute_pair)
-    write_lines("a.html", [
-      "<h1>Failover</h1>",
-      "<ol>",
-      "<li>Run <code>alertctl mute orders</code>.</li>",
-      "<li>Run <code>alertctl mute billing</code>.</li>",
-      "<li>Run <code>alertctl mute search</code>.</li>",
-      "<li>Run <code>alertctl unmute orders</code>, but only if the replica is healthy.</li>",
-      "<li>Run <code>alertctl unmute billing</code>, unless db2 or db3 is down.</li>",
-      "<li>Run <code>alertctl unmute search</code>, and if it fails, page the DBA.</li>",
-      "</ol>",
-      "<h1>Checks</h1>",
-      "<ol>",
-      "<li>Stop, but only if it fails.</li>",
-      "<li>Go to step 4, but only if it is slow.</li>",
-      "<li>Read the log.</li>",
-      "<li>Close the ticket.</li>",
-      "</ol>",
-    ])
-    expect run_command("--pairs pairs.txt a.html") == report_of([
+    expect check(page) == report_of([
       `a.html:3: Failover, step 1: still paused: "alertctl mute orders" is still in effect at the ending in Failover, step 6 (line 8)`,
       `  path: Failover: 1 → "alertctl mute orders" → 2 → … → 6 → end`,
       `  misses: "alertctl unmute orders" in Failover, step 4 (line 6)`,
@@ -1025,23 +1014,22 @@ test "a condition counts when it comes after an undo, a stop or a jump" with sce
 }
 
 test "a title followed by a step leads to that step" with scenarios {
+  page = text_of([
+    "<h2>Failover</h2>",
+    "<ol>",
+    "<li>{mute}</li>",
+    "<li>If it fails, go to Rollback, step 2.</li>",
+    "<li>If it is slow, continue with Rollback at step 3.</li>",
+    "<li>{unmute}</li>",
+    "</ol>",
+    "<h2>Rollback</h2>",
+    "<ol>",
+    "<li>{unmute}</li>",
+    "<li>Demote the replica.</li>",
+    "</ol>",
+  ])
   with_tool(() => {
-    write_file("pairs.txt", mute_pair)
-    write_lines("a.html", [
-      "<h2>Failover</h2>",
-      "<ol>",
-      "<li>Run <code>alertctl mute orders</code>.</li>",
-      "<li>If it fails, go to Rollback, step 2.</li>",
-      "<li>If it is slow, continue with Rollback at step 3.</li>",
-      "<li>Run <code>alertctl unmute orders</code>.</li>",
-      "</ol>",
-      "<h2>Rollback</h2>",
-      "<ol>",
-      "<li>Run <code>alertctl unmute orders</code>.</li>",
-      "<li>Demote the replica.</li>",
-      "</ol>",
-    ])
-    expect run_command("--pairs pairs.txt a.html") == report_of([
+    expect check(page) == report_of([
       `a.html:3: Failover, step 1: still paused: "alertctl mute orders" is still in effect at the ending in Rollback, step 2 (line 11)`,
       `  path: Failover: 1 → "alertctl mute orders" → 2 → "go to Rollback, step 2" → Rollback: 2 → end`,
       `  misses: "alertctl unmute orders" in Failover, step 4 (line 6)`,
@@ -1054,26 +1042,17 @@ test "a title followed by a step leads to that step" with scenarios {
 
 test "navigation is no way out of a page, but its hosts are reported" with scenarios {
   with_tool(() => {
-    write_file("hosts.txt", "db1.example.com retired")
-    write_file("pairs.txt", mute_pair)
-    write_lines("docs/index.html", ["<h1>Home</h1>", "<p>Our runbooks.</p>"])
-    write_lines("docs/a/index.html", [
+    write_file("docs/index.html", text_of(["<h1>Home</h1>", "<p>Our runbooks.</p>"]))
+    write_file("docs/a/index.html", text_of([
       `<ol id="breadcrumbs"><li><a href="../">Home</a></li><li>A</li></ol>`,
-      "<h1>A</h1>",
-      "<ol>",
-      "<li>Run <code>alertctl mute orders</code>.</li>",
-      `<li>Continue with <a href="../b/">B</a>.</li>`,
-      "</ol>",
-    ])
-    write_lines("docs/b/index.html", [
+      procedure("A", [mute, `Continue with <a href="../b/">B</a>.`]),
+    ]))
+    write_file("docs/b/index.html", text_of([
       `<nav><ol class="breadcrumb"><li><a href="../">Home</a></li><li>B</li></ol></nav>`,
       `<div role="navigation"><a href="../">Home</a> <a href="http://db1.example.com/">Graphs</a></div>`,
-      "<h1>B</h1>",
-      "<ol>",
-      "<li>Run <code>alertctl unmute orders</code>.</li>",
-      "</ol>",
-    ])
-    expect run_command("--hosts hosts.txt --pairs pairs.txt docs") == CommandResult {
+      procedure("B", [unmute]),
+    ]))
+    expect check_files("docs", hosts: "db1.example.com retired") == CommandResult {
       ..report_of([
         "docs/b/index.html:2: B: retired host: db1.example.com",
         "  path: B",
@@ -1086,22 +1065,12 @@ test "navigation is no way out of a page, but its hosts are reported" with scena
 
 test "a footer sends nobody to an undo" with scenarios {
   with_tool(() => {
-    write_file("pairs.txt", mute_pair)
-    write_lines("docs/a/index.html", [
-      "<h1>A</h1>",
-      "<ol>",
-      "<li>Run <code>alertctl mute orders</code>.</li>",
-      "<li>Promote the replica.</li>",
-      "</ol>",
+    write_file("docs/a/index.html", text_of([
+      procedure("A", [mute, "Promote the replica."]),
       `<p>Last reviewed in March.</p><footer><a href="../b/">Continue to B</a></footer>`,
-    ])
-    write_lines("docs/b/index.html", [
-      "<h1>B</h1>",
-      "<ol>",
-      "<li>Run <code>alertctl unmute orders</code>.</li>",
-      "</ol>",
-    ])
-    expect run_command("--pairs pairs.txt docs") == report_of([
+    ]))
+    write_file("docs/b/index.html", procedure("B", [unmute]))
+    expect check_files("docs") == report_of([
       `docs/a/index.html:3: A, step 1: still paused: "alertctl mute orders" is still in effect at the ending in A (line 6)`,
       `  path: A: 1 → "alertctl mute orders" → 2 → end`,
       "1 problem in 3 steps",
@@ -1111,18 +1080,17 @@ test "a footer sends nobody to an undo" with scenarios {
 
 test "a reader goes through a page's opening sections to its steps" with scenarios {
   with_tool(() => {
-    write_file("pairs.txt", mute_pair)
-    write_lines("a.html", [
+    write_file("a.html", text_of([
       "<h1>A</h1>",
       "<h2>Before you start</h2>",
-      "<p>Run <code>alertctl mute orders</code>.</p>",
+      "<p>{mute}</p>",
       "<h2>Steps</h2>",
       "<ol>",
       "<li>Promote the replica.</li>",
       `<li>Continue with <a href="b.html">B</a>.</li>`,
       "</ol>",
-    ])
-    write_lines("b.html", [
+    ]))
+    write_file("b.html", text_of([
       "<h1>B</h1>",
       "<h2>Overview</h2>",
       "<p>This turns the alerts back on.</p>",
@@ -1130,35 +1098,33 @@ test "a reader goes through a page's opening sections to its steps" with scenari
       "<p>Anyone on call.</p>",
       "<h2>Steps</h2>",
       "<ol>",
-      "<li>Run <code>alertctl unmute orders</code>.</li>",
+      "<li>{unmute}</li>",
       "</ol>",
-    ])
-    expect run_command("--pairs pairs.txt a.html b.html")
-      == CommandResult { stdout: "0 problems in 3 steps\n" }
+    ]))
+    expect check_files("a.html b.html") == clean(steps: 3)
   })
 }
 
 test "one who's sent straight to a section with no steps ends there" with scenarios {
+  page = text_of([
+    "<h2>Escalation</h2>",
+    "<p>Page the DBA.</p>",
+    "<h2>Failover</h2>",
+    "<ol>",
+    "<li>{mute}</li>",
+    "<li>If it fails, go to Escalation.</li>",
+    "<li>If it is slow, go to Handover.</li>",
+    "<li>{unmute}</li>",
+    "</ol>",
+    "<h2>Handover</h2>",
+    "<p>Tell the next shift.</p>",
+    "<h2>Cleanup</h2>",
+    "<ol>",
+    "<li>{unmute}</li>",
+    "</ol>",
+  ])
   with_tool(() => {
-    write_file("pairs.txt", mute_pair)
-    write_lines("a.html", [
-      "<h2>Escalation</h2>",
-      "<p>Page the DBA.</p>",
-      "<h2>Failover</h2>",
-      "<ol>",
-      "<li>Run <code>alertctl mute orders</code>.</li>",
-      "<li>If it fails, go to Escalation.</li>",
-      "<li>If it is slow, go to Handover.</li>",
-      "<li>Run <code>alertctl unmute orders</code>.</li>",
-      "</ol>",
-      "<h2>Handover</h2>",
-      "<p>Tell the next shift.</p>",
-      "<h2>Cleanup</h2>",
-      "<ol>",
-      "<li>Run <code>alertctl unmute orders</code>.</li>",
-      "</ol>",
-    ])
-    expect run_command("--pairs pairs.txt a.html") == report_of([
+    expect check(page) == report_of([
       `a.html:5: Failover, step 1: still paused: "alertctl mute orders" is still in effect at the ending in Escalation (line 2)`,
       `  path: Failover: 1 → "alertctl mute orders" → 2 → "go to Escalation" → Escalation: end`,
       `  misses: "alertctl unmute orders" in Failover, step 4 (line 8)`,
@@ -1171,17 +1137,9 @@ test "one who's sent straight to a section with no steps ends there" with scenar
 }
 
 test "\"stop only if\" is an ending" with scenarios {
+  page = procedure("Failover", [mute, "Stop only if the replica is healthy.", unmute])
   with_tool(() => {
-    write_file("pairs.txt", mute_pair)
-    write_lines("a.html", [
-      "<h1>Failover</h1>",
-      "<ol>",
-      "<li>Run <code>alertctl mute orders</code>.</li>",
-      "<li>Stop only if the replica is healthy.</li>",
-      "<li>Run <code>alertctl unmute orders</code>.</li>",
-      "</ol>",
-    ])
-    expect run_command("--pairs pairs.txt a.html") == report_of([
+    expect check(page) == report_of([
       `a.html:3: Failover, step 1: still paused: "alertctl mute orders" is still in effect at the ending in Failover, step 2 (line 4)`,
       `  path: Failover: 1 → "alertctl mute orders" → 2 → "Stop"`,
       `  misses: "alertctl unmute orders" in Failover, step 3 (line 5)`,
@@ -1191,19 +1149,15 @@ test "\"stop only if\" is an ending" with scenarios {
 }
 
 test "so are the other phrases, with \"only\" before them or after them" with scenarios {
+  page = procedure("Failover", [
+    mute,
+    "You are done only if the lag is zero.",
+    "Only stop if the promotion fails.",
+    "Skip the rest only when the queue is empty.",
+    unmute,
+  ])
   with_tool(() => {
-    write_file("pairs.txt", mute_pair)
-    write_lines("a.html", [
-      "<h1>Failover</h1>",
-      "<ol>",
-      "<li>Run <code>alertctl mute orders</code>.</li>",
-      "<li>You are done only if the lag is zero.</li>",
-      "<li>Only stop if the promotion fails.</li>",
-      "<li>Skip the rest only when the queue is empty.</li>",
-      "<li>Run <code>alertctl unmute orders</code>.</li>",
-      "</ol>",
-    ])
-    expect run_command("--pairs pairs.txt a.html") == report_of([
+    expect check(page) == report_of([
       `a.html:3: Failover, step 1: still paused: "alertctl mute orders" is still in effect at the ending in Failover, step 2 (line 4)`,
       `  path: Failover: 1 → "alertctl mute orders" → 2 → "You are done"`,
       `  misses: "alertctl unmute orders" in Failover, step 5 (line 7)`,
@@ -1219,71 +1173,54 @@ test "so are the other phrases, with \"only\" before them or after them" with sc
 }
 
 test "stopping only a service is no ending" with scenarios {
-  with_tool(() => {
-    write_file("pairs.txt", mute_pair)
-    write_lines("a.html", [
-      "<h1>Failover</h1>",
-      "<ol>",
-      "<li>Run <code>alertctl mute orders</code>.</li>",
-      "<li>Stop only the replica if it is down.</li>",
-      "<li>Only stop the cache if it is full.</li>",
-      "<li>Run <code>alertctl unmute orders</code>.</li>",
-      "<li>Stop here only if the graphs are flat.</li>",
-      "<li>Page the DBA.</li>",
-      "</ol>",
-    ])
-    expect run_command("--pairs pairs.txt a.html")
-      == CommandResult { stdout: "0 problems in 6 steps\n" }
-  })
+  page = procedure("Failover", [
+    mute,
+    "Stop only the replica if it is down.",
+    "Only stop the cache if it is full.",
+    unmute,
+    "Stop here only if the graphs are flat.",
+    "Page the DBA.",
+  ])
+  with_tool(() => { expect check(page) == clean(steps: 6) })
 }
 
+const short_sections = text_of([
+  "<h2>Verify</h2>",
+  "<ol>",
+  "<li>Check the graphs.</li>",
+  "</ol>",
+  `<h2 id="rollback">Rollback</h2>`,
+  "<ol>",
+  "<li>Demote the replica.</li>",
+  "</ol>",
+])
+
 test "a step that its title lacks is the reader's own" with scenarios {
-  with_tool(() => {
-    write_file("pairs.txt", mute_pair)
-    write_lines("a.html", [
-      "<h1>Failover</h1>",
-      "<ol>",
-      "<li>Run <code>alertctl mute orders</code>.</li>",
-      "<li>Note the id for the rollback (step 5).</li>",
-      "<li>Promote the replica.</li>",
-      "<li>Verify step 3 worked. If it fails, rollback step 3.</li>",
-      "<li>Run <code>alertctl unmute orders</code>.</li>",
-      "</ol>",
-      "<h2>Verify</h2>",
-      "<ol>",
-      "<li>Check the graphs.</li>",
-      "</ol>",
-      `<h2 id="rollback">Rollback</h2>`,
-      "<ol>",
-      "<li>Demote the replica.</li>",
-      "</ol>",
-    ])
-    expect run_command("--pairs pairs.txt a.html")
-      == CommandResult { stdout: "0 problems in 7 steps\n" }
-  })
+  page = text_of([
+    procedure("Failover", [
+      mute,
+      "Note the id for the rollback (step 5).",
+      "Promote the replica.",
+      "Verify step 3 worked. If it fails, rollback step 3.",
+      unmute,
+    ]),
+    short_sections,
+  ])
+  with_tool(() => { expect check(page) == clean(steps: 7) })
 }
 
 test "one that both of them lack is a dead end" with scenarios {
+  page = text_of([
+    procedure("Failover", [
+      "Promote the replica.",
+      "Verify step 1 worked.",
+      "Verify steps 1 and 2 worked.",
+      "Verify step 9 worked.",
+    ]),
+    short_sections,
+  ])
   with_tool(() => {
-    write_file("pairs.txt", mute_pair)
-    write_lines("a.html", [
-      "<h1>Failover</h1>",
-      "<ol>",
-      "<li>Promote the replica.</li>",
-      "<li>Verify step 1 worked.</li>",
-      "<li>Verify steps 1 and 2 worked.</li>",
-      "<li>Verify step 9 worked.</li>",
-      "</ol>",
-      "<h2>Verify</h2>",
-      "<ol>",
-      "<li>Check the graphs.</li>",
-      "</ol>",
-      `<h2 id="rollback">Rollback</h2>`,
-      "<ol>",
-      "<li>Demote the replica.</li>",
-      "</ol>",
-    ])
-    expect run_command("--pairs pairs.txt a.html") == report_of([
+    expect check(page) == report_of([
       `a.html:6: Failover, step 4: dead end: "Verify step 9" names a step that isn't there`,
       "  path: Failover: 1 → 2 → 3 → 4",
       "1 problem in 6 steps",
@@ -1293,25 +1230,16 @@ test "one that both of them lack is a dead end" with scenarios {
 
 test "so is one that the title lacks, after a jump or \"see\", or where the title is a link"
     with scenarios {
+  page = text_of([
+    procedure("Failover", [
+      "If it is down, go to Rollback, step 3.",
+      "If it is slow, see Rollback, step 3.",
+      `The id is in <a href="#rollback">Rollback</a>, step 3.`,
+    ]),
+    short_sections,
+  ])
   with_tool(() => {
-    write_file("pairs.txt", mute_pair)
-    write_lines("a.html", [
-      "<h1>Failover</h1>",
-      "<ol>",
-      "<li>If it is down, go to Rollback, step 3.</li>",
-      "<li>If it is slow, see Rollback, step 3.</li>",
-      `<li>The id is in <a href="#rollback">Rollback</a>, step 3.</li>`,
-      "</ol>",
-      "<h2>Verify</h2>",
-      "<ol>",
-      "<li>Check the graphs.</li>",
-      "</ol>",
-      `<h2 id="rollback">Rollback</h2>`,
-      "<ol>",
-      "<li>Demote the replica.</li>",
-      "</ol>",
-    ])
-    expect run_command("--pairs pairs.txt a.html") == report_of([
+    expect check(page) == report_of([
       `a.html:3: Failover, step 1: dead end: "go to Rollback, step 3" names a step that isn't there`,
       `  path: Failover: 1 → "go to Rollback, step 3"`,
       `a.html:4: Failover, step 2: dead end: "Rollback, step 3" names a step that isn't there`,
@@ -1324,22 +1252,17 @@ test "so is one that the title lacks, after a jump or \"see\", or where the titl
 }
 
 test "a step that only the title has is found" with scenarios {
-  with_tool(() => {
-    write_file("pairs.txt", mute_pair)
-    write_lines("a.html", [
-      "<h1>Failover</h1>",
-      "<ol>",
-      "<li>Promote the replica.</li>",
-      "<li>Keep the id, since Rollback, step 3 needs it.</li>",
-      "</ol>",
-      "<h2>Rollback</h2>",
-      "<ol>",
-      "<li>Demote the replica.</li>",
-      "<li>Check the lag.</li>",
-      "<li>Enter the id.</li>",
-      "</ol>",
-    ])
-    expect run_command("--pairs pairs.txt a.html")
-      == CommandResult { stdout: "0 problems in 5 steps\n" }
-  })
+  page = text_of([
+    procedure("Failover", [
+      "Promote the replica.",
+      "Keep the id, since Rollback, step 3 needs it.",
+    ]),
+    "<h2>Rollback</h2>",
+    "<ol>",
+    "<li>Demote the replica.</li>",
+    "<li>Check the lag.</li>",
+    "<li>Enter the id.</li>",
+    "</ol>",
+  ])
+  with_tool(() => { expect check(page) == clean(steps: 5) })
 }
