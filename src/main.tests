@@ -54,6 +54,38 @@ test "steps are listed with the browser's numbers" with scenarios {
   })
 }
 
+test "the listed numbers follow start, value, reversed, hidden items and CSS" with scenarios {
+  page = text_of([
+    `<style>ol ol { list-style: lower-roman }</style>`,
+    "<h1>Drain</h1>",
+    `<ol start="4">`,
+    "<li>Look.</li>",
+    "<li hidden>Gone.</li>",
+    "<li>Wait.",
+    "<ol><li>Count.</li>",
+    "<li>Count again.</li></ol></li>",
+    `<li value="9">Page.</li>`,
+    "</ol>",
+    "<ol reversed>",
+    "<li>Cordon.</li>",
+    "<li>Evict.</li>",
+    "</ol>",
+  ])
+  listed = text_of([
+    "a.html:4: Drain, step 4: Look.",
+    "a.html:6: Drain, step 5: Wait.",
+    "a.html:7: Drain, step 5.i: Count.",
+    "a.html:8: Drain, step 5.ii: Count again.",
+    "a.html:9: Drain, step 9: Page.",
+    "a.html:12: Drain (list 2), step 2: Cordon.",
+    "a.html:13: Drain (list 2), step 1: Evict.",
+  ])
+  with_tool(() => {
+    write_file("a.html", page)
+    expect run_command("--steps a.html") == CommandResult { stdout: listed }
+  })
+}
+
 test "a page is read in the encoding that it declares" with scenarios {
   with_tool(() => {
     write_file("a.html", concat(["<meta charset=windows-1252><ol><li>Caf", [0xe9]]))

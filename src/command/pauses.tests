@@ -1,6 +1,6 @@
 // Finding the commands that pause and undo.
 import server/scenarios
-import ../main { check, clean, kubectl_pairs, procedure, report_of, with_tool }
+import ../main { check, clean, kubectl_pairs, mute, procedure, report_of, unmute, with_tool }
 
 test "a pause is reported when its option comes first" with scenarios {
   steps: List<Str> = [
@@ -119,6 +119,23 @@ test "an undo of one blank doesn't end the pause of another" with scenarios {
       `a.html:4: Drain, step 2: still paused: "kubectl drain $(cat a)" is still in effect at the ending in Drain, step 4 (line 6)`,
       `  path: Drain: 1 → 2 → "kubectl drain $(cat a)" → 3 → 4 → end`,
       "2 problems in 4 steps",
+    ])
+  })
+}
+
+test "an undo doesn't count after ||, in a dry run, or if it's struck out" with scenarios {
+  page = procedure("Patch", [
+    mute,
+    "<pre>healthcheck || alertctl unmute orders</pre>",
+    "<pre>alertctl unmute orders --dry-run</pre>",
+    "<del>{unmute}</del> Close the ticket.",
+  ])
+  with_tool(() => {
+    expect check(page) == report_of([
+      `a.html:3: Patch, step 1: still paused: "alertctl mute orders" is still in effect at the ending in Patch, step 4 (line 6)`,
+      `  path: Patch: 1 → "alertctl mute orders" → 2 → 3 → 4 → end`,
+      `  misses: "alertctl unmute orders" in Patch, step 2 (line 4)`,
+      "1 problem in 4 steps",
     ])
   })
 }

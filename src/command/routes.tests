@@ -1,6 +1,6 @@
 // Jumps, skips and repeats.
 import server/scenarios { CommandResult }
-import ../main { check, mute, procedure, report_of, unmute, with_tool }
+import ../main { check, clean, mute, procedure, report_of, text_of, unmute, with_tool }
 
 test "a step's number is read in other spellings" with scenarios {
   steps: List<Str> = [
@@ -20,6 +20,97 @@ test "a step's number is read in other spellings" with scenarios {
       `  path: Patch: 1 → 2 → 3 → "go to Step9"`,
       "2 problems in 6 steps",
     ])
+  })
+}
+
+test "a loop with no way out is reported with a path that goes round it" with scenarios {
+  page =
+    procedure("Drain", ["If the queue is empty, stop.", "Wait a minute.", "Go back to step 2."])
+  with_tool(() => {
+    expect check(page) == report_of([
+      `a.html:5: Drain, step 3: dead end: "Go back to step 2" closes a loop that has no way out`,
+      `  path: Drain: 1 → 2 → 3 → "Go back to step 2" → 2 → 3 → "Go back to step 2"`,
+      "1 problem in 3 steps",
+    ])
+  })
+}
+
+test "steps that are jumped over are unreachable, and a dead end among them has no path"
+    with scenarios {
+  page = procedure("Drain", [
+    "Go to step 5.",
+    "Wait.",
+    "If it fails, go to step 9.",
+    "Look.",
+    "Close the ticket.",
+  ])
+  with_tool(() => {
+    expect check(page) == report_of([
+      "a.html:4: Drain, step 2: unreachable: no route gets to this step, or the 2 steps after it",
+      `  path: Drain: 1 → "Go to step 5"`,
+      `a.html:5: Drain, step 3: dead end: "go to step 9" names a step that isn't there`,
+      "  path: none, since no route gets here",
+      "2 problems in 5 steps",
+    ])
+  })
+}
+
+test "a jump to a number that two steps have is ambiguous" with scenarios {
+  page = text_of([
+    "<h1>Drain</h1>",
+    "<ol>",
+    "<li>If it is slow, go to step 3.</li>",
+    "<li>Wait.</li>",
+    "<li>Look.</li>",
+    `<li value="3">Look again.</li>`,
+    "</ol>",
+  ])
+  with_tool(() => {
+    expect check(page) == report_of([
+      `a.html:3: Drain, step 1: ambiguous: "go to step 3" could mean Drain, step 3 (line 5) or Drain, step 3 (line 6)`,
+      `  path: Drain: 1 → "go to step 3"`,
+      "1 problem in 4 steps",
+    ])
+  })
+}
+
+test "a jump in a table's row can miss an undo that both an if and its otherwise have"
+    with scenarios {
+  undo = "run <code>alertctl unmute orders</code>"
+  page = procedure("Patch", [
+    mute,
+    "<table><tr><td>Healthy</td><td>Go to step 4.</td></tr><tr><td>Lagging</td><td>Wait.</td></tr></table>",
+    "If it is up, {undo}. Otherwise page the DBA, and {undo}.",
+    "Close the ticket.",
+  ])
+  with_tool(() => {
+    expect check(page) == report_of([
+      `a.html:3: Patch, step 1: still paused: "alertctl mute orders" is still in effect at the ending in Patch, step 4 (line 6)`,
+      `  path: Patch: 1 → "alertctl mute orders" → 2 → "Go to step 4" → 4 → end`,
+      `  misses: "alertctl unmute orders" in Patch, step 3 (line 5)`,
+      "1 problem in 4 steps",
+    ])
+  })
+}
+
+test "an undo may be skipped by the readers who have already run it" with scenarios {
+  page = procedure("Patch", [
+    mute,
+    "If it is patched, run <code>alertctl unmute orders</code> and skip step 4.",
+    "Check the graphs.",
+    unmute,
+  ])
+  with_tool(() => { expect check(page) == clean(steps: 4) })
+}
+
+test "repeating a pause after its undo leaves it in effect" with scenarios {
+  with_tool(() => {
+    expect check(procedure("Patch", [mute, unmute, "If it is noisy, repeat step 1."]))
+      == report_of([
+        `a.html:3: Patch, step 1: still paused: "alertctl mute orders" is still in effect at the ending in Patch, step 3 (line 5)`,
+        `  path: Patch: 1 → 2 → 3 → "repeat step 1" → 1 → "alertctl mute orders" → end`,
+        "1 problem in 3 steps",
+      ])
   })
 }
 
