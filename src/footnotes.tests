@@ -1,17 +1,4 @@
-import ./flow { Flow }
-import ./helpers { read_runbooks }
-import ./hosts { Hosts }
-import ./pairs { Pairs }
-import ./problems
-import ./report
-
-// Checks pages named a.html and b.html, and returns the report's lines.
-fn check_pages(sources: [Text]) -> List<Text> {
-  runbooks = cite(read_runbooks(sources.map(source => source[..])))
-  flow = Flow.of(runbooks, Pairs.parse(`pause {name} => resume {name}`))
-  found = problems.find(runbooks, flow, Hosts.parse("db1 retired"))
-  report.list_problems(runbooks, flow, found).lines().map(line => "{line}")
-}
+import ./helpers { pause, resume, whole_report }
 
 // How exporters write a citation, and a footnote whose text is the @.
 table Export | citation: Str                            | notes: Str {
@@ -26,9 +13,6 @@ table Export | citation: Str                            | notes: Str {
 fn page_of(steps: Str, note: Str, export: Export = :pandoc) -> Text {
   "<h1>A</h1><ol><li>{steps.replace("¹", export.citation)}</ol>{export.notes.replace("@", note)}"
 }
-
-const pause = "Run <code>pause a</code>."
-const resume = "<code>resume a</code>"
 
 test "a footnote is read as if it stood in parentheses where it's cited" {
   export = each(Export.all)
@@ -49,8 +33,8 @@ test "a footnote is read as if it stood in parentheses where it's cited" {
   )
   step = each("Wait.¹", "Wait¹.", "Wait¹ and look.", "<p>¹ Wait.")
   steps = "{pause}<li>{step}<li>Run {resume}.<li id=last>Look."
-  expect check_pages([page_of(steps, note, export)])
-    == check_pages(["<h1>A</h1><ol><li>{steps.replace("¹", " ({note}) ")}</ol>"])
+  expect whole_report([page_of(steps, note, export)])
+    == whole_report(["<h1>A</h1><ol><li>{steps.replace("¹", " ({note}) ")}</ol>"])
 }
 
 test "a footnote that asks for nothing changes nothing, wherever it's cited" {
@@ -75,8 +59,8 @@ test "a footnote that asks for nothing changes nothing, wherever it's cited" {
   at = each(0..words.size)
   cited = "{words[..at + 1].join(" ")}¹ {words[at + 1..].join(" ")}"
   if cited.contains("resume¹") { return }
-  expect check_pages([page_of("{pause}<li>{cited}<li id=last>Look.", note)])
-    == check_pages(["<h1>A</h1><ol><li>{pause}<li>{step}<li>Look.</ol>"])
+  expect whole_report([page_of("{pause}<li>{cited}<li id=last>Look.", note)])
+    == whole_report(["<h1>A</h1><ol><li>{pause}<li>{step}<li>Look.</ol>"])
 }
 
 test "a pause or a retired host in a cited footnote is reported, wherever it's cited" {
@@ -92,13 +76,13 @@ test "a pause or a retired host in a cited footnote is reported, wherever it's c
   )
   note =
     each("{pause} Ask db1.", "Ask db1.<pre>pause a</pre>", "If so:<ul><li>{pause}<li>Ask db1.</ul>")
-  found = check_pages([page_of(steps, note, export)])
+  found = whole_report([page_of(steps, note, export)])
   expect found.any(line => line.contains(`still paused: "pause a"`))
   expect found.count(line => line.contains("retired host: db1")) == 1
 }
 
 test "a footnote is reported at its own line, in each step that cites it" {
-  expect check_pages([page_of("Look.¹<li>Wait.<li>Look.¹", "\nAsk db1.")]) == [
+  expect whole_report([page_of("Look.¹<li>Wait.<li>Look.¹", "\nAsk db1.")]) == [
     "a.html:2: A, step 1: retired host: db1",
     "  path: A: 1",
     "a.html:2: A, step 3: retired host: db1",
@@ -109,14 +93,14 @@ test "a footnote is reported at its own line, in each step that cites it" {
 
 test "a footnote that's never cited is only searched for hosts" {
   note = "{pause} Go to step 9, or <a href=#gone>here</a>. Ask db1."
-  expect check_pages([page_of("Look.", note, each(Export.all))])
+  expect whole_report([page_of("Look.", note, each(Export.all))])
     == ["a.html:1: A: retired host: db1", "  path: A: 1", "1 problem in 1 step"]
 }
 
 test "a footnote may be cited by another footnote, or from another runbook" {
   chained = "See<a href=#m>2</a>.<li id=m>{pause}<a href=#n>1</a>"
-  expect check_pages([page_of("Look.¹", chained)])[0].contains("step 1: still paused")
-  expect check_pages([
+  expect whole_report([page_of("Look.¹", chained)])[0].contains("step 1: still paused")
+  expect whole_report([
     "<h1>B</h1>\n<ol><li>Look.<a href=b.html#n>1</a></ol>",
     page_of("Look.<a id=r></a>", chained),
   ])
@@ -129,14 +113,15 @@ test "a footnote may be cited by another footnote, or from another runbook" {
 
 test "a footnote can put a condition on the words that cite it" {
   note = each("Only if needed.", "Optional.", "You can do that later")
-  expect check_pages([page_of("{pause}<li>Run {resume}¹.", note)])[0].contains("still paused")
+  expect whole_report([page_of("{pause}<li>Run {resume}¹.", note)])[0].contains("still paused")
 }
 
 test "a citation's own words are still read" {
-  expect check_pages([page_of("Ask <a href=#n>db1</a>.", "It's slow.")])[0].contains("retired host")
+  expect whole_report([page_of("Ask <a href=#n>db1</a>.", "It's slow.")])[0]
+    .contains("retired host")
 }
 
 test "other classes don't make footnotes" {
   class = each("footnote-list", "notes", "Footnotes")
-  expect check_pages(["<div class={class}><ol><li>Look.</ol></div>"]) == ["0 problems in 1 step"]
+  expect whole_report(["<div class={class}><ol><li>Look.</ol></div>"]) == ["0 problems in 1 step"]
 }

@@ -30,15 +30,37 @@ pub fn read_words(source: Str) -> List<Word> {
   words.split(Page.of(HtmlParser.tokenize(source)).blocks[0].spans)
 }
 
-// Checks a page named a.html, and returns the report without its last line.
+const pause_pair = `pause {name} => resume {name}`
+
+// Checks one or two pages as main does, and returns the report's lines.
+pub fn whole_report(
+  sources: [Str],
+  pairs: Str = pause_pair,
+  hosts: Str = "db1 retired",
+) -> List<Text> {
+  runbooks = footnotes.cite(read_runbooks(sources))
+  built = Flow.of(runbooks, Pairs.parse(pairs))
+  found = problems.find(runbooks, built, Hosts.parse(hosts))
+  report.list_problems(runbooks, built, found).lines().map(line => "{line}")
+}
+
+fn without_totals(lines: [Text]) -> List<Text> { lines[..lines.size - 1] }
+
+// The problems in one or two pages.
+pub fn check_linked(sources: [Str]) -> List<Text> { without_totals(whole_report(sources)) }
+
+// The problems in a page named a.html.
 pub fn check_page(source: Str) -> List<Text> { check_linked([source]) }
 
-// The same for one or two pages.
-pub fn check_linked(sources: [Str]) -> List<Text> {
-  runbooks = footnotes.cite(read_runbooks(sources))
-  built = Flow.of(runbooks, Pairs.parse(`pause {name} => resume {name}`))
-  found = problems.find(runbooks, built, Hosts.parse("db1 retired"))
-  var lines = report.list_problems(runbooks, built, found).lines().map(line => "{line}")
-  _ = lines.pop()
-  lines
+// The problems in a procedure named A, which has each of these steps on a line of its own.
+pub fn check_steps(steps: [Str], pairs: Str = pause_pair) -> List<Text> {
+  source = "<h1>A</h1><ol>{steps.map(step => "<li>{step}").join("\n")}</ol>"
+  without_totals(whole_report([source], pairs, hosts: "db1 retired db7"))
 }
+
+// How many times a pause is reported as still in effect.
+pub fn count_paused(lines: [Text]) -> Size { lines.count(line => line.contains("still paused")) }
+
+// A step that pauses, and the command that undoes it.
+pub const pause = "Run <code>pause a</code>."
+pub const resume = "<code>resume a</code>"

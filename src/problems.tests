@@ -1,28 +1,14 @@
-import ./helpers { read_runbooks }
-import ./pairs { Pairs }
-import ./report
-
-// Checks a procedure named A that has these steps, and returns the report without its last line.
-fn check(steps: [Str], declared: Str = `pause {name} => resume {name}`) -> List<Text> {
-  source = "<h1>A</h1><ol>{steps.map(step => "<li>{step}").join("\n")}</ol>"
-  runbooks = read_runbooks([source])
-  built = Flow.of(runbooks, Pairs.parse(declared))
-  text =
-    report.list_problems(runbooks, built, find(runbooks, built, Hosts.parse("db1 retired db7")))
-  var lines = text.lines().map(line => "{line}")
-  _ = lines.pop()
-  lines
-}
+import ./helpers { check_steps, count_paused, pause, resume }
 
 test "a jump to a missing step is a dead end" {
-  expect check(["If so, go to step 3.", "Stop.", "If so, go to step 9."]) == [
+  expect check_steps(["If so, go to step 3.", "Stop.", "If so, go to step 9."]) == [
     `a.html:3: A, step 3: dead end: "go to step 9" names a step that isn't there`,
     `  path: A: 1 → "go to step 3" → 3 → "go to step 9"`,
   ]
 }
 
 test "a reference is checked even if it isn't followed" {
-  expect check([
+  expect check_steps([
     "Use the id from step 7.",
     "Wait (<a href=#gone>why</a>).",
     "See step 3 of the vendor's guide.",
@@ -38,35 +24,37 @@ test "a reference is checked even if it isn't followed" {
 test "a link that goes to no step doesn't hide a missing step, or a loop" {
   link = each("#", "#top", "", "a.html", "#end")
   last = "Look.</ol><a id=end></a>"
-  expect check(["If so, go to <a href='{link}'>step 9</a>.", last]) == [
+  expect check_steps(["If so, go to <a href='{link}'>step 9</a>.", last]) == [
     `a.html:1: A, step 1: dead end: "go to step 9" names a step that isn't there`,
     `  path: A: 1 → "go to step 9"`,
   ]
-  expect check(["Go to <a href='{link}'>step 1</a>.", last])[0].contains("closes a loop")
+  expect check_steps(["Go to <a href='{link}'>step 1</a>.", last])[0].contains("closes a loop")
 }
 
 test "a missing step among others is reported once, even if another is ambiguous" {
   words =
     each("Use steps 2 and 9.", "Repeat steps 2 to 9.", "Skip steps 2-9.", "Use steps 1, 8 and 9.")
-  expect check([words, "Look.<li value=2>Wait."]).count(line => line.contains("isn't there")) == 1
+  expect check_steps([words, "Look.<li value=2>Wait."]).count(line => line.contains("isn't there"))
+    == 1
 }
 
 test "a jump to a heading that isn't there is a dead end, unless it's another runbook" {
-  expect check(["If so, go to step 2 of Cleanup."])[0]
+  expect check_steps(["If so, go to step 2 of Cleanup."])[0]
     == `a.html:1: A, step 1: dead end: "go to step 2 of Cleanup" names a heading that isn't there`
-  expect check(["If so, go to step 2 of the DNS runbook."]) == []
-  expect check(["If so, go to step 2 of the runbook."])[0].contains("names a step that isn't there")
+  expect check_steps(["If so, go to step 2 of the DNS runbook."]) == []
+  expect check_steps(["If so, go to step 2 of the runbook."])[0]
+    .contains("names a step that isn't there")
 }
 
 test "steps to do or to skip are a dead end if their heading isn't there" {
   words = each("Follow steps 1-3 of Cleanup", "Skip step 2 of Cleanup")
-  expect check(["{words}."]).first()
+  expect check_steps(["{words}."]).first()
     == "a.html:1: A, step 1: dead end: \"{words}\" names a heading that isn't there"
-  expect check(["Follow steps 1-3 of the DNS runbook."]) == []
+  expect check_steps(["Follow steps 1-3 of the DNS runbook."]) == []
 }
 
 test "a link whose number is stale" {
-  expect check(["If so, go to <a href=#c>step 2</a>.", "Wait.", "<a id=c></a>Look."]) == [
+  expect check_steps(["If so, go to <a href=#c>step 2</a>.", "Wait.", "<a id=c></a>Look."]) == [
     `a.html:1: A, step 1: wrong number: "go to step 2" links to A, step 3 (line 3)`,
     `  path: A: 1 → "go to step 2"`,
   ]
@@ -74,34 +62,35 @@ test "a link whose number is stale" {
 
 test "a range that's a link is checked by its numbers" {
   steps = each("<a href=#b>steps 2-3</a>", "steps <a href=#b>2</a> to <a href=#c>3</a>")
-  expect check(["If so, repeat {steps}.", "<a id=b></a>Wait.", "<a id=c></a>Look."]) == []
-  expect check(["If so, repeat <a href=#b>steps 2-9</a>.", "<a id=b></a>Wait."])[0]
+  expect check_steps(["If so, repeat {steps}.", "<a id=b></a>Wait.", "<a id=c></a>Look."]) == []
+  expect check_steps(["If so, repeat <a href=#b>steps 2-9</a>.", "<a id=b></a>Wait."])[0]
     .contains("names a step that isn't there")
 }
 
 test "every step of a list is read" {
   words =
     each("Go to step 2 or 9.", "Repeat steps 2 or 9.", "Skip step 2 and 9.", "Go to step<br>9.")
-  expect check([words, "Look."])[0].contains("names a step that isn't there")
+  expect check_steps([words, "Look."])[0].contains("names a step that isn't there")
   skip = "If so, skip step 3 and step 4."
-  expect check([pause, skip, "Look.", "Run {resume}."])[0].contains("still paused")
+  expect check_steps([pause, skip, "Look.", "Run {resume}."])[0].contains("still paused")
 }
 
 test "a count after a list of steps isn't one of them" {
-  expect check(["Look.", "Wait.", "Repeat steps 1 and 2, {each("10", "a few")} times."]) == []
+  expect check_steps(["Look.", "Wait.", "Repeat steps 1 and 2, {each("10", "a few")} times."]) == []
 }
 
 test "a loop is a dead end only if it has no way out" {
-  expect check(["Look.", "If it's down, go back to step 1."]) == []
-  expect check(["If it's up, stop.", "Go back to step 1."]) == []
-  expect check(["If it's up, stop.", "Wait.", "Go back to step 2."]) == [
+  expect check_steps(["Look.", "If it's down, go back to step 1."]) == []
+  expect check_steps(["If it's up, stop.", "Go back to step 1."]) == []
+  expect check_steps(["If it's up, stop.", "Wait.", "Go back to step 2."]) == [
     `a.html:3: A, step 3: dead end: "Go back to step 2" closes a loop that has no way out`,
     `  path: A: 1 → 2 → 3 → "Go back to step 2" → 2 → 3 → "Go back to step 2"`,
   ]
 }
 
 test "each loop is reported once, even if its steps are repeated" {
-  found = check(["If so, go to step 3.", "Go to step 2.", "If so, repeat step 2.", "Go to step 4."])
+  found =
+    check_steps(["If so, go to step 3.", "Go to step 2.", "If so, repeat step 2.", "Go to step 4."])
   expect found.filter(line => line.contains("closes a loop")) == [
     `a.html:2: A, step 2: dead end: "Go to step 2" closes a loop that has no way out`,
     `a.html:4: A, step 4: dead end: "Go to step 4" closes a loop that has no way out`,
@@ -109,7 +98,7 @@ test "each loop is reported once, even if its steps are repeated" {
 }
 
 test "steps that no route gets to are shown by the route that goes past them" {
-  expect check(["Go to step 4.", "Wait.", "Go to step 9.", "Look."]) == [
+  expect check_steps(["Go to step 4.", "Wait.", "Go to step 9.", "Look."]) == [
     `a.html:2: A, step 2: unreachable: no route gets to this step, or the 1 step after it`,
     `  path: A: 1 → "Go to step 4"`,
     `a.html:3: A, step 3: dead end: "Go to step 9" names a step that isn't there`,
@@ -118,15 +107,12 @@ test "steps that no route gets to are shown by the route that goes past them" {
 }
 
 test "a path shows a restart, and leaves out the middle of a long run" {
-  expect check(["a", "b", "c", "d", "e</ol><ol><li>Go to step 9."])[1]
+  expect check_steps(["a", "b", "c", "d", "e</ol><ol><li>Go to step 9."])[1]
     == `  path: A: 1 → … → 5 → A (list 2): 1 → "Go to step 9"`
 }
 
-const pause = "Run <code>pause a</code>."
-const resume = "<code>resume a</code>"
-
 test "a route that skips the undo is reported with its path" {
-  expect check([pause, "If so, go to step 4.", "Run {resume}.", "Look."]) == [
+  expect check_steps([pause, "If so, go to step 4.", "Run {resume}.", "Look."]) == [
     `a.html:1: A, step 1: still paused: "pause a" is still in effect at the ending in A, step 4 (line 4)`,
     `  path: A: 1 → "pause a" → 2 → "go to step 4" → 4 → end`,
     `  misses: "resume a" in A, step 3 (line 3)`,
@@ -134,8 +120,9 @@ test "a route that skips the undo is reported with its path" {
 }
 
 test "each ending and each pause is reported" {
-  found = check([pause, "Run <code>pause b</code>. If so, stop.", "Run <code>resume b</code>."])
-  expect found.count(line => line.contains("still paused")) == 3
+  found =
+    check_steps([pause, "Run <code>pause b</code>. If so, stop.", "Run <code>resume b</code>."])
+  expect count_paused(found) == 3
 }
 
 test "a pause that every route undoes isn't a problem" {
@@ -156,7 +143,7 @@ test "a pause that every route undoes isn't a problem" {
     "Run {resume} (if it fails, page).",
     "Run {resume}.<li>If so, go back to step 1.",
   )
-  expect check([pause, last]) == []
+  expect check_steps([pause, last]) == []
 }
 
 test "an undo that a reader may not run doesn't count" {
@@ -190,7 +177,7 @@ test "an undo that a reader may not run doesn't count" {
     "If so, run:</ol><pre>resume a</pre>",
     "Did you run {resume}?",
   )
-  expect check([pause, last]).count(line => line.contains("still paused")) == 1
+  expect count_paused(check_steps([pause, last])) == 1
 }
 
 test "an undo that's forbidden or put off doesn't count" {
@@ -201,13 +188,13 @@ test "an undo that's forbidden or put off doesn't count" {
     "Instead of {resume}, wait.",
     "Wait rather than run {resume}.",
   )
-  expect check([pause, last]).count(line => line.contains("still paused")) == 1
+  expect count_paused(check_steps([pause, last])) == 1
 }
 
 test "an undo that a script may not run doesn't count" {
   script =
     each("check ||\n  resume a", "check || \{\n  page\n  resume a\n}", "-- resume a;\nSELECT 1;")
-  expect check([pause, "<pre>{script}</pre>"]).count(line => line.contains("still paused")) == 1
+  expect count_paused(check_steps([pause, "<pre>{script}</pre>"])) == 1
 }
 
 test "an undo that a script always runs does count" {
@@ -216,7 +203,7 @@ test "an undo that a script always runs does count" {
     "if check; then page; fi\nresume a",
     "resume a --dry-run=none",
   )
-  expect check([pause, "<pre>{script}</pre>"]) == []
+  expect check_steps([pause, "<pre>{script}</pre>"]) == []
 }
 
 test "a condition's own words don't hide the jump or the stop after it" {
@@ -225,12 +212,11 @@ test "a condition's own words don't hide the jump or the stop after it" {
     "If the answer is no go to step 4.",
     "If it's not running stop.",
   )
-  expect check([pause, step, "Run {resume}.", "Look."]).count(line => line.contains("still paused"))
-    == 1
+  expect count_paused(check_steps([pause, step, "Run {resume}.", "Look."])) == 1
 }
 
 test "a jump that's forbidden isn't taken" {
-  expect check(["You shouldn't go to step 3 yet.", "Wait.", "Look."]) == []
+  expect check_steps(["You shouldn't go to step 3 yet.", "Wait.", "Look."]) == []
 }
 
 test "a condition isn't cut short of its undo" {
@@ -239,13 +225,13 @@ test "a condition isn't cut short of its undo" {
     "If so, do the following.<ol type=a><li>Run {resume}.</ol>",
     "If so, page. Run {resume}. Otherwise, wait.",
   )
-  expect check([pause, last]).count(line => line.contains("still paused")) == 1
+  expect count_paused(check_steps([pause, last])) == 1
 }
 
 test "a stop is an ending with other words around it" {
   step =
     each("If so, you must stop.", "If so, you're done here.", "If so, stop here because it's up.")
-  expect check([pause, step, "Run {resume}."]).count(line => line.contains("still paused")) == 1
+  expect count_paused(check_steps([pause, step, "Run {resume}."])) == 1
 }
 
 table LeadIn | words: Str                     | is_plain: Bool {
@@ -277,13 +263,13 @@ test "the words before an undo decide whether it counts, however it's laid out" 
     " the following:<ul><li>Wait.<li>{resume}</ul>",
     " these commands.<ul><li>{resume}</ul>",
   )
-  expect check([pause, "{lead_in.words}{rest}"]).is_empty() == lead_in.is_plain
+  expect check_steps([pause, "{lead_in.words}{rest}"]).is_empty() == lead_in.is_plain
 }
 
 test "words that only explain an undo don't put it in doubt" {
   lead_in = each("This will resume it", "Run this before you finish", "So that we don't miss any")
-  expect check([pause, "{lead_in}:<pre>resume a</pre>"]) == []
-  expect check(["You can run:<pre>pause a\nls\nresume a</pre>"]) == []
+  expect check_steps([pause, "{lead_in}:<pre>resume a</pre>"]) == []
+  expect check_steps(["You can run:<pre>pause a\nls\nresume a</pre>"]) == []
 }
 
 test "a pause that a reader may run does count" {
@@ -294,38 +280,40 @@ test "a pause that a reader may run does count" {
     "Run <code>pause a</code>, and if it fails, run {resume} and stop.",
     "Stop after running <code>pause a</code>.",
   )
-  expect check([step]).count(line => line.contains("still paused")) == 1
+  expect count_paused(check_steps([step])) == 1
 }
 
 test "a retired host is reported with the way to it" {
-  expect check(["If so, go to step 3.", "Stop.", "Run:<pre>ls\nssh db1</pre>"]) == [
+  expect check_steps(["If so, go to step 3.", "Stop.", "Run:<pre>ls\nssh db1</pre>"]) == [
     `a.html:4: A, step 3: retired host: db1, which db7 replaces`,
     `  path: A: 1 → "go to step 3" → 3`,
   ]
 }
 
 test "a retired host is reported in a step that's only a linked picture" {
-  expect check(["Look.", "<a href=//db1/load><img src=load.png></a>"])
+  expect check_steps(["Look.", "<a href=//db1/load><img src=load.png></a>"])
     == [`a.html:2: A, step 2: retired host: db1, which db7 replaces`, `  path: A: 1 → 2`]
 }
 
 test "a repeated step can pause again" {
-  expect check([pause, "Run {resume}.", "If so, repeat step 1."]) == [
+  expect check_steps([pause, "Run {resume}.", "If so, repeat step 1."]) == [
     `a.html:1: A, step 1: still paused: "pause a" is still in effect at the ending in A, step 3 (line 3)`,
     `  path: A: 1 → 2 → 3 → "repeat step 1" → 1 → "pause a" → end`,
   ]
-  expect check([pause, "Run {resume}.", "If so, repeat steps 1-2."]) == []
+  expect check_steps([pause, "Run {resume}.", "If so, repeat steps 1-2."]) == []
 }
 
 test "a repeat among repeated steps can pause again" {
-  expect check([pause, "Run {resume}.", "Repeat step 1.", "Run {resume}.", "Repeat step 3."]) == [
-    `a.html:1: A, step 1: still paused: "pause a" is still in effect at the ending in A, step 5 (line 5)`,
-    `  path: A: 1 → 2 → 3 → "Repeat step 1" → 1 → 4 → 5 → "Repeat step 3" → 3 → "Repeat step 1" → 1 → "pause a" → end`,
-  ]
+  expect check_steps([pause, "Run {resume}.", "Repeat step 1.", "Run {resume}.", "Repeat step 3."])
+    == [
+      `a.html:1: A, step 1: still paused: "pause a" is still in effect at the ending in A, step 5 (line 5)`,
+      `  path: A: 1 → 2 → 3 → "Repeat step 1" → 1 → 4 → 5 → "Repeat step 3" → 3 → "Repeat step 1" → 1 → "pause a" → end`,
+    ]
 }
 
 test "a repeat among repeated steps can undo a pause" {
-  expect check([pause, "Do step 5.", "If so, repeat steps 1-2.", "Stop.", "Run {resume}."]) == []
+  expect check_steps([pause, "Do step 5.", "If so, repeat steps 1-2.", "Stop.", "Run {resume}."])
+    == []
 }
 
 test "an ambiguous repeat or skip is followed to each step that it could mean" {
@@ -333,23 +321,24 @@ test "an ambiguous repeat or skip is followed to each step that it could mean" {
     "Look.<li value=1>{pause}<li>Run {resume}.<li>Repeat step 1.",
     "{pause} If so, skip step 2.<li>Look.<li value=2>Run {resume}.",
   )
-  expect check([steps]).count(line => line.contains("still paused")) == 1
+  expect count_paused(check_steps([steps])) == 1
 }
 
 test "only a reader who was told to skip a step can skip it" {
-  expect check([pause, "If so, run {resume} and skip step 4.", "Wait.", "Run {resume}."]) == []
-  expect check([pause, "Run {resume}.", "If so, skip step 2 and go to step 2."]) == []
-  expect check([pause, "If so, skip step 4.", "Wait.", "Run {resume}."])[1]
+  expect check_steps([pause, "If so, run {resume} and skip step 4.", "Wait.", "Run {resume}."])
+    == []
+  expect check_steps([pause, "Run {resume}.", "If so, skip step 2 and go to step 2."]) == []
+  expect check_steps([pause, "If so, skip step 4.", "Wait.", "Run {resume}."])[1]
     == `  path: A: 1 → "pause a" → 2 → 3 → end`
 }
 
 test "a skip is no way out of a loop for a reader who wasn't told" {
-  expect check(["Look.", "Go to step 1.", "Skip step 2."])[0].contains("closes a loop")
-  expect check(["If so, skip step 3.", "Look.", "Go to step 2."])[0].contains("closes a loop")
+  expect check_steps(["Look.", "Go to step 1.", "Skip step 2."])[0].contains("closes a loop")
+  expect check_steps(["If so, skip step 3.", "Look.", "Go to step 2."])[0].contains("closes a loop")
 }
 
 test "a reader remembers several skips, and a pause between a skip and its step" {
-  expect check([
+  expect check_steps([
     "If so, skip step 4.",
     "If so, skip step 5.",
     pause,
@@ -369,7 +358,7 @@ test "a skip that's outside the steps, or in the step itself, is for every reade
     "Run {resume}. Skip this step on staging.",
     "<ol type=a><li>Run {resume}.<li>Look.</ol>On staging, skip step 2a.",
   )
-  expect check([pause, last]).count(line => line.contains("still paused")) == 1
+  expect count_paused(check_steps([pause, last])) == 1
 }
 
 test "a reader knows of a skip that comes later in the step that they leave from" {
@@ -378,12 +367,11 @@ test "a reader knows of a skip that comes later in the step that they leave from
     "Repeat steps 1 to 3.<p>Skip step 2 this time.",
     "If so, go back to step 1. Skip step 2 this time.",
   )
-  expect check([pause, "Run {resume}.", "Look.", last]).count(line => line.contains("still paused"))
-    == 1
+  expect count_paused(check_steps([pause, "Run {resume}.", "Look.", last])) == 1
 }
 
 test "a reader who skips past the end of repeated steps comes back" {
-  found = check([
+  found = check_steps([
     "{pause} If so, skip steps 2-3.",
     "Run {resume}.",
     "Look.",
@@ -394,7 +382,7 @@ test "a reader who skips past the end of repeated steps comes back" {
 }
 
 test "a step that's only done on request isn't unreachable" {
-  expect check([pause, "Do step 4.", "Stop.", "Run {resume}."]) == []
+  expect check_steps([pause, "Do step 4.", "Stop.", "Run {resume}."]) == []
 }
 
 table Fragment | html: Str {
@@ -427,7 +415,7 @@ table Fragment | html: Str {
 }
 
 test "any mix of markup and phrases can be checked" (fragments: List<Fragment>) {
-  _ = check([fragments.map(fragment => fragment.html).join("")])
+  _ = check_steps([fragments.map(fragment => fragment.html).join("")])
 }
 
 // Lines that are complete in themselves, so they have no say in whether the next one is run.
@@ -471,7 +459,7 @@ test "an undo in a script counts exactly when the script always runs it" (
   body = if setting.has_body { inside.map(line => "{line.code}\n").join("") } else { "" }
   script =
     above.map(line => "{line.code}\n").join("") + "{setting.head}{body}resume a{setting.tail}"
-  expect check([pause, "<pre>{script}</pre>"]).is_empty() == setting.always_runs
+  expect check_steps([pause, "<pre>{script}</pre>"]).is_empty() == setting.always_runs
 }
 
 table Condition | words: Str {
@@ -505,8 +493,8 @@ table Order | words: Str                         | later_step: Str              
 
 test "an instruction means the same after any condition, with or without a comma" {
   (condition, comma, order) = (each(Condition.all), each(",", ""), each(Order.all))
-  found = check([pause, "{condition.words}{comma} {order.words}", order.later_step, "Look."])
-  expect found.count(line => line.contains("still paused")) == order.paused_endings
+  found = check_steps([pause, "{condition.words}{comma} {order.words}", order.later_step, "Look."])
+  expect count_paused(found) == order.paused_endings
 }
 
 test "the label Optional means the same with a period as with a colon" {
@@ -529,11 +517,11 @@ test "the label Optional means the same with a period as with a colon" {
     " Wait. Run {resume}.",
     " Stop.<li>Run {resume}.",
   )
-  expect check([pause, label.replace("@", ".") + rest])
-    == check([pause, label.replace("@", ":") + rest])
+  expect check_steps([pause, label.replace("@", ".") + rest])
+    == check_steps([pause, label.replace("@", ":") + rest])
 }
 
-expect check([pause, "The reboot is optional. Run {resume}."]) == []
+expect check_steps([pause, "The reboot is optional. Run {resume}."]) == []
 
 test "a step means the same in every spelling, after every phrase" {
   spelling = each("step (@)", "Step@", "#@", "(@)", "step number @", "step no. @", "Step No.@")
@@ -556,7 +544,7 @@ test "a step means the same in every spelling, after every phrase" {
   spelled = (spelling.replace("@", "3"), spelling.replace("@", number))
   reports = [plain, spelled].map(((other, named)) => {
     step = sentence.replace("Y", other).replace("X", named)
-    check([pause, step, "Run {resume}.", "<a id=last></a>Look."]).join("\n")
+    check_steps([pause, step, "Run {resume}.", "<a id=last></a>Look."]).join("\n")
   })
 
   // A report quotes the spelling that's there.
@@ -577,12 +565,13 @@ test "other numbers and names after those phrases aren't steps" {
     "Repeat the step(s) that failed.",
     "See ticket #9 (9).",
   )
-  expect check([pause, step, "Run {resume}."]) == []
+  expect check_steps([pause, step, "Run {resume}."]) == []
 }
 
 test "a title or a link that starts with a number is still followed" {
   place = each("(9) Undo", "<a href=#undo>#9 Undo</a>")
-  expect check([pause, "Go to {place}.</ol><h2 id=undo>9. Undo</h2><ol><li>Run {resume}."]) == []
+  expect check_steps([pause, "Go to {place}.</ol><h2 id=undo>9. Undo</h2><ol><li>Run {resume}."])
+    == []
 }
 
 test "a picture's host is reported in its step, and the picture changes nothing else" {
@@ -597,7 +586,7 @@ test "a picture's host is reported in its step, and the picture changes nothing 
   )
   pictured = each("<img src=//db1/a.png>", "<iframe src=//db1></iframe>")
   reports = ["", pictured].map(picture => {
-    check([
+    check_steps([
       pause,
       "If so, go to <a href=#x>it</a>.",
       steps.replace("@", picture),
@@ -670,6 +659,6 @@ test "an undo ends a pause only of the same blank, and a report quotes all of it
 
   declared = "{usage.pattern.replace("#", "hold")} => {usage.pattern.replace("#", "free")}"
   shown = usage.shown.replace("#", "hold").replace("@", blank.shown.replace("@", held))
-  found = check(steps.map(step => step[..]), declared)
+  found = check_steps(steps.map(step => step[..]), declared)
   expect found.any(line => line.contains("step 1: still paused: \"{shown}\" is")) == (held != freed)
 }
