@@ -1,4 +1,4 @@
-import ./helpers { check_page, read_words }
+import ./helpers { check_page, check_steps, count_paused, pause, read_words, resume }
 import ./words { quote }
 
 // Each cue's verb and words.
@@ -198,3 +198,13 @@ test "\"only\" makes no ending without an \"if\" or a \"when\" straight after th
 }
 
 expect found(each("Do not stop only if it is up.", "Do not only stop if it is up.")) == ""
+
+test "a jump that's forbidden isn't taken" {
+  expect check_steps(["You shouldn't go to step 3 yet.", "Wait.", "Look."]) == []
+}
+
+test "a stop is an ending with other words around it" {
+  step =
+    each("If so, you must stop.", "If so, you're done here.", "If so, stop here because it's up.")
+  expect count_paused(check_steps([pause, step, "Run {resume}."])) == 1
+}

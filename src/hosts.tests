@@ -1,4 +1,4 @@
-import ./helpers { read_outline }
+import ./helpers { check_steps, pause, read_outline, resume }
 
 const listed = """
   # Databases
@@ -151,3 +151,34 @@ test "a picture that isn't shown, or that's in the page itself, names no host" {
 }
 
 expect retired("10.0 10.0.0 10.0.0.1.5") == []
+
+test "a retired host is reported in a step that's only a linked picture" {
+  expect check_steps(["Look.", "<a href=//db1/load><img src=load.png></a>"])
+    == [`a.html:2: A, step 2: retired host: db1, which db7 replaces`, `  path: A: 1 → 2`]
+}
+
+test "a picture's host is reported in its step, and the picture changes nothing else" {
+  steps = each(
+    "@",
+    "@Look.",
+    "<p>@<p id=x>Look.",
+    "@<ol type=a><li id=x>Look.</ol>",
+    "<pre>ls@</pre>",
+    "If so:@<ul><li>Run {resume}.</ul>",
+    "If so, stop.<p>@<p>Otherwise go to step 4.",
+  )
+  pictured = each("<img src=//db1/a.png>", "<iframe src=//db1></iframe>")
+  reports = ["", pictured].map(picture => {
+    check_steps([
+      pause,
+      "If so, go to <a href=#x>it</a>.",
+      steps.replace("@", picture),
+      "<a id=x></a>Look.",
+    ])
+  })
+
+  at = reports[1].find("a.html:3: A, step 3: retired host: db1, which db7 replaces")
+    else panic("no host")
+  expect reports[1][at + 1].ends_with("→ 3")
+  expect reports[1][..at] + reports[1][at + 2..] == reports[0]
+}

@@ -1,4 +1,4 @@
-import ./helpers { check_linked, check_page, read_words }
+import ./helpers { check_linked, check_page, check_steps, pause, read_words, resume }
 
 fn destination(source: Str) -> Reference? {
   read_destination(read_words(source), 0, Titles.of(["roll back", "roll back and retry"]))
@@ -203,4 +203,67 @@ test "the title may be a heading step's, and the words may be in a footnote" {
       + "<ol class=footnotes><li id=n>Verify step {step} worked.</ol>",
   )
   expect check_page(page).is_empty() == is_found
+}
+
+test "every step of a list is read" {
+  words =
+    each("Go to step 2 or 9.", "Repeat steps 2 or 9.", "Skip step 2 and 9.", "Go to step<br>9.")
+  expect check_steps([words, "Look."])[0].contains("names a step that isn't there")
+  skip = "If so, skip step 3 and step 4."
+  expect check_steps([pause, skip, "Look.", "Run {resume}."])[0].contains("still paused")
+}
+
+test "a count after a list of steps isn't one of them" {
+  expect check_steps(["Look.", "Wait.", "Repeat steps 1 and 2, {each("10", "a few")} times."]) == []
+}
+
+test "a step means the same in every spelling, after every phrase" {
+  spelling = each("step (@)", "Step@", "#@", "(@)", "step number @", "step no. @", "Step No.@")
+  sentence = each(
+    "If so, go to X.",
+    "If so go back to X and wait.",
+    "If so, continue with X of A.",
+    "If so, skip to <a href=#last>X</a>.",
+    "Go to Y or X.",
+    "Do not go to X.",
+    "If so, skip X.",
+    "If so, skip Y and X.",
+    "If so, skip Y to X.",
+    "Repeat X until it's up.",
+    "Run X.",
+    "Follow Y through X.",
+  )
+  number = each("1", "4", "9")
+  plain = ("step 3", "step {number}")
+  spelled = (spelling.replace("@", "3"), spelling.replace("@", number))
+  reports = [plain, spelled].map(((other, named)) => {
+    step = sentence.replace("Y", other).replace("X", named)
+    check_steps([pause, step, "Run {resume}.", "<a id=last></a>Look."]).join("\n")
+  })
+
+  // A report quotes the spelling that's there.
+  expect reports[1].replace(spelled.0, plain.0).replace(spelled.1, plain.1) == reports[0]
+}
+
+test "other numbers and names after those phrases aren't steps" {
+  step = each(
+    "Go to #ops.",
+    "Go to #9-alerts.",
+    "Go to the #9 channel.",
+    "Go to <a href=https://tracker/9>#9</a>.",
+    "Retry (9) times.",
+    "Retry (9 times).",
+    "Retry (30s).",
+    "Run step9.sh.",
+    "Look at run #9.",
+    "Repeat the step(s) that failed.",
+    "See ticket #9 (9).",
+  )
+  expect check_steps([pause, step, "Run {resume}."]) == []
+}
+
+test "a title or a link that starts with a number is still followed" {
+  place = each("(9) Undo", "<a href=#undo>#9 Undo</a>")
+  expect check_steps([pause, "Go to {place}.</ol><h2 id=undo>9. Undo</h2><ol><li>Run {resume}."])
+    == []
 }
