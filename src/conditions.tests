@@ -37,7 +37,7 @@ test "a condition can come before or after" {
   ) == "maybe[go to step 4]"
 }
 
-test "otherwise" {
+test "\"otherwise\" and its like go with the condition before them" {
   expect parts(
     each(
       "If so, stop. Otherwise, go to step 4.",
@@ -50,7 +50,7 @@ test "otherwise" {
   expect parts("If so, stop. If no errors remain, stop.") == "maybe[stop] maybe[stop]"
 }
 
-test "or" {
+test "an \"or\" between instructions is a choice of one" {
   expect parts("Go to step 4 or stop.") == "maybe[go to step 4] otherwise[stop]"
   expect parts("Go to step 3, or step 4 if it's down.") == "maybe[go to step 3] otherwise[step 4]"
   expect parts("If so, go to step 4 or stop.") == "maybe[go to step 4?, stop]"
@@ -107,7 +107,7 @@ test "a condition after an instruction counts as a plain \"only if\" does, howev
     == report_on("{order} if it is up{closing}")
 }
 
-test "so it does in parentheses, after an otherwise, and in the sentence that has the pause" {
+test "a condition after an undo counts in parentheses, after an otherwise, and beside its pause" {
   words = each(
     "Run resume a (but only if it is up).",
     "Run resume a (if db2 or db3 is up).",
@@ -132,7 +132,7 @@ test "a condition that has its own instruction leaves the one before it certain"
   expect report_on("{order}{joiner} {sequel}") == report_on("{order}.")
 }
 
-test "so does one that starts with \"unless\", if it's set apart" {
+test "an \"unless\" that's set apart with its own instruction leaves the one before it certain" {
   joiner = each(", and", ", but", " and,", ";")
   expect report_on("Run resume a{joiner} unless it is up, page the DBA.") == []
 }

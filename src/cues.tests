@@ -12,7 +12,7 @@ fn found(source: Str) -> Text {
     .join("; ")
 }
 
-test "phrases that jump" {
+test "each phrase that jumps is read as a jump" {
   phrase = each(
     "Go to step 4",
     "go straight back to step 4",
@@ -27,7 +27,7 @@ test "phrases that jump" {
   expect found("If not go to step 4") == "go: go to step 4"
 }
 
-test "phrases that end the procedure" {
+test "each phrase that ends the procedure is read as a stop" {
   phrase = each("stop", "stop here", "you're done", "done", "do not proceed", "skip to the end")
   expect found("If it works, {phrase}.") == "stop: {phrase}"
   expect found(each("If it fails stop", "Escalate and stop.", "stop and page the DBA"))
@@ -43,7 +43,7 @@ test "an order to stop is one however politely it's given, and whatever its reas
   expect found("If so, {opening}{phrase} the service{closing}.") == ""
 }
 
-test "words that only look like a phrase" {
+test "words that only look like a stop or a jump are neither" {
   expect found(
     each(
       "Stop the service.",
@@ -140,7 +140,7 @@ test "every phrase that ends is the same with \"only\" before it or before its c
   expect_same_with_only("", phrase, each("if it is up.", "when it is up."))
 }
 
-test "so it is whatever is round it, and a phrase that's no ending doesn't become one" {
+test "\"only\" changes no stop whatever is round it, and makes no other phrase a stop" {
   opening = each(
     "Wait and",
     "Healthy:",

@@ -46,7 +46,7 @@ test "a number that fits two steps is ambiguous" {
     == "A, step 2; A (list 2), step 2; ambiguous"
 }
 
-test "substeps and neighbors" {
+test "a substep, or the next, previous or last step, is found from where the reader is" {
   (words, name) = each(
     ("step 2b", "2.b"),
     ("step a", "2.a"),
@@ -59,7 +59,7 @@ test "substeps and neighbors" {
     == "A, step {name}"
 }
 
-test "headings and links" {
+test "a title or a link leads to its heading or its step, or has a fault" {
   (words, name) = each(
     ("Undo", "2. Undo¶"),
     ("step 2 of Undo", "2. Undo¶, step 2"),

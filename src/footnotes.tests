@@ -121,7 +121,7 @@ test "a citation's own words are still read" {
     .contains("retired host")
 }
 
-test "other classes don't make footnotes" {
+test "only the classes footnote and footnotes make footnotes" {
   class = each("footnote-list", "notes", "Footnotes")
   expect whole_report(["<div class={class}><ol><li>Look.</ol></div>"]) == ["0 problems in 1 step"]
 }

@@ -64,7 +64,7 @@ test "a script gets the same report however its lines are marked up and numbered
     == check_script("Run:", "<pre>{plain}</pre>")
 }
 
-test "numbers in a column of their own change nothing" {
+test "line numbers in a column of their own change nothing" {
   lead_in = each("Run:", "If so, run this.", "Do not run:")
   code = "<pre>resume a\ndb1</pre>"
   (before, after) = each(
@@ -76,7 +76,7 @@ test "numbers in a column of their own change nothing" {
   expect check_script(lead_in, "{before}{code}{after}") == check_script(lead_in, code)
 }
 
-test "whatever else has such a class is read" {
+test "an element that only resembles a line number is read" {
   html = each(
     "<pre><span class=ln>1 db1</span></pre>",
     "<pre><span class=ln>1 <img src=//db1></span></pre>",

@@ -83,7 +83,7 @@ test "a short name and a full one stand for each other" {
   expect retired("db1.example db1.example.com.au") == ["db1.example", "db1.example.com.au"]
 }
 
-test "other names aren't reported" {
+test "a name that isn't a retired host's isn't reported" {
   expect retired(
     "db10 old-db1 db1.example.org 10.0.0.10 10 backup db2 cache.example.net <a href=#db1>x</a>"
   ) == []

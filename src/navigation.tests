@@ -64,14 +64,14 @@ test "navigation changes nothing in a report, wherever it's put" (
   expect check_all(pages.map(html => with_navigation(html, edit rng))) == check_all(pages)
 }
 
-test "it doesn't change which of two runs of a pause has the shorter path" {
+test "navigation doesn't change which of two runs of a pause has the shorter path" {
   page = "<ol><li>Run pause a.¦<li>Go to step 1 of C.</ol><h2>B</h2><ol><li>Run pause a.<li>Look."
     + "<li>Go to step 1 of C.</ol><h2>C</h2><ol><li>Look.</ol>"
   expect check_page(page.replace("¦", wrapped(:nav, :link).repeat(9)))
     == check_page(page.replace("¦", ""))
 }
 
-test "it doesn't come between things that belong together" {
+test "navigation doesn't come between things that belong together" {
   page = each(
     "<ol><li>Run pause a.<li>If so, run this.¦<pre>resume a</pre></ol>",
     "<ol><li>Run pause a.<li>If so:¦<ul>¦<li>Look.</li>¦<li>Run resume a.</ul></ol>",
@@ -91,7 +91,7 @@ test "it doesn't come between things that belong together" {
     == check_all([page, other].map(html => html.replace("¦", "")))
 }
 
-test "its retired hosts, broken links and pauses are reported" {
+test "retired hosts, broken links and pauses in navigation are reported" {
   (html, problem) = each(
     ("<h2>db1</h2>", "retired host: db1"),
     ("<ol><li><a href=//db1><img src=a.png></a></ol>", "retired host: db1"),
@@ -110,7 +110,7 @@ test "its retired hosts, broken links and pauses are reported" {
   expect found[1].starts_with("  path: A")
 }
 
-test "footnotes in it are read as they are elsewhere" {
+test "footnotes in navigation are read as they are elsewhere" {
   notes = each(
     "<div class=footnotes><ol><li id=n>@</ol></div>",
     "<div class=footnote id=n><ol><li>@</ol></div>",

@@ -9,7 +9,7 @@ test "letters carry on after z" {
   expect Format.upper_alpha.marker(28) == "AB"
 }
 
-test "Roman numerals" {
+test "a number can be written as a Roman numeral" {
   expect [4, 9, 14, 49, 1994, 3999].map(ordinal => Format.upper_roman.marker(ordinal))
     == ["IV", "IX", "XIV", "XLIX", "MCMXCIV", "MMMCMXCIX"]
 }

@@ -108,7 +108,7 @@ test "a reader who's sent straight to an opening section ends there, whatever th
   expect report.size == 2 and report[0].contains("at the ending in Overview")
 }
 
-test "they still repeat what it tells them to" {
+test "a reader who's sent straight to an opening section repeats what it tells them to" {
   overview = "<h2>Overview</h2><p>Follow step 1 of Steps.<h2>Steps</h2><ol><li>Run resume a.</ol>"
   expect check_page("{sender.replace("@", "Overview")}<h1>B</h1>{overview}") == []
 }

@@ -39,7 +39,7 @@ test "a command is found however it's dressed" {
   expect commands(each("<pre>psql -c 'SELECT PG_PAUSE();'", "Call pg_pause().")).size == 1
 }
 
-test "other commands aren't" {
+test "words that only resemble a declared command aren't one" {
   expect commands(
     each(
       "<pre>systemctl stopped nginx",
@@ -189,7 +189,7 @@ table Trailer | code: Str {
   input       | " &lt;web 2>&1"
 }
 
-test "other options never change what a command in code means" (
+test "options that the pair doesn't name never change what a command in code means" (
   scale: Scale,
   extras: List<(Extra, Spelling)>,
   trailer: Trailer,
@@ -293,7 +293,7 @@ fn slow_reading(pattern: [Str], tokens: [Token]) -> (Map<Text, Text>, Int)? {
   none
 }
 
-test "as few values are used as will do, and the first of those" (tokens: Tokens) {
+test "a pair takes as few options' values as will do, and the first of those" (tokens: Tokens) {
   pattern = each("x", "x y", "stop x", "x stop y", "x y x").words().list()
   pause = pattern.map(word => if word == "stop" { "stop" } else { "\{{word}}" }).join(" ")
   found = read_first("tool {pause} => undo", "<pre>tool {tokens.map(each => each.text).join(" ")}")

@@ -53,7 +53,7 @@ test "steps to do or to skip are a dead end if their heading isn't there" {
   expect check_steps(["Follow steps 1-3 of the DNS runbook."]) == []
 }
 
-test "a link whose number is stale" {
+test "a link that names one step and goes to another is a wrong number" {
   expect check_steps(["If so, go to <a href=#c>step 2</a>.", "Wait.", "<a id=c></a>Look."]) == [
     `a.html:1: A, step 1: wrong number: "go to step 2" links to A, step 3 (line 3)`,
     `  path: A: 1 → "go to step 2"`,

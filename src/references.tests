@@ -27,7 +27,7 @@ test "a label can be written in several ways" {
   expect steps("step TBD") == "tbd" and steps("step 3 (DBA)") == "3"
 }
 
-test "ranges and lists of steps" {
+test "several steps can be named by ranges and lists" {
   expect steps(each("steps 2-4", "steps 2–4", "steps 2 to 4", "step 2 through step 4")) == "2 to 4"
   expect steps("steps 1, 3-4, and 6 and wait") == "1, 3 to 4, 6"
   expect steps("step 2 to finish") == "2"
@@ -87,7 +87,7 @@ test "a title followed by a step gets the problems of that step \"of\" the title
   }
 }
 
-test "so it does when both are in one link" {
+test "a title and a step in one link get the problems of that step \"of\" the title" {
   verb = each("If so, go to", "If so, repeat", "If so, see", "Use the id from")
   (address, title) =
     each(("#r", "Rollback"), ("#s2", "Rollback"), ("b.html", "Recovery"), ("b.html#r", "Recovery"))
@@ -98,7 +98,7 @@ test "so it does when both are in one link" {
   }
 }
 
-test "the phrase is quoted as it's written" {
+test "a title and its step are quoted as they're written" {
   phrase = each("go to Rollback (step 9)", "skip Rollback at step 9", "Rollback, step 9")
   expect report_on("If so, {phrase}.")[0].contains("dead end: \"{phrase}\" names a step")
 }
@@ -154,7 +154,7 @@ test "steps that a title lacks are read as if it were no title, so long as all a
   }
 }
 
-test "they're still the title's if it's a link or a phase, or follows \"see\" or a set phrase" {
+test "a title keeps steps that it lacks if it's a link or a phase, or follows \"see\" or a phrase" {
   (opening, title, heading) = each(
     ("If so, see", "Verify", "Verify"),
     ("If so, see", "the Verify section", "Verify"),
@@ -176,7 +176,7 @@ test "they're still the title's if it's a link or a phase, or follows \"see\" or
   }
 }
 
-test "without the title, a step is looked for where the words after it say" {
+test "a step that its title lacks is looked for where the words after it say" {
   (words, is_found) = each(
     ("step 4 below", true),
     ("step 4 above", false),
@@ -186,7 +186,7 @@ test "without the title, a step is looked for where the words after it say" {
   expect report_beside("Verify {words}.", count: 1).is_empty() == is_found
 }
 
-test "or under a shorter title that the longer one ends in" {
+test "a step that its title lacks is looked for under a shorter title that this one ends in" {
   (step, is_found) = each((2, true), (4, true), (5, false))
   report = check_page(
     "<h2>A</h2><ol start=4><li>Use the id from Full rollback, step {step}.</ol>"
@@ -195,7 +195,7 @@ test "or under a shorter title that the longer one ends in" {
   expect report.is_empty() == is_found
 }
 
-test "the title may be a heading step's, and the words may be in a footnote" {
+test "a title that lacks its step may be a heading step's, and may be named in a footnote" {
   (step, is_found) = each((1, true), (3, false))
   page = each(
     "<h2>Step 1: Promote</h2><h2>Step 2: Verify</h2><p>Verify step {step} worked.",
@@ -245,7 +245,7 @@ test "a step means the same in every spelling, after every phrase" {
   expect reports[1].replace(spelled.0, plain.0).replace(spelled.1, plain.1) == reports[0]
 }
 
-test "other numbers and names after those phrases aren't steps" {
+test "a channel, a ticket or a count isn't a step, even after a phrase that jumps or repeats" {
   step = each(
     "Go to #ops.",
     "Go to #9-alerts.",

@@ -21,7 +21,7 @@ test "an undo in a section inside a step can be missed" {
   expect paused_at("{patch}{section}<h2>Step 3</h2>") == ["A, step 3"]
 }
 
-test "what comes after the section is still read" {
+test "what comes after a section inside a step is still read" {
   after = each("<h3>Step 2.2</h3>", "<h2>Step 2.2</h2>", "<h2>Step 3</h2>")
   section = each("<h3>Notes</h3>", "<h3>Step 2.1</h3><h4>Notes</h4>")
   expect check_page("{patch}{section}<p>Look.{after}<p>Run resume a.") == []
@@ -71,7 +71,7 @@ test "a phase leads to the next of its level, if that has the same word and a hi
   expect check_page("<h2>{first}</h2>{pause}{between}<h2>{second}</h2>{resume}") == []
 }
 
-test "otherwise its end is an ending" {
+test "a phase that leads to no other phase is an ending" {
   next = each(
     "<h2>Part 3</h2>",
     "<h2>Phase 2</h2>",
@@ -114,7 +114,7 @@ test "the reader carries on from the last phase if the numbering does" {
   expect paused_at("{above}<ol start=3><li>Run resume a.").size == 1
 }
 
-test "they do so just as between any two sections" {
+test "the numbering carries a reader on from the last phase as it does from any section" {
   last = each("Look.", "Stop.", "If so, stop.", "If so, go to step 4.", "Go to the next step.")
   first = each("Look.", "Run resume a.", "Otherwise, run resume a.", "Repeat steps 1 to 2.")
   source = "<h2>@</h2><ol><li>Run pause a.<li>{last}</ol><h2>Verify</h2><ol start=3><li>{first}<li>"

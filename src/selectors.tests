@@ -17,13 +17,13 @@ fn selects_inner_list(source: Str) -> Bool {
   ])
 }
 
-test "selectors that match" {
+test "a selector matches by name, class, id, attribute and ancestors" {
   expect selects_inner_list(
     each("OL", "*", "ol ol", "div.page.wiki ol", "#main>ol > li>ol", "ol[type='a']", "[type]")
   )
 }
 
-test "selectors that don't" {
+test "a selector doesn't match if any of its parts doesn't" {
   expect not selects_inner_list(
     each("li", "ol ol ol", "ol > ol", ".pag ol", "#other ol", "ol[type=i]", "ol.wiki")
   )

@@ -10,7 +10,7 @@ test "only the nodes between a skip and its step are copied" {
     == Routes { next: [[1, 2], [6], [3], [4], [5], [], [3, 4]], copied: [2] }
 }
 
-test "the copies have a limit" {
+test "the nodes that are copied for skips have a limit" {
   expect for_told_readers(next, originals, [shortcut], limit: 0) is none
 }
 

@@ -26,7 +26,7 @@ test "a paragraph or a line that starts with a number is a step" {
   expect steps("{opening}{marker}{gap}Look.") == ["3: Look."]
 }
 
-test "other numbers aren't steps" {
+test "a paragraph that doesn't start with a step's marker isn't a step" {
   text = each(
     "Step 3 takes a while.",
     "Step 3",
@@ -108,7 +108,7 @@ test "a heading that starts with Step and a number is that step" {
   expect steps("<h2>{marker}</h2><p>Look") == ["3: Look"]
 }
 
-test "other headings aren't steps" {
+test "a heading that doesn't start with a step's marker isn't a step" {
   heading = each(
     "<h2>Steps 1 to 3",
     "<h2>Step IV",
@@ -199,7 +199,7 @@ test "a substep's number may start with its parent's own, or with all of its par
     == ["2: ", "2.1: a", "2.1.a: b", "2.1.b: c", "2.2: d"]
 }
 
-test "a substep that's in no such step keeps its number" {
+test "a step such as 3.1 that isn't inside step 3 keeps its number" {
   expect steps("<h2>Step 2</h2><h3>Step 3.1</h3><ol type=a><li>a</ol><h2>Step 4b: b</h2>")
     == ["2: ", "3.1: ", "3.1.a: a", "4.b: b"]
   outline = read_outline("<h2>A</h2><p>3. a<h2>B</h2><p>Step 3a: b<h2>C</h2><p>4. c<p>Step 5.1: d")
@@ -207,7 +207,7 @@ test "a substep that's in no such step keeps its number" {
     == ["A, step 3", "A, step 3.a", "A, step 4", "A, step 5.1"]
 }
 
-test "a substep that's in no such step can be jumped to" {
+test "a step such as 3.1 that isn't inside step 3 can be jumped to" {
   words = each("step 2.2", "step 2.2 of Patch", "<a href=#x>step 2.2</a>", "step 1.2", "step 2.2a")
   expect check_page(
     "<h2>1. Prepare</h2><p>Step 1.1: If so, go to {words}.<p>Step 1.2: Look."
@@ -237,7 +237,7 @@ test "the previous step is at the same level and in the same procedure, and may 
   expect faults("5 7", above: "<h2>Step 1</h2>") == ["step 1.7 follows step 1.5"]
 }
 
-test "a substep that's in no such step is checked by its whole number" {
+test "a step such as 3.1 that isn't inside step 3 is checked by its whole number" {
   expect faults("1.1 1.2 2.1 2.2 3 4a 5") == []
   expect faults("1.1 2.2 4") == ["step 2.2 follows step 1.1", "step 4 follows step 2.2"]
   expect faults("2.1 3.2", above: "<h2>Step 2</h2>") == ["step 3.2 follows step 2.1"]

@@ -21,7 +21,7 @@ test "the report says just what simulated readers meet, by paths that they can f
   with_tool(() => for round in 0..5 { check_drawn(Drawn.new(Int(seed) * 5 + round)) })
 }
 
-test "it says just that of runbooks with phases too" (seed: u32) with scenarios {
+test "the report says just what simulated readers meet in phases" (seed: u32) with scenarios {
   set_time_limit(120s)
   with_tool(
     () => for round in 0..5 {
@@ -30,8 +30,10 @@ test "it says just that of runbooks with phases too" (seed: u32) with scenarios 
   )
 }
 
-test "it says just that when titles come before their steps" (seed: u32, has_phases: Bool)
-    with scenarios {
+test "the report says just what simulated readers meet if titles come before steps" (
+  seed: u32,
+  has_phases: Bool,
+) with scenarios {
   set_time_limit(120s)
   drawn = Drawn.new(Int(seed), has_phases)
   with_tool(() => for spelling in Spelling.all[1..] { check_drawn(Drawn { ..drawn, spelling }) })

@@ -30,7 +30,7 @@ test "\"stop only if\" is an ending" with scenarios {
   })
 }
 
-test "so are the other phrases, with \"only\" before them or after them" with scenarios {
+test "a phrase that ends may have \"only\" before it or after it" with scenarios {
   page = procedure("Failover", [
     mute,
     "You are done only if the lag is zero.",

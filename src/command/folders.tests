@@ -66,7 +66,8 @@ test "a folder's pages are in the byte order of their paths" with scenarios {
   })
 }
 
-test "they take its place among the arguments, unless they've been reached" with scenarios {
+test "a folder's pages take its place among the arguments, unless they've been reached"
+    with scenarios {
   with_tool(() => {
     write_file("docs/a.html", procedure("Drain", ["If it fails, go to step 7.", "Look."]))
     write_file("docs/b.html", procedure("Restore", ["If it fails, go to step 8.", "Look."]))

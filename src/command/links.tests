@@ -61,7 +61,7 @@ test "a link to a folder leads to its index.html" with scenarios {
   })
 }
 
-test "its anchor is looked for there, however the page was named" with scenarios {
+test "a folder link's anchor is looked for in index.html, however that was named" with scenarios {
   rollback = each("site/rollback/index.html", "/here/site/rollback/index.html", "./site/rollback/")
   with_tool(() => {
     write_file("site/failover/index.html", procedure("Failover", [

@@ -135,7 +135,7 @@ test "a reader goes through a page's opening sections to its steps" with scenari
   })
 }
 
-test "one who's sent straight to a section with no steps ends there" with scenarios {
+test "a reader who's sent straight to a section with no steps ends there" with scenarios {
   page = text_of([
     "<h2>Escalation</h2>",
     "<p>Page the DBA.</p>",

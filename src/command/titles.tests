@@ -70,7 +70,7 @@ test "a step that only the title has is found" with scenarios {
   with_tool(() => { expect check(page) == clean(steps: 5) })
 }
 
-test "one that both of them lack is a dead end" with scenarios {
+test "a step that both its title and the reader's procedure lack is a dead end" with scenarios {
   page = text_of([
     procedure("Failover", [
       "Promote the replica.",
@@ -89,7 +89,7 @@ test "one that both of them lack is a dead end" with scenarios {
   })
 }
 
-test "so is one that the title lacks, after a jump or \"see\", or where the title is a link"
+test "a step that its title lacks is a dead end after a jump or \"see\", or if that title is a link"
     with scenarios {
   page = text_of([
     procedure("Failover", [
