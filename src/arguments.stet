@@ -1,5 +1,5 @@
 // The words of a command that come after its program's name, and what each looks to be.
-import ./blanks { Joined }
+import ./blanks { Depth, Joined }
 import ./words { Word }
 
 pub type Role =
@@ -104,7 +104,7 @@ pub fn Argument.may_have_value(self) -> Bool {
 // Whether the command at `start` has an option that keeps it from doing anything.
 pub fn is_rehearsal(words: [Word], start: Size) -> Bool {
   // It may come after a blank, or be inside the quotation marks of a command that ssh runs.
-  [0, words.size].any(depth => {
+  [Depth.at_most(0), :unlimited].any(depth => {
     of(blanks.join(words[start..], depth, is_rehearsal_option))
       .any(each => is_rehearsal_option(each.text))
   })

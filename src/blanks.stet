@@ -12,9 +12,14 @@ pub data Joined {
   has_more: Bool = false,  // a greater depth would leave more of the words apart
 }
 
+// How many stretches may be left as separate words, one inside another.
+pub type Depth = at_most(Size) | unlimited
+
+fn Depth.allows(self, count: Size) -> Bool { not (self is :at_most(limit) and count > limit) }
+
 // Reads the command that the words start with. A stretch that holds a wanted word is left as
-// separate words, as in ssh db1 "systemctl stop api", unless it's inside `depth` others that are.
-pub fn join(words: [Word], depth: Size, is_wanted: fn(Str) -> Bool) -> Joined {
+// separate words, as in ssh db1 "systemctl stop api", if the depth allows.
+pub fn join(words: [Word], depth: Depth, is_wanted: fn(Str) -> Bool) -> Joined {
   var joined = Joined { words: [words[0]], ends: [1] }, at = 1
   var open_ends = List<Size>()  // where the stretches that are being left apart end
   while words.get(at) is some(first) and not arguments.is_past_command(joined.words) {
@@ -24,15 +29,15 @@ pub fn join(words: [Word], depth: Size, is_wanted: fn(Str) -> Bool) -> Joined {
       inside = words[at..at + words[at..].partition_point(each => each.start < whole.end)]
 
       // The brackets in "drain [--force] node1" only say that the option may be left out.
-      is_aside = inside.first_where(each => not each.is_mark) is some(head)
+      is_bracketed_option = inside.first_where(each => not each.is_mark) is some(head)
         and is_option(head.text)
         and not is_option(whole.text)
 
       // Apart, the words of <old node> would be redirections.
       may_part = first.redirection is none and inside.any(each => is_wanted(each.text))
-      if may_part and open_ends.size < depth {
+      if may_part and depth.allows(open_ends.size + 1) {
         open_ends.push(whole.end)
-      } else if not is_aside and not inside.is_empty() {
+      } else if not is_bracketed_option and not inside.is_empty() {
         joined.has_more = joined.has_more or may_part
         size = inside.size
         word = whole

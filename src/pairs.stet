@@ -1,7 +1,7 @@
 // The declared pairs of commands, such as `systemctl stop {unit} => systemctl start {unit}`, and
 // where they appear in a runbook. They're only ever compared with its words.
 import ./arguments { Argument, is_option }
-import ./blanks { Joined }
+import ./blanks { Depth, Joined }
 import ./lists { InvalidLine }
 import ./page { Span }
 import ./words { Word, quote, split }
@@ -156,8 +156,8 @@ fn Piece.option_name(self) -> Text? {
   if is_option(name) { name } else { none }
 }
 
-// `end` is just past the command's last word.
-pub data Found { command: Command, end: Size, quote: Text = "" }
+// `end` is just past the command's last word in its sentence.
+pub data Found { command: Command, end: Size, quote: Text }
 
 // Returns the commands that start at `start`.
 pub fn Pairs.read(self, words: [Word], start: Size) -> List<Found> {
@@ -324,74 +324,103 @@ fn Shape.has_word(self, word: Str) -> Bool {
     })
 }
 
-// Each blank is one word, unless the pattern can be fitted only by looking inside it. The last try
-// looks as deep as there is, so that the tries don't multiply.
+// The last try looks as deep as there is, so that the tries don't multiply.
+const depths_to_try: [Depth; 4] = [:at_most(0), :at_most(1), :at_most(2), :unlimited]
+
+// Each blank is one word, unless the pattern can be fitted only by looking inside it.
 fn Pattern.read(self, words: [Word], start: Size) -> List<Found> {
-  for depth in [0, 1, 2, words.size] {
-    command = blanks.join(words[start..], depth, word => @shape.has_word(word))
-    found = @fit(command)
-    if found.is_empty() and command.has_more { continue }
-    return found.map(each => Found {
-      ..each,
-      end: start + command.ends[each.end - 1],
-      quote: quote(command.words[..each.end]),
+  for depth in depths_to_try {
+    joined = blanks.join(words[start..], depth, word => @shape.has_word(word))
+    matches = @shape.matches(joined)
+    if matches.is_empty() and joined.has_more { continue }
+    return matches.map(each => Found {
+      command: Command { pause: @pause, is_undo: @is_undo, values: each.values },
+      end: start + joined.ends[each.last_place],
+      quote: quote(joined.words[..each.last_place + 1]),
     })
   }
 
   []
 }
 
-// The ends of what's found are among the command's own words.
-fn Pattern.fit(self, command: Joined) -> List<Found> {
-  (pieces, options, words) = (@shape.pieces, @shape.options, command.words[..])
-  is_code = words[0].is_code
-  var given = arguments.of(command, finds_redirections: not @shape.redirects)
-  var settings = @shape.take_settings(edit given)
-  var values = Values(), end = 1
-  for option in options {
-    at = settings.find_where(setting => option.bind(setting.text, edit values)) else return []
-    end = max(end, settings.remove(at).place + 1)
-  }
+// One reading of a command. `last_place` is that of the last joined word that it uses.
+type Match { values: Values = Map(), last_place: Size = 0 }
 
-  fit = best_fit(pieces[1..], given, values, is_code) else return []
-  last_place = if fit.taken.last() is some(at) { given[at].place } else { 0 }
-  end = max(end, last_place + 1)
-  rest = given.filter(argument => argument.place > last_place and argument.role != :declared)
-  var found: List<Found> = [
-    Found { command: Command { pause: @pause, is_undo: @is_undo, values: fit.values }, end },
-  ]
+// There's one for each word of a last `{name...}`, and otherwise one at most.
+fn Shape.matches(self, command: Joined) -> List<Match> {
+  is_code = command.words[0].is_code
+  var given = arguments.of(command, finds_redirections: not @redirects)
+  var settings = @take_settings(edit given)
+  options = @match_options(edit settings) else return []
+  fit = best_fit(@pieces[1..], given, options.values, is_code) else return []
 
-  // In prose, nothing shows where a command's arguments end, but an option that comes after the
-  // program is named again is another command's.
+  last_piece = if fit.taken.last() is some(at) { given[at].place } else { 0 }
+  first = Match { values: fit.values, last_place: max(options.last_place, last_piece) }
+  rest = given.filter(argument => argument.place > last_piece and argument.role != :declared)
   if not is_code {
-    runs_on = rest.any(each => {
-      each.place < end and each.role == :plain and is_program(words[each.place], pieces[0])
-    })
-
-    return if runs_on { [] } else { found }
+    return if @runs_into_next_command(first, rest, command.words) { [] } else { [first] }
   }
 
-  if options.last() is some(option) and option.repeats() {
-    for setting in settings {
-      if found[0].again(option, setting.text, setting.place) is some(more) { found.push(more) }
-    }
-  } else if pieces.last() is some(piece) and piece.repeats() {
-    for argument in rest {
-      is_output = argument.text.has('>') and not argument.text.has('<')
-      is_blank = words[argument.place].is_blank and argument.role != :redirection
-      if is_output and not is_blank { break }
-      if argument.role == :redirection { continue }
-      if found[0].again(piece, argument.text, argument.place) is some(more) { found.push(more) }
-    }
+  later = @later_matches(first, settings, rest, command.words)
+  [first] + later
+}
+
+// Uses up a setting for each of the shape's options. Returns none if an option has none.
+fn Shape.match_options(self, edit settings: List<Setting>) -> Match? {
+  var found = Match {}
+  for option in @options {
+    at = try settings.find_where(setting => option.bind(setting.text, edit found.values))
+    found.last_place = max(found.last_place, settings.remove(at).place)
   }
 
   found
 }
 
-// The same command with another word for a piece that repeats, if the word fits.
-fn Found.again(self, piece: Piece, word: Str, place: Size) -> Found? {
+// In prose, nothing shows where a command's arguments end, but an option that comes after the
+// program is named again is another command's. `rest` is what follows the shape's pieces.
+fn Shape.runs_into_next_command(self, found: Match, rest: [Argument], words: [Word]) -> Bool {
+  rest.any(each => {
+    each.place <= found.last_place
+      and each.role == :plain
+      and is_program(words[each.place], @pieces[0])
+  })
+}
+
+// The matches for the other words of a last `{name...}`, among what the first match left unused.
+fn Shape.later_matches(
+  self,
+  first: Match,
+  settings: [Setting],
+  rest: [Argument],
+  words: [Word],
+) -> List<Match> {
+  if @options.last() is some(option) and option.repeats() {
+    return settings.filter_map(setting => first.again(option, setting.text, setting.place))
+  }
+
+  piece = @pieces[@pieces.size - 1]
+  if not piece.repeats() { return [] }
+  rest[..rest.find_where(argument => redirects_output(argument, words)) else rest.size].filter_map(
+    argument => {
+      if argument.role == :redirection {
+        none
+      } else {
+        first.again(piece, argument.text, argument.place)
+      }
+    }
+  )
+}
+
+// A blank such as "lag>5" doesn't, unless it's the redirection's file.
+fn redirects_output(argument: Argument, words: [Word]) -> Bool {
+  is_blank = words[argument.place].is_blank and argument.role != :redirection
+  argument.text.has('>') and not argument.text.has('<') and not is_blank
+}
+
+// The same match with another word for a piece that repeats, if the word fits.
+fn Match.again(self, piece: Piece, word: Str, place: Size) -> Match? {
   :placeholder(placeholder) = piece else return none
-  var command = copy @command
-  command.values[placeholder.name] = try piece.value_in(word)
-  Found { command, end: max(@end, place + 1) }
+  var values = copy @values
+  values[placeholder.name] = try piece.value_in(word)
+  Match { values, last_place: max(@last_place, place) }
 }
