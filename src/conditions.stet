@@ -6,9 +6,9 @@ import ./destinations { Runbook, Spot }
 import ./navigation
 import ./page { Block, Citation, Span }
 import ./pairs { Pairs }
-import ./references { Titles, is_shorthand, key_at, starts_with_digit }
+import ./references { Titles, is_shorthand, starts_with_digit }
 import ./shell
-import ./words { Word, quote, split }
+import ./words { Word, key_at, quote, split }
 
 // If `is_sure` is false, the reader may leave it out even where the part's condition holds. One
 // that's cited is from a footnote, and has no say in how the sentence around it is read.

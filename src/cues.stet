@@ -1,8 +1,8 @@
 // Finds the set phrases in a sentence, such as "go to step 4" and "stop here", and the declared
 // commands.
 import ./pairs { Command, Pairs }
-import ./references { Reference, Titles, key_at, names_runbook }
-import ./words { Word }
+import ./references { Reference, Titles, names_runbook }
+import ./words { Word, key_at }
 
 pub type Verb =
   | go       // the reader goes there

@@ -1,7 +1,7 @@
 // Reads the words that name a place in a runbook, such as "step 3b of Rollback", or a link.
 import unicode
 import ./markers { Phase, phase_words }
-import ./words { Word, quote }
+import ./words { Word, key_at, quote }
 
 // A label has a part for each level, so "3b" and "3.b" are both ["3", "b"]. `ahead(1)` is the next
 // step. A phase goes by the key of its heading, which may not exist.
@@ -39,11 +39,6 @@ pub fn Reference.place_of(self, which: Which) -> Place {
 
   if @links.first_where(each => each.0 == which) is some((_, link)) { return :link(link) }
   if @place is :link(link) and not @links.is_empty() { :within_link(link) } else { @place }
-}
-
-// Returns "" for code, and outside the sentence.
-pub fn key_at(words: [Word], at: Int) -> Str {
-  if words.get(at) is some(word) { word.key } else { "" }
 }
 
 // Titles are compared without their case and punctuation, or words such as "the" and "procedure".

@@ -19,6 +19,11 @@ pub data Word {
   end: Size,
 }
 
+// Returns "" for code, and outside the sentence.
+pub fn key_at(words: [Word], at: Int) -> Str {
+  if words.get(at) is some(word) { word.key } else { "" }
+}
+
 type Splitter {
   letters: Frozen<List<Letter>>,
   at: Size = 0,     // the letter that's being read
