@@ -1,14 +1,15 @@
 // Works out which of a paragraph's instructions depend on a condition. No condition is evaluated,
 // and where the wording leaves doubt, the reader is taken to have a choice.
 import ./arguments
-import ./cues { Action, Cue }
+import ./cues { Action, Cue, Wording }
 import ./destinations { Runbook, Spot }
 import ./navigation
 import ./page { Block, Citation, Span }
 import ./pairs { Pairs }
 import ./references { Titles, is_shorthand, starts_with_digit }
 import ./shell
-import ./words { Word, key_at, quote, split }
+import ./stops
+import ./words { Word, key_at, split }
 
 // If `is_sure` is false, the reader may leave it out even where the part's condition holds. One
 // that's cited is from a footnote, and has no say in how the sentence around it is read.
@@ -283,10 +284,7 @@ fn is_otherwise(words: [Word], clause: Clause, found: [Cue]) -> Bool {
   match (key_at(words, clause.start), key_at(words, clause.start + 1)) {
     ("otherwise" | "else", _) | ("failing", "that") | ("no", ":" | "," | "-") => true
     ("if", "no" | "not") => is_bare
-    ("only", "if") => key_at(words, rest) is "no" | "not"
-      and key_at(words, rest + 1) is "," | ":" | "-"
-      and found.any(cue => cue.action is :stop and cue.start > rest)
-    else => false
+    else => stops.starts_otherwise(words, clause.start, found)
   }
 }
 
@@ -567,11 +565,6 @@ fn instruction_for(words: [Word], clause: Clause, cue: Cue, is_hedged: Bool) -> 
     :run(_) => not is_doubtful(words, clause, cue)
   }
 
-  start = if cue.action is :stop { cues.skip_only(words, cue.start) } else { cue.start }
-  Instruction {
-    action: cue.action,
-    is_sure,
-    line: words[start].line,
-    quote: cue.quote else quote(words[start..cue.end]),
-  }
+  wording = cue.wording else Wording.of(words[cue.start..cue.end])
+  Instruction { action: cue.action, is_sure, line: wording.line, quote: wording.quote }
 }

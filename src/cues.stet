@@ -2,7 +2,8 @@
 // commands.
 import ./pairs { Command, Pairs }
 import ./references { Reference, Titles, names_runbook }
-import ./words { Word, key_at }
+import ./stops
+import ./words { Word, key_at, quote }
 
 pub type Verb =
   | go       // the reader goes there
@@ -13,8 +14,14 @@ pub type Verb =
 
 pub type Action = stop | refer(Verb, Reference) | run(Command)
 
-// The words from `start` up to `end` call for the action. A command has a quote of its own.
-pub data Cue { action: Action, start: Size, end: Size, quote: Text? = none }
+// Where and how a report quotes a cue.
+pub data Wording { line: Size, quote: Text }
+
+pub fn Wording.of(words: [Word]) -> Wording { Wording { line: words[0].line, quote: quote(words) } }
+
+// The words from `start` up to `end` call for the action. It has a wording if a report doesn't
+// quote exactly those words.
+pub data Cue { action: Action, start: Size, end: Size, wording: Wording? = none }
 
 // `is_found` says whether all of a reference's steps are there.
 pub fn find(
@@ -42,7 +49,8 @@ pub fn find(
   for start in 0..words.size {
     for found in pairs.read(words, start) {
       if not is_forbidden(words, start) {
-        cues.push(Cue { action: :run(found.command), start, end: found.end, quote: found.quote })
+        wording = Wording { line: words[start].line, quote: found.quote }
+        cues.push(Cue { action: :run(found.command), start, end: found.end, wording })
       }
     }
   }
@@ -52,22 +60,11 @@ pub fn find(
 }
 
 fn read_order(words: [Word], at: Size, titles: Titles) -> Cue? {
-  read_stop(words, at) else read_jump(words, at, titles) else read_errand(words, at, titles)
-}
-
-// Returns where the phrase ends, if it starts at `at`.
-fn read_phrase(words: [Word], at: Size, phrase: Str) -> Size? {
-  var end = at
-  for word in phrase.words() {
-    if key_at(words, end) != word { return none }
-    end += 1
-  }
-
-  end
+  stops.read(words, at) else read_jump(words, at, titles) else read_errand(words, at, titles)
 }
 
 // Whether the words before the verb at `at` say not to do it, as "do not" and "no need to" do.
-fn is_negated(words: [Word], at: Size) -> Bool {
+pub fn is_negated(words: [Word], at: Size) -> Bool {
   var before: Int = at - 1
   while key_at(words, before) is "need" | "to" | "ever" { before -= 1 }
 
@@ -102,120 +99,11 @@ fn is_forbidden(words: [Word], at: Size) -> Bool {
     )
 }
 
-// A longer phrase comes before any that it starts with.
-const stop_phrases: List<Text> = [
-  "stop here",
-  "stop there",
-  "stop the procedure",
-  "stop this procedure",
-  "stop",
-  "abort the procedure",
-  "abort",
-  "end the procedure",
-  "end of procedure",
-  "end of the procedure",
-  "end of runbook",
-  "end here",
-  "the procedure is complete",
-  "this procedure is complete",
-  "procedure complete",
-  "exit the procedure",
-  "the procedure ends here",
-  "you are done",
-  "you're done",
-  "you are finished",
-  "you're finished",
-  "we are done",
-  "we're done",
-  "all done",
-  "done",
-  "finished",
-  "end",
-  "no further action is needed",
-  "no further action is required",
-  "do not continue",
-  "do not proceed",
-  "go no further",
-  "go to the end",
-  "skip to the end",
-  "skip the remaining steps",
-  "skip the rest of the procedure",
-  "skip the rest of the steps",
-  "skip the rest",
-]
-
-fn starts_clause(words: [Word], at: Size) -> Bool {
+pub fn starts_clause(words: [Word], at: Size) -> Bool {
   at == 0
     or words[at - 1].is_mark
     or key_at(words, at - 1) is "then" | "and" | "or" | "otherwise" | "else" | "can" | "may" | "so"
       | "just" | "please"
-}
-
-// Whether a clause starts with "you must" or the like, just before `at`.
-fn follows_you_must(words: [Word], at: Size) -> Bool {
-  subject = match (key_at(words, at - 2), key_at(words, at - 1)) {
-    (_, "must" | "should") => at - 2
-    ("need" | "have", "to") => at - 3
-    else => return false
-  }
-
-  key_at(words, subject) is "you" | "we" and starts_clause(words, subject)
-}
-
-// A phrase has to be a whole clause, so that "stop the service" isn't an ending. If it's
-// followed by "if" or "when", it may have an "only" on either side.
-fn read_stop(words: [Word], at: Size) -> Cue? {
-  first = skip_only(words, at)
-  is_emphatic = key_at(words, first) == "stop" and key_at(words, first + 1) is "here" | "now"
-  is_order = starts_clause(words, at) or is_emphatic or follows_you_must(words, at)
-  if not is_order and key_at(words, first) is not "stop" | "abort" { return none }
-
-  for phrase in stop_phrases {
-    var end = read_phrase(words, first, phrase) else continue
-    if phrase is not "done" | "finished" | "end"
-        and key_at(words, end) is "here" | "now" | "immediately" {
-      end += 1
-    }
-
-    has_condition = key_at(words, skip_only(words, end)) is "if" | "when"
-    if first > at and not has_condition { continue }
-
-    after = if has_condition { skip_only(words, end) } else { end }
-    next = key_at(words, after)
-    ends_sentence = end == words.size or next is "." | "!" | "\n" | ";" | ")"
-    is_restricted = next == "but" and key_at(words, end + 1) is "only" | "not"
-    ends_clause = (is_restricted or next is "," | "-" | "(" | "and" | "if" | "unless" | "when")
-      and key_at(words, after + 1) is not "start" | "restart" | "disable" | "remove" | "delete"
-        | "drain" | "mask"
-
-    // "Stop:" may also be a label, or lead into a command.
-    gives_reason =
-      next == "because" or (next == ":" and end > 1 and key_at(words, end + 1) is not "" | "\n")
-    is_whole = if phrase is "done" | "finished" | "end" {
-      starts_clause(words, at) and ends_sentence
-    } else {
-      ends_sentence or ends_clause or gives_reason
-    }
-
-    // These come last, since they may look through the whole sentence.
-    if is_whole and (is_order or follows_condition(words, at)) and not is_negated(words, at) {
-      return Cue { action: :stop, start: at, end }
-    }
-  }
-
-  none
-}
-
-pub fn skip_only(words: [Word], at: Size) -> Size {
-  if key_at(words, at) == "only" { at + 1 } else { at }
-}
-
-// As in "if it fails stop", whose comma was left out.
-fn follows_condition(words: [Word], at: Size) -> Bool {
-  (key_at(words, skip_only(words, 0)) == "if" or key_at(words, 0) == "unless")
-    and not words[..at].any(word => word.is_mark)
-    and key_at(words, at - 1) is not "to" | "not" | "won't" | "doesn't"
-    and not words[at + 1..].any(word => word.key == ",")
 }
 
 // A verb, any adverbs and a preposition, as in "go straight back to". Returns where they end.
