@@ -38,6 +38,9 @@ fn Instruction.leaves(self) -> Bool { @action is :stop | :refer(:go, _) and not 
 
 fn Part.leaves(self) -> Bool { @instructions.any(instruction => instruction.leaves()) }
 
+// Whether it has no condition of its own, and isn't an arm of one.
+fn Part.is_unconditional(self) -> Bool { @guard is :always | :then }
+
 fn Part.is_bare(self) -> Bool { @instructions.all(instruction => instruction.is_cited) }
 
 // Reads the block for a reader who's at `from`.
@@ -214,7 +217,7 @@ fn extend_conditions(edit parts: List<Part>) {
     if parts[at].guard is :otherwise | :otherwise_maybe and condition is some(first) {
       for covered in first + 1..at { parts[covered].guard = :same }
       condition = none
-    } else if parts[at].guard is not :always | :then {
+    } else if not parts[at].is_unconditional() {
       condition = if parts[at].guard == :maybe and not parts[at].leaves() { at } else { none }
     } else if parts[at].leaves() and condition is some(first) {
       for covered in first + 1..=at { parts[covered].guard = :same }
@@ -232,17 +235,15 @@ fn Part.put_in_order(edit self) {
   }
 }
 
-// A stretch of a sentence up to a comma, an "and" or the like.
-type Clause { start: Size, end: Size, cues: List<Cue> }
+// A stretch of a sentence up to a comma, an "and" or the like, with the footnotes that it cites.
+type Clause { start: Size, end: Size, cues: List<Cue> = [], notes: [Note] = [] }
 
-fn clauses(words: [Word], found: [Cue]) -> List<Clause> {
-  var list: List<Clause> = [Clause { start: 0, end: 0, cues: [] }], next_cue = 0, cue_end = 0
+fn clauses(words: [Word], found: [Cue], notes: [Note]) -> List<Clause> {
+  var list: List<Clause> = [Clause { start: 0, end: 0 }], next_cue = 0, cue_end = 0
   for at in 0..words.size {
     starts_clause = key_at(words, at - 1) is "," | ";" | ":" | "-"
       or key_at(words, at) is "(" | "and" | "or" | "but" | "then" | "otherwise" | "else"
-    if starts_clause and at > 0 and at >= cue_end {
-      list.push(Clause { start: at, end: at, cues: [] })
-    }
+    if starts_clause and at > 0 and at >= cue_end { list.push(Clause { start: at, end: at }) }
 
     edit clause = list[list.size - 1]
     clause.end = at + 1
@@ -251,6 +252,12 @@ fn clauses(words: [Word], found: [Cue]) -> List<Clause> {
       cue_end = max(cue_end, cue.end)
       next_cue += 1
     }
+  }
+
+  var unread = notes
+  for edit clause in list {
+    clause.notes = notes_before(unread, words, clause.end)
+    unread = unread[clause.notes.size..]
   }
 
   list
@@ -301,72 +308,90 @@ fn has_hedge(words: [Word]) -> Bool {
     or words.any(word => word.key is "when" | "whenever" | "until" | "while" | "can" | "may")
 }
 
+// So may "for" and "on" just after one, as in "go to step 4 on staging".
+fn Clause.has_hedge(self, words: [Word]) -> Bool {
+  @cues.any(cue => key_at(words, cue.end) is "for" | "on")
+}
+
+// A label can stand for a condition, as in "Replica down: go to step 4" or "For replicas, stop".
+// Returns the first word that's under one, or the end of the sentence if it has none.
+fn labeled_from(words: [Word]) -> Size {
+  if key_at(words, 0) == "for" { return 0 }
+  words.find_where(word => word.key is ":" | "-").map(mark => mark + 1) else words.size
+}
+
 fn read_sentence(words: [Word], found: [Cue], notes: [Note]) -> List<Part> {
   var parts: List<Part> = [
     Part { guard: if key_at(words, 0) is "then" | "and" { :then } else { :always } },
   ]
   var previous_count = 0  // how many instructions the previous clause had
-  var unread = notes
   is_sentence_hedged = has_hedge(words)
-  label_end = words.find_where(word => word.key is ":" | "-") else words.size
-  for clause in clauses(words, found) {
-    text = words[clause.start..clause.end]
-    is_guarded = parts[parts.size - 1].guard is not :always | :then
-
-    // In "go to step 3, or step 4 if it's down", the condition only says which of them to take.
-    is_other_way = not is_guarded
-      and parts[parts.size - 1].leaves()
-      and not clause.cues.is_empty()
-      and is_alternative(words, clause, found)
-    if is_otherwise(words, clause, found) {
-      parts.push(Part {
-        guard: if key_at(text, 0) != "if" and has_condition(text) {
-          :otherwise_maybe
-        } else {
-          :otherwise
-        },
-      })
-    } else if has_condition(text) and not is_other_way {
-      // After another condition it makes no difference, and finding out may take the whole
-      // sentence.
-      is_first = parts[parts.size - 1].guard is :always | :then | :otherwise
-      add_condition(edit parts, is_first and is_trailing(words, clause))
-    } else if is_doubtful_lead_in(words, clause) {
-      if parts[parts.size - 1].guard != :maybe { add_condition(edit parts, is_trailing: false) }
-    } else if is_alternative(words, clause, found) {
-      add_alternative(edit parts, previous_count)
-    } else if key_at(words, clause.start - 1) == ";" and parts[parts.size - 1].leaves() {
-      parts.push(Part { guard: :always })
-    }
+  first_labeled = labeled_from(words)
+  for clause in clauses(words, found, notes) {
+    was_unconditional = parts[parts.size - 1].is_unconditional()
+    choose_guard(edit parts, words, clause, found, previous_count)
 
     edit part = parts[parts.size - 1]
-    is_hedged = not is_guarded
-      and part.guard is :always | :then
-      and (is_sentence_hedged or clause.cues.any(cue => key_at(words, cue.end) is "for" | "on"))
-    cited = notes_before(unread, words, clause.end)
-    unread = unread[cited.size..]
-    instructions = instructions_in(words, clause, cited, is_hedged)
+    may_hedge = was_unconditional and part.is_unconditional()
+    is_hedged = may_hedge and (is_sentence_hedged or clause.has_hedge(words))
+    instructions = instructions_in(words, clause, is_hedged)
     previous_count = instructions.size
     part.instructions.append(instructions)
-
-    // A label can stand for a condition, as in "Replica down: go to step 4" or "For replicas,
-    // stop".
-    has_label = key_at(words, 0) == "for" or label_end < clause.start
-    if has_label and part.guard is :always | :then and part.leaves() { part.guard = :maybe }
+    if clause.start >= first_labeled and part.is_unconditional() and part.leaves() {
+      part.guard = :maybe
+    }
   }
 
-  if parts.size > 1 and parts[0].guard is :always | :then and parts[0].instructions.is_empty() {
+  if parts.size > 1 and parts[0].is_unconditional() and parts[0].instructions.is_empty() {
     _ = parts.remove(0)
   }
 
   for edit part in parts { part.put_in_order() }
 
   edit last = parts[parts.size - 1]
+  last.leads_on = leads_on(words, last)
+  parts
+}
+
+// Leaves the last of the parts as the one that the clause's instructions go in, with its guard.
+// `previous_count` is how many instructions the clause before it had.
+fn choose_guard(
+  edit parts: List<Part>,
+  words: [Word],
+  clause: Clause,
+  found: [Cue],
+  previous_count: Size,
+) {
+  text = words[clause.start..clause.end]
+  last = parts.size - 1
+
+  // In "go to step 3, or step 4 if it's down", the condition only says which of them to take.
+  is_other_way = parts[last].is_unconditional()
+    and parts[last].leaves()
+    and not clause.cues.is_empty()
+    and is_alternative(words, clause, found)
+  if is_otherwise(words, clause, found) {
+    has_own_condition = key_at(text, 0) != "if" and has_condition(text)
+    parts.push(Part { guard: if has_own_condition { :otherwise_maybe } else { :otherwise } })
+  } else if has_condition(text) and not is_other_way {
+    // After another condition it makes no difference, and finding out may take the whole sentence.
+    is_first = parts[last].is_unconditional() or parts[last].guard == :otherwise
+    add_condition(edit parts, is_first and is_trailing(words, clause))
+  } else if is_doubtful_lead_in(words, clause) {
+    if parts[last].guard != :maybe { add_condition(edit parts, is_trailing: false) }
+  } else if is_alternative(words, clause, found) {
+    add_alternative(edit parts, previous_count)
+  } else if key_at(words, clause.start - 1) == ";" and parts[last].leaves() {
+    parts.push(Part { guard: :always })
+  }
+}
+
+// Whether the sentence isn't finished by its last part.
+fn leads_on(words: [Word], last: Part) -> Bool {
   end = words.size - if key_at(words, words.size - 1) == "\n" { 2 } else { 1 }
   ending = key_at(words, end)
-  last.leads_on = ending is ":" | ","
+  ending is ":" | ","
     or (last.is_bare() and (ending is not "." | "!" | "?" or points_ahead(words, end)))
-  parts
 }
 
 // Whether the words before `end` stand for what comes next, as "the following steps" does.
@@ -461,7 +486,7 @@ fn add_condition(edit parts: List<Part>, is_trailing: Bool) {
   if is_trailing { part.doubt_own_undos() }
   if part.guard == :otherwise and (is_trailing or part.is_bare()) {
     part.guard = :otherwise_maybe
-  } else if is_trailing and part.guard is :always | :then {
+  } else if is_trailing and part.is_unconditional() {
     part.guard = :maybe
   } else {
     parts.push(Part { guard: :maybe })
@@ -484,7 +509,7 @@ fn Part.doubt_own_undos(edit self) {
 fn add_alternative(edit parts: List<Part>, count: Size) {
   edit part = parts[parts.size - 1]
   first = part.instructions.size - count
-  if part.guard is :always | :then {
+  if part.is_unconditional() {
     instructions = part.instructions.split_off(first)
     parts.push(Part { guard: :maybe, instructions })
     parts.push(Part { guard: :otherwise })
@@ -539,16 +564,11 @@ fn is_doubtful(words: [Word], clause: Clause, cue: Cue) -> Bool {
 }
 
 // The clause's own instructions, with those of each footnote at the place that cites it.
-fn instructions_in(
-  words: [Word],
-  clause: Clause,
-  cited: [Note],
-  is_hedged: Bool,
-) -> List<Instruction> {
+fn instructions_in(words: [Word], clause: Clause, is_hedged: Bool) -> List<Instruction> {
   last = words[words.size - 1]
   is_qualified =
-    cited.any(note => note.is_condition and (note.at <= last.start or not last.is_mark))
-  var placed = cited.flat_map(note => note.instructions.map(instruction => (note.at, instruction)))
+    clause.notes.any(note => note.is_condition and (note.at <= last.start or not last.is_mark))
+  var placed = clause.notes.flat_map(note => note.instructions.map(each => (note.at, each)))
   for cue in clause.cues {
     var instruction = instruction_for(words, clause, cue, is_hedged)
     if is_qualified { instruction.is_sure = false }
