@@ -2,7 +2,7 @@
 // and where the wording leaves doubt, the reader is taken to have a choice.
 import ./arguments
 import ./cues { Action, Cue, Wording }
-import ./destinations { Runbook, Spot }
+import ./destinations { Runbook, Spot, Viewpoint }
 import ./navigation
 import ./page { Block, Citation, Span }
 import ./pairs { Pairs }
@@ -51,9 +51,8 @@ pub fn read(
   runbooks: [Runbook],
   from: Spot,
 ) -> List<Part> {
-  read_block(block, sentence => {
-    cues.find(sentence, titles, declared, named => destinations.finds_steps(runbooks, from, named))
-  })
+  viewpoint = Viewpoint { runbooks, spot: from, titles }
+  read_block(block, sentence => cues.find(sentence, viewpoint, declared))
 }
 
 fn read_block(block: Block, find: fn([Word]) -> List<Cue>) -> List<Part> {

@@ -1,5 +1,6 @@
 // Finds the set phrases in a sentence, such as "go to step 4" and "stop here", and the declared
 // commands.
+import ./destinations { Viewpoint }
 import ./pairs { Command, Pairs }
 import ./references { Reference, Titles, names_runbook }
 import ./stops
@@ -23,20 +24,15 @@ pub fn Wording.of(words: [Word]) -> Wording { Wording { line: words[0].line, quo
 // quote exactly those words.
 pub data Cue { action: Action, start: Size, end: Size, wording: Wording? = none }
 
-// `is_found` says whether all of a reference's steps are there.
-pub fn find(
-  words: [Word],
-  titles: Titles,
-  pairs: Pairs,
-  is_found: fn(Reference) -> Bool,
-) -> List<Cue> {
+pub fn find(words: [Word], viewpoint: Viewpoint, pairs: Pairs) -> List<Cue> {
+  titles = viewpoint.titles
   var cues = List<Cue>(), at = 0
   last_step = words.find_last_where(word => word.key is "step" | "steps") else 0
   while at < words.size {
     if (read_order(words, at, titles)
-          else read_sequel(words, at, titles, cues.last(), is_found)
+          else read_sequel(words, at, viewpoint, cues.last())
           else read_mention(words, at, titles)
-          else if at < last_step { read_titled_mention(words, at, titles, is_found) } else { none })
+          else if at < last_step { read_titled_mention(words, at, viewpoint) } else { none })
         is some(cue) {
       at = cue.end
       cues.push(cue)
@@ -182,13 +178,7 @@ fn read_errand(words: [Word], at: Size, titles: Titles) -> Cue? {
 }
 
 // A step that shares the verb of the cue before it, as in "skip step 3 and step 4".
-fn read_sequel(
-  words: [Word],
-  at: Size,
-  titles: Titles,
-  previous: Cue?,
-  is_found: fn(Reference) -> Bool,
-) -> Cue? {
+fn read_sequel(words: [Word], at: Size, viewpoint: Viewpoint, previous: Cue?) -> Cue? {
   cue = try previous
   :refer(verb, _) = cue.action else return none
   joiner = key_at(words, at - 1)
@@ -200,9 +190,7 @@ fn read_sequel(
   }
 
   if not is_next or not shares_verb { return none }
-  reference = try references.read_step_reference(words, at, titles, :errand)
-  if not references.ends_reference(words, reference.end) { return none }
-  if is_false_title(reference, words, at, titles, is_found) { return none }
+  reference = try references.read_further_steps(words, at, viewpoint)
   Cue { start: at, end: reference.end, action: :refer(verb, reference) }
 }
 
@@ -218,49 +206,17 @@ fn read_mention(words: [Word], at: Size, titles: Titles) -> Cue? {
 }
 
 // The same where its title comes first, as in "see Rollback, step 2".
-fn read_titled_mention(
-  words: [Word],
-  at: Size,
-  titles: Titles,
-  is_found: fn(Reference) -> Bool,
-) -> Cue? {
-  reference = try references.read_titled_steps(words, at, titles, :mention)
-  if is_false_title(reference, words, at, titles, is_found) { return none }
+fn read_titled_mention(words: [Word], at: Size, viewpoint: Viewpoint) -> Cue? {
+  reference = try references.read_titled_steps(words, at, viewpoint)
 
   // What looks like a title may have a phrase in it, as a link that says "Now repeat step 2" does.
   for inner in at + 1..reference.end {
-    if read_order(words, inner, titles) is not none { return none }
+    if read_order(words, inner, viewpoint.titles) is not none { return none }
   }
 
   is_link = reference.place is :link(_)
     or words[at..reference.end].any(word => word.key is "step" | "steps" and word.link is not none)
   mention_of(reference, words, at, is_link)
-}
-
-// Whether the reference at `at` starts with a title that lacks one of its steps, and they're all
-// found by reading on past it, as step 3 may be in "verify step 3".
-fn is_false_title(
-  reference: Reference,
-  words: [Word],
-  at: Size,
-  titles: Titles,
-  is_found: fn(Reference) -> Bool,
-) -> Bool {
-  if not may_be_false_title(reference, words, at) or is_found(reference) { return false }
-
-  for inner in at + 1..reference.end {
-    // The title may end in a shorter one, as "Full rollback" does.
-    rest = references.read_step_reference(words, inner, titles, :mention) else continue
-    if rest.ranges != reference.ranges { continue }
-    if is_found(rest) { return true }
-    if not may_be_false_title(rest, words, inner) { return false }
-  }
-
-  false
-}
-
-fn may_be_false_title(reference: Reference, words: [Word], at: Size) -> Bool {
-  reference.has_doubtful_title and key_at(words, at - 1) != "see"
 }
 
 // `is_link` says that the step's own words are one.

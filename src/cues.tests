@@ -1,9 +1,12 @@
-import ./helpers { check_steps, read_words }
+import ./destinations { Spot }
+import ./helpers { check_steps, read_runbooks, read_words }
 
 // Each cue's verb and words.
 pub fn found(source: Str) -> Text {
   words = read_words(source)
-  find(words, Titles.of(["rollback"]), Pairs.new(), _ => true)
+  runbooks = read_runbooks(["<h1>Rollback</h1>"])
+  titles = destinations.titles_of(runbooks, 0)
+  find(words, Viewpoint { runbooks, spot: Spot { runbook: 0, block: 0 }, titles }, Pairs.new())
     .map(cue => {
       verb = if cue.action is :refer(named, _) { named.name } else { "stop" }
       "{verb}: {quote(words[cue.start..cue.end])}"

@@ -177,11 +177,14 @@ pub fn find(runbooks: [Runbook], from: Spot, which: Which?, place: Place) -> Des
   }
 }
 
+// Where a reader is, and the titles that they can be sent to from there.
+pub data Viewpoint { runbooks: [Runbook], spot: Spot, titles: read Titles }
+
 // Whether each step that the reference names is there. A range names its first and its last.
-pub fn finds_steps(runbooks: [Runbook], from: Spot, reference: Reference) -> Bool {
+pub fn Viewpoint.finds_steps(self, reference: Reference) -> Bool {
   var named = reference.ranges.flat_map(range => [range.first, range.last])
   named.dedup()
-  named.all(which => not find(runbooks, from, which, reference.place_of(which)).spots.is_empty())
+  named.all(which => not find(@runbooks, @spot, which, reference.place_of(which)).spots.is_empty())
 }
 
 fn unknown_title(key: Str) -> Destination {

@@ -1,5 +1,8 @@
 // Reads the words that name a place in a runbook, such as "step 3b of Rollback", or a link.
+part titled_steps
+
 import unicode
+import ./destinations { Viewpoint }
 import ./markers { Phase, phase_words }
 import ./words { Word, key_at, quote }
 
@@ -23,9 +26,8 @@ pub data Reference {
   ranges: List<Range> = [],
   place: Place,
   end: Size,
-  is_choice: Bool = false,           // only one of the ranges is meant, as in "step 3 or 4"
-  links: List<(Which, Text)> = [],   // each link among the words, and the step that it starts at
-  has_doubtful_title: Bool = false,  // it may only seem to start with one, as "verify step 3" may
+  is_choice: Bool = false,          // only one of the ranges is meant, as in "step 3 or 4"
+  links: List<(Which, Text)> = [],  // each link among the words, and the step that it starts at
 }
 
 pub fn Reference.names_phase(self) -> Bool { @ranges.first()?.first is some(:phase(_)) }
@@ -76,6 +78,8 @@ fn Titles.first_from(self, key: Str) -> Str? {
 }
 
 fn Titles.has(self, key: Str) -> Bool { @first_from(key) == key }
+
+fn Titles.has_heading(self, named: Reference) -> Bool { named.place is :titled(key) and @has(key) }
 
 fn Titles.has_start(self, start: Str) -> Bool {
   @first_from(start) is some(key) and key.starts_with(start)
@@ -312,12 +316,6 @@ fn Reference.only_phase(self) -> Text? {
   if range.first == range.last and range.first is :phase(key) { key } else { none }
 }
 
-// Reads the rest of "Phase 2, step 3".
-fn steps_of_phase(phase: Reference, words: [Word], titles: Titles) -> Reference? {
-  steps = try steps_after_title(words, phase.end, titles, :mention)
-  Reference { ..steps, place: :titled(try phase.only_phase()) }
-}
-
 fn as_phase(word: Str, which: Which) -> Which? {
   :labeled([number]) = which else return none
   :phase(Phase { word, number: try number.parse_digits(10) }.key())
@@ -416,10 +414,9 @@ fn read_qualifier(words: [Word], at: Size, titles: Titles) -> Reference? {
   if key is "" | "runbook" { none } else { Reference { place: :titled(key), end } }
 }
 
-pub fn read_step_reference(words: [Word], from: Size, titles: Titles, lead: Lead) -> Reference? {
-  at = skip_article(words, from)
-  steps = read_steps(words, at, lead)
-    else return read_titled_steps(words, from, titles, lead) else read_phases(words, at, titles)
+// Reads steps that come before any words that say where they are, as in "step 2 of Rollback".
+fn read_steps_first(words: [Word], at: Size, titles: Titles, lead: Lead) -> Reference? {
+  steps = try read_steps(words, at, lead)
   as_linked(steps, words, at) else qualified(steps, words, titles)
 }
 
@@ -427,90 +424,6 @@ pub fn read_step_reference(words: [Word], from: Size, titles: Titles, lead: Lead
 fn as_linked(steps: Reference, words: [Word], start: Size) -> Reference? {
   link = try words[start..steps.end].last_where(word => word.link is not none)?.link
   Reference { ..steps, place: :link(link), links: linked_steps(words, start, steps.end) }
-}
-
-// Reads "Rollback, step 2" as "step 2 of Rollback". The title may be a link.
-pub fn read_titled_steps(words: [Word], from: Size, titles: Titles, lead: Lead) -> Reference? {
-  var at = skip_article(words, from)
-  if key_at(words, at) is "section" | "procedure" { at += 1 }
-  first = try words.get(at)
-  named = if title_key([first]).is_empty() { none } else { read_title(words, at, titles) }
-  heading_end: Size? = if named is some(title) and title.place is :titled(key) and titles.has(key) {
-    title.end
-  } else {
-    none
-  }
-
-  link = first.link else {
-    // Only a jump can be sure that "the upgrade procedure" is meant as a heading.
-    if heading_end is none and lead != :jump { return none }
-    steps = try steps_after_title(words, (try named).end, titles, lead)
-    if steps.place is :link(_) { return steps }
-    has_doubtful_title = read_phase(words, at, titles) is none
-    return Reference { ..steps, place: (try named).place, has_doubtful_title }
-  }
-
-  steps = try if heading_end is some(end)
-      and steps_after_title(words, end, titles, lead) is some(found) {
-    some(found)
-  } else if titles.step_links.has(link) or (lead != :jump and words.get(from - 1)?.link == link) {
-    none
-  } else {
-    steps_after_link(words, at, heading_end else at + 1, titles, lead)
-  }
-
-  // Any other link is on the step's own words.
-  if steps.place is :link(own) and (own != link or titles.step_links.has(link)) { return steps }
-  Reference { ..steps, place: :within_link(link), links: [] }
-}
-
-// A link's words may be any page's title, so that ends where a step is named, from `earliest` on.
-fn steps_after_link(
-  words: [Word],
-  start: Size,
-  earliest: Size,
-  titles: Titles,
-  lead: Lead,
-) -> Reference? {
-  var last = link_end(words, start)
-  if lead != :jump and not names_runbook(try words[start].link, words[start..last], titles) {
-    return none
-  }
-
-  if key_at(words, last) is "procedure" | "section" { last += 1 }
-  for end in earliest..=last {
-    is_unfinished = (words[end - 1].is_mark and key_at(words, end - 1) != ")")
-      or key_at(words, end - 1) is "to" | "from" | "of" | "in" | "with" | "see" | "and" | "or"
-        | "before" | "after"
-    if not is_unfinished and steps_after_title(words, end, titles, lead) is some(steps) {
-      return steps
-    }
-  }
-
-  none
-}
-
-// Reads ", step 2", " step 2", " (step 2)" or " at step 2" where a title ends.
-fn steps_after_title(words: [Word], end: Size, titles: Titles, lead: Lead) -> Reference? {
-  var at = end
-  if key_at(words, at) is "," | "(" { at += 1 }
-  if key_at(words, at) == "at" { at += 1 }
-  if not key_at(words, at).starts_with("step") { return none }
-
-  // "Go to Rollback, step TBD" names a step, but "go to the Rollback step now" doesn't.
-  takes_any_word = lead == :jump and at > end and ends_reference(words, at + 2)
-  spelling: Lead = if lead == :jump and not takes_any_word { :errand } else { lead }
-  found = try read_numbered(words, at, spelling, "step")
-  is_elsewhere = match read_qualifier(words, found.end, titles)?.place {
-    some(:titled(key)) => titles.has(key)
-    some(:within_link(_)) => true
-    else => false
-  }
-
-  if is_elsewhere { return none }
-  steps = as_linked(found, words, at) else found
-  if key_at(words, end) != "(" { return steps }
-  if key_at(words, steps.end) == ")" { Reference { ..steps, end: steps.end + 1 } } else { none }
 }
 
 fn qualified(steps: Reference, words: [Word], titles: Titles) -> Reference {
