@@ -113,68 +113,103 @@ pub fn find(runbooks: [Runbook], from: Spot, which: Which?, place: Place) -> Des
     }
   }
 
-  if which is some(:phase(key)) { return find_phase(runbooks, from, key, place) }
-
-  runbook = runbooks[from.runbook]
   match place {
     :here | :above | :below => {
-      step = which else panic("only a step can be above or below")
-      steps_destination(runbook, from.runbook, runbook.steps_near(from.block, step, place))
+      named = which else panic("only a step or a phase can be above or below")
+      find_near(runbooks[from.runbook], from, named, place)
     }
-    :titled(key) => {
-      blocks = runbook.headings.get(key) else return unknown_title(key)
-      if which is some(step) {
-        return steps_destination(
-          runbook,
-          from.runbook,
-          blocks.flat_map(block => runbook.steps_of_title(block, step)),
-        )
-      }
-
-      headings_destination(from.runbook, blocks)
-    }
+    :titled(key) => find_titled(runbooks[from.runbook], from.runbook, which, key)
     :link(link) | :within_link(link) => {
       index = linked_runbook(runbooks, from.runbook, link)
         else return Destination { is_outside: true }
       target = runbooks[index]
       linked = follow(target.outline, index, from, link)
-      step = which else return linked
       if linked.fault is not none { return linked }
-
-      // A link to "#", or to the very end of a page, leaves the reader to look for the number.
-      [spot] = linked.spots else {
-        near = if index == from.runbook {
-          some(from.block)
-        } else {
-          target.outline.page.block_before(target.outline.owners.size)
-        }
-
-        steps = if near is some(block) { target.steps_near(block, step, :here) } else { [] }
-        return steps_destination(target, index, steps)
+      is_own_link = place is :link(_)
+      match which {
+        none => linked
+        some(:phase(key)) => find_linked_phase(target, index, linked, key, is_own_link)
+        some(step) => find_linked_step(target, index, linked, step, is_own_link, from)
       }
-
-      if place is :link(_) and target.outline.owners[spot.block].step is some(linked_step) {
-        return compare_number(
-          target,
-          spot,
-          linked_step,
-          step,
-          if spot.runbook == from.runbook { from.block } else { spot.block },
-        )
-      }
-
-      // A page that opens with "Overview" has its own steps under a later heading.
-      start = if linked.is_whole_page
-          and target.outline.opening_section(spot.block) is not none
-          and target.outline.steps.first() is some(first) {
-        target.outline.procedures[first.procedure].first_block
-      } else {
-        spot.block
-      }
-
-      steps_destination(target, spot.runbook, target.steps_under(start, step))
     }
   }
+}
+
+fn find_near(runbook: Runbook, from: Spot, which: Which, side: Place) -> Destination {
+  :phase(key) = which else return steps_destination(
+    runbook,
+    from.runbook,
+    runbook.steps_near(from.block, which, side),
+  )
+  headings = runbook.headings.get(key) else []
+  headings_destination(from.runbook, headings.filter(at => is_on_side(at, from.block, side)))
+}
+
+// Looks under each heading that has the title, in the runbook at `index`.
+fn find_titled(runbook: Runbook, index: Size, which: Which?, title: Str) -> Destination {
+  blocks = runbook.headings.get(title) else return unknown_title(title)
+  match which {
+    none => headings_destination(index, blocks)
+    some(:phase(key)) =>
+      headings_destination(index, blocks.flat_map(block => runbook.headings_under(block, key)))
+    some(step) => steps_destination(
+      runbook,
+      index,
+      blocks.flat_map(block => runbook.steps_of_title(block, step)),
+    )
+  }
+}
+
+// `linked` is where a link goes in `target`, which is the runbook at `index`. `is_own_link` says
+// that the link is on the phase's own words, and not on those of a place that has it.
+fn find_linked_phase(
+  target: Runbook,
+  index: Size,
+  linked: Destination,
+  key: Str,
+  is_own_link: Bool,
+) -> Destination {
+  if is_own_link and linked.spots.size == 1 { return linked }
+  under = linked.spots.flat_map(spot => target.headings_under(spot.block, key))
+  headings_destination(
+    index,
+    if under.is_empty() { target.headings.get(key) else [] } else { under },
+  )
+}
+
+// The same for a step.
+fn find_linked_step(
+  target: Runbook,
+  index: Size,
+  linked: Destination,
+  step: Which,
+  is_own_link: Bool,
+  from: Spot,
+) -> Destination {
+  outline = target.outline
+  reader: Size? = if index == from.runbook { from.block } else { none }
+
+  // A link to "#", or to the very end of a page, leaves the reader to look for the number.
+  [spot] = linked.spots else {
+    near = reader else outline.page.block_before(outline.owners.size)
+    steps = if near is some(block) { target.steps_near(block, step, :here) } else { [] }
+    return steps_destination(target, index, steps)
+  }
+
+  if is_own_link and outline.owners[spot.block].step is some(linked_step) {
+    return compare_number(target, spot, linked_step, step, reader else spot.block)
+  }
+
+  // A page that opens with "Overview" has its own steps under a later heading.
+  start = if linked.is_whole_page
+      and outline.opening_section(spot.block) is not none
+      and outline.steps.first() is some(first) {
+    outline.procedures[first.procedure].first_block
+  } else {
+    spot.block
+  }
+
+  steps_destination(target, index, target.steps_under(start, step))
 }
 
 // Where a reader is, and the titles that they can be sent to from there.
@@ -195,42 +230,27 @@ fn unknown_title(key: Str) -> Destination {
   }
 }
 
-fn headings_destination(index: Size, blocks: [Size]) -> Destination {
-  fault: Fault? = match blocks.size {
-    0 => :missing_heading
+// Exactly one of the spots is wanted. `missing` is the fault if there are none.
+fn Destination.among(take spots: List<Spot>, missing: Fault) -> Destination {
+  fault: Fault? = match spots.size {
+    0 => missing
     1 => none
     else => :ambiguous
   }
 
-  Destination { spots: blocks.map(block => Spot { runbook: index, block }), fault }
+  Destination { spots, fault }
 }
 
-fn find_phase(runbooks: [Runbook], from: Spot, key: Str, place: Place) -> Destination {
-  runbook = runbooks[from.runbook]
-  match place {
-    :here | :above | :below => {
-      named = runbook.headings.get(key) else []
-      headings_destination(from.runbook, named.filter(at => is_on_side(at, from.block, place)))
-    }
-    :titled(title) => {
-      blocks = runbook.headings.get(title) else return unknown_title(title)
-      headings_destination(from.runbook, blocks.flat_map(at => runbook.headings_under(at, key)))
-    }
-    :link(link) | :within_link(link) => {
-      index = linked_runbook(runbooks, from.runbook, link)
-        else return Destination { is_outside: true }
-      target = runbooks[index]
-      linked = follow(target.outline, index, from, link)
-      if linked.fault is not none { return linked }
-      if place is :link(_) and linked.spots.size == 1 { return linked }
+fn headings_destination(index: Size, blocks: [Size]) -> Destination {
+  Destination.among(blocks.map(block => Spot { runbook: index, block }), :missing_heading)
+}
 
-      under = linked.spots.flat_map(spot => target.headings_under(spot.block, key))
-      headings_destination(
-        index,
-        if under.is_empty() { target.headings.get(key) else [] } else { under },
-      )
-    }
-  }
+fn steps_destination(runbook: Runbook, index: Size, steps: [Size]) -> Destination {
+  Destination.among(step_spots(runbook, index, steps), :missing_step)
+}
+
+fn step_spots(runbook: Runbook, index: Size, steps: [Size]) -> List<Spot> {
+  steps.map(step => Spot { runbook: index, block: runbook.outline.steps[step].first_block })
 }
 
 // The headings with this key that are in the block's section, if it's a heading.
@@ -239,20 +259,6 @@ fn Runbook.headings_under(self, block: Size, key: Str) -> List<Size> {
   if blocks[block].heading_level() is none { return [] }
   end = sections.end_of(blocks, block)
   (@headings.get(key) else []).filter(at => block <= at < end)
-}
-
-fn step_spots(runbook: Runbook, index: Size, steps: [Size]) -> List<Spot> {
-  steps.map(step => Spot { runbook: index, block: runbook.outline.steps[step].first_block })
-}
-
-fn steps_destination(runbook: Runbook, index: Size, steps: [Size]) -> Destination {
-  fault: Fault? = match steps.size {
-    0 => :missing_step
-    1 => none
-    else => :ambiguous
-  }
-
-  Destination { spots: step_spots(runbook, index, steps), fault }
 }
 
 // A link that says "step 4" and goes to step 5 sends some readers to each.
