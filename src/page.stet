@@ -1,11 +1,11 @@
 // A page as its reader sees it: a flat list of headings, step numbers and paragraphs.
 import html
 import html/appearance
+import ./contexts { Context, Edge }
 import ./line_numbers
-import ./navigation
 import ./nesting
 import ./numbering { Counting, Format }
-import ./style { Display, Marker, Sheet }
+import ./style { Sheet, Style }
 import ./tokens { Characters, StartTag, Token }
 
 // Text from one line of the source. A line break in it is one that the reader sees.
@@ -84,32 +84,6 @@ pub data Page {
   uncertain_line: Size? = none,  // the first list whose numbers may not be the browser's
   footnote_ids: Set<Text> = Set(),  // the ids that are on or in an element for footnotes
 }
-
-// What ends where an element starts, and again where it ends.
-type Edge = nothing | line_of_code | block | block_of_navigation
-
-// What an element passes on to its contents.
-type Context {
-  edge: Edge = :nothing,  // this one is the element's own
-  kind: Kind = :paragraph,
-  depth: Size = 0,
-  list: Size = 0,
-  marker: Marker = :bullet,
-  link: Text? = none,
-  is_code: Bool = false,
-  is_hidden: Bool = false,
-  is_struck: Bool = false,
-  is_line_number: Bool = false,
-  is_navigation: Bool = false,
-  is_in_table: Bool = false,
-  holds_footnotes: Bool = false,   // it's on or in an element whose class says so
-  is_footnote_list: Bool = false,  // the innermost list is in such an element
-  footnote: Size? = none,          // the block of the footnote that it's in
-}
-
-fn Context.is_plain(self) -> Bool { @depth == 0 and not @is_in_table and not @holds_footnotes }
-
-fn Context.is_read(self) -> Bool { not (@is_hidden or @is_struck or @is_line_number) }
 
 // `blocks` has each item's block, or none for an item that's counted but shows no number.
 type OpenList { counting: Counting = Counting {}, blocks: List<Size?> = [] }
@@ -201,15 +175,6 @@ fn Reader.close_to(edit self, kept: Size) {
   @contexts.truncate(kept + 1)
 }
 
-fn edge_of(name: Str, display: Display, context: Context) -> Edge {
-  if context.is_navigation {
-    return if nesting.is_block(name) { :block_of_navigation } else { :nothing }
-  }
-
-  if nesting.is_block(name) and not (context.is_code and name is "div" | "p") { return :block }
-  if context.is_code and display is :block | :list_item { :line_of_code } else { :nothing }
-}
-
 // A line that's empty so far isn't ended, since a browser shows no line for it.
 fn Reader.cross(edit self, edge: Edge) {
   if edge is :block | :line_of_code { @is_between_lines = false }
@@ -233,48 +198,44 @@ fn Reader.start(edit self, tag: StartTag, is_line_number: Bool = false) {
   @close_to(nesting.open_before_start(@open, tag.name))
   @open.push(tag)
   style = @sheet.style_of(@open)
-  var context = Context { ..@context(), edge: :nothing }
-  context.is_hidden = context.is_hidden or style.display == :hidden
-  context.is_struck = context.is_struck or style.is_struck
-  context.marker = style.marker else context.marker
-  if tag.has_class(name => name is "footnote" | "footnotes") { context.holds_footnotes = true }
-  if nesting.is_code(tag.name) { context.is_code = true }
-  if is_line_number { context.is_line_number = true }
-  starts_footnote = tag.name == "li" and context.is_footnote_list and context.footnote is none
-  if starts_footnote {
-    context.is_navigation = false
-  } else if not context.is_navigation and navigation.is_marked(tag) {
-    // It keeps the words on either side apart, but doesn't end their sentence.
-    @add_text(" ", tag.line, context, is_filler: true)
-    @is_in_navigation = false
-    context.is_navigation = true
-  }
-
-  if context.is_line_number and not context.is_hidden {
-    @add_anchors(tag, context)
-  } else if not context.is_hidden {
-    context.edge = edge_of(tag.name, style.display, context)
-    @cross(context.edge)
-    if tag.name is "ol" | "li" and not context.is_navigation { @place_waiting() }
-    @add_anchors(tag, context)
-    @enter(tag, edit context)
-    if starts_footnote {
-      @add_footnote(tag, edit context)
-    } else if not context.is_footnote_list {
-      is_item = style.display == :list_item or (tag.name == "li" and style.uses_counters)
-      if is_item { @add_item(tag, style.uses_counters, edit context) }
-
-      is_unclear = style.uses_counters or style.is_uncertain or context.marker == :unknown
-      if is_unclear
-          and not context.is_navigation
-          and tag.name is "ol" | "li"
-          and @open.any(each => each.name == "ol") {
-        @page.uncertain_line = @page.uncertain_line else tag.line
-      }
+  var context = @context().inside(tag, style, is_line_number)
+  if context.is_navigation and not @context().is_navigation { @start_navigation(tag.line, context) }
+  if not context.is_hidden {
+    // A line's number isn't read, though a link may lead to it.
+    if context.is_line_number {
+      @add_anchors(tag, context)
+    } else {
+      @show(tag, style, edit context)
     }
   }
 
   if html.is_void(tag.name) { _ = @open.pop() } else { @contexts.push(context) }
+}
+
+// It keeps the words on either side apart, but doesn't end their sentence.
+fn Reader.start_navigation(edit self, line: Size, context: Context) {
+  @add_text(" ", line, Context { ..context, is_navigation: false }, is_filler: true)
+  @is_in_navigation = false
+}
+
+// Starts an element that's displayed.
+fn Reader.show(edit self, tag: StartTag, style: Style, edit context: Context) {
+  @cross(context.edge)
+  if tag.name is "ol" | "li" and not context.is_navigation { @place_waiting() }
+  @add_anchors(tag, context)
+  @enter(tag, edit context)
+  if context.starts_footnote(tag) { @add_footnote(tag, edit context) }
+  if context.is_footnote_list { return }
+
+  is_item = style.display == :list_item or (tag.name == "li" and style.uses_counters)
+  if is_item { @count_item(tag, edit context) }
+
+  // Navigation has no steps, so its numbers don't matter.
+  if context.is_navigation { return }
+  if is_item and @format_of(style, context) is some(format) { @add_step(tag, format, edit context) }
+  if @has_unclear_number(tag, style, context) {
+    @page.uncertain_line = @page.uncertain_line else tag.line
+  }
 }
 
 fn Reader.add_anchors(edit self, tag: StartTag, context: Context) {
@@ -316,9 +277,7 @@ fn Reader.enter(edit self, tag: StartTag, edit context: Context) {
         list.counting.is_reversed = tag.get("reversed") is not none
       }
 
-      context.list = @lists.size
-      if context.holds_footnotes or not context.is_navigation { context.depth += 1 }
-      context.is_footnote_list = context.holds_footnotes
+      context.enter_list(@lists.size)
       @lists.push(list)
     }
     "pre" => context.kind = :code
@@ -387,30 +346,45 @@ fn Reader.place_waiting(edit self) {
   @page.blocks.push(Block { kind: :paragraph, depth, line, spans: replace(edit @waiting, []) })
 }
 
-fn Reader.add_item(edit self, tag: StartTag, uses_counters: Bool, edit context: Context) {
-  // Where the page draws the markers itself, the list's own numbers are the best guess.
-  format: Format? = match context.marker {
-    :number(format) => format
-    :unknown if @open.any(each => each.name == "ol") => :decimal
-    :blank if uses_counters => :decimal
-    :unknown | :blank | :bullet => none
-  }
-
+// Every item takes a number, but it's read as a bullet unless it's then made a step.
+fn Reader.count_item(edit self, tag: StartTag, edit context: Context) {
   edit list = @lists[context.list]
   list.counting.values.push(integer_attribute(tag, "value"))
-  if format is some(shown) and not context.is_navigation {
-    list.blocks.push(@page.blocks.size)
-    context.depth = max(context.depth, 1)
-    context.kind = :paragraph
+  list.blocks.push(none)
+  context.kind = :bullet
+}
 
-    // The ordinal is set at the end, since a reversed list's depends on the items still to come.
-    number = Number { origin: :list(context.list), format: shown, ordinal: 0 }
-    @page.blocks.push(Block { kind: :step(number), depth: context.depth, line: tag.line })
-    @is_in_block = false
-  } else {
-    list.blocks.push(none)
-    context.kind = :bullet
+fn Reader.is_in_numbered_list(self) -> Bool { @open.any(each => each.name == "ol") }
+
+// Returns none if the item shows no number. Where the page draws the markers itself, the list's own
+// numbers are the best guess.
+fn Reader.format_of(self, style: Style, context: Context) -> Format? {
+  match context.marker {
+    :number(format) => format
+    :unknown if @is_in_numbered_list() => :decimal
+    :blank if style.uses_counters => :decimal
+    :unknown | :blank | :bullet => none
   }
+}
+
+// Whether CSS that isn't understood may change the numbers of this list or item.
+fn Reader.has_unclear_number(self, tag: StartTag, style: Style, context: Context) -> Bool {
+  (style.uses_counters or style.is_uncertain or context.marker == :unknown)
+    and tag.name is "ol" | "li"
+    and @is_in_numbered_list()
+}
+
+// Makes a step of the item that's just been counted.
+fn Reader.add_step(edit self, tag: StartTag, format: Format, edit context: Context) {
+  context.depth = max(context.depth, 1)
+  context.kind = :paragraph
+
+  // The ordinal is set at the end, since a reversed list's depends on the items still to come.
+  number = Number { origin: :list(context.list), format, ordinal: 0 }
+  edit items = @lists[context.list].blocks
+  items[items.size - 1] = @page.blocks.size
+  @page.blocks.push(Block { kind: :step(number), depth: context.depth, line: tag.line })
+  @is_in_block = false
 }
 
 fn Reader.add_characters(edit self, characters: Characters) {
