@@ -17,12 +17,12 @@ pub fn put_back(take page: Page) -> Page {
   if page.navigation.is_empty() { return page }
 
   var blocks = List<Block>(), places = List<Size>()
-  by_place = page.navigation.group_by(aside => aside.before)
+  by_place = page.navigation.group_by(piece => piece.before)
   for at in 0..=page.blocks.size {
     next: read Block? = page.blocks.get(at)
     least_depth = (next?.depth else 0) - if next?.kind is some(:step(_)) { 1 } else { 0 }
-    for aside in by_place.get(at) else [] {
-      blocks.push(Block { ..aside.block, depth: max(aside.block.depth, least_depth) })
+    for piece in by_place.get(at) else [] {
+      blocks.push(Block { ..piece.block, depth: max(piece.block.depth, least_depth) })
     }
 
     places.push(blocks.size)

@@ -1,12 +1,13 @@
 // A page as its reader sees it: a flat list of headings, step numbers and paragraphs.
 import html
 import html/appearance
-import ./contexts { Context, Edge }
+import ./contexts { Context }
 import ./line_numbers
 import ./nesting
 import ./numbering { Counting, Format }
 import ./style { Sheet, Style }
 import ./tokens { Characters, StartTag, Token }
+import ./writers { Content, NavigationWriter, TextWriter }
 
 // Text from one line of the source. A line break in it is one that the reader sees.
 // `source` is the address of a picture or a frame that's there.
@@ -73,11 +74,11 @@ pub data Block {
 }
 
 // Some navigation, and the block that it comes before.
-pub data Aside { before: Size, block: Block }
+pub data NavigationBlock { before: Size, block: Block }
 
 pub data Page {
   blocks: List<Block> = [],
-  navigation: List<Aside> = [],  // until navigation.stet puts it among the blocks
+  navigation: List<NavigationBlock> = [],  // until navigation.stet puts it among the blocks
   anchors: Map<Text, Size> = Map(),  // the block for each id, or the number of blocks for the end
   anchor_lines: Map<Text, Size> = Map(),  // how many <br>s are above an id in its paragraph
   heading_ids: Set<Text> = Set(),  // the ids that are just after a heading, but stand for it
@@ -90,15 +91,12 @@ type OpenList { counting: Counting = Counting {}, blocks: List<Size?> = [] }
 
 type Reader {
   sheet: Sheet,
-  page: Page = Page {},
+  page: Page = Page {},  // all but its blocks, which the writers have until the end
+  text: TextWriter = TextWriter.new(),
+  navigation: NavigationWriter = NavigationWriter.new(),
   open: List<StartTag> = [],
   contexts: List<Context> = [Context {}],  // the page's, and then one for each open element
-  lists: List<OpenList> = [OpenList {}],  // the first is for items that are in no list
-  is_in_block: Bool = false,  // whether more text goes into the last block
-  breaks: Size = 0,  // how many <br>s that block has
-  is_in_navigation: Bool = false,  // whether more navigation goes into its own last block
-  is_between_lines: Bool = false,  // an element that's a line of code has just ended
-  waiting: List<Span> = [],  // pictures and links with no words, which have no block yet
+  lists: List<OpenList> = [OpenList {}],   // the first is for items that are in no list
 }
 
 pub fn Page.of(tokens: [Token]) -> Page {
@@ -118,15 +116,15 @@ pub fn Page.of(tokens: [Token]) -> Page {
   }
 
   reader.close_to(0)
-  reader.place_waiting()
+  reader.text.place_waiting()
   for list in reader.lists {
     for at, ordinal in list.counting.ordinals() {
       block = list.blocks[at] else continue
-      if edit reader.page.blocks[block].kind is :step(number) { number.ordinal = ordinal }
+      if edit reader.text.blocks[block].kind is :step(number) { number.ordinal = ordinal }
     }
   }
 
-  reader.page
+  Page { ..take reader.page, blocks: take reader.text.blocks, navigation: reader.navigation.blocks }
 }
 
 fn first_tag(tokens: [Token], name: Str) -> StartTag {
@@ -159,34 +157,33 @@ fn style_sheet(tokens: [Token]) -> Sheet {
 
 fn Reader.context(self) -> read Context { @contexts[@contexts.size - 1] }
 
+fn Reader.write(edit self, content: Content, line: Size, context: Context) {
+  if not context.is_read() { return }
+  if context.is_navigation {
+    @navigation.add(content, line, context, before: @text.blocks.size)
+  } else {
+    @text.add(content, line, context)
+  }
+}
+
+// Whether a step's text may start or end with the element.
+fn bounds_step(tag: StartTag, context: Context) -> Bool {
+  tag.name is "ol" | "li" and not context.is_navigation
+}
+
 fn Reader.close_to(edit self, kept: Size) {
   for at in reverse kept..@open.size {
-    if @open[at].name == "a" { @keep_link(@open[at].line, copy @contexts[at + 1]) }
-    if @open[at].name is "ol" | "li" and not @contexts[at + 1].is_navigation { @place_waiting() }
+    if @open[at].name == "a" { @end_link(@open[at].line, copy @contexts[at + 1]) }
+    if bounds_step(@open[at], @contexts[at + 1]) { @text.place_waiting() }
   }
 
-  for at in kept..@open.size {
-    edge = @contexts[at + 1].edge
-    @cross(edge)
-    if edge == :line_of_code { @is_between_lines = true }
+  for context in @contexts[kept + 1..] {
+    @text.leave(context.edge)
+    @navigation.cross(context.edge)
   }
 
   @open.truncate(kept)
   @contexts.truncate(kept + 1)
-}
-
-// A line that's empty so far isn't ended, since a browser shows no line for it.
-fn Reader.cross(edit self, edge: Edge) {
-  if edge is :block | :line_of_code { @is_between_lines = false }
-  if edge is :block | :block_of_navigation { @is_in_navigation = false }
-  if edge == :block { @is_in_block = false }
-  if edge == :line_of_code
-      and @is_in_block
-      and edit @page.blocks[@page.blocks.size - 1].spans.last() is some(last)
-      and last.is_code
-      and not last.text.ends_with("\n") {
-    last.text.add("\n")
-  }
 }
 
 // A browser ignores a number that doesn't fit in 32 bits.
@@ -214,17 +211,22 @@ fn Reader.start(edit self, tag: StartTag, is_line_number: Bool = false) {
 
 // It keeps the words on either side apart, but doesn't end their sentence.
 fn Reader.start_navigation(edit self, line: Size, context: Context) {
-  @add_text(" ", line, Context { ..context, is_navigation: false }, is_filler: true)
-  @is_in_navigation = false
+  if context.is_read() { @text.add(:filler(" "), line, context) }
+  @navigation.end_block()
 }
 
 // Starts an element that's displayed.
 fn Reader.show(edit self, tag: StartTag, style: Style, edit context: Context) {
-  @cross(context.edge)
-  if tag.name is "ol" | "li" and not context.is_navigation { @place_waiting() }
+  @text.enter(context.edge)
+  @navigation.cross(context.edge)
+  if bounds_step(tag, context) { @text.place_waiting() }
   @add_anchors(tag, context)
   @enter(tag, edit context)
-  if context.starts_footnote(tag) { @add_footnote(tag, edit context) }
+  if context.starts_footnote(tag) {
+    context.footnote =
+      @text.add_block(Block { kind: :footnote, depth: context.depth - 1, line: tag.line })
+  }
+
   if context.is_footnote_list { return }
 
   is_item = style.display == :list_item or (tag.name == "li" and style.uses_counters)
@@ -239,14 +241,15 @@ fn Reader.show(edit self, tag: StartTag, style: Style, edit context: Context) {
 }
 
 fn Reader.add_anchors(edit self, tag: StartTag, context: Context) {
-  is_in_block = @is_in_block and not context.is_navigation
-  block = context.footnote else (@page.blocks.size - if is_in_block { 1 } else { 0 })
+  // A link to a place in navigation leads to the text that comes after it.
+  is_in_block = @text.is_open and not context.is_navigation
+  block = context.footnote else (@text.blocks.size - if is_in_block { 1 } else { 0 })
   for written in [tag.get("id"), if tag.name == "a" { tag.get("name") } else { none }] {
     id = written else continue
     if @page.anchors.has(id) { continue }
     @page.anchors[id] = block
-    if is_in_block and @page.blocks[block].kind == :paragraph and @page.blocks[block].is_plain {
-      @page.anchor_lines[id] = @breaks
+    if is_in_block and @text.blocks[block].kind == :paragraph and @text.blocks[block].is_plain {
+      @page.anchor_lines[id] = @text.breaks
     }
 
     if @is_after_heading(tag, id) { @page.heading_ids.add(id) }
@@ -259,13 +262,8 @@ fn Reader.is_after_heading(self, tag: StartTag, id: Str) -> Bool {
   id.starts_with("user-content-")
     and tag.get("href") is not none
     and @open.get(@open.size - 2)?.name == "div"
-    and not @is_in_block
-    and @page.blocks.last()?.kind is some(:heading(_))
-}
-
-fn Reader.add_footnote(edit self, tag: StartTag, edit context: Context) {
-  context.footnote = @page.blocks.size
-  @page.blocks.push(Block { kind: :footnote, depth: context.depth - 1, line: tag.line })
+    and not @text.is_open
+    and @text.blocks.last()?.kind is some(:heading(_))
 }
 
 fn Reader.enter(edit self, tag: StartTag, edit context: Context) {
@@ -289,61 +287,22 @@ fn Reader.enter(edit self, tag: StartTag, edit context: Context) {
     }
     "table" => context.is_in_table = true
     "tr" => context.kind = :row
-    "td" | "th" =>
-      @add_text(" : ", tag.line, Context { ..context, is_code: false }, is_filler: true)
-    "br" => @add_text("\n", tag.line, context, is_filler: true)
+    "td" | "th" => @write(:filler(" : "), tag.line, Context { ..context, is_code: false })
+    "br" => @write(:filler("\n"), tag.line, context)
     else => if nesting.heading_level(tag.name) is some(level) and context.depth == 0 {
       context.kind = :heading(level)
     }
   }
 }
 
-// A link round a picture or an icon has no words, but may name a host or cite a footnote.
-fn Reader.keep_link(edit self, line: Size, context: Context) {
-  link = context.link else return
-  latest = if context.is_navigation { @page.navigation.last()?.block } else { @page.blocks.last() }
-  is_kept =
-    latest is some(last) and last.spans.last_where(span => span.source is none)?.link == link
-  if not is_kept {
-    @add_wordless(Span { text: " ", line, link: context.link }, context)
-  }
-}
-
 fn Reader.add_picture(edit self, tag: StartTag, context: Context) {
   source = tag.get("src")?.trim() else return
   if source.first_bytes(5).equals_no_case_ascii("data:") { return }
-  @add_wordless(Span { text: " ", line: tag.line, source }, context)
+  @write(:picture(source), tag.line, context)
 }
 
-// It joins any text before it, since a block of its own would come between an "if" and its
-// "otherwise". If there's none, it waits for the text after it.
-fn Reader.add_wordless(edit self, take span: Span, context: Context) {
-  if not context.is_read() { return }
-  if context.is_navigation {
-    @open_navigation(span.line, context)
-    @page.navigation[@page.navigation.size - 1].block.spans.push(span)
-  } else if edit @page.blocks.last() is some(block)
-      and block.kind is not :step(_)
-      and (block.kind == :footnote) == (context.footnote is not none) {
-    block.spans.push(Span { ..span, is_code: context.is_code })
-  } else {
-    @waiting.push(span)
-  }
-}
-
-// Starts a block of navigation, unless one is under way.
-fn Reader.open_navigation(edit self, line: Size, context: Context) {
-  if @is_in_navigation { return }
-  block = Block { kind: :navigation, depth: context.depth, line }
-  @page.navigation.push(Aside { before: @page.blocks.size, block })
-  @is_in_navigation = true
-}
-
-// Gives the waiting spans a block of their own, since their step has no text for them to join.
-fn Reader.place_waiting(edit self) {
-  line = @waiting.first()?.line else return
-  depth = @page.blocks.last()?.depth else 0
-  @page.blocks.push(Block { kind: :paragraph, depth, line, spans: replace(edit @waiting, []) })
+fn Reader.end_link(edit self, line: Size, context: Context) {
+  if context.link is some(link) { @write(:end_of_link(link), line, context) }
 }
 
 // Every item takes a number, but it's read as a bullet unless it's then made a step.
@@ -382,9 +341,8 @@ fn Reader.add_step(edit self, tag: StartTag, format: Format, edit context: Conte
   // The ordinal is set at the end, since a reversed list's depends on the items still to come.
   number = Number { origin: :list(context.list), format, ordinal: 0 }
   edit items = @lists[context.list].blocks
-  items[items.size - 1] = @page.blocks.size
-  @page.blocks.push(Block { kind: :step(number), depth: context.depth, line: tag.line })
-  @is_in_block = false
+  items[items.size - 1] =
+    @text.add_block(Block { kind: :step(number), depth: context.depth, line: tag.line })
 }
 
 fn Reader.add_characters(edit self, characters: Characters) {
@@ -393,55 +351,12 @@ fn Reader.add_characters(edit self, characters: Characters) {
   lines = characters.text.split('\n').list()
   for at, line in lines {
     text = if at < lines.size - 1 { "{line}{line_end}" } else { "{line}" }
-    @add_text(text, characters.line + at, context, is_filler: line.is_blank())
-  }
-}
-
-// Filler, such as a space, can separate words but doesn't start a block.
-fn Reader.add_text(edit self, text: Str, line: Size, context: Context, is_filler: Bool) {
-  if not context.is_read() or text.is_empty() { return }
-  if context.is_navigation {
-    if is_filler and not @is_in_navigation { return }
-    @open_navigation(line, context)
-    return @page.navigation[@page.navigation.size - 1].block.add_text(text, line, context)
-  }
-
-  if is_filler and (not @is_in_block or (@is_between_lines and context.is_code)) { return }
-  @is_between_lines = false
-  if not @is_in_block and context.footnote is some(block) {
-    @page.blocks[block].spans.push(Span { text: "\n", line })
-    @is_in_block = true
-  } else if not @is_in_block {
-    // Markdown converters often close a list just before a step's code block.
-    follows_list = context.kind == :code and @page.blocks.last() is some(last) and last.depth > 0
-    depth = if follows_list { max(context.depth, 1) } else { context.depth }
-    spans = replace(edit @waiting, [])
-    @page.blocks.push(Block {
-      kind: context.kind,
-      depth,
-      line,
-      spans,
-      is_plain: context.is_plain(),
-    })
-
-    @is_in_block = true
-    @breaks = 0
-  }
-
-  if text == "\n" { @breaks += 1 }
-  @page.blocks[@page.blocks.size - 1].add_text(text, line, context)
-}
-
-// Markup such as syntax highlighting mustn't split a word.
-fn Block.add_text(edit self, text: Str, line: Size, context: Context) {
-  edit spans = @spans
-  if spans.last() is some(last)
-      and last.is_code == context.is_code
-      and last.link == context.link
-      and (last.line == line or not last.text[last.text.size - 1].is_space()) {
-    spans[spans.size - 1].text.add(text)
-  } else {
-    spans.push(Span { text, line, is_code: context.is_code, link: context.link })
+    if text.is_empty() { continue }
+    @write(
+      if line.is_blank() { :filler(text) } else { :words(text) },
+      characters.line + at,
+      context,
+    )
   }
 }
 

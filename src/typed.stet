@@ -1,7 +1,7 @@
 // Gives the steps whose numbers are typed the blocks that a list's items would have, so that the
 // rest of the program reads both in the same way.
 import ./markers { Marker, has_words }
-import ./page { Aside, Block, Heading, Number, Page, Span, Typed }
+import ./page { Block, Heading, NavigationBlock, Number, Page, Span, Typed }
 import ./references { title_key }
 import ./words
 
@@ -17,11 +17,14 @@ type Writer {
 pub fn find_steps(take page: Page) -> Page {
   var writer = Writer {}
   var places = List<List<Size>>()  // for each of the page's blocks, where each of its lines went
-  var navigation = List<Aside>()
+  var navigation = List<NavigationBlock>()
   for at in 0..=page.blocks.size {
-    while page.navigation.get(navigation.size) is some(aside) and aside.before == at {
-      depth = aside.block.depth + writer.open.size
-      navigation.push(Aside { before: writer.blocks.size, block: Block { ..aside.block, depth } })
+    while page.navigation.get(navigation.size) is some(piece) and piece.before == at {
+      depth = piece.block.depth + writer.open.size
+      navigation.push(NavigationBlock {
+        before: writer.blocks.size,
+        block: Block { ..piece.block, depth },
+      })
     }
 
     block = page.blocks.get(at) else break
