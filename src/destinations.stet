@@ -88,7 +88,6 @@ pub type Fault =
   | broken_link
   | ambiguous     // the spots are all that it could mean
   | wrong_number  // the first spot is where the link goes, and any others have the number
-  | out_of_order  // a step's own typed number, where the spot is the step that it follows
 
 // If `is_outside`, it's in a page that isn't being checked.
 // If `is_whole_page`, its spot is only where that page starts.

@@ -31,7 +31,7 @@ pub data Node {
   is_repeated: Bool = false,
 }
 
-// A reference at this node doesn't lead to exactly one place, or a step's own number is wrong.
+// A reference at this node doesn't lead to exactly one place.
 pub data BadReference { node: Size, quote: Text, line: Size, fault: Fault, spots: List<Spot> }
 
 // The nodes are in the order of the text, and then come the copies. The graph starts at each
@@ -53,6 +53,12 @@ pub data Flow {
 
 // The node of the text that this one is, or is a copy of.
 pub fn Flow.original(self, node: Size) -> Size { @nodes[node].copy_of else node }
+
+// The node of the step whose first block is at the spot.
+pub fn Flow.step_node(self, spot: Spot) -> Size {
+  entry = @entries.get(spot) else panic("every block has a node")
+  entry + (@nodes[entry..].find_where(node => node.kind is :step(_)) else panic("it's a step"))
+}
 
 // What a choice can still take in.
 type Reach =
@@ -113,8 +119,8 @@ type Builder {
 }
 
 pub fn Flow.of(runbooks: [Runbook], pairs: Pairs) -> Flow {
-  // No wrong number and no reference to a missing step or phase is dropped, whatever its verb and
-  // even if no route gets to it.
+  // No reference to a missing step or phase is dropped, whatever its verb and even if no route gets
+  // to it.
   claim if succeeds {
     every index in 0..runbooks.size { notes_runbook(runbooks, pairs, index, result.bad_references) }
   }
@@ -262,8 +268,7 @@ fn Builder.add_block(edit self, titles: Titles) {
 
       // A reader who skips the step leaves from its entry, before the step itself.
       @entries[@spot] = @pass()
-      node = @pass(:step(step))
-      if outline.is_misnumbered(step) { @note_wrong_number(node, step) }
+      _ = @pass(:step(step))
     }
     :paragraph | :bullet | :row | :code => {
       parts = conditions.read(block, titles, @pairs, @runbooks, @spot)
@@ -305,22 +310,6 @@ fn Builder.add_navigation(edit self, parts: [Part]) {
 fn Builder.add_detour(edit self, from: Size, detour: Detour) {
   @next[@detours.get(from) else from].push(detour.first)
   @detours[from] = detour.last
-}
-
-fn Builder.note_wrong_number(edit self, node: Size, step: Size) {
-  claim (old @bad_references).is_prefix_of(@bad_references)
-  claim has_wrong_number(@bad_references, @runbooks[@spot.runbook], step)
-
-  runbooks = @runbooks
-  outline = runbooks[@spot.runbook].outline
-  previous = outline.steps[step].previous else panic("the first step may have any number")
-  @bad_references.push(BadReference {
-    node,
-    quote: outline.steps[step].name,
-    line: outline.line_of(step),
-    fault: :out_of_order,
-    spots: [Spot { ..@spot, block: outline.steps[previous].first_block }],
-  })
 }
 
 // A heading gives no instructions, but a footnote that it cites may.

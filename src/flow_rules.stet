@@ -53,24 +53,7 @@ spec fn notes_instructions(
   }
 }
 
-// If a step starts at the block and its typed number is out of order, that's been noted.
-spec fn notes_number(runbook: Runbook, block: Size, noted: [BadReference]) -> Bool {
-  if runbook.outline.page.blocks.get(block)?.kind is some(:step(_))
-      and runbook.outline.owners.get(block)?.step is some(step) {
-    if runbook.outline.is_misnumbered(step) returns true { has_wrong_number(noted, runbook, step) }
-  }
-}
-
-spec fn has_wrong_number(noted: [BadReference], runbook: Runbook, step: Size) -> Bool {
-  runbook.outline.steps.get(step) is some(wrong) and any bad in noted {
-    bad.fault == :out_of_order
-      and bad.quote == wrong.name
-      and runbook.outline.page.blocks.get(wrong.first_block)?.line == bad.line
-  }
-}
-
-// Every reference in the block to a step or a phase that isn't there has been noted, and so has a
-// wrong number.
+// Every reference in the block to a step or a phase that isn't there has been noted.
 spec fn notes_block(
   runbooks: [Runbook],
   declared: Pairs,
@@ -82,11 +65,10 @@ spec fn notes_block(
 
   if runbooks.get(spot.runbook) is some(runbook)
       and runbook.outline.page.blocks.get(spot.block) is some(block) {
-    if block.kind is :heading(_) | :inner_heading(_) | :step(_) | :footnote {
-      notes_number(runbook, spot.block, noted)
-    } else if conditions.read(block, titles, declared, runbooks, spot) returns parts {
-      every each in parts { notes_instructions(runbooks, spot, each.instructions, noted) }
-    }
+    block.kind is :heading(_) | :inner_heading(_) | :step(_) | :footnote
+      or if conditions.read(block, titles, declared, runbooks, spot) returns parts {
+        every each in parts { notes_instructions(runbooks, spot, each.instructions, noted) }
+      }
   }
 }
 

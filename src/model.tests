@@ -145,6 +145,7 @@ test "the problems are those that a simulated reader meets" (steps: List<Step>, 
       :still_paused(_) => "{quote} until {path[path.size - 1]}"
       :retired_host(_) => "host at {problem.line - 1}"
       :bad_reference(_) => "missing at {problem.line - 1}"
+      :misnumbered(_) => "wrong number at {problem.line - 1}"
       :unreachable(_) => "unreachable at {problem.line - 1}"
       :endless_loop => "loop"
     })

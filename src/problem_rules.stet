@@ -93,6 +93,20 @@ spec fn reports_reference(problems: [Problem], bad: BadReference) -> Bool {
   }
 }
 
+spec fn reports_number(problems: [Problem], outline: Outline, step: Size) -> Bool {
+  if outline.is_misnumbered(step) returns true {
+    outline.steps.get(step) is some(wrong) and any problem in problems {
+      problem.kind is :misnumbered(told)
+        and told.name == wrong.name
+        and outline.page.blocks.get(wrong.first_block)?.line == problem.line
+    }
+  }
+}
+
+spec fn reports_numbers(problems: [Problem], outline: Outline) -> Bool {
+  every step in 0..outline.steps.size { reports_number(problems, outline, step) }
+}
+
 spec fn tells_of_host(flow: Flow, problems: [Problem], spot: Spot, name: Str, line: Size) -> Bool {
   any problem in problems {
     problem.kind is :retired_host(host)
@@ -119,7 +133,8 @@ spec fn reports_hosts(
 spec fn shows(flow: Flow, problem: Problem) -> Bool {
   match problem.kind {
     :still_paused(_) => shows_pause(flow, problem)
-    :retired_host(_) | :bad_reference(_) => is_way_to(flow, problem.route, problem.node)
+    :retired_host(_) | :bad_reference(_) | :misnumbered(_) =>
+      is_way_to(flow, problem.route, problem.node)
     :endless_loop => shows_loop(flow, problem)
     :unreachable(_) => shows_way_past(flow, problem.route, problem.node)
   }

@@ -6,13 +6,18 @@ import ./destinations { Runbook, Spot }
 import ./flow { BadReference, Flow, Node }
 import ./hosts { Hosts, Name, Retired, names_in }
 import ./loops { Walk }
+import ./outline { Outline }
 import ./pairs { Command }
 import ./routes { Effect, Search }
+
+// A step whose typed number can't follow that of the step before it.
+pub data Misnumbered { name: Text, previous_name: Text }
 
 pub type Kind =
   | still_paused(Size?)  // the route goes on to an ending, and this is an undo that it misses
   | retired_host(Retired)
   | bad_reference(BadReference)
+  | misnumbered(Misnumbered)
   | endless_loop  // the route goes round it once
   // the route goes past it, and this counts the steps after it that are cut off too
   | unreachable(Size)
@@ -30,6 +35,9 @@ pub fn find(runbooks: [Runbook], flow: Flow, hosts: Hosts) -> List<Problem> {
 
   claim every bad in flow.bad_references { reports_reference(result, bad) }
 
+  // No wrong number is dropped, even if no route gets to it.
+  claim every runbook in runbooks { reports_numbers(result, runbook.outline) }
+
   // No block of any runbook is left out of the search for hosts, even if no route gets to it.
   claim every index, runbook in runbooks {
     every at, block in runbook.outline.page.blocks {
@@ -45,7 +53,7 @@ pub fn find(runbooks: [Runbook], flow: Flow, hosts: Hosts) -> List<Problem> {
   reached = reached_nodes(flow, search)
   retired = retired_hosts(runbooks, flow, hosts, search, reached)
   spec found_hosts = retired
-  var problems = bad_references(flow, search, reached)
+  var problems = bad_references_and_numbers(runbooks, flow, search, reached)
     + retired
     + pauses_left(flow)
     + endless_loops(flow, search)
@@ -85,6 +93,55 @@ fn reached_nodes(flow: Flow, search: Search) -> Reached {
 
 fn route_to(search: Search, reached: Reached, node: Size) -> List<Size>? {
   search.route_to(try reached.get(node))
+}
+
+// They're in the order of the text, even where several share a line.
+fn bad_references_and_numbers(
+  runbooks: [Runbook],
+  flow: Flow,
+  search: Search,
+  reached: Reached,
+) -> List<Problem> {
+  proved require maps_reached(flow, search, reached)
+  claim every bad in flow.bad_references { reports_reference(result, bad) }
+  claim every runbook in runbooks { reports_numbers(result, runbook.outline) }
+  claim every problem in result { shows(flow, problem) }
+
+  var problems = bad_references(flow, search, reached)
+  for index, runbook in runbooks {
+    problems.append(misnumbered_steps(runbook.outline, index, flow, search, reached))
+  }
+
+  problems.sort_by(problem => problem.node)
+  problems
+}
+
+// The outline is that of the runbook at `index`.
+fn misnumbered_steps(
+  outline: Outline,
+  index: Size,
+  flow: Flow,
+  search: Search,
+  reached: Reached,
+) -> List<Problem> {
+  proved require maps_reached(flow, search, reached)
+  claim reports_numbers(result, outline)
+  claim every problem in result { shows(flow, problem) }
+
+  var problems = List<Problem>()
+  for at, step in outline.steps {
+    if not outline.is_misnumbered(at) { continue }
+    previous = outline.steps[step.previous else panic("the first step may have any number")]
+    node = flow.step_node(Spot { runbook: index, block: step.first_block })
+    problems.push(Problem {
+      kind: :misnumbered(Misnumbered { name: step.name, previous_name: previous.name }),
+      node,
+      line: outline.line_of(at),
+      route: route_to(search, reached, node),
+    })
+  }
+
+  problems
 }
 
 fn bad_references(flow: Flow, search: Search, reached: Reached) -> List<Problem> {

@@ -115,6 +115,7 @@ fn Report.message(self, problem: Problem) -> Text {
       "retired host: {host.name}{advice}"
     }
     :bad_reference(bad) => @reference_message(bad, problem)
+    :misnumbered(step) => "wrong number: step {step.name} follows step {step.previous_name}"
     :endless_loop => "dead end: \"{node.quote}\" closes a loop that has no way out"
     :unreachable(more) => {
       what = if node.kind is :step(_) { "this step" } else { "\"{node.quote}\"" }
@@ -163,11 +164,6 @@ fn Report.reference_message(self, bad: BadReference, problem: Problem) -> Text {
     :broken_link => "dead end: \"{bad.quote}\" links to an anchor that isn't there"
     :ambiguous => "ambiguous: \"{bad.quote}\" could mean {places.join(" or ")}"
     :wrong_number => "wrong number: \"{bad.quote}\" links to {places[0]}"
-    :out_of_order => {
-      outline = @runbooks[bad.spots[0].runbook].outline
-      previous = outline.owners[bad.spots[0].block].step else panic("a step owns its first block")
-      "wrong number: step {bad.quote} follows step {outline.steps[previous].name}"
-    }
   }
 }
 

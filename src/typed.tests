@@ -290,3 +290,9 @@ test "GitHub's anchor after a heading leads to that step or phase" {
   expect found == check_page(source.replace("@", "<h2 id=x>{word} 2</h2>"))
   expect found[0].contains("still paused")
 }
+
+test "wrong numbers and dead ends on one line are reported in the order of the text" {
+  report = check_page("<p>1. If so, go to step 9.<p>3. If so, go to step 8.<p>5. Look.")
+  expect report.chunks(2).map(entry => entry[0].split(':').list()[3].trim())
+    == ["dead end", "wrong number", "dead end", "wrong number"]
+}
