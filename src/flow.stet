@@ -1,9 +1,11 @@
 // Turns runbooks into one graph of everything that a reader can do next.
 part flow_openings, flow_rules
 
-import ./conditions { Guard, Instruction, Part }
+import ./choices { Choices }
+import ./conditions { Instruction, Part }
 import ./cues { Verb }
 import ./destinations { Destination, Fault, Runbook, Spot }
+import ./draft { Detour, Draft }
 import ./page { Block }
 import ./pairs { Command, Pairs }
 import ./references { Place, Reference, Titles, Which }
@@ -60,26 +62,6 @@ pub fn Flow.step_node(self, spot: Spot) -> Size {
   entry + (@nodes[entry..].find_where(node => node.kind is :step(_)) else panic("it's a step"))
 }
 
-// What a choice can still take in.
-type Reach =
-  | anything  // its sentence isn't finished
-  | its_list  // it's in the list that its sentence led into
-  | sequel    // only text that says it carries on, such as a code block
-  | nothing   // the reader has left
-
-// An if, with any otherwise. `arm_ends` has the last node of each earlier arm that didn't leave.
-type Choice {
-  depth: Size,
-  fork: Size,
-  arm_ends: List<Size> = [],
-  has_otherwise: Bool = false,
-  reach: Reach = :sequel,
-  detours: List<Detour> = [],  // those that wait for its arms to join
-}
-
-// The nodes of some navigation.
-type Detour { first: Size, last: Size }
-
 type Jump { from: Size, to: Spot, is_to_page: Bool = false }
 
 // The steps or the phases from `first` to `last`.
@@ -98,24 +80,17 @@ type OpenSection { section: Section, depth: Size, entry: Size }
 type Builder {
   runbooks: [Runbook],
   pairs: read Pairs,
-  nodes: List<Node> = [],
-  next: List<List<Size>> = [],
-  starts: List<Size> = [],
+  draft: Draft,
   bad_references: List<BadReference> = [],
-  entries: Map<Spot, Size> = Map(),
-  jumps: List<Jump> = [],            // edges that are added once every block has a node
-  detours: Map<Size, Size> = Map(),  // the last node of the navigation that's beside each of these
+  jumps: List<Jump> = [],  // edges that are added once every block has a node
   // The last node of each opening section, and the ending for a reader who's sent straight there.
   section_endings: Map<Size, Size> = Map(),
-  exits: Map<Spot, Size> = Map(),  // the last node of each step and each phase
   skips: List<Skip> = [],
   shortcuts: List<Shortcut> = [],  // those past sections
   errands: List<Errand> = [],
-  spot: Spot = Spot { runbook: 0, block: 0 },
-  choices: List<Choice> = [],  // those that are open, outermost first
-  sections: List<OpenSection> = [],  // the same
-  tail: Size? = none,  // the node that leads to the next one, unless the reader has left
-  follows_departure: Bool = false,  // the latest part was an if whose reader leaves
+  spot: Spot = Spot { runbook: 0, block: 0 },  // the block that's being added
+  choices: Choices = Choices.new(),
+  sections: List<OpenSection> = [],  // those that are open, outermost first
 }
 
 pub fn Flow.of(runbooks: [Runbook], pairs: Pairs) -> Flow {
@@ -125,23 +100,23 @@ pub fn Flow.of(runbooks: [Runbook], pairs: Pairs) -> Flow {
     every index in 0..runbooks.size { notes_runbook(runbooks, pairs, index, result.bad_references) }
   }
 
-  var builder = Builder { runbooks, pairs }
+  var builder = Builder { runbooks, pairs, draft: Draft { runbooks } }
   for index in 0..runbooks.size { builder.add_runbook(index) }
 
   builder.add_jumps()
 
   var shortcuts = builder.shortcuts + builder.skips.map(skip => Shortcut {
-    from: skip.from else builder.entry(skip.steps.first),
-    to: builder.exit(skip.steps.last),
+    from: skip.from else builder.draft.entry(skip.steps.first),
+    to: builder.draft.exit(skip.steps.last),
     told_at: skip.told_at,
   })
 
   builder.add_repeats(edit shortcuts)
   has_open_skips = not builder.add_skips(shortcuts)
   Flow {
-    graph: Graph { starts: builder.starts, next: builder.next },
-    nodes: builder.nodes,
-    entries: builder.entries,
+    graph: Graph { starts: builder.draft.starts, next: builder.draft.next },
+    nodes: builder.draft.nodes,
+    entries: builder.draft.entries,
     bad_references: builder.bad_references,
     has_open_skips,
   }
@@ -152,45 +127,29 @@ fn Builder.add_jumps(edit self) {
 
   copies = @copy_openings()
   for jump in copy @jumps {
-    entry = @entry(jump.to)
+    entry = @draft.entry(jump.to)
     is_straight = @is_straight(jump)
     within_section = copies.get(entry) else entry
-    @next[jump.from].push(
+    @draft.next[jump.from].push(
       if is_straight and not @stays_in_section(jump) { within_section } else { entry }
     )
     if copies.get(jump.from) is some(from) {
-      @next[from].push(if is_straight { within_section } else { entry })
+      @draft.next[from].push(if is_straight { within_section } else { entry })
     }
   }
 
-  for from, last in copy @detours {
-    @next[last] = @next[from]
-    if copies.get(from) is some(copied) { @next[copies[last]] = @next[copied] }
-  }
+  @draft.end_detours(copies)
 }
 
-fn Builder.entry(self, spot: Spot) -> Size {
-  @entries.get(spot) else panic("every block has a node")
+fn Builder.pass(edit self, take kind: Kind = :passage) -> Size { @draft.pass(@spot, kind) }
+
+// Adds the node of an instruction, which the reader needn't pass through.
+fn Builder.branch(edit self, take kind: Kind, instruction: Instruction) -> Size {
+  @draft.branch(Node { kind, spot: @spot, line: instruction.line, quote: instruction.quote })
 }
 
-fn Builder.exit(self, spot: Spot) -> Size {
-  @exits.get(spot) else panic("every step and every phase has an exit")
-}
-
-// Adds a node that the tail leads to. The tail stays where it is.
-fn Builder.branch(edit self, kind: Kind, line: Size, quote: Str = "") -> Size {
-  node = @nodes.size
-  @nodes.push(Node { kind, spot: @spot, line, quote })
-  @next.push([])
-  if @tail is some(tail) { @next[tail].push(node) }
-  node
-}
-
-// Adds a node that the reader passes through.
-fn Builder.pass(edit self, kind: Kind = :passage) -> Size {
-  node = @branch(kind, @runbooks[@spot.runbook].outline.page.blocks[@spot.block].line)
-  @tail = node
-  node
+fn Builder.close_choices(edit self, from_depth: Size) {
+  @choices.close(edit @draft, @spot, from_depth)
 }
 
 fn Builder.add_runbook(edit self, index: Size) {
@@ -219,7 +178,7 @@ fn Builder.add_runbook(edit self, index: Size) {
   }
 }
 
-fn Builder.add_start(edit self) { @starts.push(@pass(:border)) }
+fn Builder.add_start(edit self) { @draft.starts.push(@pass(:border)) }
 
 // Ends all that this is the last block of.
 fn Builder.end_block(edit self) {
@@ -254,25 +213,25 @@ fn Builder.add_block(edit self, titles: Titles) {
       @close_choices(from_depth: if block.kind is :heading(_) { 0 } else { block.depth })
 
       // A reader who skips a phase leaves from its entry, before the phase itself.
-      @entries[@spot] =
+      @draft.entries[@spot] =
         @pass(if outline.phase_at(@spot.block) is none { :passage } else { :border })
       if outline.phase_at(@spot.block) is not none { _ = @pass() }
       @add_heading_footnotes(block, titles)
     }
-    :footnote => @entries[@spot] = @pass()
+    :footnote => @draft.entries[@spot] = @pass()
     :navigation => @add_navigation(conditions.read(block, titles, @pairs, @runbooks, @spot))
     :step(_) => {
       step = outline.owners[@spot.block].step else panic("a step owns its first block")
       @close_choices(from_depth: block.depth)
-      _ = @settle(:always, block.depth)
+      _ = @choices.settle(edit @draft, @spot, :always, block.depth)
 
       // A reader who skips the step leaves from its entry, before the step itself.
-      @entries[@spot] = @pass()
+      @draft.entries[@spot] = @pass()
       _ = @pass(:step(step))
     }
     :paragraph | :bullet | :row | :code => {
       parts = conditions.read(block, titles, @pairs, @runbooks, @spot)
-      if parts.is_empty() { @entries[@spot] = @pass() }
+      if parts.is_empty() { @draft.entries[@spot] = @pass() }
       for at, part in parts {
         invariant every done in 0..at {
           notes_instructions(@runbooks, @spot, parts[done].instructions, @bad_references)
@@ -291,25 +250,19 @@ fn Builder.add_navigation(edit self, parts: [Part]) {
     notes_instructions(@runbooks, @spot, part.instructions, @bad_references)
   }
 
-  tail = @tail.take()
+  tail = @draft.tail.take()
   first = @pass()
-  @entries[@spot] = first
+  @draft.entries[@spot] = first
   for part in parts { @add_instructions(part.instructions) }
-  detour = Detour { first, last: @tail else panic("navigation sends nobody away") }
+  detour = Detour { first, last: @draft.tail else panic("navigation sends nobody away") }
   if tail is some(from) {
-    @add_detour(from, detour)
-    @tail = from
-  } else if edit @choices.last() is some(choice) {
+    @draft.add_detour(from, detour)
+    @draft.tail = from
+  } else if @choices.is_any_open() {
     // After "If so, stop", it's there for the readers who go on.
-    choice.detours.push(detour)
-    @tail = none
+    @choices.put_off(detour)
+    @draft.tail = none
   }
-}
-
-// It comes after any others from the same node.
-fn Builder.add_detour(edit self, from: Size, detour: Detour) {
-  @next[@detours.get(from) else from].push(detour.first)
-  @detours[from] = detour.last
 }
 
 // A heading gives no instructions, but a footnote that it cites may.
@@ -330,7 +283,7 @@ fn Builder.end_steps(edit self) {
     block = outline.steps[step].first_block
     @end_sections(from_depth: outline.page.blocks[block].depth)
     @close_choices(from_depth: outline.page.blocks[block].depth)
-    @exits[Spot { ..@spot, block }] = @pass()
+    @draft.exits[Spot { ..@spot, block }] = @pass()
     innermost = outline.steps[step].parent
   }
 }
@@ -349,18 +302,18 @@ fn Builder.end_sections(edit self, from_depth: Size) {
     open = @sections.pop() else panic("a section is open")
     @close_choices(from_depth: open.depth)
     exit = @pass(:border)
-    if open.section.sequel != :procedure { @follows_departure = false }
+    if open.section.sequel != :procedure { @choices.forget_departure() }
     if open.section.phase is none {
       @shortcuts.push(Shortcut { from: open.entry, to: exit, told_at: none })
     } else {
-      @exits[Spot { ..@spot, block: open.section.first_block }] = exit
+      @draft.exits[Spot { ..@spot, block: open.section.first_block }] = exit
     }
 
     match open.section.sequel {
       :text_below | :procedure => {}
       :phase(block) => {
         @jumps.push(Jump { from: exit, to: Spot { ..@spot, block } })
-        if @ends_procedure() { @tail = none }
+        if @ends_procedure() { @draft.tail = none }
       }
       :ending => {
         @add_ending()
@@ -374,97 +327,35 @@ fn Builder.end_sections(edit self, from_depth: Size) {
 
 // From an opening section, the reader goes on instead.
 fn Builder.add_ending(edit self, is_opening: Bool = false) {
-  // The ending is at the procedure's last words, and not at footnotes or navigation below them.
-  runbooks = @runbooks
-  outline = runbooks[@spot.runbook].outline
-  first = outline.procedures[outline.owners[@spot.block].procedure].first_block
-  last = @spot.block
-  while @spot.block > first and outline.page.blocks[@spot.block].kind is :footnote | :navigation {
-    @spot.block -= 1
-  }
-
-  @close_choices(from_depth: 0)
-  way_on: Size? = if is_opening { @pass(:border) } else { none }
-  if is_opening { @tail = none }
-  ending = @pass(:ending(:last_step))
+  spot = @last_words()
+  @choices.close(edit @draft, spot, from_depth: 0)
+  way_on: Size? = if is_opening { @draft.pass(spot, :border) } else { none }
+  if is_opening { @draft.tail = none }
+  ending = @draft.pass(spot, :ending(:last_step))
   if way_on is some(node) { @section_endings[node] = ending }
-  @spot.block = last
-  @tail = way_on
-  @follows_departure = false
+  @draft.tail = way_on
+  @choices.forget_departure()
 }
 
-fn Builder.close_choices(edit self, from_depth: Size) {
-  while @choices.last() is some(choice) and choice.depth >= from_depth { @close_choice() }
-}
-
-fn Builder.close_choice(edit self) {
-  choice = @choices.pop() else panic("a choice is open")
-  @follows_departure = @tail is none and choice.arm_ends.is_empty() and not choice.has_otherwise
-  join = @pass()
-  for end in choice.arm_ends { @next[end].push(join) }
-  if not choice.has_otherwise { @next[choice.fork].push(join) }
-  for detour in choice.detours { @add_detour(join, detour) }
-}
-
-// Closes the choices that text with this guard and depth is past. Returns whether it needs a choice
-// of its own.
-fn Builder.settle(edit self, guard: Guard, depth: Size) -> Bool {
-  is_otherwise = guard is :otherwise | :otherwise_maybe
-  while edit @choices.last() is some(choice) {
-    if choice.depth < depth and choice.reach is :anything | :its_list {
-      choice.reach = :its_list
-      break
-    }
-
-    if choice.depth == depth {
-      if is_otherwise and not choice.has_otherwise {
-        if @tail is some(end) { choice.arm_ends.push(end) }
-        choice.has_otherwise = guard == :otherwise
-        @tail = choice.fork
-        return false
-      }
-
-      if choice.takes_in(guard) { return false }
-    }
-
-    @close_choice()
-  }
-
-  // After "If so, go to step 9" in one step, only the other readers get to "Otherwise" in the next.
-  guard is :maybe | :otherwise_maybe or (guard == :otherwise and not @follows_departure)
-}
-
-fn Choice.takes_in(self, guard: Guard) -> Bool {
-  match guard {
-    :same => @reach != :nothing
-    :then => @reach != :nothing and not @has_otherwise
-    :always => @reach == :anything
-    :maybe | :otherwise | :otherwise_maybe => false
-  }
+// The procedure's latest block that isn't a footnote or navigation, or else its first.
+fn Builder.last_words(self) -> Spot {
+  outline = @runbooks[@spot.runbook].outline
+  first = outline.procedures[outline.owners[@spot.block].procedure].first_block
+  offset = outline.page.blocks[first..@spot.block + 1].find_last_where(
+    block => block.kind is not :footnote | :navigation
+  )
+  Spot { ..@spot, block: first + (offset else 0) }
 }
 
 fn Builder.add_part(edit self, part: Part, depth: Size, is_first: Bool) {
   claim (old @bad_references).is_prefix_of(@bad_references)
   claim notes_instructions(@runbooks, @spot, part.instructions, @bad_references)
 
-  needs_choice = @settle(part.guard, depth)
-  @follows_departure = false
-  if is_first { @entries[@spot] = @pass() }
-  if needs_choice {
-    fork = @pass()
-    @choices.push(Choice { depth, fork })
-  }
-
+  needs_choice = @choices.settle(edit @draft, @spot, part.guard, depth)
+  if is_first { @draft.entries[@spot] = @pass() }
+  if needs_choice { @choices.start(edit @draft, @spot, depth) }
   @add_instructions(part.instructions)
-  if edit @choices.last() is some(choice) and choice.depth == depth {
-    choice.reach = if @tail is none {
-      :nothing
-    } else if part.leads_on {
-      :anything
-    } else {
-      :sequel
-    }
-  }
+  @choices.end_part(@draft, part, depth)
 }
 
 fn Builder.add_instructions(edit self, instructions: [Instruction]) {
@@ -485,19 +376,19 @@ fn Builder.add_instructions(edit self, instructions: [Instruction]) {
 }
 
 fn Builder.add_command(edit self, command: Command, instruction: Instruction) {
-  node = @branch(:run(command), instruction.line, instruction.quote)
+  node = @branch(:run(command), instruction)
   if instruction.is_sure {
-    @tail = node
+    @draft.tail = node
   } else {
     join = @pass()
-    @next[node].push(join)
+    @draft.next[node].push(join)
   }
 }
 
 // Adds a node that doesn't lead on to the text after it.
 fn Builder.leave(edit self, kind: Kind, instruction: Instruction, is_sure: Bool) -> Size {
-  node = @branch(kind, instruction.line, instruction.quote)
-  if is_sure { @tail = none }
+  node = @branch(kind, instruction)
+  if is_sure { @draft.tail = none }
   node
 }
 
@@ -525,7 +416,7 @@ fn Builder.add_reference(edit self, verb: Verb, reference: Reference, instructio
 
       if at == 0 and which == range.first { continue }
       other = destinations.find(@runbooks, @spot, which, reference.place_of(which))
-      is_option = reference.is_choice and side == 0 and @nodes[node].kind is :jump(_)
+      is_option = reference.is_choice and side == 0 and @draft.nodes[node].kind is :jump(_)
       if other.fault != first.fault and (is_option or other.fault != :ambiguous) {
         @note_fault(node, verb, other, instruction)
       }
@@ -544,7 +435,7 @@ fn Builder.add_errand(edit self, verb: Verb, reference: Reference, instruction: 
     is_noted(@bad_references, instruction)
   }
 
-  first_node = @nodes.size
+  first_node = @draft.nodes.size
   var meant = List<Stretch>()
   for at, range in reference.ranges {
     first = destinations.find(@runbooks, @spot, range.first, reference.place_of(range.first))
@@ -566,10 +457,10 @@ fn Builder.add_errand(edit self, verb: Verb, reference: Reference, instruction: 
         }
       }
     } else if not meant.is_empty() {
-      from = @branch(:jump(:repeat), instruction.line, instruction.quote)
-      if instruction.is_sure { @tail = from }
+      from = @branch(:jump(:repeat), instruction)
+      if instruction.is_sure { @draft.tail = from }
       to = @pass()
-      if not instruction.is_sure { @next[from].push(to) }
+      if not instruction.is_sure { @draft.next[from].push(to) }
       for steps in meant {
         @errands.push(Errand { instruction: first_node, steps, from, to })
       }
@@ -592,8 +483,8 @@ fn Builder.tellers(self, skipped: Stretch, node: Size) -> List<Size?> {
 
   // They also know of it when they leave, as in "Repeat steps 1 to 4, but skip step 3".
   var found: List<Size?> = [node]
-  for earlier in @entry(Spot { ..@spot, block: own.first_block })..node {
-    if @nodes[earlier].kind is :jump(_) { found.push(earlier) }
+  for earlier in @draft.entry(Spot { ..@spot, block: own.first_block })..node {
+    if @draft.nodes[earlier].kind is :jump(_) { found.push(earlier) }
   }
 
   found
@@ -614,17 +505,18 @@ const max_remembered_skips = 500_000
 // Returns false if every reader had to be given every skip.
 fn Builder.add_skips(edit self, shortcuts: [Shortcut]) -> Bool {
   if shortcuts.is_empty() { return true }
-  originals: List<Size> = List.filled_by(@nodes.size, node => @nodes[node].copy_of else node)
-  exact = skips.for_told_readers(@next, originals, shortcuts, max_remembered_skips) else {
-    @next = skips.for_all_readers(@next, shortcuts).next
+  originals: List<Size> =
+    List.filled_by(@draft.nodes.size, node => @draft.nodes[node].copy_of else node)
+  exact = skips.for_told_readers(@draft.next, originals, shortcuts, max_remembered_skips) else {
+    @draft.next = skips.for_all_readers(@draft.next, shortcuts).next
     return false
   }
 
   for node in exact.copied {
-    @nodes.push(Node { ..@nodes[node], copy_of: originals[node] })
+    @draft.nodes.push(Node { ..@draft.nodes[node], copy_of: originals[node] })
   }
 
-  @next = exact.next
+  @draft.next = exact.next
   true
 }
 
@@ -637,21 +529,21 @@ fn Builder.add_repeats(edit self, edit shortcuts: List<Shortcut>) {
     instruction: errand.instruction,
     from: errand.from,
     to: errand.to,
-    first: @entry(errand.steps.first),
-    last: @exit(errand.steps.last),
+    first: @draft.entry(errand.steps.first),
+    last: @draft.exit(errand.steps.last),
   })
 
   var endings = Set<Size>()
-  for at, node in @nodes {
+  for at, node in @draft.nodes {
     if node.kind is :ending(_) { endings.add(at) }
   }
 
-  repeated = repeats.add(@next, endings, shortcuts, wanted, max_inner_repeat_nodes)
+  repeated = repeats.add(@draft.next, endings, shortcuts, wanted, max_inner_repeat_nodes)
   for node in repeated.copied {
-    @nodes.push(Node { ..@nodes[node], copy_of: node, is_repeated: true })
+    @draft.nodes.push(Node { ..@draft.nodes[node], copy_of: node, is_repeated: true })
   }
 
-  @next = repeated.next
+  @draft.next = repeated.next
   shortcuts = repeated.shortcuts
 }
 
@@ -711,7 +603,7 @@ fn Builder.add_jump(
   is_sure = instruction.is_sure and not is_before_steps
 
   // A link to a page that isn't being checked is an ending if the reader is sent there.
-  if destination.is_outside and (verb == :go or (verb == :see and not @choices.is_empty())) {
+  if destination.is_outside and (verb == :go or (verb == :see and @choices.is_any_open())) {
     return @leave(:ending(:hand_off), instruction, is_sure)
   }
 

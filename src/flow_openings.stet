@@ -13,7 +13,7 @@ fn Builder.is_straight(self, jump: Jump) -> Bool {
 
 // A link further down the same section doesn't change where its reader is going.
 fn Builder.stays_in_section(self, jump: Jump) -> Bool {
-  from = @nodes[jump.from].spot
+  from = @draft.nodes[jump.from].spot
   from.runbook == jump.to.runbook and @opening_section(from) == @opening_section(jump.to)
 }
 
@@ -21,22 +21,22 @@ fn Builder.stays_in_section(self, jump: Jump) -> Bool {
 fn Builder.copy_openings(edit self) -> Map<Size, Size> {
   visited = Set.of(@jumps.filter(jump => @is_straight(jump)).map(jump => jump.to.runbook))
   var copies = Map<Size, Size>()
-  for at, node in @nodes {
+  for at, node in @draft.nodes {
     // An ending isn't copied, since a pause is reported once for each.
     if visited.has(node.spot.runbook)
         and @runbooks[node.spot.runbook].outline.openings.has(node.spot.block)
         and node.kind is not :ending(_) {
-      copies[at] = @nodes.size + copies.size
+      copies[at] = @draft.nodes.size + copies.size
     }
   }
 
   for original, _ in copies {
-    @nodes.push(Node { ..@nodes[original], copy_of: original })
-    @next.push(
+    @draft.nodes.push(Node { ..@draft.nodes[original], copy_of: original })
+    @draft.next.push(
       if @section_endings.get(original) is some(ending) {
         [ending]
       } else {
-        @next[original].map(target => copies.get(target) else target)
+        @draft.next[original].map(target => copies.get(target) else target)
       }
     )
   }
