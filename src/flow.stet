@@ -1,11 +1,12 @@
 // Turns runbooks into one graph of everything that a reader can do next.
-part flow_openings, flow_rules
+part flow_rules
 
 import ./choices { Choices }
 import ./conditions { Instruction, Part }
 import ./cues { Verb }
 import ./destinations { Destination, Fault, Runbook, Spot }
 import ./draft { Detour, Draft }
+import ./jumps { Jumps }
 import ./page { Block }
 import ./pairs { Command, Pairs }
 import ./references { Place, Reference, Titles, Which }
@@ -62,8 +63,6 @@ pub fn Flow.step_node(self, spot: Spot) -> Size {
   entry + (@nodes[entry..].find_where(node => node.kind is :step(_)) else panic("it's a step"))
 }
 
-type Jump { from: Size, to: Spot, is_to_page: Bool = false }
-
 // The steps or the phases from `first` to `last`.
 type Stretch { first: Spot, last: Spot }
 
@@ -82,9 +81,7 @@ type Builder {
   pairs: read Pairs,
   draft: Draft,
   bad_references: List<BadReference> = [],
-  jumps: List<Jump> = [],  // edges that are added once every block has a node
-  // The last node of each opening section, and the ending for a reader who's sent straight there.
-  section_endings: Map<Size, Size> = Map(),
+  jumps: Jumps = Jumps.new(),
   skips: List<Skip> = [],
   shortcuts: List<Shortcut> = [],  // those past sections
   errands: List<Errand> = [],
@@ -125,18 +122,10 @@ pub fn Flow.of(runbooks: [Runbook], pairs: Pairs) -> Flow {
 fn Builder.add_jumps(edit self) {
   claim identical(@bad_references, old @bad_references)
 
-  copies = @copy_openings()
-  for jump in copy @jumps {
-    entry = @draft.entry(jump.to)
-    is_straight = @is_straight(jump)
-    within_section = copies.get(entry) else entry
-    @draft.next[jump.from].push(
-      if is_straight and not @stays_in_section(jump) { within_section } else { entry }
-    )
-    if copies.get(jump.from) is some(from) {
-      @draft.next[from].push(if is_straight { within_section } else { entry })
-    }
-  }
+  copies = @jumps.connect(edit @draft)
+  @errands.append(@errands.filter_map(errand => {
+    Errand { ..errand, from: try copies.get(errand.from), to: copies[errand.to] }
+  }))
 
   @draft.end_detours(copies)
 }
@@ -187,7 +176,7 @@ fn Builder.end_block(edit self) {
   runbooks = @runbooks
   outline = runbooks[@spot.runbook].outline
   if @ends_procedure() and @sections.is_empty() {
-    @add_ending(is_opening: outline.openings.has(@spot.block))
+    if outline.openings.has(@spot.block) { @end_opening() } else { @add_ending() }
   }
 
   // A choice that ended under the next heading would show that heading in every path.
@@ -312,7 +301,7 @@ fn Builder.end_sections(edit self, from_depth: Size) {
     match open.section.sequel {
       :text_below | :procedure => {}
       :phase(block) => {
-        @jumps.push(Jump { from: exit, to: Spot { ..@spot, block } })
+        @jumps.add(from: exit, to: Spot { ..@spot, block })
         if @ends_procedure() { @draft.tail = none }
       }
       :ending => {
@@ -325,16 +314,20 @@ fn Builder.end_sections(edit self, from_depth: Size) {
   }
 }
 
-// From an opening section, the reader goes on instead.
-fn Builder.add_ending(edit self, is_opening: Bool = false) {
+fn Builder.add_ending(edit self) {
+  _ = @end_procedure(:ending(:last_step))
+  @draft.tail = none
+}
+
+// The reader goes on from here, unless they were sent straight to this opening section.
+fn Builder.end_opening(edit self) { @jumps.note_opening_end(@end_procedure(:border)) }
+
+// Closes every choice, and adds a last node at the procedure's last words.
+fn Builder.end_procedure(edit self, take kind: Kind) -> Size {
   spot = @last_words()
   @choices.close(edit @draft, spot, from_depth: 0)
-  way_on: Size? = if is_opening { @draft.pass(spot, :border) } else { none }
-  if is_opening { @draft.tail = none }
-  ending = @draft.pass(spot, :ending(:last_step))
-  if way_on is some(node) { @section_endings[node] = ending }
-  @draft.tail = way_on
   @choices.forget_departure()
+  @draft.pass(spot, kind)
 }
 
 // The procedure's latest block that isn't a footnote or navigation, or else its first.
@@ -422,7 +415,7 @@ fn Builder.add_reference(edit self, verb: Verb, reference: Reference, instructio
       }
 
       if is_option {
-        @jumps.append(other.spots.map(spot => Jump { from: node, to: spot }))
+        for spot in other.spots { @jumps.add(from: node, to: spot) }
       }
     }
   }
@@ -612,7 +605,7 @@ fn Builder.add_jump(
 
   node = @leave(:jump(verb), instruction, is_sure)
   for spot in destination.spots {
-    @jumps.push(Jump { from: node, to: spot, is_to_page: destination.is_whole_page })
+    @jumps.add(node, spot, is_to_page: destination.is_whole_page)
   }
 
   node

@@ -13,6 +13,14 @@ spec fn is_run_of(flow: Flow, node: Size, pause: Command) -> Bool {
   command_at(flow, node) is some(command) and not command.is_undo and command == pause
 }
 
+// It has every ending, and no other node.
+spec fn are_endings(flow: Flow, nodes: [Size]) -> Bool {
+  every node in nodes { flow.nodes.get(node)?.kind is some(:ending(_)) }
+    and every at, node in flow.nodes {
+      if node.kind is :ending(_) { nodes.has(at) }
+    }
+}
+
 // A reader can follow the route to an ending. They run the pause, and nothing undoes it afterwards.
 spec fn ends_paused(flow: Flow, route: [Size], pause: Command) -> Bool {
   routes.is_route(flow.graph, route)

@@ -254,17 +254,28 @@ fn distinct_pauses(flow: Flow) -> List<Command> {
   pauses
 }
 
+// In the order of the text. An opening section's is among the copies.
+fn endings_of(flow: Flow) -> List<Size> {
+  claim are_endings(flow, result)
+
+  List
+    .filled_by(flow.nodes.size, node => Size(node))
+    .filter(node => flow.nodes[node].kind is :ending(_))
+    .sorted_by(node => flow.original(node))
+}
+
 // Pauses don't affect one another, so each is searched for by itself.
 fn pauses_left(flow: Flow) -> List<Problem> {
   claim every pause: Command { reports_pause(flow, result, pause) }
   claim every problem in result { shows(flow, problem) }
 
   pauses = distinct_pauses(flow)
+  endings = endings_of(flow)
   var problems = List<Problem>()
   for done, pause in pauses {
     invariant every at in 0..done { reports_pause(flow, problems, pauses[at]) }
 
-    problems.append(left_in_effect(flow, pause))
+    problems.append(left_in_effect(flow, endings, pause))
   }
 
   prove every pause: Command { reports_pause(flow, problems, pause) } by {
@@ -275,8 +286,8 @@ fn pauses_left(flow: Flow) -> List<Problem> {
 }
 
 // Reports one pause, once for each ending that it can last until.
-fn left_in_effect(flow: Flow, pause: Command) -> List<Problem> {
-  proved require not pause.is_undo
+fn left_in_effect(flow: Flow, endings: [Size], pause: Command) -> List<Problem> {
+  proved require are_endings(flow, endings), not pause.is_undo
 
   // No ending is left out of the search, and nothing that it finds is dropped.
   claim reports_pause(flow, result, pause)
@@ -286,15 +297,6 @@ fn left_in_effect(flow: Flow, pause: Command) -> List<Problem> {
   }
 
   effects = effects_on(pause, flow)
-  var endings = List<Size>()
-  for at, node in flow.nodes {
-    invariant every earlier in 0..at {
-      if flow.nodes[earlier].kind is :ending(_) { endings.has(earlier) }
-    }
-
-    if node.kind is :ending(_) { endings.push(at) }
-  }
-
   prove every route: [Size] {
     if ends_paused(flow, route, pause) {
       endings.has(route[route.size - 1])
