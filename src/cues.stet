@@ -56,7 +56,9 @@ pub fn find(words: [Word], viewpoint: Viewpoint, pairs: Pairs) -> List<Cue> {
 }
 
 fn read_order(words: [Word], at: Size, titles: Titles) -> Cue? {
-  stops.read(words, at) else read_jump(words, at, titles) else read_errand(words, at, titles)
+  stops.read(words, at)
+    else read_jump(words, at, titles)
+    else read_skip_or_repeat(words, at, titles)
 }
 
 // Whether the words before the verb at `at` say not to do it, as "do not" and "no need to" do.
@@ -152,7 +154,7 @@ fn read_jump(words: [Word], at: Size, titles: Titles) -> Cue? {
 }
 
 // A verb that's about whole steps, as in "skip steps 2 to 4".
-fn read_errand(words: [Word], at: Size, titles: Titles) -> Cue? {
+fn read_skip_or_repeat(words: [Word], at: Size, titles: Titles) -> Cue? {
   verb: Verb = match key_at(words, at) {
     "skip" | "omit" => :skip
     "repeat" | "redo" | "rerun" | "re-run" | "retry" | "do" | "follow" | "perform" | "run" =>
@@ -167,7 +169,7 @@ fn read_errand(words: [Word], at: Size, titles: Titles) -> Cue? {
     words,
     at + 1,
     titles,
-    if is_noun { :mention } else { :errand },
+    if is_noun { :mention } else { :verb },
   )
   is_in_passing = key_at(words, at - 1) == "you" or is_negated(words, at)
   Cue {

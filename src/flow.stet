@@ -6,14 +6,15 @@ import ./conditions { Instruction, Part }
 import ./cues { Verb }
 import ./destinations { Destination, Fault, Runbook, Spot }
 import ./draft { Detour, Draft }
+import ./extents { Extent }
 import ./jumps { Jumps }
 import ./page { Block }
 import ./pairs { Command, Pairs }
 import ./references { Place, Reference, Titles, Which }
-import ./repeats { Repeat }
+import ./repeats { Repeats }
 import ./routes { Graph }
 import ./sections { Section }
-import ./skips { Shortcut }
+import ./skips { Skips }
 
 pub type Ending = stop | last_step | hand_off
 
@@ -63,31 +64,22 @@ pub fn Flow.step_node(self, spot: Spot) -> Size {
   entry + (@nodes[entry..].find_where(node => node.kind is :step(_)) else panic("it's a step"))
 }
 
-// The steps or the phases from `first` to `last`.
-type Stretch { first: Spot, last: Spot }
-
-// `told_at` is the node at which a reader learns of it, or none if it's for every reader. `from` is
-// the node that they leave from, unless that's the first of the stretch.
-type Skip { steps: Stretch, told_at: Size?, from: Size? = none }
-
-// The reader goes from the node `from` through the steps, and comes back to the node `to`.
-type Errand { instruction: Size, steps: Stretch, from: Size, to: Size }
-
 // `entry` is the node from which a reader may pass it over, unless it's a phase.
 type OpenSection { section: Section, depth: Size, entry: Size }
 
+// Goes through the blocks in order. Jumps, skips and repeats may be to any block, so they're only
+// gathered on the way.
 type Builder {
   runbooks: [Runbook],
   pairs: read Pairs,
   draft: Draft,
-  bad_references: List<BadReference> = [],
-  jumps: Jumps = Jumps.new(),
-  skips: List<Skip> = [],
-  shortcuts: List<Shortcut> = [],  // those past sections
-  errands: List<Errand> = [],
   spot: Spot = Spot { runbook: 0, block: 0 },  // the block that's being added
   choices: Choices = Choices.new(),
   sections: List<OpenSection> = [],  // those that are open, outermost first
+  jumps: Jumps = Jumps.new(),
+  skips: Skips = Skips.new(),
+  repeats: Repeats = Repeats.new(),
+  bad_references: List<BadReference> = [],
 }
 
 pub fn Flow.of(runbooks: [Runbook], pairs: Pairs) -> Flow {
@@ -100,16 +92,13 @@ pub fn Flow.of(runbooks: [Runbook], pairs: Pairs) -> Flow {
   var builder = Builder { runbooks, pairs, draft: Draft { runbooks } }
   for index in 0..runbooks.size { builder.add_runbook(index) }
 
-  builder.add_jumps()
-
-  var shortcuts = builder.shortcuts + builder.skips.map(skip => Shortcut {
-    from: skip.from else builder.draft.entry(skip.steps.first),
-    to: builder.draft.exit(skip.steps.last),
-    told_at: skip.told_at,
-  })
-
-  builder.add_repeats(edit shortcuts)
-  has_open_skips = not builder.add_skips(shortcuts)
+  // Each of these may copy nodes, along with the routes that have been added before it.
+  copies = builder.jumps.connect(edit builder.draft)
+  builder.draft.end_detours(copies)
+  builder.repeats.add_copies(copies)
+  var shortcuts = builder.skips.shortcuts(builder.draft)
+  builder.repeats.connect(edit builder.draft, edit shortcuts)
+  has_open_skips = not skips.connect(edit builder.draft, shortcuts)
   Flow {
     graph: Graph { starts: builder.draft.starts, next: builder.draft.next },
     nodes: builder.draft.nodes,
@@ -117,17 +106,6 @@ pub fn Flow.of(runbooks: [Runbook], pairs: Pairs) -> Flow {
     bad_references: builder.bad_references,
     has_open_skips,
   }
-}
-
-fn Builder.add_jumps(edit self) {
-  claim identical(@bad_references, old @bad_references)
-
-  copies = @jumps.connect(edit @draft)
-  @errands.append(@errands.filter_map(errand => {
-    Errand { ..errand, from: try copies.get(errand.from), to: copies[errand.to] }
-  }))
-
-  @draft.end_detours(copies)
 }
 
 fn Builder.pass(edit self, take kind: Kind = :passage) -> Size { @draft.pass(@spot, kind) }
@@ -293,7 +271,7 @@ fn Builder.end_sections(edit self, from_depth: Size) {
     exit = @pass(:border)
     if open.section.sequel != :procedure { @choices.forget_departure() }
     if open.section.phase is none {
-      @shortcuts.push(Shortcut { from: open.entry, to: exit, told_at: none })
+      @skips.add_section(from: open.entry, to: exit)
     } else {
       @draft.exits[Spot { ..@spot, block: open.section.first_block }] = exit
     }
@@ -359,7 +337,7 @@ fn Builder.add_instructions(edit self, instructions: [Instruction]) {
     match instruction.action {
       :stop => _ = @leave(:ending(:stop), instruction, instruction.is_sure)
       :refer(verb, reference) => if verb is :skip | :repeat {
-        @add_errand(verb, reference, instruction)
+        @add_skip_or_repeat(verb, reference, instruction)
       } else {
         @add_reference(verb, reference, instruction)
       }
@@ -421,159 +399,47 @@ fn Builder.add_reference(edit self, verb: Verb, reference: Reference, instructio
   }
 }
 
-// Adds an instruction about whole steps or phases.
-fn Builder.add_errand(edit self, verb: Verb, reference: Reference, instruction: Instruction) {
+fn Builder.add_skip_or_repeat(
+  edit self,
+  verb: Verb,
+  reference: Reference,
+  instruction: Instruction,
+) {
   claim (old @bad_references).is_prefix_of(@bad_references)
   claim if names_missing_step(@runbooks, @spot, verb, reference) {
     is_noted(@bad_references, instruction)
   }
 
   first_node = @draft.nodes.size
-  var meant = List<Stretch>()
+  are_phases = reference.names_phase()
+  var meant = List<Extent>()
   for at, range in reference.ranges {
     first = destinations.find(@runbooks, @spot, range.first, reference.place_of(range.first))
     last = destinations.find(@runbooks, @spot, range.last, reference.place_of(range.last))
     node = @pass()
     @note_fault(node, verb, first, instruction)
     if last.fault != first.fault { @note_fault(node, verb, last, instruction) }
-    meant.append(@stretches(first, last, are_phases: reference.names_phase()))
+    meant.append(extents.between(@runbooks, first, last, are_phases))
 
     // A choice of steps is one instruction, which may mean any of them.
     if reference.is_choice and at < reference.ranges.size - 1 { continue }
     if verb == :skip {
-      for steps in meant {
-        @skips.append(@tellers(steps, node).map(told_at => Skip { steps, told_at }))
-
-        // A reader who's already in the phase leaves out the rest of it.
-        if reference.names_phase() and @is_under_way(steps, @spot.block) {
-          @skips.push(Skip { steps, told_at: none, from: node })
-        }
-      }
+      @skips.add(@draft, node, meant, are_phases)
     } else if not meant.is_empty() {
-      from = @branch(:jump(:repeat), instruction)
-      if instruction.is_sure { @draft.tail = from }
-      to = @pass()
-      if not instruction.is_sure { @draft.next[from].push(to) }
-      for steps in meant {
-        @errands.push(Errand { instruction: first_node, steps, from, to })
-      }
+      @add_repeat(instruction, first_node, meant)
     }
 
     meant.clear()
   }
 }
 
-// Returns where a reader learns of the skip at `node`.
-fn Builder.tellers(self, skipped: Stretch, node: Size) -> List<Size?> {
-  outline = @runbooks[@spot.runbook].outline
-
-  // A reader may look at a note that's outside the steps at any time.
-  own = outline.steps[outline.owners[@spot.block].step else return [none]]
-
-  // They read a step before they do it, so they see "skip this step" in time, and likewise a skip
-  // of the substeps above.
-  if @is_under_way(skipped, own.first_block) { return [none] }
-
-  // They also know of it when they leave, as in "Repeat steps 1 to 4, but skip step 3".
-  var found: List<Size?> = [node]
-  for earlier in @draft.entry(Spot { ..@spot, block: own.first_block })..node {
-    if @draft.nodes[earlier].kind is :jump(_) { found.push(earlier) }
-  }
-
-  found
-}
-
-// Whether the reader has come to the stretch, and it lasts past the block.
-fn Builder.is_under_way(self, stretch: Stretch, block: Size) -> Bool {
-  if stretch.first.runbook != @spot.runbook or stretch.first.block > @spot.block { return false }
-  outline = @runbooks[@spot.runbook].outline
-  if outline.sections.get(stretch.last.block) is some(phase) { return block < phase.end_block }
-  outline.owners[stretch.last.block].step is some(last) and block < outline.steps[last].end_block
-}
-
-// Each skip that a reader may or may not have been told of can double the copies. This keeps them
-// to a fraction of a second.
-const max_remembered_skips = 500_000
-
-// Returns false if every reader had to be given every skip.
-fn Builder.add_skips(edit self, shortcuts: [Shortcut]) -> Bool {
-  if shortcuts.is_empty() { return true }
-  originals: List<Size> =
-    List.filled_by(@draft.nodes.size, node => @draft.nodes[node].copy_of else node)
-  exact = skips.for_told_readers(@draft.next, originals, shortcuts, max_remembered_skips) else {
-    @draft.next = skips.for_all_readers(@draft.next, shortcuts).next
-    return false
-  }
-
-  for node in exact.copied {
-    @draft.nodes.push(Node { ..@draft.nodes[node], copy_of: originals[node] })
-  }
-
-  @draft.next = exact.next
-  true
-}
-
-// Repeats that each take in the others can be carried out in any order, so their copies multiply.
-const max_inner_repeat_nodes = 200_000
-
-fn Builder.add_repeats(edit self, edit shortcuts: List<Shortcut>) {
-  if @errands.is_empty() { return }
-  wanted = @errands.map(errand => Repeat {
-    instruction: errand.instruction,
-    from: errand.from,
-    to: errand.to,
-    first: @draft.entry(errand.steps.first),
-    last: @draft.exit(errand.steps.last),
-  })
-
-  var endings = Set<Size>()
-  for at, node in @draft.nodes {
-    if node.kind is :ending(_) { endings.add(at) }
-  }
-
-  repeated = repeats.add(@draft.next, endings, shortcuts, wanted, max_inner_repeat_nodes)
-  for node in repeated.copied {
-    @draft.nodes.push(Node { ..@draft.nodes[node], copy_of: node, is_repeated: true })
-  }
-
-  @draft.next = repeated.next
-  shortcuts = repeated.shortcuts
-}
-
-// If the numbers are ambiguous, each step that could be the first goes with the nearest last one,
-// which is below it if any is.
-fn Builder.stretches(
-  self,
-  first: Destination,
-  last: Destination,
-  are_phases: Bool,
-) -> List<Stretch> {
-  ends = last.spots.filter_map(spot => @start_of(spot, are_phases)).sorted_by(spot => spot.block)
-  first.spots.filter_map(spot => {
-    from = try @start_of(spot, are_phases)
-    if ends.first_where(end => end.block >= from.block) is some(to) {
-      Stretch { first: from, last: to }
-    } else {
-      Stretch { first: try ends.last(), last: from }
-    }
-  })
-}
-
-// A link may go to the middle of a step or a phase.
-fn Builder.start_of(self, spot: Spot, is_phase: Bool) -> Spot? {
-  outline = @runbooks[spot.runbook].outline
-  if not is_phase {
-    return Spot { ..spot, block: outline.steps[try outline.owners[spot.block].step].first_block }
-  }
-
-  for block in reverse 0..=spot.block {
-    section = outline.sections.get(block) else continue
-    if section.phase is not none and spot.block < section.end_block {
-      return Spot { ..spot, block }
-    }
-  }
-
-  none
+// The instruction goes by its first node.
+fn Builder.add_repeat(edit self, instruction: Instruction, first_node: Size, meant: [Extent]) {
+  from = @branch(:jump(:repeat), instruction)
+  if instruction.is_sure { @draft.tail = from }
+  to = @pass()
+  if not instruction.is_sure { @draft.next[from].push(to) }
+  @repeats.add(first_node, from, to, meant)
 }
 
 // Returns the node that stands for the reference.

@@ -167,7 +167,7 @@ pub fn is_shorthand(words: [Word], at: Size) -> Bool {
 
 // The words that come before a reference. The more that they promise a step, the more spellings
 // count: "#4" does after a verb, and even "step TBD" does after a jump.
-pub type Lead = mention | errand | jump
+pub type Lead = mention | verb | jump
 
 // Reads a label, which after a verb may also be "(4)", "number 4" or "no. 4".
 fn read_spelled_label(

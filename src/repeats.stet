@@ -2,14 +2,65 @@
 //
 // An edge can't say where to come back to, so each repeat has its own copy of the steps. So does a
 // repeat that's among those copies, unless it's one that the reader is already carrying out.
+import ./draft { Draft }
+import ./extents { Extent }
+import ./flow { Node }
 import ./skips { Shortcut }
 
-// The reader goes from the node `from` through the nodes `first..=last`, and comes back to the node
-// `to`. `instruction` is the same for all the repeats that one phrase calls for.
-pub data Repeat { instruction: Size, from: Size, to: Size, first: Size, last: Size }
+// The reader goes from the node `from` through the extent, and comes back to the node `to`.
+// `instruction` is the same for all the repeats that one phrase calls for.
+type Request { instruction: Size, from: Size, to: Size, extent: Extent }
+
+// The repeats that are called for. They're kept until every block has a node.
+pub type Repeats { wanted: List<Request> = [] }
+
+pub fn Repeats.new() -> Repeats { Repeats {} }
+
+// The reader may be meant to repeat any one of the extents.
+pub fn Repeats.add(edit self, instruction: Size, from: Size, to: Size, meant: [Extent]) {
+  for extent in meant { @wanted.push(Request { instruction, from, to, extent }) }
+}
+
+// Calls for each repeat from the copy of its nodes too, if they have one.
+pub fn Repeats.add_copies(edit self, copies: Map<Size, Size>) {
+  @wanted.append(@wanted.filter_map(request => {
+    Request { ..request, from: try copies.get(request.from), to: copies[request.to] }
+  }))
+}
+
+// Repeats that each take in the others can be carried out in any order, so their copies multiply.
+const max_inner_repeat_nodes = 200_000
+
+// Adds them to the draft, and adds the shortcuts that lead through the copies.
+pub fn Repeats.connect(self, edit draft: Draft, edit shortcuts: List<Shortcut>) {
+  if @wanted.is_empty() { return }
+  repeats = @wanted.map(request => Repeat {
+    instruction: request.instruction,
+    from: request.from,
+    to: request.to,
+    first: draft.entry(request.extent.first),
+    last: draft.exit(request.extent.last),
+  })
+
+  var endings = Set<Size>()
+  for at, node in draft.nodes {
+    if node.kind is :ending(_) { endings.add(at) }
+  }
+
+  repeated = unroll(draft.next, endings, shortcuts, repeats, max_inner_repeat_nodes)
+  for node in repeated.copied {
+    draft.nodes.push(Node { ..draft.nodes[node], copy_of: node, is_repeated: true })
+  }
+
+  draft.next = repeated.next
+  shortcuts = repeated.shortcuts
+}
+
+// A request whose extent is the nodes `first..=last`.
+type Repeat { instruction: Size, from: Size, to: Size, first: Size, last: Size }
 
 // The graph's own nodes come first in `next`, and then a copy of each of `copied`.
-pub data Routes { next: List<List<Size>>, shortcuts: List<Shortcut>, copied: List<Size> = [] }
+type Routes { next: List<List<Size>>, shortcuts: List<Shortcut>, copied: List<Size> = [] }
 
 // A graph without some of its routes could hide a pause, so none is made.
 pub data TooMany {}
@@ -19,7 +70,7 @@ pub data TooMany {}
 type Round { repeat: Repeat, offset: Int, outer: Size? }
 
 // Fails if more than `limit` nodes would be copied for repeats inside others.
-pub fn add(
+fn unroll(
   next: [List<Size>],
   endings: Set<Size>,
   shortcuts: [Shortcut],
@@ -68,13 +119,13 @@ pub fn add(
     }
   }
 
-  detours = rounds.map(round => {
+  departures = rounds.map(round => {
     outer_offset = if round.outer is some(at) { rounds[at].offset } else { 0 }
     (round.repeat.from + outer_offset, round.repeat.first + round.offset)
   })
 
-  for (from, _) in detours { routes.next[from].clear() }
-  for (from, copied_first) in detours { routes.next[from].push(copied_first) }
+  for (from, _) in departures { routes.next[from].clear() }
+  for (from, copied_first) in departures { routes.next[from].push(copied_first) }
   routes
 }
 

@@ -4,20 +4,102 @@
 // such a reader goes on through are copied, once for each set of skips that they could have been
 // told of.
 import graph
+import ./destinations { Spot }
+import ./draft { Draft }
+import ./extents { Extent }
+import ./flow { Node }
 
 // An edge past some steps. It's for readers who have come through the node `told_at`, or a copy of
 // that node, and for all readers if that's none.
 pub data Shortcut { from: Size, to: Size, told_at: Size? }
 
+// `told_at` is the node at which a reader learns of it, or none if it's for every reader. `from` is
+// the node that they leave from, unless that's the first of the extent.
+type Skip { extent: Extent, told_at: Size?, from: Size? = none }
+
+// What may be left out. It's kept until every block has a node.
+pub type Skips { sections: List<Shortcut> = [], wanted: List<Skip> = [] }
+
+pub fn Skips.new() -> Skips { Skips {} }
+
+// Lets every reader pass over the section between these two nodes.
+pub fn Skips.add_section(edit self, from: Size, to: Size) {
+  @sections.push(Shortcut { from, to, told_at: none })
+}
+
+// Notes an instruction at `node` to skip these steps or phases.
+pub fn Skips.add(edit self, draft: Draft, node: Size, meant: [Extent], are_phases: Bool) {
+  reader = draft.nodes[node].spot
+  for extent in meant {
+    @wanted.append(tellers(draft, node, extent).map(told_at => Skip { extent, told_at }))
+
+    // A reader who's already in the phase leaves out the rest of it.
+    if are_phases and extent.is_under_way(draft.runbooks, reader, reader.block) {
+      @wanted.push(Skip { extent, told_at: none, from: node })
+    }
+  }
+}
+
+// Returns where a reader learns of the skip at `node`.
+fn tellers(draft: Draft, node: Size, skipped: Extent) -> List<Size?> {
+  reader = draft.nodes[node].spot
+  outline = draft.runbooks[reader.runbook].outline
+
+  // A reader may look at a note that's outside the steps at any time.
+  own = outline.steps[outline.owners[reader.block].step else return [none]]
+
+  // They read a step before they do it, so they see "skip this step" in time, and likewise a skip
+  // of the substeps above.
+  if skipped.is_under_way(draft.runbooks, reader, own.first_block) { return [none] }
+
+  // They also know of it when they leave, as in "Repeat steps 1 to 4, but skip step 3".
+  var found: List<Size?> = [node]
+  for earlier in draft.entry(Spot { ..reader, block: own.first_block })..node {
+    if draft.nodes[earlier].kind is :jump(_) { found.push(earlier) }
+  }
+
+  found
+}
+
+pub fn Skips.shortcuts(self, draft: Draft) -> List<Shortcut> {
+  @sections + @wanted.map(skip => Shortcut {
+    from: skip.from else draft.entry(skip.extent.first),
+    to: draft.exit(skip.extent.last),
+    told_at: skip.told_at,
+  })
+}
+
+// Each skip that a reader may or may not have been told of can double the copies. This keeps them
+// to a fraction of a second.
+const max_remembered_skips = 500_000
+
+// Adds the shortcuts to the draft. Returns false if every reader had to be given every one.
+pub fn connect(edit draft: Draft, shortcuts: [Shortcut]) -> Bool {
+  if shortcuts.is_empty() { return true }
+  originals: List<Size> =
+    List.filled_by(draft.nodes.size, node => draft.nodes[node].copy_of else node)
+  exact = for_told_readers(draft.next, originals, shortcuts, max_remembered_skips) else {
+    draft.next = for_all_readers(draft.next, shortcuts).next
+    return false
+  }
+
+  for node in exact.copied {
+    draft.nodes.push(Node { ..draft.nodes[node], copy_of: originals[node] })
+  }
+
+  draft.next = exact.next
+  true
+}
+
 // The graph's own nodes come first in `next`, and then a copy of each of `copied`.
-pub data Routes { next: List<List<Size>>, copied: List<Size> = [] }
+data Routes { next: List<List<Size>>, copied: List<Size> = [] }
 
 // A reader at a node. `told` is in order, and has the skips that they may still have a use for.
 type State { node: Size, told: List<Size> = [] }
 
 // `originals` has each node's position in the text. Returns none if the copies would stand for more
 // than `limit` skips in all.
-pub fn for_told_readers(
+fn for_told_readers(
   next: [List<Size>],
   originals: [Size],
   shortcuts: [Shortcut],
@@ -69,7 +151,7 @@ pub fn for_told_readers(
 }
 
 // This has every route that `for_told_readers` has, and may have some that nobody would take.
-pub fn for_all_readers(next: [List<Size>], shortcuts: [Shortcut]) -> Routes {
+fn for_all_readers(next: [List<Size>], shortcuts: [Shortcut]) -> Routes {
   var routes = Routes { next }
   for shortcut in shortcuts { routes.next[shortcut.from].push(shortcut.to) }
   routes

@@ -17,7 +17,7 @@ pub fn read_step_reference(words: [Word], from: Size, titles: Titles, lead: Lead
 // Reads more steps for an earlier phrase, as after the "and" of "skip step 3 and Rollback, step 4".
 // Returns none at a false title.
 pub fn read_further_steps(words: [Word], from: Size, viewpoint: Viewpoint) -> Reference? {
-  reading = try read_any_order(words, from, viewpoint.titles, :errand)
+  reading = try read_any_order(words, from, viewpoint.titles, :verb)
   if not ends_reference(words, reading.reference.end) { return none }
   if has_false_title(reading, words, from, viewpoint) { none } else { reading.reference }
 }
@@ -144,7 +144,7 @@ fn steps_after_title(words: [Word], end: Size, titles: Titles, lead: Lead) -> Re
 
   // "Go to Rollback, step TBD" names a step, but "go to the Rollback step now" doesn't.
   takes_any_word = lead == :jump and at > end and ends_reference(words, at + 2)
-  spelling: Lead = if lead == :jump and not takes_any_word { :errand } else { lead }
+  spelling: Lead = if lead == :jump and not takes_any_word { :verb } else { lead }
   found = try read_numbered(words, at, spelling, "step")
   is_elsewhere = match read_qualifier(words, found.end, titles)?.place {
     some(:titled(key)) => titles.has(key)
