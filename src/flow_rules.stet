@@ -1,4 +1,4 @@
-// The terms that the claims in flow.stet are written in. None of this is compiled.
+// The terms that this module's claims are written in. None of this is compiled.
 part of flow
 
 // A title that isn't there may be another document's, if the reader needn't act on it.
