@@ -87,15 +87,15 @@ pub fn Flow.of(runbooks: [Runbook], pairs: Pairs) -> Flow {
   }
 
   var builder = Builder { runbooks, pairs, draft: Draft { runbooks } }
-  for index in 0..runbooks.size { builder.add_runbook(index) }
+  for index in 0..runbooks.size {
+    invariant every done in 0..index {
+      notes_runbook(runbooks, pairs, done, builder.bad_references)
+    }
 
-  // Each of these may copy nodes, along with the routes that have been added before it.
-  copies = builder.jumps.connect(edit builder.draft)
-  builder.draft.end_detours(copies)
-  builder.repeats.add_copies(copies)
-  var shortcuts = builder.skips.shortcuts(builder.draft)
-  builder.repeats.connect(edit builder.draft, edit shortcuts)
-  has_open_skips = not skips.connect(edit builder.draft, shortcuts)
+    builder.add_runbook(index)
+  }
+
+  has_open_skips = not builder.connect()
   Flow {
     graph: Graph { starts: builder.draft.starts, next: builder.draft.next },
     nodes: builder.draft.nodes,
@@ -103,6 +103,19 @@ pub fn Flow.of(runbooks: [Runbook], pairs: Pairs) -> Flow {
     bad_references: builder.bad_references,
     has_open_skips,
   }
+}
+
+// Adds the routes that were gathered. Each kind may copy nodes, along with the routes that were
+// added before it. Returns false if every reader had to be given every skip.
+fn Builder.connect(edit self) -> Bool {
+  claim identical(@bad_references, old @bad_references)
+
+  copies = @jumps.connect(edit @draft)
+  @draft.end_detours(copies)
+  @repeats.add_copies(copies)
+  var shortcuts = @skips.shortcuts(@draft)
+  @repeats.connect(edit @draft, edit shortcuts)
+  skips.connect(edit @draft, shortcuts)
 }
 
 fn Builder.pass(edit self, take kind: Kind = :passage) -> Size { @draft.pass(@spot, kind) }

@@ -112,6 +112,8 @@ spec fn reports_number(problems: [Problem], outline: Outline, step: Size) -> Boo
 }
 
 spec fn reports_numbers(problems: [Problem], outline: Outline) -> Bool {
+  opaque
+
   every step in 0..outline.steps.size { reports_number(problems, outline, step) }
 }
 

@@ -51,17 +51,11 @@ pub fn find(runbooks: [Runbook], flow: Flow, hosts: Hosts) -> List<Problem> {
   no_effects = List.filled(flow.nodes.size, Effect.nothing)
   search = Search.new(flow.graph, no_effects)
   reached = reached_nodes(flow, search)
-  retired = retired_hosts(runbooks, flow, hosts, search, reached)
-  spec found_hosts = retired
   var problems = bad_references_and_numbers(runbooks, flow, search, reached)
-    + retired
+    + retired_hosts(runbooks, flow, hosts, search, reached)
     + pauses_left(flow)
     + endless_loops(flow, search)
     + unreachable_text(flow, search, reached)
-  prove every problem in found_hosts {
-    any each in problems { identical(each, problem) }
-  }
-
   problems.sort_by(problem => (flow.nodes[problem.node].spot.runbook, problem.line))
   problems
 }
