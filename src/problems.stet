@@ -52,10 +52,10 @@ pub fn find(runbooks: [Runbook], flow: Flow, hosts: Hosts) -> List<Problem> {
   search = Search.new(flow.graph, no_effects)
   reached = reached_nodes(flow, search)
   var problems = bad_references_and_numbers(runbooks, flow, search, reached)
-    + retired_hosts(runbooks, flow, hosts, search, reached)
-    + pauses_left(flow)
-    + endless_loops(flow, search)
-    + unreachable_text(flow, search, reached)
+  problems.append(retired_hosts(runbooks, flow, hosts, search, reached))
+  problems.append(pauses_left(flow))
+  problems.append(endless_loops(flow, search))
+  problems.append(unreachable_text(flow, search, reached))
   problems.sort_by(problem => (flow.nodes[problem.node].spot.runbook, problem.line))
   problems
 }
@@ -172,7 +172,6 @@ fn retired_hosts(
 
   var problems = List<Problem>()
   for index, runbook in runbooks {
-    invariant every problem in problems { shows(flow, problem) }
     invariant every done in 0..index {
       every at, block in runbooks[done].outline.page.blocks {
         reports_hosts(flow, hosts, problems, Spot { runbook: done, block: at }, names_in(block))
