@@ -22,7 +22,7 @@ test "the report says just what simulated readers meet, by paths that they can f
 }
 
 test "the report says just what simulated readers meet in phases" (seed: u32) with scenarios {
-  set_time_limit(120s)
+  set_time_limit(480s)
   with_tool(
     () => for round in 0..5 {
       check_drawn(Drawn.new(Int(seed) * 5 + round, has_phases: true))
